@@ -1,0 +1,19 @@
+# Notes
+
+## Open questions
+SPEC.md names no country's law, so these were decided here. Each moves money, and the owner should confirm it.
+
+1. **Which of a creditor's claims does its debt offset?** All of them, in proportion, before any collateral is used.
+2. **Who ranks first on collateral that was pledged twice?** The claims are paid in the order that the asset lists them. There are no equal ranks: enter lenders who share a pledge as one claim.
+3. **Must a creditor with several assets leave one for a later pledge?** Yes (marshalling). It's moved to collateral that would otherwise be left over. That comes at the cost of the general funds.
+4. **What does standing behind another creditor mean?** Handing over all that one recovers, from collateral too, until the other is paid or reserved for in full. The class ranking is applied first, and nobody else's share changes. So a preferred creditor can hand its own dividend to an ordinary one while its class is still short.
+5. **Can the general costs be taken from collateral?** No. An asset bears only the costs of its own sale.
+
+## Rules that must always hold
+1. Payments, costs and reserves equal the proceeds to the cent.
+2. Nobody recovers more than their claim, however many assets secure it.
+3. A lower class gets no general funds until every higher class is paid or fully reserved for.
+4. Creditors in one class get the same cents on the dollar, to within a cent.
+5. A later pledge gets nothing from an asset until the earlier ones are covered.
+6. Nothing is paid on a disputed amount, and what it would get is kept in reserve.
+7. A creditor who stands behind another keeps nothing until that one is paid or reserved for in full.
