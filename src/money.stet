@@ -1,0 +1,28 @@
+// Exact money, and the one way in which a fund that's too small is shared.
+
+pub type Money = Decimal(2)
+pub type Amount = Money where it >= 0, "can't be negative"
+
+// Shares a fund among demands. Each is met in full if there's enough, and otherwise in proportion.
+// Odd cents go to the shares that rounding cut most, and in a tie to the earlier one.
+pub fn pro_rata(fund: Amount, demands: [Amount]) -> List<Amount> {
+  spec whole = demands.sum(demand => demand.units)
+  claim result.size == demands.size
+  claim result.sum(share => share.units) == min(fund.units, whole)
+  claim every i in 0..demands.size { result[i] <= demands[i] }
+  claim if fund.units >= whole {
+    every i in 0..demands.size { result[i] == demands[i] }
+  }
+
+  // Each share is less than a cent from the exact fraction.
+  claim if fund.units < whole {
+    every i in 0..demands.size {
+      -whole < result[i].units * whole - fund.units * demands[i].units < whole
+    }
+  }
+
+  if demands.sum(demand => demand) <= fund { return copy demands }
+  shares = Money(fund).split_by_weights(demands.map(demand => demand.units))
+    else panic("demands that exceed a fund aren't all zero")
+  shares.map(share => Amount(share))
+}
