@@ -1,0 +1,86 @@
+// Checks an estate, and replaces its names with positions, so that the later steps can't fail.
+import unicode
+import ./estate { Estate, ordinary }
+import ./money { Amount, Money }
+
+pub type Kind = class | asset | claim
+
+// Why an estate can't be distributed.
+pub type Problem =
+  | listed_twice(Kind, Text)
+  | unknown(Kind, Text)
+  | no_ordinary_class
+  | total_too_large(Text)
+
+pub fn Problem.message(self) -> Text {
+  match self {
+    :listed_twice(kind, name) => "the {kind.name} \"{name}\" is listed twice"
+    :unknown(kind, name) => "there's no {kind.name} named \"{name}\""
+    :no_ordinary_class => "the ranking has to include the class \"{ordinary}\""
+    :total_too_large(what) => "the {what} add up to more than {largest_total.text().with_commas()}"
+  }
+}
+
+const largest_total = Money.units(Int.max_value())
+
+// A claim, with its creditor's position in the books and its class's position in the ranking.
+pub data Entry { creditor: Size, rank: Size, amount: Amount }
+
+pub data Books {
+  creditors: List<Text>,  // in the order of their first claims, and as those spell them
+  entries: List<Entry>,   // one for each of the estate's claims
+}
+
+pub fn open(estate: Estate) -> Books {
+  claim if succeeds { result.entries.size == estate.claims.size }
+  claim if succeeds {
+    every i in 0..estate.claims.size { result.entries[i].amount == estate.claims[i].amount }
+  }
+
+  check_total("proceeds", estate.assets.map(asset => asset.proceeds))
+  check_total("costs", estate.costs.map(cost => cost.amount))
+  check_total("claims", estate.claims.map(each => each.amount))
+
+  classes = Index.of_unique(:class, estate.ranking.map(name => Text(name)))
+  if classes.position(ordinary) is none { fail Problem.no_ordinary_class }
+  _ = Index.of_unique(:asset, estate.assets.map(asset => Text(asset.name)))
+  _ = Index.of_unique(:claim, estate.claims.map(each => Text(each.id)))
+
+  var creditors = Index {}, entries = List<Entry>()
+  for each in estate.claims {
+    rank = classes.position(each.class) else fail Problem.unknown(:class, each.class)
+    entries.push(Entry { creditor: creditors.add(each.creditor), rank, amount: each.amount })
+  }
+
+  Books { creditors: creditors.names, entries }
+}
+
+// Every sum in a distribution is part of one of the totals that are checked here.
+fn check_total(what: Str, amounts: [Amount]) {
+  var total: Money = 0
+  for amount in amounts {
+    total = total.checked_add(amount) else fail Problem.total_too_large(what)
+  }
+}
+
+// Numbers names as they're added. Case and the spaces around a name don't count, so that a slip in
+// typing doesn't split one creditor in two.
+type Index { names: List<Text> = [], positions: Map<Text, Size> = Map() }
+
+fn Index.of_unique(kind: Kind, names: [Text]) -> Index {
+  var index = Index {}
+  for at, name in names {
+    if index.add(name) != at { fail Problem.listed_twice(kind, name) }
+  }
+
+  index
+}
+
+// Returns the name's position, which is a new one unless the name is already there.
+fn Index.add(edit self, name: Str) -> Size {
+  position = @positions.get_or_insert(unicode.name_key(name), @names.size)
+  if position == @names.size { @names.push(name) }
+  position
+}
+
+fn Index.position(self, name: Str) -> Size? { @positions.get(unicode.name_key(name)) }

@@ -1,0 +1,49 @@
+import ./estate { Asset, Claim, Cost }
+
+fn claim_of(id: Str, creditor: Str, class: Str = "ordinary") -> Claim {
+  Claim { id, creditor, amount: 10, class }
+}
+
+test "claims get their class's rank and their creditor's position" {
+  books = open(Estate {
+    company: "Co",
+    ranking: ["wages", "Ordinary"],
+    claims: [claim_of("1", "Acme"), claim_of("2", "Ann", "WAGES"), claim_of("3", " ACME ")],
+  })
+
+  expect books.creditors == ["Acme", "Ann"]
+  expect books.entries.map(entry => (entry.creditor, entry.rank)) == [(0, 1), (1, 0), (0, 1)]
+}
+
+test "the ranking has the ordinary class, and every class that a claim names" {
+  expect open(Estate { company: "Co", ranking: ["wages"] }) fails :no_ordinary_class
+  expect open(Estate { company: "Co", claims: [claim_of("1", "Ann", "wages")] }) fails :unknown(
+    :class,
+    "wages",
+  )
+}
+
+test "nothing is listed twice" {
+  van = Asset { name: "van", proceeds: 1 }
+  expect open(Estate { company: "Co", assets: [van, van] }) fails :listed_twice(:asset, "van")
+  expect open(Estate { company: "Co", ranking: ["ordinary", "Ordinary"] }) fails :listed_twice(
+    :class,
+    "Ordinary",
+  )
+  expect open(Estate {
+    company: "Co",
+    claims: [claim_of("1", "Ann"), claim_of("1", "Bo")],
+  }) fails :listed_twice(:claim, "1")
+}
+
+test "a total that can't be counted is refused" {
+  huge: Amount = 50_000_000_000_000_000
+  assets: List<Asset> = [Asset { name: "a", proceeds: huge }, Asset { name: "b", proceeds: huge }]
+  expect open(Estate { company: "Co", assets }) fails :total_too_large("proceeds")
+
+  cost = Cost { name: "fee", amount: huge }
+  expect open(Estate { company: "Co", costs: [cost, cost] }) fails :total_too_large("costs")
+
+  claims = ["1", "2"].map(id => Claim { id, creditor: "Ann", amount: huge })
+  expect open(Estate { company: "Co", claims }) fails :total_too_large("claims")
+}

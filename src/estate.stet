@@ -1,0 +1,31 @@
+// What the liquidator enters. Everything here refers to everything else by name.
+import json { Json }
+import unicode
+import ./money { Amount }
+
+// A name goes into the report, where a line break in it could pass for a line of figures.
+pub type Name = Text where is_name(it), "can't be blank or hold control characters"
+
+fn is_name(text: Str) -> Bool {
+  not unicode.trim(text).is_empty() and not text.char_list().any(c => c.is_unsafe_to_print())
+}
+
+// The class that every ranking has, and that a claim is in unless it names another.
+pub const ordinary = "ordinary"
+
+pub data Estate {
+  company: Name,
+  ranking: List<Name> = ["ordinary"],  // the classes of creditors, highest first
+  assets: List<Asset> = [],
+  costs: List<Cost> = [],
+  claims: List<Claim> = [],
+}
+
+pub Estate is Json
+
+pub data Asset { name: Name, proceeds: Amount }
+
+// A cost of the liquidation, which comes out of the general funds ahead of every class.
+pub data Cost { name: Name, amount: Amount }
+
+pub data Claim { id: Name, creditor: Name, amount: Amount, class: Name = "ordinary" }
