@@ -1,0 +1,58 @@
+import ./estate { Asset, Claim, Cost }
+
+fn cash(proceeds: Amount) -> Asset { Asset { name: "cash", proceeds } }
+
+// A claim that has its creditor's name as its id.
+fn owed_to(creditor: Str, amount: Amount, class: Str = "ordinary") -> Claim {
+  Claim { id: creditor, creditor, amount, class }
+}
+
+fn Distribution.payments(self) -> List<Amount> { @creditors.map(creditor => creditor.paid) }
+
+fn Distribution.rates(self) -> List<CentsOnTheDollar?> {
+  @classes.map(class => class.cents_on_the_dollar)
+}
+
+test "costs come first, and then each class in turn" {
+  found = distribute(Estate {
+    company: "Co",
+    ranking: ["wages", "tax", "ordinary", "deferred"],
+    assets: [cash(350)],
+    costs: [Cost { name: "fee", amount: 50 }],
+    claims: [
+      owed_to("Acme", 200),
+      owed_to("Ann", 100, "wages"),
+      owed_to("Bolt", 100),
+      owed_to("Owner", 10, "deferred"),
+    ],
+  })
+
+  expect found.costs == [CostLine { name: "fee", amount: 50, paid: 50 }]
+  expect found.payments() == [133.33, 100, 66.67, 0]
+  expect found.rates() == [some(100), none, some(66.66), some(0)]
+  expect found.surplus == 0
+}
+
+test "costs that exceed the funds share them" {
+  found = distribute(Estate {
+    company: "Co",
+    assets: [cash(30)],
+    costs: [Cost { name: "fee", amount: 40 }, Cost { name: "rent", amount: 20 }],
+    claims: [owed_to("Acme", 200)],
+  })
+
+  expect found.costs.map(cost => cost.paid) == [20, 10]
+  expect found.payments() == [0]
+}
+
+test "a creditor gets one payment, and a surplus goes back to the company" {
+  claims: List<Claim> = [owed_to("Acme", 20), Claim { id: "2", creditor: "acme", amount: 5 }]
+  found = distribute(Estate { company: "Co", assets: [cash(30)], claims })
+  expect found.payments() == [25]
+  expect found.surplus == 5
+}
+
+test "an empty estate distributes nothing" {
+  found = distribute(Estate { company: "Co" })
+  expect found.proceeds == 0 and found.surplus == 0 and found.rates() == [none]
+}

@@ -1,0 +1,58 @@
+// Pays the general funds down the ranking of classes.
+import ./money { Amount, pro_rata }
+
+// What one claim asks of the general funds. Rank 0 is the highest.
+pub data Demand { rank: Size, amount: Amount }
+
+pub data Dividends { shares: List<Amount>, left: Amount }
+
+pub fn pay_by_rank(fund: Amount, demands: [Demand], rank_count: Size) -> Dividends {
+  require demands.all(demand => demand.rank < rank_count)
+  claim result.shares.size == demands.size
+  claim result.shares.sum(share => share.units) + result.left.units == fund.units
+  claim every i in 0..demands.size { result.shares[i] <= demands[i].amount }
+
+  // While a demand is short, nothing goes to a lower rank and nothing is left over.
+  claim every i in 0..demands.size {
+    if result.shares[i] < demands[i].amount {
+      result.left == 0 and every j in 0..demands.size {
+        if demands[j].rank > demands[i].rank { result.shares[j] == 0 }
+      }
+    }
+  }
+
+  var shares = List.filled(demands.size, Amount(0)), left = fund
+  for rank in 0..rank_count {
+    invariant shares.size == demands.size
+    invariant shares.sum(share => share.units) + left.units == fund.units
+    invariant every i in 0..demands.size { shares[i] <= demands[i].amount }
+    invariant every i in 0..demands.size {
+      if demands[i].rank >= rank { shares[i] == 0 }
+    }
+
+    invariant every i in 0..demands.size {
+      if demands[i].rank < rank and shares[i] < demands[i].amount {
+        left == 0 and every j in 0..demands.size {
+          if demands[j].rank > demands[i].rank { shares[j] == 0 }
+        }
+      }
+    }
+
+    in_class = demands.map(demand => if demand.rank == rank { demand.amount } else { Amount(0) })
+    class_shares = pro_rata(left, in_class)
+    left -= class_shares.sum(share => share)
+    shares = added(shares, class_shares)
+  }
+
+  Dividends { shares, left }
+}
+
+fn added(a: [Amount], b: [Amount]) -> List<Amount> {
+  require a.size == b.size
+  claim result.size == a.size and every i in 0..a.size { result[i] == a[i] + b[i] }
+  claim result.sum(x => x.units) == a.sum(x => x.units) + b.sum(x => x.units)
+
+  var sums = List<Amount>()
+  for at, amount in a { sums.push(amount + b[at]) }
+  sums
+}
