@@ -1,0 +1,16 @@
+{
+  "company": "Harbor Bakery Ltd",
+  "ranking": ["preferred", "ordinary"],
+  "assets": [
+    {"name": "Stock and cash", "proceeds": 50000}
+  ],
+  "costs": [
+    {"name": "Liquidator's fee", "amount": 8000}
+  ],
+  "claims": [
+    {"id": "wages", "creditor": "Staff", "amount": 12000, "class": "preferred"},
+    {"id": "flour", "creditor": "Mill & Co", "amount": 35000},
+    {"id": "rent", "creditor": "Quay Estates", "amount": 30000},
+    {"id": "director", "creditor": "J. Baker", "amount": 10000}
+  ]
+}

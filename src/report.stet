@@ -1,0 +1,66 @@
+// Lays a distribution out for people to read.
+import unicode { Align }
+import ./distribution { Distribution }
+import ./money { Money }
+
+pub fn render(found: Distribution) -> Text {
+  var report = "Distribution for {found.company}\n"
+  report += costs(found)
+  report += classes(found)
+  report += claims(found)
+  report += creditors(found)
+  report + totals(found)
+}
+
+fn costs(found: Distribution) -> Text {
+  rows: List<List<Text>> = found.costs.map(cost => [cost.name, show(cost.amount), show(cost.paid)])
+  section(["COST", "Amount", "Paid"], rows)
+}
+
+fn classes(found: Distribution) -> Text {
+  rows: List<List<Text>> = found.classes.map(class => [
+    class.name,
+    show(class.owed),
+    show(class.paid),
+    class.cents_on_the_dollar.map(rate => rate.text()) else "-",
+  ])
+  section(["CLASS", "Owed", "Paid", "Cents on the dollar"], rows)
+}
+
+fn claims(found: Distribution) -> Text {
+  rows: List<List<Text>> = found.claims.map(line => [
+    line.id,
+    found.creditors[line.creditor].name,
+    found.classes[line.rank].name,
+    show(line.claimed),
+    show(line.dividend),
+  ])
+  section(["CLAIM", "Creditor", "Class", "Claimed", "Dividend"], rows, name_columns: 3)
+}
+
+fn creditors(found: Distribution) -> Text {
+  rows: List<List<Text>> =
+    found.creditors.map(creditor => [creditor.name, show(creditor.claimed), show(creditor.paid)])
+  section(["CREDITOR", "Claimed", "Pay now"], rows)
+}
+
+fn totals(found: Distribution) -> Text {
+  rows: List<List<Text>> = [
+    ["Costs", show(found.costs.sum(cost => cost.paid))],
+    ["Payments to creditors", show(found.creditors.sum(creditor => creditor.paid))],
+    ["Surplus to the company", show(found.surplus)],
+    ["Proceeds", show(found.proceeds)],
+  ]
+  section(["TOTALS", "Amount"], rows)
+}
+
+// A table after a blank line, or nothing if it has no rows. Names come first, and then figures.
+fn section(take headings: List<Text>, take rows: List<List<Text>>, name_columns: Size = 1) -> Text {
+  if rows.is_empty() { return "" }
+  alignments =
+    List.filled_by(headings.size, at => if at < name_columns { Align.left } else { Align.right })
+  rows.insert(0, headings)
+  "\n" + unicode.format_table(rows, alignments)
+}
+
+fn show(amount: Money) -> Text { amount.text().with_commas() }
