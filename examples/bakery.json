@@ -11,6 +11,11 @@
     {"id": "wages", "creditor": "Staff", "amount": 12000, "class": "preferred"},
     {"id": "flour", "creditor": "Mill & Co", "amount": 35000},
     {"id": "rent", "creditor": "Quay Estates", "amount": 30000},
-    {"id": "director", "creditor": "J. Baker", "amount": 10000}
+    {"id": "director", "creditor": "J. Baker", "amount": 10000},
+    {"id": "deposit", "creditor": "Corner Cafe", "amount": 500}
+  ],
+  "debts_to_company": [
+    {"creditor": "Mill & Co", "amount": 5000},
+    {"creditor": "Corner Cafe", "amount": 800}
   ]
 }

@@ -2,8 +2,9 @@
 import unicode
 import ./estate { Estate, ordinary }
 import ./money { Amount, Money }
+import ./set_off { Mutual }
 
-pub type Kind = class | asset | claim
+pub type Kind = class | asset | claim | creditor
 
 // Why an estate can't be distributed.
 pub type Problem =
@@ -29,6 +30,7 @@ pub data Entry { creditor: Size, rank: Size, amount: Amount }
 pub data Books {
   creditors: List<Text>,  // in the order of their first claims, and as those spell them
   entries: List<Entry>,   // one for each of the estate's claims
+  mutual: List<Mutual>,   // one for each creditor
 }
 
 pub fn open(estate: Estate) -> Books {
@@ -40,6 +42,7 @@ pub fn open(estate: Estate) -> Books {
   check_total("proceeds", estate.assets.map(asset => asset.proceeds))
   check_total("costs", estate.costs.map(cost => cost.amount))
   check_total("claims", estate.claims.map(each => each.amount))
+  check_total("debts", estate.debts_to_company.map(debt => debt.amount))
 
   classes = Index.of_unique(:class, estate.ranking.map(name => Text(name)))
   if classes.position(ordinary) is none { fail Problem.no_ordinary_class }
@@ -48,11 +51,22 @@ pub fn open(estate: Estate) -> Books {
 
   var creditors = Index {}, entries = List<Entry>()
   for each in estate.claims {
-    rank = classes.position(each.class) else fail Problem.unknown(:class, each.class)
+    rank = classes.find(:class, each.class)
     entries.push(Entry { creditor: creditors.add(each.creditor), rank, amount: each.amount })
   }
 
-  Books { creditors: creditors.names, entries }
+  mutual = mutual_accounts(estate, creditors, entries)
+  Books { creditors: creditors.names, entries, mutual }
+}
+
+fn mutual_accounts(estate: Estate, creditors: Index, entries: [Entry]) -> List<Mutual> {
+  var accounts = creditors.names.map(_ => Mutual { debt: 0, claims: [] })
+  for at, entry in entries { accounts[entry.creditor].claims.push(at) }
+  for debt in estate.debts_to_company {
+    accounts[creditors.find(:creditor, debt.creditor)].debt += debt.amount
+  }
+
+  accounts
 }
 
 // Every sum in a distribution is part of one of the totals that are checked here.
@@ -84,3 +98,7 @@ fn Index.add(edit self, name: Str) -> Size {
 }
 
 fn Index.position(self, name: Str) -> Size? { @positions.get(unicode.name_key(name)) }
+
+fn Index.find(self, kind: Kind, name: Str) -> Size {
+  @position(name) else fail Problem.unknown(kind, name)
+}

@@ -1,4 +1,4 @@
-import ./estate { Asset, Claim, Cost }
+import ./estate { Asset, Claim, Cost, Debt }
 
 fn claim_of(id: Str, creditor: Str, class: Str = "ordinary") -> Claim {
   Claim { id, creditor, amount: 10, class }
@@ -36,6 +36,15 @@ test "nothing is listed twice" {
   }) fails :listed_twice(:claim, "1")
 }
 
+test "a debt to the company has to be a creditor's" {
+  debts_to_company: List<Debt> = [Debt { creditor: "Anne", amount: 1 }]
+  expect open(Estate {
+    company: "Co",
+    claims: [claim_of("1", "Ann")],
+    debts_to_company,
+  }) fails :unknown(:creditor, "Anne")
+}
+
 test "a total that can't be counted is refused" {
   huge: Amount = 50_000_000_000_000_000
   assets: List<Asset> = [Asset { name: "a", proceeds: huge }, Asset { name: "b", proceeds: huge }]
@@ -43,6 +52,11 @@ test "a total that can't be counted is refused" {
 
   cost = Cost { name: "fee", amount: huge }
   expect open(Estate { company: "Co", costs: [cost, cost] }) fails :total_too_large("costs")
+
+  debt = Debt { creditor: "Ann", amount: huge }
+  expect open(Estate { company: "Co", debts_to_company: [debt, debt] }) fails :total_too_large(
+    "debts"
+  )
 
   claims = ["1", "2"].map(id => Claim { id, creditor: "Ann", amount: huge })
   expect open(Estate { company: "Co", claims }) fails :total_too_large("claims")

@@ -3,6 +3,7 @@ import json { Json }
 import ./books { Books }
 import ./estate { Estate }
 import ./money { Amount, pro_rata }
+import ./set_off
 import ./waterfall { Demand }
 
 pub data Distribution {
@@ -33,11 +34,18 @@ pub data ClaimLine {
   creditor: Size,  // a position in `creditors`
   rank: Size,      // a position in `classes`
   claimed: Amount,
+  set_off: Amount,   // canceled by the creditor's debt to the company
   dividend: Amount,  // from the general funds
 }
 
 // All of one creditor's claims together. `paid` is what the liquidator sends.
-pub data CreditorLine { name: Text, claimed: Amount = 0, paid: Amount = 0 }
+pub data CreditorLine {
+  name: Text,
+  claimed: Amount = 0,
+  set_off: Amount = 0,
+  paid: Amount = 0,
+  still_owes: Amount,  // the rest of its debt to the company, which is yet to be collected
+}
 
 // Fails with a `books.Problem` if the estate contradicts itself.
 pub fn distribute(estate: Estate) -> Distribution {
@@ -45,7 +53,12 @@ pub fn distribute(estate: Estate) -> Distribution {
   proceeds = estate.assets.sum(asset => asset.proceeds)
   costs = pay_costs(estate, proceeds)
 
-  demands = opened.entries.map(entry => Demand { rank: entry.rank, amount: entry.amount })
+  offsets = set_off.offsets(opened.entries.map(entry => entry.amount), opened.mutual)
+  demands = List.filled_by(opened.entries.size, at => Demand {
+    rank: opened.entries[at].rank,
+    amount: opened.entries[at].amount - offsets[at],
+  })
+
   general_funds = proceeds - costs.sum(cost => cost.paid)
   dividends = waterfall.pay_by_rank(general_funds, demands, estate.ranking.size)
 
@@ -54,6 +67,7 @@ pub fn distribute(estate: Estate) -> Distribution {
     creditor: opened.entries[at].creditor,
     rank: opened.entries[at].rank,
     claimed: opened.entries[at].amount,
+    set_off: offsets[at],
     dividend: dividends.shares[at],
   })
 
@@ -80,7 +94,7 @@ fn pay_costs(estate: Estate, fund: Amount) -> List<CostLine> {
 fn class_lines(estate: Estate, claims: [ClaimLine]) -> List<ClassLine> {
   List.filled_by(estate.ranking.size, rank => {
     members = claims.filter(line => line.rank == rank)
-    owed = members.sum(line => line.claimed)
+    owed = members.sum(line => line.claimed - line.set_off)
     paid = members.sum(line => line.dividend)
     ClassLine { name: estate.ranking[rank], owed, paid, cents_on_the_dollar: rate(paid, owed) }
   })
@@ -92,10 +106,16 @@ fn rate(recovered: Amount, owed: Amount) -> CentsOnTheDollar? {
 }
 
 fn creditor_lines(opened: Books, claims: [ClaimLine]) -> List<CreditorLine> {
-  var creditors = opened.creditors.map(name => CreditorLine { name })
+  var creditors = List.filled_by(opened.creditors.size, at => CreditorLine {
+    name: opened.creditors[at],
+    still_owes: opened.mutual[at].debt,
+  })
+
   for line in claims {
     edit creditor = creditors[line.creditor]
     creditor.claimed += line.claimed
+    creditor.set_off += line.set_off
+    creditor.still_owes -= line.set_off
     creditor.paid += line.dividend
   }
 

@@ -1,4 +1,4 @@
-import ./estate { Asset, Claim, Cost }
+import ./estate { Asset, Claim, Cost, Debt }
 
 fn cash(proceeds: Amount) -> Asset { Asset { name: "cash", proceeds } }
 
@@ -55,4 +55,47 @@ test "a creditor gets one payment, and a surplus goes back to the company" {
 test "an empty estate distributes nothing" {
   found = distribute(Estate { company: "Co" })
   expect found.proceeds == 0 and found.surplus == 0 and found.rates() == [none]
+}
+
+test "a mutual debt is offset in full, and only the balance shares in the dividend" {
+  found = distribute(Estate {
+    company: "Co",
+    assets: [cash(80)],
+    claims: [owed_to("Acme", 100), owed_to("Bolt", 100)],
+    debts_to_company: [
+      Debt { creditor: "Acme", amount: 30 },
+      Debt { creditor: "acme", amount: 10 },
+    ],
+  })
+
+  expect found.creditors[0].set_off == 40 and found.creditors[0].still_owes == 0
+  expect found.payments() == [30, 50]
+  expect found.rates() == [some(50)]
+}
+
+test "a debt is spread over its creditor's claims in proportion" {
+  found = distribute(Estate {
+    company: "Co",
+    ranking: ["tax", "ordinary"],
+    claims: [
+      owed_to("State", 30, "tax"),
+      owed_to("Acme", 5),
+      Claim { id: "fine", creditor: "State", amount: 10 },
+    ],
+    debts_to_company: [Debt { creditor: "State", amount: 20 }],
+  })
+
+  expect found.claims.map(line => line.set_off) == [15, 0, 5]
+}
+
+test "a creditor who owes more than it's owed gets nothing, and still owes the rest" {
+  found = distribute(Estate {
+    company: "Co",
+    assets: [cash(80)],
+    claims: [owed_to("Acme", 100), owed_to("Bolt", 100)],
+    debts_to_company: [Debt { creditor: "Acme", amount: 130 }],
+  })
+
+  expect found.payments() == [0, 80]
+  expect found.creditors[0].still_owes == 30
 }

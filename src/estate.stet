@@ -19,6 +19,7 @@ pub data Estate {
   assets: List<Asset> = [],
   costs: List<Cost> = [],
   claims: List<Claim> = [],
+  debts_to_company: List<Debt> = [],
 }
 
 pub Estate is Json
@@ -29,3 +30,6 @@ pub data Asset { name: Name, proceeds: Amount }
 pub data Cost { name: Name, amount: Amount }
 
 pub data Claim { id: Name, creditor: Name, amount: Amount, class: Name = "ordinary" }
+
+// What a creditor owes the company, and hasn't paid.
+pub data Debt { creditor: Name, amount: Amount }

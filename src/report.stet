@@ -9,6 +9,7 @@ pub fn render(found: Distribution) -> Text {
   report += classes(found)
   report += claims(found)
   report += creditors(found)
+  report += debts(found)
   report + totals(found)
 }
 
@@ -33,15 +34,26 @@ fn claims(found: Distribution) -> Text {
     found.creditors[line.creditor].name,
     found.classes[line.rank].name,
     show(line.claimed),
+    show(line.set_off),
     show(line.dividend),
   ])
-  section(["CLAIM", "Creditor", "Class", "Claimed", "Dividend"], rows, name_columns: 3)
+  section(["CLAIM", "Creditor", "Class", "Claimed", "Set off", "Dividend"], rows, name_columns: 3)
 }
 
 fn creditors(found: Distribution) -> Text {
-  rows: List<List<Text>> =
-    found.creditors.map(creditor => [creditor.name, show(creditor.claimed), show(creditor.paid)])
-  section(["CREDITOR", "Claimed", "Pay now"], rows)
+  rows: List<List<Text>> = found.creditors.map(creditor => [
+    creditor.name,
+    show(creditor.claimed),
+    show(creditor.set_off),
+    show(creditor.paid),
+  ])
+  section(["CREDITOR", "Claimed", "Set off", "Pay now"], rows)
+}
+
+fn debts(found: Distribution) -> Text {
+  debtors = found.creditors.filter(creditor => creditor.still_owes > 0)
+  rows: List<List<Text>> = debtors.map(debtor => [debtor.name, show(debtor.still_owes)])
+  section(["STILL OWES THE COMPANY", "Amount"], rows)
 }
 
 fn totals(found: Distribution) -> Text {
