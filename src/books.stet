@@ -1,6 +1,6 @@
 // Checks an estate, and replaces its names with positions, so that the later steps can't fail.
 import unicode
-import ./estate { Estate, ordinary }
+import ./estate { Asset, Estate, ordinary }
 import ./money { Amount, Money }
 import ./set_off { Mutual }
 
@@ -11,6 +11,8 @@ pub type Problem =
   | listed_twice(Kind, Text)
   | unknown(Kind, Text)
   | no_ordinary_class
+  | pledged_to_one_claim_twice(asset: Text, id: Text)
+  | secured_in_other_class(id: Text)
   | total_too_large(Text)
 
 pub fn Problem.message(self) -> Text {
@@ -18,6 +20,8 @@ pub fn Problem.message(self) -> Text {
     :listed_twice(kind, name) => "the {kind.name} \"{name}\" is listed twice"
     :unknown(kind, name) => "there's no {kind.name} named \"{name}\""
     :no_ordinary_class => "the ranking has to include the class \"{ordinary}\""
+    :pledged_to_one_claim_twice(asset, id) => "the asset \"{asset}\" lists the claim \"{id}\" twice"
+    :secured_in_other_class(id) => "the claim \"{id}\" is secured, so its shortfall is {ordinary} and it can't have another class"
     :total_too_large(what) => "the {what} add up to more than {largest_total.text().with_commas()}"
   }
 }
@@ -28,9 +32,10 @@ const largest_total = Money.units(Int.max_value())
 pub data Entry { creditor: Size, rank: Size, amount: Amount }
 
 pub data Books {
-  creditors: List<Text>,  // in the order of their first claims, and as those spell them
-  entries: List<Entry>,   // one for each of the estate's claims
-  mutual: List<Mutual>,   // one for each creditor
+  creditors: List<Text>,      // in the order of their first claims, and as those spell them
+  entries: List<Entry>,       // one for each of the estate's claims
+  holders: List<List<Size>>,  // for each asset, the claims secured on it
+  mutual: List<Mutual>,       // one for each creditor
 }
 
 pub fn open(estate: Estate) -> Books {
@@ -40,14 +45,17 @@ pub fn open(estate: Estate) -> Books {
   }
 
   check_total("proceeds", estate.assets.map(asset => asset.proceeds))
-  check_total("costs", estate.costs.map(cost => cost.amount))
+  check_total(
+    "costs",
+    estate.costs.map(cost => cost.amount) + estate.assets.map(asset => asset.sale_costs),
+  )
   check_total("claims", estate.claims.map(each => each.amount))
   check_total("debts", estate.debts_to_company.map(debt => debt.amount))
 
   classes = Index.of_unique(:class, estate.ranking.map(name => Text(name)))
-  if classes.position(ordinary) is none { fail Problem.no_ordinary_class }
+  ordinary_rank = classes.position(ordinary) else fail Problem.no_ordinary_class
   _ = Index.of_unique(:asset, estate.assets.map(asset => Text(asset.name)))
-  _ = Index.of_unique(:claim, estate.claims.map(each => Text(each.id)))
+  ids = Index.of_unique(:claim, estate.claims.map(each => Text(each.id)))
 
   var creditors = Index {}, entries = List<Entry>()
   for each in estate.claims {
@@ -55,8 +63,26 @@ pub fn open(estate: Estate) -> Books {
     entries.push(Entry { creditor: creditors.add(each.creditor), rank, amount: each.amount })
   }
 
+  holders = estate.assets.map(asset => holders_of(asset, ids))
+  for claims in holders {
+    if claims.first_where(at => entries[at].rank != ordinary_rank) is some(at) {
+      fail Problem.secured_in_other_class(estate.claims[at].id)
+    }
+  }
+
   mutual = mutual_accounts(estate, creditors, entries)
-  Books { creditors: creditors.names, entries, mutual }
+  Books { creditors: creditors.names, entries, holders, mutual }
+}
+
+fn holders_of(asset: Asset, ids: Index) -> List<Size> {
+  var holders = Set<Size>()
+  for id in asset.secures {
+    if not holders.add(ids.find(:claim, id)) {
+      fail Problem.pledged_to_one_claim_twice(asset.name, id)
+    }
+  }
+
+  holders.keys()
 }
 
 fn mutual_accounts(estate: Estate, creditors: Index, entries: [Entry]) -> List<Mutual> {

@@ -1,4 +1,4 @@
-import ./estate { Asset, Claim, Cost, Debt }
+import ./estate { Asset, Claim, Cost, Debt, Name }
 
 fn claim_of(id: Str, creditor: Str, class: Str = "ordinary") -> Claim {
   Claim { id, creditor, amount: 10, class }
@@ -43,6 +43,22 @@ test "a debt to the company has to be a creditor's" {
     claims: [claim_of("1", "Ann")],
     debts_to_company,
   }) fails :unknown(:creditor, "Anne")
+}
+
+fn with_van(take secures: List<Name>) -> Estate {
+  Estate {
+    company: "Co",
+    ranking: ["wages", "ordinary"],
+    assets: [Asset { name: "van", proceeds: 1, secures }],
+    claims: [claim_of("a", "Bank"), claim_of("b", "Bank"), claim_of("c", "Ann", "wages")],
+  }
+}
+
+test "an asset secures known claims, once each, whose shortfalls can be ordinary" {
+  expect open(with_van(["b", "a"])).holders == [[1, 0]]
+  expect open(with_van(["d"])) fails :unknown(:claim, "d")
+  expect open(with_van(["a", "b", "A"])) fails :pledged_to_one_claim_twice("van", "A")
+  expect open(with_van(["c"])) fails :secured_in_other_class("c")
 }
 
 test "a total that can't be counted is refused" {

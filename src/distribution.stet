@@ -1,7 +1,8 @@
 // The library's entry point: `distribute` works out who gets what from an estate.
 import json { Json }
 import ./books { Books }
-import ./estate { Estate }
+import ./collateral { Cover, Pledge, Security }
+import ./estate { Asset, Estate }
 import ./money { Amount, pro_rata }
 import ./set_off
 import ./waterfall { Demand }
@@ -9,7 +10,10 @@ import ./waterfall { Demand }
 pub data Distribution {
   company: Text,
   proceeds: Amount,
-  costs: List<CostLine>,
+  assets: List<AssetLine>,
+  pledges: List<Pledge>,     // with positions in `assets` and `claims`
+  costs: List<CostLine>,     // those that fall on the general funds
+  secured: ClassLine,        // the secured claims, and what they get from collateral
   classes: List<ClassLine>,  // highest first
   claims: List<ClaimLine>,   // in the estate's order
   creditors: List<CreditorLine>,
@@ -17,6 +21,15 @@ pub data Distribution {
 }
 
 pub Distribution is Json
+
+// The last three add up to the proceeds.
+pub data AssetLine {
+  name: Text,
+  proceeds: Amount,
+  sale_costs: Amount,
+  to_secured: Amount,
+  to_general_funds: Amount,
+}
 
 pub data CostLine { name: Text, amount: Amount, paid: Amount }
 
@@ -34,9 +47,13 @@ pub data ClaimLine {
   creditor: Size,  // a position in `creditors`
   rank: Size,      // a position in `classes`
   claimed: Amount,
-  set_off: Amount,   // canceled by the creditor's debt to the company
-  dividend: Amount,  // from the general funds
+  set_off: Amount,     // canceled by the creditor's debt to the company
+  collateral: Amount,  // from the assets that secure it
+  dividend: Amount,    // from the general funds
 }
+
+// What the claim asks of its class.
+pub fn ClaimLine.unsecured(self) -> Amount { @claimed - @set_off - @collateral }
 
 // All of one creditor's claims together. `paid` is what the liquidator sends.
 pub data CreditorLine {
@@ -50,16 +67,25 @@ pub data CreditorLine {
 // Fails with a `books.Problem` if the estate contradicts itself.
 pub fn distribute(estate: Estate) -> Distribution {
   opened = books.open(estate)
-  proceeds = estate.assets.sum(asset => asset.proceeds)
-  costs = pay_costs(estate, proceeds)
-
   offsets = set_off.offsets(opened.entries.map(entry => entry.amount), opened.mutual)
-  demands = List.filled_by(opened.entries.size, at => Demand {
-    rank: opened.entries[at].rank,
-    amount: opened.entries[at].amount - offsets[at],
+  owed = List.filled_by(offsets.size, at => Amount(opened.entries[at].amount - offsets[at]))
+
+  securities = List.filled_by(estate.assets.size, at => Security {
+    fund: estate.assets[at].proceeds - sale_costs_paid(estate.assets[at]),
+    holders: opened.holders[at],
   })
 
-  general_funds = proceeds - costs.sum(cost => cost.paid)
+  cover = collateral.cover(securities, owed)
+
+  free = cover.spare.sum(spare => spare)
+  costs = pay_costs(estate, free)
+
+  demands = List.filled_by(owed.size, at => Demand {
+    rank: opened.entries[at].rank,
+    amount: cover.shortfalls[at],
+  })
+
+  general_funds = free - costs.sum(cost => cost.paid)
   dividends = waterfall.pay_by_rank(general_funds, demands, estate.ranking.size)
 
   claims = List.filled_by(opened.entries.size, at => ClaimLine {
@@ -68,13 +94,17 @@ pub fn distribute(estate: Estate) -> Distribution {
     rank: opened.entries[at].rank,
     claimed: opened.entries[at].amount,
     set_off: offsets[at],
+    collateral: owed[at] - cover.shortfalls[at],
     dividend: dividends.shares[at],
   })
 
   Distribution {
     company: estate.company,
-    proceeds,
+    proceeds: estate.assets.sum(asset => asset.proceeds),
+    assets: asset_lines(estate, cover),
+    pledges: cover.pledges,
     costs,
+    secured: secured_line(cover.pledges, claims),
     classes: class_lines(estate, claims),
     creditors: creditor_lines(opened, claims),
     claims,
@@ -82,19 +112,47 @@ pub fn distribute(estate: Estate) -> Distribution {
   }
 }
 
-fn pay_costs(estate: Estate, fund: Amount) -> List<CostLine> {
-  paid = pro_rata(fund, estate.costs.map(cost => cost.amount))
-  List.filled_by(paid.size, at => CostLine {
-    name: estate.costs[at].name,
-    amount: estate.costs[at].amount,
-    paid: paid[at],
+fn sale_costs_paid(asset: Asset) -> Amount { min(asset.sale_costs, asset.proceeds) }
+
+fn asset_lines(estate: Estate, cover: Cover) -> List<AssetLine> {
+  List.filled_by(estate.assets.size, at => {
+    asset = estate.assets[at]
+    AssetLine {
+      name: asset.name,
+      proceeds: asset.proceeds,
+      sale_costs: sale_costs_paid(asset),
+      to_secured: asset.proceeds - sale_costs_paid(asset) - cover.spare[at],
+      to_general_funds: cover.spare[at],
+    }
   })
+}
+
+// The general funds bear the liquidation's costs, and the loss on a sale that cost more than it
+// made.
+fn pay_costs(estate: Estate, fund: Amount) -> List<CostLine> {
+  var costs = estate.costs.map(cost => CostLine { name: cost.name, amount: cost.amount, paid: 0 })
+  for asset in estate.assets {
+    loss = asset.sale_costs - sale_costs_paid(asset)
+    if loss > 0 {
+      costs.push(CostLine { name: "Loss on selling {asset.name}", amount: loss, paid: 0 })
+    }
+  }
+
+  shares = pro_rata(fund, costs.map(cost => cost.amount))
+  List.filled_by(costs.size, at => CostLine { ..costs[at], paid: shares[at] })
+}
+
+fn secured_line(pledges: [Pledge], claims: [ClaimLine]) -> ClassLine {
+  members = Set.of(pledges.map(pledge => pledge.holder)).map(at => claims[at])
+  owed = members.sum(line => line.claimed - line.set_off)
+  paid = members.sum(line => line.collateral)
+  ClassLine { name: "secured", owed, paid, cents_on_the_dollar: rate(paid, owed) }
 }
 
 fn class_lines(estate: Estate, claims: [ClaimLine]) -> List<ClassLine> {
   List.filled_by(estate.ranking.size, rank => {
     members = claims.filter(line => line.rank == rank)
-    owed = members.sum(line => line.claimed - line.set_off)
+    owed = members.sum(line => line.unsecured())
     paid = members.sum(line => line.dividend)
     ClassLine { name: estate.ranking[rank], owed, paid, cents_on_the_dollar: rate(paid, owed) }
   })
@@ -116,7 +174,7 @@ fn creditor_lines(opened: Books, claims: [ClaimLine]) -> List<CreditorLine> {
     creditor.claimed += line.claimed
     creditor.set_off += line.set_off
     creditor.still_owes -= line.set_off
-    creditor.paid += line.dividend
+    creditor.paid += line.collateral + line.dividend
   }
 
   creditors

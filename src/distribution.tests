@@ -99,3 +99,44 @@ test "a creditor who owes more than it's owed gets nothing, and still owes the r
   expect found.payments() == [0, 80]
   expect found.creditors[0].still_owes == 30
 }
+
+test "a secured claim's shortfall joins the ordinary class, behind the preferred" {
+  found = distribute(Estate {
+    company: "Co",
+    ranking: ["wages", "ordinary"],
+    assets: [Asset { name: "van", proceeds: 70, sale_costs: 10, secures: ["Bank"] }, cash(60)],
+    claims: [owed_to("Bank", 100), owed_to("Ann", 10, "wages"), owed_to("Acme", 60)],
+  })
+
+  expect found.payments() == [80, 10, 30]
+  expect found.secured.cents_on_the_dollar == some(60)
+  expect found.classes[1].owed == 100 and found.rates() == [some(100), some(50)]
+}
+
+test "a debt is offset before collateral is used, and what's spare joins the general funds" {
+  found = distribute(Estate {
+    company: "Co",
+    assets: [Asset { name: "van", proceeds: 100, secures: ["Bank"] }],
+    claims: [owed_to("Bank", 100), owed_to("Acme", 60)],
+    debts_to_company: [Debt { creditor: "Bank", amount: 30 }],
+  })
+
+  expect found.payments() == [70, 30]
+}
+
+test "general costs don't touch collateral, and a loss on a sale is one of them" {
+  found = distribute(Estate {
+    company: "Co",
+    assets: [
+      Asset { name: "van", proceeds: 50, secures: ["Bank"] },
+      Asset { name: "scrap", proceeds: 5, sale_costs: 15, secures: ["Bank"] },
+      cash(20),
+    ],
+    costs: [Cost { name: "fee", amount: 30 }],
+    claims: [owed_to("Bank", 100)],
+  })
+
+  expect found.payments() == [50]
+  expect found.assets[1].sale_costs == 5
+  expect found.costs[1] == CostLine { name: "Loss on selling scrap", amount: 10, paid: 5 }
+}

@@ -10,7 +10,8 @@ fn is_name(text: Str) -> Bool {
   not unicode.trim(text).is_empty() and not text.char_list().any(c => c.is_unsafe_to_print())
 }
 
-// The class that every ranking has, and that a claim is in unless it names another.
+// Every ranking has this class. It takes the shortfalls of secured claims, and claims with no
+// class.
 pub const ordinary = "ordinary"
 
 pub data Estate {
@@ -24,7 +25,12 @@ pub data Estate {
 
 pub Estate is Json
 
-pub data Asset { name: Name, proceeds: Amount }
+pub data Asset {
+  name: Name,
+  proceeds: Amount,
+  sale_costs: Amount = 0,    // these come off the proceeds ahead of the secured claims
+  secures: List<Name> = [],  // the ids of the claims secured on it, first pledge first
+}
 
 // A cost of the liquidation, which comes out of the general funds ahead of every class.
 pub data Cost { name: Name, amount: Amount }

@@ -1,10 +1,12 @@
 // Lays a distribution out for people to read.
 import unicode { Align }
-import ./distribution { Distribution }
+import ./distribution { ClassLine, Distribution }
 import ./money { Money }
 
 pub fn render(found: Distribution) -> Text {
   var report = "Distribution for {found.company}\n"
+  report += assets(found)
+  report += pledges(found)
   report += costs(found)
   report += classes(found)
   report += claims(found)
@@ -13,13 +15,35 @@ pub fn render(found: Distribution) -> Text {
   report + totals(found)
 }
 
+fn assets(found: Distribution) -> Text {
+  rows: List<List<Text>> = found.assets.map(asset => [
+    asset.name,
+    show(asset.proceeds),
+    show(asset.sale_costs),
+    show(asset.to_secured),
+    show(asset.to_general_funds),
+  ])
+  section(["ASSET", "Proceeds", "Sale costs", "To secured", "To general funds"], rows)
+}
+
+fn pledges(found: Distribution) -> Text {
+  rows: List<List<Text>> = found.pledges.map(pledge => [
+    found.assets[pledge.asset].name,
+    found.claims[pledge.holder].id,
+    show(pledge.drawn),
+  ])
+  section(["COLLATERAL", "Claim", "Amount"], rows, name_columns: 2)
+}
+
 fn costs(found: Distribution) -> Text {
   rows: List<List<Text>> = found.costs.map(cost => [cost.name, show(cost.amount), show(cost.paid)])
   section(["COST", "Amount", "Paid"], rows)
 }
 
 fn classes(found: Distribution) -> Text {
-  rows: List<List<Text>> = found.classes.map(class => [
+  secured = ClassLine { ..found.secured, name: "secured (on collateral)" }
+  lines = if found.pledges.is_empty() { found.classes } else { [secured] + found.classes }
+  rows: List<List<Text>> = lines.map(class => [
     class.name,
     show(class.owed),
     show(class.paid),
@@ -35,9 +59,14 @@ fn claims(found: Distribution) -> Text {
     found.classes[line.rank].name,
     show(line.claimed),
     show(line.set_off),
+    show(line.collateral),
     show(line.dividend),
   ])
-  section(["CLAIM", "Creditor", "Class", "Claimed", "Set off", "Dividend"], rows, name_columns: 3)
+  section(
+    ["CLAIM", "Creditor", "Class", "Claimed", "Set off", "Collateral", "Dividend"],
+    rows,
+    name_columns: 3,
+  )
 }
 
 fn creditors(found: Distribution) -> Text {
@@ -57,8 +86,9 @@ fn debts(found: Distribution) -> Text {
 }
 
 fn totals(found: Distribution) -> Text {
+  sale_costs = found.assets.sum(asset => asset.sale_costs)
   rows: List<List<Text>> = [
-    ["Costs", show(found.costs.sum(cost => cost.paid))],
+    ["Costs", show(sale_costs + found.costs.sum(cost => cost.paid))],
     ["Payments to creditors", show(found.creditors.sum(creditor => creditor.paid))],
     ["Surplus to the company", show(found.surplus)],
     ["Proceeds", show(found.proceeds)],
