@@ -2,38 +2,38 @@ Distribution for Harbor Bakery Ltd
 
 ASSET             Proceeds  Sale costs  To secured  To general funds
 Building        205,000.00    5,000.00  200,000.00              0.00
-Ovens            50,000.00        0.00   36,000.00         14,000.00
+Ovens            50,000.00        0.00   50,000.00              0.00
 Stock and cash   50,000.00        0.00        0.00         50,000.00
 
 COLLATERAL  Claim         Amount
-Building    mortgage  144,000.00
-Building    loan       56,000.00
-Ovens       mortgage   36,000.00
+Building    mortgage  130,000.00
+Building    loan       70,000.00
+Ovens       mortgage   50,000.00
 
 COST                Amount      Paid
 Liquidator's fee  8,000.00  8,000.00
 
 CLASS                          Owed        Paid  Cents on the dollar
-secured (on collateral)  280,000.00  236,000.00                84.28
+secured (on collateral)  280,000.00  250,000.00                89.28
 preferred                 12,000.00   12,000.00               100.00
-ordinary                 114,000.00   44,000.00                38.59
+ordinary                 100,000.00   30,000.00                30.00
 
 CLAIM     Creditor       Class         Claimed   Set off  Collateral   Dividend
 mortgage  First Bank     ordinary   180,000.00      0.00  180,000.00       0.00
-loan      Quick Finance  ordinary   100,000.00      0.00   56,000.00  16,982.45
+loan      Quick Finance  ordinary   100,000.00      0.00   70,000.00   9,000.00
 wages     Staff          preferred   12,000.00      0.00        0.00  12,000.00
-flour     Mill & Co      ordinary    35,000.00  5,000.00        0.00  11,578.95
-rent      Quay Estates   ordinary    30,000.00      0.00        0.00  11,578.95
-director  J. Baker       ordinary    10,000.00      0.00        0.00   3,859.65
+flour     Mill & Co      ordinary    35,000.00  5,000.00        0.00   9,000.00
+rent      Quay Estates   ordinary    30,000.00      0.00        0.00   9,000.00
+director  J. Baker       ordinary    10,000.00      0.00        0.00   3,000.00
 deposit   Corner Cafe    ordinary       500.00    500.00        0.00       0.00
 
 CREDITOR          Claimed   Set off     Pay now
 First Bank     180,000.00      0.00  180,000.00
-Quick Finance  100,000.00      0.00   72,982.45
+Quick Finance  100,000.00      0.00   79,000.00
 Staff           12,000.00      0.00   12,000.00
-Mill & Co       35,000.00  5,000.00   11,578.95
-Quay Estates    30,000.00      0.00   11,578.95
-J. Baker        10,000.00      0.00    3,859.65
+Mill & Co       35,000.00  5,000.00    9,000.00
+Quay Estates    30,000.00      0.00    9,000.00
+J. Baker        10,000.00      0.00    3,000.00
 Corner Cafe        500.00    500.00        0.00
 
 STILL OWES THE COMPANY  Amount

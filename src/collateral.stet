@@ -2,6 +2,8 @@
 // secured on several assets.
 import ./money { Amount, pro_rata }
 
+part marshalling
+
 // What an asset fetched after the costs of its sale, and the claims on it, first pledge first.
 pub data Security { fund: Amount, holders: List<Size> }
 
@@ -25,6 +27,7 @@ pub fn cover(securities: [Security], owed: [Amount]) -> Cover {
     }
   }
 
+  covering.marshal()
   covering
 }
 

@@ -1,3 +1,5 @@
+import ./money { Money }
+
 fn asset(fund: Amount, take holders: List<Size>) -> Security { Security { fund, holders } }
 
 fn Cover.draws(self) -> List<Amount> { @pledges.map(pledge => pledge.drawn) }
@@ -23,4 +25,76 @@ test "later pledges on different assets bear the first in proportion" {
 test "two assets may rank the same claims differently" {
   found = cover([asset(100, [0, 1]), asset(20, [1, 0])], [60, 90])
   expect found.draws() == [60, 40, 20, 0] and found.shortfalls == [0, 30]
+}
+
+test "a claim with two assets leaves the one that a later pledge needs" {
+  found = cover([asset(100, [0, 1]), asset(100, [0])], [100, 80])
+  expect found.draws() == [20, 80, 80] and found.spare == [0, 20]
+}
+
+test "room is made through a chain of claims" {
+  found = cover([asset(100, [0, 2]), asset(100, [1, 0]), asset(100, [1])], [100, 100, 100])
+  expect found.shortfalls == [0, 0, 0]
+}
+
+test "two later pledges share what a third asset can free, whichever is listed first" {
+  owed: List<Amount> = [400, 500, 500]
+  found = cover([asset(300, [0, 1]), asset(100, [0, 2]), asset(100, [0])], owed)
+  expect found.draws() == [225, 75, 75, 25, 100]
+  other_order = cover([asset(100, [0]), asset(100, [0, 2]), asset(300, [0, 1])], owed)
+  expect other_order.shortfalls == found.shortfalls
+}
+
+type Holder = Int where 0 <= it <= 4
+type Few = Int where 0 <= it <= 40
+
+test "priorities hold, and no arrangement could pay the secured claims more" (
+  assets: [(Few, [Holder; 3]); 5],
+  pledge_counts: [u8; 5],
+  claims: [Few; 5],
+) {
+  owed = claims.map(cents => Amount(Money.units(cents)))
+  securities = List.filled_by(5, at => {
+    holders = assets[at].1[..Int(pledge_counts[at]) % 4].map(holder => Size(holder))
+    asset(Amount(Money.units(assets[at].0)), Set.of(holders).keys())
+  })
+
+  found = cover(securities, owed)
+  for at, security in securities {
+    on_it = found.pledges.filter(pledge => pledge.asset == at)
+    expect on_it.map(pledge => pledge.holder) == security.holders
+    var left = security.fund
+    for pledge in on_it {
+      left -= pledge.drawn
+      if found.shortfalls[pledge.holder] > 0 { expect left == 0 }
+    }
+
+    expect left == found.spare[at]
+  }
+
+  for holder, amount in owed {
+    drawn = found.pledges.filter(pledge => pledge.holder == holder).sum(pledge => pledge.drawn)
+    expect drawn + found.shortfalls[holder] == amount
+  }
+
+  expect found.shortfalls.sum(amount => amount) == least_shortfall(securities, owed)
+}
+
+// By Hall's theorem, that's the most by which any group's claims exceed all that secures them.
+fn least_shortfall(securities: [Security], owed: [Amount]) -> Money {
+  var worst: Money = 0
+  for group in 0..(1 << owed.size) {
+    var excess: Money = 0
+    for holder, amount in owed {
+      if (group >> holder) % 2 == 1 { excess += amount }
+    }
+
+    for security in securities {
+      if security.holders.any(holder => (group >> holder) % 2 == 1) { excess -= security.fund }
+    }
+
+    worst = max(worst, excess)
+  }
+
+  worst
 }
