@@ -14,7 +14,7 @@
     {"id": "loan", "creditor": "Quick Finance", "amount": 100000},
     {"id": "wages", "creditor": "Staff", "amount": 12000, "class": "preferred"},
     {"id": "flour", "creditor": "Mill & Co", "amount": 35000},
-    {"id": "rent", "creditor": "Quay Estates", "amount": 30000},
+    {"id": "rent", "creditor": "Quay Estates", "amount": 30000, "disputed": 12000},
     {"id": "director", "creditor": "J. Baker", "amount": 10000},
     {"id": "deposit", "creditor": "Corner Cafe", "amount": 500}
   ],

@@ -13,10 +13,10 @@ Ovens       mortgage   50,000.00
 COST                Amount      Paid
 Liquidator's fee  8,000.00  8,000.00
 
-CLASS                          Owed        Paid  Cents on the dollar
-secured (on collateral)  280,000.00  250,000.00                89.28
-preferred                 12,000.00   12,000.00               100.00
-ordinary                 100,000.00   30,000.00                30.00
+CLASS                          Owed        Paid  Reserved  Cents on the dollar
+secured (on collateral)  280,000.00  250,000.00      0.00                89.28
+preferred                 12,000.00   12,000.00      0.00               100.00
+ordinary                 100,000.00   26,400.00  3,600.00                30.00
 
 CLAIM     Creditor       Class         Claimed   Set off  Collateral   Dividend
 mortgage  First Bank     ordinary   180,000.00      0.00  180,000.00       0.00
@@ -27,20 +27,24 @@ rent      Quay Estates   ordinary    30,000.00      0.00        0.00   9,000.00
 director  J. Baker       ordinary    10,000.00      0.00        0.00   3,000.00
 deposit   Corner Cafe    ordinary       500.00    500.00        0.00       0.00
 
-CREDITOR          Claimed   Set off     Pay now
-First Bank     180,000.00      0.00  180,000.00
-Quick Finance  100,000.00      0.00   79,000.00
-Staff           12,000.00      0.00   12,000.00
-Mill & Co       35,000.00  5,000.00    9,000.00
-Quay Estates    30,000.00      0.00    9,000.00
-J. Baker        10,000.00      0.00    3,000.00
-Corner Cafe        500.00    500.00        0.00
+DISPUTE   Disputed  Reserved
+rent     12,000.00  3,600.00
+
+CREDITOR          Claimed   Set off     Pay now  Reserved
+First Bank     180,000.00      0.00  180,000.00      0.00
+Quick Finance  100,000.00      0.00   79,000.00      0.00
+Staff           12,000.00      0.00   12,000.00      0.00
+Mill & Co       35,000.00  5,000.00    9,000.00      0.00
+Quay Estates    30,000.00      0.00    5,400.00  3,600.00
+J. Baker        10,000.00      0.00    3,000.00      0.00
+Corner Cafe        500.00    500.00        0.00      0.00
 
 STILL OWES THE COMPANY  Amount
 Corner Cafe             300.00
 
 TOTALS                      Amount
 Costs                    13,000.00
-Payments to creditors   292,000.00
+Payments to creditors   288,400.00
+Reserves                  3,600.00
 Surplus to the company        0.00
 Proceeds                305,000.00

@@ -28,8 +28,8 @@ pub fn Problem.message(self) -> Text {
 
 const largest_total = Money.units(Int.max_value())
 
-// A claim, with its creditor's position in the books and its class's position in the ranking.
-pub data Entry { creditor: Size, rank: Size, amount: Amount }
+// For one claim, its creditor's position in the books and its class's position in the ranking.
+pub data Entry { creditor: Size, rank: Size }
 
 pub data Books {
   creditors: List<Text>,      // in the order of their first claims, and as those spell them
@@ -40,9 +40,6 @@ pub data Books {
 
 pub fn open(estate: Estate) -> Books {
   claim if succeeds { result.entries.size == estate.claims.size }
-  claim if succeeds {
-    every i in 0..estate.claims.size { result.entries[i].amount == estate.claims[i].amount }
-  }
 
   check_total("proceeds", estate.assets.map(asset => asset.proceeds))
   check_total(
@@ -60,7 +57,7 @@ pub fn open(estate: Estate) -> Books {
   var creditors = Index {}, entries = List<Entry>()
   for each in estate.claims {
     rank = classes.find(:class, each.class)
-    entries.push(Entry { creditor: creditors.add(each.creditor), rank, amount: each.amount })
+    entries.push(Entry { creditor: creditors.add(each.creditor), rank })
   }
 
   holders = estate.assets.map(asset => holders_of(asset, ids))

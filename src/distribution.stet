@@ -4,6 +4,7 @@ import ./books { Books }
 import ./collateral { Cover, Pledge, Security }
 import ./estate { Asset, Estate }
 import ./money { Amount, pro_rata }
+import ./reserves { Allotment, ClaimLine, Standing }
 import ./set_off
 import ./waterfall { Demand }
 
@@ -39,21 +40,9 @@ pub data ClassLine {
   name: Text,
   owed: Amount,
   paid: Amount,
-  cents_on_the_dollar: CentsOnTheDollar?,  // none if the class is owed nothing
+  reserved: Amount,
+  cents_on_the_dollar: CentsOnTheDollar?,  // paid or reserved, or none if the class is owed nothing
 }
-
-pub data ClaimLine {
-  id: Text,
-  creditor: Size,  // a position in `creditors`
-  rank: Size,      // a position in `classes`
-  claimed: Amount,
-  set_off: Amount,     // canceled by the creditor's debt to the company
-  collateral: Amount,  // from the assets that secure it
-  dividend: Amount,    // from the general funds
-}
-
-// What the claim asks of its class.
-pub fn ClaimLine.unsecured(self) -> Amount { @claimed - @set_off - @collateral }
 
 // All of one creditor's claims together. `paid` is what the liquidator sends.
 pub data CreditorLine {
@@ -61,55 +50,68 @@ pub data CreditorLine {
   claimed: Amount = 0,
   set_off: Amount = 0,
   paid: Amount = 0,
+  reserved: Amount = 0,
   still_owes: Amount,  // the rest of its debt to the company, which is yet to be collected
 }
 
 // Fails with a `books.Problem` if the estate contradicts itself.
 pub fn distribute(estate: Estate) -> Distribution {
   opened = books.open(estate)
-  offsets = set_off.offsets(opened.entries.map(entry => entry.amount), opened.mutual)
-  owed = List.filled_by(offsets.size, at => Amount(opened.entries[at].amount - offsets[at]))
+  funds = estate.assets.map(asset => Amount(asset.proceeds - sale_costs_paid(asset)))
 
-  securities = List.filled_by(estate.assets.size, at => Security {
-    fund: estate.assets[at].proceeds - sale_costs_paid(estate.assets[at]),
-    holders: opened.holders[at],
-  })
+  // Money is allotted as if every dispute were upheld. The other outcome limits what's paid now.
+  upheld = Outcome.new(opened, funds, estate.claims.map(each => each.amount))
+  rejected =
+    Outcome.new(opened, funds, estate.claims.map(each => Amount(each.amount - each.disputed)))
 
-  cover = collateral.cover(securities, owed)
-
-  free = cover.spare.sum(spare => spare)
+  free = upheld.cover.spare.sum(spare => spare)
   costs = pay_costs(estate, free)
-
-  demands = List.filled_by(owed.size, at => Demand {
+  demands = List.filled_by(estate.claims.size, at => Demand {
     rank: opened.entries[at].rank,
-    amount: cover.shortfalls[at],
+    amount: upheld.cover.shortfalls[at],
   })
 
-  general_funds = free - costs.sum(cost => cost.paid)
-  dividends = waterfall.pay_by_rank(general_funds, demands, estate.ranking.size)
+  dividends =
+    waterfall.pay_by_rank(free - costs.sum(cost => cost.paid), demands, estate.ranking.size)
 
-  claims = List.filled_by(opened.entries.size, at => ClaimLine {
-    id: estate.claims[at].id,
-    creditor: opened.entries[at].creditor,
-    rank: opened.entries[at].rank,
-    claimed: opened.entries[at].amount,
-    set_off: offsets[at],
-    collateral: owed[at] - cover.shortfalls[at],
-    dividend: dividends.shares[at],
-  })
+  claims = List.filled_by(
+    estate.claims.size,
+    at => ClaimLine.new(
+      estate.claims[at],
+      opened.entries[at],
+      upheld.standing(at),
+      rejected.standing(at),
+      dividends.shares[at],
+    ),
+  )
 
   Distribution {
     company: estate.company,
     proceeds: estate.assets.sum(asset => asset.proceeds),
-    assets: asset_lines(estate, cover),
-    pledges: cover.pledges,
+    assets: asset_lines(estate, upheld.cover),
+    pledges: upheld.cover.pledges,
     costs,
-    secured: secured_line(cover.pledges, claims),
+    secured: secured_line(upheld.cover.pledges, claims),
     classes: class_lines(estate, claims),
     creditors: creditor_lines(opened, claims),
     claims,
     surplus: dividends.left,
   }
+}
+
+// What set-off and collateral do to the claims, if those are allowed at certain amounts.
+data Outcome { owed: List<Amount>, cover: Cover }
+
+fn Outcome.new(opened: Books, funds: [Amount], allowed: [Amount]) -> Outcome {
+  offsets = set_off.offsets(allowed, opened.mutual)
+  owed = List.filled_by(allowed.size, at => Amount(allowed[at] - offsets[at]))
+  securities =
+    List.filled_by(funds.size, at => Security { fund: funds[at], holders: opened.holders[at] })
+  Outcome { cover: collateral.cover(securities, owed), owed }
+}
+
+fn Outcome.standing(self, at: Size) -> Standing {
+  Standing { owed: @owed[at], covered: @owed[at] - @cover.shortfalls[at] }
 }
 
 fn sale_costs_paid(asset: Asset) -> Amount { min(asset.sale_costs, asset.proceeds) }
@@ -145,22 +147,24 @@ fn pay_costs(estate: Estate, fund: Amount) -> List<CostLine> {
 fn secured_line(pledges: [Pledge], claims: [ClaimLine]) -> ClassLine {
   members = Set.of(pledges.map(pledge => pledge.holder)).map(at => claims[at])
   owed = members.sum(line => line.claimed - line.set_off)
-  paid = members.sum(line => line.collateral)
-  ClassLine { name: "secured", owed, paid, cents_on_the_dollar: rate(paid, owed) }
+  ClassLine.new("secured", owed, members.map(line => line.collateral))
 }
 
 fn class_lines(estate: Estate, claims: [ClaimLine]) -> List<ClassLine> {
   List.filled_by(estate.ranking.size, rank => {
     members = claims.filter(line => line.rank == rank)
     owed = members.sum(line => line.unsecured())
-    paid = members.sum(line => line.dividend)
-    ClassLine { name: estate.ranking[rank], owed, paid, cents_on_the_dollar: rate(paid, owed) }
+    ClassLine.new(estate.ranking[rank], owed, members.map(line => line.dividend))
   })
 }
 
-// This rounds down, so that only a class that's met in full shows 100.
-fn rate(recovered: Amount, owed: Amount) -> CentsOnTheDollar? {
-  CentsOnTheDollar(100).mul_div(recovered.units, owed.units, :down)
+fn ClassLine.new(name: Str, owed: Amount, allotments: [Allotment]) -> ClassLine {
+  paid = allotments.sum(allotment => allotment.paid)
+  reserved = allotments.sum(allotment => allotment.reserved)
+
+  // This rounds down, so that only a class that's met in full shows 100.
+  cents_on_the_dollar = CentsOnTheDollar(100).mul_div((paid + reserved).units, owed.units, :down)
+  ClassLine { name, owed, paid, reserved, cents_on_the_dollar }
 }
 
 fn creditor_lines(opened: Books, claims: [ClaimLine]) -> List<CreditorLine> {
@@ -174,7 +178,8 @@ fn creditor_lines(opened: Books, claims: [ClaimLine]) -> List<CreditorLine> {
     creditor.claimed += line.claimed
     creditor.set_off += line.set_off
     creditor.still_owes -= line.set_off
-    creditor.paid += line.collateral + line.dividend
+    creditor.paid += line.paid()
+    creditor.reserved += line.reserved()
   }
 
   creditors

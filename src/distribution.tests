@@ -9,6 +9,8 @@ fn owed_to(creditor: Str, amount: Amount, class: Str = "ordinary") -> Claim {
 
 fn Distribution.payments(self) -> List<Amount> { @creditors.map(creditor => creditor.paid) }
 
+fn Distribution.reserves(self) -> List<Amount> { @creditors.map(creditor => creditor.reserved) }
+
 fn Distribution.rates(self) -> List<CentsOnTheDollar?> {
   @classes.map(class => class.cents_on_the_dollar)
 }
@@ -139,4 +141,56 @@ test "general costs don't touch collateral, and a loss on a sale is one of them"
   expect found.payments() == [50]
   expect found.assets[1].sale_costs == 5
   expect found.costs[1] == CostLine { name: "Loss on selling scrap", amount: 10, paid: 5 }
+}
+
+test "a disputed amount's dividend is reserved, and the rest of the claim is paid" {
+  found = distribute(Estate {
+    company: "Co",
+    assets: [cash(150)],
+    claims: [
+      owed_to("Acme", 100),
+      Claim { ..owed_to("Bolt", 100), disputed: 40 },
+      Claim { ..owed_to("Cog", 100), disputed: 100 },
+    ],
+  })
+
+  expect found.payments() == [50, 30, 0] and found.reserves() == [0, 20, 50]
+  expect found.rates() == [some(50)]
+}
+
+test "a disputed preferred claim is reserved for in full before the next class is paid" {
+  found = distribute(Estate {
+    company: "Co",
+    ranking: ["tax", "ordinary"],
+    assets: [cash(120)],
+    claims: [Claim { ..owed_to("State", 100, "tax"), disputed: 100 }, owed_to("Acme", 100)],
+  })
+
+  expect found.payments() == [0, 20] and found.reserves() == [100, 0]
+}
+
+test "a disputed first pledge keeps its place, and its undisputed part is paid first" {
+  found = distribute(Estate {
+    company: "Co",
+    assets: [Asset { name: "van", proceeds: 70, secures: ["Bank", "Lender"] }, cash(40)],
+    claims: [Claim { ..owed_to("Bank", 100), disputed: 40 }, owed_to("Lender", 50)],
+  })
+
+  expect found.claims[0].collateral == Allotment { paid: 60, reserved: 10 }
+  expect found.payments() == [60, 25] and found.reserves() == [25, 0]
+}
+
+test "nothing is paid on a claim that set-off would cancel if a dispute failed" {
+  found = distribute(Estate {
+    company: "Co",
+    ranking: ["tax", "ordinary"],
+    assets: [cash(60)],
+    claims: [
+      owed_to("State", 100, "tax"),
+      Claim { id: "fine", creditor: "State", amount: 100, disputed: 100 },
+    ],
+    debts_to_company: [Debt { creditor: "State", amount: 100 }],
+  })
+
+  expect found.payments() == [0] and found.reserves() == [60]
 }

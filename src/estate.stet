@@ -35,7 +35,13 @@ pub data Asset {
 // A cost of the liquidation, which comes out of the general funds ahead of every class.
 pub data Cost { name: Name, amount: Amount }
 
-pub data Claim { id: Name, creditor: Name, amount: Amount, class: Name = "ordinary" }
+pub data Claim {
+  id: Name,
+  creditor: Name,
+  amount: Amount,
+  class: Name = "ordinary",
+  disputed: Amount = 0,  // how much of the amount is in dispute
+} where disputed <= amount, "can't have more in dispute than its amount"
 
 // What a creditor owes the company, and hasn't paid.
 pub data Debt { creditor: Name, amount: Amount }

@@ -52,6 +52,10 @@ test "a mistake in the estate is named, and nothing is distributed" with scenari
       with_claim(`"creditor": "Ann", "amount": 1, "class": "wages"`),
       `there's no class named "wages"`,
     )
+    expect_refusal(
+      with_claim(`"creditor": "Ann", "amount": 1, "disputed": 2`),
+      `"claims[0]": can't have more in dispute than its amount`,
+    )
   })
 }
 

@@ -26,3 +26,13 @@ pub fn pro_rata(fund: Amount, demands: [Amount]) -> List<Amount> {
     else panic("demands that exceed a fund aren't all zero")
   shares.map(share => Amount(share))
 }
+
+// Of an amount that was recovered on `whole`, returns what belongs to `portion`, rounded down.
+pub fn fraction(amount: Amount, portion: Amount, whole: Amount) -> Amount {
+  require amount <= whole and portion <= whole
+  claim result <= amount and result <= portion
+  claim if portion == whole { result == amount }
+
+  if whole == 0 { return 0 }
+  Money(amount).mul_div(portion.units, whole.units, :down) else never
+}

@@ -18,3 +18,6 @@ test "the largest amounts are shared exactly" {
   expect pro_rata(45_000_000_000_000_000.01, [60_000_000_000_000_000, 30_000_000_000_000_000])
     == [30_000_000_000_000_000.01, 15_000_000_000_000_000]
 }
+
+expect fraction(1, 2, 3) == 0.66
+expect fraction(0, 0, 0) == 0

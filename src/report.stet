@@ -10,6 +10,7 @@ pub fn render(found: Distribution) -> Text {
   report += costs(found)
   report += classes(found)
   report += claims(found)
+  report += disputes(found)
   report += creditors(found)
   report += debts(found)
   report + totals(found)
@@ -47,9 +48,10 @@ fn classes(found: Distribution) -> Text {
     class.name,
     show(class.owed),
     show(class.paid),
+    show(class.reserved),
     class.cents_on_the_dollar.map(rate => rate.text()) else "-",
   ])
-  section(["CLASS", "Owed", "Paid", "Cents on the dollar"], rows)
+  section(["CLASS", "Owed", "Paid", "Reserved", "Cents on the dollar"], rows)
 }
 
 fn claims(found: Distribution) -> Text {
@@ -59,8 +61,8 @@ fn claims(found: Distribution) -> Text {
     found.classes[line.rank].name,
     show(line.claimed),
     show(line.set_off),
-    show(line.collateral),
-    show(line.dividend),
+    show(line.collateral.total()),
+    show(line.dividend.total()),
   ])
   section(
     ["CLAIM", "Creditor", "Class", "Claimed", "Set off", "Collateral", "Dividend"],
@@ -69,14 +71,22 @@ fn claims(found: Distribution) -> Text {
   )
 }
 
+fn disputes(found: Distribution) -> Text {
+  waiting = found.claims.filter(line => line.disputed > 0 or line.reserved() > 0)
+  rows: List<List<Text>> =
+    waiting.map(line => [line.id, show(line.disputed), show(line.reserved())])
+  section(["DISPUTE", "Disputed", "Reserved"], rows)
+}
+
 fn creditors(found: Distribution) -> Text {
   rows: List<List<Text>> = found.creditors.map(creditor => [
     creditor.name,
     show(creditor.claimed),
     show(creditor.set_off),
     show(creditor.paid),
+    show(creditor.reserved),
   ])
-  section(["CREDITOR", "Claimed", "Set off", "Pay now"], rows)
+  section(["CREDITOR", "Claimed", "Set off", "Pay now", "Reserved"], rows)
 }
 
 fn debts(found: Distribution) -> Text {
@@ -90,6 +100,7 @@ fn totals(found: Distribution) -> Text {
   rows: List<List<Text>> = [
     ["Costs", show(sale_costs + found.costs.sum(cost => cost.paid))],
     ["Payments to creditors", show(found.creditors.sum(creditor => creditor.paid))],
+    ["Reserves", show(found.creditors.sum(creditor => creditor.reserved))],
     ["Surplus to the company", show(found.surplus)],
     ["Proceeds", show(found.proceeds)],
   ]
