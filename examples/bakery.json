@@ -21,5 +21,8 @@
   "debts_to_company": [
     {"creditor": "Mill & Co", "amount": 5000},
     {"creditor": "Corner Cafe", "amount": 800}
+  ],
+  "agreements": [
+    {"creditor": "J. Baker", "stands_behind": "Quick Finance"}
   ]
 }

@@ -30,13 +30,16 @@ deposit   Corner Cafe    ordinary       500.00    500.00        0.00       0.00
 DISPUTE   Disputed  Reserved
 rent     12,000.00  3,600.00
 
+HANDED OVER BY  To               Amount
+J. Baker        Quick Finance  3,000.00
+
 CREDITOR          Claimed   Set off     Pay now  Reserved
 First Bank     180,000.00      0.00  180,000.00      0.00
-Quick Finance  100,000.00      0.00   79,000.00      0.00
+Quick Finance  100,000.00      0.00   82,000.00      0.00
 Staff           12,000.00      0.00   12,000.00      0.00
 Mill & Co       35,000.00  5,000.00    9,000.00      0.00
 Quay Estates    30,000.00      0.00    5,400.00  3,600.00
-J. Baker        10,000.00      0.00    3,000.00      0.00
+J. Baker        10,000.00      0.00        0.00      0.00
 Corner Cafe        500.00    500.00        0.00      0.00
 
 STILL OWES THE COMPANY  Amount

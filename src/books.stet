@@ -3,6 +3,7 @@ import unicode
 import ./estate { Asset, Estate, ordinary }
 import ./money { Amount, Money }
 import ./set_off { Mutual }
+import ./subordination { Pair, Queue }
 
 pub type Kind = class | asset | claim | creditor
 
@@ -13,6 +14,7 @@ pub type Problem =
   | no_ordinary_class
   | pledged_to_one_claim_twice(asset: Text, id: Text)
   | secured_in_other_class(id: Text)
+  | circular_agreements(creditors: List<Text>)
   | total_too_large(Text)
 
 pub fn Problem.message(self) -> Text {
@@ -22,6 +24,8 @@ pub fn Problem.message(self) -> Text {
     :no_ordinary_class => "the ranking has to include the class \"{ordinary}\""
     :pledged_to_one_claim_twice(asset, id) => "the asset \"{asset}\" lists the claim \"{id}\" twice"
     :secured_in_other_class(id) => "the claim \"{id}\" is secured, so its shortfall is {ordinary} and it can't have another class"
+    :circular_agreements(creditors) =>
+      "the agreements go in a circle: {(creditors + [creditors[0]]).join(" stands behind ")}"
     :total_too_large(what) => "the {what} add up to more than {largest_total.text().with_commas()}"
   }
 }
@@ -36,6 +40,7 @@ pub data Books {
   entries: List<Entry>,       // one for each of the estate's claims
   holders: List<List<Size>>,  // for each asset, the claims secured on it
   mutual: List<Mutual>,       // one for each creditor
+  queue: Queue,
 }
 
 pub fn open(estate: Estate) -> Books {
@@ -68,7 +73,19 @@ pub fn open(estate: Estate) -> Books {
   }
 
   mutual = mutual_accounts(estate, creditors, entries)
-  Books { creditors: creditors.names, entries, holders, mutual }
+  queue = queue_of(estate, creditors)
+  Books { creditors: creditors.names, entries, holders, mutual, queue }
+}
+
+fn queue_of(estate: Estate, creditors: Index) -> Queue {
+  pairs = estate.agreements.map(agreement => Pair {
+    junior: creditors.find(:creditor, agreement.creditor),
+    senior: creditors.find(:creditor, agreement.stands_behind),
+  })
+
+  Queue.new(creditors.names.size, pairs) catch circle {
+    fail Problem.circular_agreements(circle.creditors.map(at => creditors.names[at]))
+  }
 }
 
 fn holders_of(asset: Asset, ids: Index) -> List<Size> {

@@ -1,4 +1,4 @@
-import ./estate { Asset, Claim, Cost, Debt, Name }
+import ./estate { Agreement, Asset, Claim, Cost, Debt, Name }
 
 fn claim_of(id: Str, creditor: Str, class: Str = "ordinary") -> Claim {
   Claim { id, creditor, amount: 10, class }
@@ -59,6 +59,27 @@ test "an asset secures known claims, once each, whose shortfalls can be ordinary
   expect open(with_van(["d"])) fails :unknown(:claim, "d")
   expect open(with_van(["a", "b", "A"])) fails :pledged_to_one_claim_twice("van", "A")
   expect open(with_van(["c"])) fails :secured_in_other_class("c")
+}
+
+fn with_agreements(pairs: [(Str, Str)]) -> Estate {
+  Estate {
+    company: "Co",
+    claims: ["Ann", "Bo", "Cy"].map(name => claim_of(name, name)),
+    agreements: pairs.map(((creditor, stands_behind)) => Agreement { creditor, stands_behind }),
+  }
+}
+
+test "agreements are between creditors, and don't go in a circle" {
+  expect open(with_agreements([("Ann", "Bob")])) fails :unknown(:creditor, "Bob")
+  expect open(with_agreements([("Anne", "Bo")])) fails :unknown(:creditor, "Anne")
+
+  var message = ""
+  _ = open(with_agreements([("Ann", "Bo"), ("Bo", "Cy"), ("Cy", "Ann")])) catch problem {
+    message = problem.message()
+  }
+
+  expect message
+    == "the agreements go in a circle: Ann stands behind Bo stands behind Cy stands behind Ann"
 }
 
 test "a total that can't be counted is refused" {

@@ -4,19 +4,22 @@ import ./books { Books }
 import ./collateral { Cover, Pledge, Security }
 import ./estate { Asset, Estate }
 import ./money { Amount, pro_rata }
+import ./payments { CreditorLine }
 import ./reserves { Allotment, ClaimLine, Standing }
 import ./set_off
+import ./subordination { Handover }
 import ./waterfall { Demand }
 
 pub data Distribution {
   company: Text,
   proceeds: Amount,
   assets: List<AssetLine>,
-  pledges: List<Pledge>,     // with positions in `assets` and `claims`
-  costs: List<CostLine>,     // those that fall on the general funds
-  secured: ClassLine,        // the secured claims, and what they get from collateral
-  classes: List<ClassLine>,  // highest first
-  claims: List<ClaimLine>,   // in the estate's order
+  pledges: List<Pledge>,      // with positions in `assets` and `claims`
+  costs: List<CostLine>,      // those that fall on the general funds
+  secured: ClassLine,         // the secured claims, and what they get from collateral
+  classes: List<ClassLine>,   // highest first
+  claims: List<ClaimLine>,    // in the estate's order
+  handovers: List<Handover>,  // under agreements, with positions in `creditors`
   creditors: List<CreditorLine>,
   surplus: Amount,  // what's paid back to the company once every cost and claim is met
 }
@@ -42,16 +45,6 @@ pub data ClassLine {
   paid: Amount,
   reserved: Amount,
   cents_on_the_dollar: CentsOnTheDollar?,  // paid or reserved, or none if the class is owed nothing
-}
-
-// All of one creditor's claims together. `paid` is what the liquidator sends.
-pub data CreditorLine {
-  name: Text,
-  claimed: Amount = 0,
-  set_off: Amount = 0,
-  paid: Amount = 0,
-  reserved: Amount = 0,
-  still_owes: Amount,  // the rest of its debt to the company, which is yet to be collected
 }
 
 // Fails with a `books.Problem` if the estate contradicts itself.
@@ -85,6 +78,8 @@ pub fn distribute(estate: Estate) -> Distribution {
     ),
   )
 
+  settled = payments.settle(opened, claims)
+
   Distribution {
     company: estate.company,
     proceeds: estate.assets.sum(asset => asset.proceeds),
@@ -93,8 +88,9 @@ pub fn distribute(estate: Estate) -> Distribution {
     costs,
     secured: secured_line(upheld.cover.pledges, claims),
     classes: class_lines(estate, claims),
-    creditors: creditor_lines(opened, claims),
     claims,
+    handovers: settled.handovers,
+    creditors: settled.creditors,
     surplus: dividends.left,
   }
 }
@@ -165,22 +161,4 @@ fn ClassLine.new(name: Str, owed: Amount, allotments: [Allotment]) -> ClassLine 
   // This rounds down, so that only a class that's met in full shows 100.
   cents_on_the_dollar = CentsOnTheDollar(100).mul_div((paid + reserved).units, owed.units, :down)
   ClassLine { name, owed, paid, reserved, cents_on_the_dollar }
-}
-
-fn creditor_lines(opened: Books, claims: [ClaimLine]) -> List<CreditorLine> {
-  var creditors = List.filled_by(opened.creditors.size, at => CreditorLine {
-    name: opened.creditors[at],
-    still_owes: opened.mutual[at].debt,
-  })
-
-  for line in claims {
-    edit creditor = creditors[line.creditor]
-    creditor.claimed += line.claimed
-    creditor.set_off += line.set_off
-    creditor.still_owes -= line.set_off
-    creditor.paid += line.paid()
-    creditor.reserved += line.reserved()
-  }
-
-  creditors
 }

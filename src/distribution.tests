@@ -1,4 +1,4 @@
-import ./estate { Asset, Claim, Cost, Debt }
+import ./estate { Agreement, Asset, Claim, Cost, Debt }
 
 fn cash(proceeds: Amount) -> Asset { Asset { name: "cash", proceeds } }
 
@@ -193,4 +193,66 @@ test "nothing is paid on a claim that set-off would cancel if a dispute failed" 
   })
 
   expect found.payments() == [0] and found.reserves() == [60]
+}
+
+fn behind(creditor: Str, stands_behind: Str) -> Agreement { Agreement { creditor, stands_behind } }
+
+test "a junior's dividend goes to its senior, and the class's rate doesn't change" {
+  found = distribute(Estate {
+    company: "Co",
+    assets: [cash(180)],
+    claims: [owed_to("Bank", 100), owed_to("Owner", 100), owed_to("Acme", 100)],
+    agreements: [behind("Owner", "Bank")],
+  })
+
+  expect found.payments() == [100, 20, 60] and found.rates() == [some(60)]
+  expect found.handovers == [Handover { junior: 1, senior: 0, amount: 40 }]
+}
+
+test "a junior hands over what its collateral brings too" {
+  found = distribute(Estate {
+    company: "Co",
+    assets: [Asset { name: "van", proceeds: 50, secures: ["Owner"] }],
+    claims: [owed_to("Bank", 30), owed_to("Owner", 100)],
+    agreements: [behind("Owner", "Bank")],
+  })
+
+  expect found.payments() == [30, 20]
+}
+
+test "what's handed to a disputed senior is reserved" {
+  found = distribute(Estate {
+    company: "Co",
+    assets: [cash(120)],
+    claims: [Claim { ..owed_to("Bank", 100), disputed: 100 }, owed_to("Owner", 100)],
+    agreements: [behind("Owner", "Bank")],
+  })
+
+  expect found.payments() == [0, 20] and found.reserves() == [100, 0]
+}
+
+test "what a disputed junior hands over is reserved" {
+  found = distribute(Estate {
+    company: "Co",
+    assets: [cash(120)],
+    claims: [owed_to("Bank", 100), Claim { ..owed_to("Owner", 100), disputed: 100 }],
+    agreements: [behind("Owner", "Bank")],
+  })
+
+  expect found.payments() == [60, 0] and found.reserves() == [40, 20]
+}
+
+test "a junior isn't paid what it would have to hand over if another junior's claim failed" {
+  found = distribute(Estate {
+    company: "Co",
+    assets: [cash(180)],
+    claims: [
+      owed_to("Bank", 100),
+      Claim { ..owed_to("Owner", 100), disputed: 100 },
+      owed_to("Aunt", 100),
+    ],
+    agreements: [behind("Owner", "Bank"), behind("Aunt", "Bank")],
+  })
+
+  expect found.payments() == [100, 0, 20] and found.reserves() == [0, 40, 20]
 }

@@ -21,6 +21,7 @@ pub data Estate {
   costs: List<Cost> = [],
   claims: List<Claim> = [],
   debts_to_company: List<Debt> = [],
+  agreements: List<Agreement> = [],
 }
 
 pub Estate is Json
@@ -45,3 +46,6 @@ pub data Claim {
 
 // What a creditor owes the company, and hasn't paid.
 pub data Debt { creditor: Name, amount: Amount }
+
+// A creditor's promise to keep nothing until another creditor has recovered in full.
+pub data Agreement { creditor: Name, stands_behind: Name }

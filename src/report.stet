@@ -11,6 +11,7 @@ pub fn render(found: Distribution) -> Text {
   report += classes(found)
   report += claims(found)
   report += disputes(found)
+  report += handovers(found)
   report += creditors(found)
   report += debts(found)
   report + totals(found)
@@ -76,6 +77,15 @@ fn disputes(found: Distribution) -> Text {
   rows: List<List<Text>> =
     waiting.map(line => [line.id, show(line.disputed), show(line.reserved())])
   section(["DISPUTE", "Disputed", "Reserved"], rows)
+}
+
+fn handovers(found: Distribution) -> Text {
+  rows: List<List<Text>> = found.handovers.map(handover => [
+    found.creditors[handover.junior].name,
+    found.creditors[handover.senior].name,
+    show(handover.amount),
+  ])
+  section(["HANDED OVER BY", "To", "Amount"], rows, name_columns: 2)
 }
 
 fn creditors(found: Distribution) -> Text {
