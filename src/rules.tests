@@ -1,0 +1,158 @@
+// Tries the rules of NOTES.md on random estates, which are small so that their features overlap.
+// Each rule is read from the estate's own names, so these also cover the matching of names.
+import random { Rng }
+import ./distribution { Distribution, distribute }
+import ./estate { Agreement, Asset, Claim, Cost, Debt, Estate, Name }
+import ./money { Amount, Money }
+
+const ranking: List<Name> = ["wages", "tax", "ordinary", "deferred"]
+
+// Some amounts are zero or equal, and the rest have odd cents.
+fn some_amount(edit rng: Rng, dollars: Int) -> Amount {
+  match rng.below(8) {
+    0 => 0
+    1 => 100
+    else => Money.units(rng.below(dollars * 100))
+  }
+}
+
+fn some_claim(edit rng: Rng, id: Str) -> Claim {
+  amount = some_amount(edit rng, 1000)
+  disputed: Money = match rng.below(6) {
+    0 => amount
+    1 => Money.units(rng.below(amount.units + 1))
+    else => 0
+  }
+
+  class = if rng.below(2) == 0 { ranking[2] } else { ranking[rng.below(4)] }
+  Claim { id, creditor: "creditor {rng.below(6)}", amount, class, disputed }
+}
+
+fn some_estate(seed: u64) -> Estate {
+  var rng = random.new(seed), made = Estate { company: "Co", ranking }
+  for at in 0..=rng.below(8) { made.claims.push(some_claim(edit rng, "claim {at}")) }
+
+  for at in 0..rng.below(6) {
+    var secures = made.claims.filter(each => each.class == "ordinary").map(each => each.id)
+    rng.shuffle(edit secures)
+    secures.truncate(rng.below(4))
+    proceeds = some_amount(edit rng, 1000)
+    made.assets.push(Asset {
+      name: "asset {at}",
+      proceeds,
+      sale_costs: some_amount(edit rng, 50),
+      secures,
+    })
+  }
+
+  for _ in 0..rng.below(3) {
+    made.costs.push(Cost { name: "fee", amount: some_amount(edit rng, 100) })
+  }
+
+  var creditors = Set.of(made.claims.map(each => each.creditor)).keys()
+  rng.shuffle(edit creditors)
+  for at, creditor in creditors {
+    if rng.below(4) == 0 {
+      made.debts_to_company.push(Debt { creditor, amount: some_amount(edit rng, 800) })
+    }
+
+    for stands_behind in creditors[..at] {
+      if rng.below(5) == 0 { made.agreements.push(Agreement { creditor, stands_behind }) }
+    }
+  }
+
+  made
+}
+
+// What a creditor is still short of, if all that it claims is upheld.
+fn Distribution.short(self, name: Str) -> Money {
+  line = @creditors.first_where(each => each.name == name) else panic("it's a creditor")
+  Money(line.claimed) - line.set_off - line.paid - line.reserved
+}
+
+test "every cent is accounted for, and nobody gets more than they're owed" (seed: u64) {
+  entered = some_estate(seed)
+  found = distribute(entered)
+  costs = found.assets.sum(asset => asset.sale_costs) + found.costs.sum(cost => cost.paid)
+  to_creditors = found.creditors.sum(line => line.paid + line.reserved)
+  expect costs + to_creditors + found.surplus == entered.assets.sum(asset => asset.proceeds)
+  expect (found.classes + [found.secured]).sum(class => class.paid + class.reserved) == to_creditors
+  expect found.pledges.sum(pledge => pledge.drawn) == found.assets.sum(asset => asset.to_secured)
+
+  for line in found.creditors {
+    claims = entered.claims.filter(each => each.creditor == line.name)
+    claimed = claims.sum(each => each.amount)
+    debt =
+      entered.debts_to_company.filter(each => each.creditor == line.name).sum(each => each.amount)
+    expect line.set_off == min(claimed, debt) and line.still_owes == debt - line.set_off
+    expect line.set_off + line.paid + line.reserved <= claimed
+    expect line.paid <= max(Money(claimed) - claims.sum(each => each.disputed) - debt, 0)
+    if found.surplus > 0 { expect found.short(line.name) == 0 }
+  }
+}
+
+test "classes are paid in order, after the costs, and each at one rate" (seed: u64) {
+  entered = some_estate(seed)
+  found = distribute(entered)
+  for at, line in found.claims {
+    rank = ranking.find(entered.claims[at].class) else panic("it's in the ranking")
+    expect line.rank == rank
+    if line.dividend.total() > 0 {
+      expect found.costs.all(cost => cost.paid == cost.amount)
+      expect found.claims.all(
+        other => other.rank >= rank or other.dividend.total() == other.unsecured()
+      )
+    }
+
+    class = found.classes[rank]
+    exact = (class.paid + class.reserved).units * line.unsecured().units
+    expect (line.dividend.total().units * class.owed.units - exact).abs() <= class.owed.units
+  }
+}
+
+test "a junior keeps nothing while its senior is short, and nobody else is affected" (seed: u64) {
+  entered = some_estate(seed)
+  found = distribute(entered)
+  without = distribute(Estate { ..entered, agreements: [] })
+  for at, line in found.creditors {
+    seniors = entered.agreements.filter(each => each.creditor == line.name)
+    if seniors.any(each => found.short(each.stands_behind) > 0) {
+      expect line.paid + line.reserved == 0
+    }
+
+    if seniors.is_empty() and not entered.agreements.any(each => each.stands_behind == line.name) {
+      expect line == without.creditors[at]
+    }
+
+    given = found.handovers.filter(each => each.junior == at).sum(each => each.amount)
+    received = found.handovers.filter(each => each.senior == at).sum(each => each.amount)
+    expect found.short(line.name) == without.short(line.name) + given - received
+    if seniors.is_empty() { expect given == 0 }
+  }
+}
+
+// Each claim's share may be rounded the other way in the second distribution.
+const rounding_per_claim: Money = 0.01
+
+test "however the disputes end, nobody has to give money back" (seed: u64, verdicts: u64) {
+  entered = some_estate(seed)
+  var rng = random.new(verdicts), decided = copy entered
+  for edit each in decided.claims {
+    rejected = [0, each.disputed.units, rng.below(each.disputed.units + 1)][rng.below(3)]
+    each = Claim { ..each, amount: each.amount - Money.units(rejected), disputed: 0 }
+  }
+
+  now = distribute(entered)
+  final = distribute(decided)
+  for at, line in final.creditors {
+    expect line.reserved == 0
+    expect now.creditors[at].paid <= line.paid + rounding_per_claim * entered.claims.size
+  }
+}
+
+test "if every dispute is upheld, each reserve is exactly enough" (seed: u64) {
+  entered = some_estate(seed)
+  upheld = Estate { ..entered, claims: entered.claims.map(each => Claim { ..each, disputed: 0 }) }
+  expect distribute(upheld).creditors.map(line => line.paid)
+    == distribute(entered).creditors.map(line => Amount(line.paid + line.reserved))
+}
