@@ -1,8 +1,9 @@
 // Pays secured claims from their collateral. An asset may secure several claims, and a claim may be
 // secured on several assets.
+import graph
 import ./money { Amount, pro_rata }
 
-part marshalling
+part assurance, marshalling
 
 // What an asset fetched after the costs of its sale, and the claims on it, first pledge first.
 pub data Security { fund: Amount, holders: List<Size> }
@@ -14,8 +15,10 @@ pub type Cover {
   pub readonly pledges: List<Pledge>,     // by asset, and then in order of priority
   pub readonly spare: List<Amount>,       // what's left of each asset
   pub readonly shortfalls: List<Amount>,  // what's left of each claim
-  on_asset: List<List<Size>>,             // each asset's pledges, as positions in `pledges`
-  of_holder: List<List<Size>>,            // each claim's
+  owed: List<Amount>,
+  unmarshalled: List<Amount> = [],  // the shortfalls before marshalling
+  on_asset: List<List<Size>>,       // each asset's pledges, as positions in `pledges`
+  of_holder: List<List<Size>>,      // each claim's
 }
 
 // `owed` has an amount for every claim. One that has no security is all shortfall.
@@ -27,9 +30,12 @@ pub fn cover(securities: [Security], owed: [Amount]) -> Cover {
     }
   }
 
+  covering.unmarshalled = covering.shortfalls
   covering.marshal()
   covering
 }
+
+pub fn Cover.covered(self, holder: Size) -> Amount { @owed[holder] - @shortfalls[holder] }
 
 // Lists every asset's first pledge, then every asset's second, and so on. Paying them in that order
 // respects each asset's priorities, even where two assets rank the same claims differently.
@@ -58,7 +64,7 @@ fn Cover.new(securities: [Security], owed: [Amount]) -> Cover {
   }
 
   spare = securities.map(security => security.fund)
-  Cover { pledges, spare, shortfalls: copy owed, on_asset, of_holder }
+  Cover { pledges, spare, shortfalls: copy owed, owed: copy owed, on_asset, of_holder }
 }
 
 // Spreads a claim over assets by what's left of each, so that it weighs evenly on the later

@@ -50,43 +50,43 @@ pub data ClassLine {
 // Fails with a `books.Problem` if the estate contradicts itself.
 pub fn distribute(estate: Estate) -> Distribution {
   opened = books.open(estate)
-  funds = estate.assets.map(asset => Amount(asset.proceeds - sale_costs_paid(asset)))
 
-  // Money is allotted as if every dispute were upheld. The other outcome limits what's paid now.
-  upheld = Outcome.new(opened, funds, estate.claims.map(each => each.amount))
-  rejected =
-    Outcome.new(opened, funds, estate.claims.map(each => Amount(each.amount - each.disputed)))
-
-  free = upheld.cover.spare.sum(spare => spare)
+  // Money is allotted as if every dispute were upheld.
+  owed = set_off.balances(estate.claims.map(each => each.amount), opened.mutual)
+  cover = collateral.cover(securities(estate, opened), owed)
+  free = cover.spare.sum(spare => spare)
   costs = pay_costs(estate, free)
   demands = List.filled_by(estate.claims.size, at => Demand {
     rank: opened.entries[at].rank,
-    amount: upheld.cover.shortfalls[at],
+    amount: cover.shortfalls[at],
   })
 
   dividends =
     waterfall.pay_by_rank(free - costs.sum(cost => cost.paid), demands, estate.ranking.size)
 
-  claims = List.filled_by(
-    estate.claims.size,
-    at => ClaimLine.new(
-      estate.claims[at],
-      opened.entries[at],
-      upheld.standing(at),
-      rejected.standing(at),
-      dividends.shares[at],
-    ),
-  )
+  // Only what would be due however the disputes end is paid now.
+  certain = certain_amounts(estate, opened, owed)
+  assured = cover.assured(certain)
+  claims = List.filled_by(estate.claims.size, at => {
+    standing = Standing {
+      owed: owed[at],
+      certain: certain[at],
+      covered: cover.covered(at),
+      assured: assured[at],
+    }
+
+    ClaimLine.new(estate.claims[at], opened.entries[at], standing, dividends.shares[at])
+  })
 
   settled = payments.settle(opened, claims)
 
   Distribution {
     company: estate.company,
     proceeds: estate.assets.sum(asset => asset.proceeds),
-    assets: asset_lines(estate, upheld.cover),
-    pledges: upheld.cover.pledges,
+    assets: asset_lines(estate, cover),
+    pledges: cover.pledges,
     costs,
-    secured: secured_line(upheld.cover.pledges, claims),
+    secured: secured_line(cover.pledges, claims),
     classes: class_lines(estate, claims),
     claims,
     handovers: settled.handovers,
@@ -95,19 +95,20 @@ pub fn distribute(estate: Estate) -> Distribution {
   }
 }
 
-// What set-off and collateral do to the claims, if those are allowed at certain amounts.
-data Outcome { owed: List<Amount>, cover: Cover }
+// What's left of each claim after set-off, if every dispute fails.
+fn certain_amounts(estate: Estate, opened: Books, owed: [Amount]) -> List<Amount> {
+  undisputed = estate.claims.map(each => Amount(each.amount - each.disputed))
+  balances = set_off.balances(undisputed, opened.mutual)
 
-fn Outcome.new(opened: Books, funds: [Amount], allowed: [Amount]) -> Outcome {
-  offsets = set_off.offsets(allowed, opened.mutual)
-  owed = List.filled_by(allowed.size, at => Amount(allowed[at] - offsets[at]))
-  securities =
-    List.filled_by(funds.size, at => Security { fund: funds[at], holders: opened.holders[at] })
-  Outcome { cover: collateral.cover(securities, owed), owed }
+  // The two set-offs may round an odd cent different ways.
+  List.filled_by(owed.size, at => min(balances[at], owed[at]))
 }
 
-fn Outcome.standing(self, at: Size) -> Standing {
-  Standing { owed: @owed[at], covered: @owed[at] - @cover.shortfalls[at] }
+fn securities(estate: Estate, opened: Books) -> List<Security> {
+  List.filled_by(estate.assets.size, at => Security {
+    fund: estate.assets[at].proceeds - sale_costs_paid(estate.assets[at]),
+    holders: opened.holders[at],
+  })
 }
 
 fn sale_costs_paid(asset: Asset) -> Amount { min(asset.sale_costs, asset.proceeds) }

@@ -256,3 +256,46 @@ test "a junior isn't paid what it would have to hand over if another junior's cl
 
   expect found.payments() == [100, 0, 20] and found.reserves() == [0, 40, 20]
 }
+
+// A random search found this. With both disputes upheld or both rejected, E's collateral covers at
+// least 829.60. With just one rejected it covers less.
+test "money from marshalling waits while a dispute could send it to another claim" {
+  var entered = Estate {
+    company: "Co",
+    assets: [
+      Asset { name: "0", proceeds: 29.06, secures: ["C", "E"] },
+      Asset { name: "1", proceeds: 261.81, secures: ["C", "F", "A"] },
+      Asset { name: "2", proceeds: 552.32, secures: ["C", "A", "D"] },
+      Asset { name: "3", proceeds: 573.46, secures: ["E", "D", "B"] },
+      Asset { name: "4", proceeds: 791.16, secures: ["F", "A", "E"] },
+    ],
+    claims: [
+      Claim { ..owed_to("A", 582.38), disputed: 582.38 },
+      owed_to("B", 64.96),
+      Claim { ..owed_to("C", 100), disputed: 100 },
+      owed_to("D", 511.42),
+      owed_to("E", 888.63),
+      owed_to("F", 613.62),
+    ],
+  }
+
+  now = distribute(entered).creditors[4]
+  entered.claims[0] = owed_to("A", 582.38)
+  entered.claims[2] = owed_to("C", 0)
+  in_the_end = distribute(entered).creditors[4]
+  expect now.paid + now.reserved == 829.60 and in_the_end.paid == 790.76
+  expect now.paid <= in_the_end.paid
+}
+
+test "money from marshalling is paid if no other claim could compete for it" {
+  found = distribute(Estate {
+    company: "Co",
+    assets: [
+      Asset { name: "shop", proceeds: 100, secures: ["Bank", "Lender"] },
+      Asset { name: "van", proceeds: 50, secures: ["Bank"] },
+    ],
+    claims: [Claim { ..owed_to("Bank", 90), disputed: 10 }, owed_to("Lender", 100)],
+  })
+
+  expect found.payments() == [80, 60] and found.reserves() == [10, 0]
+}

@@ -8,8 +8,13 @@ pub data Allotment { paid: Amount, reserved: Amount }
 
 pub fn Allotment.total(self) -> Amount { @paid + @reserved }
 
-// What a claim is owed after set-off, and how much of that its collateral covers.
-pub data Standing { owed: Amount, covered: Amount } where covered <= owed
+// Where a claim stands after set-off and collateral.
+pub data Standing {
+  owed: Amount,     // if every dispute is upheld
+  covered: Amount,  // how much of that its collateral covers
+  certain: Amount,  // what it's owed however the disputes end
+  assured: Amount,  // what its collateral covers however they end
+} where assured <= covered <= owed and assured <= certain <= owed
 
 // What one claim gets, with every figure worked out as if all disputed amounts were upheld.
 pub data ClaimLine {
@@ -24,34 +29,30 @@ pub data ClaimLine {
   dividend: Allotment,    // from the general funds
 }
 
-// `upheld` and `rejected` are the claim's standing if every disputed amount is, or isn't, allowed.
 pub fn ClaimLine.new(
   entered: Claim,
   entry: Entry,
-  upheld: Standing,
-  rejected: Standing,
+  standing: Standing,
   dividend: Amount,
 ) -> ClaimLine {
-  require upheld.owed <= entered.amount and dividend <= upheld.owed - upheld.covered
+  require standing.owed <= entered.amount and dividend <= standing.owed - standing.covered
 
   // Nothing is paid on an amount that may not be owed.
-  claim result.collateral.paid + result.dividend.paid <= rejected.owed
+  claim result.collateral.paid + result.dividend.paid <= standing.certain
 
   // Collateral goes to the certain part first. A dividend is at one rate on both parts.
-  certain = min(upheld.owed, rejected.owed)
-  from_collateral = min(upheld.covered, rejected.covered)
-  certain_shortfall = max(Money(certain) - upheld.covered, 0)
-  from_dividend = fraction(dividend, certain_shortfall, upheld.owed - upheld.covered)
+  certain_shortfall = max(Money(standing.certain) - standing.covered, 0)
+  paid = fraction(dividend, certain_shortfall, standing.owed - standing.covered)
   ClaimLine {
     id: entered.id,
     creditor: entry.creditor,
     rank: entry.rank,
     claimed: entered.amount,
     disputed: entered.disputed,
-    set_off: entered.amount - upheld.owed,
-    certain,
-    collateral: Allotment { paid: from_collateral, reserved: upheld.covered - from_collateral },
-    dividend: Allotment { paid: from_dividend, reserved: dividend - from_dividend },
+    set_off: entered.amount - standing.owed,
+    certain: standing.certain,
+    collateral: Allotment { paid: standing.assured, reserved: standing.covered - standing.assured },
+    dividend: Allotment { paid, reserved: dividend - paid },
   }
 }
 
