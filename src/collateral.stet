@@ -3,7 +3,7 @@
 import graph
 import ./money { Amount, pro_rata }
 
-part assurance, marshalling
+part collateral_assurance, marshalling
 
 // What an asset fetched after the costs of its sale, and the claims on it, first pledge first.
 pub data Security { fund: Amount, holders: List<Size> }

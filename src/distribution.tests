@@ -299,3 +299,55 @@ test "money from marshalling is paid if no other claim could compete for it" {
 
   expect found.payments() == [80, 60] and found.reserves() == [10, 0]
 }
+
+// A random search found a larger case of this. Owner has to make up what Aunt hands to Bank.
+test "a junior isn't paid what it would owe if its own dispute failed and its senior's didn't" {
+  var entered = Estate {
+    company: "Co",
+    assets: [cash(1760)],
+    claims: [
+      owed_to("Bank", 1000),
+      Claim { ..owed_to("Aunt", 200), disputed: 200 },
+      Claim { ..owed_to("Owner", 500), disputed: 20 },
+      owed_to("Uncle", 500),
+    ],
+    agreements: [behind("Aunt", "Bank"), behind("Owner", "Aunt"), behind("Uncle", "Bank")],
+  }
+
+  now = distribute(entered).creditors[2]
+  entered.claims[1] = owed_to("Aunt", 200)
+  entered.claims[2] = owed_to("Owner", 480)
+  expect 0 < now.paid <= distribute(entered).creditors[2].paid
+}
+
+test "an outsider's dispute doesn't hold up a junior's money for its two seniors" {
+  found = distribute(Estate {
+    company: "Co",
+    assets: [cash(200)],
+    claims: [
+      owed_to("Bank", 100),
+      owed_to("Fund", 100),
+      owed_to("Owner", 100),
+      Claim { ..owed_to("Acme", 100), disputed: 100 },
+    ],
+    agreements: [behind("Owner", "Bank"), behind("Owner", "Fund")],
+  })
+
+  expect found.payments() == [75, 75, 0, 0] and found.reserves() == [0, 0, 0, 50]
+}
+
+test "an outsider's dispute doesn't hold up a chain of agreements" {
+  found = distribute(Estate {
+    company: "Co",
+    assets: [cash(200)],
+    claims: [
+      owed_to("Bank", 100),
+      owed_to("Fund", 100),
+      owed_to("Owner", 100),
+      Claim { ..owed_to("Acme", 100), disputed: 100 },
+    ],
+    agreements: [behind("Owner", "Fund"), behind("Fund", "Bank")],
+  })
+
+  expect found.payments() == [100, 50, 0, 0] and found.reserves() == [0, 0, 0, 50]
+}

@@ -1,8 +1,8 @@
 // Adds up each creditor's claims, and applies the agreements, to get one payment and one reserve.
 import ./books { Books }
-import ./money { Amount, fraction }
+import ./money { Amount }
 import ./reserves { ClaimLine }
-import ./subordination { Account, Handover }
+import ./subordination { Account, Handover, Prospect }
 
 pub data CreditorLine {
   name: Text,
@@ -22,6 +22,7 @@ data Totals {
   certain: Amount = 0,
   paid: Amount = 0,
   reserved: Amount = 0,
+  reserved_dividends: Amount = 0,
 }
 
 pub fn settle(opened: Books, claims: [ClaimLine]) -> Settlement {
@@ -34,17 +35,10 @@ pub fn settle(opened: Books, claims: [ClaimLine]) -> Settlement {
 
   handovers = opened.queue.turn_over(edit allotted)
 
-  // A reserve may never reach its creditor, and another junior would then have to hand over more.
-  // So what can be paid now is found by applying the agreements again, without the reserves.
-  var cash = totals.map(each => Account {
-    owed: each.claimed - each.set_off - each.reserved,
-    kept: each.paid,
-  })
-
-  _ = opened.queue.turn_over(edit cash)
+  safe = opened.queue.safe_to_pay(totals.map(each => each.prospect()))
 
   creditors = List.filled_by(totals.size, at => {
-    paid = min(payable(cash[at], totals[at].certain), allotted[at].total())
+    paid = min(safe[at], allotted[at].total())
     CreditorLine {
       name: opened.creditors[at],
       claimed: totals[at].claimed,
@@ -58,12 +52,15 @@ pub fn settle(opened: Books, claims: [ClaimLine]) -> Settlement {
   Settlement { creditors, handovers }
 }
 
-// What a senior is handed is treated like a dividend: the disputed part's share of it has to wait.
-fn payable(cash: Account, certain: Amount) -> Amount {
-  require cash.kept <= certain
-  claim result <= certain
-
-  cash.kept + fraction(cash.received, min(certain, cash.owed) - cash.kept, cash.owed - cash.kept)
+// Reserved collateral may yet go to another claim, so only a reserved dividend lessens the need.
+fn Totals.prospect(self) -> Prospect {
+  owed = @claimed - @set_off
+  Prospect {
+    certain: @certain,
+    own: @paid,
+    need: owed - @paid - @reserved_dividends,
+    is_in_doubt: @certain < owed or @reserved > 0,
+  }
 }
 
 fn totals_by_creditor(creditor_count: Size, claims: [ClaimLine]) -> List<Totals> {
@@ -75,6 +72,7 @@ fn totals_by_creditor(creditor_count: Size, claims: [ClaimLine]) -> List<Totals>
     total.certain += line.certain
     total.paid += line.paid()
     total.reserved += line.reserved()
+    total.reserved_dividends += line.dividend.reserved
   }
 
   totals

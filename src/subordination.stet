@@ -1,7 +1,9 @@
 // Carries out agreements to stand behind another creditor. The junior hands over what it recovers
 // until the senior is whole, so creditors outside the agreement neither gain nor lose.
 import graph { Graph }
-import ./money { Amount, Money, pro_rata }
+import ./money { Amount, Money, fraction, pro_rata }
+
+part subordination_assurance
 
 // Two creditors, by their positions.
 pub data Pair { junior: Size, senior: Size }
@@ -12,13 +14,14 @@ pub data Circle { creditors: List<Size> }
 // Who stands behind whom.
 pub type Queue {
   behind: List<List<Size>>,  // for each creditor, those who stand directly behind it
+  ahead: List<List<Int>>,    // and those whom it stands directly behind
   tiers: List<List<Size>>,   // each creditor is in a later tier than all whom it stands behind
 }
 
 pub fn Queue.new(creditor_count: Size, agreements: [Pair]) -> Queue {
   var behind = List.filled(creditor_count, List<Size>())
   var ahead = List.filled(creditor_count, List<Int>())
-  for pair in agreements {
+  for pair in Set.of(agreements) {
     behind[pair.senior].push(pair.junior)
     ahead[pair.junior].push(pair.senior)
   }
@@ -35,7 +38,7 @@ pub fn Queue.new(creditor_count: Size, agreements: [Pair]) -> Queue {
     tiers[depth].push(creditor)
   }
 
-  Queue { behind, tiers }
+  Queue { behind, ahead, tiers }
 }
 
 // What a creditor is owed, what it has kept of its own recovery, and what others have handed to it.

@@ -1,0 +1,75 @@
+// How much a creditor is sure of under the agreements, while some claims are still in dispute.
+part of subordination
+
+// A creditor before any handover. Each figure holds however the disputes end.
+pub data Prospect {
+  certain: Amount,    // the least that it's owed
+  own: Amount,        // the least that it recovers by itself
+  need: Amount,       // the most that it's short of
+  is_in_doubt: Bool,  // whether a dispute bears on what it's owed, or on its collateral
+} where own <= certain
+
+// Returns the most that can safely be paid now to each creditor, out of what it's allotted.
+pub fn Queue.safe_to_pay(self, prospects: [Prospect]) -> List<Amount> {
+  claim result.size == prospects.size
+  claim every i in 0..prospects.size { result[i] <= prospects[i].certain }
+
+  var safe = prospects.map(prospect => prospect.certain)
+  if not prospects.any(prospect => prospect.is_in_doubt) { return safe }
+
+  for group in @groups() {
+    if not @is_pool(group) {
+      for at in group { safe[at] = @worst_case(at, prospects) }
+    } else if group.any(at => prospects[at].is_in_doubt) {
+      juniors_have = group.filter(at => @is_junior(at)).sum(at => prospects[at].own)
+      seniors_need = group.filter(at => not @is_junior(at)).sum(at => prospects[at].need)
+      for at in group {
+        safe[at] = least_from_pool(prospects[at], @is_junior(at), juniors_have, seniors_need)
+      }
+    }
+  }
+
+  safe
+}
+
+// Lists the creditors whom agreements link together. One who has no agreement is a group of one.
+fn Queue.groups(self) -> List<List<Size>> {
+  links = Graph.of_lists(@ahead).connected_components()
+  links.to_lists().map(group => group.map(at => Size(at)))
+}
+
+fn Queue.is_junior(self, creditor: Size) -> Bool { not @ahead[creditor].is_empty() }
+
+// In a pool, every junior stands behind every senior and nobody is both. Most groups are pools, and
+// in one, a dispute that fails never costs another creditor anything.
+fn Queue.is_pool(self, group: [Size]) -> Bool {
+  senior_count = group.count(at => not @is_junior(at))
+  group.all(
+    at => not @is_junior(at) or (@behind[at].is_empty() and @ahead[at].size == senior_count)
+  )
+}
+
+fn least_from_pool(
+  prospect: Prospect,
+  is_junior: Bool,
+  juniors_have: Amount,
+  seniors_need: Amount,
+) -> Amount {
+  handed = min(juniors_have, seniors_need)
+  if is_junior {
+    return fraction(juniors_have - handed, prospect.own, juniors_have)
+  }
+
+  prospect.own + fraction(handed, min(prospect.certain - prospect.own, prospect.need), seniors_need)
+}
+
+// In any other group, even an outsider's dispute can shift the shares either way. But a creditor
+// who ends up short has all that it and its juniors recovered, less what their other seniors took.
+fn Queue.worst_case(self, creditor: Size, prospects: [Prospect]) -> Amount {
+  side = graph.reachable([creditor], at => @behind[at])
+  rivals =
+    graph.reachable(side.keys(), at => @ahead[at].map(senior => Size(senior))).difference(side)
+  recovered: Money = side.keys().sum(at => prospects[at].own)
+  left = max(recovered - rivals.keys().sum(at => prospects[at].need), 0)
+  min(left, prospects[creditor].certain)
+}
