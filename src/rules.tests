@@ -7,6 +7,14 @@ import ./money { Amount, Money }
 
 const ranking: List<Name> = ["wages", "tax", "ordinary", "deferred"]
 
+// Tangles of pledges or of agreements hardly ever come up in an even mix, so each has its own
+// shape.
+table Shape       | assets: Int | most_pledges: Int | ordinary_in_ten: Int | agreements_in_ten: Int {
+  mixed           | 5           | 3                 | 5                    | 2
+  many_pledges    | 7           | 4                 | 10                   | 1
+  many_agreements | 7           | 1                 | 5                    | 4
+}
+
 // Some amounts are zero or equal, and the rest have odd cents.
 fn some_amount(edit rng: Rng, dollars: Int) -> Amount {
   match rng.below(8) {
@@ -16,7 +24,7 @@ fn some_amount(edit rng: Rng, dollars: Int) -> Amount {
   }
 }
 
-fn some_claim(edit rng: Rng, id: Str) -> Claim {
+fn some_claim(edit rng: Rng, id: Str, shape: Shape) -> Claim {
   amount = some_amount(edit rng, 1000)
   disputed: Money = match rng.below(6) {
     0 => amount
@@ -24,18 +32,20 @@ fn some_claim(edit rng: Rng, id: Str) -> Claim {
     else => 0
   }
 
-  class = if rng.below(2) == 0 { ranking[2] } else { ranking[rng.below(4)] }
-  Claim { id, creditor: "creditor {rng.below(6)}", amount, class, disputed }
+  class = if rng.below(10) < shape.ordinary_in_ten { ranking[2] } else { ranking[rng.below(4)] }
+  creditor = if shape is :mixed { "creditor {rng.below(6)}" } else { Text(id) }
+  Claim { id, creditor, amount, class, disputed }
 }
 
 fn some_estate(seed: u64) -> Estate {
   var rng = random.new(seed), made = Estate { company: "Co", ranking }
-  for at in 0..=rng.below(8) { made.claims.push(some_claim(edit rng, "claim {at}")) }
+  shape = Shape.all[rng.below(3)]
+  for at in 0..=rng.below(8) { made.claims.push(some_claim(edit rng, "claim {at}", shape)) }
 
-  for at in 0..rng.below(6) {
+  for at in 0..rng.below(shape.assets + 1) {
     var secures = made.claims.filter(each => each.class == "ordinary").map(each => each.id)
     rng.shuffle(edit secures)
-    secures.truncate(rng.below(4))
+    secures.truncate(rng.below(shape.most_pledges + 1))
     proceeds = some_amount(edit rng, 1000)
     made.assets.push(Asset {
       name: "asset {at}",
@@ -57,7 +67,9 @@ fn some_estate(seed: u64) -> Estate {
     }
 
     for stands_behind in creditors[..at] {
-      if rng.below(5) == 0 { made.agreements.push(Agreement { creditor, stands_behind }) }
+      if rng.below(10) < shape.agreements_in_ten {
+        made.agreements.push(Agreement { creditor, stands_behind })
+      }
     }
   }
 
