@@ -1,0 +1,81 @@
+#!/usr/bin/env python3
+"""Runs large estates through the built program, $PROGRAM, and checks that each adds up."""
+import json
+import os
+import random
+import subprocess
+import sys
+import time
+from decimal import Decimal
+
+SCALE = int(sys.argv[1]) if len(sys.argv) > 1 else 1
+rng = random.Random(1)
+
+
+def claim(name, amount=None, **more):
+    return {"id": name, "creditor": name, "amount": amount or rng.randint(100, 10_000), **more}
+
+
+def asset(number, proceeds, *secures):
+    return {"name": f"asset {number}", "proceeds": proceeds, "secures": secures}
+
+
+def retailer():
+    """Very many small creditors, with some of every feature."""
+    count = 100_000 * SCALE
+    claims = [claim(f"c{n}", disputed=50 * (n % 20 == 0)) for n in range(count)]
+    for each in claims[::10]:
+        each["class"] = "wages"
+    return {
+        "ranking": ["wages", "ordinary"],
+        "assets": [asset(0, count * 1_000)]
+        + [asset(n, 8_000, f"c{n}", f"c{n + 1}") for n in range(1, count, 50)],
+        "claims": claims,
+        "debts_to_company": [{"creditor": f"c{n}", "amount": 700} for n in range(0, count, 7)],
+        "agreements": [{"creditor": "c3", "stands_behind": f"c{n}"} for n in range(4, count, 3)],
+    }
+
+
+def blanket_pledge():
+    """A bank is first on every asset, and half of them are pledged again."""
+    count = 2_000 * SCALE
+    return {
+        "assets": [asset(n, 1_000, "bank", *[f"c{n}"] * (n % 2)) for n in range(count)],
+        "claims": [claim("bank", count * 700, disputed=1)] + [claim(f"c{n}") for n in range(count)],
+    }
+
+
+def chain_of_agreements():
+    """Each creditor stands behind the one before."""
+    count = 1_000 * SCALE
+    return {
+        "assets": [asset(0, count * 2_000)],
+        "claims": [claim(f"c{n}", disputed=n % 2) for n in range(count)],
+        "agreements": [{"creditor": f"c{n + 1}", "stands_behind": f"c{n}"} for n in range(count - 1)],
+    }
+
+
+def largest_amounts():
+    """Totals just under the most that can be counted."""
+    huge = 30_000_000_000_000_000
+    return {
+        "assets": [asset(0, huge, "a", "b"), asset(1, huge // 7, "a"), asset(2, huge)],
+        "claims": [claim("a", huge), claim("b", huge, disputed=huge // 3), claim("c", huge)],
+        "debts_to_company": [{"creditor": "c", "amount": 1}],
+        "agreements": [{"creditor": "c", "stands_behind": "b"}],
+    }
+
+
+for make in [retailer, blanket_pledge, chain_of_agreements, largest_amounts]:
+    estate = {"company": "Co", **make()}
+    text = json.dumps(estate).encode()
+    started = time.monotonic()
+    run = subprocess.run([os.environ["PROGRAM"], "--json"], input=text, stdout=subprocess.PIPE, check=True)
+    print(f"{make.__name__}: {time.monotonic() - started:.1f} s")
+
+    found = json.loads(run.stdout, parse_float=Decimal)
+    creditors = found["creditors"]
+    spent = found["surplus"] + sum(each["paid"] + each["reserved"] for each in creditors)
+    assert spent == sum(each["proceeds"] for each in estate["assets"])
+    assert all(each["set_off"] + each["paid"] + each["reserved"] <= each["claimed"] for each in creditors)
+    subprocess.run([os.environ["PROGRAM"]], input=text, stdout=subprocess.DEVNULL, check=True)
