@@ -1,7 +1,7 @@
 // Pays secured claims from their collateral. An asset may secure several claims, and a claim may be
 // secured on several assets.
 import graph
-import ./money { Amount, pro_rata }
+import ./money { Amount, pro_rata, total }
 
 part collateral_assurance, marshalling
 
@@ -12,17 +12,27 @@ pub data Security { fund: Amount, holders: List<Size> }
 pub data Pledge { asset: Size, holder: Size, drawn: Amount = 0 }
 
 pub type Cover {
+  pub readonly funds: List<Amount>,       // what each asset had at the start
+  pub readonly owed: List<Amount>,        // and what each claim was owed
   pub readonly pledges: List<Pledge>,     // by asset, and then in order of priority
   pub readonly spare: List<Amount>,       // what's left of each asset
   pub readonly shortfalls: List<Amount>,  // what's left of each claim
-  owed: List<Amount>,
-  unmarshalled: List<Amount> = [],  // the shortfalls before marshalling
-  on_asset: List<List<Size>>,       // each asset's pledges, as positions in `pledges`
-  of_holder: List<List<Size>>,      // each claim's
+  unmarshalled: List<Amount> = [],        // the shortfalls before marshalling
+  on_asset: List<List<Size>>,             // each asset's pledges, as positions in `pledges`
+  of_holder: List<List<Size>>,            // each claim's
 }
+  claim @spare.size == @funds.size and @shortfalls.size == @owed.size
+
+  // What leaves the assets is what comes off the claims.
+  claim total(@funds) - total(@spare) == total(@owed) - total(@shortfalls)
+
+  // However many assets secure a claim, they pay at most what's owed, as no shortfall is negative.
+  claim every i in 0..@owed.size { @shortfalls[i] <= @owed[i] }
 
 // `owed` has an amount for every claim. One that has no security is all shortfall.
 pub fn cover(securities: [Security], owed: [Amount]) -> Cover {
+  claim result.owed == owed and result.funds == securities.map(security => security.fund)
+
   var covering = Cover.new(securities, owed)
   for level in by_priority(covering.on_asset) {
     for holder, pledges in level.group_by(at => covering.pledges[at].holder) {
@@ -63,8 +73,16 @@ fn Cover.new(securities: [Security], owed: [Amount]) -> Cover {
     }
   }
 
-  spare = securities.map(security => security.fund)
-  Cover { pledges, spare, shortfalls: copy owed, owed: copy owed, on_asset, of_holder }
+  funds = securities.map(security => security.fund)
+  Cover {
+    funds,
+    owed: copy owed,
+    pledges,
+    spare: funds,
+    shortfalls: copy owed,
+    on_asset,
+    of_holder,
+  }
 }
 
 // Spreads a claim over assets by what's left of each, so that it weighs evenly on the later

@@ -3,8 +3,8 @@ import json { Json }
 import ./books { Books }
 import ./collateral { Cover, Pledge, Security }
 import ./estate { Asset, Estate }
-import ./money { Amount, pro_rata }
-import ./payments { CreditorLine }
+import ./money { Amount, pro_rata, total }
+import ./payments { CreditorLine, sum_for }
 import ./reserves { Allotment, ClaimLine, Standing }
 import ./set_off
 import ./subordination { Handover }
@@ -49,6 +49,45 @@ pub data ClassLine {
 
 // Fails with a `books.Problem` if the estate contradicts itself.
 pub fn distribute(estate: Estate) -> Distribution {
+  // Payments, costs and reserves equal the proceeds to the cent.
+  claim if succeeds {
+    result.creditors.sum(each => each.paid.units + each.reserved.units)
+        + result.surplus.units
+        + result.assets.sum(asset => asset.sale_costs.units)
+        + result.costs.sum(cost => cost.paid.units)
+      == estate.assets.sum(asset => asset.proceeds.units)
+  }
+
+  // No claim recovers more than its amount, or is paid on the part that's disputed.
+  claim if succeeds {
+    result.claims.size == estate.claims.size and every at, line in result.claims {
+      line.claimed == estate.claims[at].amount
+        and line.set_off.units + line.allotted() <= line.claimed.units
+        and line.collateral.paid + line.dividend.paid <= line.certain
+        and line.certain <= line.claimed - estate.claims[at].disputed
+    }
+  }
+
+  // Nor does any creditor, whatever others hand over to it.
+  claim if succeeds {
+    every at, each in result.creditors {
+      each.set_off.units + each.paid.units + each.reserved.units
+          <= sum_for(at, result.claims, line => line.claimed.units)
+        and each.paid.units <= sum_for(at, result.claims, line => line.certain.units)
+    }
+  }
+
+  // While a claim is short, neither a lower class nor the company gets any general funds.
+  claim if succeeds {
+    every line in result.claims {
+      if line.set_off.units + line.allotted() < line.claimed.units {
+        result.surplus == 0 and every lower in result.claims {
+          if lower.rank > line.rank { lower.dividend.paid == 0 and lower.dividend.reserved == 0 }
+        }
+      }
+    }
+  }
+
   opened = books.open(estate)
 
   // Money is allotted as if every dispute were upheld.
@@ -78,6 +117,13 @@ pub fn distribute(estate: Estate) -> Distribution {
     ClaimLine.new(estate.claims[at], opened.entries[at], standing, dividends.shares[at])
   })
 
+  prove claims.sum(line => line.allotted())
+    == total(owed) - total(cover.shortfalls) + total(dividends.shares)
+  prove total(cover.funds)
+    == estate.assets.sum(asset => asset.proceeds.units)
+      - estate.assets.sum(asset => sale_costs_paid(asset).units)
+  prove total(cover.spare)
+    == costs.sum(cost => cost.paid.units) + total(dividends.shares) + dividends.left.units
   settled = payments.settle(opened, claims)
 
   Distribution {
@@ -105,6 +151,10 @@ fn certain_amounts(estate: Estate, opened: Books, owed: [Amount]) -> List<Amount
 }
 
 fn securities(estate: Estate, opened: Books) -> List<Security> {
+  claim result.sum(security => security.fund.units)
+    == estate.assets.sum(asset => asset.proceeds.units)
+      - estate.assets.sum(asset => sale_costs_paid(asset).units)
+
   List.filled_by(estate.assets.size, at => Security {
     fund: estate.assets[at].proceeds - sale_costs_paid(estate.assets[at]),
     holders: opened.holders[at],
@@ -114,6 +164,9 @@ fn securities(estate: Estate, opened: Books) -> List<Security> {
 fn sale_costs_paid(asset: Asset) -> Amount { min(asset.sale_costs, asset.proceeds) }
 
 fn asset_lines(estate: Estate, cover: Cover) -> List<AssetLine> {
+  claim result.sum(line => line.sale_costs.units)
+    == estate.assets.sum(asset => sale_costs_paid(asset).units)
+
   List.filled_by(estate.assets.size, at => {
     asset = estate.assets[at]
     AssetLine {
@@ -129,6 +182,8 @@ fn asset_lines(estate: Estate, cover: Cover) -> List<AssetLine> {
 // The general funds bear the liquidation's costs, and the loss on a sale that cost more than it
 // made.
 fn pay_costs(estate: Estate, fund: Amount) -> List<CostLine> {
+  claim result.sum(cost => cost.paid.units) <= fund.units
+
   var costs = estate.costs.map(cost => CostLine { name: cost.name, amount: cost.amount, paid: 0 })
   for asset in estate.assets {
     loss = asset.sale_costs - sale_costs_paid(asset)

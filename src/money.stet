@@ -3,12 +3,15 @@
 pub type Money = Decimal(2)
 pub type Amount = Money where it >= 0, "can't be negative"
 
+// In cents, and exact however large.
+pub spec fn total(amounts: [Amount]) -> Int { amounts.sum(amount => amount.units) }
+
 // Shares a fund among demands. Each is met in full if there's enough, and otherwise in proportion.
 // Odd cents go to the shares that rounding cut most, and in a tie to the earlier one.
 pub fn pro_rata(fund: Amount, demands: [Amount]) -> List<Amount> {
-  spec whole = demands.sum(demand => demand.units)
+  spec whole = total(demands)
   claim result.size == demands.size
-  claim result.sum(share => share.units) == min(fund.units, whole)
+  claim total(result) == min(fund.units, whole)
   claim every i in 0..demands.size { result[i] <= demands[i] }
   claim if fund.units >= whole {
     every i in 0..demands.size { result[i] == demands[i] }

@@ -25,7 +25,22 @@ data Totals {
   reserved_dividends: Amount = 0,
 }
 
+// Adds up a figure over one creditor's claims.
+pub spec fn sum_for(creditor: Int, claims: [ClaimLine], figure: fn(ClaimLine) -> Int) -> Int {
+  claims.sum(line => if line.creditor == creditor { figure(line) } else { 0 })
+}
+
 pub fn settle(opened: Books, claims: [ClaimLine]) -> Settlement {
+  // The creditors get exactly what was allotted to the claims.
+  claim result.creditors.sum(each => each.paid.units + each.reserved.units)
+    == claims.sum(line => line.allotted())
+
+  claim every at, each in result.creditors {
+    each.set_off.units + each.paid.units + each.reserved.units
+        <= sum_for(at, claims, line => line.claimed.units)
+      and each.paid.units <= sum_for(at, claims, line => line.certain.units)
+  }
+
   totals = totals_by_creditor(opened.creditors.size, claims)
 
   var allotted = totals.map(each => Account {
@@ -64,6 +79,14 @@ fn Totals.prospect(self) -> Prospect {
 }
 
 fn totals_by_creditor(creditor_count: Size, claims: [ClaimLine]) -> List<Totals> {
+  claim result.size == creditor_count
+  claim result.sum(each => each.paid.units + each.reserved.units)
+    == claims.sum(line => line.allotted())
+  claim every at, each in result {
+    each.claimed.units == sum_for(at, claims, line => line.claimed.units)
+      and each.certain.units == sum_for(at, claims, line => line.certain.units)
+  }
+
   var totals = List.filled(creditor_count, Totals {})
   for line in claims {
     edit total = totals[line.creditor]

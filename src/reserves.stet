@@ -56,6 +56,14 @@ pub fn ClaimLine.new(
   }
 }
 
+// In cents, all that the claim gets, now or later, apart from set-off.
+pub spec fn ClaimLine.allotted(self) -> Int {
+  @collateral.paid.units
+    + @collateral.reserved.units
+    + @dividend.paid.units
+    + @dividend.reserved.units
+}
+
 // What the claim asks of its class.
 pub fn ClaimLine.unsecured(self) -> Amount { @claimed - @set_off - @collateral.total() }
 

@@ -52,6 +52,13 @@ pub data Handover { junior: Size, senior: Size, amount: Amount }
 // Seniors collect tier by tier, from everyone who stands behind them directly or through others. So
 // a creditor has handed over all that it must before it collects in its turn.
 pub fn Queue.turn_over(self, edit accounts: List<Account>) -> List<Handover> {
+  claim accounts.size == (old accounts).size
+  claim every i in 0..accounts.size { accounts[i].owed == (old accounts)[i].owed }
+
+  // Money only changes hands.
+  claim accounts.sum(each => each.kept.units + each.received.units)
+    == (old accounts).sum(each => each.kept.units + each.received.units)
+
   var handed = Map<Pair, Amount>()
   for tier in @tiers {
     var pairs = tier.flat_map(senior => @pairs_under(senior))

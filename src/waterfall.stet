@@ -1,5 +1,5 @@
 // Pays the general funds down the ranking of classes.
-import ./money { Amount, pro_rata }
+import ./money { Amount, pro_rata, total }
 
 // What one claim asks of the general funds. Rank 0 is the highest.
 pub data Demand { rank: Size, amount: Amount }
@@ -9,7 +9,7 @@ pub data Dividends { shares: List<Amount>, left: Amount }
 pub fn pay_by_rank(fund: Amount, demands: [Demand], rank_count: Size) -> Dividends {
   require demands.all(demand => demand.rank < rank_count)
   claim result.shares.size == demands.size
-  claim result.shares.sum(share => share.units) + result.left.units == fund.units
+  claim total(result.shares) + result.left.units == fund.units
   claim every i in 0..demands.size { result.shares[i] <= demands[i].amount }
 
   // While a demand is short, nothing goes to a lower rank and nothing is left over.
@@ -24,7 +24,7 @@ pub fn pay_by_rank(fund: Amount, demands: [Demand], rank_count: Size) -> Dividen
   var shares = List.filled(demands.size, Amount(0)), left = fund
   for rank in 0..rank_count {
     invariant shares.size == demands.size
-    invariant shares.sum(share => share.units) + left.units == fund.units
+    invariant total(shares) + left.units == fund.units
     invariant every i in 0..demands.size { shares[i] <= demands[i].amount }
     invariant every i in 0..demands.size {
       if demands[i].rank >= rank { shares[i] == 0 }
@@ -50,7 +50,7 @@ pub fn pay_by_rank(fund: Amount, demands: [Demand], rank_count: Size) -> Dividen
 fn added(a: [Amount], b: [Amount]) -> List<Amount> {
   require a.size == b.size
   claim result.size == a.size and every i in 0..a.size { result[i] == a[i] + b[i] }
-  claim result.sum(x => x.units) == a.sum(x => x.units) + b.sum(x => x.units)
+  claim total(result) == total(a) + total(b)
 
   var sums = List<Amount>()
   for at, amount in a { sums.push(amount + b[at]) }
