@@ -3,7 +3,7 @@ import json { Json }
 import ./books { Books }
 import ./collateral { Cover, Pledge, Security }
 import ./estate { Asset, Estate }
-import ./money { Amount, pro_rata, total }
+import ./money { Amount, at_one_rate, pro_rata, total }
 import ./payments { CreditorLine, sum_for }
 import ./reserves { Allotment, ClaimLine, Standing }
 import ./set_off
@@ -83,6 +83,22 @@ pub fn distribute(estate: Estate) -> Distribution {
       if line.set_off.units + line.allotted() < line.claimed.units {
         result.surplus == 0 and every lower in result.claims {
           if lower.rank > line.rank { lower.dividend.paid == 0 and lower.dividend.reserved == 0 }
+        }
+      }
+    }
+  }
+
+  // Claims in one class get the same cents on the dollar.
+  claim if succeeds {
+    every a in result.claims {
+      every b in result.claims {
+        if a.rank == b.rank {
+          at_one_rate(
+            a.dividend.total().units,
+            a.unsecured().units,
+            b.dividend.total().units,
+            b.unsecured().units,
+          )
         }
       }
     }

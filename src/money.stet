@@ -24,6 +24,12 @@ pub fn pro_rata(fund: Amount, demands: [Amount]) -> List<Amount> {
     }
   }
 
+  claim every i in 0..demands.size {
+    every j in 0..demands.size {
+      at_one_rate(result[i].units, demands[i].units, result[j].units, demands[j].units)
+    }
+  }
+
   if demands.sum(demand => demand) <= fund { return copy demands }
   shares = Money(fund).split_by_weights(demands.map(demand => demand.units))
     else panic("demands that exceed a fund aren't all zero")
@@ -38,4 +44,9 @@ pub fn fraction(amount: Amount, portion: Amount, whole: Amount) -> Amount {
 
   if whole == 0 { return 0 }
   Money(amount).mul_div(portion.units, whole.units, :down) else never
+}
+
+// Whether two recoveries, in cents, could come from one rate if each was rounded by up to a cent.
+pub spec fn at_one_rate(a: Int, owed_a: Int, b: Int, owed_b: Int) -> Bool {
+  (a - 1) * owed_b <= (b + 1) * owed_a and (b - 1) * owed_a <= (a + 1) * owed_b
 }

@@ -1,5 +1,5 @@
 // Pays the general funds down the ranking of classes.
-import ./money { Amount, pro_rata, total }
+import ./money { Amount, at_one_rate, pro_rata, total }
 
 // What one claim asks of the general funds. Rank 0 is the highest.
 pub data Demand { rank: Size, amount: Amount }
@@ -21,6 +21,19 @@ pub fn pay_by_rank(fund: Amount, demands: [Demand], rank_count: Size) -> Dividen
     }
   }
 
+  claim every i in 0..demands.size {
+    every j in 0..demands.size {
+      if demands[i].rank == demands[j].rank {
+        at_one_rate(
+          result.shares[i].units,
+          demands[i].amount.units,
+          result.shares[j].units,
+          demands[j].amount.units,
+        )
+      }
+    }
+  }
+
   var shares = List.filled(demands.size, Amount(0)), left = fund
   for rank in 0..rank_count {
     invariant shares.size == demands.size
@@ -34,6 +47,19 @@ pub fn pay_by_rank(fund: Amount, demands: [Demand], rank_count: Size) -> Dividen
       if demands[i].rank < rank and shares[i] < demands[i].amount {
         left == 0 and every j in 0..demands.size {
           if demands[j].rank > demands[i].rank { shares[j] == 0 }
+        }
+      }
+    }
+
+    invariant every i in 0..demands.size {
+      every j in 0..demands.size {
+        if demands[i].rank == demands[j].rank {
+          at_one_rate(
+            shares[i].units,
+            demands[i].amount.units,
+            shares[j].units,
+            demands[j].amount.units,
+          )
         }
       }
     }
