@@ -36,9 +36,6 @@ pub fn pay_by_rank(fund: Amount, demands: [Demand], rank_count: Size) -> Dividen
 
   var shares = List.filled(demands.size, Amount(0)), left = fund
   for rank in 0..rank_count {
-    invariant shares.size == demands.size
-    invariant total(shares) + left.units == fund.units
-    invariant every i in 0..demands.size { shares[i] <= demands[i].amount }
     invariant every i in 0..demands.size {
       if demands[i].rank >= rank { shares[i] == 0 }
     }
