@@ -8,6 +8,8 @@ SPEC.md names no country's law, so these were decided here. Each moves money, an
 3. **Must a creditor with several assets leave one for a later pledge?** Yes (marshalling). It's moved to collateral that would otherwise be left over. That comes at the cost of the general funds.
 4. **What does standing behind another creditor mean?** Handing over all that one recovers, from collateral too, until the other is paid or reserved for in full. The class ranking is applied first, and nobody else's share changes. So a preferred creditor can hand its own dividend to an ordinary one while its class is still short.
 5. **Can the general costs be taken from collateral?** No. An asset bears only the costs of its own sale.
+6. **Can a secured claim be preferred too?** No. SPEC.md makes every shortfall ordinary, so a secured claim that names another class is refused.
+7. **What can be disputed?** Only a claim's amount, and not its class, its pledges or a debt to the company.
 
 ## Rules that must always hold
 1. Payments, costs and reserves equal the proceeds to the cent.
@@ -17,3 +19,13 @@ SPEC.md names no country's law, so these were decided here. Each moves money, an
 5. A later pledge gets nothing from an asset until the earlier ones are covered.
 6. Nothing is paid on a disputed amount, and what it would get is kept in reserve.
 7. A creditor who stands behind another keeps nothing until that one is paid or reserved for in full.
+
+## Other rules
+- A claim looks first to the assets on which it's listed first, then second, and so on. It's spread over those at one level by what's left of each.
+- Where marshalling could help pledges on several assets, it frees each in proportion to what the earlier claim took from it. In a tangle of several such claims, the order of the assets can affect who gains.
+- Odd cents go to the shares that rounding cut most, and in a tie to the one listed first. Cents on the dollar, and the payable part of a partly disputed dividend, round down.
+- If the general funds can't meet the costs, the costs share them in proportion. A sale that cost more than it made adds its loss to those costs.
+- Collateral pays the undisputed part of a claim first.
+- An undisputed claim can have a reserve too, where a dispute could change its set-off, what marshalling wins for it, or a handover. For pledges that are linked through shared assets, and for agreements other than "all of these stand behind all of those", the reserve errs on the safe side.
+- Whoever stands behind a creditor also stands behind all whom that one stands behind. The most senior collect first. Several juniors give in proportion to what they have, and a junior's several seniors share by what they need.
+- A claim bears no interest, and what a creditor still owes the company isn't counted in the proceeds.

@@ -133,6 +133,7 @@ pub fn distribute(estate: Estate) -> Distribution {
     ClaimLine.new(estate.claims[at], opened.entries[at], standing, dividends.shares[at])
   })
 
+  // The money is followed from the claims back to the assets.
   prove claims.sum(line => line.allotted())
     == total(owed) - total(cover.shortfalls) + total(dividends.shares)
   prove total(cover.funds)

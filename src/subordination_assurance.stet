@@ -41,7 +41,7 @@ fn Queue.groups(self) -> List<List<Size>> {
 fn Queue.is_junior(self, creditor: Size) -> Bool { not @ahead[creditor].is_empty() }
 
 // In a pool, every junior stands behind every senior and nobody is both. Most groups are pools, and
-// in one, a dispute that fails never costs another creditor anything.
+// in one, an outsider's dispute that fails never costs a member anything.
 fn Queue.is_pool(self, group: [Size]) -> Bool {
   senior_count = group.count(at => not @is_junior(at))
   group.all(
