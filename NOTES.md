@@ -1,15 +1,7 @@
 # Notes
 
 ## Open questions
-SPEC.md names no country's law, so these were decided here. Each moves money, and the owner should confirm it.
-
-1. **Which of a creditor's claims does its debt offset?** All of them, in proportion, before any collateral is used.
-2. **Who ranks first on collateral that was pledged twice?** The claims are paid in the order that the asset lists them. There are no equal ranks: enter lenders who share a pledge as one claim.
-3. **Must a creditor with several assets leave one for a later pledge?** Yes (marshalling). It's moved to collateral that would otherwise be left over. That comes at the cost of the general funds.
-4. **What does standing behind another creditor mean?** Handing over all that one recovers, from collateral too, until the other is paid or reserved for in full. The class ranking is applied first, and nobody else's share changes. So a preferred creditor can hand its own dividend to an ordinary one while its class is still short.
-5. **Can the general costs be taken from collateral?** No. An asset bears only the costs of its own sale.
-6. **Can a secured claim be preferred too?** No. SPEC.md makes every shortfall ordinary, so a secured claim that names another class is refused.
-7. **What can be disputed?** Only a claim's amount, and not its class, its pledges or a debt to the company.
+None.
 
 ## Rules that must always hold
 1. Payments, costs and reserves equal the proceeds to the cent.
@@ -21,6 +13,18 @@ SPEC.md names no country's law, so these were decided here. Each moves money, an
 7. A creditor who stands behind another keeps nothing until that one is paid or reserved for in full.
 
 ## Other rules
+SPEC.md names no country's law. The owner has settled these seven points:
+
+1. **Set-off.** A creditor's debt offsets all of its claims, in proportion, before any collateral is used.
+2. **Collateral that was pledged twice.** The claims are paid in the order that the asset lists them. There are no equal ranks: enter lenders who share a pledge as one claim.
+3. **Marshalling.** A creditor with several assets must leave one for a later pledge. It's moved to collateral that would otherwise be left over. That comes at the cost of the general funds.
+4. **Standing behind another creditor** means handing over all that one recovers, from collateral too, until the other is paid or reserved for in full. The class ranking is applied first, and nobody else's share changes. So a preferred creditor can hand its own dividend to an ordinary one while its class is still short.
+5. **The general costs** can't be taken from collateral. An asset bears only the costs of its own sale.
+6. **A secured claim can't be preferred too.** SPEC.md makes every shortfall ordinary, so a secured claim that names another class is refused.
+7. **Only a claim's amount can be disputed,** and not its class, its pledges or a debt to the company.
+
+And in detail:
+
 - A claim looks first to the assets on which it's listed first, then second, and so on. It's spread over those at one level by what's left of each.
 - Where marshalling could help pledges on several assets, it frees each in proportion to what the earlier claim took from it. In a tangle of several such claims, the order of the assets can affect who gains.
 - Odd cents go to the shares that rounding cut most, and in a tie to the one listed first. Cents on the dollar, and the payable part of a partly disputed dividend, round down.
