@@ -351,3 +351,50 @@ test "an outsider's dispute doesn't hold up a chain of agreements" {
 
   expect found.payments() == [100, 50, 0, 0] and found.reserves() == [0, 0, 0, 50]
 }
+
+// Director stands behind two creditors and Parent behind one of them, so they aren't one pool.
+fn overlapping_agreements() -> Estate {
+  Estate {
+    company: "Co",
+    assets: [cash(100_000)],
+    claims: [
+      owed_to("Bank", 200_000),
+      owed_to("Supplier", 100_000),
+      owed_to("Director", 60_000),
+      owed_to("Parent", 36_000),
+      owed_to("Landlord", 4_000),
+    ],
+    agreements: [
+      behind("Director", "Bank"),
+      behind("Director", "Supplier"),
+      behind("Parent", "Bank"),
+    ],
+  }
+}
+
+test "an outsider's dispute doesn't hold up seniors who share only some of their juniors" {
+  var entered = overlapping_agreements()
+  entered.claims[4].disputed = 100
+  now = distribute(entered)
+  expect now.payments() == [69_000, 30_000, 0, 0, 975] and now.reserves() == [0, 0, 0, 0, 25]
+
+  entered.claims[4] = owed_to("Landlord", 3_900)
+  lost = distribute(entered)
+  expect lost.payments() == [69_017.25, 30_007.50, 0, 0, 975.25]
+  expect lost.reserves() == [0, 0, 0, 0, 0]
+}
+
+test "a disputed junior holds up only what it would hand over" {
+  var entered = overlapping_agreements()
+  entered.claims[2].disputed = 60_000
+  found = distribute(entered)
+  expect found.payments() == [59_000, 25_000, 0, 0, 1_000]
+  expect found.reserves() == [10_000, 5_000, 0, 0, 0]
+}
+
+test "a disputed senior doesn't hold up another senior's share of their junior" {
+  var entered = overlapping_agreements()
+  entered.claims[1].disputed = 100_000
+  found = distribute(entered)
+  expect found.payments() == [69_000, 0, 0, 0, 1_000] and found.reserves() == [0, 30_000, 0, 0, 0]
+}
