@@ -41,6 +41,14 @@ pub fn settle(opened: Books, claims: [ClaimLine]) -> Settlement {
       and each.paid.units <= sum_for(at, claims, line => line.certain.units)
   }
 
+  // One who stands behind nobody is paid now at least what it would be with no agreements.
+  claim every at, each in result.creditors {
+    if not opened.queue.is_junior(at) {
+      each.paid.units
+        >= sum_for(at, claims, line => line.collateral.paid.units + line.dividend.paid.units)
+    }
+  }
+
   totals = totals_by_creditor(opened.creditors.size, claims)
 
   var allotted = totals.map(each => Account {
@@ -85,6 +93,8 @@ fn totals_by_creditor(creditor_count: Size, claims: [ClaimLine]) -> List<Totals>
   claim every at, each in result {
     each.claimed.units == sum_for(at, claims, line => line.claimed.units)
       and each.certain.units == sum_for(at, claims, line => line.certain.units)
+      and each.paid.units
+        == sum_for(at, claims, line => line.collateral.paid.units + line.dividend.paid.units)
   }
 
   var totals = List.filled(creditor_count, Totals {})

@@ -1,5 +1,6 @@
 // Tries the rules of NOTES.md on random estates, which are small so that their features overlap.
 // Each rule is read from the estate's own names, so these also cover the matching of names.
+import graph
 import random { Rng }
 import ./distribution { Distribution, distribute }
 import ./estate { Agreement, Asset, Claim, Cost, Debt, Estate, Name }
@@ -167,4 +168,55 @@ test "if every dispute is upheld, each reserve is exactly enough" (seed: u64) {
   upheld = Estate { ..entered, claims: entered.claims.map(each => Claim { ..each, disputed: 0 }) }
   expect distribute(upheld).creditors.map(line => line.paid)
     == distribute(entered).creditors.map(line => Amount(line.paid + line.reserved))
+}
+
+// All whom a creditor stands behind, directly or through others.
+fn Estate.seniors_of(self, name: Str) -> List<Text> {
+  reached = graph.reachable([Text(name)], junior => {
+    @agreements.filter(each => each.creditor == junior).map(each => Text(each.stands_behind))
+  })
+
+  reached.keys().filter(senior => senior != name)
+}
+
+test "one who stands behind nobody is paid its own money and a share of its juniors'" (seed: u64) {
+  entered = some_estate(seed)
+  alone = distribute(Estate { ..entered, agreements: [] })
+  short_if_upheld =
+    Map.of(alone.creditors, line => (line.name, (line.claimed - line.set_off - line.paid).units))
+
+  for at, line in distribute(entered).creditors {
+    if not entered.seniors_of(line.name).is_empty() { continue }
+    own = alone.creditors[at].paid.units
+    expect line.paid.units >= own
+
+    disputed = entered.claims.filter(each => each.creditor == line.name).sum(each => each.disputed)
+    owed_if_failed = max((line.claimed - disputed).units - line.set_off.units, 0)
+    short = owed_if_failed - own
+    var due = own
+    for junior in alone.creditors {
+      seniors = entered.seniors_of(junior.name)
+      if short == 0 or not seniors.has(line.name) { continue }
+      others = seniors.filter(name => name != line.name).sum(name => short_if_upheld[name])
+
+      // This is the least whole number that's at most a cent below the exact share.
+      due += (junior.paid.units * short).ceil_div(short + others) - 1
+    }
+
+    expect line.paid.units >= min(due, owed_if_failed)
+  }
+}
+
+test "one who stands behind nobody loses nothing by one more agreement in its favor" (seed: u64) {
+  entered = some_estate(seed)
+  found = distribute(entered)
+  for nth, agreement in entered.agreements {
+    if not entered.seniors_of(agreement.stands_behind).is_empty() { continue }
+    at = found.creditors.find_where(line => line.name == agreement.stands_behind)
+      else panic("it's a creditor")
+    var without = copy entered
+    without.agreements.remove(nth)
+    expect distribute(without).creditors[at].paid
+      <= found.creditors[at].paid + rounding_per_claim * entered.claims.size
+  }
 }

@@ -59,6 +59,11 @@ pub fn Queue.turn_over(self, edit accounts: List<Account>) -> List<Handover> {
   claim accounts.sum(each => each.kept.units + each.received.units)
     == (old accounts).sum(each => each.kept.units + each.received.units)
 
+  // One who stands behind nobody gives nothing.
+  claim every i in 0..accounts.size {
+    if not @is_junior(i) { accounts[i].kept == (old accounts)[i].kept }
+  }
+
   var handed = Map<Pair, Amount>()
   for tier in @tiers {
     var pairs = tier.flat_map(senior => @pairs_under(senior))
@@ -68,7 +73,7 @@ pub fn Queue.turn_over(self, edit accounts: List<Account>) -> List<Handover> {
       pairs.retain(pair => accounts[pair.junior].kept > 0 and accounts[pair.senior].need() > 0)
       if pairs.is_empty() { break }
       for handover in accepted(offers(pairs, accounts), accounts) {
-        hand_over(edit accounts, handover)
+        @hand_over(edit accounts, handover)
         pair = Pair { junior: handover.junior, senior: handover.senior }
         if handover.amount > 0 { handed.get_or_insert(pair, 0) += handover.amount }
       }
@@ -109,7 +114,9 @@ fn accepted(offered: [Handover], accounts: [Account]) -> List<Handover> {
   taken
 }
 
-fn hand_over(edit accounts: List<Account>, handover: Handover) {
+fn Queue.hand_over(self, edit accounts: List<Account>, handover: Handover) {
+  require @is_junior(handover.junior)
+
   accounts[handover.junior].kept -= handover.amount
   accounts[handover.senior].received += handover.amount
 }

@@ -13,6 +13,9 @@ pub data Prospect {
 pub fn Queue.safe_to_pay(self, prospects: [Prospect]) -> List<Amount> {
   claim result.size == prospects.size
   claim every i in 0..prospects.size { result[i] <= prospects[i].certain }
+  claim every i in 0..prospects.size {
+    if not @is_junior(i) { result[i] >= prospects[i].own }
+  }
 
   var safe = prospects.map(prospect => prospect.certain)
   if not prospects.any(prospect => prospect.is_in_doubt) { return safe }
@@ -38,7 +41,7 @@ fn Queue.groups(self) -> List<List<Size>> {
   links.to_lists().map(group => group.map(at => Size(at)))
 }
 
-fn Queue.is_junior(self, creditor: Size) -> Bool { not @ahead[creditor].is_empty() }
+pub fn Queue.is_junior(self, creditor: Size) -> Bool { not @ahead[creditor].is_empty() }
 
 // In a pool, every junior stands behind every senior and nobody is both. Most groups are pools, and
 // in one, an outsider's dispute that fails never costs a member anything.
