@@ -398,3 +398,18 @@ test "a disputed senior doesn't hold up another senior's share of their junior" 
   found = distribute(entered)
   expect found.payments() == [69_000, 0, 0, 0, 1_000] and found.reserves() == [0, 30_000, 0, 0, 0]
 }
+
+test "a partly disputed senior shares its junior's money by what the two seniors are short of" {
+  found = distribute(Estate {
+    company: "Co",
+    assets: [cash(200)],
+    claims: [
+      Claim { ..owed_to("Bank", 200), disputed: 100 },
+      owed_to("Fund", 100),
+      owed_to("Owner", 100),
+    ],
+    agreements: [behind("Owner", "Bank"), behind("Owner", "Fund")],
+  })
+
+  expect found.payments() == [75, 66.66, 0] and found.reserves() == [58.33, 0.01, 0]
+}

@@ -9,7 +9,7 @@ pub data Prospect {
   is_in_doubt: Bool,  // whether a dispute bears on what it's owed, or on its collateral
 } where own <= certain
 
-// Returns the most that can safely be paid now to each creditor, out of what it's allotted.
+// Returns what can safely be paid now to each creditor, out of what it's allotted.
 pub fn Queue.safe_to_pay(self, prospects: [Prospect]) -> List<Amount> {
   claim result.size == prospects.size
   claim every i in 0..prospects.size { result[i] <= prospects[i].certain }
@@ -32,7 +32,36 @@ pub fn Queue.safe_to_pay(self, prospects: [Prospect]) -> List<Amount> {
     }
   }
 
-  safe
+  // The bounds above round less often, so they can still be the higher by odd cents.
+  first_round = @least_after_first_round(prospects)
+  List.filled_by(safe.size, at => if @is_junior(at) {
+    safe[at]
+  } else {
+    max(safe[at], first_round[at])
+  })
+}
+
+// Those who stand behind nobody keep their own money, and are the first to be offered their
+// juniors', divided by what they need. So however the agreements overlap, one of them does worst
+// when it's owed the least, the others need the most, and nobody recovers more than it's sure of.
+fn Queue.least_after_first_round(self, prospects: [Prospect]) -> List<Amount> {
+  claim result.size == prospects.size
+  claim every i in 0..prospects.size { prospects[i].own <= result[i] <= prospects[i].certain }
+
+  var least = prospects.map(prospect => prospect.own)
+  pairs = @tiers[0].flat_map(senior => @pairs_under(senior))
+  for junior, group in pairs.group_by(pair => pair.junior) {
+    seniors_need = group.sum(pair => prospects[pair.senior].need)
+    for pair in group {
+      senior = prospects[pair.senior]
+      short = senior.certain - senior.own
+      all_short = seniors_need - senior.need + short
+      share = fraction(min(prospects[junior].own, all_short), short, all_short)
+      least[pair.senior] = min(least[pair.senior] + share, senior.certain)
+    }
+  }
+
+  least
 }
 
 // Lists the creditors whom agreements link together. One who has no agreement is a group of one.
