@@ -413,3 +413,25 @@ test "a partly disputed senior shares its junior's money by what the two seniors
 
   expect found.payments() == [75, 66.66, 0] and found.reserves() == [58.33, 0.01, 0]
 }
+
+test "money from marshalling doesn't wait for a claim that could only be paid after it" {
+  var entered = Estate {
+    company: "Co",
+    assets: [
+      Asset { name: "Building", proceeds: 200_000, secures: ["Bank", "Finance", "Investor"] },
+      Asset { name: "Machines", proceeds: 200_000, secures: ["Bank"] },
+    ],
+    claims: [
+      Claim { ..owed_to("Bank", 200_000), disputed: 100 },
+      owed_to("Finance", 200_000),
+      owed_to("Investor", 150_000),
+    ],
+  }
+
+  now = distribute(entered)
+  expect now.payments() == [199_900, 200_000, 0] and now.reserves() == [100, 0, 0]
+
+  entered.claims[0] = owed_to("Bank", 199_900)
+  lost = distribute(entered)
+  expect lost.payments() == [199_900, 200_000, 100] and lost.reserves() == [0, 0, 0]
+}
