@@ -1,3 +1,4 @@
+import random { Rng }
 import ./money { Money }
 
 fn asset(fund: Amount, take holders: List<Size>) -> Security { Security { fund, holders } }
@@ -97,4 +98,70 @@ fn least_shortfall(securities: [Security], owed: [Amount]) -> Money {
   }
 
   worst
+}
+
+// A few claims on a few assets, so that one is often behind another on all that secures it.
+data Tangle { securities: List<Security>, owed: List<Amount>, certain: List<Amount> }
+
+fn some_amount(edit rng: Rng, most: Amount) -> Amount { Money.units(rng.below(most.units + 1)) }
+
+fn some_tangle(edit rng: Rng) -> Tangle {
+  owed = List.filled_by(3 + rng.below(5), _ => some_amount(edit rng, 1000))
+  certain =
+    owed.map(amount => if rng.below(3) == 0 { some_amount(edit rng, amount) } else { amount })
+  securities = List.filled_by(2 + rng.below(4), _ => {
+    var holders = List.filled_by(owed.size, holder => Size(holder))
+    if rng.below(2) == 0 { rng.shuffle(edit holders) }
+    holders.retain(_ => rng.below(3) > 0)
+    holders.truncate(1 + rng.below(owed.size))
+    asset(some_amount(edit rng, 1500), holders)
+  })
+
+  Tangle { securities, owed, certain }
+}
+
+// Whether some asset would pay `other` while `holder` is still short.
+fn Tangle.can_compete(self, other: Size, holder: Size) -> Bool {
+  @securities.any(security => {
+    security.holders.first_where(each => each == other or each == holder) is some(first)
+      and first != holder
+  })
+}
+
+// Few tangles have both money from marshalling and a claim that's short, so each run tries many.
+const tangles_per_run = 50
+
+test "collateral waits only for the shortfalls of claims that can compete for it" (seed: u64) {
+  var rng = random.new(seed)
+  for _ in 0..tangles_per_run {
+    tangle = some_tangle(edit rng)
+    found = cover(tangle.securities, tangle.owed)
+    for holder, assured in found.assured(tangle.certain) {
+      var sure: Money = found.covered(holder)
+      for other, shortfall in found.shortfalls {
+        if tangle.can_compete(other, holder) { sure -= shortfall }
+      }
+
+      expect assured >= min(sure, tangle.certain[holder])
+    }
+  }
+}
+
+// Each asset's share may be rounded the other way the second time.
+const rounding_per_asset: Money = 0.01
+
+test "collateral covers what was assured, however the disputes end" (seed: u64) {
+  var rng = random.new(seed)
+  for _ in 0..tangles_per_run {
+    tangle = some_tangle(edit rng)
+    decided: List<Amount> = List.filled_by(tangle.owed.size, at => {
+      disputed = tangle.owed[at] - tangle.certain[at]
+      tangle.certain[at] + [0, disputed, some_amount(edit rng, disputed)][rng.below(3)]
+    })
+
+    final = cover(tangle.securities, decided)
+    for holder, assured in cover(tangle.securities, tangle.owed).assured(tangle.certain) {
+      expect assured <= final.covered(holder) + rounding_per_asset * tangle.securities.size
+    }
+  }
 }
