@@ -32,6 +32,7 @@ And in detail:
 - Odd cents go to the shares that rounding cut most, and in a tie to the one listed first. Cents on the dollar, and the payable part of a partly disputed dividend, round down.
 - If the general funds can't meet the costs, the costs share them in proportion. A sale that cost more than it made adds its loss to those costs.
 - Collateral pays the undisputed part of a claim first.
+- A claim's collateral is never held back on account of the shortfall of another claim that ranks behind it on every asset that secures that other claim.
 - An undisputed claim can have a reserve too, where a dispute could change its set-off, what marshalling wins for it, or a handover. For pledges that are linked through shared assets, and for agreements other than "all of these stand behind all of those", the reserve errs on the safe side.
 - A creditor's own money is what it would be paid now if there were no agreements. One who stands behind nobody is paid now at least its own money, plus a share of the own money of each who stands behind it, directly or through others, up to what it's owed if every dispute fails. The share is at least in proportion to what that junior's seniors are each short of after set-off and their own money, counting disputes as upheld for the others and as failed for this one. Each share may be a cent low.
 - Whoever stands behind a creditor also stands behind all whom that one stands behind. The most senior collect first. Several juniors give in proportion to what they have, and a junior's several seniors share by what they need.

@@ -147,6 +147,19 @@ test "collateral waits only for the shortfalls of claims that can compete for it
   }
 }
 
+test "the shortfalls behind a claim are those of the secured claims that can't compete" (
+  seed: u64,
+) {
+  var rng = random.new(seed)
+  tangle = some_tangle(edit rng)
+  found = cover(tangle.securities, tangle.owed)
+  for holder, behind in found.shortfalls_behind(_ => true) {
+    others = Set.of(found.pledges.map(pledge => pledge.holder))
+      .filter(other => other != holder and not tangle.can_compete(other, holder))
+    expect behind == others.keys().sum(other => found.shortfalls[other])
+  }
+}
+
 // Each asset's share may be rounded the other way the second time.
 const rounding_per_asset: Money = 0.01
 

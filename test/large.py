@@ -45,6 +45,20 @@ def blanket_pledge():
     }
 
 
+def long_lists_of_pledges():
+    """Marshalling pays half of very many lenders, who rank behind a bank on one asset or on two."""
+    count = 50_000 * SCALE
+    lenders = [f"c{n}" for n in range(count)]
+    return {
+        "assets": [
+            asset(0, count * 300, "bank", *lenders),
+            asset(1, count * 200, "bank", *lenders[::2]),
+            asset(2, count * 500, "bank"),
+        ],
+        "claims": [claim("bank", count * 500, disputed=1)] + [claim(name, 1_000) for name in lenders],
+    }
+
+
 def chain_of_agreements():
     """Each creditor stands behind the one before."""
     count = 1_000 * SCALE
@@ -66,7 +80,7 @@ def largest_amounts():
     }
 
 
-for make in [retailer, blanket_pledge, chain_of_agreements, largest_amounts]:
+for make in [retailer, blanket_pledge, long_lists_of_pledges, chain_of_agreements, largest_amounts]:
     estate = {"company": "Co", **make()}
     text = json.dumps(estate).encode()
     started = time.monotonic()
