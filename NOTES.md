@@ -12,7 +12,7 @@ None.
 6. Nothing is paid on a disputed amount, and what it would get is kept in reserve.
 7. A creditor who stands behind another keeps nothing until that one is paid or reserved for in full.
 8. However the disputes end, nobody has to give back more than odd cents.
-9. A creditor who stands behind nobody is never paid less now because others agreed to stand behind it.
+9. A creditor who stands behind nobody is never paid less now because others agreed to stand behind it. That's exact against an estate with no agreements. Between two sets of agreements, rounding can move odd cents.
 
 ## Other rules
 SPEC.md names no country's law. The owner has settled these seven points:
@@ -33,7 +33,7 @@ And in detail:
 - If the general funds can't meet the costs, the costs share them in proportion. A sale that cost more than it made adds its loss to those costs.
 - Collateral pays the undisputed part of a claim first.
 - A claim's collateral is never held back on account of the shortfall of another claim that ranks behind it on every asset that secures that other claim.
-- An undisputed claim can have a reserve too, where a dispute could change its set-off, what marshalling wins for it, or a handover. For pledges that are linked through shared assets, and for agreements other than "all of these stand behind all of those", the reserve errs on the safe side.
+- An undisputed claim can have a reserve too, where a dispute could change its set-off, what marshalling wins for it, or a handover. README.md says where a reserve errs on the safe side.
 - A creditor's own money is what it would be paid now if there were no agreements. One who stands behind nobody is paid now at least its own money, plus a share of the own money of each who stands behind it, directly or through others, up to what it's owed if every dispute fails. The share is at least in proportion to what that junior's seniors are each short of after set-off and their own money, counting disputes as upheld for the others and as failed for this one. Each share may be a cent low.
 - Whoever stands behind a creditor also stands behind all whom that one stands behind. The most senior collect first. Several juniors give in proportion to what they have, and a junior's several seniors share by what they need.
 - A claim bears no interest, and what a creditor still owes the company isn't counted in the proceeds.
