@@ -147,20 +147,47 @@ test "a junior keeps nothing while its senior is short, and nobody else is affec
 // Each claim's share may be rounded the other way in the second distribution.
 const rounding_per_claim: Money = 0.01
 
-test "however the disputes end, nobody has to give money back" (seed: u64, verdicts: u64) {
-  entered = some_estate(seed)
-  var rng = random.new(verdicts), decided = copy entered
-  for edit each in decided.claims {
+// The same estate once each of its disputes has been upheld, rejected or settled in between.
+fn Estate.decided(self, edit rng: Rng) -> Estate {
+  claims = @claims.map(each => {
     rejected = [0, each.disputed.units, rng.below(each.disputed.units + 1)][rng.below(3)]
-    each = Claim { ..each, amount: each.amount - Money.units(rejected), disputed: 0 }
-  }
+    Claim { ..each, amount: each.amount - Money.units(rejected), disputed: 0 }
+  })
 
+  Estate { ..self, claims }
+}
+
+// Money leaves the liquidator for the creditors, for the costs and for the company.
+fn expect_nothing_taken_back(entered: Estate, verdicts: u64) {
+  var rng = random.new(verdicts)
   now = distribute(entered)
-  final = distribute(decided)
-  for at, line in final.creditors {
-    expect line.reserved == 0
-    expect now.creditors[at].paid <= line.paid + rounding_per_claim * entered.claims.size
+  odd_cents = rounding_per_claim * entered.claims.size
+  for _ in 0..4 {
+    final = distribute(entered.decided(edit rng))
+    for at, line in final.creditors {
+      expect line.reserved == 0
+      expect now.creditors[at].paid <= line.paid + odd_cents
+    }
+
+    for at, cost in final.costs { expect now.costs[at].paid <= cost.paid + odd_cents }
+    for at, asset in final.assets { expect now.assets[at].sale_costs == asset.sale_costs }
+    expect now.surplus <= final.surplus
   }
+}
+
+test "however the disputes end, nobody has to give money back" (seed: u64, verdicts: u64) {
+  expect_nothing_taken_back(some_estate(seed), verdicts)
+}
+
+// Few random estates are solvent, so this one gets the cash that it lacks, and a little more.
+test "however the disputes end, the company keeps a surplus" (seed: u64, verdicts: u64, extra: u8) {
+  var entered = some_estate(seed)
+  without = distribute(entered)
+  lacking = without.creditors.sum(line => without.short(line.name))
+    + without.costs.sum(cost => cost.amount - cost.paid)
+  entered.assets.push(Asset { name: "cash", proceeds: lacking + Money.units(extra) })
+  expect distribute(entered).surplus == without.surplus + Money.units(extra)
+  expect_nothing_taken_back(entered, verdicts)
 }
 
 test "if every dispute is upheld, each reserve is exactly enough" (seed: u64) {
