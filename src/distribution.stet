@@ -58,6 +58,26 @@ pub fn distribute(estate: Estate) -> Distribution {
       == estate.assets.sum(asset => asset.proceeds.units)
   }
 
+  // An asset bears the costs of its own sale as they were entered, as far as its proceeds go.
+  claim if succeeds {
+    result.assets.size == estate.assets.size and every at, asset in estate.assets {
+      result.assets[at].sale_costs == min(asset.sale_costs, asset.proceeds)
+    }
+  }
+
+  claim if succeeds { are_costs_of(estate, result.costs) }
+
+  // While a cost is short, neither a class nor the company gets any general funds.
+  claim if succeeds {
+    every cost in result.costs {
+      if cost.paid < cost.amount {
+        result.surplus == 0 and every line in result.claims {
+          line.dividend.paid == 0 and line.dividend.reserved == 0
+        }
+      }
+    }
+  }
+
   // No claim recovers more than its amount, or is paid on the part that's disputed.
   claim if succeeds {
     result.claims.size == estate.claims.size and every at, line in result.claims {
@@ -158,6 +178,16 @@ pub fn distribute(estate: Estate) -> Distribution {
   }
 }
 
+// The costs are those that were entered, and then the losses on sales. None is overpaid.
+spec fn are_costs_of(estate: Estate, costs: [CostLine]) -> Bool {
+  costs.size >= estate.costs.size
+    and (every at, cost in estate.costs { costs[at].amount == cost.amount })
+    and costs.sum(cost => cost.amount.units)
+      == estate.costs.sum(cost => cost.amount.units)
+        + estate.assets.sum(asset => max(asset.sale_costs.units - asset.proceeds.units, 0))
+    and every cost in costs { cost.paid <= cost.amount }
+}
+
 // What's left of each claim after set-off, if every dispute fails.
 fn certain_amounts(estate: Estate, opened: Books, owed: [Amount]) -> List<Amount> {
   undisputed = estate.claims.map(each => Amount(each.amount - each.disputed))
@@ -181,6 +211,10 @@ fn securities(estate: Estate, opened: Books) -> List<Security> {
 fn sale_costs_paid(asset: Asset) -> Amount { min(asset.sale_costs, asset.proceeds) }
 
 fn asset_lines(estate: Estate, cover: Cover) -> List<AssetLine> {
+  claim result.size == estate.assets.size and every at, asset in estate.assets {
+    result[at].sale_costs == min(asset.sale_costs, asset.proceeds)
+  }
+
   claim result.sum(line => line.sale_costs.units)
     == estate.assets.sum(asset => sale_costs_paid(asset).units)
 
@@ -199,7 +233,11 @@ fn asset_lines(estate: Estate, cover: Cover) -> List<AssetLine> {
 // The general funds bear the liquidation's costs, and the loss on a sale that cost more than it
 // made.
 fn pay_costs(estate: Estate, fund: Amount) -> List<CostLine> {
+  claim are_costs_of(estate, result)
   claim result.sum(cost => cost.paid.units) <= fund.units
+  claim every cost in result {
+    if cost.paid < cost.amount { result.sum(each => each.paid.units) == fund.units }
+  }
 
   var costs = estate.costs.map(cost => CostLine { name: cost.name, amount: cost.amount, paid: 0 })
   for asset in estate.assets {
