@@ -1,6 +1,6 @@
 // Checks an estate, and replaces its names with positions, so that the later steps can't fail.
 import unicode
-import ./estate { Asset, Estate, ordinary }
+import ./estate { Asset, Estate, Name, key_of, ordinary, same_name }
 import ./money { Amount, Money }
 import ./set_off { Mutual }
 import ./subordination { Pair, Queue }
@@ -43,8 +43,37 @@ pub data Books {
   queue: Queue,
 }
 
+pub spec fn are_distinct(names: [Text]) -> Bool {
+  every j in 0..names.size {
+    every i in 0..j { not same_name(names[i], names[j]) }
+  }
+}
+
+// Whether these are the positions of the claims that an asset lists, in its order.
+pub spec fn are_holders_of(asset: Asset, holders: [Size], estate: Estate) -> Bool {
+  holders.size == asset.secures.size and every nth, at in holders {
+    at < estate.claims.size and same_name(estate.claims[at].id, asset.secures[nth])
+  }
+}
+
 pub fn open(estate: Estate) -> Books {
-  claim if succeeds { result.entries.size == estate.claims.size }
+  claim if succeeds {
+    result.entries.size == estate.claims.size and every at, entry in result.entries {
+      entry.creditor < result.creditors.size
+        and same_name(result.creditors[entry.creditor], estate.claims[at].creditor)
+        and entry.rank < estate.ranking.size
+        and same_name(estate.ranking[entry.rank], estate.claims[at].class)
+    }
+  }
+
+  claim if succeeds {
+    result.holders.size == estate.assets.size
+      and every at, holders in result.holders { are_holders_of(estate.assets[at], holders, estate) }
+  }
+
+  // So each name has just one position.
+  claim if succeeds { are_distinct(result.creditors) }
+  claim if succeeds { estate.has_distinct_names() }
 
   check_total("proceeds", estate.assets.map(asset => asset.proceeds))
   check_total(
@@ -60,12 +89,23 @@ pub fn open(estate: Estate) -> Books {
   ids = Index.of_unique(:claim, estate.claims.map(each => Text(each.id)))
 
   var creditors = Index {}, entries = List<Entry>()
-  for each in estate.claims {
+  for at, each in estate.claims {
+    invariant entries.size == at and every i, entry in entries {
+      entry.creditor < creditors.names.size
+        and same_name(creditors.names[entry.creditor], estate.claims[i].creditor)
+        and entry.rank < estate.ranking.size
+        and same_name(estate.ranking[entry.rank], estate.claims[i].class)
+    }
+
     rank = classes.find(:class, each.class)
     entries.push(Entry { creditor: creditors.add(each.creditor), rank })
   }
 
   holders = estate.assets.map(asset => holders_of(asset, ids))
+  prove ids.names.size == estate.claims.size
+  prove every at, each in estate.claims { ids.names[at] == each.id }
+  prove every at, asset in estate.assets { ids.has_all_at(holders[at], asset.secures) }
+  prove every at, asset in estate.assets { are_holders_of(asset, holders[at], estate) }
   for claims in holders {
     if claims.first_where(at => entries[at].rank != ordinary_rank) is some(at) {
       fail Problem.secured_in_other_class(estate.claims[at].id)
@@ -89,8 +129,13 @@ fn queue_of(estate: Estate, creditors: Index) -> Queue {
 }
 
 fn holders_of(asset: Asset, ids: Index) -> List<Size> {
+  claim if succeeds { ids.has_all_at(result, asset.secures) }
+
   var holders = Set<Size>()
-  for id in asset.secures {
+  for count, id in asset.secures {
+    invariant holders.size == count
+      and every nth, at in holders.keys() { ids.has_at(at, asset.secures[nth]) }
+
     if not holders.add(ids.find(:claim, id)) {
       fail Problem.pledged_to_one_claim_twice(asset.name, id)
     }
@@ -120,10 +165,24 @@ fn check_total(what: Str, amounts: [Amount]) {
 // Numbers names as they're added. Case and the spaces around a name don't count, so that a slip in
 // typing doesn't split one creditor in two.
 type Index { names: List<Text> = [], positions: Map<Text, Size> = Map() }
+  claim every key, at in @positions { at < @names.size and key_of(@names[at]) == key }
+  claim every at, name in @names { key_of(name) is some(key) and @positions.get(key) == at }
+
+spec fn Index.has_at(self, at: Int, name: Str) -> Bool {
+  0 <= at < @names.size and same_name(@names[at], name)
+}
+
+spec fn Index.has_all_at(self, positions: [Size], names: [Name]) -> Bool {
+  positions.size == names.size and every nth, at in positions { @has_at(at, names[nth]) }
+}
 
 fn Index.of_unique(kind: Kind, names: [Text]) -> Index {
+  claim if succeeds { result.names == names and are_distinct(names) }
+
   var index = Index {}
   for at, name in names {
+    invariant index.names == names[..at]
+
     if index.add(name) != at { fail Problem.listed_twice(kind, name) }
   }
 
@@ -132,6 +191,14 @@ fn Index.of_unique(kind: Kind, names: [Text]) -> Index {
 
 // Returns the name's position, which is a new one unless the name is already there.
 fn Index.add(edit self, name: Str) -> Size {
+  claim @has_at(result, name)
+  claim (old @names).is_prefix_of(@names)
+  claim if result < old @names.size {
+    @names == old @names
+  } else {
+    @names.size == old @names.size + 1 and @names[result] == name
+  }
+
   position = @positions.get_or_insert(unicode.name_key(name), @names.size)
   if position == @names.size { @names.push(name) }
   position
@@ -140,5 +207,7 @@ fn Index.add(edit self, name: Str) -> Size {
 fn Index.position(self, name: Str) -> Size? { @positions.get(unicode.name_key(name)) }
 
 fn Index.find(self, kind: Kind, name: Str) -> Size {
+  claim if succeeds { @has_at(result, name) }
+
   @position(name) else fail Problem.unknown(kind, name)
 }

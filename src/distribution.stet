@@ -1,8 +1,8 @@
 // The library's entry point: `distribute` works out who gets what from an estate.
 import json { Json }
-import ./books { Books }
+import ./books { Books, are_distinct }
 import ./collateral { Cover, Pledge, Security }
-import ./estate { Asset, Estate }
+import ./estate { Asset, Estate, same_name }
 import ./money { Amount, at_one_rate, pro_rata, total }
 import ./payments { CreditorLine, sum_for }
 import ./reserves { Allotment, ClaimLine, Standing }
@@ -76,6 +76,23 @@ pub fn distribute(estate: Estate) -> Distribution {
         }
       }
     }
+  }
+
+  // Each claim's line has the creditor and the class that were entered for it.
+  claim if succeeds {
+    result.claims.size == estate.claims.size and every at, line in result.claims {
+      line.id == estate.claims[at].id
+        and line.disputed == estate.claims[at].disputed
+        and line.creditor < result.creditors.size
+        and same_name(result.creditors[line.creditor].name, estate.claims[at].creditor)
+        and line.rank < estate.ranking.size
+        and same_name(estate.ranking[line.rank], estate.claims[at].class)
+    }
+  }
+
+  // No name could stand for two creditors, classes or claims.
+  claim if succeeds {
+    are_distinct(result.creditors.map(each => each.name)) and estate.has_distinct_names()
   }
 
   // No claim recovers more than its amount, or is paid on the part that's disputed.

@@ -10,6 +10,12 @@ fn is_name(text: Str) -> Bool {
   not unicode.trim(text).is_empty() and not text.char_list().any(c => c.is_unsafe_to_print())
 }
 
+// Case and the spaces around a name don't count.
+pub spec fn same_name(a: Str, b: Str) -> Bool { key_of(a) == key_of(b) }
+
+// To a proof, this is none if there's no memory for the key.
+pub fn key_of(name: Str) -> Text? { unicode.name_key(name) }
+
 // Every ranking has this class. It takes the shortfalls of secured claims, and claims with no
 // class.
 pub const ordinary = "ordinary"
@@ -25,6 +31,16 @@ pub data Estate {
 }
 
 pub Estate is Json
+
+// No two classes have one name, and no two claims have one id.
+pub spec fn Estate.has_distinct_names(self) -> Bool {
+  (every j, class in @ranking {
+    every i in 0..j { not same_name(@ranking[i], class) }
+  })
+    and every j, each in @claims {
+      every i in 0..j { not same_name(@claims[i].id, each.id) }
+    }
+}
 
 pub data Asset {
   name: Name,

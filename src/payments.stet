@@ -31,6 +31,8 @@ pub spec fn sum_for(creditor: Int, claims: [ClaimLine], figure: fn(ClaimLine) ->
 }
 
 pub fn settle(opened: Books, claims: [ClaimLine]) -> Settlement {
+  claim result.creditors.map(each => each.name) == opened.creditors
+
   // The creditors get exactly what was allotted to the claims.
   claim result.creditors.sum(each => each.paid.units + each.reserved.units)
     == claims.sum(line => line.allotted())
