@@ -2,7 +2,7 @@
 import unicode
 import ./estate { Asset, Estate, Name, key_of, ordinary, same_name }
 import ./money { Amount, Money }
-import ./set_off { Mutual }
+import ./set_off { Mutual, are_separate }
 import ./subordination { Pair, Queue }
 
 pub type Kind = class | asset | claim | creditor
@@ -35,15 +35,18 @@ const largest_total = Money.units(Int.max_value())
 // For one claim, its creditor's position in the books and its class's position in the ranking.
 pub data Entry { creditor: Size, rank: Size }
 
-pub data Books {
-  creditors: List<Text>,      // in the order of their first claims, and as those spell them
-  entries: List<Entry>,       // one for each of the estate's claims
-  holders: List<List<Size>>,  // for each asset, the claims secured on it
-  mutual: List<Mutual>,       // one for each creditor
-  queue: Queue,
+pub type Books {
+  pub readonly creditors: List<Text>,      // in the order of their first claims, as spelled there
+  pub readonly entries: List<Entry>,       // one for each of the estate's claims
+  pub readonly holders: List<List<Size>>,  // for each asset, the claims secured on it
+  pub readonly mutual: List<Mutual>,       // one for each creditor
+  pub readonly queue: Queue,
 }
+  claim @mutual.size == @creditors.size
+  claim lists_claims(@mutual, @entries) and are_separate(@mutual)
 
 pub spec fn are_distinct(names: [Text]) -> Bool {
+  opaque
   every j in 0..names.size {
     every i in 0..j { not same_name(names[i], names[j]) }
   }
@@ -53,6 +56,15 @@ pub spec fn are_distinct(names: [Text]) -> Bool {
 pub spec fn are_holders_of(asset: Asset, holders: [Size], estate: Estate) -> Bool {
   holders.size == asset.secures.size and every nth, at in holders {
     at < estate.claims.size and same_name(estate.claims[at].id, asset.secures[nth])
+  }
+}
+
+// Whether each creditor's account lists just its own claims, in order.
+pub spec fn lists_claims(accounts: [Mutual], entries: [Entry]) -> Bool {
+  opaque
+  every creditor, account in accounts {
+    account.claims.map(at => Int(at))
+      == range_list(0, entries.size).filter(at => entries[at].creditor == creditor)
   }
 }
 
@@ -69,6 +81,12 @@ pub fn open(estate: Estate) -> Books {
   claim if succeeds {
     result.holders.size == estate.assets.size
       and every at, holders in result.holders { are_holders_of(estate.assets[at], holders, estate) }
+  }
+
+  claim if succeeds {
+    every at, account in result.mutual {
+      account.debt.units == estate.debt_of(result.creditors[at])
+    }
   }
 
   // So each name has just one position.
@@ -145,9 +163,41 @@ fn holders_of(asset: Asset, ids: Index) -> List<Size> {
 }
 
 fn mutual_accounts(estate: Estate, creditors: Index, entries: [Entry]) -> List<Mutual> {
+  claim if succeeds {
+    result.size == creditors.names.size
+      and every at, account in result { account.debt.units == estate.debt_of(creditors.names[at]) }
+  }
+
+  claim if succeeds { lists_claims(result, entries) }
+  claim if succeeds { are_separate(result) }
+
   var accounts = creditors.names.map(_ => Mutual { debt: 0, claims: [] })
-  for at, entry in entries { accounts[entry.creditor].claims.push(at) }
-  for debt in estate.debts_to_company {
+  for at, entry in entries {
+    invariant every creditor, account in accounts {
+      account.claims.map(i => Int(i))
+        == range_list(0, at).filter(i => entries[i].creditor == creditor)
+    }
+
+    invariant every account in accounts {
+      account.debt == 0 and every i in account.claims { i < at }
+    }
+
+    invariant are_separate(accounts)
+
+    accounts[entry.creditor].claims.push(at)
+  }
+
+  spec listed = accounts
+  for done, debt in estate.debts_to_company {
+    invariant accounts.size == listed.size
+    invariant every at, account in accounts { account.claims == listed[at].claims }
+    invariant every at, account in accounts {
+      account.debt.units
+        == estate.debts_to_company[..done].sum(
+          each => if same_name(creditors.names[at], each.creditor) { each.amount.units } else { 0 }
+        )
+    }
+
     accounts[creditors.find(:creditor, debt.creditor)].debt += debt.amount
   }
 

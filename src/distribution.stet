@@ -1,14 +1,16 @@
 // The library's entry point: `distribute` works out who gets what from an estate.
 import json { Json }
-import ./books { Books, are_distinct }
+import ./books { Books, are_distinct, lists_claims }
 import ./collateral { Cover, Pledge, Security }
 import ./estate { Asset, Estate, same_name }
-import ./money { Amount, at_one_rate, pro_rata, total }
+import ./money { Amount, at_one_rate, is_share, pro_rata, total }
 import ./payments { CreditorLine, sum_for }
 import ./reserves { Allotment, ClaimLine, Standing }
 import ./set_off
 import ./subordination { Handover }
 import ./waterfall { Demand }
+
+part distribution_lemmas
 
 pub data Distribution {
   company: Text,
@@ -95,6 +97,28 @@ pub fn distribute(estate: Estate) -> Distribution {
     are_distinct(result.creditors.map(each => each.name)) and estate.has_distinct_names()
   }
 
+  // A creditor's set-off is the lesser of what it claims and what it owes, and it owes the rest.
+  claim if succeeds {
+    every each in result.creditors {
+      each.claimed.units == estate.claimed_by(each.name)
+        and each.set_off.units == min(estate.claimed_by(each.name), estate.debt_of(each.name))
+        and each.still_owes.units == estate.debt_of(each.name) - each.set_off.units
+    }
+  }
+
+  // That's spread over its claims in proportion.
+  claim if succeeds {
+    every line in result.claims {
+      result.creditors.get(line.creditor) is some(its)
+        and is_share(
+          line.set_off.units,
+          estate.debt_of(its.name),
+          line.claimed.units,
+          its.claimed.units,
+        )
+    }
+  }
+
   // No claim recovers more than its amount, or is paid on the part that's disputed.
   claim if succeeds {
     result.claims.size == estate.claims.size and every at, line in result.claims {
@@ -144,7 +168,8 @@ pub fn distribute(estate: Estate) -> Distribution {
   opened = books.open(estate)
 
   // Money is allotted as if every dispute were upheld.
-  owed = set_off.balances(estate.claims.map(each => each.amount), opened.mutual)
+  amounts = estate.claims.map(each => each.amount)
+  owed = set_off.balances(amounts, opened.mutual)
   cover = collateral.cover(securities(estate, opened), owed)
   free = cover.spare.sum(spare => spare)
   costs = pay_costs(estate, free)
@@ -158,17 +183,7 @@ pub fn distribute(estate: Estate) -> Distribution {
 
   // Only what would be due however the disputes end is paid now.
   certain = certain_amounts(estate, opened, owed)
-  assured = cover.assured(certain)
-  claims = List.filled_by(estate.claims.size, at => {
-    standing = Standing {
-      owed: owed[at],
-      certain: certain[at],
-      covered: cover.covered(at),
-      assured: assured[at],
-    }
-
-    ClaimLine.new(estate.claims[at], opened.entries[at], standing, dividends.shares[at])
-  })
+  claims = claim_lines(estate, opened, cover, certain, dividends.shares)
 
   // The money is followed from the claims back to the assets.
   prove claims.sum(line => line.allotted())
@@ -178,6 +193,8 @@ pub fn distribute(estate: Estate) -> Distribution {
       - estate.assets.sum(asset => sale_costs_paid(asset).units)
   prove total(cover.spare)
     == costs.sum(cost => cost.paid.units) + total(dividends.shares) + dividends.left.units
+  proof claims_by_name(estate, opened.creditors, claims)
+  proof set_offs_by_creditor(opened, amounts, owed, claims)
   settled = payments.settle(opened, claims)
 
   Distribution {
@@ -212,6 +229,43 @@ fn certain_amounts(estate: Estate, opened: Books, owed: [Amount]) -> List<Amount
 
   // The two set-offs may round an odd cent different ways.
   List.filled_by(owed.size, at => min(balances[at], owed[at]))
+}
+
+fn claim_lines(
+  estate: Estate,
+  opened: Books,
+  cover: Cover,
+  certain: [Amount],
+  dividends: [Amount],
+) -> List<ClaimLine> {
+  spec count = estate.claims.size
+  proved require opened.entries.size == count and cover.owed.size == count
+  proved require certain.size == count and dividends.size == count
+  claim result.size == count and every at, line in result {
+    line.id == estate.claims[at].id
+      and line.claimed == estate.claims[at].amount
+      and line.disputed == estate.claims[at].disputed
+      and line.creditor == opened.entries[at].creditor
+      and line.rank == opened.entries[at].rank
+      and line.set_off.units == line.claimed.units - cover.owed[at].units
+      and line.certain == certain[at]
+      and line.collateral.paid.units + line.collateral.reserved.units
+        == cover.owed[at].units - cover.shortfalls[at].units
+      and line.dividend.paid.units + line.dividend.reserved.units == dividends[at].units
+      and line.collateral.paid.units + line.dividend.paid.units <= line.certain.units
+  }
+
+  assured = cover.assured(certain)
+  List.filled_by(estate.claims.size, at => {
+    standing = Standing {
+      owed: cover.owed[at],
+      certain: certain[at],
+      covered: cover.covered(at),
+      assured: assured[at],
+    }
+
+    ClaimLine.new(estate.claims[at], opened.entries[at], standing, dividends[at])
+  })
 }
 
 fn securities(estate: Estate, opened: Books) -> List<Security> {

@@ -11,7 +11,10 @@ fn is_name(text: Str) -> Bool {
 }
 
 // Case and the spaces around a name don't count.
-pub spec fn same_name(a: Str, b: Str) -> Bool { key_of(a) == key_of(b) }
+pub spec fn same_name(a: Str, b: Str) -> Bool {
+  opaque
+  key_of(a) == key_of(b)
+}
 
 // To a proof, this is none if there's no memory for the key.
 pub fn key_of(name: Str) -> Text? { unicode.name_key(name) }
@@ -34,12 +37,27 @@ pub Estate is Json
 
 // No two classes have one name, and no two claims have one id.
 pub spec fn Estate.has_distinct_names(self) -> Bool {
+  opaque
   (every j, class in @ranking {
     every i in 0..j { not same_name(@ranking[i], class) }
   })
     and every j, each in @claims {
       every i in 0..j { not same_name(@claims[i].id, each.id) }
     }
+}
+
+// In cents, all that a creditor claims.
+pub spec fn Estate.claimed_by(self, creditor: Str) -> Int {
+  @claims.sum(each => if same_name(creditor, each.creditor) { each.amount.units } else { 0 })
+}
+
+// In cents, all that a creditor owes the company.
+pub spec fn Estate.debt_of(self, creditor: Str) -> Int {
+  @debts_to_company.sum(debt => if same_name(creditor, debt.creditor) {
+    debt.amount.units
+  } else {
+    0
+  })
 }
 
 pub data Asset {

@@ -46,6 +46,12 @@ pub fn fraction(amount: Amount, portion: Amount, whole: Amount) -> Amount {
   Money(amount).mul_div(portion.units, whole.units, :down) else never
 }
 
+// Whether a demand gets its due from a fund, when the demands add up to `whole`: all of it if
+// there's enough, and otherwise less than a cent from its exact fraction.
+pub spec fn is_share(share: Int, fund: Int, demand: Int, whole: Int) -> Bool {
+  if fund >= whole { share == demand } else { -whole < share * whole - fund * demand < whole }
+}
+
 // Whether two recoveries, in cents, could come from one rate if each was rounded by up to a cent.
 pub spec fn at_one_rate(a: Int, owed_a: Int, b: Int, owed_b: Int) -> Bool {
   (a - 1) * owed_b <= (b + 1) * owed_a and (b - 1) * owed_a <= (a + 1) * owed_b

@@ -33,6 +33,13 @@ pub spec fn sum_for(creditor: Int, claims: [ClaimLine], figure: fn(ClaimLine) ->
 pub fn settle(opened: Books, claims: [ClaimLine]) -> Settlement {
   claim result.creditors.map(each => each.name) == opened.creditors
 
+  claim every at, each in result.creditors {
+    each.claimed.units == sum_for(at, claims, line => line.claimed.units)
+      and each.set_off.units == sum_for(at, claims, line => line.set_off.units)
+      and at < opened.mutual.size
+      and each.still_owes.units == opened.mutual[at].debt.units - each.set_off.units
+  }
+
   // The creditors get exactly what was allotted to the claims.
   claim result.creditors.sum(each => each.paid.units + each.reserved.units)
     == claims.sum(line => line.allotted())
@@ -94,6 +101,7 @@ fn totals_by_creditor(creditor_count: Size, claims: [ClaimLine]) -> List<Totals>
     == claims.sum(line => line.allotted())
   claim every at, each in result {
     each.claimed.units == sum_for(at, claims, line => line.claimed.units)
+      and each.set_off.units == sum_for(at, claims, line => line.set_off.units)
       and each.certain.units == sum_for(at, claims, line => line.certain.units)
       and each.paid.units
         == sum_for(at, claims, line => line.collateral.paid.units + line.dividend.paid.units)

@@ -1,0 +1,95 @@
+// Steps in the proof of `distribute`. None of this is built.
+part of distribution
+
+// A creditor's claims add up to the same, whether they're found by its name or by its position.
+proof fn claims_by_name(estate: Estate, creditors: [Text], claims: [ClaimLine]) {
+  require are_distinct(creditors)
+  require claims.size == estate.claims.size and every at, line in claims {
+    line.claimed == estate.claims[at].amount
+      and line.creditor < creditors.size
+      and same_name(creditors[line.creditor], estate.claims[at].creditor)
+  }
+
+  claim every at, name in creditors {
+    sum_for(at, claims, line => line.claimed.units) == estate.claimed_by(name)
+  } by {
+    prove every i, line in claims {
+      (line.creditor == at) == same_name(name, estate.claims[i].creditor)
+    }
+  }
+}
+
+// And so they do if they're found from the list in its account.
+proof fn claims_by_account(
+  opened: Books,
+  creditor: Int,
+  amounts: [Amount],
+  claims: [ClaimLine],
+  figure: fn(ClaimLine) -> Int,
+) {
+  require lists_claims(opened.mutual, opened.entries) and 0 <= creditor < opened.mutual.size
+  require claims.size == opened.entries.size and claims.size == amounts.size
+  require every at, line in claims {
+    line.creditor == opened.entries[at].creditor and figure(line) == amounts[at].units
+  }
+
+  claim opened.mutual[creditor].total_of(amounts) == sum_for(creditor, claims, figure)
+
+  prove opened.mutual[creditor].total_of(amounts)
+    == opened.mutual[creditor].claims.map(at => Int(at)).sum(at => (amounts.get(at) else 0).units)
+
+  filter_sum(
+    range_list(0, claims.size),
+    at => opened.entries[at].creditor == creditor,
+    at => (amounts.get(at) else 0).units,
+  )
+  prove sum_for(creditor, claims, figure)
+    == range_list(0, claims.size).sum(at => if opened.entries[at].creditor == creditor {
+      (amounts.get(at) else 0).units
+    } else {
+      0
+    })
+}
+
+// What `set_off.balances` says of the accounts is true of the claims' lines.
+proof fn set_offs_by_creditor(
+  opened: Books,
+  amounts: [Amount],
+  owed: [Amount],
+  claims: [ClaimLine],
+) {
+  require lists_claims(opened.mutual, opened.entries)
+  require every account in opened.mutual { account.leaves(amounts, owed) }
+  require claims.size == opened.entries.size
+    and claims.size == amounts.size
+    and claims.size == owed.size
+  require every at, line in claims {
+    line.creditor == opened.entries[at].creditor
+      and line.creditor < opened.mutual.size
+      and line.claimed == amounts[at]
+      and line.set_off.units == amounts[at].units - owed[at].units
+  }
+
+  claim every at, account in opened.mutual {
+    sum_for(at, claims, line => line.set_off.units)
+      == min(sum_for(at, claims, line => line.claimed.units), account.debt.units)
+  } by {
+    claims_by_account(opened, at, amounts, claims, line => line.claimed.units)
+    claims_by_account(opened, at, owed, claims, line => line.claimed.units - line.set_off.units)
+    prove sum_for(at, claims, line => line.claimed.units - line.set_off.units)
+      == sum_for(at, claims, line => line.claimed.units)
+        - sum_for(at, claims, line => line.set_off.units)
+  }
+
+  claim every at, line in claims {
+    is_share(
+      line.set_off.units,
+      opened.mutual[line.creditor].debt.units,
+      line.claimed.units,
+      sum_for(line.creditor, claims, each => each.claimed.units),
+    )
+  } by {
+    claims_by_account(opened, line.creditor, amounts, claims, each => each.claimed.units)
+    prove opened.mutual[line.creditor].claims.map(i => Int(i)).has(at)
+  }
+}
