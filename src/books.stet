@@ -42,7 +42,7 @@ pub type Books {
   pub readonly mutual: List<Mutual>,       // one for each creditor
   pub readonly queue: Queue,
 }
-  claim @mutual.size == @creditors.size
+  claim @mutual.size == @creditors.size and @queue.creditor_count() == @creditors.size
   claim lists_claims(@mutual, @entries) and are_separate(@mutual)
 
 pub spec fn are_distinct(names: [Text]) -> Bool {
@@ -68,6 +68,16 @@ pub spec fn lists_claims(accounts: [Mutual], entries: [Entry]) -> Bool {
   }
 }
 
+// Whether the queue has all of the estate's agreements, and no others.
+pub spec fn is_queue_of(estate: Estate, creditors: [Text], queue: Queue) -> Bool {
+  opaque
+  every junior, name in creditors {
+    every senior, other in creditors {
+      queue.has_agreement(junior, senior) == estate.has_agreement(name, other)
+    }
+  }
+}
+
 pub fn open(estate: Estate) -> Books {
   claim if succeeds {
     result.entries.size == estate.claims.size and every at, entry in result.entries {
@@ -88,6 +98,8 @@ pub fn open(estate: Estate) -> Books {
       account.debt.units == estate.debt_of(result.creditors[at])
     }
   }
+
+  claim if succeeds { is_queue_of(estate, result.creditors, result.queue) }
 
   // So each name has just one position.
   claim if succeeds { are_distinct(result.creditors) }
@@ -136,10 +148,25 @@ pub fn open(estate: Estate) -> Books {
 }
 
 fn queue_of(estate: Estate, creditors: Index) -> Queue {
+  claim if succeeds { result.creditor_count() == creditors.names.size }
+  claim if succeeds { is_queue_of(estate, creditors.names, result) }
+
   pairs = estate.agreements.map(agreement => Pair {
     junior: creditors.find(:creditor, agreement.creditor),
     senior: creditors.find(:creditor, agreement.stands_behind),
   })
+
+  prove every at, agreement in estate.agreements {
+    creditors.has_at(pairs[at].junior, agreement.creditor)
+      and creditors.has_at(pairs[at].senior, agreement.stands_behind)
+  }
+
+  prove every junior, name in creditors.names {
+    every senior, other in creditors.names {
+      estate.has_agreement(name, other)
+        == any pair in pairs { pair.junior == junior and pair.senior == senior }
+    }
+  }
 
   Queue.new(creditors.names.size, pairs) catch circle {
     fail Problem.circular_agreements(circle.creditors.map(at => creditors.names[at]))

@@ -1,6 +1,6 @@
 // The library's entry point: `distribute` works out who gets what from an estate.
 import json { Json }
-import ./books { Books, are_distinct, lists_claims }
+import ./books { Books, are_distinct, is_queue_of, lists_claims }
 import ./collateral { Cover, Pledge, Security }
 import ./estate { Asset, Estate, same_name }
 import ./money { Amount, at_one_rate, is_share, pro_rata, total }
@@ -165,6 +165,30 @@ pub fn distribute(estate: Estate) -> Distribution {
     }
   }
 
+  // One who agreed to stand behind another gets nothing while that one is short.
+  claim if succeeds {
+    every junior in result.creditors {
+      every senior in result.creditors {
+        if estate.has_agreement(junior.name, senior.name) and senior.is_short() {
+          junior.paid == 0 and junior.reserved == 0
+        }
+      }
+    }
+  }
+
+  // One who stands behind nobody is paid now at least what's payable on its own claims.
+  claim if succeeds {
+    every at, each in result.creditors {
+      if not estate.is_junior(each.name) {
+        each.paid.units >= sum_for(
+          at,
+          result.claims,
+          line => line.collateral.paid.units + line.dividend.paid.units,
+        )
+      }
+    }
+  }
+
   opened = books.open(estate)
 
   // Money is allotted as if every dispute were upheld.
@@ -195,6 +219,7 @@ pub fn distribute(estate: Estate) -> Distribution {
     == costs.sum(cost => cost.paid.units) + total(dividends.shares) + dividends.left.units
   proof claims_by_name(estate, opened.creditors, claims)
   proof set_offs_by_creditor(opened, amounts, owed, claims)
+  proof agreements_by_name(estate, opened)
   settled = payments.settle(opened, claims)
 
   Distribution {

@@ -93,3 +93,19 @@ proof fn set_offs_by_creditor(
     prove opened.mutual[line.creditor].claims.map(i => Int(i)).has(at)
   }
 }
+
+// The queue has each creditor stand where the estate's agreements put it.
+proof fn agreements_by_name(estate: Estate, opened: Books) {
+  require is_queue_of(estate, opened.creditors, opened.queue)
+  claim every at, name in opened.creditors {
+    if opened.queue.is_junior(at) { estate.is_junior(name) }
+  } by {
+    prove any senior in 0..opened.creditors.size { opened.queue.has_agreement(at, senior) }
+  }
+
+  claim every junior, name in opened.creditors {
+    every senior, other in opened.creditors {
+      if estate.has_agreement(name, other) { opened.queue.is_behind(junior, senior) }
+    }
+  }
+}

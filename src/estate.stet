@@ -60,6 +60,17 @@ pub spec fn Estate.debt_of(self, creditor: Str) -> Int {
   })
 }
 
+// Whether a creditor agreed to stand behind anyone.
+pub spec fn Estate.is_junior(self, creditor: Str) -> Bool {
+  any agreement in @agreements { same_name(creditor, agreement.creditor) }
+}
+
+pub spec fn Estate.has_agreement(self, junior: Str, senior: Str) -> Bool {
+  any agreement in @agreements {
+    same_name(junior, agreement.creditor) and same_name(senior, agreement.stands_behind)
+  }
+}
+
 pub data Asset {
   name: Name,
   proceeds: Amount,

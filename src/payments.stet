@@ -13,6 +13,11 @@ pub data CreditorLine {
   still_owes: Amount,  // the rest of its debt to the company, which is yet to be collected
 }
 
+// Whether it's neither paid nor reserved for in full.
+pub spec fn CreditorLine.is_short(self) -> Bool {
+  @set_off.units + @paid.units + @reserved.units < @claimed.units
+}
+
 pub data Settlement { creditors: List<CreditorLine>, handovers: List<Handover> }
 
 // One creditor's claim lines, added up.
@@ -55,6 +60,16 @@ pub fn settle(opened: Books, claims: [ClaimLine]) -> Settlement {
     if not opened.queue.is_junior(at) {
       each.paid.units
         >= sum_for(at, claims, line => line.collateral.paid.units + line.dividend.paid.units)
+    }
+  }
+
+  // One who stands behind another, directly or through others, gets nothing while that one is
+  // short.
+  claim every junior, each in result.creditors {
+    every senior, other in result.creditors {
+      if opened.queue.is_behind(junior, senior) and other.is_short() {
+        each.paid == 0 and each.reserved == 0
+      }
     }
   }
 

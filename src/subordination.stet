@@ -3,7 +3,7 @@
 import graph { Graph }
 import ./money { Amount, Money, fraction, pro_rata }
 
-part subordination_assurance
+part subordination_assurance, subordination_lemmas
 
 // Two creditors, by their positions.
 pub data Pair { junior: Size, senior: Size }
@@ -13,32 +13,188 @@ pub data Circle { creditors: List<Size> }
 
 // Who stands behind whom.
 pub type Queue {
-  behind: List<List<Size>>,  // for each creditor, those who stand directly behind it
-  ahead: List<List<Int>>,    // and those whom it stands directly behind
-  tiers: List<List<Size>>,   // each creditor is in a later tier than all whom it stands behind
+  behind: List<List<Size>>,       // for each creditor, those who stand directly behind it
+  ahead: List<List<Int>>,         // and those whom it stands directly behind
+  tiers: List<List<Size>>,        // each creditor is in a later tier than all whom it stands behind
+  depths: ProofOnly<List<Size>>,  // which tier that is
+}
+  claim @behind.size == @ahead.size and @depths.size == @ahead.size
+  claim are_mirrored(@behind, @ahead)
+  claim every junior in 0..@ahead.size { is_below(@depths[junior], @ahead[junior], @depths) }
+  claim every depth, tier in @tiers {
+    every at in tier { @depths.get(at) == depth }
+  }
+  claim every at, depth in @depths { depth < @tiers.size and @tiers[depth].has(at) }
+
+// Whether the two lists hold the same agreements, from either side.
+spec fn are_mirrored(behind: [List<Size>], ahead: [List<Int>]) -> Bool {
+  (every junior, seniors in ahead {
+    every senior in seniors { 0 <= senior < behind.size and behind[senior].has(junior) }
+  })
+    and every senior, juniors in behind {
+      every junior in juniors { junior < ahead.size and ahead[junior].has(senior) }
+    }
+}
+
+spec fn is_below(depth: Int, seniors: [Int], depths: [Size]) -> Bool {
+  every senior in seniors { 0 <= senior < depths.size and depths[senior] < depth }
+}
+
+pub spec fn Queue.creditor_count(self) -> Int { @ahead.size }
+
+// Whether one creditor agreed to stand behind the other.
+pub spec fn Queue.has_agreement(self, junior: Int, senior: Int) -> Bool {
+  0 <= junior < @ahead.size and @ahead[junior].has(senior)
+}
+
+// Whether it stands behind the other, directly or through others.
+pub spec fn Queue.is_behind(self, junior: Int, senior: Int) -> Bool {
+  decreases @depths.get(junior) else 0
+
+  0 <= junior < @ahead.size
+    and any next in @ahead[junior] { next == senior or @is_behind(next, senior) }
 }
 
 pub fn Queue.new(creditor_count: Size, agreements: [Pair]) -> Queue {
+  proved require every pair in agreements {
+    pair.junior < creditor_count and pair.senior < creditor_count
+  }
+
+  claim if succeeds { result.creditor_count() == creditor_count }
+  claim if succeeds {
+    every pair in agreements { result.has_agreement(pair.junior, pair.senior) }
+  }
+
+  claim if succeeds {
+    every junior in 0..creditor_count {
+      every senior in 0..creditor_count {
+        if result.has_agreement(junior, senior) {
+          any pair in agreements { pair.junior == junior and pair.senior == senior }
+        }
+      }
+    }
+  }
+
+  distinct = Set.of(agreements).keys()
+  prove every pair in agreements { distinct.has(pair) }
+  prove every pair in distinct { agreements.has(pair) }
+  (behind, ahead) = neighbors(creditor_count, distinct)
+  (tiers, depths) = tiers_of(ahead, seniors_first(creditor_count, distinct))
+  Queue { behind, ahead, tiers, depths: proof_only(depths) }
+}
+
+// For each creditor, those who stand directly behind it, and those whom it stands directly behind.
+fn neighbors(creditor_count: Size, agreements: [Pair]) -> (List<List<Size>>, List<List<Int>>) {
+  proved require every pair in agreements {
+    pair.junior < creditor_count and pair.senior < creditor_count
+  }
+
+  claim result.0.size == creditor_count and result.1.size == creditor_count
+  claim are_mirrored(result.0, result.1)
+  claim every pair in agreements { result.1[pair.junior].has(pair.senior) }
+  claim every junior, seniors in result.1 {
+    every senior in seniors {
+      any pair in agreements { pair.junior == junior and pair.senior == senior }
+    }
+  }
+
   var behind = List.filled(creditor_count, List<Size>())
   var ahead = List.filled(creditor_count, List<Int>())
-  for pair in Set.of(agreements) {
+  for done, pair in agreements {
+    invariant behind.size == creditor_count and ahead.size == creditor_count
+    invariant are_mirrored(behind, ahead)
+    invariant every i in 0..done { ahead[agreements[i].junior].has(agreements[i].senior) }
+    invariant every junior, seniors in ahead {
+      every senior in seniors {
+        any each in agreements { each.junior == junior and each.senior == senior }
+      }
+    }
+
     behind[pair.senior].push(pair.junior)
     ahead[pair.junior].push(pair.senior)
   }
 
-  seniors_first = Graph.of_lists(ahead).reverse_toposort() catch cycle {
-    fail Circle { creditors: cycle.nodes.map(node => Size(node)) }
+  (behind, ahead)
+}
+
+spec fn is_among_first(creditor: Int, order: [u32], count: Int) -> Bool {
+  any i in 0..min(count, order.size) { order[i] == creditor }
+}
+
+// Lists every creditor, after all whom it stands behind.
+fn seniors_first(creditor_count: Size, agreements: [Pair]) -> List<u32> {
+  claim if succeeds {
+    every at in result { at < creditor_count }
   }
 
-  var depths = List.filled(creditor_count, 0), tiers = List<List<Size>>()
-  for creditor in seniors_first {
-    depth = ahead[creditor].map(senior => depths[senior] + 1).max() else 0
+  claim if succeeds {
+    every at in 0..creditor_count { is_among_first(at, result, result.size) }
+  }
+
+  claim if succeeds {
+    every nth, at in result {
+      every pair in agreements {
+        if pair.junior == at { is_among_first(pair.senior, result, nth) }
+      }
+    }
+  }
+
+  edges = agreements.map(pair => (Int(pair.junior), Int(pair.senior)))
+  links = Graph.from_edges(creditor_count, edges)
+    else panic("there are fewer than a billion creditors and agreements")
+  prove every at, pair in agreements { edges[at].0 == pair.junior and edges[at].1 == pair.senior }
+  links.reverse_toposort() catch cycle {
+    fail Circle { creditors: cycle.nodes.map(node => Size(node)) }
+  }
+}
+
+// Returns the tiers, and which one each creditor is in.
+fn tiers_of(ahead: [List<Int>], order: [u32]) -> (List<List<Size>>, List<Size>) {
+  proved require every at in 0..ahead.size { is_among_first(at, order, order.size) }
+  proved require every nth, at in order {
+    at < ahead.size and every senior in ahead[at] { is_among_first(senior, order, nth) }
+  }
+
+  claim result.1.size == ahead.size
+  claim every junior in 0..ahead.size { is_below(result.1[junior], ahead[junior], result.1) }
+  claim every depth, tier in result.0 {
+    every at in tier { result.1.get(at) == depth }
+  }
+
+  claim every at, depth in result.1 { depth < result.0.size and result.0[depth].has(at) }
+
+  var depths = List.filled(ahead.size, Size(0)), tiers = List<List<Size>>()
+  for done, creditor in order {
+    invariant depths.size == ahead.size
+    invariant every i in 0..done { is_just_below(depths[order[i]], ahead[order[i]], depths) }
+    invariant every i in 0..done {
+      depths[order[i]] < tiers.size and tiers[depths[order[i]]].has(order[i])
+    }
+
+    invariant every level, tier in tiers {
+      every at in tier { depths.get(at) == level and is_among_first(at, order, done) }
+    }
+
+    depth = depth_below(ahead[creditor], depths)
+    prove if is_among_first(creditor, order, done) { depth == depths[creditor] }
     depths[creditor] = depth
     if depth == tiers.size { tiers.push([]) }
     tiers[depth].push(creditor)
   }
 
-  Queue { behind, ahead, tiers }
+  (tiers, depths)
+}
+
+spec fn is_just_below(depth: Int, seniors: [Int], depths: [Size]) -> Bool {
+  is_below(depth, seniors, depths)
+    and (depth == 0 or any senior in seniors { depths[senior] + 1 == depth })
+}
+
+fn depth_below(seniors: [Int], depths: [Size]) -> Size {
+  proved require every senior in seniors { 0 <= senior < depths.size }
+  claim is_just_below(result, seniors, depths)
+
+  seniors.map(senior => depths[senior] + 1).max() else 0
 }
 
 // What a creditor is owed, what it has kept of its own recovery, and what others have handed to it.
@@ -52,70 +208,346 @@ pub data Handover { junior: Size, senior: Size, amount: Amount }
 // Seniors collect tier by tier, from everyone who stands behind them directly or through others. So
 // a creditor has handed over all that it must before it collects in its turn.
 pub fn Queue.turn_over(self, edit accounts: List<Account>) -> List<Handover> {
-  claim accounts.size == (old accounts).size
-  claim every i in 0..accounts.size { accounts[i].owed == (old accounts)[i].owed }
+  proved require accounts.size == @creditor_count()
+  proved require every account in accounts { account.received == 0 }
+  claim @only_passes_up(old accounts, accounts)
 
-  // Money only changes hands.
-  claim accounts.sum(each => each.kept.units + each.received.units)
-    == (old accounts).sum(each => each.kept.units + each.received.units)
-
-  // One who stands behind nobody gives nothing.
-  claim every i in 0..accounts.size {
-    if not @is_junior(i) { accounts[i].kept == (old accounts)[i].kept }
-  }
+  // A creditor keeps nothing while any whom it stands behind is short.
+  claim every senior in 0..accounts.size { @is_served(senior, accounts) }
 
   var handed = Map<Pair, Amount>()
-  for tier in @tiers {
-    var pairs = tier.flat_map(senior => @pairs_under(senior))
-
-    // Each round makes a senior whole, or else leaves every junior with nothing.
-    loop {
-      pairs.retain(pair => accounts[pair.junior].kept > 0 and accounts[pair.senior].need() > 0)
-      if pairs.is_empty() { break }
-      for handover in accepted(offers(pairs, accounts), accounts) {
-        @hand_over(edit accounts, handover)
-        pair = Pair { junior: handover.junior, senior: handover.senior }
-        if handover.amount > 0 { handed.get_or_insert(pair, 0) += handover.amount }
-      }
+  for depth, tier in @tiers {
+    invariant @only_passes_up(old accounts, accounts)
+    invariant every at in 0..accounts.size {
+      if @depths[at] < depth { @is_served(at, accounts) }
     }
+
+    invariant every at in 0..accounts.size {
+      if @depths[at] >= depth { accounts[at].received == 0 }
+    }
+
+    spec before = accounts
+    pairs = @pairs_under(tier)
+    spec all = pairs
+    proof pairs_cross_tiers(self, depth, pairs)
+    collect(edit accounts, pairs, edit handed)
+    proof tier_is_served(self, depth, all, before, accounts)
   }
 
   handed.map((pair, amount) => Handover { junior: pair.junior, senior: pair.senior, amount })
 }
 
-fn Queue.pairs_under(self, senior: Size) -> List<Pair> {
-  juniors = graph.reachable(@behind[senior], creditor => @behind[creditor])
-  juniors.keys().sorted().map(junior => Pair { junior, senior })
+pub spec fn Account.is_short(self) -> Bool { @kept.units + @received.units < @owed.units }
+
+// Whether a senior is whole, or else all who stand behind it are left with nothing.
+pub spec fn Queue.is_served(self, senior: Int, accounts: [Account]) -> Bool {
+  0 <= senior < accounts.size and every junior, account in accounts {
+    if @is_behind(junior, senior) and accounts[senior].is_short() {
+      account.kept == 0 and account.received == 0
+    }
+  }
+}
+
+// Whether money has only changed hands.
+pub spec fn is_conserved(before: [Account], after: [Account]) -> Bool {
+  after.size == before.size
+    and after.sum(each => each.kept.units + each.received.units)
+      == before.sum(each => each.kept.units + each.received.units)
+    and every at in 0..after.size { after[at].owed == before[at].owed }
+}
+
+// And whether only juniors have given it, and only seniors have received it.
+pub spec fn Queue.only_passes_up(self, before: [Account], after: [Account]) -> Bool {
+  is_conserved(before, after) and after.size == @creditor_count() and every at in 0..after.size {
+    (@is_junior(at) or after[at].kept == before[at].kept)
+      and (@is_senior(at) or after[at].received == before[at].received)
+  }
+}
+
+spec fn has_pair(pairs: [Pair], junior: Int, senior: Int) -> Bool {
+  any pair in pairs { pair.junior == junior and pair.senior == senior }
+}
+
+// Whether these pair each of the seniors with just those who stand behind it.
+spec fn Queue.are_pairs_under(self, seniors: [Size], pairs: [Pair]) -> Bool {
+  (every pair in pairs {
+    seniors.has(pair.senior) and @is_behind(pair.junior, pair.senior)
+  })
+    and every senior in seniors {
+      every junior in 0..@creditor_count() {
+        if @is_behind(junior, senior) { has_pair(pairs, junior, senior) }
+      }
+    }
+}
+
+fn Queue.pairs_under(self, seniors: [Size]) -> List<Pair> {
+  proved require every senior in seniors { senior < @creditor_count() }
+  claim @are_pairs_under(seniors, result)
+  claim every pair in result {
+    pair.junior < @creditor_count() and pair.senior < @creditor_count()
+  }
+
+  var pairs = List<Pair>()
+  for done, senior in seniors {
+    invariant every pair in pairs {
+      seniors.has(pair.senior) and @is_behind(pair.junior, pair.senior)
+    }
+
+    invariant every i in 0..done {
+      every junior in 0..@creditor_count() {
+        if @is_behind(junior, seniors[i]) { has_pair(pairs, junior, seniors[i]) }
+      }
+    }
+
+    more = @juniors_of(senior).map(junior => Pair { junior, senior })
+    prove every junior in 0..@creditor_count() {
+      if @is_behind(junior, senior) { has_pair(more, junior, senior) }
+    }
+
+    pairs.extend(more)
+  }
+
+  pairs
+}
+
+fn Queue.juniors_of(self, senior: Size) -> List<Size> {
+  proved require senior < @creditor_count()
+  claim every junior in result { @is_behind(junior, senior) }
+  claim every junior in 0..@creditor_count() {
+    if @is_behind(junior, senior) { result.has(junior) }
+  }
+
+  reached = graph.reachable(@behind[senior], creditor => @behind[creditor])
+  juniors = reached.keys()
+  prove every nth in 0..juniors.size { juniors[nth] < @behind.size }
+  prove every at, junior in juniors {
+    @behind[senior].has(junior) or any earlier in 0..at { @behind[juniors[earlier]].has(junior) }
+  }
+
+  prove every at in juniors {
+    every next in @behind[at] { reached.has(next) }
+  }
+
+  prove every at: Size {
+    if reached.has(at) { juniors.has(at) }
+  }
+
+  prove every nth in 0..juniors.size { @is_behind(juniors[nth], senior) } by {
+    search_finds_only_juniors(self, senior, juniors, nth)
+  }
+
+  prove every junior in 0..@creditor_count() {
+    if @is_behind(junior, senior) { juniors.has(junior) }
+  } by {
+    search_finds_every_junior(self, senior, juniors, junior)
+  }
+
+  juniors.sorted()
+}
+
+// Whether only these pairs' juniors have given, and only those of their seniors have received whose
+// juniors had something to give.
+spec fn moves_within(pairs: [Pair], before: [Account], after: [Account]) -> Bool {
+  is_conserved(before, after) and every at in 0..after.size {
+    after[at].kept <= before[at].kept
+      and after[at].received >= before[at].received
+      and (after[at].kept == before[at].kept or any pair in pairs { pair.junior == at })
+      and (after[at].received == before[at].received or any pair in pairs {
+        pair.senior == at and pair.junior < before.size and before[pair.junior].kept > 0
+      })
+  }
+}
+
+// Whether the junior has something that the senior needs.
+spec fn Pair.is_open(self, accounts: [Account]) -> Bool {
+  @junior < accounts.size
+    and @senior < accounts.size
+    and accounts[@junior].kept > 0
+    and accounts[@senior].is_short()
+}
+
+// One tier's seniors collect from their juniors.
+fn collect(edit accounts: List<Account>, take pairs: List<Pair>, edit handed: Map<Pair, Amount>) {
+  spec all = old pairs
+  proved require every pair in pairs { pair.junior < accounts.size and pair.senior < accounts.size }
+  proved require every a in pairs {
+    every b in pairs { a.junior != b.senior }
+  }
+
+  claim moves_within(all, old accounts, accounts)
+  claim every pair in all { not pair.is_open(accounts) }
+
+  // Each round makes a senior whole, or else leaves every junior with nothing.
+  loop {
+    invariant moves_within(all, old accounts, accounts)
+    invariant every pair in pairs { all.has(pair) }
+    invariant every pair in all {
+      if pair.is_open(accounts) { pairs.has(pair) }
+    }
+
+    pairs.retain(pair => accounts[pair.junior].kept > 0 and accounts[pair.senior].need() > 0)
+    prove every pair in pairs { all.has(pair) and pair.is_open(accounts) }
+    prove every pair in all {
+      if pair.is_open(accounts) { pairs.has(pair) }
+    }
+
+    if pairs.is_empty() { break }
+    spec before = accounts
+    play_round(edit accounts, pairs, edit handed)
+    prove every pair in all { accounts[pair.senior].kept == before[pair.senior].kept }
+    prove every pair in all {
+      if pair.is_open(accounts) { pair.is_open(before) }
+    }
+  }
+}
+
+spec fn given_by(junior: Int, handovers: [Handover]) -> Int {
+  handovers.sum(each => if each.junior == junior { each.amount.units } else { 0 })
+}
+
+spec fn given_to(senior: Int, handovers: [Handover]) -> Int {
+  handovers.sum(each => if each.senior == senior { each.amount.units } else { 0 })
+}
+
+fn play_round(edit accounts: List<Account>, pairs: [Pair], edit handed: Map<Pair, Amount>) {
+  proved require every pair in pairs { pair.is_open(accounts) }
+  claim moves_within(pairs, old accounts, accounts)
+
+  handovers = accepted(offers(pairs, accounts), accounts)
+  prove every each in handovers { has_pair(pairs, each.junior, each.senior) }
+  for done, handover in handovers {
+    invariant moves_within(pairs, old accounts, accounts)
+    invariant every at, account in accounts {
+      given_by(at, handovers[done..]) <= account.kept.units
+    }
+
+    invariant every at, account in accounts {
+      given_to(at, handovers[done..]) <= account.need().units
+    }
+
+    prove every at in 0..accounts.size {
+      given_by(at, handovers[done..])
+        == given_by(at, handovers[done + 1..])
+          + if at == handover.junior { handover.amount.units } else { 0 }
+    }
+
+    prove every at in 0..accounts.size {
+      given_to(at, handovers[done..])
+        == given_to(at, handovers[done + 1..])
+          + if at == handover.senior { handover.amount.units } else { 0 }
+    }
+
+    hand_over(edit accounts, handover)
+    pair = Pair { junior: handover.junior, senior: handover.senior }
+    if handover.amount > 0 { handed.get_or_insert(pair, 0) += handover.amount }
+  }
 }
 
 // Each junior offers all that it has, divided by what its seniors need.
 fn offers(pairs: [Pair], accounts: [Account]) -> List<Handover> {
+  proved require every pair in pairs { pair.is_open(accounts) }
+  claim every offer in result { has_pair(pairs, offer.junior, offer.senior) }
+  claim every at, account in accounts { given_by(at, result) <= account.kept.units }
+
   var offered = List<Handover>()
-  for junior, group in pairs.group_by(pair => pair.junior) {
-    needs = group.map(pair => accounts[pair.senior].need().units)
-    shares = Money(accounts[junior].kept).split_by_weights(needs)
-      else panic("every senior here needs something")
-    for nth, pair in group {
-      offered.push(Handover { junior, senior: pair.senior, amount: shares[nth] })
+  groups = pairs.group_by(pair => pair.junior)
+  for junior, group in groups {
+    invariant every offer in offered { has_pair(pairs, offer.junior, offer.senior) }
+    invariant every at, account in accounts {
+      given_by(at, offered) <= if _rest.has(at) { 0 } else { account.kept.units }
     }
+
+    prove group.size > 0 and every pair in group { pairs.has(pair) and pair.junior == junior }
+    offered.append(offers_of(junior, group, accounts))
   }
 
   offered
 }
 
+fn offers_of(junior: Size, pairs: [Pair], accounts: [Account]) -> List<Handover> {
+  proved require pairs.size > 0
+    and every pair in pairs { pair.junior == junior and pair.is_open(accounts) }
+  claim every offer in result { has_pair(pairs, offer.junior, offer.senior) }
+  claim every at, account in accounts {
+    given_by(at, result) == if at == junior { account.kept.units } else { 0 }
+  }
+
+  needs = pairs.map(pair => accounts[pair.senior].need().units)
+  shares = Money(accounts[junior].kept).split_by_weights(needs)
+    else panic("every senior here needs something")
+  List.filled_by(pairs.size, nth => Handover {
+    junior,
+    senior: pairs[nth].senior,
+    amount: shares[nth],
+  })
+}
+
 // Each senior takes what it needs, and the same fraction of every offer.
 fn accepted(offered: [Handover], accounts: [Account]) -> List<Handover> {
+  proved require every offer in offered { offer.senior < accounts.size }
+  claim every each in result {
+    any offer in offered { offer.junior == each.junior and offer.senior == each.senior }
+  }
+
+  claim every at in 0..accounts.size { given_by(at, result) <= given_by(at, offered) }
+  claim every at, account in accounts { given_to(at, result) <= account.need().units }
+
   var taken = List<Handover>()
-  for senior, group in offered.group_by(offer => offer.senior) {
-    shares = pro_rata(accounts[senior].need(), group.map(offer => offer.amount))
-    for nth, offer in group { taken.push(Handover { ..offer, amount: shares[nth] }) }
+  groups = offered.group_by(offer => offer.senior)
+  for senior, group in groups {
+    invariant every each in taken {
+      any offer in offered { offer.junior == each.junior and offer.senior == each.senior }
+    }
+
+    invariant every at in 0..accounts.size {
+      given_by(at, taken)
+        <= offered.sum(offer => if offer.junior == at and not _rest.has(offer.senior) {
+          offer.amount.units
+        } else {
+          0
+        })
+    }
+
+    invariant every at, account in accounts {
+      given_to(at, taken) <= if _rest.has(at) { 0 } else { account.need().units }
+    }
+
+    prove group.size > 0 and every offer in group { offered.has(offer) and offer.senior == senior }
+    prove every at in 0..accounts.size {
+      given_by(at, group) == offered.sum(offer => if offer.junior == at and offer.senior == senior {
+        offer.amount.units
+      } else {
+        0
+      })
+    }
+
+    taken.append(accepted_by(senior, group, accounts))
   }
 
   taken
 }
 
-fn Queue.hand_over(self, edit accounts: List<Account>, handover: Handover) {
-  require @is_junior(handover.junior)
+fn accepted_by(senior: Size, offered: [Handover], accounts: [Account]) -> List<Handover> {
+  proved require senior < accounts.size and every offer in offered { offer.senior == senior }
+  claim every each in result {
+    any offer in offered { offer.junior == each.junior and offer.senior == each.senior }
+  }
+
+  claim every at in 0..accounts.size { given_by(at, result) <= given_by(at, offered) }
+  claim every at, account in accounts {
+    given_to(at, result) <= if at == senior { account.need().units } else { 0 }
+  }
+
+  shares = pro_rata(accounts[senior].need(), offered.map(offer => offer.amount))
+  List.filled_by(offered.size, nth => Handover { ..offered[nth], amount: shares[nth] })
+}
+
+fn hand_over(edit accounts: List<Account>, handover: Handover) {
+  // Nobody hands over more than it has, or more than its senior needs.
+  proved require handover.junior < accounts.size
+    and handover.amount <= accounts[handover.junior].kept
+  proved require handover.senior < accounts.size
+    and handover.amount <= accounts[handover.senior].need()
 
   accounts[handover.junior].kept -= handover.amount
   accounts[handover.senior].received += handover.amount

@@ -49,7 +49,7 @@ fn Queue.least_after_first_round(self, prospects: [Prospect]) -> List<Amount> {
   claim every i in 0..prospects.size { prospects[i].own <= result[i] <= prospects[i].certain }
 
   var least = prospects.map(prospect => prospect.own)
-  pairs = @tiers[0].flat_map(senior => @pairs_under(senior))
+  pairs = @pairs_under(@tiers[0])
   for junior, group in pairs.group_by(pair => pair.junior) {
     seniors_need = group.sum(pair => prospects[pair.senior].need)
     for pair in group {
@@ -70,7 +70,13 @@ fn Queue.groups(self) -> List<List<Size>> {
   links.to_lists().map(group => group.map(at => Size(at)))
 }
 
-pub fn Queue.is_junior(self, creditor: Size) -> Bool { not @ahead[creditor].is_empty() }
+pub fn Queue.is_junior(self, creditor: Size) -> Bool {
+  @ahead.get(creditor) is some(seniors) and not seniors.is_empty()
+}
+
+pub fn Queue.is_senior(self, creditor: Size) -> Bool {
+  @behind.get(creditor) is some(juniors) and not juniors.is_empty()
+}
 
 // In a pool, every junior stands behind every senior and nobody is both. Most groups are pools, and
 // in one, an outsider's dispute that fails never costs a member anything.
