@@ -1,7 +1,7 @@
 // The library's entry point: `distribute` works out who gets what from an estate.
 import json { Json }
-import ./books { Books, are_distinct, is_queue_of, lists_claims }
-import ./collateral { Cover, Pledge, Security }
+import ./books { Books, are_distinct, are_holders_of, is_queue_of, lists_claims }
+import ./collateral { Cover, Pledge, Security, drawn_by, drawn_from, holders_on }
 import ./estate { Asset, Estate, same_name }
 import ./money { Amount, at_one_rate, is_share, pro_rata, total }
 import ./payments { CreditorLine, sum_for }
@@ -138,6 +138,29 @@ pub fn distribute(estate: Estate) -> Distribution {
     }
   }
 
+  // Each asset has the pledges that were entered, in their order. They draw on what's left after
+  // the costs of its sale.
+  claim if succeeds {
+    every at, asset in estate.assets {
+      are_holders_of(asset, holders_on(at, result.pledges), estate)
+    }
+  }
+
+  claim if succeeds { are_drawn_on(estate, result.assets, result.pledges) }
+
+  // A claim gets from collateral just what its own pledges drew.
+  claim if succeeds {
+    every at, line in result.claims {
+      line.collateral.paid.units + line.collateral.reserved.units == drawn_by(at, result.pledges)
+    }
+  }
+
+  // While collateral leaves a claim short, its assets give nothing to a later pledge or to the
+  // general funds.
+  claim if succeeds {
+    are_in_priority(result.pledges, result.assets, result.claims)
+  }
+
   // While a claim is short, neither a lower class nor the company gets any general funds.
   claim if succeeds {
     every line in result.claims {
@@ -221,11 +244,13 @@ pub fn distribute(estate: Estate) -> Distribution {
   proof set_offs_by_creditor(opened, amounts, owed, claims)
   proof agreements_by_name(estate, opened)
   settled = payments.settle(opened, claims)
+  assets = asset_lines(estate, cover)
+  proof priority_of_lines(cover, assets, claims)
 
   Distribution {
     company: estate.company,
     proceeds: estate.assets.sum(asset => asset.proceeds),
-    assets: asset_lines(estate, cover),
+    assets,
     pledges: cover.pledges,
     costs,
     secured: secured_line(cover.pledges, claims),
@@ -245,6 +270,28 @@ spec fn are_costs_of(estate: Estate, costs: [CostLine]) -> Bool {
       == estate.costs.sum(cost => cost.amount.units)
         + estate.assets.sum(asset => max(asset.sale_costs.units - asset.proceeds.units, 0))
     and every cost in costs { cost.paid <= cost.amount }
+}
+
+spec fn are_drawn_on(estate: Estate, assets: [AssetLine], pledges: [Pledge]) -> Bool {
+  opaque
+  assets.size == estate.assets.size and every at, line in assets {
+    line.to_secured.units == drawn_from(at, pledges)
+      and line.sale_costs.units + line.to_secured.units + line.to_general_funds.units
+        == estate.assets[at].proceeds.units
+  }
+}
+
+spec fn are_in_priority(pledges: [Pledge], assets: [AssetLine], claims: [ClaimLine]) -> Bool {
+  opaque
+  every at, pledge in pledges {
+    pledge.holder < claims.size
+      and pledge.asset < assets.size
+      and if claims[pledge.holder].shortfall() > 0 {
+        assets[pledge.asset].to_general_funds == 0 and every later in at + 1..pledges.size {
+          if pledges[later].asset == pledge.asset { pledges[later].drawn == 0 }
+        }
+      }
+  }
 }
 
 // What's left of each claim after set-off, if every dispute fails.
@@ -294,6 +341,12 @@ fn claim_lines(
 }
 
 fn securities(estate: Estate, opened: Books) -> List<Security> {
+  proved require opened.holders.size == estate.assets.size
+  claim result.size == estate.assets.size and every at, asset in estate.assets {
+    result[at].holders == opened.holders[at]
+      and result[at].fund.units == asset.proceeds.units - sale_costs_paid(asset).units
+  }
+
   claim result.sum(security => security.fund.units)
     == estate.assets.sum(asset => asset.proceeds.units)
       - estate.assets.sum(asset => sale_costs_paid(asset).units)
@@ -307,6 +360,12 @@ fn securities(estate: Estate, opened: Books) -> List<Security> {
 fn sale_costs_paid(asset: Asset) -> Amount { min(asset.sale_costs, asset.proceeds) }
 
 fn asset_lines(estate: Estate, cover: Cover) -> List<AssetLine> {
+  proved require cover.funds.size == estate.assets.size and every at, asset in estate.assets {
+    cover.funds[at].units == asset.proceeds.units - sale_costs_paid(asset).units
+  }
+
+  claim are_drawn_on(estate, result, cover.pledges)
+  claim result.map(line => line.to_general_funds) == cover.spare
   claim result.size == estate.assets.size and every at, asset in estate.assets {
     result[at].sale_costs == min(asset.sale_costs, asset.proceeds)
   }

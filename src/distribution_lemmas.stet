@@ -109,3 +109,11 @@ proof fn agreements_by_name(estate: Estate, opened: Books) {
     }
   }
 }
+
+// What's proved of a Cover's priorities is true of the lines that are made from it.
+proof fn priority_of_lines(cover: Cover, assets: [AssetLine], claims: [ClaimLine]) {
+  require cover.is_settled() and assets.map(line => line.to_general_funds) == cover.spare
+  require claims.size == cover.owed.size
+    and every at, line in claims { line.shortfall() == cover.shortfalls[at].units }
+  claim are_in_priority(cover.pledges, assets, claims)
+}

@@ -64,6 +64,11 @@ pub spec fn ClaimLine.allotted(self) -> Int {
     + @dividend.reserved.units
 }
 
+// In cents, what's left of it after set-off and collateral.
+pub spec fn ClaimLine.shortfall(self) -> Int {
+  @claimed.units - @set_off.units - @collateral.paid.units - @collateral.reserved.units
+}
+
 // What the claim asks of its class.
 pub fn ClaimLine.unsecured(self) -> Amount { @claimed - @set_off - @collateral.total() }
 
