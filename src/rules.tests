@@ -127,6 +127,7 @@ test "a junior keeps nothing while its senior is short, and nobody else is affec
   entered = some_estate(seed)
   found = distribute(entered)
   without = distribute(Estate { ..entered, agreements: [] })
+  expect found.claims == without.claims
   for at, line in found.creditors {
     seniors = entered.agreements.filter(each => each.creditor == line.name)
     if seniors.any(each => found.short(each.stands_behind) > 0) {
