@@ -11,10 +11,18 @@ pub fn Cover.assured(self, certain: [Amount]) -> List<Amount> {
   claim result.size == certain.size
   claim every i in 0..certain.size { result[i] <= certain[i] and result[i] <= @covered(i) }
 
+  claim if certain == @owed {
+    every i in 0..certain.size { result[i].units == @owed[i].units - @shortfalls[i].units }
+  }
+
   group_of = @groups()
   var is_in_doubt = List.filled(certain.size, false)
   var shortfalls = List.filled(certain.size, Amount(0))
   for holder, group in group_of {
+    invariant if certain == @owed {
+      every doubt in is_in_doubt { not doubt }
+    }
+
     if certain[holder] < @owed[holder] { is_in_doubt[group] = true }
     shortfalls[group] += @shortfalls[holder]
   }

@@ -4,7 +4,7 @@ import ./books { Books, are_distinct, are_holders_of, is_queue_of, lists_claims 
 import ./collateral { Cover, Pledge, Security, drawn_by, drawn_from, holders_on }
 import ./estate { Asset, Estate, same_name }
 import ./money { Amount, at_one_rate, is_share, pro_rata, total }
-import ./payments { CreditorLine, sum_for }
+import ./payments { CreditorLine, are_final, sum_for }
 import ./reserves { Allotment, ClaimLine, Standing }
 import ./set_off
 import ./subordination { Handover }
@@ -212,6 +212,11 @@ pub fn distribute(estate: Estate) -> Distribution {
     }
   }
 
+  // If nothing is in dispute, nothing is reserved.
+  claim if succeeds and estate.is_undisputed() {
+    are_final(result.claims) and every each in result.creditors { each.reserved == 0 }
+  }
+
   opened = books.open(estate)
 
   // Money is allotted as if every dispute were upheld.
@@ -229,7 +234,10 @@ pub fn distribute(estate: Estate) -> Distribution {
     waterfall.pay_by_rank(free - costs.sum(cost => cost.paid), demands, estate.ranking.size)
 
   // Only what would be due however the disputes end is paid now.
-  certain = certain_amounts(estate, opened, owed)
+  undisputed = estate.claims.map(each => Amount(each.amount - each.disputed))
+  prove if estate.is_undisputed() { identical(undisputed, amounts) }
+  certain = certain_amounts(owed, set_off.balances(undisputed, opened.mutual))
+  prove if estate.is_undisputed() { certain == cover.owed }
   claims = claim_lines(estate, opened, cover, certain, dividends.shares)
 
   // The money is followed from the claims back to the assets.
@@ -295,12 +303,11 @@ spec fn are_in_priority(pledges: [Pledge], assets: [AssetLine], claims: [ClaimLi
 }
 
 // What's left of each claim after set-off, if every dispute fails.
-fn certain_amounts(estate: Estate, opened: Books, owed: [Amount]) -> List<Amount> {
-  undisputed = estate.claims.map(each => Amount(each.amount - each.disputed))
-  balances = set_off.balances(undisputed, opened.mutual)
+fn certain_amounts(if_upheld: [Amount], if_rejected: [Amount]) -> List<Amount> {
+  claim if if_rejected == if_upheld { result == if_upheld }
 
   // The two set-offs may round an odd cent different ways.
-  List.filled_by(owed.size, at => min(balances[at], owed[at]))
+  List.filled_by(if_upheld.size, at => min(if_rejected[at], if_upheld[at]))
 }
 
 fn claim_lines(
@@ -326,6 +333,8 @@ fn claim_lines(
       and line.dividend.paid.units + line.dividend.reserved.units == dividends[at].units
       and line.collateral.paid.units + line.dividend.paid.units <= line.certain.units
   }
+
+  claim if certain == cover.owed { are_final(result) }
 
   assured = cover.assured(certain)
   List.filled_by(estate.claims.size, at => {

@@ -71,6 +71,10 @@ pub spec fn Estate.has_agreement(self, junior: Str, senior: Str) -> Bool {
   }
 }
 
+pub spec fn Estate.is_undisputed(self) -> Bool {
+  every each in @claims { each.disputed == 0 }
+}
+
 pub data Asset {
   name: Name,
   proceeds: Amount,

@@ -35,6 +35,10 @@ pub spec fn sum_for(creditor: Int, claims: [ClaimLine], figure: fn(ClaimLine) ->
   claims.sum(line => if line.creditor == creditor { figure(line) } else { 0 })
 }
 
+pub spec fn are_final(claims: [ClaimLine]) -> Bool {
+  every line in claims { line.is_final() }
+}
+
 pub fn settle(opened: Books, claims: [ClaimLine]) -> Settlement {
   claim result.creditors.map(each => each.name) == opened.creditors
 
@@ -73,6 +77,10 @@ pub fn settle(opened: Books, claims: [ClaimLine]) -> Settlement {
     }
   }
 
+  claim if are_final(claims) {
+    every each in result.creditors { each.reserved == 0 }
+  }
+
   totals = totals_by_creditor(opened.creditors.size, claims)
 
   var allotted = totals.map(each => Account {
@@ -99,6 +107,10 @@ pub fn settle(opened: Books, claims: [ClaimLine]) -> Settlement {
   Settlement { creditors, handovers }
 }
 
+spec fn Totals.is_final(self) -> Bool {
+  @certain.units == @claimed.units - @set_off.units and @reserved == 0
+}
+
 // Reserved collateral may yet go to another claim, so only a reserved dividend lessens the need.
 fn Totals.prospect(self) -> Prospect {
   owed = @claimed - @set_off
@@ -122,8 +134,16 @@ fn totals_by_creditor(creditor_count: Size, claims: [ClaimLine]) -> List<Totals>
         == sum_for(at, claims, line => line.collateral.paid.units + line.dividend.paid.units)
   }
 
+  claim if are_final(claims) {
+    every each in result { each.is_final() }
+  }
+
   var totals = List.filled(creditor_count, Totals {})
   for line in claims {
+    invariant if are_final(claims) {
+      every each in totals { each.is_final() }
+    }
+
     edit total = totals[line.creditor]
     total.claimed += line.claimed
     total.set_off += line.set_off

@@ -40,6 +40,8 @@ pub fn ClaimLine.new(
   // Nothing is paid on an amount that may not be owed.
   claim result.collateral.paid + result.dividend.paid <= standing.certain
 
+  claim if standing.certain == standing.owed { result.dividend.reserved == 0 }
+
   // Collateral goes to the certain part first. A dividend is at one rate on both parts.
   certain_shortfall = max(Money(standing.certain) - standing.covered, 0)
   paid = fraction(dividend, certain_shortfall, standing.owed - standing.covered)
@@ -67,6 +69,13 @@ pub spec fn ClaimLine.allotted(self) -> Int {
 // In cents, what's left of it after set-off and collateral.
 pub spec fn ClaimLine.shortfall(self) -> Int {
   @claimed.units - @set_off.units - @collateral.paid.units - @collateral.reserved.units
+}
+
+// Whether all that it's owed is certain, and nothing is reserved for it.
+pub spec fn ClaimLine.is_final(self) -> Bool {
+  @certain.units == @claimed.units - @set_off.units
+    and @collateral.reserved == 0
+    and @dividend.reserved == 0
 }
 
 // What the claim asks of its class.

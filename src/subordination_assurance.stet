@@ -17,6 +17,10 @@ pub fn Queue.safe_to_pay(self, prospects: [Prospect]) -> List<Amount> {
     if not @is_junior(i) { result[i] >= prospects[i].own }
   }
 
+  claim if every prospect in prospects { not prospect.is_in_doubt } {
+    every i in 0..prospects.size { result[i] == prospects[i].certain }
+  }
+
   var safe = prospects.map(prospect => prospect.certain)
   if not prospects.any(prospect => prospect.is_in_doubt) { return safe }
 
