@@ -225,6 +225,9 @@ pub fn distribute(estate: Estate) -> Distribution {
   cover = collateral.cover(securities(estate, opened), owed)
   free = cover.spare.sum(spare => spare)
   costs = pay_costs(estate, free)
+
+  // So the general funds can't go below zero.
+  prove costs.sum(cost => cost.paid.units) <= free.units
   demands = List.filled_by(estate.claims.size, at => Demand {
     rank: opened.entries[at].rank,
     amount: cover.shortfalls[at],
@@ -304,6 +307,7 @@ spec fn are_in_priority(pledges: [Pledge], assets: [AssetLine], claims: [ClaimLi
 
 // What's left of each claim after set-off, if every dispute fails.
 fn certain_amounts(if_upheld: [Amount], if_rejected: [Amount]) -> List<Amount> {
+  claim result.size == if_upheld.size and every at, owed in if_upheld { result[at] <= owed }
   claim if if_rejected == if_upheld { result == if_upheld }
 
   // The two set-offs may round an odd cent different ways.
@@ -320,6 +324,10 @@ fn claim_lines(
   spec count = estate.claims.size
   proved require opened.entries.size == count and cover.owed.size == count
   proved require certain.size == count and dividends.size == count
+  proved require every at, owed in cover.owed {
+    certain[at] <= owed <= estate.claims[at].amount and dividends[at] <= cover.shortfalls[at]
+  }
+
   claim result.size == count and every at, line in result {
     line.id == estate.claims[at].id
       and line.claimed == estate.claims[at].amount
@@ -337,6 +345,13 @@ fn claim_lines(
   claim if certain == cover.owed { are_final(result) }
 
   assured = cover.assured(certain)
+
+  // So the check on a Standing can't fail.
+  prove every at, owed in cover.owed {
+    assured[at].units <= owed.units - cover.shortfalls[at].units
+      and assured[at] <= certain[at] <= owed
+  }
+
   List.filled_by(estate.claims.size, at => {
     standing = Standing {
       owed: cover.owed[at],

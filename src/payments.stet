@@ -40,6 +40,7 @@ pub spec fn are_final(claims: [ClaimLine]) -> Bool {
 }
 
 pub fn settle(opened: Books, claims: [ClaimLine]) -> Settlement {
+  proved require every line in claims { line.is_within_claim() }
   claim result.creditors.map(each => each.name) == opened.creditors
 
   claim every at, each in result.creditors {
@@ -107,6 +108,12 @@ pub fn settle(opened: Books, claims: [ClaimLine]) -> Settlement {
   Settlement { creditors, handovers }
 }
 
+spec fn Totals.is_within_claims(self) -> Bool {
+  @set_off.units + @paid.units + @reserved.units <= @claimed.units
+    and @paid <= @certain
+    and @reserved_dividends <= @reserved
+}
+
 spec fn Totals.is_final(self) -> Bool {
   @certain.units == @claimed.units - @set_off.units and @reserved == 0
 }
@@ -123,6 +130,10 @@ fn Totals.prospect(self) -> Prospect {
 }
 
 fn totals_by_creditor(creditor_count: Size, claims: [ClaimLine]) -> List<Totals> {
+  proved require every line in claims { line.is_within_claim() }
+
+  // So the checks on an Account and on a Prospect can't fail.
+  claim every each in result { each.is_within_claims() }
   claim result.size == creditor_count
   claim result.sum(each => each.paid.units + each.reserved.units)
     == claims.sum(line => line.allotted())
@@ -140,6 +151,7 @@ fn totals_by_creditor(creditor_count: Size, claims: [ClaimLine]) -> List<Totals>
 
   var totals = List.filled(creditor_count, Totals {})
   for line in claims {
+    invariant every each in totals { each.is_within_claims() }
     invariant if are_final(claims) {
       every each in totals { each.is_final() }
     }

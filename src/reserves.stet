@@ -37,6 +37,9 @@ pub fn ClaimLine.new(
 ) -> ClaimLine {
   require standing.owed <= entered.amount and dividend <= standing.owed - standing.covered
 
+  proved require standing.owed <= entered.amount
+    and dividend.units <= standing.owed.units - standing.covered.units
+
   // Nothing is paid on an amount that may not be owed.
   claim result.collateral.paid + result.dividend.paid <= standing.certain
 
@@ -76,6 +79,12 @@ pub spec fn ClaimLine.is_final(self) -> Bool {
   @certain.units == @claimed.units - @set_off.units
     and @collateral.reserved == 0
     and @dividend.reserved == 0
+}
+
+// Whether it gets no more than it's owed, and no more now than is certain.
+pub spec fn ClaimLine.is_within_claim(self) -> Bool {
+  @set_off.units + @allotted() <= @claimed.units
+    and @collateral.paid.units + @dividend.paid.units <= @certain.units
 }
 
 // What the claim asks of its class.
