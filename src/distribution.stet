@@ -212,6 +212,11 @@ pub fn distribute(estate: Estate) -> Distribution {
     }
   }
 
+  // The dividend on what's certain is payable now, and the dividend on the rest is reserved.
+  claim if succeeds {
+    every line in result.claims { line.splits_dividend() }
+  }
+
   // If nothing is in dispute, nothing is reserved.
   claim if succeeds and estate.is_undisputed() {
     are_final(result.claims) and every each in result.creditors { each.reserved == 0 }
@@ -342,6 +347,7 @@ fn claim_lines(
       and line.collateral.paid.units + line.dividend.paid.units <= line.certain.units
   }
 
+  claim every line in result { line.splits_dividend() }
   claim if certain == cover.owed { are_final(result) }
 
   assured = cover.assured(certain)

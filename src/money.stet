@@ -41,6 +41,7 @@ pub fn fraction(amount: Amount, portion: Amount, whole: Amount) -> Amount {
   require amount <= whole and portion <= whole
   claim result <= amount and result <= portion
   claim if portion == whole { result == amount }
+  claim is_fraction(result.units, amount.units, portion.units, whole.units)
 
   if whole == 0 { return 0 }
   Money(amount).mul_div(portion.units, whole.units, :down) else never
@@ -50,6 +51,12 @@ pub fn fraction(amount: Amount, portion: Amount, whole: Amount) -> Amount {
 // there's enough, and otherwise less than a cent from its exact fraction.
 pub spec fn is_share(share: Int, fund: Int, demand: Int, whole: Int) -> Bool {
   if fund >= whole { share == demand } else { -whole < share * whole - fund * demand < whole }
+}
+
+// Whether `part` is what belongs to `portion` of an amount that was recovered on `whole`.
+pub spec fn is_fraction(part: Int, amount: Int, portion: Int, whole: Int) -> Bool {
+  opaque
+  if whole == 0 { part == 0 } else { part * whole <= amount * portion < (part + 1) * whole }
 }
 
 // Whether two recoveries, in cents, could come from one rate if each was rounded by up to a cent.

@@ -1,7 +1,7 @@
 // Decides how much of a claim's money can be paid now, and how much has to wait for a dispute.
 import ./books { Entry }
 import ./estate { Claim }
-import ./money { Amount, Money, fraction }
+import ./money { Amount, Money, fraction, is_fraction }
 
 // Money that's set aside for a claim.
 pub data Allotment { paid: Amount, reserved: Amount }
@@ -43,6 +43,7 @@ pub fn ClaimLine.new(
   // Nothing is paid on an amount that may not be owed.
   claim result.collateral.paid + result.dividend.paid <= standing.certain
 
+  claim result.splits_dividend()
   claim if standing.certain == standing.owed { result.dividend.reserved == 0 }
 
   // Collateral goes to the certain part first. A dividend is at one rate on both parts.
@@ -85,6 +86,17 @@ pub spec fn ClaimLine.is_final(self) -> Bool {
 pub spec fn ClaimLine.is_within_claim(self) -> Bool {
   @set_off.units + @allotted() <= @claimed.units
     and @collateral.paid.units + @dividend.paid.units <= @certain.units
+}
+
+// Whether it's paid the dividend on the certain part of its shortfall, rounded down, and no more.
+pub spec fn ClaimLine.splits_dividend(self) -> Bool {
+  opaque
+  is_fraction(
+    @dividend.paid.units,
+    @dividend.paid.units + @dividend.reserved.units,
+    max(@certain.units - @collateral.paid.units - @collateral.reserved.units, 0),
+    @shortfall(),
+  )
 }
 
 // What the claim asks of its class.
