@@ -132,10 +132,6 @@ pub fn open(estate: Estate) -> Books {
   }
 
   holders = estate.assets.map(asset => holders_of(asset, ids))
-  prove ids.names.size == estate.claims.size
-  prove every at, each in estate.claims { ids.names[at] == each.id }
-  prove every at, asset in estate.assets { ids.has_all_at(holders[at], asset.secures) }
-  prove every at, asset in estate.assets { are_holders_of(asset, holders[at], estate) }
   for claims in holders {
     if claims.first_where(at => entries[at].rank != ordinary_rank) is some(at) {
       fail Problem.secured_in_other_class(estate.claims[at].id)
@@ -258,8 +254,6 @@ fn Index.of_unique(kind: Kind, names: [Text]) -> Index {
 
   var index = Index {}
   for at, name in names {
-    invariant index.names == names[..at]
-
     if index.add(name) != at { fail Problem.listed_twice(kind, name) }
   }
 

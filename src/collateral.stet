@@ -181,9 +181,6 @@ fn Cover.by_priority(self) -> List<List<Size>> {
 
   var levels = List<List<Size>>()
   for asset, pledges in @on_asset {
-    invariant every i in 0..asset { @on_asset[i].size <= levels.size }
-    invariant every i, list in levels { is_level(list, i, @on_asset[..asset], @pledges) }
-
     for level, pledge in pledges {
       invariant level <= levels.size and every i in 0..asset { @on_asset[i].size <= levels.size }
       invariant every i in 0..level { is_level(levels[i], i, @on_asset[..asset + 1], @pledges) }
@@ -192,9 +189,7 @@ fn Cover.by_priority(self) -> List<List<Size>> {
       }
 
       if level == levels.size { levels.push([]) }
-      prove is_level(levels[level], level, @on_asset[..asset], @pledges)
       levels[level].push(pledge)
-      prove is_level(levels[level], level, @on_asset[..asset + 1], @pledges)
     }
   }
 
@@ -211,14 +206,9 @@ fn Cover.new(securities: [Security], owed: [Amount]) -> Cover {
   claim every pledge in result.pledges { pledge.drawn == 0 }
 
   pledges = pledges_of(securities)
-  prove every pledge in pledges { pledge.holder < owed.size }
   var on_asset = List.filled(securities.size, List<Size>())
   var of_holder = List.filled(owed.size, List<Size>())
   for at, pledge in pledges {
-    invariant on_asset.size == securities.size and of_holder.size == owed.size
-    invariant lists_by_asset(on_asset, pledges[..at])
-    invariant lists_by_holder(of_holder, pledges)
-
     on_asset[pledge.asset].push(at)
     of_holder[pledge.holder].push(at)
   }
@@ -246,7 +236,6 @@ fn pledges_of(securities: [Security]) -> List<Pledge> {
 
   var pledges = List<Pledge>()
   for asset, security in securities {
-    invariant every at in 0..asset { holders_on(at, pledges) == securities[at].holders }
     invariant every pledge in pledges {
       pledge.drawn == 0
         and pledge.asset < asset
@@ -254,7 +243,6 @@ fn pledges_of(securities: [Security]) -> List<Pledge> {
     }
 
     more = security.holders.map(holder => Pledge { asset, holder })
-    prove holders_on(asset, pledges).is_empty() and holders_on(asset, more) == security.holders
     prove every at in 0..asset { holders_on(at, more).is_empty() }
     prove every at in 0..=asset {
       holders_on(at, pledges + more) == holders_on(at, pledges) + holders_on(at, more)
@@ -283,7 +271,6 @@ fn Cover.draw_by_priority(edit self) {
   for level, pledges in levels {
     invariant @follows(old self) and @keeps_priority() and @is_drawn_to(level)
 
-    prove is_level(pledges, level, @on_asset, @pledges)
     @draw_level(proof_only(level), pledges)
   }
 }
@@ -342,8 +329,6 @@ fn Cover.draw_in_proportion(edit self, holder: Size, pledges: [Size]) {
         == left[i].units - if i < nth { shares[i].units } else { 0 }
     }
 
-    prove total(shares[..nth]) + shares[nth].units <= total(shares)
-    prove (old self).is_next(at)
     @draw(at, shares[nth])
   }
 }

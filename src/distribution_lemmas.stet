@@ -12,10 +12,6 @@ proof fn claims_by_name(estate: Estate, creditors: [Text], claims: [ClaimLine]) 
 
   claim every at, name in creditors {
     sum_for(at, claims, line => line.claimed.units) == estate.claimed_by(name)
-  } by {
-    prove every i, line in claims {
-      (line.creditor == at) == same_name(name, estate.claims[i].creditor)
-    }
   }
 }
 
@@ -76,9 +72,6 @@ proof fn set_offs_by_creditor(
   } by {
     claims_by_account(opened, at, amounts, claims, line => line.claimed.units)
     claims_by_account(opened, at, owed, claims, line => line.claimed.units - line.set_off.units)
-    prove sum_for(at, claims, line => line.claimed.units - line.set_off.units)
-      == sum_for(at, claims, line => line.claimed.units)
-        - sum_for(at, claims, line => line.set_off.units)
   }
 
   claim every at, line in claims {

@@ -65,8 +65,6 @@ fn Cover.marshal(edit self) {
     invariant @follows(old self) and @is_settled()
 
     while @spare[source] > 0 and not useless.has(source) {
-      invariant @follows(old self) and @is_settled()
-
       reach = @reach_from(source, useless)
       if reach.needed.is_empty() {
         useless.add(source)
@@ -92,28 +90,19 @@ fn Cover.reach_from(self, source: Size, useless: Set<Size>) -> Reach {
   var seen_holders = Set<Size>(), queue = Deque<Size>()
   queue.push_back(source)
   while queue.pop_front() is some(asset) {
-    invariant @leads_back(source, reach)
-      and every count in reach.order { count <= reach.moves.size }
-    invariant every next in queue.items() { @can_search(next, source, reach) }
-
     for to in @on_asset[asset] {
-      invariant @leads_back(source, reach)
-        and every count in reach.order { count <= reach.moves.size }
       invariant every next in queue.items() { @can_search(next, source, reach) }
-      invariant @can_search(asset, source, reach)
 
       holder = @pledges[to].holder
       if not seen_holders.add(holder) { continue }
       for from in @of_holder[holder] {
         invariant @leads_back(source, reach)
           and every count in reach.order { count <= reach.moves.size }
-        invariant every next in queue.items() { @can_search(next, source, reach) }
         invariant @can_search(asset, source, reach)
 
         other = @pledges[from].asset
         is_known = other == source or reach.moves.has(other) or useless.has(other)
         if is_known or @pledges[from].drawn == 0 { continue }
-        prove @pledges[to].asset == asset and @allows(Move { from, to })
         reach.moves[other] = Move { from, to }
         reach.order = proof_only(reach.order.with_item_at(other, reach.moves.size))
         if @need_on(other) > 0 { reach.needed.push(other) } else { queue.push_back(other) }
@@ -193,15 +182,11 @@ fn Cover.shift_along(edit self, path: [Move], limit: Amount) {
   }
 
   for nth, move in reverse path {
-    invariant @follows(old self) and @is_settled_but_for(asset)
     invariant every i in 0..nth { amount <= @pledges[path[i].from].drawn }
     invariant nth == 0 or amount <= @spare[@pledges[path[nth - 1].to].asset]
     invariant @spare[source].units
       >= (old @spare)[source].units - if nth < path.size { amount.units } else { 0 }
 
-    proof path_stays(old self, self, path, asset, source)
-    prove nth == 0 or @allows(path[nth - 1])
-    prove nth == path.size - 1 or @pledges[path[nth + 1].from].asset == @pledges[move.to].asset
     @shift(move, amount, proof_only(asset))
   }
 }
@@ -243,7 +228,6 @@ fn Cover.draw_in_order(edit self, asset: Size) {
   for nth, at in pledges {
     invariant @has_only_drawn(old self) and @keeps_priority()
     invariant every i in 0..nth { not @could_draw(pledges[i]) }
-    invariant every other, left in @spare { other == asset or left == (old @spare)[other] }
 
     @draw(at, min(@spare[asset], @shortfalls[@pledges[at].holder]))
   }

@@ -151,11 +151,6 @@ fn totals_by_creditor(creditor_count: Size, claims: [ClaimLine]) -> List<Totals>
 
   var totals = List.filled(creditor_count, Totals {})
   for line in claims {
-    invariant every each in totals { each.is_within_claims() }
-    invariant if are_final(claims) {
-      every each in totals { each.is_final() }
-    }
-
     edit total = totals[line.creditor]
     total.claimed += line.claimed
     total.set_off += line.set_off

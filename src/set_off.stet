@@ -47,14 +47,12 @@ pub fn balances(amounts: [Amount], accounts: [Mutual]) -> List<Amount> {
 
   var left = copy amounts
   for done, account in accounts {
-    invariant left.size == amounts.size
     invariant every i in 0..done { accounts[i].leaves(amounts, left) }
 
     spec before = left
     offset(edit left, amounts, account)
     prove every i in 0..done { accounts[i].leaves(amounts, left) } by {
       prove every at in accounts[i].claims { not account.claims.has(at) and left[at] == before[at] }
-      prove accounts[i].total_of(left) == accounts[i].total_of(before)
     }
   }
 

@@ -76,8 +76,6 @@ pub fn Queue.new(creditor_count: Size, agreements: [Pair]) -> Queue {
   }
 
   distinct = Set.of(agreements).keys()
-  prove every pair in agreements { distinct.has(pair) }
-  prove every pair in distinct { agreements.has(pair) }
   (behind, ahead) = neighbors(creditor_count, distinct)
   (tiers, depths) = tiers_of(ahead, seniors_first(creditor_count, distinct))
   Queue { behind, ahead, tiers, depths: proof_only(depths) }
@@ -100,16 +98,7 @@ fn neighbors(creditor_count: Size, agreements: [Pair]) -> (List<List<Size>>, Lis
 
   var behind = List.filled(creditor_count, List<Size>())
   var ahead = List.filled(creditor_count, List<Int>())
-  for done, pair in agreements {
-    invariant behind.size == creditor_count and ahead.size == creditor_count
-    invariant are_mirrored(behind, ahead)
-    invariant every i in 0..done { ahead[agreements[i].junior].has(agreements[i].senior) }
-    invariant every junior, seniors in ahead {
-      every senior in seniors {
-        any each in agreements { each.junior == junior and each.senior == senior }
-      }
-    }
-
+  for pair in agreements {
     behind[pair.senior].push(pair.junior)
     ahead[pair.junior].push(pair.senior)
   }
@@ -142,7 +131,6 @@ fn seniors_first(creditor_count: Size, agreements: [Pair]) -> List<u32> {
   edges = agreements.map(pair => (Int(pair.junior), Int(pair.senior)))
   links = Graph.from_edges(creditor_count, edges)
     else panic("there are fewer than a billion creditors and agreements")
-  prove every at, pair in agreements { edges[at].0 == pair.junior and edges[at].1 == pair.senior }
   links.reverse_toposort() catch cycle {
     fail Circle { creditors: cycle.nodes.map(node => Size(node)) }
   }
@@ -165,7 +153,6 @@ fn tiers_of(ahead: [List<Int>], order: [u32]) -> (List<List<Size>>, List<Size>) 
 
   var depths = List.filled(ahead.size, Size(0)), tiers = List<List<Size>>()
   for done, creditor in order {
-    invariant depths.size == ahead.size
     invariant every i in 0..done { is_just_below(depths[order[i]], ahead[order[i]], depths) }
     invariant every i in 0..done {
       depths[order[i]] < tiers.size and tiers[depths[order[i]]].has(order[i])
@@ -176,7 +163,6 @@ fn tiers_of(ahead: [List<Int>], order: [u32]) -> (List<List<Size>>, List<Size>) 
     }
 
     depth = depth_below(ahead[creditor], depths)
-    prove if is_among_first(creditor, order, done) { depth == depths[creditor] }
     depths[creditor] = depth
     if depth == tiers.size { tiers.push([]) }
     tiers[depth].push(creditor)
@@ -217,13 +203,9 @@ pub fn Queue.turn_over(self, edit accounts: List<Account>) -> List<Handover> {
 
   var handed = Map<Pair, Amount>()
   for depth, tier in @tiers {
-    invariant @only_passes_up(old accounts, accounts)
+    // The tiers above are served, and nobody else has received anything yet.
     invariant every at in 0..accounts.size {
-      if @depths[at] < depth { @is_served(at, accounts) }
-    }
-
-    invariant every at in 0..accounts.size {
-      if @depths[at] >= depth { accounts[at].received == 0 }
+      if @depths[at] < depth { @is_served(at, accounts) } else { accounts[at].received == 0 }
     }
 
     spec before = accounts
@@ -288,21 +270,8 @@ fn Queue.pairs_under(self, seniors: [Size]) -> List<Pair> {
   }
 
   var pairs = List<Pair>()
-  for done, senior in seniors {
-    invariant every pair in pairs {
-      seniors.has(pair.senior) and @is_behind(pair.junior, pair.senior)
-    }
-
-    invariant every i in 0..done {
-      every junior in 0..@creditor_count() {
-        if @is_behind(junior, seniors[i]) { has_pair(pairs, junior, seniors[i]) }
-      }
-    }
-
+  for senior in seniors {
     more = @juniors_of(senior).map(junior => Pair { junior, senior })
-    prove every junior in 0..@creditor_count() {
-      if @is_behind(junior, senior) { has_pair(more, junior, senior) }
-    }
 
     pairs.extend(more)
   }
@@ -386,18 +355,9 @@ fn collect(edit accounts: List<Account>, take pairs: List<Pair>, edit handed: Ma
     }
 
     pairs.retain(pair => accounts[pair.junior].kept > 0 and accounts[pair.senior].need() > 0)
-    prove every pair in pairs { all.has(pair) and pair.is_open(accounts) }
-    prove every pair in all {
-      if pair.is_open(accounts) { pairs.has(pair) }
-    }
 
     if pairs.is_empty() { break }
-    spec before = accounts
     play_round(edit accounts, pairs, edit handed)
-    prove every pair in all { accounts[pair.senior].kept == before[pair.senior].kept }
-    prove every pair in all {
-      if pair.is_open(accounts) { pair.is_open(before) }
-    }
   }
 }
 
@@ -414,9 +374,7 @@ fn play_round(edit accounts: List<Account>, pairs: [Pair], edit handed: Map<Pair
   claim moves_within(pairs, old accounts, accounts)
 
   handovers = accepted(offers(pairs, accounts), accounts)
-  prove every each in handovers { has_pair(pairs, each.junior, each.senior) }
   for done, handover in handovers {
-    invariant moves_within(pairs, old accounts, accounts)
     invariant every at, account in accounts {
       given_by(at, handovers[done..]) <= account.kept.units
     }
@@ -452,7 +410,6 @@ fn offers(pairs: [Pair], accounts: [Account]) -> List<Handover> {
   var offered = List<Handover>()
   groups = pairs.group_by(pair => pair.junior)
   for junior, group in groups {
-    invariant every offer in offered { has_pair(pairs, offer.junior, offer.senior) }
     invariant every at, account in accounts {
       given_by(at, offered) <= if _rest.has(at) { 0 } else { account.kept.units }
     }

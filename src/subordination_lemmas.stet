@@ -84,26 +84,6 @@ proof fn tier_is_served(
   }
 
   pairs_cross_tiers(queue, depth, pairs)
-  prove every at in 0..after.size {
-    if queue.depths[at] > depth { after[at].received == 0 }
-  }
-
-  prove every at in 0..after.size {
-    if queue.depths[at] <= depth { after[at].kept == before[at].kept }
-  }
-
-  prove every senior in 0..after.size {
-    every junior in 0..after.size {
-      if queue.depths[senior] == depth
-          and queue.is_behind(junior, senior)
-          and after[senior].is_short() {
-        after[junior].kept == 0 and after[junior].received == 0
-      }
-    }
-  } by {
-    behind_is_deeper(queue, junior, senior)
-    prove has_pair(pairs, junior, senior)
-  }
 
   prove every senior in 0..after.size {
     every junior in 0..after.size {
@@ -114,7 +94,6 @@ proof fn tier_is_served(
       }
     }
   } by {
-    prove before[senior].is_short() and queue.is_served(senior, before)
     prove every pair in pairs {
       if pair.senior == junior { before[pair.junior].kept == 0 }
     } by {

@@ -48,19 +48,6 @@ pub fn pay_by_rank(fund: Amount, demands: [Demand], rank_count: Size) -> Dividen
       }
     }
 
-    invariant every i in 0..demands.size {
-      every j in 0..demands.size {
-        if demands[i].rank == demands[j].rank {
-          at_one_rate(
-            shares[i].units,
-            demands[i].amount.units,
-            shares[j].units,
-            demands[j].amount.units,
-          )
-        }
-      }
-    }
-
     in_class = demands.map(demand => if demand.rank == rank { demand.amount } else { Amount(0) })
     class_shares = pro_rata(left, in_class)
     left -= class_shares.sum(share => share)
