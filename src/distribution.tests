@@ -435,3 +435,39 @@ test "money from marshalling doesn't wait for a claim that could only be paid af
   lost = distribute(entered)
   expect lost.payments() == [199_900, 200_000, 100] and lost.reserves() == [0, 0, 0]
 }
+
+test "a junior doesn't wait for a dispute that its senior's collateral covers" {
+  var entered = Estate {
+    company: "Co",
+    assets: [Asset { name: "Building", proceeds: 500_000, secures: ["Bank"] }, cash(100_000)],
+    claims: [
+      Claim { ..owed_to("Bank", 500_000), disputed: 60_000 },
+      owed_to("Owner", 100_000),
+      owed_to("Acme", 100_000),
+    ],
+    agreements: [behind("Owner", "Bank")],
+  }
+
+  now = distribute(entered)
+  expect now.payments() == [440_000, 50_000, 50_000] and now.reserves() == [60_000, 0, 0]
+
+  entered.claims[0] = owed_to("Bank", 440_000)
+  expect distribute(entered).payments() == [440_000, 80_000, 80_000]
+}
+
+test "a junior's payment doesn't fall when its disputed senior gains collateral" {
+  var entered = Estate {
+    company: "Co",
+    assets: [Asset { name: "van", proceeds: 100, secures: ["Bank", "Lender"] }, cash(200)],
+    claims: [
+      Claim { ..owed_to("Bank", 100), disputed: 100 },
+      Claim { ..owed_to("Lender", 100), disputed: 100 },
+      owed_to("Owner", 100),
+    ],
+    agreements: [behind("Owner", "Lender")],
+  }
+
+  expect distribute(entered).payments() == [0, 0, 100]
+  entered.claims[0] = owed_to("Bank", 0)
+  expect distribute(entered).payments() == [0, 0, 100]
+}
