@@ -248,3 +248,20 @@ test "one who stands behind nobody loses nothing by one more agreement in its fa
       <= found.creditors[at].paid + rounding_per_claim * entered.claims.size
   }
 }
+
+// Leaves each claim only its first pledge, so that no collateral depends on marshalling.
+fn Estate.without_marshalling(self) -> Estate {
+  var plain = copy self, secured = Set<Name>()
+  for edit asset in plain.assets { asset.secures.retain(id => secured.add(id)) }
+  plain
+}
+
+test "a junior's own money waits only for what its seniors could be short of" (seed: u64) {
+  entered = some_estate(seed).without_marshalling()
+  alone = distribute(Estate { ..entered, agreements: [] })
+  for at, line in distribute(entered).creditors {
+    if entered.agreements.any(each => each.stands_behind == line.name) { continue }
+    seniors_lack = entered.seniors_of(line.name).sum(name => alone.short(name))
+    expect line.paid >= alone.creditors[at].paid - seniors_lack
+  }
+}
