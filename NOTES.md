@@ -35,5 +35,6 @@ And in detail:
 - A claim's collateral is never held back on account of the shortfall of another claim that ranks behind it on every asset that secures that other claim.
 - An undisputed claim can have a reserve too, where a dispute could change its set-off, what marshalling wins for it, or a handover. README.md says where a reserve errs on the safe side.
 - A creditor's own money is what it would be paid now if there were no agreements. One who stands behind nobody is paid now at least its own money, plus a share of the own money of each who stands behind it, directly or through others, up to what it's owed if every dispute fails. The share is at least in proportion to what that junior's seniors are each short of after set-off and their own money, counting disputes as upheld for the others and as failed for this one. Each share may be a cent low.
+- A junior's money doesn't wait for a disputed amount that its senior's collateral covers, unless marshalling could send that collateral elsewhere.
 - Whoever stands behind a creditor also stands behind all whom that one stands behind. The most senior collect first. Several juniors give in proportion to what they have, and a junior's several seniors share by what they need.
 - A claim bears no interest, and what a creditor still owes the company isn't counted in the proceeds.

@@ -136,13 +136,13 @@ test "collateral waits only for the shortfalls of claims that can compete for it
   for _ in 0..tangles_per_run {
     tangle = some_tangle(edit rng)
     found = cover(tangle.securities, tangle.owed)
-    for holder, assured in found.assured(tangle.certain) {
+    for holder, assurance in found.assurances(tangle.certain) {
       var sure: Money = found.covered(holder)
       for other, shortfall in found.shortfalls {
         if tangle.can_compete(other, holder) { sure -= shortfall }
       }
 
-      expect assured >= min(sure, tangle.certain[holder])
+      expect assurance.assured >= min(sure, tangle.certain[holder])
     }
   }
 }
@@ -173,8 +173,11 @@ test "collateral covers what was assured, however the disputes end" (seed: u64) 
     })
 
     final = cover(tangle.securities, decided)
-    for holder, assured in cover(tangle.securities, tangle.owed).assured(tangle.certain) {
-      expect assured <= final.covered(holder) + rounding_per_asset * tangle.securities.size
+    now = cover(tangle.securities, tangle.owed)
+    odd_cents = rounding_per_asset * tangle.securities.size
+    for holder, assurance in now.assurances(tangle.certain) {
+      expect assurance.assured <= final.covered(holder) + odd_cents
+      expect final.shortfalls[holder] <= now.shortfalls[holder] + assurance.at_risk + odd_cents
     }
   }
 }

@@ -4,15 +4,25 @@
 // can compete for money that marshalling frees, and a third then gets less than it did either way.
 part of collateral
 
-// Returns what each claim's collateral covers at least, if every claim ends up somewhere between
-// its `certain` amount and what it's owed now. Rounding aside, that holds for any mix of outcomes.
-pub fn Cover.assured(self, certain: [Amount]) -> List<Amount> {
+pub data Assurance {
+  assured: Amount,  // the least that a claim's collateral covers
+  at_risk: Amount,  // the most by which its shortfall can grow
+}
+
+// Returns what each claim can count on, if every claim ends up somewhere between its `certain`
+// amount and what it's owed now. Rounding aside, that holds for any mix of outcomes.
+pub fn Cover.assurances(self, certain: [Amount]) -> List<Assurance> {
   require certain.size == @owed.size
   claim result.size == certain.size
-  claim every i in 0..certain.size { result[i] <= certain[i] and result[i] <= @covered(i) }
+  claim every i in 0..certain.size {
+    result[i].assured <= certain[i]
+      and result[i].assured.units + result[i].at_risk.units <= @covered(i).units
+  }
 
   claim if certain == @owed {
-    every i in 0..certain.size { result[i].units == @owed[i].units - @shortfalls[i].units }
+    every i in 0..certain.size {
+      result[i].assured.units == @owed[i].units - @shortfalls[i].units
+    }
   }
 
   group_of = @groups()
@@ -40,8 +50,8 @@ pub fn Cover.assured(self, certain: [Amount]) -> List<Amount> {
   behind = @shortfalls_behind(holder => exposed[holder] > 0)
   List.filled_by(certain.size, holder => {
     rivals_need = shortfalls[group_of[holder]] - @shortfalls[holder] - behind[holder]
-    at_risk = min(exposed[holder], rivals_need)
-    Amount(min(certain[holder], @covered(holder) - Amount(at_risk)))
+    at_risk = Amount(min(exposed[holder], rivals_need))
+    Assurance { assured: min(certain[holder], @covered(holder) - at_risk), at_risk }
   })
 }
 

@@ -350,12 +350,13 @@ fn claim_lines(
   claim every line in result { line.splits_dividend() }
   claim if certain == cover.owed { are_final(result) }
 
-  assured = cover.assured(certain)
+  assurances = cover.assurances(certain)
 
   // So the check on a Standing can't fail.
   prove every at, owed in cover.owed {
-    assured[at].units <= owed.units - cover.shortfalls[at].units
-      and assured[at] <= certain[at] <= owed
+    assurances[at].assured.units + assurances[at].at_risk.units
+        <= owed.units - cover.shortfalls[at].units
+      and assurances[at].assured <= certain[at] <= owed
   }
 
   List.filled_by(estate.claims.size, at => {
@@ -363,7 +364,8 @@ fn claim_lines(
       owed: cover.owed[at],
       certain: certain[at],
       covered: cover.covered(at),
-      assured: assured[at],
+      assured: assurances[at].assured,
+      at_risk: assurances[at].at_risk,
     }
 
     ClaimLine.new(estate.claims[at], opened.entries[at], standing, dividends[at])

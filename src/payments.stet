@@ -27,7 +27,7 @@ data Totals {
   certain: Amount = 0,
   paid: Amount = 0,
   reserved: Amount = 0,
-  reserved_dividends: Amount = 0,
+  at_risk: Amount = 0,
 }
 
 // Adds up a figure over one creditor's claims.
@@ -109,22 +109,21 @@ pub fn settle(opened: Books, claims: [ClaimLine]) -> Settlement {
 }
 
 spec fn Totals.is_within_claims(self) -> Bool {
-  @set_off.units + @paid.units + @reserved.units <= @claimed.units
-    and @paid <= @certain
-    and @reserved_dividends <= @reserved
+  @set_off.units + @paid.units + @reserved.units <= @claimed.units and @paid <= @certain
 }
 
 spec fn Totals.is_final(self) -> Bool {
   @certain.units == @claimed.units - @set_off.units and @reserved == 0
 }
 
-// Reserved collateral may yet go to another claim, so only a reserved dividend lessens the need.
+// A reserve lessens the need, as the creditor either gets it or turns out not to be owed it. Only
+// collateral that's at risk can go elsewhere while it's still owed.
 fn Totals.prospect(self) -> Prospect {
   owed = @claimed - @set_off
   Prospect {
     certain: @certain,
     own: @paid,
-    need: owed - @paid - @reserved_dividends,
+    need: owed - @paid - @reserved + @at_risk,
     is_in_doubt: @certain < owed or @reserved > 0,
   }
 }
@@ -157,7 +156,7 @@ fn totals_by_creditor(creditor_count: Size, claims: [ClaimLine]) -> List<Totals>
     total.certain += line.certain
     total.paid += line.paid()
     total.reserved += line.reserved()
-    total.reserved_dividends += line.dividend.reserved
+    total.at_risk += line.at_risk
   }
 
   totals

@@ -14,7 +14,8 @@ pub data Standing {
   covered: Amount,  // how much of that its collateral covers
   certain: Amount,  // what it's owed however the disputes end
   assured: Amount,  // what its collateral covers however they end
-} where assured <= covered <= owed and assured <= certain <= owed
+  at_risk: Amount,  // how much of its collateral they could send to other claims
+} where assured <= covered <= owed and assured <= certain <= owed and at_risk <= covered - assured
 
 // What one claim gets, with every figure worked out as if all disputed amounts were upheld.
 pub data ClaimLine {
@@ -26,6 +27,7 @@ pub data ClaimLine {
   set_off: Amount,        // canceled by the creditor's debt to the company
   certain: Amount,        // what's still owed after set-off if every dispute fails
   collateral: Allotment,  // from the assets that secure it
+  at_risk: Amount,        // how much of that a dispute could take away while it's still owed
   dividend: Allotment,    // from the general funds
 }
 
@@ -58,6 +60,7 @@ pub fn ClaimLine.new(
     set_off: entered.amount - standing.owed,
     certain: standing.certain,
     collateral: Allotment { paid: standing.assured, reserved: standing.covered - standing.assured },
+    at_risk: standing.at_risk,
     dividend: Allotment { paid, reserved: dividend - paid },
   }
 }
