@@ -1,5 +1,5 @@
 #!/usr/bin/env python3
-"""Runs large estates through the built program, $PROGRAM, and checks that each adds up."""
+"""Runs large estates through the built program, $PROGRAM, and checks that each adds up in time."""
 import json
 import os
 import random
@@ -9,6 +9,7 @@ import time
 from decimal import Decimal
 
 SCALE = int(sys.argv[1]) if len(sys.argv) > 1 else 1
+TIME_LIMIT = 40 * SCALE**2  # in seconds, for estates that each take about one
 rng = random.Random(1)
 
 
@@ -69,6 +70,22 @@ def chain_of_agreements():
     }
 
 
+def trade_creditors(agreements_for):
+    """Very many suppliers, whose agreements are given by a function, and one small dispute."""
+    suppliers = [f"c{n}" for n in range(100_000 * SCALE)]
+    pairs = [("parent", "bank")] + [pair for name in suppliers for pair in agreements_for(name)]
+    return {
+        "assets": [asset(0, len(suppliers) * 1_000)],
+        "claims": [claim(name) for name in ["bank", "director", "parent"] + suppliers]
+        + [claim("landlord", disputed=100)],
+        "agreements": [{"creditor": junior, "stands_behind": senior} for junior, senior in pairs],
+    }
+
+
+def many_seniors():
+    return trade_creditors(lambda supplier: [("director", supplier), ("director", "bank")])
+
+
 def largest_amounts():
     """Totals just under the most that can be counted."""
     huge = 30_000_000_000_000_000
@@ -80,11 +97,20 @@ def largest_amounts():
     }
 
 
-for make in [retailer, blanket_pledge, long_lists_of_pledges, chain_of_agreements, largest_amounts]:
+for make in [
+    retailer,
+    blanket_pledge,
+    long_lists_of_pledges,
+    chain_of_agreements,
+    many_seniors,
+    largest_amounts,
+]:
     estate = {"company": "Co", **make()}
     text = json.dumps(estate).encode()
     started = time.monotonic()
-    run = subprocess.run([os.environ["PROGRAM"], "--json"], input=text, stdout=subprocess.PIPE, check=True)
+    run = subprocess.run(
+        [os.environ["PROGRAM"], "--json"], input=text, stdout=subprocess.PIPE, check=True, timeout=TIME_LIMIT
+    )
     print(f"{make.__name__}: {time.monotonic() - started:.1f} s")
 
     found = json.loads(run.stdout, parse_float=Decimal)
