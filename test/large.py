@@ -86,6 +86,23 @@ def many_seniors():
     return trade_creditors(lambda supplier: [("director", supplier), ("director", "bank")])
 
 
+def many_in_the_middle():
+    return trade_creditors(lambda supplier: [("director", supplier), (supplier, "bank")])
+
+
+def many_juniors():
+    return trade_creditors(lambda supplier: [(supplier, "parent")])
+
+
+def many_with_mixed_agreements():
+    """Each supplier has some of the possible agreements, in any order."""
+    return trade_creditors(
+        lambda supplier: rng.sample(
+            [("director", supplier), ("parent", supplier), (supplier, "bank")], rng.randint(0, 3)
+        )
+    )
+
+
 def largest_amounts():
     """Totals just under the most that can be counted."""
     huge = 30_000_000_000_000_000
@@ -103,6 +120,9 @@ for make in [
     long_lists_of_pledges,
     chain_of_agreements,
     many_seniors,
+    many_in_the_middle,
+    many_juniors,
+    many_with_mixed_agreements,
     largest_amounts,
 ]:
     estate = {"company": "Co", **make()}
