@@ -26,7 +26,9 @@ pub fn Queue.safe_to_pay(self, prospects: [Prospect]) -> List<Amount> {
 
   for group in @groups() {
     if not @is_pool(group) {
-      for at in group { safe[at] = @worst_case(at, prospects) }
+      for at, least in @worst_cases(group, prospects) {
+        safe[at] = min(least, prospects[at].certain)
+      }
     } else if group.any(at => prospects[at].is_in_doubt) {
       juniors_have = group.filter(at => @is_junior(at)).sum(at => prospects[at].own)
       seniors_need = group.filter(at => not @is_junior(at)).sum(at => prospects[at].need)
@@ -107,11 +109,32 @@ fn least_from_pool(
 
 // In any other group, even an outsider's dispute can shift the shares either way. But a creditor
 // who ends up short has all that it and its juniors recovered, less what their other seniors took.
-fn Queue.worst_case(self, creditor: Size, prospects: [Prospect]) -> Amount {
-  side = graph.reachable([creditor], at => @behind[at])
-  rivals =
+fn Queue.worst_cases(self, group: [Size], prospects: [Prospect]) -> Map<Size, Amount> {
+  var least = Map<Size, Amount>()
+
+  // Thousands of creditors may have the same juniors, and one search does for all of them.
+  for juniors, alike in group.group_by(at => @behind[at].sorted()) {
+    juniors_keep = @left_after_seniors(juniors, prospects)
+    for at in alike {
+      left = if juniors.is_empty() {
+        @left_after_seniors([at], prospects)
+      } else {
+        // Its own need was taken off with those of the other seniors.
+        juniors_keep + prospects[at].need + prospects[at].own
+      }
+
+      least[at] = max(left, 0)
+    }
+  }
+
+  least
+}
+
+// What these creditors and their juniors recover, less all that their other seniors could need.
+fn Queue.left_after_seniors(self, creditors: [Size], prospects: [Prospect]) -> Money {
+  side = graph.reachable(creditors, at => @behind[at])
+  seniors =
     graph.reachable(side.keys(), at => @ahead[at].map(senior => Size(senior))).difference(side)
   recovered: Money = side.keys().sum(at => prospects[at].own)
-  left = max(recovered - rivals.keys().sum(at => prospects[at].need), 0)
-  min(left, prospects[creditor].certain)
+  recovered - seniors.keys().sum(at => prospects[at].need)
 }
