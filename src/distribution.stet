@@ -1,4 +1,4 @@
-// The library's entry point: `distribute` works out who gets what from an estate.
+// Runs each step in turn: `distribute` works out who gets what from an estate.
 import json { Json }
 import ./books { Books, are_distinct, are_holders_of, is_queue_of, lists_claims }
 import ./collateral { Cover, Pledge, Security, drawn_by, drawn_from, holders_on }

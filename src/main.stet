@@ -6,9 +6,7 @@ import cli
 import io
 import json
 import system
-import ./distribution
-import ./estate { Estate }
-import ./report
+import ../liquidate { Estate }
 
 // Distributes an insolvent company's assets among its creditors.
 data Options {
@@ -30,14 +28,12 @@ fn main() -> u8 {
 
   // Strictly, since a misspelled field that was skipped would change who gets paid.
   entered = json.decode_strict<Estate>(input) catch e { return report_error(1, "{e}") }
-  found = distribution.distribute(entered) catch problem {
-    return report_error(1, problem.message())
-  }
+  found = liquidate.distribute(entered) catch problem { return report_error(1, problem.message()) }
 
   output = if options.as_json {
     json.pretty(json.encode(found)) + "\n"
   } else {
-    report.render(found)
+    liquidate.render(found)
   }
 
   io.with_stdout(add => add(output)) catch e {

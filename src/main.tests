@@ -25,8 +25,8 @@ test "prints the example's distribution, from a file or standard input" with sce
 
 test "--json prints what the library returns" with scenarios {
   with_tool(() => {
-    printed = json.decode<distribution.Distribution>(run_command("--json bakery.json").stdout)
-    expect printed == distribution.distribute(json.decode<Estate>(bakery))
+    printed = json.decode<liquidate.Distribution>(run_command("--json bakery.json").stdout)
+    expect printed == liquidate.distribute(json.decode<Estate>(bakery))
   })
 }
 
@@ -79,6 +79,6 @@ test "a damaged estate is distributed or refused, and never panics" (position: u
   index = Int(position) % input.size
   if new_byte is some(byte) { input[index] = byte } else { input.truncate(index) }
   entered = json.decode_strict<Estate>(input) catch _ { return }
-  found = distribution.distribute(entered) catch _ { return }
-  expect report.render(found).starts_with("Distribution for ")
+  found = liquidate.distribute(entered) catch _ { return }
+  expect liquidate.render(found).starts_with("Distribution for ")
 }

@@ -31,7 +31,7 @@ pub data ClaimLine {
   dividend: Allotment,    // from the general funds
 }
 
-pub fn ClaimLine.new(
+internal fn ClaimLine.new(
   entered: Claim,
   entry: Entry,
   standing: Standing,

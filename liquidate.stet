@@ -1,0 +1,48 @@
+// Distributes an insolvent company's assets among its creditors. Other projects see just this file.
+
+pub module
+
+import ./src/books
+import ./src/collateral
+import ./src/distribution
+import ./src/estate
+import ./src/money
+import ./src/payments
+import ./src/report
+import ./src/reserves
+import ./src/subordination
+
+// Works out who gets what. Fails if the estate contradicts itself.
+pub fn distribute(entered: Estate) -> Distribution fails Problem {
+  distribution.distribute(entered)
+}
+
+// Lays a distribution out for people to read.
+pub fn render(found: Distribution) -> Text { report.render(found) }
+
+// What the liquidator enters.
+pub type Estate = estate.Estate
+pub type Asset = estate.Asset
+pub type Cost = estate.Cost
+pub type Claim = estate.Claim
+pub type Debt = estate.Debt
+pub type Agreement = estate.Agreement
+pub type Name = estate.Name
+pub type Amount = money.Amount
+pub type Money = money.Money
+
+// What comes back.
+pub type Distribution = distribution.Distribution
+pub type AssetLine = distribution.AssetLine
+pub type Pledge = collateral.Pledge
+pub type CostLine = distribution.CostLine
+pub type ClassLine = distribution.ClassLine
+pub type CentsOnTheDollar = distribution.CentsOnTheDollar
+pub type ClaimLine = reserves.ClaimLine
+pub type Allotment = reserves.Allotment
+pub type Handover = subordination.Handover
+pub type CreditorLine = payments.CreditorLine
+
+// Why an estate is refused.
+pub type Problem = books.Problem
+pub type Kind = books.Kind
