@@ -100,6 +100,7 @@ pub fn open(estate: Estate) -> Books {
   }
 
   claim if succeeds { is_queue_of(estate, result.creditors, result.queue) }
+  claim if succeeds { estate.secures_only_ordinary() }
 
   // So each name has just one position.
   claim if succeeds { are_distinct(result.creditors) }
@@ -132,9 +133,22 @@ pub fn open(estate: Estate) -> Books {
   }
 
   holders = estate.assets.map(asset => holders_of(asset, ids))
-  for claims in holders {
+  for done, claims in holders {
+    invariant every i in 0..done {
+      every at in holders[i] { at < entries.size and entries[at].rank == ordinary_rank }
+    }
+
     if claims.first_where(at => entries[at].rank != ordinary_rank) is some(at) {
       fail Problem.secured_in_other_class(estate.claims[at].id)
+    }
+  }
+
+  prove classes.has_at(ordinary_rank, ordinary)
+  prove every i, asset in estate.assets {
+    every nth, id in asset.secures {
+      every at, each in estate.claims {
+        if same_name(each.id, id) { holders[i][nth] == at and same_name(each.class, ordinary) }
+      }
     }
   }
 

@@ -92,6 +92,9 @@ pub fn distribute(estate: Estate) -> Distribution {
     }
   }
 
+  // So a secured claim's shortfall is in the ordinary class.
+  claim if succeeds { estate.secures_only_ordinary() }
+
   // No name could stand for two creditors, classes or claims.
   claim if succeeds {
     are_distinct(result.creditors.map(each => each.name)) and estate.has_distinct_names()

@@ -71,6 +71,18 @@ pub spec fn Estate.has_agreement(self, junior: Str, senior: Str) -> Bool {
   }
 }
 
+// Whether every claim that an asset secures is in the ordinary class.
+pub spec fn Estate.secures_only_ordinary(self) -> Bool {
+  opaque
+  every asset in @assets {
+    every id in asset.secures {
+      every each in @claims {
+        if same_name(each.id, id) { same_name(each.class, ordinary) }
+      }
+    }
+  }
+}
+
 pub spec fn Estate.is_undisputed(self) -> Bool {
   every each in @claims { each.disputed == 0 }
 }
