@@ -215,6 +215,15 @@ pub fn distribute(estate: Estate) -> Distribution {
     }
   }
 
+  // A creditor gets what was allotted to its own claims: less only if it stands behind someone, and
+  // more only if someone stands behind it.
+  claim if succeeds {
+    every at, each in result.creditors {
+      (estate.is_junior(each.name) or each.gain(at, result.claims) >= 0)
+        and (estate.is_senior(each.name) or each.gain(at, result.claims) <= 0)
+    }
+  }
+
   // The dividend on what's certain is payable now, and the dividend on the rest is reserved.
   claim if succeeds {
     every line in result.claims { line.splits_dividend() }

@@ -96,6 +96,12 @@ proof fn agreements_by_name(estate: Estate, opened: Books) {
     prove any senior in 0..opened.creditors.size { opened.queue.has_agreement(at, senior) }
   }
 
+  claim every at, name in opened.creditors {
+    if opened.queue.is_senior(at) { estate.is_senior(name) }
+  } by {
+    prove any junior in 0..opened.creditors.size { opened.queue.has_agreement(junior, at) }
+  }
+
   claim every junior, name in opened.creditors {
     every senior, other in opened.creditors {
       if estate.has_agreement(name, other) { opened.queue.is_behind(junior, senior) }

@@ -65,6 +65,11 @@ pub spec fn Estate.is_junior(self, creditor: Str) -> Bool {
   any agreement in @agreements { same_name(creditor, agreement.creditor) }
 }
 
+// Whether anyone agreed to stand behind a creditor.
+pub spec fn Estate.is_senior(self, creditor: Str) -> Bool {
+  any agreement in @agreements { same_name(creditor, agreement.stands_behind) }
+}
+
 pub spec fn Estate.has_agreement(self, junior: Str, senior: Str) -> Bool {
   any agreement in @agreements {
     same_name(junior, agreement.creditor) and same_name(senior, agreement.stands_behind)

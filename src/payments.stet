@@ -18,6 +18,11 @@ pub spec fn CreditorLine.is_short(self) -> Bool {
   @set_off.units + @paid.units + @reserved.units < @claimed.units
 }
 
+// In cents, what the creditor at this position gets beyond what was allotted to its own claims.
+pub spec fn CreditorLine.gain(self, at: Int, claims: [ClaimLine]) -> Int {
+  @paid.units + @reserved.units - sum_for(at, claims, line => line.allotted())
+}
+
 pub data Settlement { creditors: List<CreditorLine>, handovers: List<Handover> }
 
 // One creditor's claim lines, added up.
@@ -68,6 +73,12 @@ pub fn settle(opened: Books, claims: [ClaimLine]) -> Settlement {
     }
   }
 
+  // Only a junior loses by the agreements, and only a senior gains.
+  claim every at, each in result.creditors {
+    (opened.queue.is_junior(at) or each.gain(at, claims) >= 0)
+      and (opened.queue.is_senior(at) or each.gain(at, claims) <= 0)
+  }
+
   // One who stands behind another, directly or through others, gets nothing while that one is
   // short.
   claim every junior, each in result.creditors {
@@ -90,6 +101,11 @@ pub fn settle(opened: Books, claims: [ClaimLine]) -> Settlement {
   })
 
   handovers = opened.queue.turn_over(edit allotted)
+  prove every at, account in allotted {
+    opened.queue.is_senior(at)
+      or account.kept.units + account.received.units
+        <= totals[at].paid.units + totals[at].reserved.units
+  }
 
   safe = opened.queue.safe_to_pay(totals.map(each => each.prospect()))
 
@@ -142,6 +158,10 @@ fn totals_by_creditor(creditor_count: Size, claims: [ClaimLine]) -> List<Totals>
       and each.certain.units == sum_for(at, claims, line => line.certain.units)
       and each.paid.units
         == sum_for(at, claims, line => line.collateral.paid.units + line.dividend.paid.units)
+  }
+
+  claim every at, each in result {
+    each.paid.units + each.reserved.units == sum_for(at, claims, line => line.allotted())
   }
 
   claim if are_final(claims) {

@@ -136,6 +136,7 @@ test "a junior keeps nothing while its senior is short, and nobody else is affec
 
     if seniors.is_empty() and not entered.agreements.any(each => each.stands_behind == line.name) {
       expect line == without.creditors[at]
+      expect line.paid == found.claims.filter(each => each.creditor == at).sum(each => each.paid())
     }
 
     given = found.handovers.filter(each => each.junior == at).sum(each => each.amount)
