@@ -243,10 +243,6 @@ fn pledges_of(securities: [Security]) -> List<Pledge> {
     }
 
     more = security.holders.map(holder => Pledge { asset, holder })
-    prove every at in 0..asset { holders_on(at, more).is_empty() }
-    prove every at in 0..=asset {
-      holders_on(at, pledges + more) == holders_on(at, pledges) + holders_on(at, more)
-    }
 
     pledges.extend(more)
   }

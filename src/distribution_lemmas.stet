@@ -98,8 +98,6 @@ proof fn agreements_by_name(estate: Estate, opened: Books) {
 
   claim every at, name in opened.creditors {
     if opened.queue.is_senior(at) { estate.is_senior(name) }
-  } by {
-    prove any junior in 0..opened.creditors.size { opened.queue.has_agreement(junior, at) }
   }
 
   claim every junior, name in opened.creditors {

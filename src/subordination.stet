@@ -348,6 +348,7 @@ fn collect(edit accounts: List<Account>, take pairs: List<Pair>, edit handed: Ma
 
   // Each round makes a senior whole, or else leaves every junior with nothing.
   loop {
+    // Money has only gone from these juniors to these seniors, and no open pair was dropped.
     invariant moves_within(all, old accounts, accounts)
     invariant every pair in pairs { all.has(pair) }
     invariant every pair in all {
