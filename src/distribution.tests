@@ -471,3 +471,57 @@ test "a junior's payment doesn't fall when its disputed senior gains collateral"
   entered.claims[0] = owed_to("Bank", 0)
   expect distribute(entered).payments() == [0, 0, 100]
 }
+
+// Notes is both a senior and a junior.
+fn estate_c(building: Amount, in_cash: Amount) -> Estate {
+  Estate {
+    company: "C",
+    assets: [Asset { name: "Building", proceeds: building, secures: ["Bank"] }, cash(in_cash)],
+    claims: [
+      owed_to("Bank", 200_000),
+      owed_to("Supplier", 200_000),
+      owed_to("Notes", 100_000),
+      owed_to("Director", 96_000),
+      owed_to("Landlord", 4_000),
+    ],
+    agreements: [
+      behind("Director", "Supplier"),
+      behind("Director", "Notes"),
+      behind("Notes", "Bank"),
+    ],
+  }
+}
+
+// Each handover as (junior, senior, amount), in the order of those names.
+fn Distribution.handed(self) -> List<(Text, Text, Amount)> {
+  @handovers
+    .map(each => (@creditors[each.junior].name, @creditors[each.senior].name, each.amount))
+    .sorted()
+}
+
+test "a senior keeps its share though it stands behind a bank that's whole" {
+  found = distribute(estate_c(200_000, 200_000))
+  expect found.payments() == [200_000, 132_000, 66_000, 0, 2_000]
+  expect found.reserves() == [0, 0, 0, 0, 0]
+  expect found.handed() == [("Director", "Notes", 16_000), ("Director", "Supplier", 32_000)]
+}
+
+test "a junior passes on what it was handed, and each pair is listed once" {
+  var entered = estate_c(0, 300_000)
+  entered.assets.remove(0)
+  found = distribute(entered)
+  expect found.payments() == [178_800, 119_200, 0, 0, 2_000]
+  expect found.handed() == [
+    ("Director", "Bank", 19_200),
+    ("Director", "Notes", 9_600),
+    ("Director", "Supplier", 19_200),
+    ("Notes", "Bank", 59_600),
+  ]
+}
+
+test "a senior that's nearly whole takes the same fraction of every offer" {
+  found = distribute(estate_c(190_000, 205_000))
+  expect found.payments() == [200_000, 131_858.17, 61_141.83, 0, 2_000]
+  expect found.handed().filter(each => each.1 == "Bank")
+    == [("Director", "Bank", 150.19), ("Notes", "Bank", 4_849.81)]
+}
