@@ -208,6 +208,28 @@ fn Estate.seniors_of(self, name: Str) -> List<Text> {
   reached.keys().filter(senior => senior != name)
 }
 
+fn Distribution.totals(self) -> List<Money> { @creditors.map(line => line.paid + line.reserved) }
+
+test "standing behind one more creditor who's whole changes nobody's total" (seed: u64) {
+  var entered = some_estate(seed)
+  entered.claims.push(Claim { id: "mortgage", creditor: "bank", amount: 100 })
+  entered.assets.push(Asset { name: "building", proceeds: 100, secures: ["mortgage"] })
+  found = distribute(entered)
+  alone = distribute(Estate { ..entered, agreements: [] })
+  whole = alone.creditors.filter(
+    line => alone.short(line.name) == 0 and entered.seniors_of(line.name).is_empty()
+  )
+
+  for senior in whole {
+    for junior in found.creditors {
+      if junior.name == senior.name { continue }
+      var more = copy entered
+      more.agreements.insert(0, Agreement { creditor: junior.name, stands_behind: senior.name })
+      expect distribute(more).totals() == found.totals()
+    }
+  }
+}
+
 test "one who stands behind nobody is paid its own money and a share of its juniors'" (seed: u64) {
   entered = some_estate(seed)
   alone = distribute(Estate { ..entered, agreements: [] })
