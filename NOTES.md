@@ -3,7 +3,6 @@
 ## Open questions
 SPEC.md doesn't settle these, and another answer to any of them would change who is paid what, or when.
 
-1. **Should a senior lose its turn at a junior's money because it stands behind someone else?** A, B and J are each owed 100 and get 50, and J stands behind A and B, so those end with 75 each. If B also stands behind a bank that's already whole, A gets 100 and B 50, because whoever stands behind nobody collects first. B never agreed to stand behind A, and point 4 below says that nobody else's share changes. The alternative is that all of a junior's seniors share by what they need, and then each hands over what it must.
 2. **Should a claim of nothing keep its place on an asset?** A bank that's owed 100 is first on a shop and second on a van, which made 100 each. L is next on the shop and M on the van, each owed 100. Even if the van's first claim is for 0, the bank looks to the shop first, so L gets 0 and M 100. Without that claim they get 50 each. The alternative is to skip such a claim, and to reserve more while one could fail.
 3. **May the order of the assets decide who gains by marshalling?** Four assets of 100 secure [B, A], [C, B, D], [C] and [C, B]. B is owed 200 and the others 100. A gets 42.86 and D 57.14, but 50 each if the assets are listed in reverse. The alternative needs a rule for sharing among later pledges that doesn't go asset by asset.
 4. **Should a partly disputed claim be paid all that it's sure of?** A sole creditor with 500 of its 1,000 in dispute is paid 50 of an estate of 100, though it gets all 100 either way. It's paid its class's rate on the undisputed part. The alternative pays it a higher rate now than its class shows.
@@ -17,9 +16,10 @@ SPEC.md doesn't settle these, and another answer to any of them would change who
 4. Creditors in one class get the same cents on the dollar, to within a cent.
 5. A later pledge gets nothing from an asset until the earlier ones are covered.
 6. Nothing is paid on a disputed amount, and what it would get is kept in reserve.
-7. A creditor who stands behind another keeps nothing until that one is paid or reserved for in full.
+7. A junior's money goes only to those whom it stands behind, and it keeps nothing until each of them is paid or reserved for in full.
 8. However the disputes end, nobody has to give back more than odd cents.
 9. A creditor who stands behind nobody is never paid less now because others agreed to stand behind it. That's exact against an estate with no agreements. Between two sets of agreements, rounding can move odd cents.
+10. Standing behind one more creditor, who's whole without any handover and stands behind nobody, changes nobody's total of payment and reserve.
 
 ## Other rules
 SPEC.md names no country's law. The owner has settled these seven points:
@@ -43,5 +43,7 @@ And in detail:
 - An undisputed claim can have a reserve too, where a dispute could change its set-off, what marshalling wins for it, or a handover. README.md says where a reserve errs on the safe side.
 - A creditor's own money is what it would be paid now if there were no agreements. One who stands behind nobody is paid now at least its own money, plus a share of the own money of each who stands behind it, directly or through others, up to what it's owed if every dispute fails. The share is at least in proportion to what that junior's seniors are each short of after set-off and their own money, counting disputes as upheld for the others and as failed for this one. Each share may be a cent low.
 - A junior's money doesn't wait for a disputed amount that its senior's collateral covers, unless marshalling could send that collateral elsewhere.
-- Whoever stands behind a creditor also stands behind all whom that one stands behind. The most senior collect first. Several juniors give in proportion to what they have, and a junior's several seniors share by what they need.
+- Whoever stands behind a creditor also stands behind all whom that one stands behind.
+- Money is handed over in rounds, with every figure taken as the round begins. Each junior offers all that it holds, including what it was handed, to all whom it stands behind, in proportion to what they're short of. Each senior takes up to what it's short of, the same fraction of every offer. Rounds go on until no junior holds anything while a senior of its own is short. A tied odd cent goes by the order of the creditors, not of the agreements.
+- The handovers list each pair once, with its total.
 - A claim bears no interest, and what a creditor still owes the company isn't counted in the proceeds.

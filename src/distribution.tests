@@ -525,3 +525,24 @@ test "a senior that's nearly whole takes the same fraction of every offer" {
   expect found.handed().filter(each => each.1 == "Bank")
     == [("Director", "Bank", 150.19), ("Notes", "Bank", 4_849.81)]
 }
+
+// Owner's money reaches Bank partly in the first round, and partly through Fund.
+test "a senior's money from a chain doesn't wait, even once one more junior stands behind it" {
+  var entered = Estate {
+    company: "Co",
+    assets: [cash(1_000)],
+    claims: [
+      owed_to("Bank", 600),
+      owed_to("Fund", 200),
+      owed_to("Owner", 200),
+      owed_to("Aunt", 20),
+      owed_to("Uncle", 900),
+      Claim { ..owed_to("Acme", 80), disputed: 80 },
+    ],
+    agreements: [behind("Owner", "Fund"), behind("Fund", "Bank"), behind("Aunt", "Uncle")],
+  }
+
+  expect distribute(entered).payments() == [500, 0, 0, 0, 460, 0]
+  entered.agreements.push(behind("Aunt", "Bank"))
+  expect distribute(entered).payments() == [504, 0, 0, 0, 456, 0]
+}

@@ -97,26 +97,25 @@ pub fn settle(opened: Books, claims: [ClaimLine]) -> Settlement {
 
   var allotted = totals.map(each => Account {
     owed: each.claimed - each.set_off,
-    kept: each.paid + each.reserved,
+    held: each.paid + each.reserved,
   })
 
   handovers = opened.queue.turn_over(edit allotted)
   prove every at, account in allotted {
     opened.queue.is_senior(at)
-      or account.kept.units + account.received.units
-        <= totals[at].paid.units + totals[at].reserved.units
+      or account.held.units <= totals[at].paid.units + totals[at].reserved.units
   }
 
   safe = opened.queue.safe_to_pay(totals.map(each => each.prospect()))
 
   creditors = List.filled_by(totals.size, at => {
-    paid = min(safe[at], allotted[at].total())
+    paid = min(safe[at], allotted[at].held)
     CreditorLine {
       name: opened.creditors[at],
       claimed: totals[at].claimed,
       set_off: totals[at].set_off,
       paid,
-      reserved: allotted[at].total() - paid,
+      reserved: allotted[at].held - paid,
       still_owes: opened.mutual[at].debt - totals[at].set_off,
     }
   })

@@ -13,18 +13,13 @@ pub data Circle { creditors: List<Size> }
 
 // Who stands behind whom.
 pub type Queue {
-  behind: List<List<Size>>,       // for each creditor, those who stand directly behind it
-  ahead: List<List<Int>>,         // and those whom it stands directly behind
-  tiers: List<List<Size>>,        // each creditor is in a later tier than all whom it stands behind
-  depths: ProofOnly<List<Size>>,  // which tier that is
+  behind: List<List<Size>>,      // for each creditor, those who stand directly behind it
+  ahead: List<List<Int>>,        // and those whom it stands directly behind
+  depths: ProofOnly<List<Int>>,  // and a number that's greater than any of theirs
 }
   claim @behind.size == @ahead.size and @depths.size == @ahead.size
   claim are_mirrored(@behind, @ahead)
   claim every junior in 0..@ahead.size { is_below(@depths[junior], @ahead[junior], @depths) }
-  claim every depth, tier in @tiers {
-    every at in tier { @depths.get(at) == depth }
-  }
-  claim every at, depth in @depths { depth < @tiers.size and @tiers[depth].has(at) }
 
 // Whether the two lists hold the same agreements, from either side.
 spec fn are_mirrored(behind: [List<Size>], ahead: [List<Int>]) -> Bool {
@@ -36,8 +31,8 @@ spec fn are_mirrored(behind: [List<Size>], ahead: [List<Int>]) -> Bool {
     }
 }
 
-spec fn is_below(depth: Int, seniors: [Int], depths: [Size]) -> Bool {
-  every senior in seniors { 0 <= senior < depths.size and depths[senior] < depth }
+spec fn is_below(depth: Int, seniors: [Int], depths: [Int]) -> Bool {
+  every senior in seniors { 0 <= senior < depths.size and 0 <= depths[senior] < depth }
 }
 
 pub spec fn Queue.creditor_count(self) -> Int { @ahead.size }
@@ -77,8 +72,8 @@ pub fn Queue.new(creditor_count: Size, agreements: [Pair]) -> Queue {
 
   distinct = Set.of(agreements).keys()
   (behind, ahead) = neighbors(creditor_count, distinct)
-  (tiers, depths) = tiers_of(ahead, seniors_first(creditor_count, distinct))
-  Queue { behind, ahead, tiers, depths: proof_only(depths) }
+  order = seniors_first(creditor_count, distinct)
+  Queue { behind, ahead, depths: proof_only(places_in(order, creditor_count)) }
 }
 
 // For each creditor, those who stand directly behind it, and those whom it stands directly behind.
@@ -136,113 +131,63 @@ fn seniors_first(creditor_count: Size, agreements: [Pair]) -> List<u32> {
   }
 }
 
-// Returns the tiers, and which one each creditor is in.
-fn tiers_of(ahead: [List<Int>], order: [u32]) -> (List<List<Size>>, List<Size>) {
-  proved require every at in 0..ahead.size { is_among_first(at, order, order.size) }
-  proved require every nth, at in order {
-    at < ahead.size and every senior in ahead[at] { is_among_first(senior, order, nth) }
-  }
-
-  claim result.1.size == ahead.size
-  claim every junior in 0..ahead.size { is_below(result.1[junior], ahead[junior], result.1) }
-  claim every depth, tier in result.0 {
-    every at in tier { result.1.get(at) == depth }
-  }
-
-  claim every at, depth in result.1 { depth < result.0.size and result.0[depth].has(at) }
-
-  var depths = List.filled(ahead.size, Size(0)), tiers = List<List<Size>>()
-  for done, creditor in order {
-    invariant every i in 0..done { is_just_below(depths[order[i]], ahead[order[i]], depths) }
-    invariant every i in 0..done {
-      depths[order[i]] < tiers.size and tiers[depths[order[i]]].has(order[i])
-    }
-
-    invariant every level, tier in tiers {
-      every at in tier { depths.get(at) == level and is_among_first(at, order, done) }
-    }
-
-    depth = depth_below(ahead[creditor], depths)
-    depths[creditor] = depth
-    if depth == tiers.size { tiers.push([]) }
-    tiers[depth].push(creditor)
-  }
-
-  (tiers, depths)
+// Where each creditor comes in the order.
+spec fn places_in(order: [u32], creditor_count: Int) -> [Int] {
+  range_list(0, creditor_count).map(at => order.find_where(each => each == at) else 0)
 }
 
-spec fn is_just_below(depth: Int, seniors: [Int], depths: [Size]) -> Bool {
-  is_below(depth, seniors, depths)
-    and (depth == 0 or any senior in seniors { depths[senior] + 1 == depth })
-}
+// What a creditor is owed, and what it holds: its own recovery, and what others have handed to it,
+// less what it has handed over.
+pub data Account { owed: Amount, held: Amount } where held <= owed
 
-fn depth_below(seniors: [Int], depths: [Size]) -> Size {
-  proved require every senior in seniors { 0 <= senior < depths.size }
-  claim is_just_below(result, seniors, depths)
-
-  seniors.map(senior => depths[senior] + 1).max() else 0
-}
-
-// What a creditor is owed, what it has kept of its own recovery, and what others have handed to it.
-pub data Account { owed: Amount, kept: Amount, received: Amount = 0 } where received <= owed - kept
-
-pub fn Account.total(self) -> Amount { @kept + @received }
-fn Account.need(self) -> Amount { @owed - @total() }
+fn Account.need(self) -> Amount { @owed - @held }
 
 pub data Handover { junior: Size, senior: Size, amount: Amount }
 
-// Seniors collect tier by tier, from everyone who stands behind them directly or through others. So
-// a creditor has handed over all that it must before it collects in its turn.
+// Hands money over in rounds, until no junior holds anything while a senior of its own is short.
+// That ends, since each round moves some money and none moves back. Returns each pair's total.
 pub fn Queue.turn_over(self, edit accounts: List<Account>) -> List<Handover> {
   proved require accounts.size == @creditor_count()
-  proved require every account in accounts { account.received == 0 }
   claim @only_passes_up(old accounts, accounts)
 
   // A creditor keeps nothing while any whom it stands behind is short.
   claim every senior in 0..accounts.size { @is_served(senior, accounts) }
 
+  pairs = @pairs()
   var handed = Map<Pair, Amount>()
-  for depth, tier in @tiers {
-    // The tiers above are served, and nobody else has received anything yet.
-    invariant every at in 0..accounts.size {
-      if @depths[at] < depth { @is_served(at, accounts) } else { accounts[at].received == 0 }
-    }
+  loop {
+    invariant @only_passes_up(old accounts, accounts)
 
-    spec before = accounts
-    pairs = @pairs_under(tier)
-    spec all = pairs
-    proof pairs_cross_tiers(self, depth, pairs)
-    collect(edit accounts, pairs, edit handed)
-    proof tier_is_served(self, depth, all, before, accounts)
+    // A pair can open again, as its junior is handed more or its senior hands some on.
+    open = pairs.filter(pair => pair.is_open(accounts))
+    if open.is_empty() { break }
+    play_round(edit accounts, open, edit handed)
   }
 
   handed.map((pair, amount) => Handover { junior: pair.junior, senior: pair.senior, amount })
 }
 
-pub spec fn Account.is_short(self) -> Bool { @kept.units + @received.units < @owed.units }
+pub fn Account.is_short(self) -> Bool { @held < @owed }
 
 // Whether a senior is whole, or else all who stand behind it are left with nothing.
 pub spec fn Queue.is_served(self, senior: Int, accounts: [Account]) -> Bool {
   0 <= senior < accounts.size and every junior, account in accounts {
-    if @is_behind(junior, senior) and accounts[senior].is_short() {
-      account.kept == 0 and account.received == 0
-    }
+    if @is_behind(junior, senior) and accounts[senior].is_short() { account.held == 0 }
   }
 }
 
 // Whether money has only changed hands.
 pub spec fn is_conserved(before: [Account], after: [Account]) -> Bool {
   after.size == before.size
-    and after.sum(each => each.kept.units + each.received.units)
-      == before.sum(each => each.kept.units + each.received.units)
+    and after.sum(each => each.held.units) == before.sum(each => each.held.units)
     and every at in 0..after.size { after[at].owed == before[at].owed }
 }
 
-// And whether only juniors have given it, and only seniors have received it.
+// And whether only juniors have lost by that, and only seniors have gained.
 pub spec fn Queue.only_passes_up(self, before: [Account], after: [Account]) -> Bool {
   is_conserved(before, after) and after.size == @creditor_count() and every at in 0..after.size {
-    (@is_junior(at) or after[at].kept == before[at].kept)
-      and (@is_senior(at) or after[at].received == before[at].received)
+    (@is_junior(at) or after[at].held >= before[at].held)
+      and (@is_senior(at) or after[at].held <= before[at].held)
   }
 }
 
@@ -250,32 +195,28 @@ spec fn has_pair(pairs: [Pair], junior: Int, senior: Int) -> Bool {
   any pair in pairs { pair.junior == junior and pair.senior == senior }
 }
 
-// Whether these pair each of the seniors with just those who stand behind it.
-spec fn Queue.are_pairs_under(self, seniors: [Size], pairs: [Pair]) -> Bool {
-  (every pair in pairs {
-    seniors.has(pair.senior) and @is_behind(pair.junior, pair.senior)
-  })
-    and every senior in seniors {
-      every junior in 0..@creditor_count() {
-        if @is_behind(junior, senior) { has_pair(pairs, junior, senior) }
-      }
-    }
-}
-
-fn Queue.pairs_under(self, seniors: [Size]) -> List<Pair> {
-  proved require every senior in seniors { senior < @creditor_count() }
-  claim @are_pairs_under(seniors, result)
+// Pairs each creditor with all whom it stands behind, directly or through others. They're in the
+// creditors' order, by junior and then by senior, which decides who gets an odd cent in a tie.
+fn Queue.pairs(self) -> List<Pair> {
   claim every pair in result {
-    pair.junior < @creditor_count() and pair.senior < @creditor_count()
+    @is_behind(pair.junior, pair.senior)
+      and pair.senior < @creditor_count()
+      and @is_junior(pair.junior)
+      and @is_senior(pair.senior)
+  }
+
+  claim every senior in 0..@creditor_count() {
+    every junior in 0..@creditor_count() {
+      if @is_behind(junior, senior) { has_pair(result, junior, senior) }
+    }
   }
 
   var pairs = List<Pair>()
-  for senior in seniors {
-    more = @juniors_of(senior).map(junior => Pair { junior, senior })
-
-    pairs.extend(more)
+  for senior in 0..@behind.size {
+    pairs.extend(@juniors_of(senior).map(junior => Pair { junior, senior }))
   }
 
+  pairs.sort_by_int(pair => pair.junior)
   pairs
 }
 
@@ -311,55 +252,23 @@ fn Queue.juniors_of(self, senior: Size) -> List<Size> {
     search_finds_every_junior(self, senior, juniors, junior)
   }
 
-  juniors.sorted()
+  juniors
 }
 
-// Whether only these pairs' juniors have given, and only those of their seniors have received whose
-// juniors had something to give.
+// Whether only these pairs' juniors have lost, and only their seniors have gained.
 spec fn moves_within(pairs: [Pair], before: [Account], after: [Account]) -> Bool {
   is_conserved(before, after) and every at in 0..after.size {
-    after[at].kept <= before[at].kept
-      and after[at].received >= before[at].received
-      and (after[at].kept == before[at].kept or any pair in pairs { pair.junior == at })
-      and (after[at].received == before[at].received or any pair in pairs {
-        pair.senior == at and pair.junior < before.size and before[pair.junior].kept > 0
-      })
+    (after[at].held >= before[at].held or any pair in pairs { pair.junior == at })
+      and (after[at].held <= before[at].held or any pair in pairs { pair.senior == at })
   }
 }
 
 // Whether the junior has something that the senior needs.
-spec fn Pair.is_open(self, accounts: [Account]) -> Bool {
+fn Pair.is_open(self, accounts: [Account]) -> Bool {
   @junior < accounts.size
     and @senior < accounts.size
-    and accounts[@junior].kept > 0
+    and accounts[@junior].held > 0
     and accounts[@senior].is_short()
-}
-
-// One tier's seniors collect from their juniors.
-fn collect(edit accounts: List<Account>, take pairs: List<Pair>, edit handed: Map<Pair, Amount>) {
-  spec all = old pairs
-  proved require every pair in pairs { pair.junior < accounts.size and pair.senior < accounts.size }
-  proved require every a in pairs {
-    every b in pairs { a.junior != b.senior }
-  }
-
-  claim moves_within(all, old accounts, accounts)
-  claim every pair in all { not pair.is_open(accounts) }
-
-  // Each round makes a senior whole, or else leaves every junior with nothing.
-  loop {
-    // Money has only gone from these juniors to these seniors, and no open pair was dropped.
-    invariant moves_within(all, old accounts, accounts)
-    invariant every pair in pairs { all.has(pair) }
-    invariant every pair in all {
-      if pair.is_open(accounts) { pairs.has(pair) }
-    }
-
-    pairs.retain(pair => accounts[pair.junior].kept > 0 and accounts[pair.senior].need() > 0)
-
-    if pairs.is_empty() { break }
-    play_round(edit accounts, pairs, edit handed)
-  }
 }
 
 spec fn given_by(junior: Int, handovers: [Handover]) -> Int {
@@ -370,6 +279,7 @@ spec fn given_to(senior: Int, handovers: [Handover]) -> Int {
   handovers.sum(each => if each.senior == senior { each.amount.units } else { 0 })
 }
 
+// Every handover is worked out from the accounts as the round begins.
 fn play_round(edit accounts: List<Account>, pairs: [Pair], edit handed: Map<Pair, Amount>) {
   proved require every pair in pairs { pair.is_open(accounts) }
   claim moves_within(pairs, old accounts, accounts)
@@ -377,7 +287,7 @@ fn play_round(edit accounts: List<Account>, pairs: [Pair], edit handed: Map<Pair
   handovers = accepted(offers(pairs, accounts), accounts)
   for done, handover in handovers {
     invariant every at, account in accounts {
-      given_by(at, handovers[done..]) <= account.kept.units
+      given_by(at, handovers[done..]) <= account.held.units
     }
 
     invariant every at, account in accounts {
@@ -406,13 +316,13 @@ fn play_round(edit accounts: List<Account>, pairs: [Pair], edit handed: Map<Pair
 fn offers(pairs: [Pair], accounts: [Account]) -> List<Handover> {
   proved require every pair in pairs { pair.is_open(accounts) }
   claim every offer in result { has_pair(pairs, offer.junior, offer.senior) }
-  claim every at, account in accounts { given_by(at, result) <= account.kept.units }
+  claim every at, account in accounts { given_by(at, result) <= account.held.units }
 
   var offered = List<Handover>()
   groups = pairs.group_by(pair => pair.junior)
   for junior, group in groups {
     invariant every at, account in accounts {
-      given_by(at, offered) <= if _rest.has(at) { 0 } else { account.kept.units }
+      given_by(at, offered) <= if _rest.has(at) { 0 } else { account.held.units }
     }
 
     prove group.size > 0 and every pair in group { pairs.has(pair) and pair.junior == junior }
@@ -427,11 +337,11 @@ fn offers_of(junior: Size, pairs: [Pair], accounts: [Account]) -> List<Handover>
     and every pair in pairs { pair.junior == junior and pair.is_open(accounts) }
   claim every offer in result { has_pair(pairs, offer.junior, offer.senior) }
   claim every at, account in accounts {
-    given_by(at, result) == if at == junior { account.kept.units } else { 0 }
+    given_by(at, result) == if at == junior { account.held.units } else { 0 }
   }
 
   needs = pairs.map(pair => accounts[pair.senior].need().units)
-  shares = Money(accounts[junior].kept).split_by_weights(needs)
+  shares = Money(accounts[junior].held).split_by_weights(needs)
     else panic("every senior here needs something")
   List.filled_by(pairs.size, nth => Handover {
     junior,
@@ -503,10 +413,10 @@ fn accepted_by(senior: Size, offered: [Handover], accounts: [Account]) -> List<H
 fn hand_over(edit accounts: List<Account>, handover: Handover) {
   // Nobody hands over more than it has, or more than its senior needs.
   proved require handover.junior < accounts.size
-    and handover.amount <= accounts[handover.junior].kept
+    and handover.amount <= accounts[handover.junior].held
   proved require handover.senior < accounts.size
     and handover.amount <= accounts[handover.senior].need()
 
-  accounts[handover.junior].kept -= handover.amount
-  accounts[handover.senior].received += handover.amount
+  accounts[handover.junior].held -= handover.amount
+  accounts[handover.senior].held += handover.amount
 }

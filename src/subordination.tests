@@ -2,10 +2,10 @@ import random
 
 // Returns what each creditor ends up with, if each is owed 100. An agreement is (junior, senior).
 fn after(recovered: [Amount], agreements: [(Size, Size)]) -> List<Amount> {
-  var accounts = recovered.map(kept => Account { owed: 100, kept })
+  var accounts = recovered.map(held => Account { owed: 100, held })
   queue = Queue.new(accounts.size, agreements.map(((junior, senior)) => Pair { junior, senior }))
   _ = queue.turn_over(edit accounts)
-  accounts.map(account => account.total())
+  accounts.map(account => account.held)
 }
 
 test "a junior hands over until its senior is whole, and others are left alone" {
@@ -106,7 +106,7 @@ test "every handover is what the rounds give, to the cent" (seed: u64) {
   rng.shuffle(edit agreements)
   var accounts = List.filled_by(count, at => Account {
     owed: Money.units(owed[at]),
-    kept: Money.units(held[at]),
+    held: Money.units(held[at]),
   })
 
   var handed = List.filled(count, List.filled(count, 0))
@@ -116,5 +116,5 @@ test "every handover is what the rounds give, to the cent" (seed: u64) {
   }
 
   expect handed == handed_in_rounds(owed, edit held, agreements)
-  expect accounts.map(account => account.total().units) == held
+  expect accounts.map(account => account.held.units) == held
 }

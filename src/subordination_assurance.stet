@@ -26,7 +26,10 @@ pub fn Queue.safe_to_pay(self, prospects: [Prospect]) -> List<Amount> {
 
   for group in @groups() {
     if not @is_pool(group) {
-      for at, least in @worst_cases(group, prospects) {
+      // A senior's worst case can fall when one more junior stands behind it, which mustn't cost
+      // one who stands behind nobody. So that one counts only on its shares, below.
+      for at in group { safe[at] = prospects[at].own }
+      for at, least in @worst_cases(group.filter(at => @is_junior(at)), prospects) {
         safe[at] = min(least, prospects[at].certain)
       }
     } else if group.any(at => prospects[at].is_in_doubt) {
@@ -38,36 +41,60 @@ pub fn Queue.safe_to_pay(self, prospects: [Prospect]) -> List<Amount> {
     }
   }
 
-  // The bounds above round less often, so they can still be the higher by odd cents.
-  first_round = @least_after_first_round(prospects)
+  // A pool's bound rounds less often, so it can still be the higher by odd cents.
+  with_shares = @least_with_shares(prospects)
   List.filled_by(safe.size, at => if @is_junior(at) {
     safe[at]
   } else {
-    max(safe[at], first_round[at])
+    max(safe[at], with_shares[at])
   })
 }
 
-// Those who stand behind nobody keep their own money, and are the first to be offered their
-// juniors', divided by what they need. So however the agreements overlap, one of them does worst
-// when it's owed the least, the others need the most, and nobody recovers more than it's sure of.
-fn Queue.least_after_first_round(self, prospects: [Prospect]) -> List<Amount> {
+// The least that each creditor gets, from its own claims and its share of each junior's own money.
+fn Queue.least_with_shares(self, prospects: [Prospect]) -> List<Amount> {
   claim result.size == prospects.size
   claim every i in 0..prospects.size { prospects[i].own <= result[i] <= prospects[i].certain }
 
+  juniors = List.filled_by(prospects.size, at => @juniors_of(at))
+  var seniors_need = List.filled(prospects.size, Amount(0))
+  for at, senior in prospects {
+    for junior in juniors[at] { seniors_need[junior] += senior.need }
+  }
+
   var least = prospects.map(prospect => prospect.own)
-  pairs = @pairs_under(@tiers[0])
-  for junior, group in pairs.group_by(pair => pair.junior) {
-    seniors_need = group.sum(pair => prospects[pair.senior].need)
-    for pair in group {
-      senior = prospects[pair.senior]
-      short = senior.certain - senior.own
-      all_short = seniors_need - senior.need + short
-      share = fraction(min(prospects[junior].own, all_short), short, all_short)
-      least[pair.senior] = min(least[pair.senior] + share, senior.certain)
+
+  // For each junior of the senior in hand, what's needed by those who stand between the two.
+  var between_need = List.filled(prospects.size, Amount(0))
+  for at, senior in prospects {
+    for middle in juniors[at] {
+      for junior in juniors[middle] { between_need[junior] += prospects[middle].need }
+    }
+
+    for junior in juniors[at] {
+      rivals_need = seniors_need[junior] - senior.need
+      share = least_share(senior, prospects[junior].own, rivals_need, between_need[junior])
+      least[at] = min(least[at] + share, senior.certain)
+      between_need[junior] = 0
     }
   }
 
   least
+}
+
+// What a senior that ends up short has had of one junior's money. `rivals_need` is what the
+// junior's other seniors need, and `between_need` is the part for those who stand behind this one.
+fn least_share(
+  senior: Prospect,
+  money: Amount,
+  rivals_need: Amount,
+  between_need: Amount,
+) -> Amount {
+  // Its offer in the first round is least when it's owed the least and its rivals need the most.
+  short = senior.certain - senior.own
+  offered = fraction(min(money, short + rivals_need), short, short + rivals_need)
+
+  // Those in between have to pass on what they get, so only the other rivals can keep any.
+  max(Money(money) - (rivals_need - between_need), offered)
 }
 
 // Lists the creditors whom agreements link together. One who has no agreement is a group of one.
@@ -109,11 +136,11 @@ fn least_from_pool(
 
 // In any other group, even an outsider's dispute can shift the shares either way. But a creditor
 // who ends up short has all that it and its juniors recovered, less what their other seniors took.
-fn Queue.worst_cases(self, group: [Size], prospects: [Prospect]) -> Map<Size, Amount> {
+fn Queue.worst_cases(self, creditors: [Size], prospects: [Prospect]) -> Map<Size, Amount> {
   var least = Map<Size, Amount>()
 
   // Thousands of creditors may have the same juniors, and one search does for all of them.
-  for juniors, alike in group.group_by(at => @behind[at].sorted()) {
+  for juniors, alike in creditors.group_by(at => @behind[at].sorted()) {
     juniors_keep = @left_after_seniors(juniors, prospects)
     for at in alike {
       left = if juniors.is_empty() {
