@@ -546,3 +546,20 @@ test "a senior's money from a chain doesn't wait, even once one more junior stan
   entered.agreements.push(behind("Aunt", "Bank"))
   expect distribute(entered).payments() == [504, 0, 0, 0, 456, 0]
 }
+
+test "a junior's share doesn't wait for an outsider's dispute while its own senior is whole" {
+  var entered = estate_c(200_000, 200_000)
+  entered.claims[4].disputed = 100
+  found = distribute(entered)
+  expect found.payments() == [200_000, 132_000, 66_000, 0, 1_950]
+  expect found.reserves() == [0, 0, 0, 0, 50]
+}
+
+test "a junior's share waits only for what its own senior is short of" {
+  var entered = estate_c(190_000, 205_000)
+  entered.claims[4].disputed = 100
+  found = distribute(entered)
+  expect found.creditors.map(line => line.paid + line.reserved)
+    == [200_000, 131_858.17, 61_141.83, 0, 2_000]
+  expect found.payments() == [200_000, 130_967.74, 60_483.87, 0, 1_950]
+}
