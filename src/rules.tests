@@ -230,16 +230,22 @@ test "standing behind one more creditor who's whole changes nobody's total" (see
   }
 }
 
-test "one who stands behind nobody is paid its own money and a share of its juniors'" (seed: u64) {
+// The most that a creditor could be short of: a dispute can also send its collateral elsewhere.
+fn Distribution.could_be_short(self, name: Str) -> Money {
+  claims = @claims.filter(line => @creditors[line.creditor].name == name)
+  @short(name) + claims.sum(line => line.at_risk)
+}
+
+test "everyone is paid its own money and its shares, less what its seniors could lack" (seed: u64) {
   entered = some_estate(seed)
   alone = distribute(Estate { ..entered, agreements: [] })
   short_if_upheld =
     Map.of(alone.creditors, line => (line.name, (line.claimed - line.set_off - line.paid).units))
 
   for at, line in distribute(entered).creditors {
-    if not entered.seniors_of(line.name).is_empty() { continue }
+    seniors_lack = entered.seniors_of(line.name).sum(name => alone.could_be_short(name)).units
     own = alone.creditors[at].paid.units
-    expect line.paid.units >= own
+    expect line.paid.units >= own - seniors_lack
 
     disputed = entered.claims.filter(each => each.creditor == line.name).sum(each => each.disputed)
     owed_if_failed = max((line.claimed - disputed).units - line.set_off.units, 0)
@@ -254,7 +260,7 @@ test "one who stands behind nobody is paid its own money and a share of its juni
       due += (junior.paid.units * short).ceil_div(short + others) - 1
     }
 
-    expect line.paid.units >= min(due, owed_if_failed)
+    expect line.paid.units >= min(due, owed_if_failed) - seniors_lack
   }
 }
 
