@@ -42,6 +42,7 @@ And in detail:
 - A claim's collateral is never held back on account of the shortfall of another claim that ranks behind it on every asset that secures that other claim.
 - An undisputed claim can have a reserve too, where a dispute could change its set-off, what marshalling wins for it, or a handover. README.md says where a reserve errs on the safe side.
 - A creditor's own money is what it would be paid now if there were no agreements. One who stands behind nobody is paid now at least its own money, plus a share of the own money of each who stands behind it, directly or through others, up to what it's owed if every dispute fails. The share is at least in proportion to what that junior's seniors are each short of after set-off and their own money, counting disputes as upheld for the others and as failed for this one. Each share may be a cent low.
+- Every other creditor is paid now at least that too, less all that those whom it stands behind, directly or through others, could be short of before any handover. That counts collateral that a dispute could send elsewhere (`at_risk`).
 - A junior's money doesn't wait for a disputed amount that its senior's collateral covers, unless marshalling could send that collateral elsewhere.
 - Whoever stands behind a creditor also stands behind all whom that one stands behind.
 - Money is handed over in rounds, with every figure taken as the round begins. Each junior offers all that it holds, including what it was handed, to all whom it stands behind, in proportion to what they're short of. Each senior takes up to what it's short of, the same fraction of every offer. Rounds go on until no junior holds anything while a senior of its own is short. A tied odd cent goes by the order of the creditors, not of the agreements.

@@ -41,19 +41,18 @@ pub fn Queue.safe_to_pay(self, prospects: [Prospect]) -> List<Amount> {
     }
   }
 
-  // A pool's bound rounds less often, so it can still be the higher by odd cents.
+  // Both bounds are safe, and either can be the higher.
   with_shares = @least_with_shares(prospects)
-  List.filled_by(safe.size, at => if @is_junior(at) {
-    safe[at]
-  } else {
-    max(safe[at], with_shares[at])
-  })
+  List.filled_by(safe.size, at => max(safe[at], with_shares[at]))
 }
 
-// The least that each creditor gets, from its own claims and its share of each junior's own money.
+// Each creditor gets its own money and a share of each junior's, and over all the rounds it hands
+// on no more than its own seniors needed at first.
 fn Queue.least_with_shares(self, prospects: [Prospect]) -> List<Amount> {
   claim result.size == prospects.size
-  claim every i in 0..prospects.size { prospects[i].own <= result[i] <= prospects[i].certain }
+  claim every i in 0..prospects.size {
+    result[i] <= prospects[i].certain and (@is_junior(i) or result[i] >= prospects[i].own)
+  }
 
   juniors = List.filled_by(prospects.size, at => @juniors_of(at))
   var seniors_need = List.filled(prospects.size, Amount(0))
@@ -78,7 +77,7 @@ fn Queue.least_with_shares(self, prospects: [Prospect]) -> List<Amount> {
     }
   }
 
-  least
+  List.filled_by(least.size, at => max(Money(least[at]) - seniors_need[at], 0))
 }
 
 // What a senior that ends up short has had of one junior's money. `rivals_need` is what the
