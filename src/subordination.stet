@@ -222,7 +222,10 @@ fn Queue.pairs(self) -> List<Pair> {
 
 fn Queue.juniors_of(self, senior: Size) -> List<Size> {
   proved require senior < @creditor_count()
-  claim every junior in result { @is_behind(junior, senior) }
+  claim every junior in result {
+    @is_behind(junior, senior) and @is_junior(junior) and @is_senior(senior)
+  }
+
   claim every junior in 0..@creditor_count() {
     if @is_behind(junior, senior) { result.has(junior) }
   }
@@ -244,6 +247,10 @@ fn Queue.juniors_of(self, senior: Size) -> List<Size> {
 
   prove every nth in 0..juniors.size { @is_behind(juniors[nth], senior) } by {
     search_finds_only_juniors(self, senior, juniors, nth)
+  }
+
+  prove every junior in juniors { @is_junior(junior) and @is_senior(senior) } by {
+    behind_is_deeper(self, junior, senior)
   }
 
   prove every junior in 0..@creditor_count() {

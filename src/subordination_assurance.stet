@@ -11,6 +11,7 @@ pub data Prospect {
 
 // Returns what can safely be paid now to each creditor, out of what it's allotted.
 pub fn Queue.safe_to_pay(self, prospects: [Prospect]) -> List<Amount> {
+  proved require prospects.size == @creditor_count()
   claim result.size == prospects.size
   claim every i in 0..prospects.size { result[i] <= prospects[i].certain }
   claim every i in 0..prospects.size {
@@ -49,6 +50,7 @@ pub fn Queue.safe_to_pay(self, prospects: [Prospect]) -> List<Amount> {
 // Each creditor gets its own money and a share of each junior's, and over all the rounds it hands
 // on no more than its own seniors needed at first.
 fn Queue.least_with_shares(self, prospects: [Prospect]) -> List<Amount> {
+  proved require prospects.size == @creditor_count()
   claim result.size == prospects.size
   claim every i in 0..prospects.size {
     result[i] <= prospects[i].certain and (@is_junior(i) or result[i] >= prospects[i].own)
@@ -57,6 +59,8 @@ fn Queue.least_with_shares(self, prospects: [Prospect]) -> List<Amount> {
   juniors = List.filled_by(prospects.size, at => @juniors_of(at))
   var seniors_need = List.filled(prospects.size, Amount(0))
   for at, senior in prospects {
+    invariant every i, need in seniors_need { @is_junior(i) or need == 0 }
+
     for junior in juniors[at] { seniors_need[junior] += senior.need }
   }
 
@@ -65,6 +69,8 @@ fn Queue.least_with_shares(self, prospects: [Prospect]) -> List<Amount> {
   // For each junior of the senior in hand, what's needed by those who stand between the two.
   var between_need = List.filled(prospects.size, Amount(0))
   for at, senior in prospects {
+    invariant every i, each in prospects { each.own <= least[i] <= each.certain }
+
     for middle in juniors[at] {
       for junior in juniors[middle] { between_need[junior] += prospects[middle].need }
     }

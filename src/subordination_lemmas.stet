@@ -1,6 +1,18 @@
 // Steps in the proof of `turn_over`. None of this is built.
 part of subordination
 
+proof fn behind_is_deeper(queue: Queue, junior: Int, senior: Int) {
+  require queue.is_behind(junior, senior)
+  decreases queue.depths.get(junior) else 0
+  claim 0 <= senior < queue.depths.size and 0 <= junior < queue.depths.size
+  claim queue.depths[senior] < queue.depths[junior]
+  claim queue.is_junior(junior) and queue.is_senior(senior)
+
+  if queue.ahead[junior].first_where(next => queue.is_behind(next, senior)) is some(next) {
+    behind_is_deeper(queue, next, senior)
+  }
+}
+
 proof fn search_finds_only_juniors(queue: Queue, senior: Int, found: [Size], nth: Int) {
   require 0 <= senior < queue.behind.size and 0 <= nth < found.size
   require every at, junior in found {
