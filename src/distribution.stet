@@ -7,7 +7,7 @@ import ./money { Amount, at_one_rate, is_share, pro_rata, total }
 import ./payments { CreditorLine, are_final, sum_for }
 import ./reserves { Allotment, ClaimLine, Standing }
 import ./set_off
-import ./subordination { Handover }
+import ./subordination { Handover, gained_by }
 import ./waterfall { Demand }
 
 part distribution_lemmas
@@ -221,6 +221,13 @@ pub fn distribute(estate: Estate) -> Distribution {
     every at, each in result.creditors {
       (estate.is_junior(each.name) or each.gain(at, result.claims) >= 0)
         and (estate.is_senior(each.name) or each.gain(at, result.claims) <= 0)
+    }
+  }
+
+  // The difference is just what the list of handovers says.
+  claim if succeeds {
+    every at, each in result.creditors {
+      each.gain(at, result.claims) == gained_by(at, result.handovers)
     }
   }
 

@@ -2,7 +2,7 @@
 import ./books { Books }
 import ./money { Amount }
 import ./reserves { ClaimLine }
-import ./subordination { Account, Handover, Prospect }
+import ./subordination { Account, Handover, Prospect, gained_by }
 
 pub data CreditorLine {
   name: Text,
@@ -78,6 +78,13 @@ pub fn settle(opened: Books, claims: [ClaimLine]) -> Settlement {
     (opened.queue.is_junior(at) or each.gain(at, claims) >= 0)
       and (opened.queue.is_senior(at) or each.gain(at, claims) <= 0)
   }
+
+  // Its gain or loss is just what the handovers say, and those go only to a junior's own seniors.
+  claim every at, each in result.creditors {
+    each.gain(at, claims) == gained_by(at, result.handovers)
+  }
+
+  claim every each in result.handovers { opened.queue.is_behind(each.junior, each.senior) }
 
   // One who stands behind another, directly or through others, gets nothing while that one is
   // short.

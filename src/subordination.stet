@@ -153,10 +153,20 @@ pub fn Queue.turn_over(self, edit accounts: List<Account>) -> List<Handover> {
   // A creditor keeps nothing while any whom it stands behind is short.
   claim every senior in 0..accounts.size { @is_served(senior, accounts) }
 
+  // Money moves only by these handovers, each of which goes to one of the junior's own seniors.
+  claim every each in result { @is_behind(each.junior, each.senior) }
+  claim every at, account in accounts {
+    account.held.units - (old accounts)[at].held.units == gained_by(at, result)
+  }
+
   pairs = @pairs()
   var handed = Map<Pair, Amount>()
   loop {
     invariant @only_passes_up(old accounts, accounts)
+    invariant every pair, _ in handed { @is_behind(pair.junior, pair.senior) }
+    invariant every at, account in accounts {
+      account.held.units - (old accounts)[at].held.units == gained_in(at, handed)
+    }
 
     // A pair can open again, as its junior is handed more or its senior hands some on.
     open = pairs.filter(pair => pair.is_open(accounts))
@@ -286,13 +296,37 @@ spec fn given_to(senior: Int, handovers: [Handover]) -> Int {
   handovers.sum(each => if each.senior == senior { each.amount.units } else { 0 })
 }
 
+// In cents, what a creditor was handed, less what it handed over.
+pub spec fn gained_by(creditor: Int, handovers: [Handover]) -> Int {
+  handovers.sum(each => gain(creditor, each.junior, each.senior, each.amount.units))
+}
+
+spec fn gained_in(creditor: Int, handed: Map<Pair, Amount>) -> Int {
+  handed.entry_list()
+    .sum(each => gain(creditor, each.key.junior, each.key.senior, each.value.units))
+}
+
+spec fn gain(creditor: Int, junior: Int, senior: Int, cents: Int) -> Int {
+  (if creditor == senior { cents } else { 0 }) - (if creditor == junior { cents } else { 0 })
+}
+
 // Every handover is worked out from the accounts as the round begins.
 fn play_round(edit accounts: List<Account>, pairs: [Pair], edit handed: Map<Pair, Amount>) {
   proved require every pair in pairs { pair.is_open(accounts) }
   claim moves_within(pairs, old accounts, accounts)
+  claim every pair, _ in handed { (old handed).has(pair) or pairs.has(pair) }
+  claim every at, account in accounts {
+    account.held.units - (old accounts)[at].held.units
+      == gained_in(at, handed) - gained_in(at, old handed)
+  }
 
   handovers = accepted(offers(pairs, accounts), accounts)
   for done, handover in handovers {
+    invariant every at, account in accounts {
+      account.held.units - (old accounts)[at].held.units
+        == gained_in(at, handed) - gained_in(at, old handed)
+    }
+
     invariant every at, account in accounts {
       given_by(at, handovers[done..]) <= account.held.units
     }
