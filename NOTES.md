@@ -3,6 +3,7 @@
 ## Open questions
 SPEC.md doesn't settle these, and another answer to any of them would change who is paid what, or when.
 
+1. **Which gives way where the rounds and rule 9 clash?** In rare tangles, the rounds cost a creditor more than odd cents when one more stands behind it. A is owed 30,000, B and C 5,000 each, D 100,000, E 500,000 and F 30,000. Collateral pays D 1,000, E 5,000 and F 30,000, and there's nothing else. C stands behind B, D behind C, E behind A and C, and F behind E. A gets 27,342.78, but 27,278.25 if D stands behind A too. The program follows the rounds, and never pays such a creditor less than with no agreements. The alternative is another rule for sharing, since keeping rule 9 with this one would mean trying every subset of the agreements.
 2. **Should a claim of nothing keep its place on an asset?** A bank that's owed 100 is first on a shop and second on a van, which made 100 each. L is next on the shop and M on the van, each owed 100. Even if the van's first claim is for 0, the bank looks to the shop first, so L gets 0 and M 100. Without that claim they get 50 each. The alternative is to skip such a claim, and to reserve more while one could fail.
 3. **May the order of the assets decide who gains by marshalling?** Four assets of 100 secure [B, A], [C, B, D], [C] and [C, B]. B is owed 200 and the others 100. A gets 42.86 and D 57.14, but 50 each if the assets are listed in reverse. The alternative needs a rule for sharing among later pledges that doesn't go asset by asset.
 4. **Should a partly disputed claim be paid all that it's sure of?** A sole creditor with 500 of its 1,000 in dispute is paid 50 of an estate of 100, though it gets all 100 either way. It's paid its class's rate on the undisputed part. The alternative pays it a higher rate now than its class shows.
@@ -18,7 +19,7 @@ SPEC.md doesn't settle these, and another answer to any of them would change who
 6. Nothing is paid on a disputed amount, and what it would get is kept in reserve.
 7. A junior's money goes only to those whom it stands behind, and it keeps nothing until each of them is paid or reserved for in full.
 8. However the disputes end, nobody has to give back more than odd cents.
-9. A creditor who stands behind nobody is never paid less now because others agreed to stand behind it. That's exact against an estate with no agreements. Between two sets of agreements, rounding can move odd cents.
+9. A creditor who stands behind nobody is never paid less now because others agreed to stand behind it. That's exact against an estate with no agreements. Between two sets of agreements, rounding can move odd cents. The first open question has the one known exception.
 10. Standing behind one more creditor, who's whole without any handover and stands behind nobody, changes nobody's total of payment and reserve.
 
 ## Other rules

@@ -563,3 +563,34 @@ test "a junior's share waits only for what its own senior is short of" {
     == [200_000, 131_858.17, 61_141.83, 0, 2_000]
   expect found.payments() == [200_000, 130_967.74, 60_483.87, 0, 1_950]
 }
+
+// A search found this. It's NOTES.md's open question: here the rounds and rule 9 can't both hold.
+test "the rounds are followed even where one more agreement in its favor costs a senior" {
+  var entered = Estate {
+    company: "Co",
+    assets: [
+      Asset { name: "van", proceeds: 1_000, secures: ["D"] },
+      Asset { name: "stock", proceeds: 5_000, secures: ["E"] },
+      Asset { name: "shop", proceeds: 30_000, secures: ["F"] },
+    ],
+    claims: [
+      owed_to("A", 30_000),
+      owed_to("B", 5_000),
+      owed_to("C", 5_000),
+      owed_to("D", 100_000),
+      owed_to("E", 500_000),
+      owed_to("F", 30_000),
+    ],
+    agreements: [
+      behind("C", "B"),
+      behind("D", "C"),
+      behind("E", "A"),
+      behind("E", "C"),
+      behind("F", "E"),
+    ],
+  }
+
+  expect distribute(entered).payments() == [27_342.78, 5_000, 3_657.22, 0, 0, 0]
+  entered.agreements.push(behind("D", "A"))
+  expect distribute(entered).payments() == [27_278.25, 5_000, 3_721.75, 0, 0, 0]
+}
