@@ -36,6 +36,11 @@ test "nothing is listed twice" {
   }) fails :listed_twice(:claim, "1")
 }
 
+test "ids that differ only in the kind of space are duplicates" {
+  claims: List<Claim> = [claim_of("inv 7", "Ann"), claim_of("inv\u{a0}7", "Bo")]
+  expect open(Estate { company: "Co", claims }) fails :listed_twice(:claim, "inv\u{a0}7")
+}
+
 test "a debt to the company has to be a creditor's" {
   debts_to_company: List<Debt> = [Debt { creditor: "Anne", amount: 1 }]
   expect open(Estate {

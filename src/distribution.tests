@@ -594,3 +594,23 @@ test "the rounds are followed even where one more agreement in its favor costs a
   entered.agreements.push(behind("D", "A"))
   expect distribute(entered).payments() == [27_278.25, 5_000, 3_721.75, 0, 0, 0]
 }
+
+fn with_mill(second_spelling: Str) -> Estate {
+  Estate {
+    company: "Co",
+    assets: [cash(6_000)],
+    claims: [
+      owed_to("Mill & Co", 1_000),
+      Claim { id: "flour", creditor: second_spelling, amount: 5_000 },
+      owed_to("Other", 10_000),
+    ],
+    debts_to_company: [Debt { creditor: "Mill & Co", amount: 4_000 }],
+  }
+}
+
+test "a stray space doesn't make a second creditor" {
+  found = distribute(with_mill(each("Mill  & Co", "Mill\u{a0}& Co", "Mill \u{200b} & Co")))
+  expect found.creditors.map(line => line.name) == ["Mill & Co", "Other"]
+  expect found.creditors[0].set_off == 4_000 and found.creditors[0].still_owes == 0
+  expect found.payments() == [1_000, 5_000]
+}

@@ -59,6 +59,15 @@ test "a mistake in the estate is named, and nothing is distributed" with scenari
   })
 }
 
+test "a name that can't be seen is blank" with scenarios {
+  with_tool(
+    () => expect_refusal(
+      with_claim(`"creditor": "\u200b", "amount": 1`),
+      `"claims[0].creditor": can't be blank or hold control characters`,
+    )
+  )
+}
+
 test "a missing file exits with 2" with scenarios {
   with_tool(() => {
     expect run_command("x")
