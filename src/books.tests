@@ -41,6 +41,26 @@ test "ids that differ only in the kind of space are duplicates" {
   expect open(Estate { company: "Co", claims }) fails :listed_twice(:claim, "inv\u{a0}7")
 }
 
+fn are_one_asset(a: Str, b: Str) -> Bool {
+  assets = [a, b].map(name => Asset { name, proceeds: 1 })
+  _ = open(Estate { company: "Co", assets }) catch :listed_twice(_, _) { return true }
+  false
+}
+
+test are_one_asset {
+  "my van", "MY\u{3000} van"         => true
+  "van", "v\u{ad}an"                 => true
+  "caf\u{e9}", "cafe\u{2060}\u{301}" => true
+  "my van", "myvan"                  => false
+  "my van", "my\u{200b}van"          => false
+  "van", "v\u{200d}an"               => false
+  "van", "v\u{430}n"                 => false
+}
+
+test "white space that's a control character or a line break is still refused" {
+  expect Name.of("my{each("\t", "\n", "\r", "\u{b}", "\u{85}", "\u{2028}")}van") is none
+}
+
 test "a debt to the company has to be a creditor's" {
   debts_to_company: List<Debt> = [Debt { creditor: "Anne", amount: 1 }]
   expect open(Estate {

@@ -294,3 +294,68 @@ test "a junior's own money waits only for what its seniors could be short of" (s
     expect line.paid >= alone.creditors[at].paid - seniors_lack
   }
 }
+
+// Unicode's white space, apart from the control characters and line breaks that a name can't hold.
+const spaces = " \u{a0}\u{1680}\u{2000}\u{2001}\u{2002}\u{2003}\u{2004}\u{2005}\u{2006}\u{2007}"
+  + "\u{2008}\u{2009}\u{200a}\u{202f}\u{205f}\u{3000}"
+
+const unseen = "\u{ad}\u{200b}\u{2060}\u{feff}"
+
+// Up to two of these characters.
+fn few_of(edit rng: Rng, choices: Str) -> Text {
+  chars = choices.char_list()
+  var made = ""
+  for _ in 0..rng.below(3) { made.push_char(chars[rng.below(chars.size)]) }
+  made
+}
+
+fn respelled(edit rng: Rng, name: Str) -> Text {
+  var made = few_of(edit rng, spaces + unseen)
+  for c in name.chars {
+    if c == ' ' {
+      made += few_of(edit rng, spaces + unseen)
+      made.push_char(spaces.char_list()[rng.below(spaces.char_count())])
+    } else {
+      made.push_char(c)
+    }
+
+    made += few_of(edit rng, unseen)
+  }
+
+  made + few_of(edit rng, spaces + unseen)
+}
+
+test "no figure depends on how each use of a name is spaced" (seed: u64, spelling: u64) {
+  entered = some_estate(seed)
+  var pasted = copy entered, rng = random.new(spelling)
+  for edit class in pasted.ranking { class = respelled(edit rng, class) }
+  for edit debt in pasted.debts_to_company { debt.creditor = respelled(edit rng, debt.creditor) }
+  for edit asset in pasted.assets {
+    for edit id in asset.secures { id = respelled(edit rng, id) }
+  }
+
+  for edit each in pasted.claims {
+    each.id = respelled(edit rng, each.id)
+    each.creditor = respelled(edit rng, each.creditor)
+    each.class = respelled(edit rng, each.class)
+  }
+
+  for edit each in pasted.agreements {
+    each.creditor = respelled(edit rng, each.creditor)
+    each.stands_behind = respelled(edit rng, each.stands_behind)
+  }
+
+  // A creditor is shown as its first claim spells it.
+  var expected = distribute(entered).creditors
+  for edit line in expected {
+    first = entered.claims.find_where(each => each.creditor == line.name) else panic("it claims")
+    line.name = pasted.claims[first].creditor
+  }
+
+  expect distribute(pasted).creditors == expected
+}
+
+test "a name is blank however its nothing is spaced" (spelling: u64) {
+  var rng = random.new(spelling)
+  expect Name.of(respelled(edit rng, each("", " "))) is none
+}
