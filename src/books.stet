@@ -1,6 +1,5 @@
 // Checks an estate, and replaces its names with positions, so that the later steps can't fail.
-import unicode
-import ./estate { Asset, Estate, Name, key_of, ordinary, same_name }
+import ./estate { Asset, Estate, Name, key_of, name_key, ordinary, same_name }
 import ./money { Amount, Money }
 import ./set_off { Mutual, are_separate }
 import ./subordination { Pair, Queue }
@@ -249,8 +248,8 @@ fn check_total(what: Str, amounts: [Amount]) {
   }
 }
 
-// Numbers names as they're added. Case and the spaces around a name don't count, so that a slip in
-// typing doesn't split one creditor in two.
+// Numbers names as they're added. They're compared by their keys, so that a slip in typing or
+// pasting doesn't split one creditor in two.
 type Index { names: List<Text> = [], positions: Map<Text, Size> = Map() }
   claim every key, at in @positions { at < @names.size and key_of(@names[at]) == key }
   claim every at, name in @names { key_of(name) is some(key) and @positions.get(key) == at }
@@ -284,12 +283,12 @@ fn Index.add(edit self, name: Str) -> Size {
     @names.size == old @names.size + 1 and @names[result] == name
   }
 
-  position = @positions.get_or_insert(unicode.name_key(name), @names.size)
+  position = @positions.get_or_insert(name_key(name), @names.size)
   if position == @names.size { @names.push(name) }
   position
 }
 
-fn Index.position(self, name: Str) -> Size? { @positions.get(unicode.name_key(name)) }
+fn Index.position(self, name: Str) -> Size? { @positions.get(name_key(name)) }
 
 fn Index.find(self, kind: Kind, name: Str) -> Size {
   claim if succeeds { @has_at(result, name) }

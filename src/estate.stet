@@ -7,17 +7,29 @@ import ./money { Amount }
 pub type Name = Text where is_name(it), "can't be blank or hold control characters"
 
 fn is_name(text: Str) -> Bool {
-  not unicode.trim(text).is_empty() and not text.char_list().any(c => c.is_unsafe_to_print())
+  chars = text.char_list()
+  chars.any(c => not c.is_space() and not is_unseen(c))
+    and not chars.any(c => c.is_unsafe_to_print())
 }
 
-// Case and the spaces around a name don't count.
+// The soft hyphen, zero-width space, word joiner and byte order mark, which come along with pasted
+// text. Other invisible characters, such as the zero-width joiner, can be part of a spelling.
+fn is_unseen(c: Char) -> Bool { c is '\u{ad}' | '\u{200b}' | '\u{2060}' | '\u{feff}' }
+
+// What names and ids are compared by. Case, unseen characters and the spaces around a name don't
+// count, and any run of white space within it is one space.
+pub fn name_key(name: Str) -> Text {
+  seen = unicode.split_where(name, is_unseen).join("")
+  unicode.name_key(unicode.words(seen).join(" "))
+}
+
 pub spec fn same_name(a: Str, b: Str) -> Bool {
   opaque
   key_of(a) == key_of(b)
 }
 
 // To a proof, this is none if there's no memory for the key.
-pub fn key_of(name: Str) -> Text? { unicode.name_key(name) }
+pub fn key_of(name: Str) -> Text? { name_key(name) }
 
 // Every ranking has this class. It takes the shortfalls of secured claims, and claims with no
 // class.
