@@ -91,3 +91,30 @@ test "a damaged estate is distributed or refused, and never panics" (position: u
   found = liquidate.distribute(entered) catch _ { return }
   expect liquidate.render(found).starts_with("Distribution for ")
 }
+
+const debtors = `
+  {
+    "company": "Co",
+    "claims": [
+      {"id": "x", "creditor": "X", "amount": 50, "disputed": 50},
+      {"id": "y", "creditor": "Y", "amount": 100, "disputed": 70},
+      {"id": "z", "creditor": "Z", "amount": 100, "disputed": 20}
+    ],
+    "debts_to_company": [
+      {"creditor": "X", "amount": 60},
+      {"creditor": "Y", "amount": 60},
+      {"creditor": "Z", "amount": 60}
+    ]
+  }
+  `
+
+test "the report shows a debt that only a disputed claim offsets" with scenarios {
+  with_tool(() => {
+    tables = run_command("", input: debtors).stdout.split_text("\n\n").list()
+    expect tables.first_where(each => each.starts_with("STILL OWES")) == """
+      STILL OWES THE COMPANY  Amount  More if disputes fail
+      X                        10.00                  50.00
+      Y                         0.00                  30.00
+      """
+  })
+}
