@@ -122,6 +122,16 @@ pub fn distribute(estate: Estate) -> Distribution {
     }
   }
 
+  // Its two debts add up to what it owes if every dispute fails.
+  claim if succeeds {
+    every each in result.creditors {
+      each.still_owes.units + each.may_also_owe.units == max(
+        estate.debt_of(each.name) - (estate.claimed_by(each.name) - estate.disputed_of(each.name)),
+        0,
+      )
+    }
+  }
+
   // No claim recovers more than its amount, or is paid on the part that's disputed.
   claim if succeeds {
     result.claims.size == estate.claims.size and every at, line in result.claims {

@@ -63,6 +63,11 @@ pub spec fn Estate.claimed_by(self, creditor: Str) -> Int {
   @claims.sum(each => if same_name(creditor, each.creditor) { each.amount.units } else { 0 })
 }
 
+// In cents, how much of that is in dispute.
+pub spec fn Estate.disputed_of(self, creditor: Str) -> Int {
+  @claims.sum(each => if same_name(creditor, each.creditor) { each.disputed.units } else { 0 })
+}
+
 // In cents, all that a creditor owes the company.
 pub spec fn Estate.debt_of(self, creditor: Str) -> Int {
   @debts_to_company.sum(debt => if same_name(creditor, debt.creditor) {

@@ -11,6 +11,9 @@ pub data CreditorLine {
   paid: Amount,        // what the liquidator sends now
   reserved: Amount,    // what he holds for this creditor until the disputes are decided
   still_owes: Amount,  // the rest of its debt to the company, which is yet to be collected
+
+  // How much more it owes if every dispute fails. A distribution that was saved without it opens.
+  may_also_owe: Amount = 0,
 }
 
 // Whether it's neither paid nor reserved for in full.

@@ -192,6 +192,21 @@ test "however the disputes end, the company keeps a surplus" (seed: u64, verdict
   expect_nothing_taken_back(entered, verdicts)
 }
 
+test "however the disputes end, a debt is within the two figures shown" (seed: u64, verdicts: u64) {
+  entered = some_estate(seed)
+  var rng = random.new(verdicts)
+  decided = distribute(entered.decided(edit rng))
+  claims =
+    entered.claims.map(each => Claim { ..each, amount: each.amount - each.disputed, disputed: 0 })
+  failed = distribute(Estate { ..entered, claims })
+  for at, line in distribute(entered).creditors {
+    expect line.still_owes
+      <= decided.creditors[at].still_owes
+      <= line.still_owes + line.may_also_owe
+    expect failed.creditors[at].still_owes == line.still_owes + line.may_also_owe
+  }
+}
+
 test "if every dispute is upheld, each reserve is exactly enough" (seed: u64) {
   entered = some_estate(seed)
   upheld = Estate { ..entered, claims: entered.claims.map(each => Claim { ..each, disputed: 0 }) }
