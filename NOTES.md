@@ -7,7 +7,6 @@ SPEC.md doesn't settle these, and another answer to any of them would change who
 2. **Should a claim of nothing keep its place on an asset?** A bank that's owed 100 is first on a shop and second on a van, which made 100 each. L is next on the shop and M on the van, each owed 100. Even if the van's first claim is for 0, the bank looks to the shop first, so L gets 0 and M 100. Without that claim they get 50 each. The alternative is to skip such a claim, and to reserve more while one could fail.
 3. **May the order of the assets decide who gains by marshalling?** Four assets of 100 secure [B, A], [C, B, D], [C] and [C, B]. B is owed 200 and the others 100. A gets 42.86 and D 57.14, but 50 each if the assets are listed in reverse. The alternative needs a rule for sharing among later pledges that doesn't go asset by asset.
 4. **Should a partly disputed claim be paid all that it's sure of?** A sole creditor with 500 of its 1,000 in dispute is paid 50 of an estate of 100, though it gets all 100 either way. It's paid its class's rate on the undisputed part. The alternative pays it a higher rate now than its class shows.
-6. **Should a debt that's offset by a disputed claim be shown as in doubt?** One who owes 60 and has a disputed claim of 50 is shown as still owing 10, though it owes 60 if the claim fails. The alternative is to print both figures.
 
 ## Rules that must always hold
 1. Payments, costs and reserves equal the proceeds to the cent.

@@ -6,12 +6,17 @@ proof fn claims_by_name(estate: Estate, creditors: [Text], claims: [ClaimLine]) 
   require are_distinct(creditors)
   require claims.size == estate.claims.size and every at, line in claims {
     line.claimed == estate.claims[at].amount
+      and line.disputed == estate.claims[at].disputed
       and line.creditor < creditors.size
       and same_name(creditors[line.creditor], estate.claims[at].creditor)
   }
 
   claim every at, name in creditors {
     sum_for(at, claims, line => line.claimed.units) == estate.claimed_by(name)
+  }
+
+  claim every at, name in creditors {
+    sum_for(at, claims, line => line.disputed.units) == estate.disputed_of(name)
   }
 }
 

@@ -118,3 +118,20 @@ test "the report shows a debt that only a disputed claim offsets" with scenarios
       """
   })
 }
+
+test "the JSON gives every creditor both debts" with scenarios {
+  with_tool(() => {
+    printed = run_command("--json", input: debtors).stdout
+    expect printed.count(`"may_also_owe"`) == 3
+    creditors = json.decode<liquidate.Distribution>(printed).creditors
+    expect creditors.map(line => line.still_owes) == [10, 0, 0]
+    expect creditors.map(line => line.may_also_owe) == [50, 30, 0]
+  })
+}
+
+test "a distribution that was saved with one debt for each creditor still opens" {
+  found = liquidate.distribute(json.decode<Estate>(bakery))
+  saved = json.encode(found).replace(`,"may_also_owe":0.00`, "")
+  expect not saved.contains("may_also_owe")
+  expect json.decode<liquidate.Distribution>(saved) == found
+}

@@ -1,6 +1,6 @@
 // Adds up each creditor's claims, and applies the agreements, to get one payment and one reserve.
 import ./books { Books }
-import ./money { Amount }
+import ./money { Amount, Money }
 import ./reserves { ClaimLine }
 import ./subordination { Account, Handover, Prospect, gained_by }
 
@@ -31,6 +31,7 @@ pub data Settlement { creditors: List<CreditorLine>, handovers: List<Handover> }
 // One creditor's claim lines, added up.
 data Totals {
   claimed: Amount = 0,
+  disputed: Amount = 0,
   set_off: Amount = 0,
   certain: Amount = 0,
   paid: Amount = 0,
@@ -56,6 +57,13 @@ pub fn settle(opened: Books, claims: [ClaimLine]) -> Settlement {
       and each.set_off.units == sum_for(at, claims, line => line.set_off.units)
       and at < opened.mutual.size
       and each.still_owes.units == opened.mutual[at].debt.units - each.set_off.units
+  }
+
+  claim every at, each in result.creditors {
+    each.may_also_owe.units == max(
+      each.set_off.units - (each.claimed.units - sum_for(at, claims, line => line.disputed.units)),
+      0,
+    )
   }
 
   // The creditors get exactly what was allotted to the claims.
@@ -110,6 +118,7 @@ pub fn settle(opened: Books, claims: [ClaimLine]) -> Settlement {
     held: each.paid + each.reserved,
   })
 
+  prove allotted.sum(each => each.held.units) == claims.sum(line => line.allotted())
   handovers = opened.queue.turn_over(edit allotted)
   prove every at, account in allotted {
     opened.queue.is_senior(at)
@@ -127,11 +136,21 @@ pub fn settle(opened: Books, claims: [ClaimLine]) -> Settlement {
       paid,
       reserved: allotted[at].held - paid,
       still_owes: opened.mutual[at].debt - totals[at].set_off,
+      may_also_owe: totals[at].set_off_in_dispute(),
     }
   })
 
+  prove every at, each in creditors {
+    each.paid.units + each.reserved.units == allotted[at].held.units
+  }
+
+  prove creditors.sum(each => each.paid.units + each.reserved.units)
+    == allotted.sum(each => each.held.units)
   Settlement { creditors, handovers }
 }
+
+// The part of the set-off that the undisputed claims don't cover.
+fn Totals.set_off_in_dispute(self) -> Amount { max(Money(@set_off) - (@claimed - @disputed), 0) }
 
 spec fn Totals.is_within_claims(self) -> Bool {
   @set_off.units + @paid.units + @reserved.units <= @claimed.units and @paid <= @certain
@@ -170,6 +189,10 @@ fn totals_by_creditor(creditor_count: Size, claims: [ClaimLine]) -> List<Totals>
   }
 
   claim every at, each in result {
+    each.disputed.units == sum_for(at, claims, line => line.disputed.units)
+  }
+
+  claim every at, each in result {
     each.paid.units + each.reserved.units == sum_for(at, claims, line => line.allotted())
   }
 
@@ -181,6 +204,7 @@ fn totals_by_creditor(creditor_count: Size, claims: [ClaimLine]) -> List<Totals>
   for line in claims {
     edit total = totals[line.creditor]
     total.claimed += line.claimed
+    total.disputed += line.disputed
     total.set_off += line.set_off
     total.certain += line.certain
     total.paid += line.paid()

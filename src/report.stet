@@ -100,9 +100,15 @@ fn creditors(found: Distribution) -> Text {
 }
 
 fn debts(found: Distribution) -> Text {
-  debtors = found.creditors.filter(creditor => creditor.still_owes > 0)
-  rows: List<List<Text>> = debtors.map(debtor => [debtor.name, show(debtor.still_owes)])
-  section(["STILL OWES THE COMPANY", "Amount"], rows)
+  debtors = found.creditors.filter(creditor => creditor.still_owes > 0 or creditor.may_also_owe > 0)
+  var headings: List<Text> = ["STILL OWES THE COMPANY", "Amount"]
+  var rows: List<List<Text>> = debtors.map(debtor => [debtor.name, show(debtor.still_owes)])
+  if debtors.any(debtor => debtor.may_also_owe > 0) {
+    headings.push("More if disputes fail")
+    for at, debtor in debtors { rows[at].push(show(debtor.may_also_owe)) }
+  }
+
+  section(headings, rows)
 }
 
 fn totals(found: Distribution) -> Text {
