@@ -1,12 +1,7 @@
 # Notes
 
 ## Open questions
-SPEC.md doesn't settle these, and another answer to any of them would change who is paid what, or when.
-
 1. **Which gives way where the rounds and rule 9 clash?** In rare tangles, the rounds cost a creditor more than odd cents when one more stands behind it. A is owed 30,000, B and C 5,000 each, D 100,000, E 500,000 and F 30,000. Collateral pays D 1,000, E 5,000 and F 30,000, and there's nothing else. C stands behind B, D behind C, E behind A and C, and F behind E. A gets 27,342.78, but 27,278.25 if D stands behind A too. The program follows the rounds, and never pays such a creditor less than with no agreements. The alternative is another rule for sharing, since keeping rule 9 with this one would mean trying every subset of the agreements.
-2. **Should a claim of nothing keep its place on an asset?** A bank that's owed 100 is first on a shop and second on a van, which made 100 each. L is next on the shop and M on the van, each owed 100. Even if the van's first claim is for 0, the bank looks to the shop first, so L gets 0 and M 100. Without that claim they get 50 each. The alternative is to skip such a claim, and to reserve more while one could fail.
-3. **May the order of the assets decide who gains by marshalling?** Four assets of 100 secure [B, A], [C, B, D], [C] and [C, B]. B is owed 200 and the others 100. A gets 42.86 and D 57.14, but 50 each if the assets are listed in reverse. The alternative needs a rule for sharing among later pledges that doesn't go asset by asset.
-4. **Should a partly disputed claim be paid all that it's sure of?** A sole creditor with 500 of its 1,000 in dispute is paid 50 of an estate of 100, though it gets all 100 either way. It's paid its class's rate on the undisputed part. The alternative pays it a higher rate now than its class shows.
 
 ## Rules that must always hold
 1. Payments, costs and reserves equal the proceeds to the cent.
@@ -34,10 +29,12 @@ SPEC.md names no country's law. The owner has settled these seven points:
 And in detail:
 
 - A claim looks first to the assets on which it's listed first, then second, and so on. It's spread over those at one level by what's left of each.
-- Where marshalling could help pledges on several assets, it frees each in proportion to what the earlier claim took from it. In a tangle of several such claims, the order of the assets can affect who gains.
+- A claim of nothing keeps its place on an asset, so whoever is listed after it is still second there.
+- Where marshalling could help pledges on several assets, it frees each in proportion to what the earlier claim took from it. In a tangle of several such claims, the order of the assets may decide who gains.
 - Odd cents go to the shares that rounding cut most, and in a tie to the one listed first. Cents on the dollar, and the payable part of a partly disputed dividend, round down.
 - If the general funds can't meet the costs, the costs share them in proportion. A sale that cost more than it made adds its loss to those costs.
 - Collateral pays the undisputed part of a claim first.
+- A partly disputed claim is paid its class's rate on the undisputed part, even where it's sure of more. A sole creditor with 500 of its 1,000 in dispute is paid 50 of an estate of 100.
 - A claim's collateral is never held back on account of the shortfall of another claim that ranks behind it on every asset that secures that other claim.
 - An undisputed claim can have a reserve too, where a dispute could change its set-off, what marshalling wins for it, or a handover. README.md says where a reserve errs on the safe side.
 - A creditor's own money is what it would be paid now if there were no agreements. One who stands behind nobody is paid now at least its own money, plus a share of the own money of each who stands behind it, directly or through others, up to what it's owed if every dispute fails. The share is at least in proportion to what that junior's seniors are each short of after set-off and their own money, counting disputes as upheld for the others and as failed for this one. Each share may be a cent low.

@@ -181,3 +181,21 @@ test "collateral covers what was assured, however the disputes end" (seed: u64) 
     }
   }
 }
+
+test "a claim of nothing keeps its place on an asset" {
+  owed: List<Amount> = [100, 100, 100, 0]
+  expect cover([asset(100, [0, 1]), asset(100, [3, 0, 2])], owed).shortfalls == [0, 100, 0, 0]
+  expect cover([asset(100, [0, 1]), asset(100, [0, 2])], owed).shortfalls == [0, 50, 50, 0]
+}
+
+test "the order of the assets may decide who gains by marshalling" {
+  owed: List<Amount> = [100, 200, 100, 100]
+  assets: List<Security> = [
+    asset(100, [1, 0]),
+    asset(100, [2, 1, 3]),
+    asset(100, [2]),
+    asset(100, [2, 1]),
+  ]
+  expect cover(assets, owed).shortfalls == [57.14, 0, 0, 42.86]
+  expect cover(assets.reversed(), owed).shortfalls == [50, 0, 0, 50]
+}

@@ -158,6 +158,12 @@ test "a disputed amount's dividend is reserved, and the rest of the claim is pai
   expect found.rates() == [some(50)]
 }
 
+test "a partly disputed claim is paid its class's rate, even where it's sure of more" {
+  claims: List<Claim> = [Claim { ..owed_to("Acme", 1_000), disputed: 500 }]
+  found = distribute(Estate { company: "Co", assets: [cash(100)], claims })
+  expect found.payments() == [50] and found.reserves() == [50]
+}
+
 test "a disputed preferred claim is reserved for in full before the next class is paid" {
   found = distribute(Estate {
     company: "Co",
