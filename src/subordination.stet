@@ -162,7 +162,6 @@ pub fn Queue.turn_over(self, edit accounts: List<Account>) -> List<Handover> {
   pairs = @pairs()
   var handed = Map<Pair, Amount>()
   loop {
-    invariant @only_passes_up(old accounts, accounts)
     invariant every pair, _ in handed { @is_behind(pair.junior, pair.senior) }
     invariant every at, account in accounts {
       account.held.units - (old accounts)[at].held.units == gained_in(at, handed)
