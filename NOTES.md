@@ -12,7 +12,7 @@
 6. Nothing is paid on a disputed amount, and what it would get is kept in reserve.
 7. A junior's money goes only to those whom it stands behind, and it keeps nothing until each of them is paid or reserved for in full.
 8. However the disputes end, nobody has to give back more than odd cents.
-9. A creditor who stands behind nobody is never paid less now because others agreed to stand behind it. That's exact against an estate with no agreements. Between two sets of agreements, rounding can move odd cents. The first open question has the one known exception.
+9. A creditor who stands behind nobody is never paid less now because others agreed to stand behind it. That's exact against an estate with no agreements. Between two sets of agreements, rounding can move odd cents.
 10. Standing behind one more creditor, who's whole without any handover and stands behind nobody, changes nobody's total of payment and reserve.
 
 ## Other rules
