@@ -168,7 +168,7 @@ pub fn Queue.turn_over(self, edit accounts: List<Account>) -> List<Handover> {
     }
 
     // A pair can open again, as its junior is handed more or its senior hands some on.
-    open = pairs.filter(pair => pair.is_open(accounts))
+    open = pairs.filter(pair => accounts[pair.junior].held > 0 and accounts[pair.senior].need() > 0)
     if open.is_empty() { break }
     play_round(edit accounts, open, edit handed)
   }
@@ -176,7 +176,7 @@ pub fn Queue.turn_over(self, edit accounts: List<Account>) -> List<Handover> {
   handed.map((pair, amount) => Handover { junior: pair.junior, senior: pair.senior, amount })
 }
 
-pub fn Account.is_short(self) -> Bool { @held < @owed }
+pub spec fn Account.is_short(self) -> Bool { @held < @owed }
 
 // Whether a senior is whole, or else all who stand behind it are left with nothing.
 pub spec fn Queue.is_served(self, senior: Int, accounts: [Account]) -> Bool {
@@ -280,7 +280,7 @@ spec fn moves_within(pairs: [Pair], before: [Account], after: [Account]) -> Bool
 }
 
 // Whether the junior has something that the senior needs.
-fn Pair.is_open(self, accounts: [Account]) -> Bool {
+spec fn Pair.is_open(self, accounts: [Account]) -> Bool {
   @junior < accounts.size
     and @senior < accounts.size
     and accounts[@junior].held > 0
