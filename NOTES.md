@@ -1,19 +1,23 @@
 # Notes
 
 ## Open questions
-1. **Which gives way where the rounds and rule 9 clash?** In rare tangles, the rounds cost a creditor more than odd cents when one more stands behind it. A is owed 30,000, B and C 5,000 each, D 100,000, E 500,000 and F 30,000. Collateral pays D 1,000, E 5,000 and F 30,000, and there's nothing else. C stands behind B, D behind C, E behind A and C, and F behind E. A gets 27,342.78, but 27,278.25 if D stands behind A too. The program follows the rounds, and never pays such a creditor less than with no agreements. The alternative is another rule for sharing, since keeping rule 9 with this one would mean trying every subset of the agreements.
+None.
 
 ## Rules that must always hold
-1. Payments, costs and reserves equal the proceeds to the cent.
-2. Nobody recovers more than their claim, however many assets secure it.
+A payee is a creditor or a general cost. Rules 3 to 10 are about the shares, which are worked out after any cut, and take back nothing that was sent.
+
+1. What was sent, new payments, costs and reserves equal the proceeds to the cent.
+2. Nobody recovers more in all than their claim, however many assets secure it.
 3. A lower class gets no general funds until every higher class is paid or fully reserved for.
 4. Creditors in one class get the same cents on the dollar, to within a cent.
 5. A later pledge gets nothing from an asset until the earlier ones are covered.
 6. Nothing is paid on a disputed amount, and what it would get is kept in reserve.
 7. A junior's money goes only to those whom it stands behind, and it keeps nothing until each of them is paid or reserved for in full.
 8. However the disputes end, nobody has to give back more than odd cents.
-9. A creditor who stands behind nobody is never paid less now because others agreed to stand behind it. That's exact against an estate with no agreements. Between two sets of agreements, rounding can move odd cents.
+9. A creditor who stands behind nobody is never paid less now than it would be in an estate with no agreements.
 10. Standing behind one more creditor, who's whole without any handover and stands behind nobody, changes nobody's total of payment and reserve.
+11. Nobody who's ahead gets new money, paid or reserved.
+12. Send what a run says, enter that, and run it again. Odd cents aside, no creditor or cost is due more, and the reserves are the same.
 
 ## Other rules
 SPEC.md names no country's law. The owner has settled these seven points:
@@ -42,5 +46,14 @@ And in detail:
 - A junior's money doesn't wait for a disputed amount that its senior's collateral covers, unless marshalling could send that collateral elsewhere.
 - Whoever stands behind a creditor also stands behind all whom that one stands behind.
 - Money is handed over in rounds, with every figure taken as the round begins. Each junior offers all that it holds, including what it was handed, to all whom it stands behind, in proportion to what they're short of. Each senior takes up to what it's short of, the same fraction of every offer. Rounds go on until no junior holds anything while a senior of its own is short. A tied odd cent goes by the order of the creditors, not of the agreements.
+- The rounds stand even in the rare tangles where one more agreement in a creditor's favor costs it more than odd cents.
 - The handovers list each pair once, with its total.
 - A claim bears no interest, and what a creditor still owes the company isn't counted in the proceeds.
+
+On later distributions:
+
+- A payee's share is its payment plus its reserve, by the rules above. One who was sent more is ahead by the difference, and keeps it.
+- All shares are worked out as if the general funds were cut by the least sum that covers all that's ahead, measured against the shares after that cut. Collateral and set-off don't change. Where there's a cut, rounding may move odd cents.
+- What a creditor was sent counts first against the payable part of its share, and then against its reserve.
+- An estate is refused if a payee was sent more than it's owed with every dispute upheld, or if cutting all the general funds isn't enough.
+- It's also refused if a junior is ahead, while one whom it stands behind, directly or through others, is whole neither by what it was sent nor by its share before handovers.
