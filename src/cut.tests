@@ -1,0 +1,45 @@
+import random
+import ./money { pro_rata }
+
+// Returns the cut, and each share with its odd cents, where all the claims are in one class.
+fn in_one_class(funds: Amount, claims: [Amount], sent: [Amount]) -> (Amount, List<Amount>) {
+  order = List.filled_by(claims.size, at => Size(at))
+  found = least(funds, sent, Money.units(claims.size), order, cut => pro_rata(funds - cut, claims))
+  plain = pro_rata(funds - found.amount, claims)
+  (found.amount, List.filled_by(claims.size, at => plain[at] + found.odd_cents[at]))
+}
+
+test "nothing is cut while nobody is ahead" {
+  expect in_one_class(90, [100, 200], [30, 0]) == (0, [30, 60])
+}
+
+test "the cut covers what's ahead of the shares after it" {
+  expect in_one_class(100, [100, 100], [60, 0]) == (19.99, [40.01, 40])
+}
+
+test "what cutting all the funds doesn't cover is missing" {
+  expect in_one_class(100, [100, 100], [70, 45]) fails Missing { amount: 15 }
+}
+
+// 0.09 is shared as 4, 4, 1 and 0 cents, which leaves the last ahead, and 0.08 as 3, 3, 1 and 1.
+test "no cent is left over where the cut is more than all that's ahead" {
+  expect in_one_class(0.09, [6, 6, 1, 1], [0, 0, 0.01, 0.01]) == (0.01, [0.04, 0.03, 0.01, 0.01])
+}
+
+test "the money in hand is used exactly, and paying it out changes no share" (seed: u64) {
+  // Amounts of a few cents make for ties.
+  var rng = random.new(seed)
+  most = [4, 30, 100_000][rng.below(3)]
+  claims = List.filled_by(1 + rng.below(8), _ => Amount(Money.units(rng.below(most))))
+  sent = claims.map(each => Amount(Money.units(rng.below(2) * rng.below(each.units + 1))))
+  unpaid = claims.sum(each => each) - sent.sum(each => each)
+  funds = sent.sum(each => each) + Money.units(rng.below(unpaid.units + 1))
+
+  (cut, shares) = in_one_class(funds, claims, sent)
+  in_all: List<Amount> = List.filled_by(claims.size, at => max(shares[at], sent[at]))
+  expect in_all.sum(each => each) == funds
+  expect in_one_class(funds, claims, in_all) == (cut, shares)
+  for at, plain in pro_rata(funds - cut, claims) {
+    expect plain <= shares[at] <= min(plain + 0.01, claims[at])
+  }
+}
