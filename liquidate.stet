@@ -27,6 +27,7 @@ pub type Cost = estate.Cost
 pub type Claim = estate.Claim
 pub type Debt = estate.Debt
 pub type Agreement = estate.Agreement
+pub type Sent = estate.Sent
 pub type Name = estate.Name
 pub type Amount = money.Amount
 pub type Money = money.Money

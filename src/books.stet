@@ -1,10 +1,10 @@
 // Checks an estate, and replaces its names with positions, so that the later steps can't fail.
-import ./estate { Asset, Estate, Name, key_of, name_key, ordinary, same_name }
+import ./estate { Asset, Cost, Estate, Name, key_of, name_key, ordinary, same_name }
 import ./money { Amount, Money }
 import ./set_off { Mutual, are_separate }
 import ./subordination { Pair, Queue }
 
-pub type Kind = class | asset | claim | creditor
+pub type Kind = class | asset | claim | creditor | cost
 
 // Why an estate can't be distributed.
 pub type Problem =
@@ -15,6 +15,8 @@ pub type Problem =
   | secured_in_other_class(id: Text)
   | circular_agreements(creditors: List<Text>)
   | total_too_large(Text)
+  | not_one_payee(entry: Size)
+  | several_costs(name: Text)
 
 pub fn Problem.message(self) -> Text {
   match self {
@@ -26,6 +28,8 @@ pub fn Problem.message(self) -> Text {
     :circular_agreements(creditors) =>
       "the agreements go in a circle: {(creditors + [creditors[0]]).join(" stands behind ")}"
     :total_too_large(what) => "the {what} add up to more than {largest_total.text().with_commas()}"
+    :not_one_payee(entry) => "sent[{entry}] has to name either a creditor or a cost, and not both"
+    :several_costs(name) => "money was sent to \"{name}\", but several costs have that name"
   }
 }
 
@@ -40,6 +44,9 @@ pub type Books {
   pub readonly holders: List<List<Size>>,  // for each asset, the claims secured on it
   pub readonly mutual: List<Mutual>,       // one for each creditor
   pub readonly queue: Queue,
+  pub readonly costs: List<Cost>,  // those that fall on the general funds
+  pub readonly sent_to_costs: List<Amount>,
+  pub readonly sent_to_creditors: List<Amount>,
 }
   claim @mutual.size == @creditors.size and @queue.creditor_count() == @creditors.size
   claim lists_claims(@mutual, @entries) and are_separate(@mutual)
@@ -112,6 +119,7 @@ pub fn open(estate: Estate) -> Books {
   )
   check_total("claims", estate.claims.map(each => each.amount))
   check_total("debts", estate.debts_to_company.map(debt => debt.amount))
+  check_total("sums sent", estate.sent.map(each => each.amount))
 
   classes = Index.of_unique(:class, estate.ranking.map(name => Text(name)))
   ordinary_rank = classes.position(ordinary) else fail Problem.no_ordinary_class
@@ -153,7 +161,38 @@ pub fn open(estate: Estate) -> Books {
 
   mutual = mutual_accounts(estate, creditors, entries)
   queue = queue_of(estate, creditors)
-  Books { creditors: creditors.names, entries, holders, mutual, queue }
+  costs = estate.general_costs()
+  (sent_to_costs, sent_to_creditors) = sent_by_payee(estate, costs, creditors)
+  Books {
+    creditors: creditors.names,
+    entries,
+    holders,
+    mutual,
+    queue,
+    costs,
+    sent_to_costs,
+    sent_to_creditors,
+  }
+}
+
+// Adds up what was sent to each cost, and to each creditor.
+fn sent_by_payee(estate: Estate, costs: [Cost], creditors: Index) -> (List<Amount>, List<Amount>) {
+  named = List.filled_by(costs.size, at => Size(at)).group_by(at => name_key(costs[at].name))
+  var to_costs = List.filled(costs.size, Amount(0))
+  var to_creditors = List.filled(creditors.names.size, Amount(0))
+  for entry, each in estate.sent {
+    match (each.cost, each.creditor) {
+      (some(name), none) => {
+        alike = named.get(name_key(name)) else fail Problem.unknown(:cost, name)
+        [at] = alike else fail Problem.several_costs(name)
+        to_costs[at] += each.amount
+      }
+      (none, some(name)) => to_creditors[creditors.find(:creditor, name)] += each.amount
+      else => fail Problem.not_one_payee(entry)
+    }
+  }
+
+  (to_costs, to_creditors)
 }
 
 fn queue_of(estate: Estate, creditors: Index) -> Queue {

@@ -1,4 +1,4 @@
-import ./estate { Agreement, Asset, Claim, Cost, Debt, Name }
+import ./estate { Agreement, Asset, Claim, Debt, Name, Sent }
 
 fn claim_of(id: Str, creditor: Str, class: Str = "ordinary") -> Claim {
   Claim { id, creditor, amount: 10, class }
@@ -122,4 +122,44 @@ test "a total that can't be counted is refused" {
 
   claims = ["1", "2"].map(id => Claim { id, creditor: "Ann", amount: huge })
   expect open(Estate { company: "Co", claims }) fails :total_too_large("claims")
+
+  sent = Sent { cost: "fee", amount: huge }
+  expect open(with_sent([sent, sent])) fails :total_too_large("sums sent")
+}
+
+fn with_sent(take sent: List<Sent>) -> Estate {
+  Estate {
+    company: "Co",
+    assets: [
+      Asset { name: "scrap", proceeds: 1, sale_costs: 9 },
+      Asset { name: "van", proceeds: 1 },
+    ],
+    costs: ["rent", "fee", "Rent", "Bo"].map(name => Cost { name, amount: 10 }),
+    claims: [claim_of("1", "Ann"), claim_of("2", "Bo")],
+    sent,
+  }
+}
+
+test "what was sent adds up for each payee, named as in the report" {
+  books = open(with_sent([
+    Sent { creditor: "Bo", amount: 1 },
+    Sent { cost: "Bo", amount: 2 },
+    Sent { cost: "loss on  selling Scrap", amount: 3 },
+    Sent { creditor: " BO", amount: 4 },
+    Sent { cost: "bo", amount: 5 },
+  ]))
+
+  expect books.sent_to_costs == [0, 0, 0, 7, 3] and books.sent_to_creditors == [0, 5]
+}
+
+test "each sum that was sent names just one payee" {
+  good = Sent { creditor: "Ann", amount: 1 }
+  expect open(with_sent([good, Sent { amount: 1 }])) fails :not_one_payee(1)
+  expect open(with_sent([Sent { ..good, cost: "fee" }])) fails :not_one_payee(0)
+  expect open(with_sent([Sent { creditor: "fee", amount: 1 }])) fails :unknown(:creditor, "fee")
+  expect open(with_sent([Sent { cost: "Ann", amount: 1 }])) fails :unknown(:cost, "Ann")
+  expect open(with_sent([Sent { cost: "RENT", amount: 0 }])) fails :several_costs("RENT")
+
+  no_loss = "Loss on selling van"
+  expect open(with_sent([Sent { cost: no_loss, amount: 1 }])) fails :unknown(:cost, no_loss)
 }

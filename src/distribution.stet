@@ -2,7 +2,7 @@
 import json { Json }
 import ./books { Books, are_distinct, are_holders_of, is_queue_of, lists_claims }
 import ./collateral { Cover, Pledge, Security, drawn_by, drawn_from, holders_on }
-import ./estate { Asset, Estate, same_name }
+import ./estate { Asset, Cost, Estate, same_name }
 import ./money { Amount, at_one_rate, is_share, pro_rata, total }
 import ./payments { CreditorLine, are_final, sum_for }
 import ./reserves { Allotment, ClaimLine, Standing }
@@ -258,7 +258,7 @@ pub fn distribute(estate: Estate) -> Distribution {
   owed = set_off.balances(amounts, opened.mutual)
   cover = collateral.cover(securities(estate, opened), owed)
   free = cover.spare.sum(spare => spare)
-  costs = pay_costs(estate, free)
+  costs = pay_costs(opened.costs, free)
 
   // So the general funds can't go below zero.
   prove costs.sum(cost => cost.paid.units) <= free.units
@@ -446,25 +446,19 @@ fn asset_lines(estate: Estate, cover: Cover) -> List<AssetLine> {
   })
 }
 
-// The general funds bear the liquidation's costs, and the loss on a sale that cost more than it
-// made.
-fn pay_costs(estate: Estate, fund: Amount) -> List<CostLine> {
-  claim are_costs_of(estate, result)
+fn pay_costs(costs: [Cost], fund: Amount) -> List<CostLine> {
+  claim result.map(cost => cost.amount) == costs.map(cost => cost.amount)
   claim result.sum(cost => cost.paid.units) <= fund.units
   claim every cost in result {
     if cost.paid < cost.amount { result.sum(each => each.paid.units) == fund.units }
   }
 
-  var costs = estate.costs.map(cost => CostLine { name: cost.name, amount: cost.amount, paid: 0 })
-  for asset in estate.assets {
-    loss = asset.sale_costs - sale_costs_paid(asset)
-    if loss > 0 {
-      costs.push(CostLine { name: "Loss on selling {asset.name}", amount: loss, paid: 0 })
-    }
-  }
-
   shares = pro_rata(fund, costs.map(cost => cost.amount))
-  List.filled_by(costs.size, at => CostLine { ..costs[at], paid: shares[at] })
+  List.filled_by(costs.size, at => CostLine {
+    name: costs[at].name,
+    amount: costs[at].amount,
+    paid: shares[at],
+  })
 }
 
 fn secured_line(pledges: [Pledge], claims: [ClaimLine]) -> ClassLine {

@@ -43,6 +43,7 @@ pub data Estate {
   claims: List<Claim> = [],
   debts_to_company: List<Debt> = [],
   agreements: List<Agreement> = [],
+  sent: List<Sent> = [],
 }
 
 pub Estate is Json
@@ -109,6 +110,20 @@ pub spec fn Estate.is_undisputed(self) -> Bool {
   every each in @claims { each.disputed == 0 }
 }
 
+// The general funds bear the liquidation's costs, and the loss on a sale that cost more than it
+// made.
+pub fn Estate.general_costs(self) -> List<Cost> {
+  var costs = copy @costs
+  for asset in @assets {
+    if asset.sale_costs > asset.proceeds {
+      loss = asset.sale_costs - asset.proceeds
+      costs.push(Cost { name: "Loss on selling {asset.name}", amount: loss })
+    }
+  }
+
+  costs
+}
+
 pub data Asset {
   name: Name,
   proceeds: Amount,
@@ -132,3 +147,6 @@ pub data Debt { creditor: Name, amount: Amount }
 
 // A creditor's promise to keep nothing until another creditor has recovered in full.
 pub data Agreement { creditor: Name, stands_behind: Name }
+
+// Money that has already gone out, to either a creditor or a general cost.
+pub data Sent { creditor: Name? = none, cost: Name? = none, amount: Amount }
