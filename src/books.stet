@@ -1,6 +1,6 @@
 // Checks an estate, and replaces its names with positions, so that the later steps can't fail.
 import ./estate { Asset, Cost, Estate, Name, key_of, name_key, ordinary, same_name }
-import ./money { Amount, Money }
+import ./money { Amount, Money, show }
 import ./set_off { Mutual, are_separate }
 import ./subordination { Pair, Queue }
 
@@ -17,6 +17,8 @@ pub type Problem =
   | total_too_large(Text)
   | not_one_payee(entry: Size)
   | several_costs(name: Text)
+  | sent_too_much(kind: Kind, name: Text, excess: Amount)
+  | money_missing(Amount)
 
 pub fn Problem.message(self) -> Text {
   match self {
@@ -27,9 +29,12 @@ pub fn Problem.message(self) -> Text {
     :secured_in_other_class(id) => "the claim \"{id}\" is secured, so its shortfall is {ordinary} and it can't have another class"
     :circular_agreements(creditors) =>
       "the agreements go in a circle: {(creditors + [creditors[0]]).join(" stands behind ")}"
-    :total_too_large(what) => "the {what} add up to more than {largest_total.text().with_commas()}"
+    :total_too_large(what) => "the {what} add up to more than {show(largest_total)}"
     :not_one_payee(entry) => "sent[{entry}] has to name either a creditor or a cost, and not both"
     :several_costs(name) => "money was sent to \"{name}\", but several costs have that name"
+    :sent_too_much(kind, name, excess) =>
+      "the {kind.name} \"{name}\" was sent {show(excess)} more than it's owed"
+    :money_missing(amount) => "{show(amount)} is missing: money that belongs to secured claims has been spent, or more was sent than there ever was"
   }
 }
 

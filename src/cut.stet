@@ -5,6 +5,10 @@ import ./money { Amount, Money }
 // the cut, and then its `odd_cents`.
 pub data Cut { amount: Amount, odd_cents: List<Amount> }
 
+pub fn Cut.nothing(payee_count: Size) -> Cut {
+  Cut { amount: 0, odd_cents: List.filled(payee_count, Amount(0)) }
+}
+
 // What's still not covered when all the general funds are cut.
 pub data Missing { amount: Amount }
 
@@ -22,9 +26,7 @@ pub fn least(
 ) -> Cut {
   var too_small = Trial { cut: 0, shares: shares_after(0) }
   in_hand = Money(too_small.shares.sum(share => share)) - sent.sum(amount => amount)
-  if left_after(in_hand, too_small.shares, sent) >= 0 {
-    return Cut { amount: 0, odd_cents: List.filled(sent.size, Amount(0)) }
-  }
+  if left_after(in_hand, too_small.shares, sent) >= 0 { return Cut.nothing(sent.size) }
 
   var enough = Trial { cut: funds, shares: shares_after(funds) }
   left = left_after(in_hand, enough.shares, sent)

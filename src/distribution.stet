@@ -1,8 +1,9 @@
 // Runs each step in turn: `distribute` works out who gets what from an estate.
 import json { Json }
 import ./books { Books, are_distinct, are_holders_of, is_queue_of, lists_claims }
+import ./catch_up { Balance }
 import ./collateral { Cover, Pledge, Security, drawn_by, drawn_from, holders_on }
-import ./estate { Asset, Cost, Estate, same_name }
+import ./estate { Asset, Estate, same_name }
 import ./money { Amount, at_one_rate, is_share, pro_rata, total }
 import ./payments { CreditorLine, are_final, sum_for }
 import ./reserves { Allotment, ClaimLine, Standing }
@@ -37,7 +38,15 @@ pub data AssetLine {
   to_general_funds: Amount,
 }
 
-pub data CostLine { name: Text, amount: Amount, paid: Amount }
+pub data CostLine {
+  name: Text,
+  amount: Amount,
+  paid: Amount,  // what the liquidator sends now
+
+  // A distribution that was saved without these opens.
+  sent: Amount = 0,   // what he has already sent
+  ahead: Amount = 0,  // how much more that is than the cost's share
+}
 
 pub type CentsOnTheDollar = Decimal(2)
 
@@ -257,18 +266,20 @@ pub fn distribute(estate: Estate) -> Distribution {
   amounts = estate.claims.map(each => each.amount)
   owed = set_off.balances(amounts, opened.mutual)
   cover = collateral.cover(securities(estate, opened), owed)
-  free = cover.spare.sum(spare => spare)
-  costs = pay_costs(opened.costs, free)
-
-  // So the general funds can't go below zero.
-  prove costs.sum(cost => cost.paid.units) <= free.units
   demands = List.filled_by(estate.claims.size, at => Demand {
     rank: opened.entries[at].rank,
     amount: cover.shortfalls[at],
   })
 
+  cut = catch_up.least_cut(opened, cover, demands, estate.ranking.size)
+  free = cover.spare.sum(spare => spare) - cut.amount
+  to_costs = pro_rata(free, opened.costs.map(cost => cost.amount))
+  costs = cost_lines(opened, to_costs, cut.odd_cents[..to_costs.size])
+
+  // So the general funds can't go below zero.
+  prove total(to_costs) <= free.units
   dividends =
-    waterfall.pay_by_rank(free - costs.sum(cost => cost.paid), demands, estate.ranking.size)
+    waterfall.pay_by_rank(free - to_costs.sum(share => share), demands, estate.ranking.size)
 
   // Only what would be due however the disputes end is paid now.
   undisputed = estate.claims.map(each => Amount(each.amount - each.disputed))
@@ -288,7 +299,7 @@ pub fn distribute(estate: Estate) -> Distribution {
   proof claims_by_name(estate, opened.creditors, claims)
   proof set_offs_by_creditor(opened, amounts, owed, claims)
   proof agreements_by_name(estate, opened)
-  settled = payments.settle(opened, claims)
+  settled = payments.settle(opened, claims, cut.odd_cents[costs.size..])
   assets = asset_lines(estate, cover)
   proof priority_of_lines(cover, assets, claims)
 
@@ -446,18 +457,17 @@ fn asset_lines(estate: Estate, cover: Cover) -> List<AssetLine> {
   })
 }
 
-fn pay_costs(costs: [Cost], fund: Amount) -> List<CostLine> {
-  claim result.map(cost => cost.amount) == costs.map(cost => cost.amount)
-  claim result.sum(cost => cost.paid.units) <= fund.units
-  claim every cost in result {
-    if cost.paid < cost.amount { result.sum(each => each.paid.units) == fund.units }
-  }
-
-  shares = pro_rata(fund, costs.map(cost => cost.amount))
-  List.filled_by(costs.size, at => CostLine {
-    name: costs[at].name,
-    amount: costs[at].amount,
-    paid: shares[at],
+fn cost_lines(opened: Books, shares: [Amount], odd_cents: [Amount]) -> List<CostLine> {
+  List.filled_by(opened.costs.size, at => {
+    share = shares[at] + odd_cents[at]
+    balance = Balance.new(share, share, opened.sent_to_costs[at])
+    CostLine {
+      name: opened.costs[at].name,
+      amount: opened.costs[at].amount,
+      paid: balance.paid,
+      sent: opened.sent_to_costs[at],
+      ahead: balance.ahead,
+    }
   })
 }
 

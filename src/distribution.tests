@@ -1,4 +1,4 @@
-import ./estate { Agreement, Asset, Claim, Debt }
+import ./estate { Agreement, Asset, Claim, Cost, Debt }
 
 fn cash(proceeds: Amount) -> Asset { Asset { name: "cash", proceeds } }
 

@@ -3,6 +3,8 @@
 pub type Money = Decimal(2)
 pub type Amount = Money where it >= 0, "can't be negative"
 
+pub fn show(amount: Money) -> Text { amount.text().with_commas() }
+
 // In cents, and exact however large.
 pub spec fn total(amounts: [Amount]) -> Int { amounts.sum(amount => amount.units) }
 

@@ -1,5 +1,6 @@
 // Adds up each creditor's claims, and applies the agreements, to get one payment and one reserve.
 import ./books { Books }
+import ./catch_up { Balance }
 import ./money { Amount, Money }
 import ./reserves { ClaimLine }
 import ./subordination { Account, Handover, Prospect, gained_by }
@@ -12,8 +13,10 @@ pub data CreditorLine {
   reserved: Amount,    // what he holds for this creditor until the disputes are decided
   still_owes: Amount,  // the rest of its debt to the company, which is yet to be collected
 
-  // How much more it owes if every dispute fails. A distribution that was saved without it opens.
-  may_also_owe: Amount = 0,
+  // A distribution that was saved without these opens.
+  may_also_owe: Amount = 0,  // how much more it owes if every dispute fails
+  sent: Amount = 0,          // what it has already had
+  ahead: Amount = 0,         // how much more that is than its share
 }
 
 // Whether it's neither paid nor reserved for in full.
@@ -48,7 +51,7 @@ pub spec fn are_final(claims: [ClaimLine]) -> Bool {
   every line in claims { line.is_final() }
 }
 
-pub fn settle(opened: Books, claims: [ClaimLine]) -> Settlement {
+pub fn settle(opened: Books, claims: [ClaimLine], odd_cents: [Amount]) -> Settlement {
   proved require every line in claims { line.is_within_claim() }
   claim result.creditors.map(each => each.name) == opened.creditors
 
@@ -125,18 +128,22 @@ pub fn settle(opened: Books, claims: [ClaimLine]) -> Settlement {
       or account.held.units <= totals[at].paid.units + totals[at].reserved.units
   }
 
+  opened.queue.top_up(edit allotted, odd_cents)
   safe = opened.queue.safe_to_pay(totals.map(each => each.prospect()))
 
   creditors = List.filled_by(totals.size, at => {
-    paid = min(safe[at], allotted[at].held)
+    share = allotted[at].held
+    balance = Balance.new(share, min(safe[at], share), opened.sent_to_creditors[at])
     CreditorLine {
       name: opened.creditors[at],
       claimed: totals[at].claimed,
       set_off: totals[at].set_off,
-      paid,
-      reserved: allotted[at].held - paid,
+      paid: balance.paid,
+      reserved: balance.reserved,
       still_owes: opened.mutual[at].debt - totals[at].set_off,
       may_also_owe: totals[at].set_off_in_dispute(),
+      sent: opened.sent_to_creditors[at],
+      ahead: balance.ahead,
     }
   })
 

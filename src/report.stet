@@ -1,7 +1,7 @@
 // Lays a distribution out for people to read.
 import unicode { Align }
 import ./distribution { ClassLine, Distribution }
-import ./money { Money }
+import ./money { show }
 
 pub fn render(found: Distribution) -> Text {
   var report = "Distribution for {found.company}\n"
@@ -131,5 +131,3 @@ fn section(take headings: List<Text>, take rows: List<List<Text>>, name_columns:
   rows.insert(0, headings)
   "\n" + unicode.format_table(rows, alignments)
 }
-
-fn show(amount: Money) -> Text { amount.text().with_commas() }

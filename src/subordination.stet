@@ -176,6 +176,21 @@ pub fn Queue.turn_over(self, edit accounts: List<Account>) -> List<Handover> {
   handed.map((pair, amount) => Handover { junior: pair.junior, senior: pair.senior, amount })
 }
 
+// Lists every creditor, after all whom it stands behind.
+pub fn Queue.in_order(self) -> List<Size> {
+  order = Graph.of_lists(@ahead).reverse_toposort() catch _ { panic("a queue has no circle") }
+  order.map(at => Size(at))
+}
+
+// Gives each creditor the odd cents that a cut left over.
+pub fn Queue.top_up(self, edit accounts: List<Account>, odd_cents: [Amount]) {
+  if odd_cents.all(cents => cents == 0) { return }
+  for at, cents in odd_cents { accounts[at].held += cents }
+  if @pairs().any(pair => accounts[pair.junior].held > 0 and accounts[pair.senior].need() > 0) {
+    panic("a junior gets odd cents only once its seniors are whole")
+  }
+}
+
 pub spec fn Account.is_short(self) -> Bool { @held < @owed }
 
 // Whether a senior is whole, or else all who stand behind it are left with nothing.

@@ -1,0 +1,149 @@
+import json
+import ./distribution { Distribution, distribute }
+import ./estate { Agreement, Asset, Claim, Cost, Debt, Estate, Sent }
+
+fn owed_to(creditor: Str, amount: Amount) -> Claim { Claim { id: creditor, creditor, amount } }
+
+fn sent_to(creditor: Str, amount: Amount) -> Sent { Sent { creditor: some(creditor), amount } }
+
+// A first distribution has paid the fee, and 30 cents on the dollar.
+fn estate_d(cash: Amount) -> Estate {
+  Estate {
+    company: "D",
+    ranking: ["preferred", "ordinary"],
+    assets: [Asset { name: "Cash", proceeds: cash }],
+    costs: [Cost { name: "Fee", amount: 10_000 }],
+    claims: [owed_to("A", 100_000), owed_to("B", 200_000)],
+    sent: [Sent { cost: "Fee", amount: 10_000 }, sent_to("A", 30_000), sent_to("B", 60_000)],
+  }
+}
+
+// Each of these lists the costs, and then the creditors.
+fn Distribution.payments(self) -> List<Amount> {
+  @costs.map(line => line.paid) + @creditors.map(line => line.paid)
+}
+
+// Rounding may leave a sum up to two cents from the exact one, but puts nobody else ahead.
+fn Distribution.expect_ahead(self, exact: [Amount]) {
+  ahead = @costs.map(line => line.ahead) + @creditors.map(line => line.ahead)
+  expect ahead.size == exact.size
+  for at, amount in exact {
+    expect (Money(ahead[at]) - amount).abs() <= 0.02 and (amount > 0 or ahead[at] == 0)
+  }
+}
+
+fn Distribution.reserves(self) -> List<Amount> { @creditors.map(line => line.reserved) }
+
+test "only what's left of each share is paid now" {
+  same = distribute(estate_d(100_000))
+  expect same.payments() == [0, 0, 0] and same.reserves() == [0, 0]
+  expect same.costs[0].sent == 10_000 and same.creditors.map(line => line.sent) == [30_000, 60_000]
+  same.expect_ahead([0, 0, 0])
+
+  more = distribute(estate_d(130_000))
+  expect more.payments() == [0, 10_000, 20_000] and more.reserves() == [0, 0]
+  more.expect_ahead([0, 0, 0])
+}
+
+test "a late claim catches up before the others get more" {
+  var entered = estate_d(120_000)
+  entered.claims.push(owed_to("C", 100_000))
+  found = distribute(entered)
+  expect found.payments() == [0, 0, 0, 20_000] and found.reserves() == [0, 0, 0]
+  expect found.classes[1].cents_on_the_dollar == some(20)
+  found.expect_ahead([0, 10_000, 20_000, 0])
+
+  entered.assets[0].proceeds = 150_000
+  more = distribute(entered)
+  expect more.payments() == [0, 5_000, 10_000, 35_000] and more.reserves() == [0, 0, 0]
+  more.expect_ahead([0, 0, 0, 0])
+}
+
+test "those who have had less catch up to one rate" {
+  var entered = estate_d(140_000)
+  entered.claims += [owed_to("C", 100_000), Claim { ..owed_to("E", 100_000), disputed: 40_000 }]
+  entered.sent += [sent_to("C", 4_000), sent_to("C", 6_000)]
+  found = distribute(entered)
+  expect found.payments() == [0, 0, 0, 10_000, 12_000] and found.reserves() == [0, 0, 0, 8_000]
+  found.expect_ahead([0, 10_000, 20_000, 0, 0])
+}
+
+test "a new cost and a late preferred claim stop lower dividends, but take nothing back" {
+  var entered = estate_d(120_000)
+  entered.costs.push(Cost { name: "Legal", amount: 5_000 })
+  entered.claims.push(Claim { ..owed_to("Staff", 25_000), class: "preferred" })
+  found = distribute(entered)
+  expect found.payments() == [0, 5_000, 0, 0, 15_000] and found.reserves() == [0, 0, 0]
+  expect found.classes.map(class => class.cents_on_the_dollar) == [some(60), some(0)]
+  found.expect_ahead([0, 0, 30_000, 60_000, 0])
+
+  entered.assets[0].proceeds = 103_000
+  less = distribute(entered)
+  expect less.payments() == [0, 3_000, 0, 0, 0] and less.reserves() == [0, 0, 0]
+  less.expect_ahead([4_000, 0, 30_000, 60_000, 0])
+}
+
+test "what was sent counts against the payable part, and then against the reserve" {
+  var entered = estate_d(130_000)
+  entered.claims[1].disputed = 150_000
+  found = distribute(entered)
+  expect found.payments() == [0, 10_000, 0] and found.reserves() == [0, 20_000]
+  found.expect_ahead([0, 0, 0])
+}
+
+const bakery: [u8] = embed "../examples/bakery.json"
+
+test "the bakery's second distribution goes to a latecomer and to a reserve" {
+  var entered = json.decode<Estate>(bakery)
+  entered.sent = distribute(entered).creditors.map(line => sent_to(line.name, line.paid))
+  entered.sent.push(Sent { cost: "Liquidator's fee", amount: 8_000 })
+  entered.assets[2].proceeds = 54_000
+  entered.claims.push(owed_to("Late", 20_000))
+  found = distribute(entered)
+  expect found.payments() == [0, 0, 0, 0, 0, 0, 0, 0, 5_200]
+  expect found.reserves() == [0, 0, 0, 0, 2_400, 0, 0, 0]
+  expect found.classes[1].cents_on_the_dollar == some(26)
+  found.expect_ahead([0, 0, 1_600, 0, 1_200, 0, 0, 0, 0])
+}
+
+test "a junior keeps what it's ahead by once its senior was sent all that it's owed" {
+  found = distribute(Estate {
+    company: "Co",
+    assets: [Asset { name: "Cash", proceeds: 220 }],
+    claims: ["Bank", "Director", "Trade", "Late"].map(name => owed_to(name, 100)),
+    agreements: [Agreement { creditor: "Director", stands_behind: "Bank" }],
+    sent: [sent_to("Bank", 100), sent_to("Director", 20), sent_to("Trade", 60)],
+  })
+
+  expect found.payments() == [0, 0, 0, 40] and found.reserves() == [0, 0, 0, 0]
+  found.expect_ahead([20, 20, 20, 0])
+}
+
+fn refusal(entered: Estate) -> Text {
+  _ = distribute(entered) catch problem { return problem.message() }
+  "none"
+}
+
+test "nobody can have been sent more than its cost, or its claims after set-off" {
+  var entered = estate_d(100_000)
+  entered.claims[0].amount = 25_000
+  expect refusal(entered) == `the creditor "A" was sent 5,000.00 more than it's owed`
+
+  entered.claims[0] = Claim { ..owed_to("A", 30_000), disputed: 30_000 }
+  expect refusal(entered) == "none"
+
+  entered.debts_to_company = [Debt { creditor: "A", amount: 0.01 }]
+  expect refusal(entered) == `the creditor "A" was sent 0.01 more than it's owed`
+
+  entered.costs[0].amount = 9_000
+  expect refusal(entered) == `the cost "Fee" was sent 1,000.00 more than it's owed`
+}
+
+test "what belongs to a secured claim can't have been spent, nor what there never was" {
+  var entered = estate_d(100_000)
+  entered.claims.push(owed_to("Bank", 15_000))
+  entered.assets[0].secures = ["Bank"]
+  expect distribute(entered) fails :money_missing(15_000)
+  expect refusal(entered).starts_with("15,000.00 is missing: ")
+  expect distribute(estate_d(99_999.99)) fails :money_missing(0.01)
+}
