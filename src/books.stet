@@ -19,6 +19,7 @@ pub type Problem =
   | several_costs(name: Text)
   | sent_too_much(kind: Kind, name: Text, excess: Amount)
   | money_missing(Amount)
+  | junior_ahead(junior: Text, senior: Text, ahead: Amount)
 
 pub fn Problem.message(self) -> Text {
   match self {
@@ -35,6 +36,7 @@ pub fn Problem.message(self) -> Text {
     :sent_too_much(kind, name, excess) =>
       "the {kind.name} \"{name}\" was sent {show(excess)} more than it's owed"
     :money_missing(amount) => "{show(amount)} is missing: money that belongs to secured claims has been spent, or more was sent than there ever was"
+    :junior_ahead(junior, senior, ahead) => "\"{junior}\" is ahead by {show(ahead)}, and has to give that up while \"{senior}\", whom it stands behind, isn't whole"
   }
 }
 

@@ -4,6 +4,8 @@ import ./books { Books, Problem }
 import ./collateral { Cover }
 import ./cut { Cut }
 import ./money { Amount, Money, pro_rata }
+import ./payments { CreditorLine }
+import ./reserves { ClaimLine }
 import ./subordination { Account }
 import ./waterfall { Demand }
 
@@ -62,6 +64,25 @@ fn check_within_claims(opened: Books, accounts: [Account]) {
     excess = Money(opened.sent_to_creditors[at]) - account.owed
     if excess > 0 {
       fail Problem.sent_too_much(:creditor, opened.creditors[at], excess)
+    }
+  }
+}
+
+// What a junior is ahead by belongs to a senior who isn't whole, so outsiders mustn't bear it.
+pub fn check_juniors(opened: Books, claims: [ClaimLine], creditors: [CreditorLine]) {
+  if creditors.all(each => each.ahead == 0) { return }
+
+  var is_short_alone = List.filled(creditors.size, false)
+  for line in claims {
+    if line.dividend.total() < line.unsecured() { is_short_alone[line.creditor] = true }
+  }
+
+  for pair in opened.queue.pairs() {
+    junior = creditors[pair.junior]
+    senior = creditors[pair.senior]
+    is_whole = senior.sent >= senior.claimed - senior.set_off or not is_short_alone[pair.senior]
+    if junior.ahead > 0 and not is_whole {
+      fail Problem.junior_ahead(junior.name, senior.name, junior.ahead)
     }
   }
 }

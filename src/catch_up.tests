@@ -6,6 +6,8 @@ fn owed_to(creditor: Str, amount: Amount) -> Claim { Claim { id: creditor, credi
 
 fn sent_to(creditor: Str, amount: Amount) -> Sent { Sent { creditor: some(creditor), amount } }
 
+fn behind(creditor: Str, stands_behind: Str) -> Agreement { Agreement { creditor, stands_behind } }
+
 // A first distribution has paid the fee, and 30 cents on the dollar.
 fn estate_d(cash: Amount) -> Estate {
   Estate {
@@ -111,7 +113,7 @@ test "a junior keeps what it's ahead by once its senior was sent all that it's o
     company: "Co",
     assets: [Asset { name: "Cash", proceeds: 220 }],
     claims: ["Bank", "Director", "Trade", "Late"].map(name => owed_to(name, 100)),
-    agreements: [Agreement { creditor: "Director", stands_behind: "Bank" }],
+    agreements: [behind("Director", "Bank")],
     sent: [sent_to("Bank", 100), sent_to("Director", 20), sent_to("Trade", 60)],
   })
 
@@ -146,4 +148,37 @@ test "what belongs to a secured claim can't have been spent, nor what there neve
   expect distribute(entered) fails :money_missing(15_000)
   expect refusal(entered).starts_with("15,000.00 is missing: ")
   expect distribute(estate_d(99_999.99)) fails :money_missing(0.01)
+}
+
+test "a junior can't stay ahead while its senior isn't whole" {
+  entered = Estate { ..estate_d(130_000), agreements: [behind("A", "B")] }
+  expect refusal(entered)
+    == `"A" is ahead by 30,000.00, and has to give that up while "B", whom it stands behind, isn't whole`
+}
+
+// Owner stands behind Fund, which has been paid in full, and through it behind Bank.
+fn with_chain(cash: Amount, bank_class: Str) -> Estate {
+  Estate {
+    company: "Co",
+    ranking: ["preferred", "ordinary"],
+    assets: [Asset { name: "Cash", proceeds: cash }],
+    claims: [
+      owed_to("Owner", 100),
+      owed_to("Fund", 10),
+      Claim { ..owed_to("Bank", 100), class: bank_class },
+      owed_to("Trade", 100),
+    ],
+    agreements: [behind("Owner", "Fund"), behind("Fund", "Bank")],
+    sent: [sent_to("Owner", 90), sent_to("Fund", 10)],
+  }
+}
+
+test "nor while one whom it stands behind through others is whole only by handovers" {
+  expect distribute(with_chain(270, "ordinary")) fails :junior_ahead("Owner", "Bank", _)
+}
+
+test "a junior can stay ahead of a senior whose own share makes it whole" {
+  found = distribute(with_chain(270, "preferred"))
+  expect found.payments() == [0, 0, 100, 70]
+  found.expect_ahead([23, 0, 0, 0])
 }

@@ -300,6 +300,7 @@ pub fn distribute(estate: Estate) -> Distribution {
   proof set_offs_by_creditor(opened, amounts, owed, claims)
   proof agreements_by_name(estate, opened)
   settled = payments.settle(opened, claims, cut.odd_cents[costs.size..])
+  catch_up.check_juniors(opened, claims, settled.creditors)
   assets = asset_lines(estate, cover)
   proof priority_of_lines(cover, assets, claims)
 

@@ -221,7 +221,7 @@ spec fn has_pair(pairs: [Pair], junior: Int, senior: Int) -> Bool {
 
 // Pairs each creditor with all whom it stands behind, directly or through others. They're in the
 // creditors' order, by junior and then by senior, which decides who gets an odd cent in a tie.
-fn Queue.pairs(self) -> List<Pair> {
+pub fn Queue.pairs(self) -> List<Pair> {
   claim every pair in result {
     @is_behind(pair.junior, pair.senior)
       and pair.senior < @creditor_count()
