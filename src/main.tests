@@ -3,6 +3,8 @@ import server/scenarios { CommandResult, run_command, start_command }
 
 const bakery: [u8] = embed "../examples/bakery.json"
 const bakery_report: [u8] = embed "../examples/bakery.txt"
+const bakery_later: [u8] = embed "../examples/bakery_later.json"
+const bakery_later_report: [u8] = embed "../examples/bakery_later.txt"
 
 fn with_tool(scene: fn()) {
   scenarios.run(main, autostart: false, files: [("bakery.json", bakery.utf8_lossy())], scene)
@@ -134,4 +136,68 @@ test "a distribution that was saved with one debt for each creditor still opens"
   saved = json.encode(found).replace(`,"may_also_owe":0.00`, "")
   expect not saved.contains("may_also_owe")
   expect json.decode<liquidate.Distribution>(saved) == found
+}
+
+test "a distribution that was saved before anything could be sent still opens" {
+  found = liquidate.distribute(json.decode<Estate>(bakery))
+  saved = json.encode(found).replace(`,"sent":0.00,"ahead":0.00`, "")
+  expect not saved.contains(`"sent"`) and not saved.contains(`"ahead"`)
+  expect json.decode<liquidate.Distribution>(saved) == found
+}
+
+test "a later distribution shows what was sent, and who's ahead" with scenarios {
+  with_tool(() => {
+    expect run_command("", input: bakery_later.utf8_lossy())
+      == CommandResult { stdout: bakery_later_report.utf8_lossy() }
+  })
+}
+
+// The fee and A's claim are each 10, and there's 20 of cash.
+fn with_sent(entries: Str) -> Text {
+  `{"company": "Co", "assets": [{"name": "Cash", "proceeds": 20}],`
+    + `"costs": [{"name": "Fee", "amount": 10}],`
+    + `"claims": [{"id": "1", "creditor": "A", "amount": 10}], "sent": [`
+    + entries
+    + "]}"
+}
+
+test "the report changes only once more than zero was sent, to anyone" with scenarios {
+  with_tool(() => {
+    expect run_command("", input: with_sent(`{"creditor": "A", "amount": 0}`))
+      == run_command("", input: with_sent(""))
+
+    printed = run_command("", input: with_sent(`{"cost": "Fee", "amount": 4}`)).stdout
+    expect printed.contains("COST  Amount  Already sent  Pay now  Ahead\n")
+    expect printed.ends_with("""
+      CREDITOR  Claimed  Set off  Already sent  Pay now  Reserved  Ahead
+      A           10.00     0.00          0.00    10.00      0.00   0.00
+
+      TOTALS                  Amount
+      Already sent              4.00
+      Costs                     6.00
+      Payments to creditors    10.00
+      Reserves                  0.00
+      Surplus to the company    0.00
+      Proceeds                 20.00
+
+      """)
+  })
+}
+
+test "a mistake in what was sent is a mistake in the estate" with scenarios {
+  with_tool(() => {
+    expect_refusal(with_sent(`{"creditor": "Fee", "amount": 1}`), `there's no creditor named "Fee"`)
+    expect_refusal(
+      with_sent(`{"creditor": "A", "cost": "Fee", "amount": 1}`),
+      "sent[0] has to name either a creditor or a cost, and not both",
+    )
+    expect_refusal(
+      with_sent(`{"creditor": "A", "amount": -1}`),
+      `"sent[0].amount": can't be negative`,
+    )
+    expect_refusal(
+      with_sent(`{"creditor": "a", "amount": 11}`),
+      `the creditor "A" was sent 1.00 more than it's owed`,
+    )
+  })
 }

@@ -1,7 +1,7 @@
 // Lays a distribution out for people to read.
 import unicode { Align }
 import ./distribution { ClassLine, Distribution }
-import ./money { show }
+import ./money { Money, show }
 
 pub fn render(found: Distribution) -> Text {
   var report = "Distribution for {found.company}\n"
@@ -37,9 +37,23 @@ fn pledges(found: Distribution) -> Text {
   section(["COLLATERAL", "Claim", "Amount"], rows, name_columns: 2)
 }
 
+fn already_sent(found: Distribution) -> Money {
+  found.costs.sum(cost => cost.sent) + found.creditors.sum(creditor => creditor.sent)
+}
+
 fn costs(found: Distribution) -> Text {
-  rows: List<List<Text>> = found.costs.map(cost => [cost.name, show(cost.amount), show(cost.paid)])
-  section(["COST", "Amount", "Paid"], rows)
+  var headings: List<Text> = ["COST", "Amount", "Paid"]
+  var rows: List<List<Text>> =
+    found.costs.map(cost => [cost.name, show(cost.amount), show(cost.paid)])
+  if already_sent(found) > 0 {
+    headings = ["COST", "Amount", "Already sent", "Pay now", "Ahead"]
+    for at, cost in found.costs {
+      rows[at].insert(2, show(cost.sent))
+      rows[at].push(show(cost.ahead))
+    }
+  }
+
+  section(headings, rows)
 }
 
 fn classes(found: Distribution) -> Text {
@@ -89,14 +103,23 @@ fn handovers(found: Distribution) -> Text {
 }
 
 fn creditors(found: Distribution) -> Text {
-  rows: List<List<Text>> = found.creditors.map(creditor => [
+  var headings: List<Text> = ["CREDITOR", "Claimed", "Set off", "Pay now", "Reserved"]
+  var rows: List<List<Text>> = found.creditors.map(creditor => [
     creditor.name,
     show(creditor.claimed),
     show(creditor.set_off),
     show(creditor.paid),
     show(creditor.reserved),
   ])
-  section(["CREDITOR", "Claimed", "Set off", "Pay now", "Reserved"], rows)
+  if already_sent(found) > 0 {
+    headings = ["CREDITOR", "Claimed", "Set off", "Already sent", "Pay now", "Reserved", "Ahead"]
+    for at, creditor in found.creditors {
+      rows[at].insert(3, show(creditor.sent))
+      rows[at].push(show(creditor.ahead))
+    }
+  }
+
+  section(headings, rows)
 }
 
 fn debts(found: Distribution) -> Text {
@@ -113,13 +136,14 @@ fn debts(found: Distribution) -> Text {
 
 fn totals(found: Distribution) -> Text {
   sale_costs = found.assets.sum(asset => asset.sale_costs)
-  rows: List<List<Text>> = [
+  var rows: List<List<Text>> = [
     ["Costs", show(sale_costs + found.costs.sum(cost => cost.paid))],
     ["Payments to creditors", show(found.creditors.sum(creditor => creditor.paid))],
     ["Reserves", show(found.creditors.sum(creditor => creditor.reserved))],
     ["Surplus to the company", show(found.surplus)],
     ["Proceeds", show(found.proceeds)],
   ]
+  if already_sent(found) > 0 { rows.insert(0, ["Already sent", show(already_sent(found))]) }
   section(["TOTALS", "Amount"], rows)
 }
 
