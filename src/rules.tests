@@ -3,7 +3,7 @@
 import graph
 import random { Rng }
 import ./distribution { Distribution, distribute }
-import ./estate { Agreement, Asset, Claim, Cost, Debt, Estate, Name }
+import ./estate { Agreement, Asset, Claim, Cost, Debt, Estate, Name, Sent }
 import ./money { Amount, Money }
 
 const ranking: List<Name> = ["wages", "tax", "ordinary", "deferred"]
@@ -373,4 +373,163 @@ test "no figure depends on how each use of a name is spaced" (seed: u64, spellin
 test "a name is blank however its nothing is spaced" (spelling: u64) {
   var rng = random.new(spelling)
   expect Name.of(respelled(edit rng, each("", " "))) is none
+}
+
+// The same estate, once the payments of this distribution have been entered.
+fn Estate.after_paying(self, found: Distribution) -> Estate {
+  to_costs = found.costs.map(line => Sent { cost: Name(line.name), amount: line.paid })
+  to_creditors = found.creditors.map(line => Sent { creditor: Name(line.name), amount: line.paid })
+  Estate { ..self, sent: @sent + to_costs + to_creditors }
+}
+
+// An earlier distribution knew nothing of some claims and costs, and may have had less money or
+// another ranking. Some of its payments were then made only in part.
+fn some_later_estate(seed: u64) -> Estate {
+  var entered = some_estate(seed), rng = random.new(seed +% 1)
+  for at, edit cost in entered.costs { cost.name = "fee {at}" }
+  entered.assets.push(Asset { name: "cash", proceeds: some_amount(edit rng, 2000) })
+
+  var earlier = copy entered
+  if rng.below(4) == 0 { _ = earlier.assets.pop() }
+  if rng.below(4) == 0 { rng.shuffle(edit earlier.ranking) }
+  earlier.costs.retain(_ => rng.below(3) > 0)
+  for edit each in earlier.claims {
+    if rng.below(3) == 0 { each = Claim { ..each, amount: 0, disputed: 0 } }
+  }
+
+  entered = entered.after_paying(distribute(earlier))
+  for edit each in entered.sent {
+    if rng.below(5) == 0 { each.amount = Money.units(rng.below(each.amount.units + 1)) }
+  }
+
+  entered
+}
+
+// A cost or a creditor.
+data Payee { owed: Money, sent: Money, paid: Money, reserved: Money, ahead: Money }
+
+fn Distribution.payees(self) -> List<Payee> {
+  costs = @costs.map(line => Payee {
+    owed: line.amount,
+    sent: line.sent,
+    paid: line.paid,
+    reserved: 0,
+    ahead: line.ahead,
+  })
+
+  costs + @creditors.map(line => Payee {
+    owed: line.claimed - line.set_off,
+    sent: line.sent,
+    paid: line.paid,
+    reserved: line.reserved,
+    ahead: line.ahead,
+  })
+}
+
+test "with what was sent, every cent is accounted for, and nobody gets too much" (seed: u64) {
+  entered = some_later_estate(seed)
+  found = distribute(entered) catch _ { return }
+  expect entered.sent.sum(each => each.amount)
+      + found.payees().sum(each => each.paid + each.reserved)
+      + found.assets.sum(asset => asset.sale_costs)
+      + found.surplus
+    == entered.assets.sum(asset => asset.proceeds)
+
+  for each in found.payees() {
+    expect each.sent + each.paid + each.reserved <= each.owed
+    if each.ahead > 0 {
+      expect each.paid == 0 and each.reserved == 0 and found.surplus == 0
+    }
+  }
+}
+
+test "once a run's payments are entered, nothing more is due, and nothing else changes" (
+  seed: u64,
+) {
+  entered = some_later_estate(seed)
+  found = distribute(entered) catch _ { return }
+  expect distribute(entered.after_paying(found)).payees()
+    == found.payees().map(each => Payee { ..each, sent: each.sent + each.paid, paid: 0 })
+}
+
+// A slow model of the shares after a cut. With nothing sent, the cut is claimed by a class above
+// all others, and the costs by one just below it. The costs' lines come first, and the cut's last.
+fn Estate.shares_after(self, cut: Amount) -> Distribution {
+  var model = Estate { ..self, ranking: [Name("cut"), Name("costs")] + @ranking, sent: [] }
+  costs = distribute(model).costs
+  model.costs = []
+  for edit asset in model.assets { asset.sale_costs = min(asset.sale_costs, asset.proceeds) }
+  model.claims = costs.map(cost => Claim {
+    id: cost.name,
+    creditor: cost.name,
+    amount: cost.amount,
+    class: "costs",
+  }) + @claims
+
+  model.claims.push(Claim { id: "cut", creditor: "cut", amount: cut, class: "cut" })
+  distribute(model)
+}
+
+fn Estate.sent_to_payee(self, name: Name) -> Money {
+  @sent.filter(each => each.cost == name or each.creditor == name).sum(each => each.amount)
+}
+
+fn Estate.ahead_of(self, shares: Distribution) -> Money {
+  shares.creditors.sum(line => max(@sent_to_payee(line.name) - line.paid - line.reserved, 0))
+}
+
+fn Estate.slow_cut(self, funds: Amount) -> Amount {
+  if @ahead_of(@shares_after(0)) == 0 { return 0 }
+  var low = 0, high = funds.units
+  while high - low > 1 {
+    cut = Money.units((low + high) / 2)
+    if @ahead_of(@shares_after(cut)) <= cut { high = cut.units } else { low = cut.units }
+  }
+
+  Money.units(high)
+}
+
+test "each payee gets the rest of its share after the least cut, or the refusal is right" (
+  seed: u64,
+) {
+  set_time_limit(120s)
+  entered = some_later_estate(seed)
+  funds = distribute(Estate { ..entered, sent: [] }).assets.sum(asset => asset.to_general_funds)
+  missing = entered.ahead_of(entered.shares_after(funds)) - funds
+  cut = entered.slow_cut(funds)
+  shares = entered.shares_after(cut)
+  alone = Estate { ..entered, agreements: [] }.shares_after(cut)
+  odd_cents = rounding_per_claim * shares.claims.size
+
+  // Each junior who's ahead, and a senior of its own who isn't whole.
+  var blocked = List<(Text, Text)>()
+  for line in shares.creditors {
+    if entered.sent_to_payee(line.name) <= line.paid + line.reserved { continue }
+    for senior in alone.creditors {
+      if entered.seniors_of(line.name).has(senior.name)
+          and alone.short(senior.name) > 0
+          and entered.sent_to_payee(senior.name) < senior.claimed - senior.set_off {
+        blocked.push((line.name, senior.name))
+      }
+    }
+  }
+
+  found = distribute(entered) catch problem {
+    match problem {
+      :money_missing(amount) => expect amount == missing > 0
+      :junior_ahead(junior, senior, _) => expect blocked.has((junior, senior))
+      else => panic("{problem.message()}")
+    }
+
+    return
+  }
+
+  expect blocked.is_empty()
+  for at, each in found.payees() {
+    share = shares.creditors[at]
+    expect each.sent == entered.sent_to_payee(share.name)
+    paid = max(share.paid - each.sent, 0)
+    reserved = max(share.paid + share.reserved - each.sent, 0) - paid
+    expect (each.paid - paid).abs() <= odd_cents and (each.reserved - reserved).abs() <= odd_cents
+  }
 }
