@@ -3,13 +3,14 @@
 import json
 import os
 import random
+import re
 import subprocess
 import sys
 import time
 from decimal import Decimal
 
 SCALE = int(sys.argv[1]) if len(sys.argv) > 1 else 1
-TIME_LIMIT = 40 * SCALE**2  # in seconds, for estates that each take about one
+TIME_LIMIT = 40 * SCALE**2  # in seconds, for estates that each take a few at most
 rng = random.Random(1)
 
 
@@ -103,6 +104,24 @@ def many_with_mixed_agreements():
     )
 
 
+def later_retailer():
+    """Most of the retailer's creditors were sent more than the new claims leave for them."""
+    estate = retailer()
+    paid = [each for n, each in enumerate(estate["claims"]) if n % 7 and n % 9 and n != 3]
+    estate["sent"] = [{"creditor": each["id"], "amount": each["amount"] // 4} for each in paid]
+    return estate
+
+
+def later_in_blocks():
+    """Claims are of two sizes, so one cent less of funds can move the odd cents of thousands."""
+    count = 100_000 * SCALE
+    return {
+        "assets": [asset(0, count * 61 + 1)],
+        "claims": [claim(f"c{n}", 100 if n % 4 == 0 else 300) for n in range(count)],
+        "sent": [{"creditor": f"c{n}", "amount": 79} for n in range(count) if n % 4],
+    }
+
+
 def largest_amounts():
     """Totals just under the most that can be counted."""
     huge = 30_000_000_000_000_000
@@ -114,6 +133,20 @@ def largest_amounts():
     }
 
 
+def later_with_largest_amounts():
+    sent = [{"creditor": "b", "amount": 30_000_000_000_000_000}]
+    return {**largest_amounts(), "agreements": [], "sent": sent}
+
+
+def distributed(title, text):
+    started = time.monotonic()
+    run = subprocess.run(
+        [os.environ["PROGRAM"], "--json"], input=text, stdout=subprocess.PIPE, check=True, timeout=TIME_LIMIT
+    )
+    print(f"{title}: {time.monotonic() - started:.1f} s")
+    return json.loads(run.stdout, parse_float=Decimal)
+
+
 for make in [
     retailer,
     blanket_pledge,
@@ -123,19 +156,27 @@ for make in [
     many_in_the_middle,
     many_juniors,
     many_with_mixed_agreements,
+    later_retailer,
+    later_in_blocks,
     largest_amounts,
+    later_with_largest_amounts,
 ]:
     estate = {"company": "Co", **make()}
     text = json.dumps(estate).encode()
-    started = time.monotonic()
-    run = subprocess.run(
-        [os.environ["PROGRAM"], "--json"], input=text, stdout=subprocess.PIPE, check=True, timeout=TIME_LIMIT
-    )
-    print(f"{make.__name__}: {time.monotonic() - started:.1f} s")
-
-    found = json.loads(run.stdout, parse_float=Decimal)
+    found = distributed(make.__name__, text)
     creditors = found["creditors"]
-    spent = found["surplus"] + sum(each["paid"] + each["reserved"] for each in creditors)
+    spent = found["surplus"] + sum(each["sent"] + each["paid"] + each["reserved"] for each in creditors)
     assert spent == sum(each["proceeds"] for each in estate["assets"])
-    assert all(each["set_off"] + each["paid"] + each["reserved"] <= each["claimed"] for each in creditors)
+    for each in creditors:
+        new_money = each["paid"] + each["reserved"]
+        assert each["set_off"] + each["sent"] + new_money <= each["claimed"]
+        assert each["ahead"] == 0 or new_money == 0
     subprocess.run([os.environ["PROGRAM"]], input=text, stdout=subprocess.DEVNULL, check=True)
+
+    if "sent" in estate:
+        assert sum(each["ahead"] > 0 for each in creditors) >= len(creditors) // 2
+        estate["sent"] += [{"creditor": each["name"], "amount": each["paid"]} for each in creditors]
+        # The amounts lose their quotes, as a float couldn't hold the largest.
+        text = re.sub(r'"([0-9.]+)"', r"\1", json.dumps(estate, default=str)).encode()
+        again = distributed("  and again, once that's sent", text)["creditors"]
+        assert again == [{**each, "sent": each["sent"] + each["paid"], "paid": 0} for each in creditors]
