@@ -2,7 +2,7 @@
 // share general funds that are cut by as much.
 import ./books { Books, Problem }
 import ./collateral { Cover }
-import ./cut { Cut }
+import ./cut { Cut, Payees }
 import ./money { Amount, Money, pro_rata }
 import ./payments { CreditorLine }
 import ./reserves { ClaimLine }
@@ -33,15 +33,21 @@ pub fn least_cut(opened: Books, cover: Cover, demands: [Demand], rank_count: Siz
 
   check_within_claims(opened, secured)
 
-  // Seniors get their odd cents first, since a junior may have none while they're short.
   costs = opened.costs.map(cost => cost.amount)
-  order: List<Size> = List.filled_by(costs.size, at => Size(at))
-    + opened.queue.in_order().map(at => Size(costs.size + at))
+  in_order = opened.queue.in_order()
+  payees = Payees {
+    sent,
 
-  // Between two cuts, rounding can move a cent of each dividend, and one more as it's handed over.
-  rounding = Money.units(costs.size + 2 * demands.size)
+    // Seniors get their odd cents first, since a junior may have none while they're short.
+    order: List.filled_by(costs.size, at => Size(at)) + in_order.map(at => Size(costs.size + at)),
+    juniors: in_order.filter(at => opened.queue.is_junior(at)).map(at => Size(costs.size + at)),
+
+    // That's a cent of each cost and each dividend, and one more as a dividend is handed over.
+    rounding: Money.units(costs.size + 2 * demands.size),
+  }
+
   free = cover.spare.sum(spare => spare)
-  cut.least(free, sent, rounding, order, amount => {
+  cut.least(free, payees, amount => {
     to_costs = pro_rata(free - amount, costs)
     to_classes = free - amount - to_costs.sum(share => share)
     dividends = waterfall.pay_by_rank(to_classes, demands, rank_count)

@@ -182,3 +182,37 @@ test "a junior can stay ahead of a senior whose own share makes it whole" {
   expect found.payments() == [0, 0, 100, 70]
   found.expect_ahead([23, 0, 0, 0])
 }
+
+// A search found these. Notes gets less as the funds grow, since it hands its dividend to Bank and
+// is offered less by Owner. Once it has been paid, a deeper cut than the least is no longer enough.
+test "the least cut is found where a deeper one would raise a junior's share" {
+  var entered = Estate {
+    company: "Co",
+    ranking: ["preferred", "ordinary", "deferred"],
+    assets: [
+      Asset { name: "Cash", proceeds: each(110, 130, 150, 170) },
+      Asset { name: "Van", proceeds: 50, secures: ["Notes"] },
+      Asset { name: "Shop", proceeds: 500, secures: ["Owner"] },
+    ],
+    claims: [
+      Claim { ..owed_to("Bank", 300), class: "deferred" },
+      Claim { ..owed_to("Fund", 500), class: "deferred" },
+      owed_to("Notes", 100),
+      owed_to("Owner", 500),
+      Claim { ..owed_to("Trade", 100), class: "deferred" },
+    ],
+    agreements: [
+      behind("Fund", "Bank"),
+      behind("Notes", "Bank"),
+      behind("Owner", "Fund"),
+      behind("Owner", "Notes"),
+    ],
+    sent: [sent_to("Trade", 100)],
+  }
+
+  first = distribute(entered)
+  entered.sent += first.creditors.map(line => sent_to(line.name, line.paid))
+  again = distribute(entered)
+  expect again.payments() == [0, 0, 0, 0, 0]
+  expect again.creditors.map(line => line.ahead) == first.creditors.map(line => line.ahead)
+}

@@ -12,42 +12,48 @@ pub fn Cut.nothing(payee_count: Size) -> Cut {
 // What's still not covered when all the general funds are cut.
 pub data Missing { amount: Amount }
 
-// A cut that was tried, and the share that each payee would have.
-data Trial { cut: Amount, shares: List<Amount> }
-
-// `shares_after` gives each payee's share after a cut of up to `funds`. `rounding` is the most that
-// rounding can move between them in all, and `order` says who's first to get an odd cent.
-pub fn least(
-  funds: Amount,
-  sent: [Amount],
-  rounding: Amount,
-  order: [Size],
-  shares_after: fn(Amount) -> List<Amount>,
-) -> Cut {
-  var too_small = Trial { cut: 0, shares: shares_after(0) }
-  in_hand = Money(too_small.shares.sum(share => share)) - sent.sum(amount => amount)
-  if left_after(in_hand, too_small.shares, sent) >= 0 { return Cut.nothing(sent.size) }
-
-  var enough = Trial { cut: funds, shares: shares_after(funds) }
-  left = left_after(in_hand, enough.shares, sent)
-  if left < 0 { fail Missing { amount: -left } }
-
-  while enough.cut - too_small.cut > 0.01 {
-    cut = too_small.cut + Money(enough.cut - too_small.cut).div(2, :down)
-    trial = Trial { cut, shares: keeping_odd_cents(shares_after(cut), enough.shares, rounding) }
-    if left_after(in_hand, trial.shares, sent) >= 0 { enough = trial } else { too_small = trial }
-  }
-
-  shares = topped_up(in_hand, enough.shares, too_small.shares, sent, order)
-  plain = shares_after(enough.cut)
-  Cut { amount: enough.cut, odd_cents: List.filled_by(sent.size, at => shares[at] - plain[at]) }
+pub data Payees {
+  sent: List<Amount>,   // what each has had
+  order: List<Size>,    // all of them, in the order in which they get odd cents
+  juniors: List<Size>,  // those who stand behind another
+  rounding: Amount,     // the most that rounding can move between them in all
 }
 
-// What's left in hand once every payee has the rest of its share.
-fn left_after(in_hand: Money, shares: [Amount], sent: [Amount]) -> Money {
-  var left = in_hand
-  for at, share in shares { left -= max(Money(share) - sent[at], 0) }
-  left
+// A cut that was tried, the share that each payee would have, and what that would leave in hand.
+data Trial { cut: Amount, shares: List<Amount>, left: Money }
+
+// `shares_after` gives each payee's share after a cut of up to `funds`.
+pub fn least(funds: Amount, payees: Payees, shares_after: fn(Amount) -> List<Amount>) -> Cut {
+  uncut = shares_after(0)
+  in_hand = Money(uncut.sum(share => share)) - payees.sent.sum(amount => amount)
+  var too_small = payees.trial(in_hand, 0, uncut)
+  if too_small.left >= 0 { return Cut.nothing(payees.sent.size) }
+
+  // The gap up to the last of these is halved, until it's a cent or has no cut that's enough.
+  var deeper: List<Trial> = [payees.trial(in_hand, funds, shares_after(funds))]
+  loop {
+    next = deeper.last() else fail Missing { amount: -too_small.left }
+    gap = Money(next.cut) - too_small.cut
+    if gap > 0.01 and (next.left >= 0 or payees.could_be_enough_between(too_small, next, funds)) {
+      cut = too_small.cut + gap.div(2, :down)
+      shares = keeping_odd_cents(shares_after(cut), next.shares, payees.rounding)
+      deeper.push(payees.trial(in_hand, cut, shares))
+    } else if next.left >= 0 {
+      shares = payees.topped_up(next, too_small)
+      return Cut { amount: next.cut, odd_cents: gains(shares_after(next.cut), shares) }
+    } else {
+      too_small = deeper.remove(deeper.size - 1)
+    }
+  }
+}
+
+fn Payees.trial(self, in_hand: Money, cut: Amount, take shares: List<Amount>) -> Trial {
+  Trial { cut, left: in_hand - gains(@sent, shares).sum(due => due), shares }
+}
+
+// How much higher each amount is after than before, or else 0.
+fn gains(before: [Amount], after: [Amount]) -> List<Amount> {
+  List.filled_by(after.size, at => max(Money(after[at]) - before[at], 0))
 }
 
 // Rounding can give a payee a cent more after a deeper cut, and it keeps that cent. So every cut
@@ -58,33 +64,41 @@ fn keeping_odd_cents(
   after_deeper_cut: [Amount],
   rounding: Amount,
 ) -> List<Amount> {
-  kept: List<Amount> = List.filled_by(shares.size, at => max(shares[at], after_deeper_cut[at]))
-  gained = List.filled_by(shares.size, at => kept[at] - shares[at]).sum(gain => gain)
-
   // More than that comes from the rounds of handovers, and isn't the payee's to keep.
-  if gained <= rounding { kept } else { copy shares }
+  if gains(shares, after_deeper_cut).sum(gain => gain) > rounding { return copy shares }
+  List.filled_by(shares.size, at => max(shares[at], after_deeper_cut[at]))
+}
+
+// A junior's share may fall and rise again between two cuts, and that's looked for unless they're
+// within this part of the funds. A finer search takes longer. NOTES.md says what this one misses.
+const finest_part = 64
+
+// In a tangle of agreements, a deeper cut can raise a junior's share by more than odd cents. So a
+// cut can be enough although a deeper one isn't, if shares that rose account for what's lacking.
+fn Payees.could_be_enough_between(self, low: Trial, high: Trial, funds: Amount) -> Bool {
+  lacking = -high.left
+  risen = gains(low.shares, high.shares).sum(gain => gain)
+  if risen > Money(@rounding).div(2, :down) and lacking - risen <= @rounding { return true }
+
+  gap = Money(high.cut) - low.cut
+  due = gains(@sent, high.shares)
+  gap > Money(funds).div(finest_part, :down) and lacking <= min(gap, @juniors.sum(at => due[at]))
 }
 
 // Raises the shares toward ones that there isn't the money for, until none is left.
-fn topped_up(
-  in_hand: Money,
-  shares: [Amount],
-  too_large: [Amount],
-  sent: [Amount],
-  order: [Size],
-) -> List<Amount> {
-  var raised = copy shares, left = left_after(in_hand, shares, sent)
-  for at in order {
-    if too_large[at] <= raised[at] { continue }
-    has = max(raised[at], sent[at])
-    if Money(too_large[at]) - has > left {
-      raised[at] = has + left
+fn Payees.topped_up(self, enough: Trial, too_small: Trial) -> List<Amount> {
+  var shares = copy enough.shares, left = enough.left
+  for at in @order {
+    has = max(shares[at], @sent[at])
+    wanted = max(Money(too_small.shares[at]) - has, 0)
+    if wanted > left {
+      shares[at] = has + left
       break
     }
 
-    left -= max(Money(too_large[at]) - has, 0)
-    raised[at] = too_large[at]
+    left -= wanted
+    shares[at] = max(shares[at], too_small.shares[at])
   }
 
-  raised
+  shares
 }

@@ -4,7 +4,8 @@ import ./money { pro_rata }
 // Returns the cut, and each share with its odd cents, where all the claims are in one class.
 fn in_one_class(funds: Amount, claims: [Amount], sent: [Amount]) -> (Amount, List<Amount>) {
   order = List.filled_by(claims.size, at => Size(at))
-  found = least(funds, sent, Money.units(claims.size), order, cut => pro_rata(funds - cut, claims))
+  payees = Payees { sent: copy sent, order, juniors: [], rounding: Money.units(claims.size) }
+  found = least(funds, payees, cut => pro_rata(funds - cut, claims))
   plain = pro_rata(funds - found.amount, claims)
   (found.amount, List.filled_by(claims.size, at => plain[at] + found.odd_cents[at]))
 }
