@@ -1,6 +1,6 @@
 // Checks an estate, and replaces its names with positions, so that the later steps can't fail.
-import ./estate { Asset, Cost, Estate, Name, key_of, name_key, ordinary, same_name }
-import ./money { Amount, Money, show }
+import ./estate { Asset, Cost, Estate, Name, amount_for, key_of, name_key, ordinary, same_name }
+import ./money { Amount, Money, show, total }
 import ./set_off { Mutual, are_separate }
 import ./subordination { Pair, Queue }
 
@@ -57,6 +57,7 @@ pub type Books {
 }
   claim @mutual.size == @creditors.size and @queue.creditor_count() == @creditors.size
   claim lists_claims(@mutual, @entries) and are_separate(@mutual)
+  claim @sent_to_costs.size == @costs.size and @sent_to_creditors.size == @creditors.size
 
 pub spec fn are_distinct(names: [Text]) -> Bool {
   opaque
@@ -91,6 +92,21 @@ pub spec fn is_queue_of(estate: Estate, creditors: [Text], queue: Queue) -> Bool
   }
 }
 
+// Whether each payee has just what was entered as sent to it, and no entry is left out.
+pub spec fn are_sent_to(
+  estate: Estate,
+  costs: [Cost],
+  to_costs: [Amount],
+  creditors: [Text],
+  to_creditors: [Amount],
+) -> Bool {
+  to_costs.size == costs.size
+    and to_creditors.size == creditors.size
+    and (every at, cost in costs { to_costs[at].units == estate.sent_to_cost(cost.name) })
+    and (every at, name in creditors { to_creditors[at].units == estate.sent_to_creditor(name) })
+    and total(to_costs) + total(to_creditors) == estate.sent.sum(each => each.amount.units)
+}
+
 pub fn open(estate: Estate) -> Books {
   claim if succeeds {
     result.entries.size == estate.claims.size and every at, entry in result.entries {
@@ -114,6 +130,12 @@ pub fn open(estate: Estate) -> Books {
 
   claim if succeeds { is_queue_of(estate, result.creditors, result.queue) }
   claim if succeeds { estate.secures_only_ordinary() }
+  claim if succeeds { estate.has_general_costs(result.costs) }
+  claim if succeeds {
+    are_sent_to(
+      estate, result.costs, result.sent_to_costs, result.creditors, result.sent_to_creditors,
+    )
+  }
 
   // So each name has just one position.
   claim if succeeds { are_distinct(result.creditors) }
@@ -184,14 +206,32 @@ pub fn open(estate: Estate) -> Books {
 
 // Adds up what was sent to each cost, and to each creditor.
 fn sent_by_payee(estate: Estate, costs: [Cost], creditors: Index) -> (List<Amount>, List<Amount>) {
-  named = List.filled_by(costs.size, at => Size(at)).group_by(at => name_key(costs[at].name))
+  claim if succeeds {
+    are_sent_to(estate, costs, result.0, creditors.names, result.1)
+  }
+
+  named = cost_positions(costs)
   var to_costs = List.filled(costs.size, Amount(0))
   var to_creditors = List.filled(creditors.names.size, Amount(0))
   for entry, each in estate.sent {
+    invariant to_costs.size == costs.size and to_creditors.size == creditors.names.size
+    invariant every at, cost in costs {
+      to_costs[at].units
+        == estate.sent[..entry].sum(one => amount_for(cost.name, one.cost, one.amount))
+    }
+
+    invariant every at, name in creditors.names {
+      to_creditors[at].units
+        == estate.sent[..entry].sum(one => amount_for(name, one.creditor, one.amount))
+    }
+
+    invariant total(to_costs) + total(to_creditors)
+      == estate.sent[..entry].sum(one => one.amount.units)
+
     match (each.cost, each.creditor) {
       (some(name), none) => {
-        alike = named.get(name_key(name)) else fail Problem.unknown(:cost, name)
-        [at] = alike else fail Problem.several_costs(name)
+        position = named.get(name_key(name)) else fail Problem.unknown(:cost, name)
+        at = position else fail Problem.several_costs(name)
         to_costs[at] += each.amount
       }
       (none, some(name)) => to_creditors[creditors.find(:creditor, name)] += each.amount
@@ -200,6 +240,33 @@ fn sent_by_payee(estate: Estate, costs: [Cost], creditors: Index) -> (List<Amoun
   }
 
   (to_costs, to_creditors)
+}
+
+// By the key of each name, its cost's position, or none if several costs have that name.
+fn cost_positions(costs: [Cost]) -> Map<Text, Size?> {
+  claim are_positions(result, costs, costs.size)
+
+  var positions = Map<Text, Size?>()
+  for at, cost in costs {
+    invariant are_positions(positions, costs, at)
+
+    key = name_key(cost.name)
+    positions[key] = if positions.has(key) { none } else { some(at) }
+  }
+
+  positions
+}
+
+spec fn are_positions(positions: Map<Text, Size?>, costs: [Cost], count: Int) -> Bool {
+  count <= costs.size
+    and (every key, position in positions {
+      if position is some(at) { at < count and key_of(costs[at].name) == key }
+    })
+    and every at in 0..count {
+      key_of(costs[at].name) is some(key)
+        and positions.get(key) is some(position)
+        and (position is none or position == at)
+    }
 }
 
 fn queue_of(estate: Estate, creditors: Index) -> Queue {

@@ -3,7 +3,7 @@
 import ./books { Books, Problem }
 import ./collateral { Cover }
 import ./cut { Cut, Payees }
-import ./money { Amount, Money, pro_rata }
+import ./money { Amount, Money, pro_rata, total }
 import ./payments { CreditorLine }
 import ./reserves { ClaimLine }
 import ./subordination { Account }
@@ -14,6 +14,11 @@ pub data Balance { paid: Amount, reserved: Amount, ahead: Amount }
 
 // What was sent counts first against the payable part of the share, and then against the rest.
 pub fn Balance.new(share: Amount, payable: Amount, sent: Amount) -> Balance {
+  proved require payable <= share
+  claim sent.units + result.paid.units + result.reserved.units - result.ahead.units == share.units
+  claim sent.units + result.paid.units == max(payable.units, sent.units)
+  claim result.ahead.units == max(sent.units - share.units, 0)
+
   Balance {
     paid: max(Money(payable) - sent, 0),
     reserved: max(Money(share) - max(payable, sent), 0),
@@ -23,6 +28,15 @@ pub fn Balance.new(share: Amount, payable: Amount, sent: Amount) -> Balance {
 
 // The payees are the general costs, and then the creditors.
 pub fn least_cut(opened: Books, cover: Cover, demands: [Demand], rank_count: Size) -> Cut {
+  claim if succeeds {
+    result.odd_cents.size == opened.costs.size + opened.creditors.size
+  }
+
+  claim if succeeds { are_within_claims(opened, cover.owed) }
+  claim if succeeds and total(opened.sent_to_costs) + total(opened.sent_to_creditors) == 0 {
+    result.amount == 0 and total(result.odd_cents) == 0
+  }
+
   sent = opened.sent_to_costs + opened.sent_to_creditors
   if sent.all(amount => amount == 0) { return Cut.nothing(sent.size) }
 
@@ -33,31 +47,53 @@ pub fn least_cut(opened: Books, cover: Cover, demands: [Demand], rank_count: Siz
 
   check_within_claims(opened, secured)
 
-  costs = opened.costs.map(cost => cost.amount)
+  cost_count = opened.costs.size
   in_order = opened.queue.in_order()
   payees = Payees {
     sent,
 
     // Seniors get their odd cents first, since a junior may have none while they're short.
-    order: List.filled_by(costs.size, at => Size(at)) + in_order.map(at => Size(costs.size + at)),
-    juniors: in_order.filter(at => opened.queue.is_junior(at)).map(at => Size(costs.size + at)),
+    order: List.filled_by(cost_count, at => Size(at)) + in_order.map(at => Size(cost_count + at)),
+    juniors: in_order.filter(at => opened.queue.is_junior(at)).map(at => Size(cost_count + at)),
 
     // That's a cent of each cost and each dividend, and one more as a dividend is handed over.
-    rounding: Money.units(costs.size + 2 * demands.size),
+    rounding: Money.units(cost_count + 2 * demands.size),
   }
 
   free = cover.spare.sum(spare => spare)
-  cut.least(free, payees, amount => {
-    to_costs = pro_rata(free - amount, costs)
-    to_classes = free - amount - to_costs.sum(share => share)
-    dividends = waterfall.pay_by_rank(to_classes, demands, rank_count)
-    var accounts = copy secured
-    for at, entry in opened.entries { accounts[entry.creditor].held += dividends.shares[at] }
-    _ = opened.queue.turn_over(edit accounts)
-    to_costs + accounts.map(account => account.held)
-  }) catch missing {
+  cut.least(
+    free,
+    payees,
+    amount => shares_of(free - amount, opened, secured, demands, rank_count),
+  ) catch missing {
     fail Problem.money_missing(missing.amount)
   }
+}
+
+// Each payee's share, if the general funds were `fund`. The accounts hold just collateral.
+fn shares_of(
+  fund: Amount,
+  opened: Books,
+  secured: [Account],
+  demands: [Demand],
+  rank_count: Size,
+) -> List<Amount> {
+  require secured.size == opened.creditors.size
+
+  to_costs = pro_rata(fund, opened.costs.map(cost => cost.amount))
+  dividends = waterfall.pay_by_rank(fund - to_costs.sum(share => share), demands, rank_count)
+  var accounts = copy secured
+  for at, entry in opened.entries { accounts[entry.creditor].held += dividends.shares[at] }
+  _ = opened.queue.turn_over(edit accounts)
+  to_costs + accounts.map(account => account.held)
+}
+
+// Whether nobody was sent more than its cost, or than what's owed on its claims.
+pub spec fn are_within_claims(opened: Books, owed: [Amount]) -> Bool {
+  (every at, cost in opened.costs { opened.sent_to_costs[at] <= cost.amount })
+    and every at, mutual in opened.mutual {
+      opened.sent_to_creditors[at].units <= mutual.total_of(owed)
+    }
 }
 
 fn check_within_claims(opened: Books, accounts: [Account]) {
@@ -76,14 +112,39 @@ fn check_within_claims(opened: Books, accounts: [Account]) {
 
 // What a junior is ahead by belongs to a senior who isn't whole, so outsiders mustn't bear it.
 pub fn check_juniors(opened: Books, claims: [ClaimLine], creditors: [CreditorLine]) {
+  proved require creditors.size == opened.creditors.size
+  claim if succeeds {
+    every junior, each in creditors {
+      every senior, other in creditors {
+        if opened.queue.is_behind(junior, senior) and each.ahead > 0 {
+          other.is_whole_alone(senior, claims)
+        }
+      }
+    }
+  }
+
   if creditors.all(each => each.ahead == 0) { return }
 
   var is_short_alone = List.filled(creditors.size, false)
-  for line in claims {
+  for done, line in claims {
+    invariant is_short_alone.size == creditors.size and every each in claims[..done] {
+      if each.creditor < creditors.size and not is_short_alone[each.creditor] {
+        each.set_off.units + each.allotted() >= each.claimed.units
+      }
+    }
+
     if line.dividend.total() < line.unsecured() { is_short_alone[line.creditor] = true }
   }
 
-  for pair in opened.queue.pairs() {
+  pairs = opened.queue.pairs()
+  for done, pair in pairs {
+    invariant every each in pairs[..done] {
+      each.junior < creditors.size
+        and each.senior < creditors.size
+        and (creditors[each.junior].ahead == 0
+          or creditors[each.senior].is_whole_alone(each.senior, claims))
+    }
+
     junior = creditors[pair.junior]
     senior = creditors[pair.senior]
     is_whole = senior.sent >= senior.claimed - senior.set_off or not is_short_alone[pair.senior]

@@ -24,6 +24,8 @@ data Trial { cut: Amount, shares: List<Amount>, left: Money }
 
 // `shares_after` gives each payee's share after a cut of up to `funds`.
 pub fn least(funds: Amount, payees: Payees, shares_after: fn(Amount) -> List<Amount>) -> Cut {
+  claim if succeeds { result.odd_cents.size == payees.sent.size }
+
   uncut = shares_after(0)
   in_hand = Money(uncut.sum(share => share)) - payees.sent.sum(amount => amount)
   var too_small = payees.trial(in_hand, 0, uncut)
@@ -40,7 +42,9 @@ pub fn least(funds: Amount, payees: Payees, shares_after: fn(Amount) -> List<Amo
       deeper.push(payees.trial(in_hand, cut, shares))
     } else if next.left >= 0 {
       shares = payees.topped_up(next, too_small)
-      return Cut { amount: next.cut, odd_cents: gains(shares_after(next.cut), shares) }
+      plain = shares_after(next.cut)
+      odd_cents: List<Amount> = List.filled_by(payees.sent.size, at => shares[at] - plain[at])
+      return Cut { amount: next.cut, odd_cents }
     } else {
       too_small = deeper.remove(deeper.size - 1)
     }

@@ -3,6 +3,7 @@ import json { Json }
 import ./books { Books, are_distinct, are_holders_of, is_queue_of, lists_claims }
 import ./catch_up { Balance }
 import ./collateral { Cover, Pledge, Security, drawn_by, drawn_from, holders_on }
+import ./cut { Cut }
 import ./estate { Asset, Estate, same_name }
 import ./money { Amount, at_one_rate, is_share, pro_rata, total }
 import ./payments { CreditorLine, are_final, sum_for }
@@ -60,14 +61,31 @@ pub data ClassLine {
 
 // Fails with a `books.Problem` if the estate contradicts itself.
 pub fn distribute(estate: Estate) -> Distribution {
-  // Payments, costs and reserves equal the proceeds to the cent.
+  // What was sent, new payments, costs and reserves equal the proceeds to the cent.
   claim if succeeds {
-    result.creditors.sum(each => each.paid.units + each.reserved.units)
+    estate.sent.sum(each => each.amount.units)
+        + result.creditors.sum(each => each.paid.units + each.reserved.units)
         + result.surplus.units
         + result.assets.sum(asset => asset.sale_costs.units)
         + result.costs.sum(cost => cost.paid.units)
       == estate.assets.sum(asset => asset.proceeds.units)
   }
+
+  // Each payee is shown with what was entered as sent to it. One who's ahead gets no new money.
+  claim if succeeds {
+    every each in result.creditors {
+      each.sent.units == estate.sent_to_creditor(each.name) and each.is_balanced()
+    }
+  }
+
+  claim if succeeds {
+    every cost in result.costs {
+      cost.sent.units == estate.sent_to_cost(cost.name) and cost.is_balanced()
+    }
+  }
+
+  // With nothing sent, nothing is cut.
+  claim if succeeds and estate.sent.is_empty() { result.cut() == 0 }
 
   // An asset bears the costs of its own sale as they were entered, as far as its proceeds go.
   claim if succeeds {
@@ -81,7 +99,7 @@ pub fn distribute(estate: Estate) -> Distribution {
   // While a cost is short, neither a class nor the company gets any general funds.
   claim if succeeds {
     every cost in result.costs {
-      if cost.paid < cost.amount {
+      if cost.share() < cost.amount.units {
         result.surplus == 0 and every line in result.claims {
           line.dividend.paid == 0 and line.dividend.reserved == 0
         }
@@ -151,12 +169,13 @@ pub fn distribute(estate: Estate) -> Distribution {
     }
   }
 
-  // Nor does any creditor, whatever others hand over to it.
+  // Nor does any creditor, whatever it was sent and whatever others hand over to it.
   claim if succeeds {
     every at, each in result.creditors {
-      each.set_off.units + each.paid.units + each.reserved.units
-          <= sum_for(at, result.claims, line => line.claimed.units)
-        and each.paid.units <= sum_for(at, result.claims, line => line.certain.units)
+      each.set_off.units + each.in_all() <= sum_for(at, result.claims, line => line.claimed.units)
+        and (each.paid == 0
+          or each.sent.units + each.paid.units
+            <= sum_for(at, result.claims, line => line.certain.units))
     }
   }
 
@@ -221,11 +240,22 @@ pub fn distribute(estate: Estate) -> Distribution {
     }
   }
 
-  // One who stands behind nobody is paid now at least what's payable on its own claims.
+  // Nor is it ahead, unless that one is whole without it.
+  claim if succeeds {
+    every junior in result.creditors {
+      every at, senior in result.creditors {
+        if estate.has_agreement(junior.name, senior.name) and junior.ahead > 0 {
+          senior.is_whole_alone(at, result.claims)
+        }
+      }
+    }
+  }
+
+  // One who stands behind nobody has now had at least what's payable on its own claims.
   claim if succeeds {
     every at, each in result.creditors {
       if not estate.is_junior(each.name) {
-        each.paid.units >= sum_for(
+        each.sent.units + each.paid.units >= sum_for(
           at,
           result.claims,
           line => line.collateral.paid.units + line.dividend.paid.units,
@@ -234,19 +264,20 @@ pub fn distribute(estate: Estate) -> Distribution {
     }
   }
 
-  // A creditor gets what was allotted to its own claims: less only if it stands behind someone, and
-  // more only if someone stands behind it.
+  // A creditor's share is what was allotted to its own claims: less only if it stands behind
+  // someone, and more only if someone stands behind it, or by a cut's odd cents.
   claim if succeeds {
     every at, each in result.creditors {
       (estate.is_junior(each.name) or each.gain(at, result.claims) >= 0)
-        and (estate.is_senior(each.name) or each.gain(at, result.claims) <= 0)
+        and (estate.is_senior(each.name) or result.cut() > 0 or each.gain(at, result.claims) <= 0)
     }
   }
 
-  // The difference is just what the list of handovers says.
+  // The difference is what the list of handovers says, and without a cut it's no more.
   claim if succeeds {
     every at, each in result.creditors {
-      each.gain(at, result.claims) == gained_by(at, result.handovers)
+      each.gain(at, result.claims) >= gained_by(at, result.handovers)
+        and (result.cut() > 0 or each.gain(at, result.claims) == gained_by(at, result.handovers))
     }
   }
 
@@ -274,7 +305,10 @@ pub fn distribute(estate: Estate) -> Distribution {
   cut = catch_up.least_cut(opened, cover, demands, estate.ranking.size)
   free = cover.spare.sum(spare => spare) - cut.amount
   to_costs = pro_rata(free, opened.costs.map(cost => cost.amount))
-  costs = cost_lines(opened, to_costs, cut.odd_cents[..to_costs.size])
+  odd_for_costs = cut.odd_cents[..to_costs.size]
+  odd_for_creditors = cut.odd_cents[to_costs.size..]
+  costs = cost_lines(opened, to_costs, odd_for_costs)
+  prove are_costs_of(estate, costs)
 
   // So the general funds can't go below zero.
   prove total(to_costs) <= free.units
@@ -295,14 +329,26 @@ pub fn distribute(estate: Estate) -> Distribution {
     == estate.assets.sum(asset => asset.proceeds.units)
       - estate.assets.sum(asset => sale_costs_paid(asset).units)
   prove total(cover.spare)
-    == costs.sum(cost => cost.paid.units) + total(dividends.shares) + dividends.left.units
+    == cut.amount.units + total(to_costs) + total(dividends.shares) + dividends.left.units
   proof claims_by_name(estate, opened.creditors, claims)
   proof set_offs_by_creditor(opened, amounts, owed, claims)
   proof agreements_by_name(estate, opened)
-  settled = payments.settle(opened, claims, cut.odd_cents[costs.size..])
+  settled = payments.settle(opened, claims, odd_for_creditors)
+  proof sent_within_claims(opened, owed, claims)
   catch_up.check_juniors(opened, claims, settled.creditors)
+  if not estate.sent.is_empty() { check_cut(cut, costs, settled.creditors) }
+  proof shares_add_up(costs, settled.creditors, opened.sent_to_costs, opened.sent_to_creditors)
+  spec ahead = costs.sum(cost => cost.ahead.units) + settled.creditors.sum(each => each.ahead.units)
+  prove total(cut.odd_cents) == total(odd_for_costs) + total(odd_for_creditors)
+  prove ahead + total(odd_for_costs) + total(odd_for_creditors) == cut.amount.units
   assets = asset_lines(estate, cover)
   proof priority_of_lines(cover, assets, claims)
+
+  // So where nothing is cut, no creditor has odd cents.
+  prove assets.sum(asset => asset.to_general_funds.units) == total(cover.spare)
+  prove claims.sum(line => line.dividend.paid.units + line.dividend.reserved.units)
+    == total(dividends.shares)
+  prove every cents in odd_for_creditors { cents.units <= ahead + total(odd_for_creditors) }
 
   Distribution {
     company: estate.company,
@@ -326,7 +372,33 @@ spec fn are_costs_of(estate: Estate, costs: [CostLine]) -> Bool {
     and costs.sum(cost => cost.amount.units)
       == estate.costs.sum(cost => cost.amount.units)
         + estate.assets.sum(asset => max(asset.sale_costs.units - asset.proceeds.units, 0))
-    and every cost in costs { cost.paid <= cost.amount }
+    and every cost in costs { cost.sent.units + cost.paid.units <= cost.amount.units }
+}
+
+spec fn CostLine.share(self) -> Int { @sent.units + @paid.units - @ahead.units }
+
+// Whether it can only be ahead by money that it was sent, and then gets no more.
+spec fn CostLine.is_balanced(self) -> Bool { @ahead <= @sent and (@ahead == 0 or @paid == 0) }
+
+// In cents, the general funds that went to no cost's share, no dividend and no surplus.
+spec fn Distribution.cut(self) -> Int {
+  @assets.sum(asset => asset.to_general_funds.units)
+    - @costs.sum(cost => cost.share())
+    - @claims.sum(line => line.dividend.paid.units + line.dividend.reserved.units)
+    - @surplus.units
+}
+
+// The search for the cut works the shares out by a shorter way, so the lines have to bear it out.
+fn check_cut(found: Cut, costs: [CostLine], creditors: [CreditorLine]) {
+  claim costs.sum(cost => cost.ahead.units)
+      + creditors.sum(each => each.ahead.units)
+      + total(found.odd_cents)
+    == found.amount.units
+
+  ahead = costs.sum(cost => cost.ahead) + creditors.sum(each => each.ahead)
+  if ahead + found.odd_cents.sum(cents => cents) != found.amount {
+    panic("a cut goes to those who are ahead, apart from its odd cents")
+  }
 }
 
 spec fn are_drawn_on(estate: Estate, assets: [AssetLine], pledges: [Pledge]) -> Bool {
@@ -459,6 +531,20 @@ fn asset_lines(estate: Estate, cover: Cover) -> List<AssetLine> {
 }
 
 fn cost_lines(opened: Books, shares: [Amount], odd_cents: [Amount]) -> List<CostLine> {
+  proved require shares.size == opened.costs.size and odd_cents.size == opened.costs.size
+  require every at, cost in opened.costs { shares[at] + odd_cents[at] <= cost.amount }
+  claim result.size == opened.costs.size and every at, line in result {
+    line.name == opened.costs[at].name
+      and line.amount == opened.costs[at].amount
+      and line.sent == opened.sent_to_costs[at]
+      and line.share() == shares[at].units + odd_cents[at].units
+      and line.share() <= line.amount.units
+      and line.is_balanced()
+  }
+
+  claim result.sum(line => line.amount.units) == opened.costs.sum(cost => cost.amount.units)
+  claim result.sum(line => line.share()) == total(shares) + total(odd_cents)
+
   List.filled_by(opened.costs.size, at => {
     share = shares[at] + odd_cents[at]
     balance = Balance.new(share, share, opened.sent_to_costs[at])

@@ -119,3 +119,42 @@ proof fn priority_of_lines(cover: Cover, assets: [AssetLine], claims: [ClaimLine
     and every at, line in claims { line.shortfall() == cover.shortfalls[at].units }
   claim are_in_priority(cover.pledges, assets, claims)
 }
+
+// What was sent to a creditor is within its claims' lines, as it's within its account.
+proof fn sent_within_claims(opened: Books, owed: [Amount], claims: [ClaimLine]) {
+  require lists_claims(opened.mutual, opened.entries) and catch_up.are_within_claims(opened, owed)
+  require claims.size == opened.entries.size and claims.size == owed.size
+  require every at, line in claims {
+    line.creditor == opened.entries[at].creditor
+      and line.claimed.units - line.set_off.units == owed[at].units
+  }
+
+  claim every at, sent in opened.sent_to_creditors {
+    sent.units + sum_for(at, claims, line => line.set_off.units)
+      <= sum_for(at, claims, line => line.claimed.units)
+  } by {
+    claims_by_account(opened, at, owed, claims, line => line.claimed.units - line.set_off.units)
+  }
+}
+
+// What was sent and all the new money come to the shares and all that's ahead.
+proof fn shares_add_up(
+  costs: [CostLine],
+  creditors: [CreditorLine],
+  to_costs: [Amount],
+  to_creditors: [Amount],
+) {
+  spec sent = total(to_costs) + total(to_creditors)
+  spec ahead = costs.sum(cost => cost.ahead.units) + creditors.sum(each => each.ahead.units)
+
+  require costs.size == to_costs.size
+    and every at, cost in costs { cost.sent == to_costs[at] and cost.is_balanced() }
+  require creditors.size == to_creditors.size
+    and every at, each in creditors { each.sent == to_creditors[at] and each.is_balanced() }
+
+  claim 0 <= ahead <= sent
+  claim sent
+      + costs.sum(cost => cost.paid.units)
+      + creditors.sum(each => each.paid.units + each.reserved.units)
+    == costs.sum(cost => cost.share()) + creditors.sum(each => each.share()) + ahead
+}

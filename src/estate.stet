@@ -78,6 +78,20 @@ pub spec fn Estate.debt_of(self, creditor: Str) -> Int {
   })
 }
 
+// In cents, all that was sent to the creditor with this name.
+pub spec fn Estate.sent_to_creditor(self, name: Str) -> Int {
+  @sent.sum(each => amount_for(name, each.creditor, each.amount))
+}
+
+// And to the cost with this name.
+pub spec fn Estate.sent_to_cost(self, name: Str) -> Int {
+  @sent.sum(each => amount_for(name, each.cost, each.amount))
+}
+
+pub spec fn amount_for(name: Str, payee: Name?, amount: Amount) -> Int {
+  if payee is some(named) and same_name(name, named) { amount.units } else { 0 }
+}
+
 // Whether a creditor agreed to stand behind anyone.
 pub spec fn Estate.is_junior(self, creditor: Str) -> Bool {
   any agreement in @agreements { same_name(creditor, agreement.creditor) }
@@ -113,6 +127,8 @@ pub spec fn Estate.is_undisputed(self) -> Bool {
 // The general funds bear the liquidation's costs, and the loss on a sale that cost more than it
 // made.
 pub fn Estate.general_costs(self) -> List<Cost> {
+  claim @has_general_costs(result)
+
   var costs = copy @costs
   for asset in @assets {
     if asset.sale_costs > asset.proceeds {
@@ -122,6 +138,14 @@ pub fn Estate.general_costs(self) -> List<Cost> {
   }
 
   costs
+}
+
+pub spec fn Estate.has_general_costs(self, costs: [Cost]) -> Bool {
+  costs.size >= @costs.size
+    and (every at, cost in @costs { costs[at] == cost })
+    and costs.sum(cost => cost.amount.units)
+      == @costs.sum(cost => cost.amount.units)
+        + @assets.sum(asset => max(asset.sale_costs.units - asset.proceeds.units, 0))
 }
 
 pub data Asset {

@@ -19,14 +19,29 @@ pub data CreditorLine {
   ahead: Amount = 0,         // how much more that is than its share
 }
 
-// Whether it's neither paid nor reserved for in full.
-pub spec fn CreditorLine.is_short(self) -> Bool {
-  @set_off.units + @paid.units + @reserved.units < @claimed.units
+// In cents, all that it has had, is paid now and has reserved.
+pub spec fn CreditorLine.in_all(self) -> Int { @sent.units + @paid.units + @reserved.units }
+
+pub spec fn CreditorLine.share(self) -> Int { @in_all() - @ahead.units }
+
+// Whether its share is less than it's owed.
+pub spec fn CreditorLine.is_short(self) -> Bool { @set_off.units + @share() < @claimed.units }
+
+// Whether it can only be ahead by money that it was sent, and then gets no more.
+pub spec fn CreditorLine.is_balanced(self) -> Bool {
+  @ahead <= @sent and (@ahead == 0 or (@paid == 0 and @reserved == 0))
 }
 
-// In cents, what the creditor at this position gets beyond what was allotted to its own claims.
+// Whether the creditor at this position is whole by what it was sent, or else before handovers.
+pub spec fn CreditorLine.is_whole_alone(self, at: Int, claims: [ClaimLine]) -> Bool {
+  @set_off.units + @sent.units >= @claimed.units or every line in claims {
+    if line.creditor == at { line.set_off.units + line.allotted() >= line.claimed.units }
+  }
+}
+
+// In cents, the share of the creditor at this position, less what was allotted to its own claims.
 pub spec fn CreditorLine.gain(self, at: Int, claims: [ClaimLine]) -> Int {
-  @paid.units + @reserved.units - sum_for(at, claims, line => line.allotted())
+  @share() - sum_for(at, claims, line => line.allotted())
 }
 
 pub data Settlement { creditors: List<CreditorLine>, handovers: List<Handover> }
@@ -53,7 +68,10 @@ pub spec fn are_final(claims: [ClaimLine]) -> Bool {
 
 pub fn settle(opened: Books, claims: [ClaimLine], odd_cents: [Amount]) -> Settlement {
   proved require every line in claims { line.is_within_claim() }
+  proved require odd_cents.size == opened.creditors.size
   claim result.creditors.map(each => each.name) == opened.creditors
+  claim result.creditors.map(each => each.sent) == opened.sent_to_creditors
+  claim every each in result.creditors { each.is_balanced() }
 
   claim every at, each in result.creditors {
     each.claimed.units == sum_for(at, claims, line => line.claimed.units)
@@ -69,20 +87,20 @@ pub fn settle(opened: Books, claims: [ClaimLine], odd_cents: [Amount]) -> Settle
     )
   }
 
-  // The creditors get exactly what was allotted to the claims.
-  claim result.creditors.sum(each => each.paid.units + each.reserved.units)
-    == claims.sum(line => line.allotted())
+  // The creditors' shares are exactly what was allotted to the claims, and the odd cents.
+  claim result.creditors.sum(each => each.share())
+    == claims.sum(line => line.allotted()) + money.total(odd_cents)
 
   claim every at, each in result.creditors {
-    each.set_off.units + each.paid.units + each.reserved.units
-        <= sum_for(at, claims, line => line.claimed.units)
-      and each.paid.units <= sum_for(at, claims, line => line.certain.units)
+    each.set_off.units + each.share() <= sum_for(at, claims, line => line.claimed.units)
+      and (each.paid == 0
+        or each.sent.units + each.paid.units <= sum_for(at, claims, line => line.certain.units))
   }
 
-  // One who stands behind nobody is paid now at least what it would be with no agreements.
+  // One who stands behind nobody has now had at least what it would with no agreements.
   claim every at, each in result.creditors {
     if not opened.queue.is_junior(at) {
-      each.paid.units
+      each.sent.units + each.paid.units
         >= sum_for(at, claims, line => line.collateral.paid.units + line.dividend.paid.units)
     }
   }
@@ -90,12 +108,12 @@ pub fn settle(opened: Books, claims: [ClaimLine], odd_cents: [Amount]) -> Settle
   // Only a junior loses by the agreements, and only a senior gains.
   claim every at, each in result.creditors {
     (opened.queue.is_junior(at) or each.gain(at, claims) >= 0)
-      and (opened.queue.is_senior(at) or each.gain(at, claims) <= 0)
+      and (opened.queue.is_senior(at) or each.gain(at, claims) <= odd_cents[at].units)
   }
 
   // Its gain or loss is just what the handovers say, and those go only to a junior's own seniors.
   claim every at, each in result.creditors {
-    each.gain(at, claims) == gained_by(at, result.handovers)
+    each.gain(at, claims) == gained_by(at, result.handovers) + odd_cents[at].units
   }
 
   claim every each in result.handovers { opened.queue.is_behind(each.junior, each.senior) }
@@ -104,9 +122,7 @@ pub fn settle(opened: Books, claims: [ClaimLine], odd_cents: [Amount]) -> Settle
   // short.
   claim every junior, each in result.creditors {
     every senior, other in result.creditors {
-      if opened.queue.is_behind(junior, senior) and other.is_short() {
-        each.paid == 0 and each.reserved == 0
-      }
+      if opened.queue.is_behind(junior, senior) and other.is_short() { each.share() == 0 }
     }
   }
 
@@ -147,12 +163,9 @@ pub fn settle(opened: Books, claims: [ClaimLine], odd_cents: [Amount]) -> Settle
     }
   })
 
-  prove every at, each in creditors {
-    each.paid.units + each.reserved.units == allotted[at].held.units
-  }
+  prove every at, each in creditors { each.share() == allotted[at].held.units }
 
-  prove creditors.sum(each => each.paid.units + each.reserved.units)
-    == allotted.sum(each => each.held.units)
+  prove creditors.sum(each => each.share()) == allotted.sum(each => each.held.units)
   Settlement { creditors, handovers }
 }
 

@@ -184,6 +184,15 @@ pub fn Queue.in_order(self) -> List<Size> {
 
 // Gives each creditor the odd cents that a cut left over.
 pub fn Queue.top_up(self, edit accounts: List<Account>, odd_cents: [Amount]) {
+  proved require accounts.size == @creditor_count() and odd_cents.size == accounts.size
+  proved require every senior in 0..accounts.size { @is_served(senior, accounts) }
+  claim accounts.size == odd_cents.size and every at, account in accounts {
+    account.owed == (old accounts)[at].owed
+      and account.held.units == (old accounts)[at].held.units + odd_cents[at].units
+  }
+
+  claim every senior in 0..accounts.size { @is_served(senior, accounts) }
+
   if odd_cents.all(cents => cents == 0) { return }
   for at, cents in odd_cents { accounts[at].held += cents }
   if @pairs().any(pair => accounts[pair.junior].held > 0 and accounts[pair.senior].need() > 0) {
