@@ -452,6 +452,9 @@ test "once a run's payments are entered, nothing more is due, and nothing else c
     == found.payees().map(each => Payee { ..each, sent: each.sent + each.paid, paid: 0 })
 }
 
+// README.md gives this limit: a cent for each cost, and two for each claim.
+fn Distribution.odd_cents_of_a_cut(self) -> Money { Money.units(@costs.size + 2 * @claims.size) }
+
 // A slow model of the shares after a cut. With nothing sent, the cut is claimed by a class above
 // all others, and the costs by one just below it. The costs' lines come first, and the cut's last.
 fn Estate.shares_after(self, cut: Amount) -> Distribution {
@@ -499,7 +502,6 @@ test "each payee gets the rest of its share after the least cut, or the refusal 
   cut = entered.slow_cut(funds)
   shares = entered.shares_after(cut)
   alone = Estate { ..entered, agreements: [] }.shares_after(cut)
-  odd_cents = rounding_per_claim * shares.claims.size
 
   // Each junior who's ahead, and a senior of its own who isn't whole.
   var blocked = List<(Text, Text)>()
@@ -525,11 +527,25 @@ test "each payee gets the rest of its share after the least cut, or the refusal 
   }
 
   expect blocked.is_empty()
+  odd_cents = found.odd_cents_of_a_cut()
   for at, each in found.payees() {
     share = shares.creditors[at]
     expect each.sent == entered.sent_to_payee(share.name)
     paid = max(share.paid - each.sent, 0)
     reserved = max(share.paid + share.reserved - each.sent, 0) - paid
     expect (each.paid - paid).abs() <= odd_cents and (each.reserved - reserved).abs() <= odd_cents
+  }
+}
+
+test "a cut's odd cents aside, the shares are those that the tables show" (seed: u64) {
+  found = distribute(some_later_estate(seed)) catch _ { return }
+  for at, line in found.creditors {
+    own = found.claims
+      .filter(each => each.creditor == at)
+      .sum(each => each.paid() + each.reserved())
+    given = found.handovers.filter(each => each.junior == at).sum(each => each.amount)
+    received = found.handovers.filter(each => each.senior == at).sum(each => each.amount)
+    share = line.sent + line.paid + line.reserved - line.ahead
+    expect 0 <= share - (own + received - given) <= found.odd_cents_of_a_cut()
   }
 }
