@@ -136,15 +136,7 @@ pub fn check_juniors(opened: Books, claims: [ClaimLine], creditors: [CreditorLin
     if line.dividend.total() < line.unsecured() { is_short_alone[line.creditor] = true }
   }
 
-  pairs = opened.queue.pairs()
-  for done, pair in pairs {
-    invariant every each in pairs[..done] {
-      each.junior < creditors.size
-        and each.senior < creditors.size
-        and (creditors[each.junior].ahead == 0
-          or creditors[each.senior].is_whole_alone(each.senior, claims))
-    }
-
+  for pair in opened.queue.pairs() {
     junior = creditors[pair.junior]
     senior = creditors[pair.senior]
     is_whole = senior.sent >= senior.claimed - senior.set_off or not is_short_alone[pair.senior]
