@@ -1,7 +1,7 @@
 # Notes
 
 ## Open questions
-1. **Should a deeper cut be allowed to raise a share?** In rare tangles the rounds give a creditor less as the funds grow, so a cut can be enough although a deeper one isn't. The search allows for that, but can miss a cut at which such a share is just turning. It then takes a deeper cut or refuses, which can break rule 12. A is owed 500, B 100 (preferred), C 300, D 200 and E 100 (in a class below ordinary). Collateral pays A 250, C 150 and D 200, and there's 51 of cash. B and C stand behind A, D stands behind B and C, and E was sent 20. The run is right, but once its payments are entered, 3.23 is said to be missing. Nothing is overpaid. Never missing one would take trying every cut, or a rule for handovers under which no share falls as the funds grow.
+1. **Should a deeper cut be allowed to raise a share?** In rare tangles the rounds give a creditor less as the funds grow, so a cut can be enough although a deeper one isn't. The search allows for that, but can miss a cut at which such a share is just turning. It then takes a deeper cut or refuses, which can break rule 12. A is owed 500, B 100 (preferred), C 300, D 200 and E 20 (in a class below ordinary). Collateral pays A 250, C 150 and D 200, and there's 51 of cash. B and C stand behind A, D stands behind B and C, and E was sent 20. The run is right, but once its payments are entered, 3.23 is said to be missing. Never missing one would take trying every cut, or a rule for handovers under which no share falls as the funds grow.
 
 ## Rules that must always hold
 A payee is a creditor or a general cost. Rules 3 to 10 are about the shares, which are worked out after any cut, and take back nothing that was sent.
@@ -58,5 +58,5 @@ On later distributions:
 - What a creditor was sent counts first against the payable part of its share, and then against its reserve.
 - An estate is refused if a payee was sent more than it's owed with every dispute upheld, or if cutting all the general funds isn't enough.
 - It's also refused if a junior is ahead, while one whom it stands behind, directly or through others, is whole neither by what it was sent nor by its share before handovers. That's so even if it's ahead by a cent, or was rightly paid at the time.
-- Only the first mistake is reported, in the order of README.md's list.
+- Only the first mistake in what was sent is reported: a wrong entry, then a payee who was sent too much, then a missing sum, and then a junior who's ahead.
 - The costs of a sale that its asset bears are never entered as sent, so TOTALS always has them under "Costs".
