@@ -1,12 +1,13 @@
 # Notes
 
 ## Open questions
-1. **Should a deeper cut be allowed to raise a share?** In rare tangles the rounds give a creditor less as the funds grow, so a cut can be enough although a deeper one isn't. The search allows for that, but can miss a cut at which such a share is just turning. It then takes a deeper cut or refuses, which can break rule 12. A is owed 500, B 100 (preferred), C 300, D 200 and E 20 (in a class below ordinary). Collateral pays A 250, C 150 and D 200, and there's 51 of cash. B and C stand behind A, D stands behind B and C, and E was sent 20. The run is right, but once its payments are entered, 3.23 is said to be missing. Never missing one would take trying every cut, or a rule for handovers under which no share falls as the funds grow.
+1. **Should a lower class be paid while a declared rate holds a higher one short?** The ticket leaves the other classes' dividends as they were, but SPEC.md and rule 3 give a lower class nothing until every higher one is paid or reserved for in full. Rule 3 is kept. With 130,000 of cash, a fee of 10,000, preferred claims of 20,000, ordinary ones of 300,000 and 50 declared for the preferred class, that class gets 10,000, the ordinary class gets nothing, and 110,000 is kept back. By the ticket alone, the ordinary class would get 100,000.
+2. **Is there a surplus when 100 is declared and every claim is met?** The ticket keeps back "the rest", which "isn't a surplus". So that money is kept back too, and goes to the company only once `declared` is taken out.
 
 ## Rules that must always hold
 A payee is a creditor or a general cost. Rules 3 to 10 are about the shares, which are worked out after any cut, and take back nothing that was sent.
 
-1. What was sent, new payments, costs and reserves equal the proceeds to the cent.
+1. What was sent, new payments, costs, reserves and what's kept back equal the proceeds to the cent.
 2. Nobody recovers more in all than their claim, however many assets secure it.
 3. A lower class gets no general funds until every higher class is paid or fully reserved for.
 4. Creditors in one class get the same cents on the dollar, to within a cent.
@@ -17,7 +18,8 @@ A payee is a creditor or a general cost. Rules 3 to 10 are about the shares, whi
 9. A creditor who stands behind nobody is never paid less now than it would be in an estate with no agreements.
 10. Standing behind one more creditor, who's whole without any handover and stands behind nobody, changes nobody's total of payment and reserve.
 11. Nobody who's ahead gets new money, paid or reserved.
-12. Send what a run says, enter that, and run it again. Odd cents aside, no creditor or cost is due more, and the reserves are the same.
+12. Send what a run says, enter that, and run it again. Odd cents aside, no creditor or cost is due more, and the reserves are the same. The owner excepts the rare tangles of agreements in which the search misses the least cut, so long as README.md gives that limit.
+13. Odd cents aside, no claim in the declared class has a dividend above the declared rate.
 
 ## Other rules
 SPEC.md names no country's law. The owner has settled these seven points:
@@ -54,9 +56,19 @@ On later distributions:
 
 - A payee's share is its payment plus its reserve, by the rules above. One who was sent more is ahead by the difference, and keeps it.
 - All shares are worked out as if the general funds were cut by the least sum that covers all that's ahead, measured against the shares after that cut. Collateral and set-off don't change.
+- The rounds stand, and not every cut need be tried.
 - Where there's a cut, a payee's share can be odd cents above what the tables of classes, claims and handovers give it, and the cut deeper to pay for them. A payee keeps a cent that rounding gave it at a deeper cut that was tried. Cents that are still left go to those who'd get them with one cent less cut, seniors before their juniors.
 - What a creditor was sent counts first against the payable part of its share, and then against its reserve.
 - An estate is refused if a payee was sent more than it's owed with every dispute upheld, or if cutting all the general funds isn't enough.
 - It's also refused if a junior is ahead, while one whom it stands behind, directly or through others, is whole neither by what it was sent nor by its share before handovers. That's so even if it's ahead by a cent, or was rightly paid at the time.
 - Only the first mistake in what was sent is reported: a wrong entry, then a payee who was sent too much, then a missing sum, and then a junior who's ahead.
 - The costs of a sale that its asset bears are never entered as sent, so TOTALS always has them under "Costs".
+
+On a declared dividend:
+
+- The declared class gets the lesser of what would reach it and the declared rate on all that it's owed, rounded up to a cent. That's after set-off and collateral, with every dispute upheld, and counts from the start of the liquidation. It's shared, reserved for and handed over as usual.
+- While that leaves the class short, lower classes get nothing. If it doesn't, as when 100 is declared or the class is owed nothing, they get what they would with nothing declared.
+- All the general funds that no cost or class gets are kept back. They're reserved for nobody, and there's no surplus.
+- What's kept back bears a cut first. If it covers all that's ahead, no share changes, even by an odd cent.
+- The class shows the rate that it gets, so rounding up can put a class that's owed under 100.00 above the declared rate.
+- `kept_back` is 0.00 if nothing is declared. The report has the row "Kept back" just where something is declared, even if it's 0.00.
