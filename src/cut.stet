@@ -74,7 +74,7 @@ fn keeping_odd_cents(
 }
 
 // A junior's share may fall and rise again between two cuts, and that's looked for unless they're
-// within this part of the funds. A finer search takes longer. NOTES.md says what this one misses.
+// within this part of the funds. A finer search takes longer. README.md says what this one misses.
 const finest_part = 64
 
 // In a tangle of agreements, a deeper cut can raise a junior's share by more than odd cents. So a
