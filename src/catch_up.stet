@@ -63,6 +63,7 @@ pub fn least_cut(opened: Books, cover: Cover, demands: [Demand], rank_count: Siz
   free = cover.spare.sum(spare => spare)
   cut.least(
     free,
+    0,
     payees,
     amount => shares_of(free - amount, opened, secured, demands, rank_count),
   ) catch missing {

@@ -22,14 +22,24 @@ pub data Payees {
 // A cut that was tried, the share that each payee would have, and what that would leave in hand.
 data Trial { cut: Amount, shares: List<Amount>, left: Money }
 
-// `shares_after` gives each payee's share after a cut of up to `funds`.
-pub fn least(funds: Amount, payees: Payees, shares_after: fn(Amount) -> List<Amount>) -> Cut {
+// `shares_after` gives each payee's share after a cut of up to `funds`. The part of them that's
+// `withheld` is in nobody's share, so a cut that's no deeper than that changes none.
+pub fn least(
+  funds: Amount,
+  withheld: Amount,
+  payees: Payees,
+  shares_after: fn(Amount) -> List<Amount>,
+) -> Cut {
   claim if succeeds { result.odd_cents.size == payees.sent.size }
 
   uncut = shares_after(0)
-  in_hand = Money(uncut.sum(share => share)) - payees.sent.sum(amount => amount)
+  in_hand = Money(uncut.sum(share => share)) + withheld - payees.sent.sum(amount => amount)
   var too_small = payees.trial(in_hand, 0, uncut)
-  if too_small.left >= 0 { return Cut.nothing(payees.sent.size) }
+
+  // If what's withheld covers all that's ahead, the cut is just that sum.
+  if too_small.left >= 0 {
+    return Cut { ..Cut.nothing(payees.sent.size), amount: withheld - too_small.left }
+  }
 
   // The gap up to the last of these is halved, until it's a cent or has no cut that's enough.
   var deeper: List<Trial> = [payees.trial(in_hand, funds, shares_after(funds))]

@@ -2,11 +2,16 @@ import random
 import ./money { pro_rata }
 
 // Returns the cut, and each share with its odd cents, where all the claims are in one class.
-fn in_one_class(funds: Amount, claims: [Amount], sent: [Amount]) -> (Amount, List<Amount>) {
+fn in_one_class(
+  funds: Amount,
+  claims: [Amount],
+  sent: [Amount],
+  withheld: Amount = 0,
+) -> (Amount, List<Amount>) {
   order = List.filled_by(claims.size, at => Size(at))
   payees = Payees { sent: copy sent, order, juniors: [], rounding: Money.units(claims.size) }
-  found = least(funds, payees, cut => pro_rata(funds - cut, claims))
-  plain = pro_rata(funds - found.amount, claims)
+  found = least(funds, withheld, payees, cut => pro_rata(funds - max(cut, withheld), claims))
+  plain = pro_rata(funds - max(found.amount, withheld), claims)
   (found.amount, List.filled_by(claims.size, at => plain[at] + found.odd_cents[at]))
 }
 
@@ -16,6 +21,14 @@ test "nothing is cut while nobody is ahead" {
 
 test "the cut covers what's ahead of the shares after it" {
   expect in_one_class(100, [100, 100], [60, 0]) == (19.99, [40.01, 40])
+}
+
+test "what's withheld bears a cut before any share does" {
+  expect in_one_class(100, [100, 100], [30, 0], withheld: 40) == (0, [30, 30])
+  expect in_one_class(100, [100, 100], [45, 0], withheld: 40) == (15, [30, 30])
+  expect in_one_class(100, [100, 100], [70, 0], withheld: 40) == (40, [30, 30])
+  expect in_one_class(100, [100, 100], [80, 0], withheld: 40) == (59.99, [20.01, 20])
+  expect in_one_class(100, [100, 100], [70, 45], withheld: 40) fails Missing { amount: 15 }
 }
 
 test "what cutting all the funds doesn't cover is missing" {
