@@ -3,6 +3,9 @@
 pub type Money = Decimal(2)
 pub type Amount = Money where it >= 0, "can't be negative"
 
+// In cents on the dollar.
+pub type Rate = Decimal(2) where 0 <= it <= 100, "has to be from 0 to 100"
+
 pub fn show(amount: Money) -> Text { amount.text().with_commas() }
 
 // In cents, and exact however large.
@@ -47,6 +50,11 @@ pub fn fraction(amount: Amount, portion: Amount, whole: Amount) -> Amount {
 
   if whole == 0 { return 0 }
   Money(amount).mul_div(portion.units, whole.units, :down) else never
+}
+
+// What a rate comes to on an amount, rounded up.
+pub fn at_rate(owed: Amount, rate: Rate) -> Amount {
+  Money(owed).mul_div(rate.units, Rate(100).units, :up) else never
 }
 
 // Whether a demand gets its due from a fund, when the demands add up to `whole`: all of it if

@@ -1,5 +1,5 @@
 // Pays the general funds down the ranking of classes.
-import ./money { Amount, at_one_rate, pro_rata, total }
+import ./money { Amount, Money, Rate, at_one_rate, at_rate, pro_rata, total }
 
 // What one claim asks of the general funds. Rank 0 is the highest.
 pub data Demand { rank: Size, amount: Amount }
@@ -55,6 +55,20 @@ pub fn pay_by_rank(fund: Amount, demands: [Demand], rank_count: Size) -> Dividen
   }
 
   Dividends { shares, left }
+}
+
+// The most that one class may get.
+pub data Limit { rank: Size, rate: Rate }
+
+// The part of a fund that no class may have. Once it's taken off, `pay_by_rank` keeps to the limit.
+pub fn beyond_limit(fund: Amount, demands: [Demand], limit: Limit) -> Amount {
+  above = demands.sum(demand => if demand.rank < limit.rank { demand.amount } else { Amount(0) })
+  owed = demands.sum(demand => if demand.rank == limit.rank { demand.amount } else { Amount(0) })
+  allowed = at_rate(owed, limit.rate)
+
+  // While the limit leaves its class short, no lower class may have anything.
+  most = if allowed < owed { above + allowed } else { demands.sum(demand => demand.amount) }
+  max(Money(fund) - most, 0)
 }
 
 fn added(a: [Amount], b: [Amount]) -> List<Amount> {
