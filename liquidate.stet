@@ -28,9 +28,11 @@ pub type Claim = estate.Claim
 pub type Debt = estate.Debt
 pub type Agreement = estate.Agreement
 pub type Sent = estate.Sent
+pub type Declared = estate.Declared
 pub type Name = estate.Name
 pub type Amount = money.Amount
 pub type Money = money.Money
+pub type Rate = money.Rate
 
 // What comes back.
 pub type Distribution = distribution.Distribution

@@ -3,6 +3,7 @@ import ./estate { Asset, Cost, Estate, Name, amount_for, key_of, name_key, ordin
 import ./money { Amount, Money, show, total }
 import ./set_off { Mutual, are_separate }
 import ./subordination { Pair, Queue }
+import ./waterfall { Limit }
 
 pub type Kind = class | asset | claim | creditor | cost
 
@@ -54,6 +55,7 @@ pub type Books {
   pub readonly costs: List<Cost>,  // those that fall on the general funds
   pub readonly sent_to_costs: List<Amount>,
   pub readonly sent_to_creditors: List<Amount>,
+  pub readonly limit: Limit?,  // if a dividend is declared
 }
   claim @mutual.size == @creditors.size and @queue.creditor_count() == @creditors.size
   claim lists_claims(@mutual, @entries) and are_separate(@mutual)
@@ -192,6 +194,11 @@ pub fn open(estate: Estate) -> Books {
   queue = queue_of(estate, creditors)
   costs = estate.general_costs()
   (sent_to_costs, sent_to_creditors) = sent_by_payee(estate, costs, creditors)
+  var limit: Limit? = none
+  if estate.declared is some(declared) {
+    limit = Limit { rank: classes.find(:class, declared.class), rate: declared.cents_on_the_dollar }
+  }
+
   Books {
     creditors: creditors.names,
     entries,
@@ -201,6 +208,7 @@ pub fn open(estate: Estate) -> Books {
     costs,
     sent_to_costs,
     sent_to_creditors,
+    limit,
   }
 }
 

@@ -26,8 +26,15 @@ pub fn Balance.new(share: Amount, payable: Amount, sent: Amount) -> Balance {
   }
 }
 
-// The payees are the general costs, and then the creditors.
-pub fn least_cut(opened: Books, cover: Cover, demands: [Demand], rank_count: Size) -> Cut {
+// The payees are the general costs, and then the creditors. What's `withheld` of the general funds
+// bears the cut first.
+pub fn least_cut(
+  opened: Books,
+  cover: Cover,
+  withheld: Amount,
+  demands: [Demand],
+  rank_count: Size,
+) -> Cut {
   claim if succeeds {
     result.odd_cents.size == opened.costs.size + opened.creditors.size
   }
@@ -63,9 +70,9 @@ pub fn least_cut(opened: Books, cover: Cover, demands: [Demand], rank_count: Siz
   free = cover.spare.sum(spare => spare)
   cut.least(
     free,
-    0,
+    withheld,
     payees,
-    amount => shares_of(free - amount, opened, secured, demands, rank_count),
+    amount => shares_of(free - max(amount, withheld), opened, secured, demands, rank_count),
   ) catch missing {
     fail Problem.money_missing(missing.amount)
   }

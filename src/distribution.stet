@@ -4,8 +4,8 @@ import ./books { Books, are_distinct, are_holders_of, is_queue_of, lists_claims 
 import ./catch_up { Balance }
 import ./collateral { Cover, Pledge, Security, drawn_by, drawn_from, holders_on }
 import ./cut { Cut }
-import ./estate { Asset, Estate, same_name }
-import ./money { Amount, at_one_rate, is_share, pro_rata, total }
+import ./estate { Asset, Declared, Estate, same_name }
+import ./money { Amount, Money, at_one_rate, is_share, pro_rata, total }
 import ./payments { CreditorLine, are_final, sum_for }
 import ./reserves { Allotment, ClaimLine, Standing }
 import ./set_off
@@ -26,6 +26,10 @@ pub data Distribution {
   handovers: List<Handover>,  // under agreements, with positions in `creditors`
   creditors: List<CreditorLine>,
   surplus: Amount,  // what's paid back to the company once every cost and claim is met
+
+  // A distribution that was saved without these opens.
+  declared: Declared? = none,  // as it was entered
+  kept_back: Amount = 0,       // if so, the general funds that nobody gets, and there's no surplus
 }
 
 pub Distribution is Json
@@ -302,8 +306,11 @@ pub fn distribute(estate: Estate) -> Distribution {
     amount: cover.shortfalls[at],
   })
 
-  cut = catch_up.least_cut(opened, cover, demands, estate.ranking.size)
-  free = cover.spare.sum(spare => spare) - cut.amount
+  funds = cover.spare.sum(spare => spare)
+  withheld = withheld_from(funds, opened, demands)
+  cut = catch_up.least_cut(opened, cover, withheld, demands, estate.ranking.size)
+  kept_back: Amount = max(Money(withheld) - cut.amount, 0)
+  free = funds - cut.amount - kept_back
   to_costs = pro_rata(free, opened.costs.map(cost => cost.amount))
   odd_for_costs = cut.odd_cents[..to_costs.size]
   odd_for_creditors = cut.odd_cents[to_costs.size..]
@@ -362,7 +369,16 @@ pub fn distribute(estate: Estate) -> Distribution {
     handovers: settled.handovers,
     creditors: settled.creditors,
     surplus: dividends.left,
+    declared: estate.declared,
+    kept_back,
   }
+}
+
+// What a declared dividend would keep back of the general funds, if nobody were ahead.
+fn withheld_from(funds: Amount, opened: Books, demands: [Demand]) -> Amount {
+  limit = opened.limit else return 0
+  after_costs = max(Money(funds) - opened.costs.sum(cost => cost.amount), 0)
+  waterfall.beyond_limit(after_costs, demands, limit)
 }
 
 // The costs are those that were entered, and then the losses on sales. None is overpaid.

@@ -1,7 +1,7 @@
 // What the liquidator enters. Everything here refers to everything else by name.
 import json { Json }
 import unicode
-import ./money { Amount }
+import ./money { Amount, Rate }
 
 // A name goes into the report, where a line break in it could pass for a line of figures.
 pub type Name = Text where is_name(it), "can't be blank or hold control characters"
@@ -44,6 +44,7 @@ pub data Estate {
   debts_to_company: List<Debt> = [],
   agreements: List<Agreement> = [],
   sent: List<Sent> = [],
+  declared: Declared? = none,
 }
 
 pub Estate is Json
@@ -174,3 +175,6 @@ pub data Agreement { creditor: Name, stands_behind: Name }
 
 // Money that has already gone out, to either a creditor or a general cost.
 pub data Sent { creditor: Name? = none, cost: Name? = none, amount: Amount }
+
+// The most that one class is to have had, counting from the start of the liquidation.
+pub data Declared { class: Name, cents_on_the_dollar: Rate }

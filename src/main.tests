@@ -201,3 +201,46 @@ test "a mistake in what was sent is a mistake in the estate" with scenarios {
     )
   })
 }
+
+const estate_e = `
+  "company": "E",
+  "ranking": ["preferred", "ordinary"],
+  "assets": [{"name": "Cash", "proceeds": 130000}],
+  "costs": [{"name": "Fee", "amount": 10000}],
+  "claims": [
+    {"id": "wages", "creditor": "Staff", "amount": 20000, "class": "preferred"},
+    {"id": "a", "creditor": "A", "amount": 100000},
+    {"id": "b", "creditor": "B", "amount": 200000}
+  ]
+  `
+
+fn declaring(fields: Str) -> Text { `{"declared": {` + fields + "}," + estate_e + "}" }
+
+test "a distribution that was saved before anything could be declared still opens" {
+  found = liquidate.distribute(json.decode<Estate>(bakery))
+  saved = json.encode(found).replace(`,"kept_back":0.00`, "")
+  expect not saved.contains("kept_back") and not saved.contains("declared")
+  expect json.decode<liquidate.Distribution>(saved) == found
+}
+
+test "a mistake in what's declared is a mistake in the estate" with scenarios {
+  with_tool(() => {
+    for rate in ["100.01", "-1"] {
+      expect_refusal(
+        declaring(`"class": "ordinary", "cents_on_the_dollar": ` + rate),
+        `"declared.cents_on_the_dollar": has to be from 0 to 100`,
+      )
+    }
+
+    expect_refusal(
+      declaring(`"class": "ordinary", "cents_on_the_dollar": 12.345`),
+      `"declared.cents_on_the_dollar": must have at most 2 digits after the point`,
+    )
+    expect_refusal(declaring(`"class": "ordinary"`), `"declared.cents_on_the_dollar": is needed`)
+    expect_refusal(declaring(`"cents_on_the_dollar": 25`), `"declared.class": is needed`)
+    expect_refusal(
+      declaring(`"class": "wages", "cents_on_the_dollar": 25`),
+      `there's no class named "wages"`,
+    )
+  })
+}
