@@ -223,6 +223,43 @@ test "a distribution that was saved before anything could be declared still open
   expect json.decode<liquidate.Distribution>(saved) == found
 }
 
+test "the totals show what's kept back wherever a dividend is declared" with scenarios {
+  with_tool(() => {
+    at_25 = declaring(`"class": "ordinary", "cents_on_the_dollar": 25`)
+    expect run_command("", input: at_25).stdout.ends_with("""
+      TOTALS                      Amount
+      Costs                    10,000.00
+      Payments to creditors    95,000.00
+      Reserves                      0.00
+      Kept back                25,000.00
+      Surplus to the company        0.00
+      Proceeds                130,000.00
+
+      """)
+
+    at_40 = declaring(`"class": "ordinary", "cents_on_the_dollar": 40`)
+    reserves = "Reserves                      0.00\n"
+    undeclared = run_command("", input: "\{" + estate_e + "}").stdout
+    expect not undeclared.contains("Kept back") and undeclared.contains(reserves)
+    expect run_command("", input: at_40).stdout
+      == undeclared.replace(reserves, reserves + "Kept back                     0.00\n")
+
+    with_fee_sent = at_25.replace(`"costs"`, `"sent": [{"cost": "Fee", "amount": 10000}], "costs"`)
+    expect run_command("", input: with_fee_sent).stdout.contains(reserves + "Kept back  ")
+  })
+}
+
+test "the JSON always has what's kept back" with scenarios {
+  with_tool(() => {
+    at_25 = declaring(`"class": "ordinary", "cents_on_the_dollar": 25`)
+    printed = run_command("--json", input: at_25).stdout
+    expect printed.contains(`"kept_back": 25000.00`)
+    expect json.decode<liquidate.Distribution>(printed)
+      == liquidate.distribute(json.decode<Estate>(at_25))
+    expect run_command("--json bakery.json").stdout.contains(`"kept_back": 0.00`)
+  })
+}
+
 test "a mistake in what's declared is a mistake in the estate" with scenarios {
   with_tool(() => {
     for rate in ["100.01", "-1"] {

@@ -143,6 +143,7 @@ fn totals(found: Distribution) -> Text {
     ["Surplus to the company", show(found.surplus)],
     ["Proceeds", show(found.proceeds)],
   ]
+  if found.declared is not none { rows.insert(3, ["Kept back", show(found.kept_back)]) }
   if already_sent(found) > 0 { rows.insert(0, ["Already sent", show(already_sent(found))]) }
   section(["TOTALS", "Amount"], rows)
 }
