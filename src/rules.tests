@@ -3,8 +3,8 @@
 import graph
 import random { Rng }
 import ./distribution { Distribution, distribute }
-import ./estate { Agreement, Asset, Claim, Cost, Debt, Estate, Name, Sent }
-import ./money { Amount, Money }
+import ./estate { Agreement, Asset, Claim, Cost, Debt, Declared, Estate, Name, Sent }
+import ./money { Amount, Money, Rate }
 
 const ranking: List<Name> = ["wages", "tax", "ordinary", "deferred"]
 
@@ -77,6 +77,24 @@ fn some_estate(seed: u64) -> Estate {
   made
 }
 
+fn some_declared(edit rng: Rng) -> Declared {
+  class = if rng.below(2) == 0 { ranking[2] } else { ranking[rng.below(4)] }
+  hundredths = [0, 9_999, 10_000, rng.below(2_000), rng.below(10_000), rng.below(10_000)]
+  Declared { class, cents_on_the_dollar: Rate.units(hundredths[rng.below(6)]) }
+}
+
+// It has more cash, so that there's often something to keep back.
+fn some_declared_estate(seed: u64) -> Estate {
+  var made = some_estate(seed), rng = random.new(seed +% 2)
+  made.assets.push(Asset { name: "float", proceeds: some_amount(edit rng, 3000) })
+  Estate { ..made, declared: some_declared(edit rng) }
+}
+
+// A test that calls this runs on each of the two.
+fn either_estate(seed: u64) -> Estate {
+  if each(false, true) { some_declared_estate(seed) } else { some_estate(seed) }
+}
+
 // What a creditor is still short of, if all that it claims is upheld.
 fn Distribution.short(self, name: Str) -> Money {
   line = @creditors.first_where(each => each.name == name) else panic("it's a creditor")
@@ -84,11 +102,12 @@ fn Distribution.short(self, name: Str) -> Money {
 }
 
 test "every cent is accounted for, and nobody gets more than they're owed" (seed: u64) {
-  entered = some_estate(seed)
+  entered = either_estate(seed)
   found = distribute(entered)
   costs = found.assets.sum(asset => asset.sale_costs) + found.costs.sum(cost => cost.paid)
   to_creditors = found.creditors.sum(line => line.paid + line.reserved)
-  expect costs + to_creditors + found.surplus == entered.assets.sum(asset => asset.proceeds)
+  expect costs + to_creditors + found.kept_back + found.surplus
+    == entered.assets.sum(asset => asset.proceeds)
   expect (found.classes + [found.secured]).sum(class => class.paid + class.reserved) == to_creditors
   expect found.pledges.sum(pledge => pledge.drawn) == found.assets.sum(asset => asset.to_secured)
 
@@ -105,7 +124,7 @@ test "every cent is accounted for, and nobody gets more than they're owed" (seed
 }
 
 test "classes are paid in order, after the costs, and each at one rate" (seed: u64) {
-  entered = some_estate(seed)
+  entered = either_estate(seed)
   found = distribute(entered)
   for at, line in found.claims {
     rank = ranking.find(entered.claims[at].class) else panic("it's in the ranking")
@@ -124,7 +143,7 @@ test "classes are paid in order, after the costs, and each at one rate" (seed: u
 }
 
 test "a junior keeps nothing while its senior is short, and nobody else is affected" (seed: u64) {
-  entered = some_estate(seed)
+  entered = either_estate(seed)
   found = distribute(entered)
   without = distribute(Estate { ..entered, agreements: [] })
   expect found.claims == without.claims
@@ -178,7 +197,7 @@ fn expect_nothing_taken_back(entered: Estate, verdicts: u64) {
 }
 
 test "however the disputes end, nobody has to give money back" (seed: u64, verdicts: u64) {
-  expect_nothing_taken_back(some_estate(seed), verdicts)
+  expect_nothing_taken_back(either_estate(seed), verdicts)
 }
 
 // Few random estates are solvent, so this one gets the cash that it lacks, and a little more.
@@ -208,7 +227,7 @@ test "however the disputes end, a debt is within the two figures shown" (seed: u
 }
 
 test "if every dispute is upheld, each reserve is exactly enough" (seed: u64) {
-  entered = some_estate(seed)
+  entered = either_estate(seed)
   upheld = Estate { ..entered, claims: entered.claims.map(each => Claim { ..each, disputed: 0 }) }
   expect distribute(upheld).creditors.map(line => line.paid)
     == distribute(entered).creditors.map(line => Amount(line.paid + line.reserved))
@@ -226,7 +245,7 @@ fn Estate.seniors_of(self, name: Str) -> List<Text> {
 fn Distribution.totals(self) -> List<Money> { @creditors.map(line => line.paid + line.reserved) }
 
 test "standing behind one more creditor who's whole changes nobody's total" (seed: u64) {
-  var entered = some_estate(seed)
+  var entered = either_estate(seed)
   entered.claims.push(Claim { id: "mortgage", creditor: "bank", amount: 100 })
   entered.assets.push(Asset { name: "building", proceeds: 100, secures: ["mortgage"] })
   found = distribute(entered)
@@ -252,7 +271,7 @@ fn Distribution.could_be_short(self, name: Str) -> Money {
 }
 
 test "everyone is paid its own money and its shares, less what its seniors could lack" (seed: u64) {
-  entered = some_estate(seed)
+  entered = either_estate(seed)
   alone = distribute(Estate { ..entered, agreements: [] })
   short_if_upheld =
     Map.of(alone.creditors, line => (line.name, (line.claimed - line.set_off - line.paid).units))
@@ -383,13 +402,19 @@ fn Estate.after_paying(self, found: Distribution) -> Estate {
 }
 
 // An earlier distribution knew nothing of some claims and costs, and may have had less money or
-// another ranking. Some of its payments were then made only in part.
+// another ranking. Some of its payments were then made only in part. A test that calls this runs
+// with nothing declared, and again with a dividend that may have been another before.
 fn some_later_estate(seed: u64) -> Estate {
   var entered = some_estate(seed), rng = random.new(seed +% 1)
   for at, edit cost in entered.costs { cost.name = "fee {at}" }
   entered.assets.push(Asset { name: "cash", proceeds: some_amount(edit rng, 2000) })
 
   var earlier = copy entered
+  if each(false, true) {
+    entered.declared = some_declared(edit rng)
+    earlier.declared = [none, entered.declared, some(some_declared(edit rng))][rng.below(3)]
+  }
+
   if rng.below(4) == 0 { _ = earlier.assets.pop() }
   if rng.below(4) == 0 { rng.shuffle(edit earlier.ranking) }
   earlier.costs.retain(_ => rng.below(3) > 0)
@@ -432,6 +457,7 @@ test "with what was sent, every cent is accounted for, and nobody gets too much"
   expect entered.sent.sum(each => each.amount)
       + found.payees().sum(each => each.paid + each.reserved)
       + found.assets.sum(asset => asset.sale_costs)
+      + found.kept_back
       + found.surplus
     == entered.assets.sum(asset => asset.proceeds)
 
@@ -548,4 +574,49 @@ test "a cut's odd cents aside, the shares are those that the tables show" (seed:
     share = line.sent + line.paid + line.reserved - line.ahead
     expect 0 <= share - (own + received - given) <= found.odd_cents_of_a_cut()
   }
+}
+
+test "a declared class gets the lesser of its rate and what it would have got" (seed: u64) {
+  entered = some_declared_estate(seed)
+  declared = entered.declared else panic("it's declared")
+  rank = ranking.find(declared.class) else panic("it's in the ranking")
+  found = distribute(entered)
+  without = distribute(Estate { ..entered, declared: none })
+  expect found.costs == without.costs and found.assets == without.assets
+  expect found.pledges == without.pledges and found.surplus == 0
+
+  owed = without.classes[rank].owed.units
+  limit = (owed * declared.cents_on_the_dollar.units).ceil_div(10_000)
+  got = found.classes[rank].paid + found.classes[rank].reserved
+  expect got.units
+    == min(limit, (without.classes[rank].paid + without.classes[rank].reserved).units)
+
+  for at, line in found.claims {
+    if line.rank < rank or got.units == owed {
+      expect line == without.claims[at]
+    } else if line.rank > rank {
+      expect line.dividend.total() == 0
+    }
+  }
+}
+
+test "whatever was sent, no claim's dividend is two cents above the declared rate" (seed: u64) {
+  entered = some_later_estate(seed)
+  declared = entered.declared else return
+  found = distribute(entered) catch _ { return }
+  for at, line in found.claims {
+    if entered.claims[at].class != declared.class { continue }
+    expect (line.dividend.total().units - 2) * 10_000
+      < line.unsecured().units * declared.cents_on_the_dollar.units
+  }
+}
+
+test "while anything is kept back, what was sent changes nobody's share" (seed: u64) {
+  entered = some_later_estate(seed)
+  found = distribute(entered) catch _ { return }
+  if found.kept_back == 0 { return }
+  unsent = distribute(Estate { ..entered, sent: [] })
+  expect found.kept_back == unsent.kept_back - found.payees().sum(each => each.ahead)
+  expect found.payees().map(each => each.sent + each.paid + each.reserved - each.ahead)
+    == unsent.payees().map(each => each.paid + each.reserved)
 }
