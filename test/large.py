@@ -138,6 +138,23 @@ def later_with_largest_amounts():
     return {**largest_amounts(), "agreements": [], "sent": sent}
 
 
+def declaring(rate, estate):
+    return {**estate, "declared": {"class": "ordinary", "cents_on_the_dollar": rate}}
+
+
+def declared_for_retailer():
+    return declaring(7.5, retailer())
+
+
+def declared_below_what_was_sent():
+    """What's kept back doesn't cover all that's ahead, so the shares are cut too."""
+    return declaring(5, later_retailer())
+
+
+def declared_with_largest_amounts():
+    return declaring(12.34, largest_amounts())
+
+
 def distributed(title, text):
     started = time.monotonic()
     run = subprocess.run(
@@ -160,13 +177,17 @@ for make in [
     later_in_blocks,
     largest_amounts,
     later_with_largest_amounts,
+    declared_for_retailer,
+    declared_below_what_was_sent,
+    declared_with_largest_amounts,
 ]:
     estate = {"company": "Co", **make()}
     text = json.dumps(estate).encode()
     found = distributed(make.__name__, text)
     creditors = found["creditors"]
     spent = found["surplus"] + sum(each["sent"] + each["paid"] + each["reserved"] for each in creditors)
-    assert spent == sum(each["proceeds"] for each in estate["assets"])
+    assert spent + found["kept_back"] == sum(each["proceeds"] for each in estate["assets"])
+    assert (found["kept_back"] > 0) == ("declared" in estate and "sent" not in estate)
     for each in creditors:
         new_money = each["paid"] + each["reserved"]
         assert each["set_off"] + each["sent"] + new_money <= each["claimed"]
