@@ -109,6 +109,17 @@ pub spec fn are_sent_to(
     and total(to_costs) + total(to_creditors) == estate.sent.sum(each => each.amount.units)
 }
 
+// Whether there's a limit just if a dividend is declared, with its class and its rate.
+pub spec fn is_limit_of(estate: Estate, limit: Limit?) -> Bool {
+  match (estate.declared, limit) {
+    (some(declared), some(its)) => its.rate == declared.cents_on_the_dollar
+      and its.rank < estate.ranking.size
+      and same_name(estate.ranking[its.rank], declared.class)
+    (none, none) => true
+    else => false
+  }
+}
+
 pub fn open(estate: Estate) -> Books {
   claim if succeeds {
     result.entries.size == estate.claims.size and every at, entry in result.entries {
@@ -138,6 +149,8 @@ pub fn open(estate: Estate) -> Books {
       estate, result.costs, result.sent_to_costs, result.creditors, result.sent_to_creditors,
     )
   }
+
+  claim if succeeds { is_limit_of(estate, result.limit) }
 
   // So each name has just one position.
   claim if succeeds { are_distinct(result.creditors) }

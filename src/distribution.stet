@@ -5,12 +5,12 @@ import ./catch_up { Balance }
 import ./collateral { Cover, Pledge, Security, drawn_by, drawn_from, holders_on }
 import ./cut { Cut }
 import ./estate { Asset, Declared, Estate, same_name }
-import ./money { Amount, Money, at_one_rate, is_share, pro_rata, total }
+import ./money { Amount, Money, Rate, at_one_rate, cents_at, is_share, pro_rata, total }
 import ./payments { CreditorLine, are_final, sum_for }
 import ./reserves { Allotment, ClaimLine, Standing }
 import ./set_off
 import ./subordination { Handover, gained_by }
-import ./waterfall { Demand }
+import ./waterfall { Demand, Limit, are_shares_of, owed_above, owed_in }
 
 part distribution_lemmas
 
@@ -65,10 +65,12 @@ pub data ClassLine {
 
 // Fails with a `books.Problem` if the estate contradicts itself.
 pub fn distribute(estate: Estate) -> Distribution {
-  // What was sent, new payments, costs and reserves equal the proceeds to the cent.
+  // What was sent, new payments, costs, reserves and what's kept back equal the proceeds to the
+  // cent.
   claim if succeeds {
     estate.sent.sum(each => each.amount.units)
         + result.creditors.sum(each => each.paid.units + each.reserved.units)
+        + result.kept_back.units
         + result.surplus.units
         + result.assets.sum(asset => asset.sale_costs.units)
         + result.costs.sum(cost => cost.paid.units)
@@ -233,6 +235,27 @@ pub fn distribute(estate: Estate) -> Distribution {
     }
   }
 
+  // Money is kept back only where a dividend is declared, and then there's no surplus.
+  claim if succeeds {
+    result.declared == estate.declared
+      and if estate.declared is none { result.kept_back == 0 } else { result.surplus == 0 }
+  }
+
+  // Nothing is kept back while a cost is short.
+  claim if succeeds and result.kept_back > 0 {
+    every cost in result.costs { cost.share() == cost.amount.units }
+  }
+
+  // No claim in the declared class gets more than the declared rate, and nothing is kept back while
+  // one gets less, or while a higher class is short.
+  claim if succeeds and estate.declared is some(declared) {
+    every rank, class in estate.ranking {
+      if same_name(class, declared.class) {
+        keep_to_rate(result.claims, rank, declared.cents_on_the_dollar, result.kept_back)
+      }
+    }
+  }
+
   // One who agreed to stand behind another gets nothing while that one is short.
   claim if succeeds {
     every junior in result.creditors {
@@ -336,7 +359,20 @@ pub fn distribute(estate: Estate) -> Distribution {
     == estate.assets.sum(asset => asset.proceeds.units)
       - estate.assets.sum(asset => sale_costs_paid(asset).units)
   prove total(cover.spare)
-    == cut.amount.units + total(to_costs) + total(dividends.shares) + dividends.left.units
+    == cut.amount.units
+      + kept_back.units
+      + total(to_costs)
+      + total(dividends.shares)
+      + dividends.left.units
+  spec to_classes = free.units - total(to_costs)
+  prove if opened.limit is some(limit) {
+    dividends.left == 0 and keep_to_rate(claims, limit.rank, limit.rate, kept_back)
+  } by {
+    if opened.limit is some(limit) {
+      within_limit(limit, to_classes, kept_back, demands, dividends.shares, claims)
+    }
+  }
+
   proof claims_by_name(estate, opened.creditors, claims)
   proof set_offs_by_creditor(opened, amounts, owed, claims)
   proof agreements_by_name(estate, opened)
@@ -376,9 +412,28 @@ pub fn distribute(estate: Estate) -> Distribution {
 
 // What a declared dividend would keep back of the general funds, if nobody were ahead.
 fn withheld_from(funds: Amount, opened: Books, demands: [Demand]) -> Amount {
+  claim result.units == match opened.limit {
+    some(limit) =>
+      max(funds.units - opened.costs.sum(cost => cost.amount.units) - limit.most_for(demands), 0)
+    none => 0
+  }
+
   limit = opened.limit else return 0
   after_costs = max(Money(funds) - opened.costs.sum(cost => cost.amount), 0)
   waterfall.beyond_limit(after_costs, demands, limit)
+}
+
+// A class's dividend is rounded up, and then each share of it is rounded, so a claim's may be under
+// two cents above the rate, or under one cent below it.
+spec fn keep_to_rate(claims: [ClaimLine], rank: Int, rate: Rate, kept_back: Amount) -> Bool {
+  opaque
+  every line in claims {
+    dividend = line.dividend.paid.units + line.dividend.reserved.units
+    exact = line.shortfall() * rate.units
+    (if line.rank == rank { (dividend - 2) * 10_000 < exact })
+      and (if line.rank == rank and kept_back > 0 { (dividend + 1) * 10_000 > exact })
+      and (if (line.rank < rank or rate == 100) and kept_back > 0 { dividend == line.shortfall() })
+  }
 }
 
 // The costs are those that were entered, and then the losses on sales. None is overpaid.
@@ -396,11 +451,13 @@ spec fn CostLine.share(self) -> Int { @sent.units + @paid.units - @ahead.units }
 // Whether it can only be ahead by money that it was sent, and then gets no more.
 spec fn CostLine.is_balanced(self) -> Bool { @ahead <= @sent and (@ahead == 0 or @paid == 0) }
 
-// In cents, the general funds that went to no cost's share, no dividend and no surplus.
+// In cents, the general funds that are in no cost's share, dividend or surplus, and aren't kept
+// back.
 spec fn Distribution.cut(self) -> Int {
   @assets.sum(asset => asset.to_general_funds.units)
     - @costs.sum(cost => cost.share())
     - @claims.sum(line => line.dividend.paid.units + line.dividend.reserved.units)
+    - @kept_back.units
     - @surplus.units
 }
 

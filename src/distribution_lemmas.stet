@@ -158,3 +158,68 @@ proof fn shares_add_up(
       + creditors.sum(each => each.paid.units + each.reserved.units)
     == costs.sum(cost => cost.share()) + creditors.sum(each => each.share()) + ahead
 }
+
+// Where the classes share no more than a limit allows, its class keeps to its rate.
+proof fn within_limit(
+  limit: Limit,
+  fund: Int,
+  kept_back: Amount,
+  demands: [Demand],
+  shares: [Amount],
+  claims: [ClaimLine],
+) {
+  spec owed = owed_in(limit.rank, demands)
+  spec reaching = max(fund - owed_above(limit.rank, demands), 0)
+
+  require are_shares_of(fund, demands, shares)
+  require fund <= limit.most_for(demands) and (kept_back == 0 or fund == limit.most_for(demands))
+  require claims.size == demands.size and every at, line in claims {
+    line.rank == demands[at].rank
+      and line.shortfall() == demands[at].amount.units
+      and line.dividend.paid.units + line.dividend.reserved.units == shares[at].units
+  }
+
+  claim keep_to_rate(claims, limit.rank, limit.rate, kept_back)
+  claim fund <= demands.sum(demand => demand.amount.units)
+
+  prove owed_above(limit.rank, demands) + owed <= demands.sum(demand => demand.amount.units)
+  prove 0 <= cents_at(owed, limit.rate) <= owed
+  prove every at, demand in demands {
+    if demand.rank == limit.rank {
+      (shares[at].units - 2) * 10_000 < demand.amount.units * limit.rate.units
+        and (kept_back == 0
+          or (shares[at].units + 1) * 10_000 > demand.amount.units * limit.rate.units)
+    }
+  } by {
+    if demand.rank == limit.rank {
+      share_at_rate(shares[at].units, min(reaching, owed), demand.amount.units, owed, limit.rate)
+    }
+  }
+
+  prove every at, demand in demands {
+    if (demand.rank < limit.rank or limit.rate == 100) and kept_back > 0 {
+      shares[at] == demand.amount
+    }
+  } by {
+    prove owed_above(demand.rank, demands) + owed_in(demand.rank, demands)
+      <= demands.sum(each => each.amount.units)
+    prove if demand.rank < limit.rank {
+      owed_above(demand.rank, demands) + owed_in(demand.rank, demands)
+        <= owed_above(limit.rank, demands)
+    }
+  }
+}
+
+// A share of what a rate comes to on the whole is close to what it comes to on the one demand.
+proof fn share_at_rate(share: Int, fund: Int, demand: Int, whole: Int, rate: Rate) {
+  require 0 <= demand <= whole and 0 <= fund <= cents_at(whole, rate)
+  require is_share(share, fund, demand, whole)
+  claim (share - 2) * 10_000 < demand * rate.units
+  claim if fund == cents_at(whole, rate) { (share + 1) * 10_000 > demand * rate.units }
+
+  prove fund * 10_000 * demand <= (whole * rate.units + 9_999) * demand
+  prove if whole > 0 { (share - 2) * 10_000 * whole < demand * rate.units * whole }
+  prove if whole > 0 and fund == cents_at(whole, rate) {
+    (share + 1) * 10_000 * whole > demand * rate.units * whole
+  }
+}

@@ -54,8 +54,13 @@ pub fn fraction(amount: Amount, portion: Amount, whole: Amount) -> Amount {
 
 // What a rate comes to on an amount, rounded up.
 pub fn at_rate(owed: Amount, rate: Rate) -> Amount {
+  claim result.units == cents_at(owed.units, rate) and result <= owed
+
   Money(owed).mul_div(rate.units, Rate(100).units, :up) else never
 }
+
+// The same in cents, of which a rate's units are ten-thousandths.
+pub spec fn cents_at(owed: Int, rate: Rate) -> Int { (owed * rate.units + 9_999) / 10_000 }
 
 // Whether a demand gets its due from a fund, when the demands add up to `whole`: all of it if
 // there's enough, and otherwise less than a cent from its exact fraction.
