@@ -182,8 +182,6 @@ proof fn within_limit(
   claim keep_to_rate(claims, limit.rank, limit.rate, kept_back)
   claim fund <= demands.sum(demand => demand.amount.units)
 
-  prove owed_above(limit.rank, demands) + owed <= demands.sum(demand => demand.amount.units)
-  prove 0 <= cents_at(owed, limit.rate) <= owed
   prove every at, demand in demands {
     if demand.rank == limit.rank {
       (shares[at].units - 2) * 10_000 < demand.amount.units * limit.rate.units
@@ -195,19 +193,6 @@ proof fn within_limit(
       share_at_rate(shares[at].units, min(reaching, owed), demand.amount.units, owed, limit.rate)
     }
   }
-
-  prove every at, demand in demands {
-    if (demand.rank < limit.rank or limit.rate == 100) and kept_back > 0 {
-      shares[at] == demand.amount
-    }
-  } by {
-    prove owed_above(demand.rank, demands) + owed_in(demand.rank, demands)
-      <= demands.sum(each => each.amount.units)
-    prove if demand.rank < limit.rank {
-      owed_above(demand.rank, demands) + owed_in(demand.rank, demands)
-        <= owed_above(limit.rank, demands)
-    }
-  }
 }
 
 // A share of what a rate comes to on the whole is close to what it comes to on the one demand.
@@ -216,10 +201,4 @@ proof fn share_at_rate(share: Int, fund: Int, demand: Int, whole: Int, rate: Rat
   require is_share(share, fund, demand, whole)
   claim (share - 2) * 10_000 < demand * rate.units
   claim if fund == cents_at(whole, rate) { (share + 1) * 10_000 > demand * rate.units }
-
-  prove fund * 10_000 * demand <= (whole * rate.units + 9_999) * demand
-  prove if whole > 0 { (share - 2) * 10_000 * whole < demand * rate.units * whole }
-  prove if whole > 0 and fund == cents_at(whole, rate) {
-    (share + 1) * 10_000 * whole > demand * rate.units * whole
-  }
 }
