@@ -5,6 +5,8 @@ const bakery: [u8] = embed "../examples/bakery.json"
 const bakery_report: [u8] = embed "../examples/bakery.txt"
 const bakery_later: [u8] = embed "../examples/bakery_later.json"
 const bakery_later_report: [u8] = embed "../examples/bakery_later.txt"
+const bakery_declared: [u8] = embed "../examples/bakery_declared.json"
+const bakery_declared_report: [u8] = embed "../examples/bakery_declared.txt"
 
 fn with_tool(scene: fn()) {
   scenarios.run(main, autostart: false, files: [("bakery.json", bakery.utf8_lossy())], scene)
@@ -246,6 +248,13 @@ test "the totals show what's kept back wherever a dividend is declared" with sce
 
     with_fee_sent = at_25.replace(`"costs"`, `"sent": [{"cost": "Fee", "amount": 10000}], "costs"`)
     expect run_command("", input: with_fee_sent).stdout.contains(reserves + "Kept back  ")
+  })
+}
+
+test "prints the example of a declared dividend" with scenarios {
+  with_tool(() => {
+    expect run_command("", input: bakery_declared.utf8_lossy())
+      == CommandResult { stdout: bakery_declared_report.utf8_lossy() }
   })
 }
 
