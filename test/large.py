@@ -7,6 +7,7 @@ import re
 import subprocess
 import sys
 import time
+from concurrent.futures import ProcessPoolExecutor
 from decimal import Decimal
 
 SCALE = int(sys.argv[1]) if len(sys.argv) > 1 else 1
@@ -164,26 +165,9 @@ def distributed(title, text):
     return json.loads(run.stdout, parse_float=Decimal)
 
 
-for make in [
-    retailer,
-    blanket_pledge,
-    long_lists_of_pledges,
-    chain_of_agreements,
-    many_seniors,
-    many_in_the_middle,
-    many_juniors,
-    many_with_mixed_agreements,
-    later_retailer,
-    later_in_blocks,
-    largest_amounts,
-    later_with_largest_amounts,
-    declared_for_retailer,
-    declared_below_what_was_sent,
-    declared_with_largest_amounts,
-]:
-    estate = {"company": "Co", **make()}
+def check(title, estate):
     text = json.dumps(estate).encode()
-    found = distributed(make.__name__, text)
+    found = distributed(title, text)
     creditors = found["creditors"]
     spent = found["surplus"] + sum(each["sent"] + each["paid"] + each["reserved"] for each in creditors)
     assert spent + found["kept_back"] == sum(each["proceeds"] for each in estate["assets"])
@@ -199,5 +183,30 @@ for make in [
         estate["sent"] += [{"creditor": each["name"], "amount": each["paid"]} for each in creditors]
         # The amounts lose their quotes, as a float couldn't hold the largest.
         text = re.sub(r'"([0-9.]+)"', r"\1", json.dumps(estate, default=str)).encode()
-        again = distributed("  and again, once that's sent", text)["creditors"]
+        again = distributed(f"{title}, once that's sent", text)["creditors"]
         assert again == [{**each, "sent": each["sent"] + each["paid"], "paid": 0} for each in creditors]
+
+
+MAKERS = [
+    retailer,
+    blanket_pledge,
+    long_lists_of_pledges,
+    chain_of_agreements,
+    many_seniors,
+    many_in_the_middle,
+    many_juniors,
+    many_with_mixed_agreements,
+    later_retailer,
+    later_in_blocks,
+    largest_amounts,
+    later_with_largest_amounts,
+    declared_for_retailer,
+    declared_below_what_was_sent,
+    declared_with_largest_amounts,
+]
+
+if __name__ == "__main__":
+    with ProcessPoolExecutor(max_workers=3) as pool:
+        checks = [pool.submit(check, make.__name__, {"company": "Co", **make()}) for make in MAKERS]
+        for each in checks:
+            each.result()
