@@ -620,3 +620,20 @@ test "a stray space doesn't make a second creditor" {
   expect found.creditors[0].set_off == 4_000 and found.creditors[0].still_owes == 0
   expect found.payments() == [1_000, 5_000]
 }
+
+test "a dotless i, a dotted capital or a curly apostrophe doesn't escape set-off" {
+  (first, second) = each(("Yıldız", "YILDIZ"), ("İpek", "ipek"), ("O'Neil", "O’Neil"))
+  found = distribute(Estate {
+    company: "Co",
+    assets: [cash(100)],
+    claims: [
+      Claim { id: "1", creditor: first, amount: 100 },
+      Claim { id: "2", creditor: second, amount: 100 },
+      owed_to("T", 100),
+    ],
+    debts_to_company: [Debt { creditor: first, amount: 200 }],
+  })
+
+  expect found.creditors.map(line => line.name) == [Text(first), "T"]
+  expect found.payments() == [0, 100] and found.creditors[0].still_owes == 0
+}
