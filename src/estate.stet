@@ -20,7 +20,25 @@ fn is_unseen(c: Char) -> Bool { c is '\u{ad}' | '\u{200b}' | '\u{2060}' | '\u{fe
 // count, and any run of white space within it is one space.
 pub fn name_key(name: Str) -> Text {
   seen = unicode.split_where(name, is_unseen).join("")
-  unicode.name_key(unicode.words(seen).join(" "))
+  key = unicode.name_key(unicode.words(seen).join(" "))
+  if key.bytes.is_ascii() { key } else { with_one_i_and_apostrophe(key) }
+}
+
+// Turkish pairs I with ı and İ with i, so all four count as one letter. In a key, İ has become an i
+// and a dot above, and another accent may come between the two.
+fn with_one_i_and_apostrophe(key: Str) -> Text {
+  var plain = "", is_on_i = false
+  for c in unicode.nfd(key).chars {
+    is_on_i = c is 'i' | 'ı' or (is_on_i and unicode.category(c) is :nonspacing_mark)
+    match c {
+      'ı' => plain.push('i')
+      '\u{2018}' | '\u{2019}' | '\u{2bc}' => plain.push('\'')
+      '\u{307}' if is_on_i => {}
+      else => plain.push_char(c)
+    }
+  }
+
+  plain
 }
 
 pub spec fn same_name(a: Str, b: Str) -> Bool {
