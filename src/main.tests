@@ -290,3 +290,53 @@ test "a mistake in what's declared is a mistake in the estate" with scenarios {
     )
   })
 }
+
+// There's 150,000 of cash, and A has been sent its 100,000.
+fn with_surplus_sent(entry: Str, late_claim: Int = 0) -> Text {
+  `{"company": "Co", "assets": [{"name": "Cash", "proceeds": 150000}],`
+    + `"sent": [{"creditor": "A", "amount": 100000}, `
+    + entry
+    + `], "claims": [{"id": "1", "creditor": "A", "amount": 100000},`
+    + `{"id": "2", "creditor": "Late", "amount": `
+    + "{late_claim}}]}"
+}
+
+test "a surplus that was sent isn't handed out again" with scenarios {
+  with_tool(() => {
+    all_sent = with_surplus_sent(`{"company": "co", "amount": 50000}`)
+    expect run_command("", input: all_sent).stdout.ends_with("""
+      TOTALS                      Amount
+      Already sent            150,000.00
+      Costs                         0.00
+      Payments to creditors         0.00
+      Reserves                      0.00
+      Surplus to the company        0.00
+      Proceeds                150,000.00
+
+      """)
+
+    expect run_command("--json", input: all_sent).stdout.contains(`"sent_to_company": 50000.00`)
+
+    some_sent = with_surplus_sent(`{"company": "co", "amount": 15000}`, late_claim: 30_000)
+    found = json.decode<liquidate.Distribution>(run_command("--json", input: some_sent).stdout)
+    expect found.creditors.map(line => line.paid) == [0, 30_000] and found.surplus == 5_000
+  })
+}
+
+test "the company can't have been sent more than its surplus, or under another name"
+    with scenarios {
+  with_tool(() => {
+    expect_refusal(
+      with_surplus_sent(`{"company": "co", "amount": 50000}`, late_claim: 30_000),
+      `the company "Co" was sent 30,000.00 more than it's owed`,
+    )
+    expect_refusal(
+      with_surplus_sent(`{"company": "Other", "amount": 1}`),
+      `there's no company named "Other"`,
+    )
+    expect_refusal(
+      with_surplus_sent(`{"company": "Co", "creditor": "A", "amount": 1}`),
+      "sent[1] has to name just one payee: a creditor, a cost or the company",
+    )
+  })
+}
