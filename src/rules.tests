@@ -474,8 +474,29 @@ test "once a run's payments are entered, nothing more is due, and nothing else c
 ) {
   entered = some_later_estate(seed)
   found = distribute(entered) catch _ { return }
-  expect distribute(entered.after_paying(found)).payees()
+  again = distribute(entered.after_paying(found))
+  expect again.payees()
     == found.payees().map(each => Payee { ..each, sent: each.sent + each.paid, paid: 0 })
+  expect again.surplus == 0 and again.kept_back == found.kept_back
+}
+
+test "a run after a surplus hands out just what came in since, or is refused" (seed: u64) {
+  var entered = some_estate(seed), rng = random.new(seed +% 3)
+  for at, edit cost in entered.costs { cost.name = "fee {at}" }
+  entered.assets.push(Asset { name: "cash", proceeds: 10_000 })
+  first = distribute(entered)
+  entered = entered.after_paying(first)
+
+  came_in = some_amount(edit rng, 100)
+  late = some_amount(edit rng, 100)
+  entered.assets.push(Asset { name: "refund", proceeds: came_in })
+  entered.claims.push(Claim { id: "late", creditor: "late", amount: late })
+  found = distribute(entered) catch problem {
+    expect problem is :sent_too_much(_, "Co", excess) and excess == late - came_in
+    return
+  }
+
+  expect found.payees().sum(each => each.paid) + found.surplus == came_in
 }
 
 // README.md gives this limit: a cent for each cost, and two for each claim.
