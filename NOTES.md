@@ -7,7 +7,7 @@
 ## Rules that must always hold
 A payee is a creditor or a general cost. Rules 3 to 10 are about the shares, which are worked out after any cut, and take back nothing that was sent.
 
-1. What was sent, new payments, costs, reserves and what's kept back equal the proceeds to the cent.
+1. All that was sent, the company's too, new payments, costs, reserves and what's kept back equal the proceeds to the cent.
 2. Nobody recovers more in all than their claim, however many assets secure it.
 3. A lower class gets no general funds until every higher class is paid or fully reserved for.
 4. Creditors in one class get the same cents on the dollar, to within a cent.
@@ -18,7 +18,7 @@ A payee is a creditor or a general cost. Rules 3 to 10 are about the shares, whi
 9. A creditor who stands behind nobody is never paid less now than it would be in an estate with no agreements.
 10. Standing behind one more creditor, who's whole without any handover and stands behind nobody, changes nobody's total of payment and reserve.
 11. Nobody who's ahead gets new money, paid or reserved.
-12. Send what a run says, enter that, and run it again. Odd cents aside, no creditor or cost is due more, and the reserves are the same. The owner excepts the rare tangles of agreements in which the search misses the least cut, so long as README.md gives that limit.
+12. Send what a run says, enter that, and run it again. Odd cents aside, no creditor or cost is due more, nor is the company, and the reserves are the same. The owner excepts the rare tangles of agreements in which the search misses the least cut, so long as README.md gives that limit.
 13. Odd cents aside, no claim in the declared class has a dividend above the declared rate.
 
 ## Other rules
@@ -60,8 +60,9 @@ On later distributions:
 - Where there's a cut, a payee's share can be odd cents above what the tables of classes, claims and handovers give it, and the cut deeper to pay for them. A payee keeps a cent that rounding gave it at a deeper cut that was tried. Cents that are still left go to those who'd get them with one cent less cut, seniors before their juniors.
 - What a creditor was sent counts first against the payable part of its share, and then against its reserve.
 - An estate is refused if a payee was sent more than it's owed with every dispute upheld, or if cutting all the general funds isn't enough.
-- It's also refused if a junior is ahead, while one whom it stands behind, directly or through others, is whole neither by what it was sent nor by its share before handovers. That's so even if it's ahead by a cent, or was rightly paid at the time.
-- Only the first mistake in what was sent is reported: a wrong entry, then a payee who was sent too much, then a missing sum, and then a junior who's ahead.
+- The company can't be ahead. An estate is refused if it was sent more than its whole surplus, with every dispute upheld. While a dividend is declared there's none, so anything that it was sent is too much.
+- An estate is also refused if a junior is ahead, while one whom it stands behind, directly or through others, is whole neither by what it was sent nor by its share before handovers. That's so even if it's ahead by a cent, or was rightly paid at the time.
+- Only the first mistake in what was sent is reported: a wrong entry, then a cost, a creditor or the company that was sent too much, then a missing sum, and then a junior who's ahead.
 - The costs of a sale that its asset bears are never entered as sent, so TOTALS always has them under "Costs".
 
 On a declared dividend:

@@ -5,7 +5,7 @@ import ./set_off { Mutual, are_separate }
 import ./subordination { Pair, Queue }
 import ./waterfall { Limit }
 
-pub type Kind = class | asset | claim | creditor | cost
+pub type Kind = class | asset | claim | creditor | cost | company
 
 // Why an estate can't be distributed.
 pub type Problem =
@@ -32,7 +32,8 @@ pub fn Problem.message(self) -> Text {
     :circular_agreements(creditors) =>
       "the agreements go in a circle: {(creditors + [creditors[0]]).join(" stands behind ")}"
     :total_too_large(what) => "the {what} add up to more than {show(largest_total)}"
-    :not_one_payee(entry) => "sent[{entry}] has to name either a creditor or a cost, and not both"
+    :not_one_payee(entry) =>
+      "sent[{entry}] has to name just one payee: a creditor, a cost or the company"
     :several_costs(name) => "money was sent to \"{name}\", but several costs have that name"
     :sent_too_much(kind, name, excess) =>
       "the {kind.name} \"{name}\" was sent {show(excess)} more than it's owed"
@@ -47,6 +48,7 @@ const largest_total = Money.units(Int.max_value())
 pub data Entry { creditor: Size, rank: Size }
 
 pub type Books {
+  pub readonly company: Text,
   pub readonly creditors: List<Text>,      // in the order of their first claims, as spelled there
   pub readonly entries: List<Entry>,       // one for each of the estate's claims
   pub readonly holders: List<List<Size>>,  // for each asset, the claims secured on it
@@ -55,6 +57,7 @@ pub type Books {
   pub readonly costs: List<Cost>,  // those that fall on the general funds
   pub readonly sent_to_costs: List<Amount>,
   pub readonly sent_to_creditors: List<Amount>,
+  pub readonly sent_to_company: Amount,
   pub readonly limit: Limit?,  // if a dividend is declared
 }
   claim @mutual.size == @creditors.size and @queue.creditor_count() == @creditors.size
@@ -101,12 +104,15 @@ pub spec fn are_sent_to(
   to_costs: [Amount],
   creditors: [Text],
   to_creditors: [Amount],
+  to_company: Amount,
 ) -> Bool {
   to_costs.size == costs.size
     and to_creditors.size == creditors.size
     and (every at, cost in costs { to_costs[at].units == estate.sent_to_cost(cost.name) })
     and (every at, name in creditors { to_creditors[at].units == estate.sent_to_creditor(name) })
-    and total(to_costs) + total(to_creditors) == estate.sent.sum(each => each.amount.units)
+    and to_company.units == estate.sent_to_company()
+    and total(to_costs) + total(to_creditors) + to_company.units
+      == estate.sent.sum(each => each.amount.units)
 }
 
 // Whether there's a limit just if a dividend is declared, with its class and its rate.
@@ -147,6 +153,7 @@ pub fn open(estate: Estate) -> Books {
   claim if succeeds {
     are_sent_to(
       estate, result.costs, result.sent_to_costs, result.creditors, result.sent_to_creditors,
+      result.sent_to_company,
     )
   }
 
@@ -206,13 +213,14 @@ pub fn open(estate: Estate) -> Books {
   mutual = mutual_accounts(estate, creditors, entries)
   queue = queue_of(estate, creditors)
   costs = estate.general_costs()
-  (sent_to_costs, sent_to_creditors) = sent_by_payee(estate, costs, creditors)
+  (sent_to_costs, sent_to_creditors, sent_to_company) = sent_by_payee(estate, costs, creditors)
   var limit: Limit? = none
   if estate.declared is some(declared) {
     limit = Limit { rank: classes.find(:class, declared.class), rate: declared.cents_on_the_dollar }
   }
 
   Books {
+    company: estate.company,
     creditors: creditors.names,
     entries,
     holders,
@@ -221,19 +229,25 @@ pub fn open(estate: Estate) -> Books {
     costs,
     sent_to_costs,
     sent_to_creditors,
+    sent_to_company,
     limit,
   }
 }
 
-// Adds up what was sent to each cost, and to each creditor.
-fn sent_by_payee(estate: Estate, costs: [Cost], creditors: Index) -> (List<Amount>, List<Amount>) {
+// Adds up what was sent to each cost, to each creditor, and to the company.
+fn sent_by_payee(
+  estate: Estate,
+  costs: [Cost],
+  creditors: Index,
+) -> (List<Amount>, List<Amount>, Amount) {
   claim if succeeds {
-    are_sent_to(estate, costs, result.0, creditors.names, result.1)
+    are_sent_to(estate, costs, result.0, creditors.names, result.1, result.2)
   }
 
   named = cost_positions(costs)
   var to_costs = List.filled(costs.size, Amount(0))
   var to_creditors = List.filled(creditors.names.size, Amount(0))
+  var to_company: Amount = 0
   for entry, each in estate.sent {
     invariant to_costs.size == costs.size and to_creditors.size == creditors.names.size
     invariant every at, cost in costs {
@@ -246,21 +260,27 @@ fn sent_by_payee(estate: Estate, costs: [Cost], creditors: Index) -> (List<Amoun
         == estate.sent[..entry].sum(one => amount_for(name, one.creditor, one.amount))
     }
 
-    invariant total(to_costs) + total(to_creditors)
+    invariant to_company.units
+      == estate.sent[..entry].sum(one => amount_for(estate.company, one.company, one.amount))
+    invariant total(to_costs) + total(to_creditors) + to_company.units
       == estate.sent[..entry].sum(one => one.amount.units)
 
-    match (each.cost, each.creditor) {
-      (some(name), none) => {
+    match (each.cost, each.creditor, each.company) {
+      (some(name), none, none) => {
         position = named.get(name_key(name)) else fail Problem.unknown(:cost, name)
         at = position else fail Problem.several_costs(name)
         to_costs[at] += each.amount
       }
-      (none, some(name)) => to_creditors[creditors.find(:creditor, name)] += each.amount
+      (none, some(name), none) => to_creditors[creditors.find(:creditor, name)] += each.amount
+      (none, none, some(name)) => {
+        if name_key(name) != name_key(estate.company) { fail Problem.unknown(:company, name) }
+        to_company += each.amount
+      }
       else => fail Problem.not_one_payee(entry)
     }
   }
 
-  (to_costs, to_creditors)
+  (to_costs, to_creditors, to_company)
 }
 
 // By the key of each name, its cost's position, or none if several costs have that name.

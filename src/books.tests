@@ -147,15 +147,20 @@ test "what was sent adds up for each payee, named as in the report" {
     Sent { cost: "loss on  selling Scrap", amount: 3 },
     Sent { creditor: " BO", amount: 4 },
     Sent { cost: "bo", amount: 5 },
+    Sent { company: "Co", amount: 6 },
+    Sent { company: " CO", amount: 7 },
   ]))
 
   expect books.sent_to_costs == [0, 0, 0, 7, 3] and books.sent_to_creditors == [0, 5]
+  expect books.sent_to_company == 13
 }
 
 test "each sum that was sent names just one payee" {
   good = Sent { creditor: "Ann", amount: 1 }
   expect open(with_sent([good, Sent { amount: 1 }])) fails :not_one_payee(1)
   expect open(with_sent([Sent { ..good, cost: "fee" }])) fails :not_one_payee(0)
+  expect open(with_sent([Sent { cost: "fee", company: "Co", amount: 1 }])) fails :not_one_payee(0)
+  expect open(with_sent([Sent { company: "Ann", amount: 0 }])) fails :unknown(:company, "Ann")
   expect open(with_sent([Sent { creditor: "fee", amount: 1 }])) fails :unknown(:creditor, "fee")
   expect open(with_sent([Sent { cost: "Ann", amount: 1 }])) fails :unknown(:cost, "Ann")
   expect open(with_sent([Sent { cost: "RENT", amount: 0 }])) fails :several_costs("RENT")

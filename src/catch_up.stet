@@ -40,19 +40,27 @@ pub fn least_cut(
   }
 
   claim if succeeds { are_within_claims(opened, cover.owed) }
-  claim if succeeds and total(opened.sent_to_costs) + total(opened.sent_to_creditors) == 0 {
+  claim if succeeds
+      and total(opened.sent_to_costs)
+          + total(opened.sent_to_creditors)
+          + opened.sent_to_company.units
+        == 0 {
     result.amount == 0 and total(result.odd_cents) == 0
   }
 
   sent = opened.sent_to_costs + opened.sent_to_creditors
-  if sent.all(amount => amount == 0) { return Cut.nothing(sent.size) }
+  if sent.all(amount => amount == 0) and opened.sent_to_company == 0 {
+    return Cut.nothing(sent.size)
+  }
 
   secured = opened.mutual.map(mutual => Account {
     owed: mutual.claims.sum(at => cover.owed[at]),
     held: mutual.claims.sum(at => cover.covered(at)),
   })
 
+  free = cover.spare.sum(spare => spare)
   check_within_claims(opened, secured)
+  check_within_surplus(opened, free - withheld, demands)
 
   cost_count = opened.costs.size
   in_order = opened.queue.in_order()
@@ -67,7 +75,6 @@ pub fn least_cut(
     rounding: Money.units(cost_count + 2 * demands.size),
   }
 
-  free = cover.spare.sum(spare => spare)
   cut.least(
     free,
     withheld,
@@ -116,6 +123,14 @@ fn check_within_claims(opened: Books, accounts: [Account]) {
       fail Problem.sent_too_much(:creditor, opened.creditors[at], excess)
     }
   }
+}
+
+// Nobody is ahead where there's a surplus, so the company's is the same whatever was sent.
+fn check_within_surplus(opened: Books, fund: Amount, demands: [Demand]) {
+  after_costs = max(Money(fund) - opened.costs.sum(cost => cost.amount), 0)
+  surplus = max(after_costs - demands.sum(demand => demand.amount), 0)
+  excess = Money(opened.sent_to_company) - surplus
+  if excess > 0 { fail Problem.sent_too_much(:company, opened.company, excess) }
 }
 
 // What a junior is ahead by belongs to a senior who isn't whole, so outsiders mustn't bear it.

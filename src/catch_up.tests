@@ -150,6 +150,21 @@ test "what belongs to a secured claim can't have been spent, nor what there neve
   expect distribute(estate_d(99_999.99)) fails :money_missing(0.01)
 }
 
+test "the company's excess is reported after a creditor's, and before a missing sum" {
+  var entered = estate_d(90_000)
+  entered.sent.push(Sent { company: "D", amount: 7 })
+  expect distribute(entered) fails :sent_too_much(:company, "D", 7)
+
+  entered.claims[0].amount = 25_000
+  expect distribute(entered) fails :sent_too_much(:creditor, "A", 5_000)
+}
+
+test "the company may have been sent its surplus before anyone else was paid" {
+  found = distribute(Estate { ..estate_d(310_009), sent: [Sent { company: "D", amount: 7 }] })
+  expect found.payments() == [10_000, 100_000, 200_000]
+  expect found.sent_to_company == 7 and found.surplus == 2
+}
+
 test "a junior can't stay ahead while its senior isn't whole" {
   entered = Estate { ..estate_d(130_000), agreements: [behind("A", "B")] }
   expect refusal(entered)

@@ -74,6 +74,11 @@ test "what would be a surplus is kept back too" {
     .expect_to_pay([10_000, 20_000, 100_000, 200_000], kept_back: 70_000)
 }
 
+test "so anything that the company was sent is too much while a dividend is declared" {
+  entered = Estate { ..estate_e(400_000), sent: [Sent { company: "E", amount: 7 }] }
+  expect distribute(entered.declaring(100)) fails :sent_too_much(:company, "E", 7)
+}
+
 const bakery: [u8] = embed "../examples/bakery.json"
 
 test "a declared dividend is reserved for and handed over as usual" {

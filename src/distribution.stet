@@ -25,11 +25,12 @@ pub data Distribution {
   claims: List<ClaimLine>,    // in the estate's order
   handovers: List<Handover>,  // under agreements, with positions in `creditors`
   creditors: List<CreditorLine>,
-  surplus: Amount,  // what's paid back to the company once every cost and claim is met
+  surplus: Amount,  // what's still to go to the company once every cost and claim is met
 
   // A distribution that was saved without these opens.
-  declared: Declared? = none,  // as it was entered
-  kept_back: Amount = 0,       // if so, the general funds that nobody gets, and there's no surplus
+  declared: Declared? = none,   // as it was entered
+  kept_back: Amount = 0,        // if so, the general funds that nobody gets, and there's no surplus
+  sent_to_company: Amount = 0,  // what it has already had of its surplus
 }
 
 pub Distribution is Json
@@ -90,6 +91,8 @@ pub fn distribute(estate: Estate) -> Distribution {
     }
   }
 
+  claim if succeeds { result.sent_to_company.units == estate.sent_to_company() }
+
   // With nothing sent, nothing is cut.
   claim if succeeds and estate.sent.is_empty() { result.cut() == 0 }
 
@@ -106,7 +109,7 @@ pub fn distribute(estate: Estate) -> Distribution {
   claim if succeeds {
     every cost in result.costs {
       if cost.share() < cost.amount.units {
-        result.surplus == 0 and every line in result.claims {
+        result.whole_surplus() == 0 and every line in result.claims {
           line.dividend.paid == 0 and line.dividend.reserved == 0
         }
       }
@@ -212,7 +215,7 @@ pub fn distribute(estate: Estate) -> Distribution {
   claim if succeeds {
     every line in result.claims {
       if line.set_off.units + line.allotted() < line.claimed.units {
-        result.surplus == 0 and every lower in result.claims {
+        result.whole_surplus() == 0 and every lower in result.claims {
           if lower.rank > line.rank { lower.dividend.paid == 0 and lower.dividend.reserved == 0 }
         }
       }
@@ -238,7 +241,7 @@ pub fn distribute(estate: Estate) -> Distribution {
   // Money is kept back only where a dividend is declared, and then there's no surplus.
   claim if succeeds {
     result.declared == estate.declared
-      and if estate.declared is none { result.kept_back == 0 } else { result.surplus == 0 }
+      and if estate.declared is none { result.kept_back == 0 } else { result.whole_surplus() == 0 }
   }
 
   // Nothing is kept back while a cost is short.
@@ -404,9 +407,10 @@ pub fn distribute(estate: Estate) -> Distribution {
     claims,
     handovers: settled.handovers,
     creditors: settled.creditors,
-    surplus: dividends.left,
+    surplus: dividends.left - opened.sent_to_company,
     declared: estate.declared,
     kept_back,
+    sent_to_company: opened.sent_to_company,
   }
 }
 
@@ -458,8 +462,10 @@ spec fn Distribution.cut(self) -> Int {
     - @costs.sum(cost => cost.share())
     - @claims.sum(line => line.dividend.paid.units + line.dividend.reserved.units)
     - @kept_back.units
-    - @surplus.units
+    - @whole_surplus()
 }
+
+spec fn Distribution.whole_surplus(self) -> Int { @sent_to_company.units + @surplus.units }
 
 // The search for the cut works the shares out by a shorter way, so the lines have to bear it out.
 fn check_cut(found: Cut, costs: [CostLine], creditors: [CreditorLine]) {

@@ -107,6 +107,11 @@ pub spec fn Estate.sent_to_cost(self, name: Str) -> Int {
   @sent.sum(each => amount_for(name, each.cost, each.amount))
 }
 
+// And to the company.
+pub spec fn Estate.sent_to_company(self) -> Int {
+  @sent.sum(each => amount_for(@company, each.company, each.amount))
+}
+
 pub spec fn amount_for(name: Str, payee: Name?, amount: Amount) -> Int {
   if payee is some(named) and same_name(name, named) { amount.units } else { 0 }
 }
@@ -191,8 +196,8 @@ pub data Debt { creditor: Name, amount: Amount }
 // A creditor's promise to keep nothing until another creditor has recovered in full.
 pub data Agreement { creditor: Name, stands_behind: Name }
 
-// Money that has already gone out, to either a creditor or a general cost.
-pub data Sent { creditor: Name? = none, cost: Name? = none, amount: Amount }
+// Money that has already gone out, to just one of a creditor, a general cost and the company.
+pub data Sent { creditor: Name? = none, cost: Name? = none, company: Name? = none, amount: Amount }
 
 // The most that one class is to have had, counting from the start of the liquidation.
 pub data Declared { class: Name, cents_on_the_dollar: Rate }

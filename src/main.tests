@@ -147,6 +147,13 @@ test "a distribution that was saved before anything could be sent still opens" {
   expect json.decode<liquidate.Distribution>(saved) == found
 }
 
+test "a distribution that was saved before the company could be sent anything still opens" {
+  found = liquidate.distribute(json.decode<Estate>(bakery))
+  saved = json.encode(found).replace(`,"sent_to_company":0.00`, "")
+  expect not saved.contains("sent_to_company")
+  expect json.decode<liquidate.Distribution>(saved) == found
+}
+
 test "a later distribution shows what was sent, and who's ahead" with scenarios {
   with_tool(() => {
     expect run_command("", input: bakery_later.utf8_lossy())
@@ -191,7 +198,7 @@ test "a mistake in what was sent is a mistake in the estate" with scenarios {
     expect_refusal(with_sent(`{"creditor": "Fee", "amount": 1}`), `there's no creditor named "Fee"`)
     expect_refusal(
       with_sent(`{"creditor": "A", "cost": "Fee", "amount": 1}`),
-      "sent[0] has to name either a creditor or a cost, and not both",
+      "sent[0] has to name just one payee: a creditor, a cost or the company",
     )
     expect_refusal(
       with_sent(`{"creditor": "A", "amount": -1}`),

@@ -38,7 +38,9 @@ fn pledges(found: Distribution) -> Text {
 }
 
 fn already_sent(found: Distribution) -> Money {
-  found.costs.sum(cost => cost.sent) + found.creditors.sum(creditor => creditor.sent)
+  found.costs.sum(cost => cost.sent)
+    + found.creditors.sum(creditor => creditor.sent)
+    + found.sent_to_company
 }
 
 fn costs(found: Distribution) -> Text {

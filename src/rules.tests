@@ -398,7 +398,8 @@ test "a name is blank however its nothing is spaced" (spelling: u64) {
 fn Estate.after_paying(self, found: Distribution) -> Estate {
   to_costs = found.costs.map(line => Sent { cost: Name(line.name), amount: line.paid })
   to_creditors = found.creditors.map(line => Sent { creditor: Name(line.name), amount: line.paid })
-  Estate { ..self, sent: @sent + to_costs + to_creditors }
+  to_company = Sent { company: @company, amount: found.surplus }
+  Estate { ..self, sent: @sent + to_costs + to_creditors + [to_company] }
 }
 
 // An earlier distribution knew nothing of some claims and costs, and may have had less money or
@@ -422,7 +423,8 @@ fn some_later_estate(seed: u64) -> Estate {
     if rng.below(3) == 0 { each = Claim { ..each, amount: 0, disputed: 0 } }
   }
 
-  entered = entered.after_paying(distribute(earlier))
+  // The company wasn't paid, or most of these would be refused for that.
+  entered = entered.after_paying(Distribution { ..distribute(earlier), surplus: 0 })
   for edit each in entered.sent {
     if rng.below(5) == 0 { each.amount = Money.units(rng.below(each.amount.units + 1)) }
   }
@@ -492,7 +494,7 @@ test "a run after a surplus hands out just what came in since, or is refused" (s
   entered.assets.push(Asset { name: "refund", proceeds: came_in })
   entered.claims.push(Claim { id: "late", creditor: "late", amount: late })
   found = distribute(entered) catch problem {
-    expect problem is :sent_too_much(_, "Co", excess) and excess == late - came_in
+    expect problem is :sent_too_much(:company, "Co", excess) and excess == late - came_in
     return
   }
 
