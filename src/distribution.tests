@@ -637,3 +637,40 @@ test "a dotless i, a dotted capital or a curly apostrophe doesn't escape set-off
   expect found.creditors.map(line => line.name) == [Text(first), "T"]
   expect found.payments() == [0, 100] and found.creditors[0].still_owes == 0
 }
+
+// Landlord has no agreement, and 100 of its claim is in dispute.
+fn with_outsider(in_cash: Amount, claims: [Claim], take agreements: List<Agreement>) -> Estate {
+  others = [Claim { ..owed_to("Landlord", 4_000), disputed: 100 }, owed_to("Director", 96_000)]
+  Estate { company: "Co", assets: [cash(in_cash)], claims: claims + others, agreements }
+}
+
+test "an outsider's dispute doesn't freeze two noteholders who are alike" {
+  found = distribute(
+    with_outsider(
+      600_000,
+      [owed_to("Bank", 400_000), owed_to("NoteA", 250_000), owed_to("NoteB", 250_000)],
+      ["NoteA", "NoteB"].flat_map(note => [behind(note, "Bank"), behind("Director", note)]),
+    )
+  )
+
+  expect found.payments() == [400_000, 98_800, 98_800, 2_340, 0]
+  expect found.reserves() == [0, 0, 0, 60, 0]
+}
+
+test "nor two banks who are alike" {
+  found = distribute(
+    with_outsider(
+      300_000,
+      [
+        owed_to("BankA", 200_000),
+        owed_to("BankB", 200_000),
+        owed_to("Mezz", 250_000),
+        owed_to("Trade", 250_000),
+      ],
+      [behind("Mezz", "BankA"), behind("Mezz", "BankB"), behind("Director", "Mezz")],
+    )
+  )
+
+  expect found.payments() == [111_900, 111_900, 0, 75_000, 1_170, 0]
+  expect found.reserves() == [0, 0, 0, 0, 30, 0]
+}
