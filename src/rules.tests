@@ -312,6 +312,84 @@ test "one who stands behind nobody loses nothing by one more agreement in its fa
   }
 }
 
+// The class of a creditor's claims, if it has just one and they're all undisputed and unsecured.
+fn Estate.plain_class_of(self, name: Str) -> Name? {
+  claims = @claims.filter(each => each.creditor == name)
+  are_plain = claims.all(each => {
+    each.class == claims[0].class
+      and each.disputed == 0
+      and not @assets.any(asset => asset.secures.has(each.id))
+  })
+
+  if are_plain { claims[0].class } else { none }
+}
+
+// Gives most plain creditors a twin who's alike, though it may name more of its seniors directly.
+// An outsider has a dispute. Returns the names of those who have a twin, too.
+fn some_estate_with_twins(seed: u64) -> (Estate, List<Text>) {
+  var made = either_estate(seed), rng = random.new(seed +% 4), names = List<Text>()
+  for line in distribute(made).creditors {
+    class = made.plain_class_of(line.name) else continue
+    if line.still_owes > 0 or rng.below(4) == 0 { continue }
+    twin: Name = "{line.name}'s twin"
+    amount = some_amount(edit rng, 1000)
+    debt = Money.units(rng.below(2) * rng.below(amount.units + 1))
+    made.claims.push(Claim { id: twin, creditor: twin, amount, class })
+    made.debts_to_company.push(Debt { creditor: twin, amount: debt })
+    for each in copy made.agreements {
+      if each.creditor == line.name { made.agreements.push(Agreement { ..each, creditor: twin }) }
+      if each.stands_behind == line.name {
+        made.agreements.push(Agreement { ..each, stands_behind: twin })
+      }
+    }
+
+    for stands_behind in made.seniors_of(twin) {
+      if rng.below(2) == 0 {
+        made.agreements.push(Agreement { creditor: twin, stands_behind })
+      }
+    }
+
+    names.push(line.name)
+  }
+
+  made.claims.push(Claim { id: "rent", creditor: "landlord", amount: 40, disputed: 1 })
+  (made, names)
+}
+
+// Enters one creditor's claims and debts as another's, who has the same agreements.
+fn Estate.as_one(self, name: Name, twin: Name) -> Estate {
+  var joined = copy self
+  for edit each in joined.claims {
+    if each.creditor == twin { each.creditor = name }
+  }
+
+  for edit debt in joined.debts_to_company {
+    if debt.creditor == twin { debt.creditor = name }
+  }
+
+  joined.agreements.retain(each => each.creditor != twin and each.stands_behind != twin)
+  joined
+}
+
+test "those who are alike are each paid their part of what they would be as one" (seed: u64) {
+  (entered, names) = some_estate_with_twins(seed)
+  found = distribute(entered)
+  odd_cents = rounding_per_claim * entered.claims.size
+  for name in names {
+    twin: Name = "{name}'s twin"
+    one = distribute(entered.as_one(name, twin)).creditors.first_where(line => line.name == name)
+      else panic("it's a creditor")
+    for line in found.creditors.filter(each => each.name == name or each.name == twin) {
+      expect (line.paid + odd_cents).units * (one.claimed - one.set_off).units
+        >= one.paid.units * (line.claimed - line.set_off).units
+    }
+  }
+}
+
+test "and they don't have to give that back, however the disputes end" (seed: u64, verdicts: u64) {
+  expect_nothing_taken_back(some_estate_with_twins(seed).0, verdicts)
+}
+
 // Leaves each claim only its first pledge, so that no collateral depends on marshalling.
 fn Estate.without_marshalling(self) -> Estate {
   var plain = copy self, secured = Set<Name>()
