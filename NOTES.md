@@ -45,6 +45,7 @@ And in detail:
 - An undisputed claim can have a reserve too, where a dispute could change its set-off, what marshalling wins for it, or a handover. README.md says where a reserve errs on the safe side.
 - A creditor's own money is what it would be paid now if there were no agreements. One who stands behind nobody is paid now at least its own money, plus a share of the own money of each who stands behind it, directly or through others, up to what it's owed if every dispute fails. The share is at least in proportion to what that junior's seniors are each short of after set-off and their own money, counting disputes as upheld for the others and as failed for this one. Each share may be a cent low.
 - Every other creditor is paid now at least that too, less all that those whom it stands behind, directly or through others, could be short of before any handover. That counts collateral that a dispute could send elsewhere (`at_risk`).
+- Creditors are alike if all their claims are undisputed, unsecured and in the same class, and they have the same seniors and the same juniors, directly or through others. Odd cents aside, what's payable to each is at least its part of what would be payable to them all as one creditor, in proportion to what each is owed after set-off.
 - A junior's money doesn't wait for a disputed amount that its senior's collateral covers, unless marshalling could send that collateral elsewhere.
 - Whoever stands behind a creditor also stands behind all whom that one stands behind.
 - Money is handed over in rounds, with every figure taken as the round begins. Each junior offers all that it holds, including what it was handed, to all whom it stands behind, in proportion to what they're short of. Each senior takes up to what it's short of, the same fraction of every offer. Rounds go on until no junior holds anything while a senior of its own is short. A tied odd cent goes by the order of the creditors, not of the agreements.

@@ -145,7 +145,9 @@ pub fn settle(opened: Books, claims: [ClaimLine], odd_cents: [Amount]) -> Settle
   }
 
   opened.queue.top_up(edit allotted, odd_cents)
-  safe = opened.queue.safe_to_pay(totals.map(each => each.prospect()))
+  classes = plain_classes(opened, claims)
+  safe =
+    opened.queue.safe_to_pay(List.filled_by(totals.size, at => totals[at].prospect(classes[at])))
 
   creditors = List.filled_by(totals.size, at => {
     share = allotted[at].held
@@ -182,14 +184,27 @@ spec fn Totals.is_final(self) -> Bool {
 
 // A reserve lessens the need, as the creditor either gets it or turns out not to be owed it. Only
 // collateral that's at risk can go elsewhere while it's still owed.
-fn Totals.prospect(self) -> Prospect {
+fn Totals.prospect(self, plain_class: Size?) -> Prospect {
   owed = @claimed - @set_off
   Prospect {
     certain: @certain,
     own: @paid,
     need: owed - @paid - @reserved + @at_risk,
     is_in_doubt: @certain < owed or @reserved > 0,
+    plain_class,
   }
+}
+
+// For each creditor, the class of all its claims, if none of them is disputed or secured.
+fn plain_classes(opened: Books, claims: [ClaimLine]) -> List<Size?> {
+  secured = Set.of(opened.holders.flat_map(holders => copy holders))
+  opened.mutual.map(account => {
+    rank = claims[account.claims[0]].rank
+    are_plain = account.claims.all(
+      at => claims[at].rank == rank and claims[at].disputed == 0 and not secured.has(at)
+    )
+    if are_plain { some(rank) } else { none }
+  })
 }
 
 fn totals_by_creditor(creditor_count: Size, claims: [ClaimLine]) -> List<Totals> {

@@ -3,10 +3,11 @@ part of subordination
 
 // A creditor before any handover. Each figure holds however the disputes end.
 pub data Prospect {
-  certain: Amount,    // the least that it's owed
-  own: Amount,        // the least that it recovers by itself
-  need: Amount,       // the most that it's short of
-  is_in_doubt: Bool,  // whether a dispute bears on what it's owed, or on its collateral
+  certain: Amount,     // the least that it's owed
+  own: Amount,         // the least that it recovers by itself
+  need: Amount,        // the most that it's short of
+  is_in_doubt: Bool,   // whether a dispute bears on what it's owed, or on its collateral
+  plain_class: Size?,  // the class of all its claims, if none of them is disputed or secured
 } where own <= certain
 
 // Returns what can safely be paid now to each creditor, out of what it's allotted.
@@ -22,9 +23,87 @@ pub fn Queue.safe_to_pay(self, prospects: [Prospect]) -> List<Amount> {
     every i in 0..prospects.size { result[i] == prospects[i].certain }
   }
 
-  var safe = prospects.map(prospect => prospect.certain)
-  if not prospects.any(prospect => prospect.is_in_doubt) { return safe }
+  if not prospects.any(prospect => prospect.is_in_doubt) {
+    return prospects.map(prospect => prospect.certain)
+  }
 
+  apart = @safe_apart(prospects)
+  together = @safe_together(prospects)
+  List.filled_by(apart.size, at => max(apart[at], together[at]))
+}
+
+// Creditors who are alike fare alike in every round, however the disputes end. So each is sure of
+// its part of what they would be as one creditor. Anyone else gets 0 here.
+fn Queue.safe_together(self, prospects: [Prospect]) -> List<Amount> {
+  proved require prospects.size == @creditor_count()
+  claim result.size == prospects.size
+  claim every i in 0..prospects.size { result[i] <= prospects[i].certain }
+
+  var parts = List.filled(prospects.size, Amount(0))
+  sets = @alike_sets(prospects)
+  if sets.is_empty() { return parts }
+
+  // The first of each set stands for it, and the rest are left with no agreements.
+  var heads = List.filled_by(prospects.size, at => Size(at)), joined = copy prospects
+  for alike in sets {
+    for at in alike { heads[at] = alike[0] }
+    joined[alike[0]] = Prospect {
+      ..prospects[alike[0]],
+      certain: alike.sum(at => prospects[at].certain),
+      own: alike.sum(at => prospects[at].own),
+      need: alike.sum(at => prospects[at].need),
+    }
+  }
+
+  as_one = @joined(heads).safe_apart(joined)
+  for alike in sets {
+    for at in alike {
+      parts[at] = fraction(as_one[alike[0]], prospects[at].certain, joined[alike[0]].certain)
+    }
+  }
+
+  parts
+}
+
+// Lists each set of two or more plain creditors who have the same class, seniors and juniors. Those
+// who have no agreement are left out, since they gain nothing by it.
+fn Queue.alike_sets(self, prospects: [Prospect]) -> List<List<Size>> {
+  var seniors = List.filled(prospects.size, List<Size>())
+  var juniors = List.filled(prospects.size, List<Size>())
+  for pair in @pairs() {
+    seniors[pair.junior].push(pair.senior)
+    juniors[pair.senior].push(pair.junior)
+  }
+
+  plain = List
+    .filled_by(prospects.size, at => Size(at))
+    .filter(at => prospects[at].plain_class is not none and (@is_junior(at) or @is_senior(at)))
+  sets = plain.group_by(at => (prospects[at].plain_class, copy seniors[at], copy juniors[at]))
+  sets.values().filter(alike => alike.size > 1)
+}
+
+// The same agreements, with each creditor's made by the one at its position in `heads`.
+fn Queue.joined(self, heads: [Size]) -> Queue {
+  require heads.size == @ahead.size and heads.all(head => head < heads.size)
+  claim result.creditor_count() == heads.size
+
+  var pairs = List<Pair>()
+  for junior, seniors in @ahead {
+    pairs.extend(seniors.map(senior => Pair { junior: heads[junior], senior: heads[senior] }))
+  }
+
+  Queue.new(heads.size, pairs) catch _ { panic("joining those who are alike makes no circle") }
+}
+
+// What each creditor is sure of, if every other counts as its rival.
+fn Queue.safe_apart(self, prospects: [Prospect]) -> List<Amount> {
+  proved require prospects.size == @creditor_count()
+  claim result.size == prospects.size
+  claim every i in 0..prospects.size {
+    result[i] <= prospects[i].certain and (@is_junior(i) or result[i] >= prospects[i].own)
+  }
+
+  var safe = prospects.map(prospect => prospect.certain)
   for group in @groups() {
     if not @is_pool(group) {
       // A senior's worst case can fall when one more junior stands behind it, which mustn't cost
