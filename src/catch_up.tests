@@ -231,3 +231,28 @@ test "the least cut is found where a deeper one would raise a junior's share" {
   expect again.payments() == [0, 0, 0, 0, 0]
   expect again.creditors.map(line => line.ahead) == first.creditors.map(line => line.ahead)
 }
+
+// One share rises over much of the range of cuts, while the fee is due at every cut but the last.
+test "a small late fee in a tangle of agreements is found to get nothing, without delay" {
+  var entered = Estate {
+    company: "Co",
+    ranking: ["preferred", "ordinary"],
+    assets: [
+      Asset { name: "Cash", proceeds: 121_000_000 },
+      Asset { name: "Land", proceeds: 50_000_000, secures: ["D"] },
+    ],
+    claims: [
+      owed_to("A", 20_000_000),
+      Claim { ..owed_to("B", 10_000_000), class: "preferred" },
+      owed_to("C", 80_000_000),
+      owed_to("D", 70_000_000),
+    ] + List.filled_by(2_000, at => owed_to("trade {at}", 500)),
+    agreements: [behind("B", "A"), behind("C", "A"), behind("D", "B"), behind("D", "C")],
+  }
+
+  entered.sent = distribute(entered).creditors.map(line => sent_to(line.name, line.paid))
+  entered.costs = [Cost { name: "Fee", amount: 25 }]
+  found = distribute(entered)
+  expect found.payments().all(paid => paid == 0)
+  expect found.creditors.sum(line => line.ahead) == 121_000_000
+}

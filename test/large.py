@@ -156,10 +156,10 @@ def declared_with_largest_amounts():
     return declaring(12.34, largest_amounts())
 
 
-def distributed(title, text):
+def distributed(title, text, time_limit=TIME_LIMIT):
     started = time.monotonic()
     run = subprocess.run(
-        [os.environ["PROGRAM"], "--json"], input=text, stdout=subprocess.PIPE, check=True, timeout=TIME_LIMIT
+        [os.environ["PROGRAM"], "--json"], input=text, stdout=subprocess.PIPE, check=True, timeout=time_limit
     )
     print(f"{title}: {time.monotonic() - started:.1f} s")
     return json.loads(run.stdout, parse_float=Decimal)
@@ -187,6 +187,24 @@ def check(title, estate):
         assert again == [{**each, "sent": each["sent"] + each["paid"], "paid": 0} for each in creditors]
 
 
+def check_late_fee(count, cash, fee):
+    """Everything has been sent, in a tangle where a deeper cut raises a share. Then a fee comes in."""
+    claims = [claim("A", 20_000_000), claim("B", 10_000_000), claim("C", 80_000_000), claim("D", 70_000_000)]
+    claims[1]["class"] = "preferred"
+    estate = {
+        "company": "Co",
+        "ranking": ["preferred", "ordinary"],
+        "assets": [asset(0, cash), asset(1, 50_000_000, "D")],
+        "claims": claims + [claim(f"c{n}", 500) for n in range(count)],
+        "agreements": [{"creditor": a, "stands_behind": b} for a, b in ["BA", "CA", "DB", "DC"]],
+    }
+    first = distributed(f"a tangle and {count} others", json.dumps(estate).encode())
+    estate["sent"] = [{"creditor": each["name"], "amount": float(each["paid"])} for each in first["creditors"]]
+    estate["costs"] = [{"name": "Fee", "amount": fee}]
+    found = distributed(f"and then a fee of {fee}", json.dumps(estate).encode(), time_limit=10)
+    assert all(each["paid"] == 0 for each in found["costs"] + found["creditors"])
+
+
 MAKERS = [
     retailer,
     blanket_pledge,
@@ -206,6 +224,9 @@ MAKERS = [
 ]
 
 if __name__ == "__main__":
+    # These have a tighter limit, so they run alone.
+    check_late_fee(2_000, 121_000_000, 25)
+    check_late_fee(100_000, 170_000_000, 1_000)
     with ProcessPoolExecutor(max_workers=3) as pool:
         checks = [pool.submit(check, make.__name__, {"company": "Co", **make()}) for make in MAKERS]
         for each in checks:
