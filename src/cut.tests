@@ -57,3 +57,43 @@ test "the money in hand is used exactly, and paying it out changes no share" (se
     expect plain <= shares[at] <= min(plain + 0.01, claims[at])
   }
 }
+
+// The shares after a cut, which run straight between those at each quarter of the funds.
+fn shares_between(corners: [List<Amount>], funds: Amount, cut: Amount) -> List<Amount> {
+  quarter = funds.units / 4
+  nth = min(cut.units / quarter, 3)
+  past = Money.units(cut.units - nth * quarter)
+  List.filled_by(corners[nth].size, at => {
+    change = Money(corners[nth + 1][at]) - corners[nth][at]
+    corners[nth][at] + (change.mul_div(past.units, quarter, :down) else panic("it's a fraction"))
+  })
+}
+
+// Two payees' shares rise and fall against each other, and may have been sent. A third was sent its
+// share, which falls with the cut, and the small share of a fourth.
+test "few cuts are tried, however large the sums and however the shares move" (seed: u64) {
+  var rng = random.new(seed)
+  funds: Amount = Money.units(4 * 10.pow(2 + rng.below(16)))
+  late: Amount = Money.units(1 + rng.below(10.pow(rng.below(6))))
+  corners: List<List<Amount>> = List.filled_by(5, nth => {
+    moved = Money.units(rng.below(funds.units + 1))
+    [moved, funds - moved, Money.units(funds.units / 4 * (4 - nth)), late]
+  })
+
+  first_two: List<Amount> = if rng.below(2) == 0 { [0, 0] } else { copy corners[0][..2] }
+  payees = Payees {
+    sent: first_two + [funds + late, 0],
+    order: [0, 1, 2, 3],
+    juniors: [0, 1],
+    rounding: 0.08,
+  }
+
+  var tried = 0
+  _ = least(funds, 0, payees, cut => {
+    tried += 1
+    expect tried <= 200
+    shares_between(corners, funds, cut)
+  }) catch _ {
+    return
+  }
+}
