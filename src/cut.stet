@@ -43,10 +43,14 @@ pub fn least(
 
   // The gap up to the last of these is halved, until it's a cent or has no cut that's enough.
   var deeper: List<Trial> = [payees.trial(in_hand, funds, shares_after(funds))]
+  var guesses = 0
   loop {
     next = deeper.last() else fail Missing { amount: -too_small.left }
     gap = Money(next.cut) - too_small.cut
-    if gap > 0.01 and (next.left >= 0 or payees.could_be_enough_between(too_small, next, funds)) {
+    is_worth_halving = next.left >= 0
+      or (guesses < most_guesses and payees.could_be_enough_between(too_small, next, funds))
+    if gap > 0.01 and is_worth_halving {
+      if next.left < 0 { guesses += 1 }
       cut = too_small.cut + gap.div(2, :down)
       shares = keeping_odd_cents(shares_after(cut), next.shares, payees.rounding)
       deeper.push(payees.trial(in_hand, cut, shares))
@@ -87,16 +91,25 @@ fn keeping_odd_cents(
 // within this part of the funds. A finer search takes longer. README.md says what this one misses.
 const finest_part = 64
 
+// The most cuts that are tried between two that aren't enough. That's room for each of those parts,
+// and for halving one of them down to a cent. Without it, the time would grow with the sums.
+const most_guesses = 128
+
 // In a tangle of agreements, a deeper cut can raise a junior's share by more than odd cents. So a
 // cut can be enough although a deeper one isn't, if shares that rose account for what's lacking.
 fn Payees.could_be_enough_between(self, low: Trial, high: Trial, funds: Amount) -> Bool {
   lacking = -high.left
+  gap = Money(high.cut) - low.cut
+  is_wide = gap > Money(funds).div(finest_part, :down)
+  due = gains(@sent, high.shares)
+
+  // A share that rises but stays within what was sent accounts for nothing.
+  is_more_due = gains(gains(@sent, low.shares), due).any(gain => gain > 0)
+  if not is_wide and not is_more_due { return false }
+
   risen = gains(low.shares, high.shares).sum(gain => gain)
   if risen > Money(@rounding).div(2, :down) and lacking - risen <= @rounding { return true }
-
-  gap = Money(high.cut) - low.cut
-  due = gains(@sent, high.shares)
-  gap > Money(funds).div(finest_part, :down) and lacking <= min(gap, @juniors.sum(at => due[at]))
+  is_wide and lacking <= min(gap, @juniors.sum(at => due[at]))
 }
 
 // Raises the shares toward ones that there isn't the money for, until none is left.
