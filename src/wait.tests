@@ -1,0 +1,102 @@
+// Tries later distributions while collateral is in doubt, from the estate to the distribution.
+import ./distribution { Distribution, distribute }
+import ./estate { Asset, Claim, Cost, Estate, Name, Sent }
+import ./money { Amount }
+
+fn owed_to(creditor: Str, amount: Amount, class: Str = "ordinary") -> Claim {
+  Claim { id: creditor, creditor, amount, class }
+}
+
+fn sent_to(creditor: Str, amount: Amount) -> Sent { Sent { creditor: some(creditor), amount } }
+
+// If Bank's mortgage fails, Land is Lender's.
+fn estate_m(cash: Amount = 60_000) -> Estate {
+  Estate {
+    company: "M",
+    ranking: ["preferred", "ordinary"],
+    assets: [
+      Asset { name: "Cash", proceeds: cash },
+      Asset { name: "Land", proceeds: 100_000, secures: ["mortgage", "Lender"] },
+    ],
+    claims: [
+      Claim { id: "mortgage", creditor: "Bank", amount: 100_000, disputed: 100_000 },
+      owed_to("Bank", 200_000),
+      owed_to("Lender", 100_000),
+    ],
+  }
+}
+
+// Each of these lists the costs, and then the creditors.
+fn Distribution.payments(self) -> List<Amount> {
+  @costs.map(line => line.paid) + @creditors.map(line => line.paid)
+}
+
+fn Estate.paid_out(self) -> Estate {
+  found = distribute(self)
+  to_costs = found.costs.map(line => Sent { cost: Name(line.name), amount: line.paid })
+  Estate {
+    ..self,
+    sent: @sent + to_costs + found.creditors.map(line => sent_to(line.name, line.paid)),
+  }
+}
+
+// The first claim's dispute has ended with this amount.
+fn Estate.ending_at(self, amount: Amount) -> Estate {
+  var ended = copy self
+  ended.claims[0] = Claim { ..@claims[0], amount, disputed: 0 }
+  ended
+}
+
+fn with_late_fee(take entered: Estate) -> Estate {
+  Estate { ..entered, costs: [Cost { name: "Fee", amount: 60_000 }] }
+}
+
+test "a late fee isn't paid out of collateral that may be a lender's" {
+  expect distribute(estate_m()).payments() == [40_000, 20_000]
+
+  entered = with_late_fee(estate_m().paid_out())
+  found = distribute(entered)
+  expect found.payments() == [20_000, 0, 0]
+  expect found.creditors[0].reserved == 60_000 and found.creditors[1].ahead == 20_000
+
+  later = entered.paid_out()
+  expect distribute(later).payments() == [0, 0, 0]
+  expect distribute(later.ending_at(100_000)).payments() == [20_000, 60_000, 0]
+  expect distribute(later.ending_at(0)).payments() == [0, 0, 80_000]
+}
+
+test "nor is a late preferred claim" {
+  var entered = estate_m().paid_out()
+  entered.claims.push(owed_to("Staff", 60_000, "preferred"))
+  found = distribute(entered)
+  expect found.payments() == [0, 0, 20_000]
+  expect found.creditors.map(line => line.reserved) == [60_000, 0, 20_000]
+
+  later = entered.paid_out()
+  expect distribute(later).payments() == [0, 0, 0]
+  expect distribute(later.ending_at(100_000)).payments() == [60_000, 0, 20_000]
+  expect distribute(later.ending_at(0)).payments() == [0, 80_000, 0]
+}
+
+test "a run doesn't enlarge a sum that will be missing if a mortgage that was paid fails" {
+  var entered = Estate { ..estate_m(90_000), sent: [sent_to("Bank", 100_000)] }
+  entered.claims[1].amount = 100_000
+  entered.claims.push(owed_to("T", 100_000))
+  found = distribute(entered)
+  expect found.creditors[2].paid == 0 and found.creditors[2].reserved == 30_000
+  expect distribute(entered.ending_at(0)) fails :money_missing(10_000)
+  expect distribute(entered.paid_out().ending_at(0)) fails :money_missing(10_000)
+}
+
+test "nothing waits where the collateral can go to nobody else" {
+  var entered = with_late_fee(estate_m().paid_out())
+  entered.assets[1].secures = ["mortgage"]
+  expect distribute(entered).payments() == [40_000, 0, 0]
+}
+
+test "a small dispute doesn't hold up a large fee" {
+  var entered = with_late_fee(estate_m(110_000))
+  entered.claims[0].disputed = 100
+  entered.sent = [sent_to("Bank", 139_900), sent_to("Lender", 20_000)]
+  expect distribute(entered).payments() == [50_100, 0, 0]
+}
