@@ -721,3 +721,70 @@ test "while anything is kept back, what was sent changes nobody's share" (seed: 
   expect found.payees().map(each => each.sent + each.paid + each.reserved - each.ahead)
     == unsent.payees().map(each => each.paid + each.reserved)
 }
+
+// Many secured claims are in dispute, some since they were paid, and their creditors have had a
+// dividend on another claim. Then came more cash, a fee and a claim.
+fn some_estate_in_doubt(seed: u64) -> Estate {
+  var entered = some_estate(seed), rng = random.new(seed +% 5)
+  entered.costs = []
+  entered.assets.push(Asset { name: "cash", proceeds: some_amount(edit rng, 2000) })
+
+  var earlier = copy entered
+  for at, each in copy entered.claims {
+    if rng.below(2) == 0 or not entered.assets.any(asset => asset.secures.has(each.id)) { continue }
+    entered.claims[at].disputed =
+      [each.amount, Money.units(rng.below(each.amount.units + 1))][rng.below(2)]
+    if rng.below(2) == 0 { earlier.claims[at] = entered.claims[at] }
+    overdraft = Claim { id: "overdraft {at}", creditor: each.creditor, amount: 1000 }
+    entered.claims.push(overdraft)
+    earlier.claims.push(overdraft)
+  }
+
+  entered = entered.after_paying(Distribution { ..distribute(earlier), surplus: 0 })
+  entered.assets.push(Asset { name: "refund", proceeds: some_amount(edit rng, 500) })
+  entered.costs.push(Cost { name: "fee", amount: some_amount(edit rng, 500) })
+  entered.claims.push(Claim { ..some_claim(edit rng, "late", :many_agreements), amount: 1000 })
+  if rng.below(4) == 0 { entered.declared = some_declared(edit rng) }
+  entered
+}
+
+// The sum that's missing, or none if a payee was sent too much, which is reported first.
+fn Estate.missing(self) -> Money? {
+  _ = distribute(self) catch problem {
+    match problem {
+      :money_missing(amount) => return amount
+      :junior_ahead(_, _, _) => return 0
+      :sent_too_much(_, _, _) => return none
+      else => panic("{problem.message()}")
+    }
+  }
+
+  0
+}
+
+test "however the disputes end, a run's payments cause or enlarge no missing sum" (
+  seed: u64,
+  verdicts: u64,
+) {
+  entered = some_estate_in_doubt(seed)
+  now = distribute(entered) catch _ { return }
+  var rng = random.new(verdicts)
+  for _ in 0..4 {
+    decided = entered.decided(edit rng)
+    before = decided.missing() else continue
+    after = decided.after_paying(now).missing() else panic("nobody is paid more than is certain")
+    expect after <= before + now.odd_cents_of_a_cut()
+  }
+}
+
+test "nor do they put anyone ahead, where there are no agreements" (seed: u64, verdicts: u64) {
+  entered = Estate { ..some_estate_in_doubt(seed), agreements: [] }
+  now = distribute(entered) catch _ { return }
+  var rng = random.new(verdicts)
+  for _ in 0..4 {
+    final = distribute(entered.decided(edit rng).after_paying(now)) catch _ { continue }
+    for at, each in final.payees() {
+      if now.payees()[at].paid > 0 { expect each.ahead <= now.odd_cents_of_a_cut() }
+    }
+  }
+}
