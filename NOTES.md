@@ -14,12 +14,13 @@ A payee is a creditor or a general cost. Rules 3 to 10 are about the shares, whi
 5. A later pledge gets nothing from an asset until the earlier ones are covered.
 6. Nothing is paid on a disputed amount, and what it would get is kept in reserve.
 7. A junior's money goes only to those whom it stands behind, and it keeps nothing until each of them is paid or reserved for in full.
-8. However the disputes end, nobody has to give back more than odd cents.
-9. A creditor who stands behind nobody is never paid less now than it would be in an estate with no agreements.
+8. Nobody is paid now what an outcome of the disputes would make them give back, odd cents aside.
+9. Unless payments wait under rule 14, a creditor who stands behind nobody is never paid less now than it would be in an estate with no agreements.
 10. Standing behind one more creditor, who's whole without any handover and stands behind nobody, changes nobody's total of payment and reserve.
 11. Nobody who's ahead gets new money, paid or reserved.
 12. Send what a run says, enter that, and run it again. Odd cents aside, no creditor or cost is due more, nor is the company, and the reserves are the same. The owner excepts the rare tangles of agreements in which the search misses the least cut, so long as README.md gives that limit.
 13. Odd cents aside, no claim in the declared class has a dividend above the declared rate.
+14. However the disputes end, sending what a run says never causes or enlarges a missing sum, odd cents aside. So it never leaves secured creditors shorter of their collateral. This outranks every rule on the least that's paid now.
 
 ## Other rules
 SPEC.md names no country's law. The owner has settled these seven points:
@@ -60,6 +61,9 @@ On later distributions:
 - The rounds stand, and not every cut need be tried.
 - Where there's a cut, a payee's share can be odd cents above what the tables of classes, claims and handovers give it, and the cut deeper to pay for them. A payee keeps a cent that rounding gave it at a deeper cut that was tried. Cents that are still left go to those who'd get them with one cent less cut, seniors before their juniors.
 - What a creditor was sent counts first against the payable part of its share, and then against its reserve.
+- As much of the new payments as rule 14 needs is reserved instead, for the same payees, costs included. That changes no share, no sum ahead and no refusal. README.md says where it errs on the safe side, but no more waits than the collateral that's in doubt: what would be reserved if there were no general funds.
+- What's kept back bears that wait first. Each payee is then paid what would be payable to it after a deeper cut, and no less than the collateral that it's sure of. A surplus never waits.
+- Nothing waits if no creditor was sent more than is payable to it, if every creditor's share is all that it's owed, or if no asset is pledged twice and no secured creditor stands behind another.
 - An estate is refused if a payee was sent more than it's owed with every dispute upheld, or if cutting all the general funds isn't enough.
 - The company can't be ahead. An estate is refused if it was sent more than its whole surplus, with every dispute upheld. While a dividend is declared there's none, so anything that it was sent is too much.
 - An estate is also refused if a junior is ahead, while one whom it stands behind, directly or through others, is whole neither by what it was sent nor by its share before handovers. That's so even if it's ahead by a cent, or was rightly paid at the time.

@@ -64,6 +64,13 @@ pub type Books {
   claim lists_claims(@mutual, @entries) and are_separate(@mutual)
   claim @sent_to_costs.size == @costs.size and @sent_to_creditors.size == @creditors.size
 
+// Whether an asset is pledged twice, or a secured creditor stands behind another.
+pub fn Books.has_rivals_for_collateral(self) -> Bool {
+  @holders.any(
+    claims => claims.size > 1 or claims.any(at => @queue.is_junior(@entries[at].creditor))
+  )
+}
+
 pub spec fn are_distinct(names: [Text]) -> Bool {
   opaque
   every j in 0..names.size {

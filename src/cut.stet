@@ -1,5 +1,5 @@
 // Finds the least cut in the general funds that covers what some payees were sent too much.
-import ./money { Amount, Money }
+import ./money { Amount, Money, gains }
 
 // Rounded shares can't always use up the money in hand exactly, so each payee gets its share after
 // the cut, and then its `odd_cents`.
@@ -67,11 +67,6 @@ pub fn least(
 
 fn Payees.trial(self, in_hand: Money, cut: Amount, take shares: List<Amount>) -> Trial {
   Trial { cut, left: in_hand - gains(@sent, shares).sum(due => due), shares }
-}
-
-// How much higher each amount is after than before, or else 0.
-fn gains(before: [Amount], after: [Amount]) -> List<Amount> {
-  List.filled_by(after.size, at => max(Money(after[at]) - before[at], 0))
 }
 
 // Rounding can give a payee a cent more after a deeper cut, and it keeps that cent. So every cut

@@ -10,6 +10,7 @@ import ./payments { CreditorLine, are_final, sum_for }
 import ./reserves { Allotment, ClaimLine, Standing }
 import ./set_off
 import ./subordination { Handover, gained_by }
+import ./wait { Run }
 import ./waterfall { Demand, Limit, are_shares_of, owed_above, owed_in }
 
 part distribution_lemmas
@@ -50,8 +51,9 @@ pub data CostLine {
   paid: Amount,  // what the liquidator sends now
 
   // A distribution that was saved without these opens.
-  sent: Amount = 0,   // what he has already sent
-  ahead: Amount = 0,  // how much more that is than the cost's share
+  reserved: Amount = 0,  // what he holds for it, while it waits for collateral that's in doubt
+  sent: Amount = 0,      // what he has already sent
+  ahead: Amount = 0,     // how much more that is than the cost's share
 }
 
 pub type CentsOnTheDollar = Decimal(2)
@@ -74,7 +76,7 @@ pub fn distribute(estate: Estate) -> Distribution {
         + result.kept_back.units
         + result.surplus.units
         + result.assets.sum(asset => asset.sale_costs.units)
-        + result.costs.sum(cost => cost.paid.units)
+        + result.costs.sum(cost => cost.paid.units + cost.reserved.units)
       == estate.assets.sum(asset => asset.proceeds.units)
   }
 
@@ -281,9 +283,11 @@ pub fn distribute(estate: Estate) -> Distribution {
     }
   }
 
-  // One who stands behind nobody has now had at least what's payable on its own claims.
-  claim if succeeds {
-    every at, each in result.creditors {
+  // No payment waits for collateral unless something was sent, and two could end up with the same
+  // collateral. So no cost has a reserve, and one who stands behind nobody has now had at least
+  // what's payable on its own claims.
+  claim if succeeds and (estate.sent.is_empty() or not estate.has_rivals_for_collateral()) {
+    (every cost in result.costs { cost.reserved == 0 }) and every at, each in result.creditors {
       if not estate.is_junior(each.name) {
         each.sent.units + each.paid.units >= sum_for(
           at,
@@ -318,7 +322,9 @@ pub fn distribute(estate: Estate) -> Distribution {
 
   // If nothing is in dispute, nothing is reserved.
   claim if succeeds and estate.is_undisputed() {
-    are_final(result.claims) and every each in result.creditors { each.reserved == 0 }
+    are_final(result.claims)
+      and (every cost in result.costs { cost.reserved == 0 })
+      and every each in result.creditors { each.reserved == 0 }
   }
 
   opened = books.open(estate)
@@ -396,17 +402,29 @@ pub fn distribute(estate: Estate) -> Distribution {
     == total(dividends.shares)
   prove every cents in odd_for_creditors { cents.units <= ahead + total(odd_for_creditors) }
 
+  waits = wait.for_collateral(opened, Run {
+    claims,
+    to_costs: costs.map(cost => cost.paid),
+    settled,
+    fund: free,
+    kept_back,
+    rank_count: estate.ranking.size,
+  })
+
   Distribution {
     company: estate.company,
     proceeds: estate.assets.sum(asset => asset.proceeds),
     assets,
     pledges: cover.pledges,
-    costs,
+    costs: List.filled_by(costs.size, at => costs[at].after_wait(waits[at])),
     secured: secured_line(cover.pledges, claims),
     classes: class_lines(estate, claims),
     claims,
     handovers: settled.handovers,
-    creditors: settled.creditors,
+    creditors: List.filled_by(
+      settled.creditors.size,
+      at => settled.creditors[at].after_wait(waits[costs.size + at]),
+    ),
     surplus: dividends.left - opened.sent_to_company,
     declared: estate.declared,
     kept_back,
@@ -447,13 +465,21 @@ spec fn are_costs_of(estate: Estate, costs: [CostLine]) -> Bool {
     and costs.sum(cost => cost.amount.units)
       == estate.costs.sum(cost => cost.amount.units)
         + estate.assets.sum(asset => max(asset.sale_costs.units - asset.proceeds.units, 0))
-    and every cost in costs { cost.sent.units + cost.paid.units <= cost.amount.units }
+    and every cost in costs {
+      cost.sent.units + cost.paid.units + cost.reserved.units <= cost.amount.units
+    }
 }
 
-spec fn CostLine.share(self) -> Int { @sent.units + @paid.units - @ahead.units }
+fn CostLine.after_wait(self, waiting: Amount) -> CostLine {
+  CostLine { ..self, paid: @paid - waiting, reserved: @reserved + waiting }
+}
+
+spec fn CostLine.share(self) -> Int { @sent.units + @paid.units + @reserved.units - @ahead.units }
 
 // Whether it can only be ahead by money that it was sent, and then gets no more.
-spec fn CostLine.is_balanced(self) -> Bool { @ahead <= @sent and (@ahead == 0 or @paid == 0) }
+spec fn CostLine.is_balanced(self) -> Bool {
+  @ahead <= @sent and (@ahead == 0 or (@paid == 0 and @reserved == 0))
+}
 
 // In cents, the general funds that are in no cost's share, dividend or surplus, and aren't kept
 // back.
@@ -619,6 +645,7 @@ fn cost_lines(opened: Books, shares: [Amount], odd_cents: [Amount]) -> List<Cost
       and line.share() == shares[at].units + odd_cents[at].units
       and line.share() <= line.amount.units
       and line.is_balanced()
+      and line.reserved == 0
   }
 
   claim result.sum(line => line.amount.units) == opened.costs.sum(cost => cost.amount.units)

@@ -154,7 +154,7 @@ proof fn shares_add_up(
 
   claim 0 <= ahead <= sent
   claim sent
-      + costs.sum(cost => cost.paid.units)
+      + costs.sum(cost => cost.paid.units + cost.reserved.units)
       + creditors.sum(each => each.paid.units + each.reserved.units)
     == costs.sum(cost => cost.share()) + creditors.sum(each => each.share()) + ahead
 }

@@ -144,6 +144,15 @@ pub spec fn Estate.secures_only_ordinary(self) -> Bool {
   }
 }
 
+// Whether an asset is pledged twice, or a secured creditor stands behind another.
+pub spec fn Estate.has_rivals_for_collateral(self) -> Bool {
+  any asset in @assets {
+    asset.secures.size > 1 or any id in asset.secures {
+      any each in @claims { same_name(each.id, id) and @is_junior(each.creditor) }
+    }
+  }
+}
+
 pub spec fn Estate.is_undisputed(self) -> Bool {
   every each in @claims { each.disputed == 0 }
 }

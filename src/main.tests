@@ -154,6 +154,13 @@ test "a distribution that was saved before the company could be sent anything st
   expect json.decode<liquidate.Distribution>(saved) == found
 }
 
+test "a distribution that was saved before a cost could have a reserve still opens" {
+  found = liquidate.distribute(json.decode<Estate>(bakery))
+  saved = json.encode(found).replace(`"paid":8000.00,"reserved":0.00`, `"paid":8000.00`)
+  expect saved != json.encode(found)
+  expect json.decode<liquidate.Distribution>(saved) == found
+}
+
 test "a later distribution shows what was sent, and who's ahead" with scenarios {
   with_tool(() => {
     expect run_command("", input: bakery_later.utf8_lossy())
@@ -345,5 +352,47 @@ test "the company can't have been sent more than its surplus, or under another n
       with_surplus_sent(`{"company": "Co", "creditor": "A", "amount": 1}`),
       "sent[1] has to name just one payee: a creditor, a cost or the company",
     )
+  })
+}
+
+const late_fee = `
+  {
+    "company": "M",
+    "assets": [
+      {"name": "Cash", "proceeds": 60000},
+      {"name": "Land", "proceeds": 100000, "secures": ["mortgage", "loan"]}
+    ],
+    "costs": [{"name": "Fee", "amount": 60000}],
+    "claims": [
+      {"id": "mortgage", "creditor": "Bank", "amount": 100000, "disputed": 100000},
+      {"id": "overdraft", "creditor": "Bank", "amount": 200000},
+      {"id": "loan", "creditor": "Lender", "amount": 100000}
+    ],
+    "sent": [{"creditor": "Bank", "amount": 40000}, {"creditor": "Lender", "amount": 20000}]
+  }
+  `
+
+test "the report shows a cost's reserve, but only if some cost has one" with scenarios {
+  with_tool(() => {
+    printed = run_command("", input: late_fee).stdout
+    expect printed.contains("""
+      COST     Amount  Already sent    Pay now   Reserved  Ahead
+      Fee   60,000.00          0.00  20,000.00  20,000.00   0.00
+      """)
+    expect printed.ends_with("""
+      Already sent             60,000.00
+      Costs                    20,000.00
+      Payments to creditors         0.00
+      Reserves                 80,000.00
+      Surplus to the company        0.00
+      Proceeds                160,000.00
+
+      """)
+
+    pledged_once = late_fee.replace(`"mortgage", "loan"`, `"mortgage"`)
+    expect run_command("", input: pledged_once).stdout.contains("""
+      COST     Amount  Already sent    Pay now  Ahead
+      Fee   60,000.00          0.00  40,000.00   0.00
+      """)
   })
 }

@@ -44,7 +44,20 @@ pub spec fn CreditorLine.gain(self, at: Int, claims: [ClaimLine]) -> Int {
   @share() - sum_for(at, claims, line => line.allotted())
 }
 
-pub data Settlement { creditors: List<CreditorLine>, handovers: List<Handover> }
+pub fn CreditorLine.owed(self) -> Amount { @claimed - @set_off }
+
+// As `share` is for claims.
+pub fn CreditorLine.whole_share(self) -> Amount { @sent + @paid + @reserved - @ahead }
+
+pub fn CreditorLine.after_wait(self, waiting: Amount) -> CreditorLine {
+  CreditorLine { ..self, paid: @paid - waiting, reserved: @reserved + waiting }
+}
+
+pub data Settlement {
+  creditors: List<CreditorLine>,
+  handovers: List<Handover>,
+  payable: List<Amount>,  // the part of each creditor's share that no dispute holds up
+}
 
 // One creditor's claim lines, added up.
 data Totals {
@@ -149,9 +162,9 @@ pub fn settle(opened: Books, claims: [ClaimLine], odd_cents: [Amount]) -> Settle
   safe =
     opened.queue.safe_to_pay(List.filled_by(totals.size, at => totals[at].prospect(classes[at])))
 
+  payable: List<Amount> = List.filled_by(totals.size, at => min(safe[at], allotted[at].held))
   creditors = List.filled_by(totals.size, at => {
-    share = allotted[at].held
-    balance = Balance.new(share, min(safe[at], share), opened.sent_to_creditors[at])
+    balance = Balance.new(allotted[at].held, payable[at], opened.sent_to_creditors[at])
     CreditorLine {
       name: opened.creditors[at],
       claimed: totals[at].claimed,
@@ -168,7 +181,7 @@ pub fn settle(opened: Books, claims: [ClaimLine], odd_cents: [Amount]) -> Settle
   prove every at, each in creditors { each.share() == allotted[at].held.units }
 
   prove creditors.sum(each => each.share()) == allotted.sum(each => each.held.units)
-  Settlement { creditors, handovers }
+  Settlement { creditors, handovers, payable }
 }
 
 // The part of the set-off that the undisputed claims don't cover.

@@ -53,6 +53,11 @@ fn costs(found: Distribution) -> Text {
       rows[at].insert(2, show(cost.sent))
       rows[at].push(show(cost.ahead))
     }
+
+    if found.costs.any(cost => cost.reserved > 0) {
+      headings.insert(4, "Reserved")
+      for at, cost in found.costs { rows[at].insert(4, show(cost.reserved)) }
+    }
   }
 
   section(headings, rows)
@@ -137,11 +142,13 @@ fn debts(found: Distribution) -> Text {
 }
 
 fn totals(found: Distribution) -> Text {
+  reserves =
+    found.costs.sum(cost => cost.reserved) + found.creditors.sum(creditor => creditor.reserved)
   sale_costs = found.assets.sum(asset => asset.sale_costs)
   var rows: List<List<Text>> = [
     ["Costs", show(sale_costs + found.costs.sum(cost => cost.paid))],
     ["Payments to creditors", show(found.creditors.sum(creditor => creditor.paid))],
-    ["Reserves", show(found.creditors.sum(creditor => creditor.reserved))],
+    ["Reserves", show(reserves)],
     ["Surplus to the company", show(found.surplus)],
     ["Proceeds", show(found.proceeds)],
   ]

@@ -48,9 +48,6 @@ internal fn ClaimLine.new(
   claim result.splits_dividend()
   claim if standing.certain == standing.owed { result.dividend.reserved == 0 }
 
-  // Collateral goes to the certain part first. A dividend is at one rate on both parts.
-  certain_shortfall = max(Money(standing.certain) - standing.covered, 0)
-  paid = fraction(dividend, certain_shortfall, standing.owed - standing.covered)
   ClaimLine {
     id: entered.id,
     creditor: entry.creditor,
@@ -61,8 +58,25 @@ internal fn ClaimLine.new(
     certain: standing.certain,
     collateral: Allotment { paid: standing.assured, reserved: standing.covered - standing.assured },
     at_risk: standing.at_risk,
-    dividend: Allotment { paid, reserved: dividend - paid },
+    dividend: split(dividend, standing.owed, standing.certain, standing.covered),
   }
+}
+
+// The same claim, if its class got more or less.
+pub fn ClaimLine.with_dividend(self, dividend: Amount) -> ClaimLine {
+  proved require @is_within_claim()
+  claim result.is_within_claim()
+
+  ClaimLine {
+    ..self,
+    dividend: split(dividend, @claimed - @set_off, @certain, @collateral.total()),
+  }
+}
+
+// Collateral goes to the certain part first. A dividend is at one rate on both parts.
+fn split(dividend: Amount, owed: Amount, certain: Amount, covered: Amount) -> Allotment {
+  paid = fraction(dividend, max(Money(certain) - covered, 0), owed - covered)
+  Allotment { paid, reserved: dividend - paid }
 }
 
 // In cents, all that the claim gets, now or later, apart from set-off.
@@ -101,6 +115,9 @@ pub spec fn ClaimLine.splits_dividend(self) -> Bool {
     @shortfall(),
   )
 }
+
+// Whether a dispute bears on what it's owed.
+pub fn ClaimLine.is_in_doubt(self) -> Bool { @certain < @claimed - @set_off }
 
 // What the claim asks of its class.
 pub fn ClaimLine.unsecured(self) -> Amount { @claimed - @set_off - @collateral.total() }

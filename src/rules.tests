@@ -510,6 +510,37 @@ fn some_later_estate(seed: u64) -> Estate {
   entered
 }
 
+// Many secured claims are in dispute, some since they were paid, and their creditors have had a
+// dividend on another claim. Then came more cash, a fee and a claim.
+fn some_estate_in_doubt(seed: u64) -> Estate {
+  var entered = some_estate(seed), rng = random.new(seed +% 5)
+  entered.costs = []
+  entered.assets.push(Asset { name: "cash", proceeds: some_amount(edit rng, 2000) })
+
+  var earlier = copy entered
+  for at, each in copy entered.claims {
+    if rng.below(2) == 0 or not entered.assets.any(asset => asset.secures.has(each.id)) { continue }
+    entered.claims[at].disputed =
+      [each.amount, Money.units(rng.below(each.amount.units + 1))][rng.below(2)]
+    if rng.below(2) == 0 { earlier.claims[at] = entered.claims[at] }
+    overdraft = Claim { id: "overdraft {at}", creditor: each.creditor, amount: 1000 }
+    entered.claims.push(overdraft)
+    earlier.claims.push(overdraft)
+  }
+
+  entered = entered.after_paying(Distribution { ..distribute(earlier), surplus: 0 })
+  entered.assets.push(Asset { name: "refund", proceeds: some_amount(edit rng, 500) })
+  entered.costs.push(Cost { name: "fee", amount: some_amount(edit rng, 500) })
+  entered.claims.push(Claim { ..some_claim(edit rng, "late", :many_agreements), amount: 1000 })
+  if rng.below(4) == 0 { entered.declared = some_declared(edit rng) }
+  entered
+}
+
+// A test that calls this runs on each of the two.
+fn either_later_estate(seed: u64) -> Estate {
+  if each(false, true) { some_estate_in_doubt(seed) } else { some_later_estate(seed) }
+}
+
 // A cost or a creditor.
 data Payee { owed: Money, sent: Money, paid: Money, reserved: Money, ahead: Money }
 
@@ -518,7 +549,7 @@ fn Distribution.payees(self) -> List<Payee> {
     owed: line.amount,
     sent: line.sent,
     paid: line.paid,
-    reserved: 0,
+    reserved: line.reserved,
     ahead: line.ahead,
   })
 
@@ -532,7 +563,7 @@ fn Distribution.payees(self) -> List<Payee> {
 }
 
 test "with what was sent, every cent is accounted for, and nobody gets too much" (seed: u64) {
-  entered = some_later_estate(seed)
+  entered = either_later_estate(seed)
   found = distribute(entered) catch _ { return }
   expect entered.sent.sum(each => each.amount)
       + found.payees().sum(each => each.paid + each.reserved)
@@ -552,7 +583,7 @@ test "with what was sent, every cent is accounted for, and nobody gets too much"
 test "once a run's payments are entered, nothing more is due, and nothing else changes" (
   seed: u64,
 ) {
-  entered = some_later_estate(seed)
+  entered = either_later_estate(seed)
   found = distribute(entered) catch _ { return }
   again = distribute(entered.after_paying(found))
   expect again.payees()
@@ -619,11 +650,20 @@ fn Estate.slow_cut(self, funds: Amount) -> Amount {
   Money.units(high)
 }
 
+// The most that may wait: what's reserved once all the general funds are cut, unless no asset is
+// pledged twice and no secured creditor stands behind another.
+fn Estate.collateral_in_doubt(self, funds: Amount) -> Money {
+  secured = @claims.filter(each => @assets.any(asset => asset.secures.has(each.id)))
+  can_pass = @assets.any(asset => asset.secures.size > 1)
+    or secured.any(each => not @seniors_of(each.creditor).is_empty())
+  if can_pass { @shares_after(funds).creditors.sum(line => line.reserved) } else { 0 }
+}
+
 test "each payee gets the rest of its share after the least cut, or the refusal is right" (
   seed: u64,
 ) {
   set_time_limit(120s)
-  entered = some_later_estate(seed)
+  entered = either_later_estate(seed)
   funds = distribute(Estate { ..entered, sent: [] }).assets.sum(asset => asset.to_general_funds)
   missing = entered.ahead_of(entered.shares_after(funds)) - funds
   cut = entered.slow_cut(funds)
@@ -655,13 +695,19 @@ test "each payee gets the rest of its share after the least cut, or the refusal 
 
   expect blocked.is_empty()
   odd_cents = found.odd_cents_of_a_cut()
+  in_doubt = entered.collateral_in_doubt(funds)
+  var waiting: Money = 0
   for at, each in found.payees() {
     share = shares.creditors[at]
     expect each.sent == entered.sent_to_payee(share.name)
     paid = max(share.paid - each.sent, 0)
     reserved = max(share.paid + share.reserved - each.sent, 0) - paid
-    expect (each.paid - paid).abs() <= odd_cents and (each.reserved - reserved).abs() <= odd_cents
+    expect (each.paid + each.reserved - paid - reserved).abs() <= odd_cents
+    expect each.paid <= paid + odd_cents and each.reserved >= reserved - odd_cents
+    waiting += max(max(paid - each.paid, each.reserved - reserved) - odd_cents, 0)
   }
+
+  expect waiting <= in_doubt
 }
 
 test "a cut's odd cents aside, the shares are those that the tables show" (seed: u64) {
@@ -722,32 +768,6 @@ test "while anything is kept back, what was sent changes nobody's share" (seed: 
     == unsent.payees().map(each => each.paid + each.reserved)
 }
 
-// Many secured claims are in dispute, some since they were paid, and their creditors have had a
-// dividend on another claim. Then came more cash, a fee and a claim.
-fn some_estate_in_doubt(seed: u64) -> Estate {
-  var entered = some_estate(seed), rng = random.new(seed +% 5)
-  entered.costs = []
-  entered.assets.push(Asset { name: "cash", proceeds: some_amount(edit rng, 2000) })
-
-  var earlier = copy entered
-  for at, each in copy entered.claims {
-    if rng.below(2) == 0 or not entered.assets.any(asset => asset.secures.has(each.id)) { continue }
-    entered.claims[at].disputed =
-      [each.amount, Money.units(rng.below(each.amount.units + 1))][rng.below(2)]
-    if rng.below(2) == 0 { earlier.claims[at] = entered.claims[at] }
-    overdraft = Claim { id: "overdraft {at}", creditor: each.creditor, amount: 1000 }
-    entered.claims.push(overdraft)
-    earlier.claims.push(overdraft)
-  }
-
-  entered = entered.after_paying(Distribution { ..distribute(earlier), surplus: 0 })
-  entered.assets.push(Asset { name: "refund", proceeds: some_amount(edit rng, 500) })
-  entered.costs.push(Cost { name: "fee", amount: some_amount(edit rng, 500) })
-  entered.claims.push(Claim { ..some_claim(edit rng, "late", :many_agreements), amount: 1000 })
-  if rng.below(4) == 0 { entered.declared = some_declared(edit rng) }
-  entered
-}
-
 // The sum that's missing, or none if a payee was sent too much, which is reported first.
 fn Estate.missing(self) -> Money? {
   _ = distribute(self) catch problem {
@@ -777,14 +797,45 @@ test "however the disputes end, a run's payments cause or enlarge no missing sum
   }
 }
 
-test "nor do they put anyone ahead, where there are no agreements" (seed: u64, verdicts: u64) {
-  entered = Estate { ..some_estate_in_doubt(seed), agreements: [] }
+// With more agreements, a junior may have to: see NOTES.md's open question.
+test "nor do they leave a junior with money to give back" (seed: u64, verdicts: u64) {
+  var entered = some_estate_in_doubt(seed), rng = random.new(verdicts)
+  class = ranking[rng.below(3)]
+  entered.claims.push(Claim { id: "senior", creditor: "senior", amount: 50, disputed: 50, class })
+  entered.claims.push(Claim { id: "junior", creditor: "junior", amount: 200, class })
+  entered.agreements = [Agreement { creditor: "junior", stands_behind: "senior" }]
   now = distribute(entered) catch _ { return }
-  var rng = random.new(verdicts)
   for _ in 0..4 {
-    final = distribute(entered.decided(edit rng).after_paying(now)) catch _ { continue }
-    for at, each in final.payees() {
-      if now.payees()[at].paid > 0 { expect each.ahead <= now.odd_cents_of_a_cut() }
+    var to_give_back: Amount = 0
+    _ = distribute(entered.decided(edit rng).after_paying(now)) catch problem {
+      if problem is :junior_ahead(_, _, ahead) { to_give_back = ahead }
+    }
+
+    expect to_give_back <= now.odd_cents_of_a_cut()
+  }
+}
+
+test "the wait falls on the lowest class first, evenly within it, and on the costs last" (
+  seed: u64,
+) {
+  entered = Estate { ..some_estate_in_doubt(seed), agreements: [] }
+  found = distribute(entered) catch _ { return }
+
+  // These have a reserve only by waiting. A cost is above every class.
+  var ranked = found.payees()[..found.costs.size].map(each => (-1, each))
+  for at, line in found.creditors {
+    class = entered.plain_class_of(line.name) else continue
+    rank = ranking.find(class) else panic("it's in the ranking")
+    ranked.push((Int(rank), found.payees()[found.costs.size + at]))
+  }
+
+  odd_cents = found.odd_cents_of_a_cut()
+  for (rank, waiting) in ranked.filter(each => each.1.reserved > odd_cents) {
+    for (other_rank, other) in ranked.filter(each => each.1.paid > 0) {
+      expect other_rank <= rank
+      if other_rank < rank { continue }
+      expect (other.sent + other.paid - odd_cents).units * waiting.owed.units
+        <= (waiting.sent + waiting.paid + odd_cents).units * other.owed.units
     }
   }
 }

@@ -1,6 +1,6 @@
 // Tries later distributions while collateral is in doubt, from the estate to the distribution.
 import ./distribution { Distribution, distribute }
-import ./estate { Asset, Claim, Cost, Estate, Name, Sent }
+import ./estate { Agreement, Asset, Claim, Cost, Declared, Estate, Name, Sent }
 import ./money { Amount }
 
 fn owed_to(creditor: Str, amount: Amount, class: Str = "ordinary") -> Claim {
@@ -56,11 +56,11 @@ test "a late fee isn't paid out of collateral that may be a lender's" {
 
   entered = with_late_fee(estate_m().paid_out())
   found = distribute(entered)
-  expect found.payments() == [20_000, 0, 0]
+  expect found.payments() == [20_000, 0, 0] and found.costs[0].reserved == 20_000
   expect found.creditors[0].reserved == 60_000 and found.creditors[1].ahead == 20_000
 
   later = entered.paid_out()
-  expect distribute(later).payments() == [0, 0, 0]
+  expect distribute(later).payments() == [0, 0, 0] and distribute(later).costs[0].reserved == 20_000
   expect distribute(later.ending_at(100_000)).payments() == [20_000, 60_000, 0]
   expect distribute(later.ending_at(0)).payments() == [0, 0, 80_000]
 }
@@ -99,4 +99,57 @@ test "a small dispute doesn't hold up a large fee" {
   entered.claims[0].disputed = 100
   entered.sent = [sent_to("Bank", 139_900), sent_to("Lender", 20_000)]
   expect distribute(entered).payments() == [50_100, 0, 0]
+}
+
+// S's reserve could make up Lender's collateral, but then J would be ahead while S is short.
+test "another creditor's reserve spares the wait, unless a junior would then have to give back" {
+  var entered = estate_m().paid_out()
+  entered.assets[0].proceeds = 100_000
+  entered.claims.push(Claim { ..owed_to("S", 50_000, "preferred"), disputed: 50_000 })
+  entered.claims.push(owed_to("J", 30_000, "preferred"))
+  expect distribute(entered).payments() == [0, 0, 0, 30_000]
+  expect distribute(entered.paid_out().ending_at(0)).payments() == [0, 80_000, 0, 0]
+
+  entered.agreements = [Agreement { creditor: "J", stands_behind: "S" }]
+  expect distribute(entered).payments() == [0, 0, 0, 10_000]
+  expect distribute(entered.paid_out().ending_at(0)).payments() == [0, 80_000, 0, 0]
+}
+
+// Owner has handed Land to Bank and Fund. If Bank's claim shrinks, more of it is Fund's.
+test "collateral that a junior hands to two seniors is kept in hand too" {
+  entered = with_late_fee(Estate {
+    company: "Co",
+    assets: [
+      Asset { name: "Cash", proceeds: 30_000 },
+      Asset { name: "Land", proceeds: 100_000, secures: ["Owner"] },
+    ],
+    claims: [
+      Claim { ..owed_to("Bank", 100_000), disputed: 50_000 },
+      owed_to("Fund", 150_000),
+      owed_to("Owner", 100_000),
+    ],
+    agreements: ["Bank", "Fund"].map(stands_behind => Agreement {
+      creditor: "Owner",
+      stands_behind,
+    }),
+    sent: [sent_to("Bank", 40_000)],
+  })
+
+  expect distribute(entered).payments() == [15_000, 0, 60_000, 0]
+  expect distribute(entered.paid_out().ending_at(50_000)).payments() == [0, 0, 15_000, 0]
+}
+
+test "what's kept back bears the wait first" {
+  var entered = estate_m(125_000)
+  entered.sent = estate_m().paid_out().sent
+  entered.declared = Declared { class: "ordinary", cents_on_the_dollar: 0 }
+  entered.costs = [Cost { name: "Fee", amount: 100_000 }]
+  found = distribute(entered)
+  expect found.kept_back == 5_000
+  expect found.costs[0].paid == 85_000 and found.costs[0].reserved == 15_000
+}
+
+test "nothing waits in an estate that has a surplus" {
+  found = distribute(Estate { ..estate_m(500_000), sent: [sent_to("Bank", 300_000)] })
+  expect found.payments() == [0, 100_000] and found.surplus == 200_000
 }

@@ -123,6 +123,15 @@ def later_in_blocks():
     }
 
 
+def later_with_collateral_in_doubt():
+    """A mortgage is disputed after it was paid, so part of the latecomers' money waits."""
+    estate = later_retailer()
+    estate["assets"].append(asset("land", 2_000_000 * SCALE, "mortgage", "loan"))
+    estate["claims"] += [claim("mortgage", 2_000_000 * SCALE, disputed=2_000_000 * SCALE), claim("loan", 2_000_000 * SCALE)]
+    estate["sent"].append({"creditor": "mortgage", "amount": 2_000_000 * SCALE})
+    return estate
+
+
 def largest_amounts():
     """Totals just under the most that can be counted."""
     huge = 30_000_000_000_000_000
@@ -216,6 +225,7 @@ MAKERS = [
     many_with_mixed_agreements,
     later_retailer,
     later_in_blocks,
+    later_with_collateral_in_doubt,
     largest_amounts,
     later_with_largest_amounts,
     declared_for_retailer,
