@@ -815,6 +815,16 @@ test "nor do they leave a junior with money to give back" (seed: u64, verdicts: 
   }
 }
 
+test "one who stands behind nobody never waits for the collateral that it's sure of" (seed: u64) {
+  entered = some_estate_in_doubt(seed)
+  found = distribute(entered) catch _ { return }
+  for at, line in found.creditors {
+    if not entered.seniors_of(line.name).is_empty() { continue }
+    expect line.sent + line.paid
+      >= found.claims.filter(each => each.creditor == at).sum(each => each.collateral.paid)
+  }
+}
+
 test "the wait falls on the lowest class first, evenly within it, and on the costs last" (
   seed: u64,
 ) {
