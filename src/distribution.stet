@@ -346,8 +346,7 @@ pub fn distribute(estate: Estate) -> Distribution {
   to_costs = pro_rata(free, opened.costs.map(cost => cost.amount))
   odd_for_costs = cut.odd_cents[..to_costs.size]
   odd_for_creditors = cut.odd_cents[to_costs.size..]
-  costs = cost_lines(opened, to_costs, odd_for_costs)
-  prove are_costs_of(estate, costs)
+  cost_shares = cost_lines(opened, to_costs, odd_for_costs)
 
   // So the general funds can't go below zero.
   prove total(to_costs) <= free.units
@@ -388,9 +387,39 @@ pub fn distribute(estate: Estate) -> Distribution {
   settled = payments.settle(opened, claims, odd_for_creditors)
   proof sent_within_claims(opened, owed, claims)
   catch_up.check_juniors(opened, claims, settled.creditors)
-  if not estate.sent.is_empty() { check_cut(cut, costs, settled.creditors) }
-  proof shares_add_up(costs, settled.creditors, opened.sent_to_costs, opened.sent_to_creditors)
-  spec ahead = costs.sum(cost => cost.ahead.units) + settled.creditors.sum(each => each.ahead.units)
+
+  // Some payments may have to wait, in place of collateral that was sent while it's in doubt.
+  waits = wait.for_collateral(opened, Run {
+    claims,
+    to_costs: cost_shares.map(cost => cost.paid),
+    settled,
+    fund: free,
+    kept_back,
+    rank_count: estate.ranking.size,
+  })
+
+  proof rivals_by_name(estate, opened)
+  prove if estate.sent.is_empty() {
+    every sent in opened.sent_to_creditors { sent == 0 }
+  }
+
+  prove if estate.sent.is_empty() or not estate.has_rivals_for_collateral() {
+    every amount in waits { amount == 0 }
+  }
+
+  costs = costs_after_wait(cost_shares, waits[..cost_shares.size])
+  creditors = payments.after_wait(settled.creditors, waits[cost_shares.size..])
+  prove every at, cost in costs { cost.share() == cost_shares[at].share() }
+  prove every at, each in creditors {
+    each.share() == settled.creditors[at].share()
+      and each.gain(at, claims) == settled.creditors[at].gain(at, claims)
+      and each.is_whole_alone(at, claims) == settled.creditors[at].is_whole_alone(at, claims)
+  }
+
+  prove are_costs_of(estate, costs)
+  if not estate.sent.is_empty() { check_cut(cut, costs, creditors) }
+  proof shares_add_up(costs, creditors, opened.sent_to_costs, opened.sent_to_creditors)
+  spec ahead = costs.sum(cost => cost.ahead.units) + creditors.sum(each => each.ahead.units)
   prove total(cut.odd_cents) == total(odd_for_costs) + total(odd_for_creditors)
   prove ahead + total(odd_for_costs) + total(odd_for_creditors) == cut.amount.units
   assets = asset_lines(estate, cover)
@@ -402,29 +431,17 @@ pub fn distribute(estate: Estate) -> Distribution {
     == total(dividends.shares)
   prove every cents in odd_for_creditors { cents.units <= ahead + total(odd_for_creditors) }
 
-  waits = wait.for_collateral(opened, Run {
-    claims,
-    to_costs: costs.map(cost => cost.paid),
-    settled,
-    fund: free,
-    kept_back,
-    rank_count: estate.ranking.size,
-  })
-
   Distribution {
     company: estate.company,
     proceeds: estate.assets.sum(asset => asset.proceeds),
     assets,
     pledges: cover.pledges,
-    costs: List.filled_by(costs.size, at => costs[at].after_wait(waits[at])),
+    costs,
     secured: secured_line(cover.pledges, claims),
     classes: class_lines(estate, claims),
     claims,
     handovers: settled.handovers,
-    creditors: List.filled_by(
-      settled.creditors.size,
-      at => settled.creditors[at].after_wait(waits[costs.size + at]),
-    ),
+    creditors,
     surplus: dividends.left - opened.sent_to_company,
     declared: estate.declared,
     kept_back,
@@ -468,10 +485,6 @@ spec fn are_costs_of(estate: Estate, costs: [CostLine]) -> Bool {
     and every cost in costs {
       cost.sent.units + cost.paid.units + cost.reserved.units <= cost.amount.units
     }
-}
-
-fn CostLine.after_wait(self, waiting: Amount) -> CostLine {
-  CostLine { ..self, paid: @paid - waiting, reserved: @reserved + waiting }
 }
 
 spec fn CostLine.share(self) -> Int { @sent.units + @paid.units + @reserved.units - @ahead.units }
@@ -661,6 +674,28 @@ fn cost_lines(opened: Books, shares: [Amount], odd_cents: [Amount]) -> List<Cost
       sent: opened.sent_to_costs[at],
       ahead: balance.ahead,
     }
+  })
+}
+
+// Moves what waits from each payment to the reserve.
+fn costs_after_wait(costs: [CostLine], waits: [Amount]) -> List<CostLine> {
+  proved require waits.size == costs.size
+  claim result.size == costs.size and every at, line in result {
+    line.name == costs[at].name
+      and line.amount == costs[at].amount
+      and line.sent == costs[at].sent
+      and line.ahead == costs[at].ahead
+      and line.paid.units == costs[at].paid.units - waits[at].units
+      and line.reserved.units == costs[at].reserved.units + waits[at].units
+  }
+
+  claim result.sum(line => line.amount.units) == costs.sum(line => line.amount.units)
+  claim result.sum(line => line.share()) == costs.sum(line => line.share())
+
+  List.filled_by(costs.size, at => CostLine {
+    ..costs[at],
+    paid: costs[at].paid - waits[at],
+    reserved: costs[at].reserved + waits[at],
   })
 }
 

@@ -112,6 +112,22 @@ proof fn agreements_by_name(estate: Estate, opened: Books) {
   }
 }
 
+// The books have rivals for collateral only where the estate does.
+proof fn rivals_by_name(estate: Estate, opened: Books) {
+  require opened.holders.size == estate.assets.size
+    and every at, holders in opened.holders { are_holders_of(estate.assets[at], holders, estate) }
+  require opened.entries.size == estate.claims.size and every at, entry in opened.entries {
+    entry.creditor < opened.creditors.size
+      and same_name(opened.creditors[entry.creditor], estate.claims[at].creditor)
+  }
+
+  require every at, name in opened.creditors {
+    if opened.queue.is_junior(at) { estate.is_junior(name) }
+  }
+
+  claim if opened.has_rivals_for_collateral() { estate.has_rivals_for_collateral() }
+}
+
 // What's proved of a Cover's priorities is true of the lines that are made from it.
 proof fn priority_of_lines(cover: Cover, assets: [AssetLine], claims: [ClaimLine]) {
   require cover.is_settled() and assets.map(line => line.to_general_funds) == cover.spare

@@ -49,10 +49,6 @@ pub fn CreditorLine.owed(self) -> Amount { @claimed - @set_off }
 // As `share` is for claims.
 pub fn CreditorLine.whole_share(self) -> Amount { @sent + @paid + @reserved - @ahead }
 
-pub fn CreditorLine.after_wait(self, waiting: Amount) -> CreditorLine {
-  CreditorLine { ..self, paid: @paid - waiting, reserved: @reserved + waiting }
-}
-
 pub data Settlement {
   creditors: List<CreditorLine>,
   handovers: List<Handover>,
@@ -182,6 +178,31 @@ pub fn settle(opened: Books, claims: [ClaimLine], odd_cents: [Amount]) -> Settle
 
   prove creditors.sum(each => each.share()) == allotted.sum(each => each.held.units)
   Settlement { creditors, handovers, payable }
+}
+
+// Moves what waits from each payment to the reserve.
+pub fn after_wait(creditors: [CreditorLine], waits: [Amount]) -> List<CreditorLine> {
+  proved require waits.size == creditors.size
+  claim result.size == creditors.size and every at, line in result {
+    line.name == creditors[at].name
+      and line.claimed == creditors[at].claimed
+      and line.set_off == creditors[at].set_off
+      and line.still_owes == creditors[at].still_owes
+      and line.may_also_owe == creditors[at].may_also_owe
+      and line.sent == creditors[at].sent
+      and line.ahead == creditors[at].ahead
+      and line.paid.units == creditors[at].paid.units - waits[at].units
+      and line.reserved.units == creditors[at].reserved.units + waits[at].units
+  }
+
+  claim result.map(line => line.name) == creditors.map(line => line.name)
+  claim result.sum(line => line.share()) == creditors.sum(line => line.share())
+
+  List.filled_by(creditors.size, at => CreditorLine {
+    ..creditors[at],
+    paid: creditors[at].paid - waits[at],
+    reserved: creditors[at].reserved + waits[at],
+  })
 }
 
 // The part of the set-off that the undisputed claims don't cover.

@@ -105,6 +105,9 @@ fn Queue.safe_apart(self, prospects: [Prospect]) -> List<Amount> {
 
   var safe = prospects.map(prospect => prospect.certain)
   for group in @groups() {
+    invariant safe.size == prospects.size
+      and every i, amount in safe { amount <= prospects[i].certain }
+
     if not @is_pool(group) {
       // A senior's worst case can fall when one more junior stands behind it, which mustn't cost
       // one who stands behind nobody. So that one counts only on its shares, below.
