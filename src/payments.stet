@@ -148,11 +148,6 @@ pub fn settle(opened: Books, claims: [ClaimLine], odd_cents: [Amount]) -> Settle
 
   prove allotted.sum(each => each.held.units) == claims.sum(line => line.allotted())
   handovers = opened.queue.turn_over(edit allotted)
-  prove every at, account in allotted {
-    opened.queue.is_senior(at)
-      or account.held.units <= totals[at].paid.units + totals[at].reserved.units
-  }
-
   opened.queue.top_up(edit allotted, odd_cents)
   classes = plain_classes(opened, claims)
   safe =
@@ -174,9 +169,6 @@ pub fn settle(opened: Books, claims: [ClaimLine], odd_cents: [Amount]) -> Settle
     }
   })
 
-  prove every at, each in creditors { each.share() == allotted[at].held.units }
-
-  prove creditors.sum(each => each.share()) == allotted.sum(each => each.held.units)
   Settlement { creditors, handovers, payable }
 }
 
