@@ -1,8 +1,7 @@
 # Notes
 
 ## Open questions
-1. **Should a lower class be paid while a declared rate holds a higher one short?** The ticket leaves the other classes' dividends as they were, but SPEC.md and rule 3 give a lower class nothing until every higher one is paid or reserved for in full. Rule 3 is kept. With 130,000 of cash, a fee of 10,000, preferred claims of 20,000, ordinary ones of 300,000 and 50 declared for the preferred class, that class gets 10,000, the ordinary class gets nothing, and 110,000 is kept back. By the ticket alone, the ordinary class would get 100,000.
-2. **Is there a surplus when 100 is declared and every claim is met?** The ticket keeps back "the rest", which "isn't a surplus". So that money is kept back too, and goes to the company only once `declared` is taken out.
+1. **Should a junior's payment wait where no collateral is in doubt?** The ticket says that nothing waits if no asset is pledged twice and no secured creditor stands behind another, and that's kept. But rule 8 can then fail, if a senior who shares a junior was sent more than is payable to it. Say that there's 1,850 of cash. A claims 1,000, was sent 650, and has since had 350 disputed. B claims 1,000, and J claims 600 and stands behind both. S claims 100, all disputed, and K claims 1,000 and stands behind S. The run pays B 650 and K 450. If A's dispute then fails, more of J's money is B's, the cut deepens, and the estate is refused until K gives back 25.66. No sum is missing, and nobody's collateral is short.
 
 ## Rules that must always hold
 A payee is a creditor or a general cost. Rules 3 to 10 are about the shares, which are worked out after any cut, and take back nothing that was sent.
@@ -14,7 +13,7 @@ A payee is a creditor or a general cost. Rules 3 to 10 are about the shares, whi
 5. A later pledge gets nothing from an asset until the earlier ones are covered.
 6. Nothing is paid on a disputed amount, and what it would get is kept in reserve.
 7. A junior's money goes only to those whom it stands behind, and it keeps nothing until each of them is paid or reserved for in full.
-8. Nobody is paid now what an outcome of the disputes would make them give back, odd cents aside.
+8. Nobody is paid now what an outcome of the disputes would make them give back, odd cents aside. The open question is an exception.
 9. Unless payments wait under rule 14, a creditor who stands behind nobody is never paid less now than it would be in an estate with no agreements.
 10. Standing behind one more creditor, who's whole without any handover and stands behind nobody, changes nobody's total of payment and reserve.
 11. Nobody who's ahead gets new money, paid or reserved.
@@ -52,13 +51,14 @@ And in detail:
 - Money is handed over in rounds, with every figure taken as the round begins. Each junior offers all that it holds, including what it was handed, to all whom it stands behind, in proportion to what they're short of. Each senior takes up to what it's short of, the same fraction of every offer. Rounds go on until no junior holds anything while a senior of its own is short. A tied odd cent goes by the order of the creditors, not of the agreements.
 - The rounds stand even in the rare tangles where one more agreement in a creditor's favor costs it more than odd cents.
 - The handovers list each pair once, with its total.
+- A dot above an i never tells two names apart, whatever other accent it has.
 - A claim bears no interest, and what a creditor still owes the company isn't counted in the proceeds.
 
 On later distributions:
 
 - A payee's share is its payment plus its reserve, by the rules above. One who was sent more is ahead by the difference, and keeps it.
 - All shares are worked out as if the general funds were cut by the least sum that covers all that's ahead, measured against the shares after that cut. Collateral and set-off don't change.
-- The rounds stand, and not every cut need be tried.
+- The rounds stand, and not every cut need be tried. How many are tried hardly grows with the sums.
 - Where there's a cut, a payee's share can be odd cents above what the tables of classes, claims and handovers give it, and the cut deeper to pay for them. A payee keeps a cent that rounding gave it at a deeper cut that was tried. Cents that are still left go to those who'd get them with one cent less cut, seniors before their juniors.
 - What a creditor was sent counts first against the payable part of its share, and then against its reserve.
 - As much of the new payments as rule 14 needs is reserved instead, for the same payees, costs included. That changes no share, no sum ahead and no refusal. README.md says where it errs on the safe side, but no more waits than the collateral that's in doubt: what would be reserved if there were no general funds.
@@ -74,7 +74,7 @@ On a declared dividend:
 
 - The declared class gets the lesser of what would reach it and the declared rate on all that it's owed, rounded up to a cent. That's after set-off and collateral, with every dispute upheld, and counts from the start of the liquidation. It's shared, reserved for and handed over as usual.
 - While that leaves the class short, lower classes get nothing. If it doesn't, as when 100 is declared or the class is owed nothing, they get what they would with nothing declared.
-- All the general funds that no cost or class gets are kept back. They're reserved for nobody, and there's no surplus.
+- All the general funds that no cost or class gets are kept back. They're reserved for nobody, and there's no surplus, even where 100 is declared and every claim is met.
 - What's kept back bears a cut first. If it covers all that's ahead, no share changes, even by an odd cent.
 - The class shows the rate that it gets, so rounding up can put a class that's owed under 100.00 above the declared rate.
 - `kept_back` is 0.00 if nothing is declared. The report has the row "Kept back" just where something is declared, even if it's 0.00.
