@@ -570,7 +570,7 @@ test "a junior's share waits only for what its own senior is short of" {
   expect found.payments() == [200_000, 130_967.74, 60_483.87, 0, 1_950]
 }
 
-// A search found this. The owner has ruled that the rounds stand, as NOTES.md says.
+// A search found this. README.md gives it as a limit.
 test "the rounds are followed even where one more agreement in its favor costs a senior" {
   var entered = Estate {
     company: "Co",

@@ -797,7 +797,7 @@ test "however the disputes end, a run's payments cause or enlarge no missing sum
   }
 }
 
-// With more agreements, a junior may have to: see NOTES.md's open question.
+// With more agreements, a junior may have to: see the exception to rule 8 in NOTES.md.
 test "nor do they leave a junior with money to give back" (seed: u64, verdicts: u64) {
   var entered = some_estate_in_doubt(seed), rng = random.new(verdicts)
   class = ranking[rng.below(3)]
