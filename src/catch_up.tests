@@ -1,49 +1,39 @@
-import json
 import ./distribution { Distribution, distribute }
-import ./estate { Agreement, Asset, Claim, Cost, Debt, Estate, Sent }
-
-fn owed_to(creditor: Str, amount: Amount) -> Claim { Claim { id: creditor, creditor, amount } }
-
-fn sent_to(creditor: Str, amount: Amount) -> Sent { Sent { creditor: some(creditor), amount } }
-
-fn behind(creditor: Str, stands_behind: Str) -> Agreement { Agreement { creditor, stands_behind } }
+import ./estate { Asset, Claim, Cost, Debt, Estate, Sent }
+import ./helpers {
+  after_paying, ahead_in, bakery, behind, cash, owed_to, paid_out, payments_in, reserves_in,
+  sent_to,
+}
 
 // A first distribution has paid the fee, and 30 cents on the dollar.
-fn estate_d(cash: Amount) -> Estate {
+fn estate_d(in_cash: Amount) -> Estate {
   Estate {
     company: "D",
     ranking: ["preferred", "ordinary"],
-    assets: [Asset { name: "Cash", proceeds: cash }],
+    assets: [cash(in_cash)],
     costs: [Cost { name: "Fee", amount: 10_000 }],
     claims: [owed_to("A", 100_000), owed_to("B", 200_000)],
     sent: [Sent { cost: "Fee", amount: 10_000 }, sent_to("A", 30_000), sent_to("B", 60_000)],
   }
 }
 
-// Each of these lists the costs, and then the creditors.
-fn Distribution.payments(self) -> List<Amount> {
-  @costs.map(line => line.paid) + @creditors.map(line => line.paid)
-}
-
 // Rounding may leave a sum up to two cents from the exact one, but puts nobody else ahead.
 fn Distribution.expect_ahead(self, exact: [Amount]) {
-  ahead = @costs.map(line => line.ahead) + @creditors.map(line => line.ahead)
+  ahead = ahead_in(self)
   expect ahead.size == exact.size
   for at, amount in exact {
     expect (Money(ahead[at]) - amount).abs() <= 0.02 and (amount > 0 or ahead[at] == 0)
   }
 }
 
-fn Distribution.reserves(self) -> List<Amount> { @creditors.map(line => line.reserved) }
-
 test "only what's left of each share is paid now" {
   same = distribute(estate_d(100_000))
-  expect same.payments() == [0, 0, 0] and same.reserves() == [0, 0]
+  expect payments_in(same) == [0, 0, 0] and reserves_in(same) == [0, 0, 0]
   expect same.costs[0].sent == 10_000 and same.creditors.map(line => line.sent) == [30_000, 60_000]
   same.expect_ahead([0, 0, 0])
 
   more = distribute(estate_d(130_000))
-  expect more.payments() == [0, 10_000, 20_000] and more.reserves() == [0, 0]
+  expect payments_in(more) == [0, 10_000, 20_000] and reserves_in(more) == [0, 0, 0]
   more.expect_ahead([0, 0, 0])
 }
 
@@ -51,13 +41,13 @@ test "a late claim catches up before the others get more" {
   var entered = estate_d(120_000)
   entered.claims.push(owed_to("C", 100_000))
   found = distribute(entered)
-  expect found.payments() == [0, 0, 0, 20_000] and found.reserves() == [0, 0, 0]
+  expect payments_in(found) == [0, 0, 0, 20_000] and reserves_in(found) == [0, 0, 0, 0]
   expect found.classes[1].cents_on_the_dollar == some(20)
   found.expect_ahead([0, 10_000, 20_000, 0])
 
   entered.assets[0].proceeds = 150_000
   more = distribute(entered)
-  expect more.payments() == [0, 5_000, 10_000, 35_000] and more.reserves() == [0, 0, 0]
+  expect payments_in(more) == [0, 5_000, 10_000, 35_000] and reserves_in(more) == [0, 0, 0, 0]
   more.expect_ahead([0, 0, 0, 0])
 }
 
@@ -66,22 +56,23 @@ test "those who have had less catch up to one rate" {
   entered.claims += [owed_to("C", 100_000), Claim { ..owed_to("E", 100_000), disputed: 40_000 }]
   entered.sent += [sent_to("C", 4_000), sent_to("C", 6_000)]
   found = distribute(entered)
-  expect found.payments() == [0, 0, 0, 10_000, 12_000] and found.reserves() == [0, 0, 0, 8_000]
+  expect payments_in(found) == [0, 0, 0, 10_000, 12_000]
+    and reserves_in(found) == [0, 0, 0, 0, 8_000]
   found.expect_ahead([0, 10_000, 20_000, 0, 0])
 }
 
 test "a new cost and a late preferred claim stop lower dividends, but take nothing back" {
   var entered = estate_d(120_000)
   entered.costs.push(Cost { name: "Legal", amount: 5_000 })
-  entered.claims.push(Claim { ..owed_to("Staff", 25_000), class: "preferred" })
+  entered.claims.push(owed_to("Staff", 25_000, "preferred"))
   found = distribute(entered)
-  expect found.payments() == [0, 5_000, 0, 0, 15_000] and found.reserves() == [0, 0, 0]
+  expect payments_in(found) == [0, 5_000, 0, 0, 15_000] and reserves_in(found) == [0, 0, 0, 0, 0]
   expect found.classes.map(class => class.cents_on_the_dollar) == [some(60), some(0)]
   found.expect_ahead([0, 0, 30_000, 60_000, 0])
 
   entered.assets[0].proceeds = 103_000
   less = distribute(entered)
-  expect less.payments() == [0, 3_000, 0, 0, 0] and less.reserves() == [0, 0, 0]
+  expect payments_in(less) == [0, 3_000, 0, 0, 0] and reserves_in(less) == [0, 0, 0, 0, 0]
   less.expect_ahead([4_000, 0, 30_000, 60_000, 0])
 }
 
@@ -89,21 +80,17 @@ test "what was sent counts against the payable part, and then against the reserv
   var entered = estate_d(130_000)
   entered.claims[1].disputed = 150_000
   found = distribute(entered)
-  expect found.payments() == [0, 10_000, 0] and found.reserves() == [0, 20_000]
+  expect payments_in(found) == [0, 10_000, 0] and reserves_in(found) == [0, 0, 20_000]
   found.expect_ahead([0, 0, 0])
 }
 
-const bakery: [u8] = embed "../examples/bakery.json"
-
 test "the bakery's second distribution goes to a latecomer and to a reserve" {
-  var entered = json.decode<Estate>(bakery)
-  entered.sent = distribute(entered).creditors.map(line => sent_to(line.name, line.paid))
-  entered.sent.push(Sent { cost: "Liquidator's fee", amount: 8_000 })
+  var entered = paid_out(bakery())
   entered.assets[2].proceeds = 54_000
   entered.claims.push(owed_to("Late", 20_000))
   found = distribute(entered)
-  expect found.payments() == [0, 0, 0, 0, 0, 0, 0, 0, 5_200]
-  expect found.reserves() == [0, 0, 0, 0, 2_400, 0, 0, 0]
+  expect payments_in(found) == [0, 0, 0, 0, 0, 0, 0, 0, 5_200]
+  expect reserves_in(found) == [0, 0, 0, 0, 0, 2_400, 0, 0, 0]
   expect found.classes[1].cents_on_the_dollar == some(26)
   found.expect_ahead([0, 0, 1_600, 0, 1_200, 0, 0, 0, 0])
 }
@@ -111,13 +98,13 @@ test "the bakery's second distribution goes to a latecomer and to a reserve" {
 test "a junior keeps what it's ahead by once its senior was sent all that it's owed" {
   found = distribute(Estate {
     company: "Co",
-    assets: [Asset { name: "Cash", proceeds: 220 }],
+    assets: [cash(220)],
     claims: ["Bank", "Director", "Trade", "Late"].map(name => owed_to(name, 100)),
     agreements: [behind("Director", "Bank")],
     sent: [sent_to("Bank", 100), sent_to("Director", 20), sent_to("Trade", 60)],
   })
 
-  expect found.payments() == [0, 0, 0, 40] and found.reserves() == [0, 0, 0, 0]
+  expect payments_in(found) == [0, 0, 0, 40] and reserves_in(found) == [0, 0, 0, 0]
   found.expect_ahead([20, 20, 20, 0])
 }
 
@@ -161,7 +148,7 @@ test "the company's excess is reported after a creditor's, and before a missing 
 
 test "the company may have been sent its surplus before anyone else was paid" {
   found = distribute(Estate { ..estate_d(310_009), sent: [Sent { company: "D", amount: 7 }] })
-  expect found.payments() == [10_000, 100_000, 200_000]
+  expect payments_in(found) == [10_000, 100_000, 200_000]
   expect found.sent_to_company == 7 and found.surplus == 2
 }
 
@@ -172,15 +159,15 @@ test "a junior can't stay ahead while its senior isn't whole" {
 }
 
 // Owner stands behind Fund, which has been paid in full, and through it behind Bank.
-fn with_chain(cash: Amount, bank_class: Str) -> Estate {
+fn with_chain(in_cash: Amount, bank_class: Str) -> Estate {
   Estate {
     company: "Co",
     ranking: ["preferred", "ordinary"],
-    assets: [Asset { name: "Cash", proceeds: cash }],
+    assets: [cash(in_cash)],
     claims: [
       owed_to("Owner", 100),
       owed_to("Fund", 10),
-      Claim { ..owed_to("Bank", 100), class: bank_class },
+      owed_to("Bank", 100, bank_class),
       owed_to("Trade", 100),
     ],
     agreements: [behind("Owner", "Fund"), behind("Fund", "Bank")],
@@ -194,27 +181,27 @@ test "nor while one whom it stands behind through others is whole only by handov
 
 test "a junior can stay ahead of a senior whose own share makes it whole" {
   found = distribute(with_chain(270, "preferred"))
-  expect found.payments() == [0, 0, 100, 70]
+  expect payments_in(found) == [0, 0, 100, 70]
   found.expect_ahead([23, 0, 0, 0])
 }
 
 // A search found these. Notes gets less as the funds grow, since it hands its dividend to Bank and
 // is offered less by Owner. Once it has been paid, a deeper cut than the least is no longer enough.
 test "the least cut is found where a deeper one would raise a junior's share" {
-  var entered = Estate {
+  entered = Estate {
     company: "Co",
     ranking: ["preferred", "ordinary", "deferred"],
     assets: [
-      Asset { name: "Cash", proceeds: each(110, 130, 150, 170) },
+      cash(each(110, 130, 150, 170)),
       Asset { name: "Van", proceeds: 50, secures: ["Notes"] },
       Asset { name: "Shop", proceeds: 500, secures: ["Owner"] },
     ],
     claims: [
-      Claim { ..owed_to("Bank", 300), class: "deferred" },
-      Claim { ..owed_to("Fund", 500), class: "deferred" },
+      owed_to("Bank", 300, "deferred"),
+      owed_to("Fund", 500, "deferred"),
       owed_to("Notes", 100),
       owed_to("Owner", 500),
-      Claim { ..owed_to("Trade", 100), class: "deferred" },
+      owed_to("Trade", 100, "deferred"),
     ],
     agreements: [
       behind("Fund", "Bank"),
@@ -226,9 +213,8 @@ test "the least cut is found where a deeper one would raise a junior's share" {
   }
 
   first = distribute(entered)
-  entered.sent += first.creditors.map(line => sent_to(line.name, line.paid))
-  again = distribute(entered)
-  expect again.payments() == [0, 0, 0, 0, 0]
+  again = distribute(after_paying(entered, first))
+  expect payments_in(again) == [0, 0, 0, 0, 0]
   expect again.creditors.map(line => line.ahead) == first.creditors.map(line => line.ahead)
 }
 
@@ -237,22 +223,19 @@ test "a small late fee in a tangle of agreements is found to get nothing, withou
   var entered = Estate {
     company: "Co",
     ranking: ["preferred", "ordinary"],
-    assets: [
-      Asset { name: "Cash", proceeds: 121_000_000 },
-      Asset { name: "Land", proceeds: 50_000_000, secures: ["D"] },
-    ],
+    assets: [cash(121_000_000), Asset { name: "Land", proceeds: 50_000_000, secures: ["D"] }],
     claims: [
       owed_to("A", 20_000_000),
-      Claim { ..owed_to("B", 10_000_000), class: "preferred" },
+      owed_to("B", 10_000_000, "preferred"),
       owed_to("C", 80_000_000),
       owed_to("D", 70_000_000),
     ] + List.filled_by(2_000, at => owed_to("trade {at}", 500)),
     agreements: [behind("B", "A"), behind("C", "A"), behind("D", "B"), behind("D", "C")],
   }
 
-  entered.sent = distribute(entered).creditors.map(line => sent_to(line.name, line.paid))
+  entered = paid_out(entered)
   entered.costs = [Cost { name: "Fee", amount: 25 }]
   found = distribute(entered)
-  expect found.payments().all(paid => paid == 0)
+  expect payments_in(found).all(paid => paid == 0)
   expect found.creditors.sum(line => line.ahead) == 121_000_000
 }

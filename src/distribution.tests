@@ -1,15 +1,5 @@
 import ./estate { Agreement, Asset, Claim, Cost, Debt }
-
-fn cash(proceeds: Amount) -> Asset { Asset { name: "cash", proceeds } }
-
-// A claim that has its creditor's name as its id.
-fn owed_to(creditor: Str, amount: Amount, class: Str = "ordinary") -> Claim {
-  Claim { id: creditor, creditor, amount, class }
-}
-
-fn Distribution.payments(self) -> List<Amount> { @creditors.map(creditor => creditor.paid) }
-
-fn Distribution.reserves(self) -> List<Amount> { @creditors.map(creditor => creditor.reserved) }
+import ./helpers { behind, cash, owed_to, payments_in, reserves_in }
 
 fn Distribution.rates(self) -> List<CentsOnTheDollar?> {
   @classes.map(class => class.cents_on_the_dollar)
@@ -30,7 +20,7 @@ test "costs come first, and then each class in turn" {
   })
 
   expect found.costs == [CostLine { name: "fee", amount: 50, paid: 50 }]
-  expect found.payments() == [133.33, 100, 66.67, 0]
+  expect payments_in(found) == [50, 133.33, 100, 66.67, 0]
   expect found.rates() == [some(100), none, some(66.66), some(0)]
   expect found.surplus == 0
 }
@@ -43,14 +33,13 @@ test "costs that exceed the funds share them" {
     claims: [owed_to("Acme", 200)],
   })
 
-  expect found.costs.map(cost => cost.paid) == [20, 10]
-  expect found.payments() == [0]
+  expect payments_in(found) == [20, 10, 0]
 }
 
 test "a creditor gets one payment, and a surplus goes back to the company" {
   claims: List<Claim> = [owed_to("Acme", 20), Claim { id: "2", creditor: "acme", amount: 5 }]
   found = distribute(Estate { company: "Co", assets: [cash(30)], claims })
-  expect found.payments() == [25]
+  expect payments_in(found) == [25]
   expect found.surplus == 5
 }
 
@@ -71,7 +60,7 @@ test "a mutual debt is offset in full, and only the balance shares in the divide
   })
 
   expect found.creditors[0].set_off == 40 and found.creditors[0].still_owes == 0
-  expect found.payments() == [30, 50]
+  expect payments_in(found) == [30, 50]
   expect found.rates() == [some(50)]
 }
 
@@ -98,7 +87,7 @@ test "a creditor who owes more than it's owed gets nothing, and still owes the r
     debts_to_company: [Debt { creditor: "Acme", amount: 130 }],
   })
 
-  expect found.payments() == [0, 80]
+  expect payments_in(found) == [0, 80]
   expect found.creditors[0].still_owes == 30
 }
 
@@ -110,7 +99,7 @@ test "a secured claim's shortfall joins the ordinary class, behind the preferred
     claims: [owed_to("Bank", 100), owed_to("Ann", 10, "wages"), owed_to("Acme", 60)],
   })
 
-  expect found.payments() == [80, 10, 30]
+  expect payments_in(found) == [80, 10, 30]
   expect found.secured.cents_on_the_dollar == some(60)
   expect found.classes[1].owed == 100 and found.rates() == [some(100), some(50)]
 }
@@ -123,7 +112,7 @@ test "a debt is offset before collateral is used, and what's spare joins the gen
     debts_to_company: [Debt { creditor: "Bank", amount: 30 }],
   })
 
-  expect found.payments() == [70, 30]
+  expect payments_in(found) == [70, 30]
 }
 
 test "general costs don't touch collateral, and a loss on a sale is one of them" {
@@ -138,7 +127,7 @@ test "general costs don't touch collateral, and a loss on a sale is one of them"
     claims: [owed_to("Bank", 100)],
   })
 
-  expect found.payments() == [50]
+  expect payments_in(found) == [15, 5, 50]
   expect found.assets[1].sale_costs == 5
   expect found.costs[1] == CostLine { name: "Loss on selling scrap", amount: 10, paid: 5 }
 }
@@ -154,14 +143,14 @@ test "a disputed amount's dividend is reserved, and the rest of the claim is pai
     ],
   })
 
-  expect found.payments() == [50, 30, 0] and found.reserves() == [0, 20, 50]
+  expect payments_in(found) == [50, 30, 0] and reserves_in(found) == [0, 20, 50]
   expect found.rates() == [some(50)]
 }
 
 test "a partly disputed claim is paid its class's rate, even where it's sure of more" {
   claims: List<Claim> = [Claim { ..owed_to("Acme", 1_000), disputed: 500 }]
   found = distribute(Estate { company: "Co", assets: [cash(100)], claims })
-  expect found.payments() == [50] and found.reserves() == [50]
+  expect payments_in(found) == [50] and reserves_in(found) == [50]
 }
 
 test "a disputed preferred claim is reserved for in full before the next class is paid" {
@@ -172,7 +161,7 @@ test "a disputed preferred claim is reserved for in full before the next class i
     claims: [Claim { ..owed_to("State", 100, "tax"), disputed: 100 }, owed_to("Acme", 100)],
   })
 
-  expect found.payments() == [0, 20] and found.reserves() == [100, 0]
+  expect payments_in(found) == [0, 20] and reserves_in(found) == [100, 0]
 }
 
 test "a disputed first pledge keeps its place, and its undisputed part is paid first" {
@@ -183,7 +172,7 @@ test "a disputed first pledge keeps its place, and its undisputed part is paid f
   })
 
   expect found.claims[0].collateral == Allotment { paid: 60, reserved: 10 }
-  expect found.payments() == [60, 25] and found.reserves() == [25, 0]
+  expect payments_in(found) == [60, 25] and reserves_in(found) == [25, 0]
 }
 
 test "nothing is paid on a claim that set-off would cancel if a dispute failed" {
@@ -198,10 +187,8 @@ test "nothing is paid on a claim that set-off would cancel if a dispute failed" 
     debts_to_company: [Debt { creditor: "State", amount: 100 }],
   })
 
-  expect found.payments() == [0] and found.reserves() == [60]
+  expect payments_in(found) == [0] and reserves_in(found) == [60]
 }
-
-fn behind(creditor: Str, stands_behind: Str) -> Agreement { Agreement { creditor, stands_behind } }
 
 test "a junior's dividend goes to its senior, and the class's rate doesn't change" {
   found = distribute(Estate {
@@ -211,7 +198,7 @@ test "a junior's dividend goes to its senior, and the class's rate doesn't chang
     agreements: [behind("Owner", "Bank")],
   })
 
-  expect found.payments() == [100, 20, 60] and found.rates() == [some(60)]
+  expect payments_in(found) == [100, 20, 60] and found.rates() == [some(60)]
   expect found.handovers == [Handover { junior: 1, senior: 0, amount: 40 }]
 }
 
@@ -223,7 +210,7 @@ test "a junior hands over what its collateral brings too" {
     agreements: [behind("Owner", "Bank")],
   })
 
-  expect found.payments() == [30, 20]
+  expect payments_in(found) == [30, 20]
 }
 
 test "what's handed to a disputed senior is reserved" {
@@ -234,7 +221,7 @@ test "what's handed to a disputed senior is reserved" {
     agreements: [behind("Owner", "Bank")],
   })
 
-  expect found.payments() == [0, 20] and found.reserves() == [100, 0]
+  expect payments_in(found) == [0, 20] and reserves_in(found) == [100, 0]
 }
 
 test "what a disputed junior hands over is reserved" {
@@ -245,7 +232,7 @@ test "what a disputed junior hands over is reserved" {
     agreements: [behind("Owner", "Bank")],
   })
 
-  expect found.payments() == [60, 0] and found.reserves() == [40, 20]
+  expect payments_in(found) == [60, 0] and reserves_in(found) == [40, 20]
 }
 
 test "a junior isn't paid what it would have to hand over if another junior's claim failed" {
@@ -260,7 +247,7 @@ test "a junior isn't paid what it would have to hand over if another junior's cl
     agreements: [behind("Owner", "Bank"), behind("Aunt", "Bank")],
   })
 
-  expect found.payments() == [100, 0, 20] and found.reserves() == [0, 40, 20]
+  expect payments_in(found) == [100, 0, 20] and reserves_in(found) == [0, 40, 20]
 }
 
 // A random search found this. With both disputes upheld or both rejected, E's collateral covers at
@@ -303,7 +290,7 @@ test "money from marshalling is paid if no other claim could compete for it" {
     claims: [Claim { ..owed_to("Bank", 90), disputed: 10 }, owed_to("Lender", 100)],
   })
 
-  expect found.payments() == [80, 60] and found.reserves() == [10, 0]
+  expect payments_in(found) == [80, 60] and reserves_in(found) == [10, 0]
 }
 
 // A random search found a larger case of this. Owner has to make up what Aunt hands to Bank.
@@ -339,7 +326,7 @@ test "an outsider's dispute doesn't hold up a junior's money for its two seniors
     agreements: [behind("Owner", "Bank"), behind("Owner", "Fund")],
   })
 
-  expect found.payments() == [75, 75, 0, 0] and found.reserves() == [0, 0, 0, 50]
+  expect payments_in(found) == [75, 75, 0, 0] and reserves_in(found) == [0, 0, 0, 50]
 }
 
 test "an outsider's dispute doesn't hold up a chain of agreements" {
@@ -355,7 +342,7 @@ test "an outsider's dispute doesn't hold up a chain of agreements" {
     agreements: [behind("Owner", "Fund"), behind("Fund", "Bank")],
   })
 
-  expect found.payments() == [100, 50, 0, 0] and found.reserves() == [0, 0, 0, 50]
+  expect payments_in(found) == [100, 50, 0, 0] and reserves_in(found) == [0, 0, 0, 50]
 }
 
 // Director stands behind two creditors and Parent behind one of them, so they aren't one pool.
@@ -382,27 +369,28 @@ test "an outsider's dispute doesn't hold up seniors who share only some of their
   var entered = overlapping_agreements()
   entered.claims[4].disputed = 100
   now = distribute(entered)
-  expect now.payments() == [69_000, 30_000, 0, 0, 975] and now.reserves() == [0, 0, 0, 0, 25]
+  expect payments_in(now) == [69_000, 30_000, 0, 0, 975] and reserves_in(now) == [0, 0, 0, 0, 25]
 
   entered.claims[4] = owed_to("Landlord", 3_900)
   lost = distribute(entered)
-  expect lost.payments() == [69_017.25, 30_007.50, 0, 0, 975.25]
-  expect lost.reserves() == [0, 0, 0, 0, 0]
+  expect payments_in(lost) == [69_017.25, 30_007.50, 0, 0, 975.25]
+  expect reserves_in(lost) == [0, 0, 0, 0, 0]
 }
 
 test "a disputed junior holds up only what it would hand over" {
   var entered = overlapping_agreements()
   entered.claims[2].disputed = 60_000
   found = distribute(entered)
-  expect found.payments() == [59_000, 25_000, 0, 0, 1_000]
-  expect found.reserves() == [10_000, 5_000, 0, 0, 0]
+  expect payments_in(found) == [59_000, 25_000, 0, 0, 1_000]
+  expect reserves_in(found) == [10_000, 5_000, 0, 0, 0]
 }
 
 test "a disputed senior doesn't hold up another senior's share of their junior" {
   var entered = overlapping_agreements()
   entered.claims[1].disputed = 100_000
   found = distribute(entered)
-  expect found.payments() == [69_000, 0, 0, 0, 1_000] and found.reserves() == [0, 30_000, 0, 0, 0]
+  expect payments_in(found) == [69_000, 0, 0, 0, 1_000]
+    and reserves_in(found) == [0, 30_000, 0, 0, 0]
 }
 
 test "a partly disputed senior shares its junior's money by what the two seniors are short of" {
@@ -417,7 +405,7 @@ test "a partly disputed senior shares its junior's money by what the two seniors
     agreements: [behind("Owner", "Bank"), behind("Owner", "Fund")],
   })
 
-  expect found.payments() == [75, 66.66, 0] and found.reserves() == [58.33, 0.01, 0]
+  expect payments_in(found) == [75, 66.66, 0] and reserves_in(found) == [58.33, 0.01, 0]
 }
 
 test "money from marshalling doesn't wait for a claim that could only be paid after it" {
@@ -435,11 +423,11 @@ test "money from marshalling doesn't wait for a claim that could only be paid af
   }
 
   now = distribute(entered)
-  expect now.payments() == [199_900, 200_000, 0] and now.reserves() == [100, 0, 0]
+  expect payments_in(now) == [199_900, 200_000, 0] and reserves_in(now) == [100, 0, 0]
 
   entered.claims[0] = owed_to("Bank", 199_900)
   lost = distribute(entered)
-  expect lost.payments() == [199_900, 200_000, 100] and lost.reserves() == [0, 0, 0]
+  expect payments_in(lost) == [199_900, 200_000, 100] and reserves_in(lost) == [0, 0, 0]
 }
 
 test "a junior doesn't wait for a dispute that its senior's collateral covers" {
@@ -455,10 +443,10 @@ test "a junior doesn't wait for a dispute that its senior's collateral covers" {
   }
 
   now = distribute(entered)
-  expect now.payments() == [440_000, 50_000, 50_000] and now.reserves() == [60_000, 0, 0]
+  expect payments_in(now) == [440_000, 50_000, 50_000] and reserves_in(now) == [60_000, 0, 0]
 
   entered.claims[0] = owed_to("Bank", 440_000)
-  expect distribute(entered).payments() == [440_000, 80_000, 80_000]
+  expect payments_in(distribute(entered)) == [440_000, 80_000, 80_000]
 }
 
 test "a junior's payment doesn't fall when its disputed senior gains collateral" {
@@ -473,9 +461,9 @@ test "a junior's payment doesn't fall when its disputed senior gains collateral"
     agreements: [behind("Owner", "Lender")],
   }
 
-  expect distribute(entered).payments() == [0, 0, 100]
+  expect payments_in(distribute(entered)) == [0, 0, 100]
   entered.claims[0] = owed_to("Bank", 0)
-  expect distribute(entered).payments() == [0, 0, 100]
+  expect payments_in(distribute(entered)) == [0, 0, 100]
 }
 
 // Notes is both a senior and a junior.
@@ -507,8 +495,8 @@ fn Distribution.handed(self) -> List<(Text, Text, Amount)> {
 
 test "a senior keeps its share though it stands behind a bank that's whole" {
   found = distribute(estate_c(200_000, 200_000))
-  expect found.payments() == [200_000, 132_000, 66_000, 0, 2_000]
-  expect found.reserves() == [0, 0, 0, 0, 0]
+  expect payments_in(found) == [200_000, 132_000, 66_000, 0, 2_000]
+  expect reserves_in(found) == [0, 0, 0, 0, 0]
   expect found.handed() == [("Director", "Notes", 16_000), ("Director", "Supplier", 32_000)]
 }
 
@@ -516,7 +504,7 @@ test "a junior passes on what it was handed, and each pair is listed once" {
   var entered = estate_c(0, 300_000)
   entered.assets.remove(0)
   found = distribute(entered)
-  expect found.payments() == [178_800, 119_200, 0, 0, 2_000]
+  expect payments_in(found) == [178_800, 119_200, 0, 0, 2_000]
   expect found.handed() == [
     ("Director", "Bank", 19_200),
     ("Director", "Notes", 9_600),
@@ -527,7 +515,7 @@ test "a junior passes on what it was handed, and each pair is listed once" {
 
 test "a senior that's nearly whole takes the same fraction of every offer" {
   found = distribute(estate_c(190_000, 205_000))
-  expect found.payments() == [200_000, 131_858.17, 61_141.83, 0, 2_000]
+  expect payments_in(found) == [200_000, 131_858.17, 61_141.83, 0, 2_000]
   expect found.handed().filter(each => each.1 == "Bank")
     == [("Director", "Bank", 150.19), ("Notes", "Bank", 4_849.81)]
 }
@@ -548,17 +536,17 @@ test "a senior's money from a chain doesn't wait, even once one more junior stan
     agreements: [behind("Owner", "Fund"), behind("Fund", "Bank"), behind("Aunt", "Uncle")],
   }
 
-  expect distribute(entered).payments() == [500, 0, 0, 0, 460, 0]
+  expect payments_in(distribute(entered)) == [500, 0, 0, 0, 460, 0]
   entered.agreements.push(behind("Aunt", "Bank"))
-  expect distribute(entered).payments() == [504, 0, 0, 0, 456, 0]
+  expect payments_in(distribute(entered)) == [504, 0, 0, 0, 456, 0]
 }
 
 test "a junior's share doesn't wait for an outsider's dispute while its own senior is whole" {
   var entered = estate_c(200_000, 200_000)
   entered.claims[4].disputed = 100
   found = distribute(entered)
-  expect found.payments() == [200_000, 132_000, 66_000, 0, 1_950]
-  expect found.reserves() == [0, 0, 0, 0, 50]
+  expect payments_in(found) == [200_000, 132_000, 66_000, 0, 1_950]
+  expect reserves_in(found) == [0, 0, 0, 0, 50]
 }
 
 test "a junior's share waits only for what its own senior is short of" {
@@ -567,7 +555,7 @@ test "a junior's share waits only for what its own senior is short of" {
   found = distribute(entered)
   expect found.creditors.map(line => line.paid + line.reserved)
     == [200_000, 131_858.17, 61_141.83, 0, 2_000]
-  expect found.payments() == [200_000, 130_967.74, 60_483.87, 0, 1_950]
+  expect payments_in(found) == [200_000, 130_967.74, 60_483.87, 0, 1_950]
 }
 
 // A search found this. README.md gives it as a limit.
@@ -596,9 +584,9 @@ test "the rounds are followed even where one more agreement in its favor costs a
     ],
   }
 
-  expect distribute(entered).payments() == [27_342.78, 5_000, 3_657.22, 0, 0, 0]
+  expect payments_in(distribute(entered)) == [27_342.78, 5_000, 3_657.22, 0, 0, 0]
   entered.agreements.push(behind("D", "A"))
-  expect distribute(entered).payments() == [27_278.25, 5_000, 3_721.75, 0, 0, 0]
+  expect payments_in(distribute(entered)) == [27_278.25, 5_000, 3_721.75, 0, 0, 0]
 }
 
 fn with_mill(second_spelling: Str) -> Estate {
@@ -618,7 +606,7 @@ test "a stray space doesn't make a second creditor" {
   found = distribute(with_mill(each("Mill  & Co", "Mill\u{a0}& Co", "Mill \u{200b} & Co")))
   expect found.creditors.map(line => line.name) == ["Mill & Co", "Other"]
   expect found.creditors[0].set_off == 4_000 and found.creditors[0].still_owes == 0
-  expect found.payments() == [1_000, 5_000]
+  expect payments_in(found) == [1_000, 5_000]
 }
 
 test "a dotless i, a dotted capital or a curly apostrophe doesn't escape set-off" {
@@ -635,7 +623,7 @@ test "a dotless i, a dotted capital or a curly apostrophe doesn't escape set-off
   })
 
   expect found.creditors.map(line => line.name) == [Text(first), "T"]
-  expect found.payments() == [0, 100] and found.creditors[0].still_owes == 0
+  expect payments_in(found) == [0, 100] and found.creditors[0].still_owes == 0
 }
 
 // Landlord has no agreement, and 100 of its claim is in dispute.
@@ -653,8 +641,8 @@ test "an outsider's dispute doesn't freeze two noteholders who are alike" {
     )
   )
 
-  expect found.payments() == [400_000, 98_800, 98_800, 2_340, 0]
-  expect found.reserves() == [0, 0, 0, 60, 0]
+  expect payments_in(found) == [400_000, 98_800, 98_800, 2_340, 0]
+  expect reserves_in(found) == [0, 0, 0, 60, 0]
 }
 
 test "nor two banks who are alike" {
@@ -671,6 +659,6 @@ test "nor two banks who are alike" {
     )
   )
 
-  expect found.payments() == [111_900, 111_900, 0, 75_000, 1_170, 0]
-  expect found.reserves() == [0, 0, 0, 0, 30, 0]
+  expect payments_in(found) == [111_900, 111_900, 0, 75_000, 1_170, 0]
+  expect reserves_in(found) == [0, 0, 0, 0, 30, 0]
 }

@@ -3,7 +3,8 @@
 import graph
 import random { Rng }
 import ./distribution { Distribution, distribute }
-import ./estate { Agreement, Asset, Claim, Cost, Debt, Declared, Estate, Name, Sent }
+import ./estate { Agreement, Asset, Claim, Cost, Debt, Declared, Estate, Name }
+import ./helpers { after_paying }
 import ./money { Amount, Money, Rate }
 
 const ranking: List<Name> = ["wages", "tax", "ordinary", "deferred"]
@@ -472,14 +473,6 @@ test "a name is blank however its nothing is spaced" (spelling: u64) {
   expect Name.of(respelled(edit rng, each("", " "))) is none
 }
 
-// The same estate, once the payments of this distribution have been entered.
-fn Estate.after_paying(self, found: Distribution) -> Estate {
-  to_costs = found.costs.map(line => Sent { cost: Name(line.name), amount: line.paid })
-  to_creditors = found.creditors.map(line => Sent { creditor: Name(line.name), amount: line.paid })
-  to_company = Sent { company: @company, amount: found.surplus }
-  Estate { ..self, sent: @sent + to_costs + to_creditors + [to_company] }
-}
-
 // An earlier distribution knew nothing of some claims and costs, and may have had less money or
 // another ranking. Some of its payments were then made only in part. A test that calls this runs
 // with nothing declared, and again with a dividend that may have been another before.
@@ -502,7 +495,7 @@ fn some_later_estate(seed: u64) -> Estate {
   }
 
   // The company wasn't paid, or most of these would be refused for that.
-  entered = entered.after_paying(Distribution { ..distribute(earlier), surplus: 0 })
+  entered = after_paying(entered, Distribution { ..distribute(earlier), surplus: 0 })
   for edit each in entered.sent {
     if rng.below(5) == 0 { each.amount = Money.units(rng.below(each.amount.units + 1)) }
   }
@@ -528,7 +521,7 @@ fn some_estate_in_doubt(seed: u64) -> Estate {
     earlier.claims.push(overdraft)
   }
 
-  entered = entered.after_paying(Distribution { ..distribute(earlier), surplus: 0 })
+  entered = after_paying(entered, Distribution { ..distribute(earlier), surplus: 0 })
   entered.assets.push(Asset { name: "refund", proceeds: some_amount(edit rng, 500) })
   entered.costs.push(Cost { name: "fee", amount: some_amount(edit rng, 500) })
   entered.claims.push(Claim { ..some_claim(edit rng, "late", :many_agreements), amount: 1000 })
@@ -585,7 +578,7 @@ test "once a run's payments are entered, nothing more is due, and nothing else c
 ) {
   entered = either_later_estate(seed)
   found = distribute(entered) catch _ { return }
-  again = distribute(entered.after_paying(found))
+  again = distribute(after_paying(entered, found))
   expect again.payees()
     == found.payees().map(each => Payee { ..each, sent: each.sent + each.paid, paid: 0 })
   expect again.surplus == 0 and again.kept_back == found.kept_back
@@ -596,7 +589,7 @@ test "a run after a surplus hands out just what came in since, or is refused" (s
   for at, edit cost in entered.costs { cost.name = "fee {at}" }
   entered.assets.push(Asset { name: "cash", proceeds: 10_000 })
   first = distribute(entered)
-  entered = entered.after_paying(first)
+  entered = after_paying(entered, first)
 
   came_in = some_amount(edit rng, 100)
   late = some_amount(edit rng, 100)
@@ -792,7 +785,7 @@ test "however the disputes end, a run's payments cause or enlarge no missing sum
   for _ in 0..4 {
     decided = entered.decided(edit rng)
     before = decided.missing() else continue
-    after = decided.after_paying(now).missing() else panic("nobody is paid more than is certain")
+    after = after_paying(decided, now).missing() else panic("nobody is paid more than is certain")
     expect after <= before + now.odd_cents_of_a_cut()
   }
 }
@@ -807,7 +800,7 @@ test "nor do they leave a junior with money to give back" (seed: u64, verdicts: 
   now = distribute(entered) catch _ { return }
   for _ in 0..4 {
     var to_give_back: Amount = 0
-    _ = distribute(entered.decided(edit rng).after_paying(now)) catch problem {
+    _ = distribute(after_paying(entered.decided(edit rng), now)) catch problem {
       if problem is :junior_ahead(_, _, ahead) { to_give_back = ahead }
     }
 

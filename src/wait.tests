@@ -1,21 +1,16 @@
 // Tries later distributions while collateral is in doubt, from the estate to the distribution.
-import ./distribution { Distribution, distribute }
-import ./estate { Agreement, Asset, Claim, Cost, Declared, Estate, Name, Sent }
+import ./distribution { distribute }
+import ./estate { Asset, Claim, Cost, Estate }
+import ./helpers { behind, cash, declaring, owed_to, paid_out, payments_in, reserves_in, sent_to }
 import ./money { Amount }
 
-fn owed_to(creditor: Str, amount: Amount, class: Str = "ordinary") -> Claim {
-  Claim { id: creditor, creditor, amount, class }
-}
-
-fn sent_to(creditor: Str, amount: Amount) -> Sent { Sent { creditor: some(creditor), amount } }
-
 // If Bank's mortgage fails, Land is Lender's.
-fn estate_m(cash: Amount = 60_000) -> Estate {
+fn estate_m(in_cash: Amount = 60_000) -> Estate {
   Estate {
     company: "M",
     ranking: ["preferred", "ordinary"],
     assets: [
-      Asset { name: "Cash", proceeds: cash },
+      cash(in_cash),
       Asset { name: "Land", proceeds: 100_000, secures: ["mortgage", "Lender"] },
     ],
     claims: [
@@ -23,20 +18,6 @@ fn estate_m(cash: Amount = 60_000) -> Estate {
       owed_to("Bank", 200_000),
       owed_to("Lender", 100_000),
     ],
-  }
-}
-
-// Each of these lists the costs, and then the creditors.
-fn Distribution.payments(self) -> List<Amount> {
-  @costs.map(line => line.paid) + @creditors.map(line => line.paid)
-}
-
-fn Estate.paid_out(self) -> Estate {
-  found = distribute(self)
-  to_costs = found.costs.map(line => Sent { cost: Name(line.name), amount: line.paid })
-  Estate {
-    ..self,
-    sent: @sent + to_costs + found.creditors.map(line => sent_to(line.name, line.paid)),
   }
 }
 
@@ -52,30 +33,31 @@ fn with_late_fee(take entered: Estate) -> Estate {
 }
 
 test "a late fee isn't paid out of collateral that may be a lender's" {
-  expect distribute(estate_m()).payments() == [40_000, 20_000]
+  expect payments_in(distribute(estate_m())) == [40_000, 20_000]
 
-  entered = with_late_fee(estate_m().paid_out())
+  entered = with_late_fee(paid_out(estate_m()))
   found = distribute(entered)
-  expect found.payments() == [20_000, 0, 0] and found.costs[0].reserved == 20_000
+  expect payments_in(found) == [20_000, 0, 0] and found.costs[0].reserved == 20_000
   expect found.creditors[0].reserved == 60_000 and found.creditors[1].ahead == 20_000
 
-  later = entered.paid_out()
-  expect distribute(later).payments() == [0, 0, 0] and distribute(later).costs[0].reserved == 20_000
-  expect distribute(later.ending_at(100_000)).payments() == [20_000, 60_000, 0]
-  expect distribute(later.ending_at(0)).payments() == [0, 0, 80_000]
+  later = paid_out(entered)
+  expect payments_in(distribute(later)) == [0, 0, 0]
+    and distribute(later).costs[0].reserved == 20_000
+  expect payments_in(distribute(later.ending_at(100_000))) == [20_000, 60_000, 0]
+  expect payments_in(distribute(later.ending_at(0))) == [0, 0, 80_000]
 }
 
 test "nor is a late preferred claim" {
-  var entered = estate_m().paid_out()
+  var entered = paid_out(estate_m())
   entered.claims.push(owed_to("Staff", 60_000, "preferred"))
   found = distribute(entered)
-  expect found.payments() == [0, 0, 20_000]
-  expect found.creditors.map(line => line.reserved) == [60_000, 0, 20_000]
+  expect payments_in(found) == [0, 0, 20_000]
+  expect reserves_in(found) == [60_000, 0, 20_000]
 
-  later = entered.paid_out()
-  expect distribute(later).payments() == [0, 0, 0]
-  expect distribute(later.ending_at(100_000)).payments() == [60_000, 0, 20_000]
-  expect distribute(later.ending_at(0)).payments() == [0, 80_000, 0]
+  later = paid_out(entered)
+  expect payments_in(distribute(later)) == [0, 0, 0]
+  expect payments_in(distribute(later.ending_at(100_000))) == [60_000, 0, 20_000]
+  expect payments_in(distribute(later.ending_at(0))) == [0, 80_000, 0]
 }
 
 test "a run doesn't enlarge a sum that will be missing if a mortgage that was paid fails" {
@@ -85,64 +67,57 @@ test "a run doesn't enlarge a sum that will be missing if a mortgage that was pa
   found = distribute(entered)
   expect found.creditors[2].paid == 0 and found.creditors[2].reserved == 30_000
   expect distribute(entered.ending_at(0)) fails :money_missing(10_000)
-  expect distribute(entered.paid_out().ending_at(0)) fails :money_missing(10_000)
+  expect distribute(paid_out(entered).ending_at(0)) fails :money_missing(10_000)
 }
 
 test "nothing waits where the collateral can go to nobody else" {
-  var entered = with_late_fee(estate_m().paid_out())
+  var entered = with_late_fee(paid_out(estate_m()))
   entered.assets[1].secures = ["mortgage"]
-  expect distribute(entered).payments() == [40_000, 0, 0]
+  expect payments_in(distribute(entered)) == [40_000, 0, 0]
 }
 
 test "a small dispute doesn't hold up a large fee" {
   var entered = with_late_fee(estate_m(110_000))
   entered.claims[0].disputed = 100
   entered.sent = [sent_to("Bank", 139_900), sent_to("Lender", 20_000)]
-  expect distribute(entered).payments() == [50_100, 0, 0]
+  expect payments_in(distribute(entered)) == [50_100, 0, 0]
 }
 
 // S's reserve could make up Lender's collateral, but then J would be ahead while S is short.
 test "another creditor's reserve spares the wait, unless a junior would then have to give back" {
-  var entered = estate_m().paid_out()
+  var entered = paid_out(estate_m())
   entered.assets[0].proceeds = 100_000
   entered.claims.push(Claim { ..owed_to("S", 50_000, "preferred"), disputed: 50_000 })
   entered.claims.push(owed_to("J", 30_000, "preferred"))
-  expect distribute(entered).payments() == [0, 0, 0, 30_000]
-  expect distribute(entered.paid_out().ending_at(0)).payments() == [0, 80_000, 0, 0]
+  expect payments_in(distribute(entered)) == [0, 0, 0, 30_000]
+  expect payments_in(distribute(paid_out(entered).ending_at(0))) == [0, 80_000, 0, 0]
 
-  entered.agreements = [Agreement { creditor: "J", stands_behind: "S" }]
-  expect distribute(entered).payments() == [0, 0, 0, 10_000]
-  expect distribute(entered.paid_out().ending_at(0)).payments() == [0, 80_000, 0, 0]
+  entered.agreements = [behind("J", "S")]
+  expect payments_in(distribute(entered)) == [0, 0, 0, 10_000]
+  expect payments_in(distribute(paid_out(entered).ending_at(0))) == [0, 80_000, 0, 0]
 }
 
 // Owner has handed Land to Bank and Fund. If Bank's claim shrinks, more of it is Fund's.
 test "collateral that a junior hands to two seniors is kept in hand too" {
   entered = with_late_fee(Estate {
     company: "Co",
-    assets: [
-      Asset { name: "Cash", proceeds: 30_000 },
-      Asset { name: "Land", proceeds: 100_000, secures: ["Owner"] },
-    ],
+    assets: [cash(30_000), Asset { name: "Land", proceeds: 100_000, secures: ["Owner"] }],
     claims: [
       Claim { ..owed_to("Bank", 100_000), disputed: 50_000 },
       owed_to("Fund", 150_000),
       owed_to("Owner", 100_000),
     ],
-    agreements: ["Bank", "Fund"].map(stands_behind => Agreement {
-      creditor: "Owner",
-      stands_behind,
-    }),
+    agreements: [behind("Owner", "Bank"), behind("Owner", "Fund")],
     sent: [sent_to("Bank", 40_000)],
   })
 
-  expect distribute(entered).payments() == [15_000, 0, 60_000, 0]
-  expect distribute(entered.paid_out().ending_at(50_000)).payments() == [0, 0, 15_000, 0]
+  expect payments_in(distribute(entered)) == [15_000, 0, 60_000, 0]
+  expect payments_in(distribute(paid_out(entered).ending_at(50_000))) == [0, 0, 15_000, 0]
 }
 
 test "what's kept back bears the wait first" {
-  var entered = estate_m(125_000)
-  entered.sent = estate_m().paid_out().sent
-  entered.declared = Declared { class: "ordinary", cents_on_the_dollar: 0 }
+  var entered = declaring(estate_m(125_000), 0)
+  entered.sent = paid_out(estate_m()).sent
   entered.costs = [Cost { name: "Fee", amount: 100_000 }]
   found = distribute(entered)
   expect found.kept_back == 5_000
@@ -151,5 +126,5 @@ test "what's kept back bears the wait first" {
 
 test "nothing waits in an estate that has a surplus" {
   found = distribute(Estate { ..estate_m(500_000), sent: [sent_to("Bank", 300_000)] })
-  expect found.payments() == [0, 100_000] and found.surplus == 200_000
+  expect payments_in(found) == [0, 100_000] and found.surplus == 200_000
 }
