@@ -6,9 +6,9 @@ import ./helpers {
 }
 
 // A first distribution has paid the fee, and 30 cents on the dollar.
-fn estate_d(in_cash: Amount) -> Estate {
+fn paid_at_thirty(in_cash: Amount) -> Estate {
   Estate {
-    company: "D",
+    company: "Co",
     ranking: ["preferred", "ordinary"],
     assets: [cash(in_cash)],
     costs: [Cost { name: "Fee", amount: 10_000 }],
@@ -27,18 +27,18 @@ fn Distribution.expect_ahead(self, exact: [Amount]) {
 }
 
 test "only what's left of each share is paid now" {
-  same = distribute(estate_d(100_000))
+  same = distribute(paid_at_thirty(100_000))
   expect payments_in(same) == [0, 0, 0] and reserves_in(same) == [0, 0, 0]
   expect same.costs[0].sent == 10_000 and same.creditors.map(line => line.sent) == [30_000, 60_000]
   same.expect_ahead([0, 0, 0])
 
-  more = distribute(estate_d(130_000))
+  more = distribute(paid_at_thirty(130_000))
   expect payments_in(more) == [0, 10_000, 20_000] and reserves_in(more) == [0, 0, 0]
   more.expect_ahead([0, 0, 0])
 }
 
 test "a late claim catches up before the others get more" {
-  var entered = estate_d(120_000)
+  var entered = paid_at_thirty(120_000)
   entered.claims.push(owed_to("C", 100_000))
   found = distribute(entered)
   expect payments_in(found) == [0, 0, 0, 20_000] and reserves_in(found) == [0, 0, 0, 0]
@@ -52,7 +52,7 @@ test "a late claim catches up before the others get more" {
 }
 
 test "those who have had less catch up to one rate" {
-  var entered = estate_d(140_000)
+  var entered = paid_at_thirty(140_000)
   entered.claims += [owed_to("C", 100_000), Claim { ..owed_to("E", 100_000), disputed: 40_000 }]
   entered.sent += [sent_to("C", 4_000), sent_to("C", 6_000)]
   found = distribute(entered)
@@ -62,7 +62,7 @@ test "those who have had less catch up to one rate" {
 }
 
 test "a new cost and a late preferred claim stop lower dividends, but take nothing back" {
-  var entered = estate_d(120_000)
+  var entered = paid_at_thirty(120_000)
   entered.costs.push(Cost { name: "Legal", amount: 5_000 })
   entered.claims.push(owed_to("Staff", 25_000, "preferred"))
   found = distribute(entered)
@@ -77,7 +77,7 @@ test "a new cost and a late preferred claim stop lower dividends, but take nothi
 }
 
 test "what was sent counts against the payable part, and then against the reserve" {
-  var entered = estate_d(130_000)
+  var entered = paid_at_thirty(130_000)
   entered.claims[1].disputed = 150_000
   found = distribute(entered)
   expect payments_in(found) == [0, 10_000, 0] and reserves_in(found) == [0, 0, 20_000]
@@ -114,7 +114,7 @@ fn refusal(entered: Estate) -> Text {
 }
 
 test "nobody can have been sent more than its cost, or its claims after set-off" {
-  var entered = estate_d(100_000)
+  var entered = paid_at_thirty(100_000)
   entered.claims[0].amount = 25_000
   expect refusal(entered) == `the creditor "A" was sent 5,000.00 more than it's owed`
 
@@ -129,31 +129,32 @@ test "nobody can have been sent more than its cost, or its claims after set-off"
 }
 
 test "what belongs to a secured claim can't have been spent, nor what there never was" {
-  var entered = estate_d(100_000)
+  var entered = paid_at_thirty(100_000)
   entered.claims.push(owed_to("Bank", 15_000))
   entered.assets[0].secures = ["Bank"]
   expect distribute(entered) fails :money_missing(15_000)
   expect refusal(entered).starts_with("15,000.00 is missing: ")
-  expect distribute(estate_d(99_999.99)) fails :money_missing(0.01)
+  expect distribute(paid_at_thirty(99_999.99)) fails :money_missing(0.01)
 }
 
 test "the company's excess is reported after a creditor's, and before a missing sum" {
-  var entered = estate_d(90_000)
-  entered.sent.push(Sent { company: "D", amount: 7 })
-  expect distribute(entered) fails :sent_too_much(:company, "D", 7)
+  var entered = paid_at_thirty(90_000)
+  entered.sent.push(Sent { company: "Co", amount: 7 })
+  expect distribute(entered) fails :sent_too_much(:company, "Co", 7)
 
   entered.claims[0].amount = 25_000
   expect distribute(entered) fails :sent_too_much(:creditor, "A", 5_000)
 }
 
 test "the company may have been sent its surplus before anyone else was paid" {
-  found = distribute(Estate { ..estate_d(310_009), sent: [Sent { company: "D", amount: 7 }] })
+  found =
+    distribute(Estate { ..paid_at_thirty(310_009), sent: [Sent { company: "Co", amount: 7 }] })
   expect payments_in(found) == [10_000, 100_000, 200_000]
   expect found.sent_to_company == 7 and found.surplus == 2
 }
 
 test "a junior can't stay ahead while its senior isn't whole" {
-  entered = Estate { ..estate_d(130_000), agreements: [behind("A", "B")] }
+  entered = Estate { ..paid_at_thirty(130_000), agreements: [behind("A", "B")] }
   expect refusal(entered)
     == `"A" is ahead by 30,000.00, and has to give that up while "B", whom it stands behind, isn't whole`
 }
@@ -175,7 +176,7 @@ fn with_chain(in_cash: Amount, bank_class: Str) -> Estate {
   }
 }
 
-test "nor while one whom it stands behind through others is whole only by handovers" {
+test "a junior can't stay ahead while its senior's senior is whole only by handovers" {
   expect distribute(with_chain(270, "ordinary")) fails :junior_ahead("Owner", "Bank", _)
 }
 

@@ -4,9 +4,9 @@ import ./estate { Cost, Estate, Sent }
 import ./helpers { ahead_in, bakery, cash, declaring, owed_to, payments_in, reserves_in, sent_to }
 import ./money { Amount }
 
-fn estate_e(in_cash: Amount = 130_000) -> Estate {
+fn two_classes(in_cash: Amount = 130_000) -> Estate {
   Estate {
-    company: "E",
+    company: "Co",
     ranking: ["preferred", "ordinary"],
     assets: [cash(in_cash)],
     costs: [Cost { name: "Fee", amount: 10_000 }],
@@ -24,41 +24,41 @@ fn Distribution.expect_to_pay(self, paid: [Amount], kept_back: Amount, ahead: [A
 }
 
 test "the declared class gets the declared rate, and the rest is kept back" {
-  found = distribute(declaring(estate_e(), 25))
+  found = distribute(declaring(two_classes(), 25))
   found.expect_to_pay([10_000, 20_000, 25_000, 50_000], kept_back: 25_000)
   expect found.classes[1].cents_on_the_dollar == some(25)
 
-  distribute(declaring(estate_e(), 0)).expect_to_pay([10_000, 20_000, 0, 0], kept_back: 100_000)
+  distribute(declaring(two_classes(), 0)).expect_to_pay([10_000, 20_000, 0, 0], kept_back: 100_000)
 }
 
-test "a rate that the funds don't reach changes nothing" {
-  found = distribute(declaring(estate_e(), 40))
+test "a declared rate that the funds don't reach changes nothing" {
+  found = distribute(declaring(two_classes(), 40))
   found.expect_to_pay([10_000, 20_000, 33_333.33, 66_666.67], kept_back: 0)
   expect found.classes[1].cents_on_the_dollar == some(33.33)
 }
 
 test "any class can be declared, and its name matches as usual" {
-  found = distribute(declaring(estate_e(25_000), 50, " Preferred "))
+  found = distribute(declaring(two_classes(25_000), 50, " Preferred "))
   found.expect_to_pay([10_000, 10_000, 0, 0], kept_back: 5_000)
-  expect distribute(declaring(estate_e(), 25, "wages")) fails :unknown(:class, "wages")
+  expect distribute(declaring(two_classes(), 25, "wages")) fails :unknown(:class, "wages")
 }
 
 test "a lower class gets nothing while the declared rate leaves a higher one short" {
-  found = distribute(declaring(estate_e(), 50, "preferred"))
+  found = distribute(declaring(two_classes(), 50, "preferred"))
   found.expect_to_pay([10_000, 10_000, 0, 0], kept_back: 110_000)
 }
 
 test "a lower class is paid as usual if the declared class is whole, or is owed nothing" {
-  found = distribute(declaring(estate_e(), 100, "preferred"))
+  found = distribute(declaring(two_classes(), 100, "preferred"))
   found.expect_to_pay([10_000, 20_000, 33_333.33, 66_666.67], kept_back: 0)
 
-  var entered = declaring(estate_e(), 0, "preferred")
+  var entered = declaring(two_classes(), 0, "preferred")
   entered.claims[0].amount = 0
   distribute(entered).expect_to_pay([10_000, 0, 40_000, 80_000], kept_back: 0)
 }
 
-test "what would be a surplus is kept back too" {
-  solvent = estate_e(400_000)
+test "what would be a surplus is kept back while a dividend is declared" {
+  solvent = two_classes(400_000)
   expect distribute(solvent).surplus == 70_000 and distribute(solvent).kept_back == 0
   distribute(declaring(solvent, 25))
     .expect_to_pay([10_000, 20_000, 25_000, 50_000], kept_back: 295_000)
@@ -66,9 +66,9 @@ test "what would be a surplus is kept back too" {
     .expect_to_pay([10_000, 20_000, 100_000, 200_000], kept_back: 70_000)
 }
 
-test "so anything that the company was sent is too much while a dividend is declared" {
-  entered = Estate { ..estate_e(400_000), sent: [Sent { company: "E", amount: 7 }] }
-  expect distribute(declaring(entered, 100)) fails :sent_too_much(:company, "E", 7)
+test "anything that the company was sent is too much while a dividend is declared" {
+  entered = Estate { ..two_classes(400_000), sent: [Sent { company: "Co", amount: 7 }] }
+  expect distribute(declaring(entered, 100)) fails :sent_too_much(:company, "Co", 7)
 }
 
 test "a declared dividend is reserved for and handed over as usual" {
@@ -80,7 +80,7 @@ test "a declared dividend is reserved for and handed over as usual" {
   expect found.kept_back == 17_500
 }
 
-test "the class's whole dividend is rounded up, and then shared" {
+test "a declared class's whole dividend is rounded up, and then shared" {
   found = distribute(
     declaring(
       Estate {
@@ -98,7 +98,7 @@ test "the class's whole dividend is rounded up, and then shared" {
 
 // The payments at 25 have been sent, and then C has claimed.
 fn with_latecomer(amount: Amount) -> Estate {
-  var entered = estate_e()
+  var entered = two_classes()
   entered.claims.push(owed_to("C", amount))
   entered.sent = [
     Sent { cost: "Fee", amount: 10_000 },
@@ -110,7 +110,7 @@ fn with_latecomer(amount: Amount) -> Estate {
   entered
 }
 
-test "the rate counts from the start of the liquidation" {
+test "a declared rate counts from the start of the liquidation" {
   entered = with_latecomer(60_000)
   distribute(declaring(entered, 25)).expect_to_pay([0, 0, 0, 0, 15_000], kept_back: 10_000)
   distribute(declaring(entered, 27)).expect_to_pay([0, 0, 2_000, 4_000, 16_200], kept_back: 2_800)
@@ -123,7 +123,7 @@ test "what's kept back bears what's ahead of the declared rate" {
     .expect_to_pay([0, 0, 0, 0, 25_000], kept_back: 0, ahead: [0, 0, 5_000, 10_000, 0])
 }
 
-test "and once that's used up, the shares are cut as if nothing were declared" {
+test "once what's kept back is used up, the shares are cut as if nothing were declared" {
   entered = with_latecomer(130_000)
   found = distribute(declaring(entered, 20))
   expect found.creditors[3].paid == 25_000 and found.kept_back == 0

@@ -202,7 +202,7 @@ test "a junior's dividend goes to its senior, and the class's rate doesn't chang
   expect found.handovers == [Handover { junior: 1, senior: 0, amount: 40 }]
 }
 
-test "a junior hands over what its collateral brings too" {
+test "a junior hands over what its collateral brings" {
   found = distribute(Estate {
     company: "Co",
     assets: [Asset { name: "van", proceeds: 50, secures: ["Owner"] }],
@@ -467,9 +467,9 @@ test "a junior's payment doesn't fall when its disputed senior gains collateral"
 }
 
 // Notes is both a senior and a junior.
-fn estate_c(building: Amount, in_cash: Amount) -> Estate {
+fn notes_in_the_middle(building: Amount, in_cash: Amount) -> Estate {
   Estate {
-    company: "C",
+    company: "Co",
     assets: [Asset { name: "Building", proceeds: building, secures: ["Bank"] }, cash(in_cash)],
     claims: [
       owed_to("Bank", 200_000),
@@ -494,14 +494,14 @@ fn Distribution.handed(self) -> List<(Text, Text, Amount)> {
 }
 
 test "a senior keeps its share though it stands behind a bank that's whole" {
-  found = distribute(estate_c(200_000, 200_000))
+  found = distribute(notes_in_the_middle(200_000, 200_000))
   expect payments_in(found) == [200_000, 132_000, 66_000, 0, 2_000]
   expect reserves_in(found) == [0, 0, 0, 0, 0]
   expect found.handed() == [("Director", "Notes", 16_000), ("Director", "Supplier", 32_000)]
 }
 
 test "a junior passes on what it was handed, and each pair is listed once" {
-  var entered = estate_c(0, 300_000)
+  var entered = notes_in_the_middle(0, 300_000)
   entered.assets.remove(0)
   found = distribute(entered)
   expect payments_in(found) == [178_800, 119_200, 0, 0, 2_000]
@@ -514,7 +514,7 @@ test "a junior passes on what it was handed, and each pair is listed once" {
 }
 
 test "a senior that's nearly whole takes the same fraction of every offer" {
-  found = distribute(estate_c(190_000, 205_000))
+  found = distribute(notes_in_the_middle(190_000, 205_000))
   expect payments_in(found) == [200_000, 131_858.17, 61_141.83, 0, 2_000]
   expect found.handed().filter(each => each.1 == "Bank")
     == [("Director", "Bank", 150.19), ("Notes", "Bank", 4_849.81)]
@@ -542,7 +542,7 @@ test "a senior's money from a chain doesn't wait, even once one more junior stan
 }
 
 test "a junior's share doesn't wait for an outsider's dispute while its own senior is whole" {
-  var entered = estate_c(200_000, 200_000)
+  var entered = notes_in_the_middle(200_000, 200_000)
   entered.claims[4].disputed = 100
   found = distribute(entered)
   expect payments_in(found) == [200_000, 132_000, 66_000, 0, 1_950]
@@ -550,7 +550,7 @@ test "a junior's share doesn't wait for an outsider's dispute while its own seni
 }
 
 test "a junior's share waits only for what its own senior is short of" {
-  var entered = estate_c(190_000, 205_000)
+  var entered = notes_in_the_middle(190_000, 205_000)
   entered.claims[4].disputed = 100
   found = distribute(entered)
   expect found.creditors.map(line => line.paid + line.reserved)
@@ -645,7 +645,7 @@ test "an outsider's dispute doesn't freeze two noteholders who are alike" {
   expect reserves_in(found) == [0, 0, 0, 60, 0]
 }
 
-test "nor two banks who are alike" {
+test "an outsider's dispute doesn't freeze two banks who are alike" {
   found = distribute(
     with_outsider(
       300_000,

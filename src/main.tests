@@ -133,32 +133,33 @@ test "the JSON gives every creditor both debts" with scenarios {
   })
 }
 
-test "a distribution that was saved with one debt for each creditor still opens" {
+// Saves the bakery's distribution as an older version did, which wrote `before` in place of `now`
+// and had none of these `fields`.
+fn expect_to_open_without(fields: [Str], now: Str, before: Str = "") {
   found = liquidate.distribute(json.decode<Estate>(bakery))
-  saved = json.encode(found).replace(`,"may_also_owe":0.00`, "")
-  expect not saved.contains("may_also_owe")
+  saved = json.encode(found).replace(now, before)
+  expect saved != json.encode(found) and not fields.any(field => saved.contains(field))
   expect json.decode<liquidate.Distribution>(saved) == found
+}
+
+test "a distribution that was saved with one debt for each creditor still opens" {
+  expect_to_open_without(["may_also_owe"], `,"may_also_owe":0.00`)
 }
 
 test "a distribution that was saved before anything could be sent still opens" {
-  found = liquidate.distribute(json.decode<Estate>(bakery))
-  saved = json.encode(found).replace(`,"sent":0.00,"ahead":0.00`, "")
-  expect not saved.contains(`"sent"`) and not saved.contains(`"ahead"`)
-  expect json.decode<liquidate.Distribution>(saved) == found
+  expect_to_open_without([`"sent"`, `"ahead"`], `,"sent":0.00,"ahead":0.00`)
+}
+
+test "a distribution that was saved before anything could be declared still opens" {
+  expect_to_open_without(["kept_back", "declared"], `,"kept_back":0.00`)
 }
 
 test "a distribution that was saved before the company could be sent anything still opens" {
-  found = liquidate.distribute(json.decode<Estate>(bakery))
-  saved = json.encode(found).replace(`,"sent_to_company":0.00`, "")
-  expect not saved.contains("sent_to_company")
-  expect json.decode<liquidate.Distribution>(saved) == found
+  expect_to_open_without(["sent_to_company"], `,"sent_to_company":0.00`)
 }
 
 test "a distribution that was saved before a cost could have a reserve still opens" {
-  found = liquidate.distribute(json.decode<Estate>(bakery))
-  saved = json.encode(found).replace(`"paid":8000.00,"reserved":0.00`, `"paid":8000.00`)
-  expect saved != json.encode(found)
-  expect json.decode<liquidate.Distribution>(saved) == found
+  expect_to_open_without([], `"paid":8000.00,"reserved":0.00`, before: `"paid":8000.00`)
 }
 
 test "a later distribution shows what was sent, and who's ahead" with scenarios {
@@ -218,8 +219,8 @@ test "a mistake in what was sent is a mistake in the estate" with scenarios {
   })
 }
 
-const estate_e = `
-  "company": "E",
+const two_classes = `
+  "company": "Co",
   "ranking": ["preferred", "ordinary"],
   "assets": [{"name": "Cash", "proceeds": 130000}],
   "costs": [{"name": "Fee", "amount": 10000}],
@@ -230,18 +231,11 @@ const estate_e = `
   ]
   `
 
-fn declaring(fields: Str) -> Text { `{"declared": {` + fields + "}," + estate_e + "}" }
-
-test "a distribution that was saved before anything could be declared still opens" {
-  found = liquidate.distribute(json.decode<Estate>(bakery))
-  saved = json.encode(found).replace(`,"kept_back":0.00`, "")
-  expect not saved.contains("kept_back") and not saved.contains("declared")
-  expect json.decode<liquidate.Distribution>(saved) == found
-}
+fn with_declared(fields: Str) -> Text { `{"declared": {` + fields + "}," + two_classes + "}" }
 
 test "the totals show what's kept back wherever a dividend is declared" with scenarios {
   with_tool(() => {
-    at_25 = declaring(`"class": "ordinary", "cents_on_the_dollar": 25`)
+    at_25 = with_declared(`"class": "ordinary", "cents_on_the_dollar": 25`)
     expect run_command("", input: at_25).stdout.ends_with("""
       TOTALS                      Amount
       Costs                    10,000.00
@@ -253,9 +247,9 @@ test "the totals show what's kept back wherever a dividend is declared" with sce
 
       """)
 
-    at_40 = declaring(`"class": "ordinary", "cents_on_the_dollar": 40`)
+    at_40 = with_declared(`"class": "ordinary", "cents_on_the_dollar": 40`)
     reserves = "Reserves                      0.00\n"
-    undeclared = run_command("", input: "\{" + estate_e + "}").stdout
+    undeclared = run_command("", input: "\{" + two_classes + "}").stdout
     expect not undeclared.contains("Kept back") and undeclared.contains(reserves)
     expect run_command("", input: at_40).stdout
       == undeclared.replace(reserves, reserves + "Kept back                     0.00\n")
@@ -274,7 +268,7 @@ test "prints the example of a declared dividend" with scenarios {
 
 test "the JSON always has what's kept back" with scenarios {
   with_tool(() => {
-    at_25 = declaring(`"class": "ordinary", "cents_on_the_dollar": 25`)
+    at_25 = with_declared(`"class": "ordinary", "cents_on_the_dollar": 25`)
     printed = run_command("--json", input: at_25).stdout
     expect printed.contains(`"kept_back": 25000.00`)
     expect json.decode<liquidate.Distribution>(printed)
@@ -287,19 +281,22 @@ test "a mistake in what's declared is a mistake in the estate" with scenarios {
   with_tool(() => {
     for rate in ["100.01", "-1"] {
       expect_refusal(
-        declaring(`"class": "ordinary", "cents_on_the_dollar": ` + rate),
+        with_declared(`"class": "ordinary", "cents_on_the_dollar": ` + rate),
         `"declared.cents_on_the_dollar": has to be from 0 to 100`,
       )
     }
 
     expect_refusal(
-      declaring(`"class": "ordinary", "cents_on_the_dollar": 12.345`),
+      with_declared(`"class": "ordinary", "cents_on_the_dollar": 12.345`),
       `"declared.cents_on_the_dollar": must have at most 2 digits after the point`,
     )
-    expect_refusal(declaring(`"class": "ordinary"`), `"declared.cents_on_the_dollar": is needed`)
-    expect_refusal(declaring(`"cents_on_the_dollar": 25`), `"declared.class": is needed`)
     expect_refusal(
-      declaring(`"class": "wages", "cents_on_the_dollar": 25`),
+      with_declared(`"class": "ordinary"`),
+      `"declared.cents_on_the_dollar": is needed`,
+    )
+    expect_refusal(with_declared(`"cents_on_the_dollar": 25`), `"declared.class": is needed`)
+    expect_refusal(
+      with_declared(`"class": "wages", "cents_on_the_dollar": 25`),
       `there's no class named "wages"`,
     )
   })
@@ -357,7 +354,7 @@ test "the company can't have been sent more than its surplus, or under another n
 
 const late_fee = `
   {
-    "company": "M",
+    "company": "Co",
     "assets": [
       {"name": "Cash", "proceeds": 60000},
       {"name": "Land", "proceeds": 100000, "secures": ["mortgage", "loan"]}

@@ -387,7 +387,7 @@ test "those who are alike are each paid their part of what they would be as one"
   }
 }
 
-test "and they don't have to give that back, however the disputes end" (seed: u64, verdicts: u64) {
+test "however the disputes end, those who are alike give nothing back" (seed: u64, verdicts: u64) {
   expect_nothing_taken_back(some_estate_with_twins(seed).0, verdicts)
 }
 
@@ -791,7 +791,10 @@ test "however the disputes end, a run's payments cause or enlarge no missing sum
 }
 
 // With more agreements, a junior may have to: see the exception to rule 8 in NOTES.md.
-test "nor do they leave a junior with money to give back" (seed: u64, verdicts: u64) {
+test "however the disputes end, a later run leaves a lone junior with nothing to give back" (
+  seed: u64,
+  verdicts: u64,
+) {
   var entered = some_estate_in_doubt(seed), rng = random.new(verdicts)
   class = ranking[rng.below(3)]
   entered.claims.push(Claim { id: "senior", creditor: "senior", amount: 50, disputed: 50, class })

@@ -5,9 +5,9 @@ import ./helpers { behind, cash, declaring, owed_to, paid_out, payments_in, rese
 import ./money { Amount }
 
 // If Bank's mortgage fails, Land is Lender's.
-fn estate_m(in_cash: Amount = 60_000) -> Estate {
+fn disputed_mortgage(in_cash: Amount = 60_000) -> Estate {
   Estate {
-    company: "M",
+    company: "Co",
     ranking: ["preferred", "ordinary"],
     assets: [
       cash(in_cash),
@@ -33,9 +33,9 @@ fn with_late_fee(take entered: Estate) -> Estate {
 }
 
 test "a late fee isn't paid out of collateral that may be a lender's" {
-  expect payments_in(distribute(estate_m())) == [40_000, 20_000]
+  expect payments_in(distribute(disputed_mortgage())) == [40_000, 20_000]
 
-  entered = with_late_fee(paid_out(estate_m()))
+  entered = with_late_fee(paid_out(disputed_mortgage()))
   found = distribute(entered)
   expect payments_in(found) == [20_000, 0, 0] and found.costs[0].reserved == 20_000
   expect found.creditors[0].reserved == 60_000 and found.creditors[1].ahead == 20_000
@@ -47,8 +47,8 @@ test "a late fee isn't paid out of collateral that may be a lender's" {
   expect payments_in(distribute(later.ending_at(0))) == [0, 0, 80_000]
 }
 
-test "nor is a late preferred claim" {
-  var entered = paid_out(estate_m())
+test "a late preferred claim isn't paid out of collateral that may be a lender's" {
+  var entered = paid_out(disputed_mortgage())
   entered.claims.push(owed_to("Staff", 60_000, "preferred"))
   found = distribute(entered)
   expect payments_in(found) == [0, 0, 20_000]
@@ -61,7 +61,7 @@ test "nor is a late preferred claim" {
 }
 
 test "a run doesn't enlarge a sum that will be missing if a mortgage that was paid fails" {
-  var entered = Estate { ..estate_m(90_000), sent: [sent_to("Bank", 100_000)] }
+  var entered = Estate { ..disputed_mortgage(90_000), sent: [sent_to("Bank", 100_000)] }
   entered.claims[1].amount = 100_000
   entered.claims.push(owed_to("T", 100_000))
   found = distribute(entered)
@@ -71,13 +71,13 @@ test "a run doesn't enlarge a sum that will be missing if a mortgage that was pa
 }
 
 test "nothing waits where the collateral can go to nobody else" {
-  var entered = with_late_fee(paid_out(estate_m()))
+  var entered = with_late_fee(paid_out(disputed_mortgage()))
   entered.assets[1].secures = ["mortgage"]
   expect payments_in(distribute(entered)) == [40_000, 0, 0]
 }
 
 test "a small dispute doesn't hold up a large fee" {
-  var entered = with_late_fee(estate_m(110_000))
+  var entered = with_late_fee(disputed_mortgage(110_000))
   entered.claims[0].disputed = 100
   entered.sent = [sent_to("Bank", 139_900), sent_to("Lender", 20_000)]
   expect payments_in(distribute(entered)) == [50_100, 0, 0]
@@ -85,7 +85,7 @@ test "a small dispute doesn't hold up a large fee" {
 
 // S's reserve could make up Lender's collateral, but then J would be ahead while S is short.
 test "another creditor's reserve spares the wait, unless a junior would then have to give back" {
-  var entered = paid_out(estate_m())
+  var entered = paid_out(disputed_mortgage())
   entered.assets[0].proceeds = 100_000
   entered.claims.push(Claim { ..owed_to("S", 50_000, "preferred"), disputed: 50_000 })
   entered.claims.push(owed_to("J", 30_000, "preferred"))
@@ -98,7 +98,7 @@ test "another creditor's reserve spares the wait, unless a junior would then hav
 }
 
 // Owner has handed Land to Bank and Fund. If Bank's claim shrinks, more of it is Fund's.
-test "collateral that a junior hands to two seniors is kept in hand too" {
+test "collateral that a junior hands to two seniors is kept in hand" {
   entered = with_late_fee(Estate {
     company: "Co",
     assets: [cash(30_000), Asset { name: "Land", proceeds: 100_000, secures: ["Owner"] }],
@@ -116,8 +116,8 @@ test "collateral that a junior hands to two seniors is kept in hand too" {
 }
 
 test "what's kept back bears the wait first" {
-  var entered = declaring(estate_m(125_000), 0)
-  entered.sent = paid_out(estate_m()).sent
+  var entered = declaring(disputed_mortgage(125_000), 0)
+  entered.sent = paid_out(disputed_mortgage()).sent
   entered.costs = [Cost { name: "Fee", amount: 100_000 }]
   found = distribute(entered)
   expect found.kept_back == 5_000
@@ -125,6 +125,6 @@ test "what's kept back bears the wait first" {
 }
 
 test "nothing waits in an estate that has a surplus" {
-  found = distribute(Estate { ..estate_m(500_000), sent: [sent_to("Bank", 300_000)] })
+  found = distribute(Estate { ..disputed_mortgage(500_000), sent: [sent_to("Bank", 300_000)] })
   expect payments_in(found) == [0, 100_000] and found.surplus == 200_000
 }
