@@ -1,105 +1,94 @@
-// Tries the rules of NOTES.md on random estates, which are small so that their features overlap.
-// Each rule is read from the estate's own names, so these also cover the matching of names.
-import graph
-import random { Rng }
+// Tries the rules of NOTES.md and README.md on random estates. Each rule is read from the estate's
+// own names, so these also cover the matching of names.
+import random
 import ./distribution { Distribution, distribute }
-import ./estate { Agreement, Asset, Claim, Cost, Debt, Declared, Estate, Name }
+import ./estate { Agreement, Asset, Claim, Estate, Name }
+import ./generators {
+  either_estate, either_later_estate, ranking, respelled, some_amount, some_declared_estate,
+  some_estate, some_estate_in_doubt, some_estate_with_twins, some_later_estate, with_verdicts,
+}
 import ./helpers { after_paying }
-import ./money { Amount, Money, Rate }
-
-const ranking: List<Name> = ["wages", "tax", "ordinary", "deferred"]
-
-// Tangles of pledges or of agreements hardly ever come up in an even mix, so each has its own
-// shape.
-table Shape       | assets: Int | most_pledges: Int | ordinary_in_ten: Int | agreements_in_ten: Int {
-  mixed           | 5           | 3                 | 5                    | 2
-  many_pledges    | 7           | 4                 | 10                   | 1
-  many_agreements | 7           | 1                 | 5                    | 4
+import ./models {
+  ahead_of, as_one, collateral_in_doubt, plain_class_of, seniors_of, sent_to_payee, shares_after,
+  slow_cut, without_marshalling,
 }
+import ./money { Amount, Money }
 
-// Some amounts are zero or equal, and the rest have odd cents.
-fn some_amount(edit rng: Rng, dollars: Int) -> Amount {
-  match rng.below(8) {
-    0 => 0
-    1 => 100
-    else => Money.units(rng.below(dollars * 100))
-  }
-}
+// Each claim's share may be rounded the other way in the second distribution.
+const rounding_per_claim: Money = 0.01
 
-fn some_claim(edit rng: Rng, id: Str, shape: Shape) -> Claim {
-  amount = some_amount(edit rng, 1000)
-  disputed: Money = match rng.below(6) {
-    0 => amount
-    1 => Money.units(rng.below(amount.units + 1))
-    else => 0
-  }
-
-  class = if rng.below(10) < shape.ordinary_in_ten { ranking[2] } else { ranking[rng.below(4)] }
-  creditor = if shape is :mixed { "creditor {rng.below(6)}" } else { Text(id) }
-  Claim { id, creditor, amount, class, disputed }
-}
-
-fn some_estate(seed: u64) -> Estate {
-  var rng = random.new(seed), made = Estate { company: "Co", ranking }
-  shape = Shape.all[rng.below(3)]
-  for at in 0..=rng.below(8) { made.claims.push(some_claim(edit rng, "claim {at}", shape)) }
-
-  for at in 0..rng.below(shape.assets + 1) {
-    var secures = made.claims.filter(each => each.class == "ordinary").map(each => each.id)
-    rng.shuffle(edit secures)
-    secures.truncate(rng.below(shape.most_pledges + 1))
-    proceeds = some_amount(edit rng, 1000)
-    made.assets.push(Asset {
-      name: "asset {at}",
-      proceeds,
-      sale_costs: some_amount(edit rng, 50),
-      secures,
-    })
-  }
-
-  for _ in 0..rng.below(3) {
-    made.costs.push(Cost { name: "fee", amount: some_amount(edit rng, 100) })
-  }
-
-  var creditors = Set.of(made.claims.map(each => each.creditor)).keys()
-  rng.shuffle(edit creditors)
-  for at, creditor in creditors {
-    if rng.below(4) == 0 {
-      made.debts_to_company.push(Debt { creditor, amount: some_amount(edit rng, 800) })
-    }
-
-    for stands_behind in creditors[..at] {
-      if rng.below(10) < shape.agreements_in_ten {
-        made.agreements.push(Agreement { creditor, stands_behind })
-      }
-    }
-  }
-
-  made
-}
-
-fn some_declared(edit rng: Rng) -> Declared {
-  class = if rng.below(2) == 0 { ranking[2] } else { ranking[rng.below(4)] }
-  hundredths = [0, 9_999, 10_000, rng.below(2_000), rng.below(10_000), rng.below(10_000)]
-  Declared { class, cents_on_the_dollar: Rate.units(hundredths[rng.below(6)]) }
-}
-
-// It has more cash, so that there's often something to keep back.
-fn some_declared_estate(seed: u64) -> Estate {
-  var made = some_estate(seed), rng = random.new(seed +% 2)
-  made.assets.push(Asset { name: "float", proceeds: some_amount(edit rng, 3000) })
-  Estate { ..made, declared: some_declared(edit rng) }
-}
-
-// A test that calls this runs on each of the two.
-fn either_estate(seed: u64) -> Estate {
-  if each(false, true) { some_declared_estate(seed) } else { some_estate(seed) }
+// README.md gives this limit: a cent for each cost, and two for each claim.
+fn odd_cents_of_a_cut(found: Distribution) -> Money {
+  Money.units(found.costs.size + 2 * found.claims.size)
 }
 
 // What a creditor is still short of, if all that it claims is upheld.
-fn Distribution.short(self, name: Str) -> Money {
-  line = @creditors.first_where(each => each.name == name) else panic("it's a creditor")
+fn short_of(found: Distribution, name: Str) -> Money {
+  line = found.creditors.first_where(each => each.name == name) else panic("it's a creditor")
   Money(line.claimed) - line.set_off - line.paid - line.reserved
+}
+
+// The most that a creditor could be short of: a dispute can also send its collateral elsewhere.
+fn could_be_short(found: Distribution, name: Str) -> Money {
+  claims = found.claims.filter(line => found.creditors[line.creditor].name == name)
+  short_of(found, name) + claims.sum(line => line.at_risk)
+}
+
+fn totals_in(found: Distribution) -> List<Money> {
+  found.creditors.map(line => line.paid + line.reserved)
+}
+
+// A cost or a creditor.
+data Payee { owed: Money, sent: Money, paid: Money, reserved: Money, ahead: Money }
+
+fn payees_in(found: Distribution) -> List<Payee> {
+  costs = found.costs.map(line => Payee {
+    owed: line.amount,
+    sent: line.sent,
+    paid: line.paid,
+    reserved: line.reserved,
+    ahead: line.ahead,
+  })
+
+  costs + found.creditors.map(line => Payee {
+    owed: line.claimed - line.set_off,
+    sent: line.sent,
+    paid: line.paid,
+    reserved: line.reserved,
+    ahead: line.ahead,
+  })
+}
+
+// The sum that's missing, or none if a payee was sent too much, which is reported first.
+fn missing_sum(entered: Estate) -> Money? {
+  _ = distribute(entered) catch problem {
+    match problem {
+      :money_missing(amount) => return amount
+      :junior_ahead(_, _, _) => return 0
+      :sent_too_much(_, _, _) => return none
+      else => panic("{problem.message()}")
+    }
+  }
+
+  0
+}
+
+// Money leaves the liquidator for the creditors, for the costs and for the company.
+fn expect_nothing_taken_back(entered: Estate, verdicts: u64) {
+  var rng = random.new(verdicts)
+  now = distribute(entered)
+  odd_cents = rounding_per_claim * entered.claims.size
+  for _ in 0..4 {
+    final = distribute(with_verdicts(entered, edit rng))
+    for at, line in final.creditors {
+      expect line.reserved == 0
+      expect now.creditors[at].paid <= line.paid + odd_cents
+    }
+
+    for at, cost in final.costs { expect now.costs[at].paid <= cost.paid + odd_cents }
+    for at, asset in final.assets { expect now.assets[at].sale_costs == asset.sale_costs }
+    expect now.surplus <= final.surplus
+  }
 }
 
 test "every cent is accounted for, and nobody gets more than they're owed" (seed: u64) {
@@ -120,7 +109,7 @@ test "every cent is accounted for, and nobody gets more than they're owed" (seed
     expect line.set_off == min(claimed, debt) and line.still_owes == debt - line.set_off
     expect line.set_off + line.paid + line.reserved <= claimed
     expect line.paid <= max(Money(claimed) - claims.sum(each => each.disputed) - debt, 0)
-    if found.surplus > 0 { expect found.short(line.name) == 0 }
+    if found.surplus > 0 { expect short_of(found, line.name) == 0 }
   }
 }
 
@@ -150,7 +139,7 @@ test "a junior keeps nothing while its senior is short, and nobody else is affec
   expect found.claims == without.claims
   for at, line in found.creditors {
     seniors = entered.agreements.filter(each => each.creditor == line.name)
-    if seniors.any(each => found.short(each.stands_behind) > 0) {
+    if seniors.any(each => short_of(found, each.stands_behind) > 0) {
       expect line.paid + line.reserved == 0
     }
 
@@ -161,39 +150,8 @@ test "a junior keeps nothing while its senior is short, and nobody else is affec
 
     given = found.handovers.filter(each => each.junior == at).sum(each => each.amount)
     received = found.handovers.filter(each => each.senior == at).sum(each => each.amount)
-    expect found.short(line.name) == without.short(line.name) + given - received
+    expect short_of(found, line.name) == short_of(without, line.name) + given - received
     if seniors.is_empty() { expect given == 0 }
-  }
-}
-
-// Each claim's share may be rounded the other way in the second distribution.
-const rounding_per_claim: Money = 0.01
-
-// The same estate once each of its disputes has been upheld, rejected or settled in between.
-fn Estate.decided(self, edit rng: Rng) -> Estate {
-  claims = @claims.map(each => {
-    rejected = [0, each.disputed.units, rng.below(each.disputed.units + 1)][rng.below(3)]
-    Claim { ..each, amount: each.amount - Money.units(rejected), disputed: 0 }
-  })
-
-  Estate { ..self, claims }
-}
-
-// Money leaves the liquidator for the creditors, for the costs and for the company.
-fn expect_nothing_taken_back(entered: Estate, verdicts: u64) {
-  var rng = random.new(verdicts)
-  now = distribute(entered)
-  odd_cents = rounding_per_claim * entered.claims.size
-  for _ in 0..4 {
-    final = distribute(entered.decided(edit rng))
-    for at, line in final.creditors {
-      expect line.reserved == 0
-      expect now.creditors[at].paid <= line.paid + odd_cents
-    }
-
-    for at, cost in final.costs { expect now.costs[at].paid <= cost.paid + odd_cents }
-    for at, asset in final.assets { expect now.assets[at].sale_costs == asset.sale_costs }
-    expect now.surplus <= final.surplus
   }
 }
 
@@ -205,7 +163,7 @@ test "however the disputes end, nobody has to give money back" (seed: u64, verdi
 test "however the disputes end, the company keeps a surplus" (seed: u64, verdicts: u64, extra: u8) {
   var entered = some_estate(seed)
   without = distribute(entered)
-  lacking = without.creditors.sum(line => without.short(line.name))
+  lacking = without.creditors.sum(line => short_of(without, line.name))
     + without.costs.sum(cost => cost.amount - cost.paid)
   entered.assets.push(Asset { name: "cash", proceeds: lacking + Money.units(extra) })
   expect distribute(entered).surplus == without.surplus + Money.units(extra)
@@ -215,7 +173,7 @@ test "however the disputes end, the company keeps a surplus" (seed: u64, verdict
 test "however the disputes end, a debt is within the two figures shown" (seed: u64, verdicts: u64) {
   entered = some_estate(seed)
   var rng = random.new(verdicts)
-  decided = distribute(entered.decided(edit rng))
+  decided = distribute(with_verdicts(entered, edit rng))
   claims =
     entered.claims.map(each => Claim { ..each, amount: each.amount - each.disputed, disputed: 0 })
   failed = distribute(Estate { ..entered, claims })
@@ -234,17 +192,6 @@ test "if every dispute is upheld, each reserve is exactly enough" (seed: u64) {
     == distribute(entered).creditors.map(line => Amount(line.paid + line.reserved))
 }
 
-// All whom a creditor stands behind, directly or through others.
-fn Estate.seniors_of(self, name: Str) -> List<Text> {
-  reached = graph.reachable([Text(name)], junior => {
-    @agreements.filter(each => each.creditor == junior).map(each => Text(each.stands_behind))
-  })
-
-  reached.keys().filter(senior => senior != name)
-}
-
-fn Distribution.totals(self) -> List<Money> { @creditors.map(line => line.paid + line.reserved) }
-
 test "standing behind one more creditor who's whole changes nobody's total" (seed: u64) {
   var entered = either_estate(seed)
   entered.claims.push(Claim { id: "mortgage", creditor: "bank", amount: 100 })
@@ -252,7 +199,7 @@ test "standing behind one more creditor who's whole changes nobody's total" (see
   found = distribute(entered)
   alone = distribute(Estate { ..entered, agreements: [] })
   whole = alone.creditors.filter(
-    line => alone.short(line.name) == 0 and entered.seniors_of(line.name).is_empty()
+    line => short_of(alone, line.name) == 0 and seniors_of(entered, line.name).is_empty()
   )
 
   for senior in whole {
@@ -260,15 +207,9 @@ test "standing behind one more creditor who's whole changes nobody's total" (see
       if junior.name == senior.name { continue }
       var more = copy entered
       more.agreements.insert(0, Agreement { creditor: junior.name, stands_behind: senior.name })
-      expect distribute(more).totals() == found.totals()
+      expect totals_in(distribute(more)) == totals_in(found)
     }
   }
-}
-
-// The most that a creditor could be short of: a dispute can also send its collateral elsewhere.
-fn Distribution.could_be_short(self, name: Str) -> Money {
-  claims = @claims.filter(line => @creditors[line.creditor].name == name)
-  @short(name) + claims.sum(line => line.at_risk)
 }
 
 test "everyone is paid its own money and its shares, less what its seniors could lack" (seed: u64) {
@@ -278,7 +219,7 @@ test "everyone is paid its own money and its shares, less what its seniors could
     Map.of(alone.creditors, line => (line.name, (line.claimed - line.set_off - line.paid).units))
 
   for at, line in distribute(entered).creditors {
-    seniors_lack = entered.seniors_of(line.name).sum(name => alone.could_be_short(name)).units
+    seniors_lack = seniors_of(entered, line.name).sum(name => could_be_short(alone, name)).units
     own = alone.creditors[at].paid.units
     expect line.paid.units >= own - seniors_lack
 
@@ -287,7 +228,7 @@ test "everyone is paid its own money and its shares, less what its seniors could
     short = owed_if_failed - own
     var due = own
     for junior in alone.creditors {
-      seniors = entered.seniors_of(junior.name)
+      seniors = seniors_of(entered, junior.name)
       if short == 0 or not seniors.has(line.name) { continue }
       others = seniors.filter(name => name != line.name).sum(name => short_if_upheld[name])
 
@@ -303,7 +244,7 @@ test "one who stands behind nobody loses nothing by one more agreement in its fa
   entered = some_estate(seed)
   found = distribute(entered)
   for nth, agreement in entered.agreements {
-    if not entered.seniors_of(agreement.stands_behind).is_empty() { continue }
+    if not seniors_of(entered, agreement.stands_behind).is_empty() { continue }
     at = found.creditors.find_where(line => line.name == agreement.stands_behind)
       else panic("it's a creditor")
     var without = copy entered
@@ -313,72 +254,13 @@ test "one who stands behind nobody loses nothing by one more agreement in its fa
   }
 }
 
-// The class of a creditor's claims, if it has just one and they're all undisputed and unsecured.
-fn Estate.plain_class_of(self, name: Str) -> Name? {
-  claims = @claims.filter(each => each.creditor == name)
-  are_plain = claims.all(each => {
-    each.class == claims[0].class
-      and each.disputed == 0
-      and not @assets.any(asset => asset.secures.has(each.id))
-  })
-
-  if are_plain { claims[0].class } else { none }
-}
-
-// Gives most plain creditors a twin who's alike, though it may name more of its seniors directly.
-// An outsider has a dispute. Returns the names of those who have a twin, too.
-fn some_estate_with_twins(seed: u64) -> (Estate, List<Text>) {
-  var made = either_estate(seed), rng = random.new(seed +% 4), names = List<Text>()
-  for line in distribute(made).creditors {
-    class = made.plain_class_of(line.name) else continue
-    if line.still_owes > 0 or rng.below(4) == 0 { continue }
-    twin: Name = "{line.name}'s twin"
-    amount = some_amount(edit rng, 1000)
-    debt = Money.units(rng.below(2) * rng.below(amount.units + 1))
-    made.claims.push(Claim { id: twin, creditor: twin, amount, class })
-    made.debts_to_company.push(Debt { creditor: twin, amount: debt })
-    for each in copy made.agreements {
-      if each.creditor == line.name { made.agreements.push(Agreement { ..each, creditor: twin }) }
-      if each.stands_behind == line.name {
-        made.agreements.push(Agreement { ..each, stands_behind: twin })
-      }
-    }
-
-    for stands_behind in made.seniors_of(twin) {
-      if rng.below(2) == 0 {
-        made.agreements.push(Agreement { creditor: twin, stands_behind })
-      }
-    }
-
-    names.push(line.name)
-  }
-
-  made.claims.push(Claim { id: "rent", creditor: "landlord", amount: 40, disputed: 1 })
-  (made, names)
-}
-
-// Enters one creditor's claims and debts as another's, who has the same agreements.
-fn Estate.as_one(self, name: Name, twin: Name) -> Estate {
-  var joined = copy self
-  for edit each in joined.claims {
-    if each.creditor == twin { each.creditor = name }
-  }
-
-  for edit debt in joined.debts_to_company {
-    if debt.creditor == twin { debt.creditor = name }
-  }
-
-  joined.agreements.retain(each => each.creditor != twin and each.stands_behind != twin)
-  joined
-}
-
 test "those who are alike are each paid their part of what they would be as one" (seed: u64) {
   (entered, names) = some_estate_with_twins(seed)
   found = distribute(entered)
   odd_cents = rounding_per_claim * entered.claims.size
   for name in names {
     twin: Name = "{name}'s twin"
-    one = distribute(entered.as_one(name, twin)).creditors.first_where(line => line.name == name)
+    one = distribute(as_one(entered, name, twin)).creditors.first_where(line => line.name == name)
       else panic("it's a creditor")
     for line in found.creditors.filter(each => each.name == name or each.name == twin) {
       expect (line.paid + odd_cents).units * (one.claimed - one.set_off).units
@@ -391,51 +273,14 @@ test "however the disputes end, those who are alike give nothing back" (seed: u6
   expect_nothing_taken_back(some_estate_with_twins(seed).0, verdicts)
 }
 
-// Leaves each claim only its first pledge, so that no collateral depends on marshalling.
-fn Estate.without_marshalling(self) -> Estate {
-  var plain = copy self, secured = Set<Name>()
-  for edit asset in plain.assets { asset.secures.retain(id => secured.add(id)) }
-  plain
-}
-
 test "a junior's own money waits only for what its seniors could be short of" (seed: u64) {
-  entered = some_estate(seed).without_marshalling()
+  entered = without_marshalling(some_estate(seed))
   alone = distribute(Estate { ..entered, agreements: [] })
   for at, line in distribute(entered).creditors {
     if entered.agreements.any(each => each.stands_behind == line.name) { continue }
-    seniors_lack = entered.seniors_of(line.name).sum(name => alone.short(name))
+    seniors_lack = seniors_of(entered, line.name).sum(name => short_of(alone, name))
     expect line.paid >= alone.creditors[at].paid - seniors_lack
   }
-}
-
-// Unicode's white space, apart from the control characters and line breaks that a name can't hold.
-const spaces = " \u{a0}\u{1680}\u{2000}\u{2001}\u{2002}\u{2003}\u{2004}\u{2005}\u{2006}\u{2007}"
-  + "\u{2008}\u{2009}\u{200a}\u{202f}\u{205f}\u{3000}"
-
-const unseen = "\u{ad}\u{200b}\u{2060}\u{feff}"
-
-// Up to two of these characters.
-fn few_of(edit rng: Rng, choices: Str) -> Text {
-  chars = choices.char_list()
-  var made = ""
-  for _ in 0..rng.below(3) { made.push_char(chars[rng.below(chars.size)]) }
-  made
-}
-
-fn respelled(edit rng: Rng, name: Str) -> Text {
-  var made = few_of(edit rng, spaces + unseen)
-  for c in name.chars {
-    if c == ' ' {
-      made += few_of(edit rng, spaces + unseen)
-      made.push_char(spaces.char_list()[rng.below(spaces.char_count())])
-    } else {
-      made.push_char(c)
-    }
-
-    made += few_of(edit rng, unseen)
-  }
-
-  made + few_of(edit rng, spaces + unseen)
 }
 
 test "no figure depends on how each use of a name is spaced" (seed: u64, spelling: u64) {
@@ -473,99 +318,17 @@ test "a name is blank however its nothing is spaced" (spelling: u64) {
   expect Name.of(respelled(edit rng, each("", " "))) is none
 }
 
-// An earlier distribution knew nothing of some claims and costs, and may have had less money or
-// another ranking. Some of its payments were then made only in part. A test that calls this runs
-// with nothing declared, and again with a dividend that may have been another before.
-fn some_later_estate(seed: u64) -> Estate {
-  var entered = some_estate(seed), rng = random.new(seed +% 1)
-  for at, edit cost in entered.costs { cost.name = "fee {at}" }
-  entered.assets.push(Asset { name: "cash", proceeds: some_amount(edit rng, 2000) })
-
-  var earlier = copy entered
-  if each(false, true) {
-    entered.declared = some_declared(edit rng)
-    earlier.declared = [none, entered.declared, some(some_declared(edit rng))][rng.below(3)]
-  }
-
-  if rng.below(4) == 0 { _ = earlier.assets.pop() }
-  if rng.below(4) == 0 { rng.shuffle(edit earlier.ranking) }
-  earlier.costs.retain(_ => rng.below(3) > 0)
-  for edit each in earlier.claims {
-    if rng.below(3) == 0 { each = Claim { ..each, amount: 0, disputed: 0 } }
-  }
-
-  // The company wasn't paid, or most of these would be refused for that.
-  entered = after_paying(entered, Distribution { ..distribute(earlier), surplus: 0 })
-  for edit each in entered.sent {
-    if rng.below(5) == 0 { each.amount = Money.units(rng.below(each.amount.units + 1)) }
-  }
-
-  entered
-}
-
-// Many secured claims are in dispute, some since they were paid, and their creditors have had a
-// dividend on another claim. Then came more cash, a fee and a claim.
-fn some_estate_in_doubt(seed: u64) -> Estate {
-  var entered = some_estate(seed), rng = random.new(seed +% 5)
-  entered.costs = []
-  entered.assets.push(Asset { name: "cash", proceeds: some_amount(edit rng, 2000) })
-
-  var earlier = copy entered
-  for at, each in copy entered.claims {
-    if rng.below(2) == 0 or not entered.assets.any(asset => asset.secures.has(each.id)) { continue }
-    entered.claims[at].disputed =
-      [each.amount, Money.units(rng.below(each.amount.units + 1))][rng.below(2)]
-    if rng.below(2) == 0 { earlier.claims[at] = entered.claims[at] }
-    overdraft = Claim { id: "overdraft {at}", creditor: each.creditor, amount: 1000 }
-    entered.claims.push(overdraft)
-    earlier.claims.push(overdraft)
-  }
-
-  entered = after_paying(entered, Distribution { ..distribute(earlier), surplus: 0 })
-  entered.assets.push(Asset { name: "refund", proceeds: some_amount(edit rng, 500) })
-  entered.costs.push(Cost { name: "fee", amount: some_amount(edit rng, 500) })
-  entered.claims.push(Claim { ..some_claim(edit rng, "late", :many_agreements), amount: 1000 })
-  if rng.below(4) == 0 { entered.declared = some_declared(edit rng) }
-  entered
-}
-
-// A test that calls this runs on each of the two.
-fn either_later_estate(seed: u64) -> Estate {
-  if each(false, true) { some_estate_in_doubt(seed) } else { some_later_estate(seed) }
-}
-
-// A cost or a creditor.
-data Payee { owed: Money, sent: Money, paid: Money, reserved: Money, ahead: Money }
-
-fn Distribution.payees(self) -> List<Payee> {
-  costs = @costs.map(line => Payee {
-    owed: line.amount,
-    sent: line.sent,
-    paid: line.paid,
-    reserved: line.reserved,
-    ahead: line.ahead,
-  })
-
-  costs + @creditors.map(line => Payee {
-    owed: line.claimed - line.set_off,
-    sent: line.sent,
-    paid: line.paid,
-    reserved: line.reserved,
-    ahead: line.ahead,
-  })
-}
-
 test "with what was sent, every cent is accounted for, and nobody gets too much" (seed: u64) {
   entered = either_later_estate(seed)
   found = distribute(entered) catch _ { return }
   expect entered.sent.sum(each => each.amount)
-      + found.payees().sum(each => each.paid + each.reserved)
+      + payees_in(found).sum(each => each.paid + each.reserved)
       + found.assets.sum(asset => asset.sale_costs)
       + found.kept_back
       + found.surplus
     == entered.assets.sum(asset => asset.proceeds)
 
-  for each in found.payees() {
+  for each in payees_in(found) {
     expect each.sent + each.paid + each.reserved <= each.owed
     if each.ahead > 0 {
       expect each.paid == 0 and each.reserved == 0 and found.surplus == 0
@@ -579,8 +342,8 @@ test "once a run's payments are entered, nothing more is due, and nothing else c
   entered = either_later_estate(seed)
   found = distribute(entered) catch _ { return }
   again = distribute(after_paying(entered, found))
-  expect again.payees()
-    == found.payees().map(each => Payee { ..each, sent: each.sent + each.paid, paid: 0 })
+  expect payees_in(again)
+    == payees_in(found).map(each => Payee { ..each, sent: each.sent + each.paid, paid: 0 })
   expect again.surplus == 0 and again.kept_back == found.kept_back
 }
 
@@ -600,56 +363,7 @@ test "a run after a surplus hands out just what came in since, or is refused" (s
     return
   }
 
-  expect found.payees().sum(each => each.paid) + found.surplus == came_in
-}
-
-// README.md gives this limit: a cent for each cost, and two for each claim.
-fn Distribution.odd_cents_of_a_cut(self) -> Money { Money.units(@costs.size + 2 * @claims.size) }
-
-// A slow model of the shares after a cut. With nothing sent, the cut is claimed by a class above
-// all others, and the costs by one just below it. The costs' lines come first, and the cut's last.
-fn Estate.shares_after(self, cut: Amount) -> Distribution {
-  var model = Estate { ..self, ranking: [Name("cut"), Name("costs")] + @ranking, sent: [] }
-  costs = distribute(model).costs
-  model.costs = []
-  for edit asset in model.assets { asset.sale_costs = min(asset.sale_costs, asset.proceeds) }
-  model.claims = costs.map(cost => Claim {
-    id: cost.name,
-    creditor: cost.name,
-    amount: cost.amount,
-    class: "costs",
-  }) + @claims
-
-  model.claims.push(Claim { id: "cut", creditor: "cut", amount: cut, class: "cut" })
-  distribute(model)
-}
-
-fn Estate.sent_to_payee(self, name: Name) -> Money {
-  @sent.filter(each => each.cost == name or each.creditor == name).sum(each => each.amount)
-}
-
-fn Estate.ahead_of(self, shares: Distribution) -> Money {
-  shares.creditors.sum(line => max(@sent_to_payee(line.name) - line.paid - line.reserved, 0))
-}
-
-fn Estate.slow_cut(self, funds: Amount) -> Amount {
-  if @ahead_of(@shares_after(0)) == 0 { return 0 }
-  var low = 0, high = funds.units
-  while high - low > 1 {
-    cut = Money.units((low + high) / 2)
-    if @ahead_of(@shares_after(cut)) <= cut { high = cut.units } else { low = cut.units }
-  }
-
-  Money.units(high)
-}
-
-// The most that may wait: what's reserved once all the general funds are cut, unless no asset is
-// pledged twice and no secured creditor stands behind another.
-fn Estate.collateral_in_doubt(self, funds: Amount) -> Money {
-  secured = @claims.filter(each => @assets.any(asset => asset.secures.has(each.id)))
-  can_pass = @assets.any(asset => asset.secures.size > 1)
-    or secured.any(each => not @seniors_of(each.creditor).is_empty())
-  if can_pass { @shares_after(funds).creditors.sum(line => line.reserved) } else { 0 }
+  expect payees_in(found).sum(each => each.paid) + found.surplus == came_in
 }
 
 test "each payee gets the rest of its share after the least cut, or the refusal is right" (
@@ -658,19 +372,19 @@ test "each payee gets the rest of its share after the least cut, or the refusal 
   set_time_limit(120s)
   entered = either_later_estate(seed)
   funds = distribute(Estate { ..entered, sent: [] }).assets.sum(asset => asset.to_general_funds)
-  missing = entered.ahead_of(entered.shares_after(funds)) - funds
-  cut = entered.slow_cut(funds)
-  shares = entered.shares_after(cut)
-  alone = Estate { ..entered, agreements: [] }.shares_after(cut)
+  missing = ahead_of(entered, shares_after(entered, funds)) - funds
+  cut = slow_cut(entered, funds)
+  shares = shares_after(entered, cut)
+  alone = shares_after(Estate { ..entered, agreements: [] }, cut)
 
   // Each junior who's ahead, and a senior of its own who isn't whole.
   var blocked = List<(Text, Text)>()
   for line in shares.creditors {
-    if entered.sent_to_payee(line.name) <= line.paid + line.reserved { continue }
+    if sent_to_payee(entered, line.name) <= line.paid + line.reserved { continue }
     for senior in alone.creditors {
-      if entered.seniors_of(line.name).has(senior.name)
-          and alone.short(senior.name) > 0
-          and entered.sent_to_payee(senior.name) < senior.claimed - senior.set_off {
+      if seniors_of(entered, line.name).has(senior.name)
+          and short_of(alone, senior.name) > 0
+          and sent_to_payee(entered, senior.name) < senior.claimed - senior.set_off {
         blocked.push((line.name, senior.name))
       }
     }
@@ -687,12 +401,12 @@ test "each payee gets the rest of its share after the least cut, or the refusal 
   }
 
   expect blocked.is_empty()
-  odd_cents = found.odd_cents_of_a_cut()
-  in_doubt = entered.collateral_in_doubt(funds)
+  odd_cents = odd_cents_of_a_cut(found)
+  in_doubt = collateral_in_doubt(entered, funds)
   var waiting: Money = 0
-  for at, each in found.payees() {
+  for at, each in payees_in(found) {
     share = shares.creditors[at]
-    expect each.sent == entered.sent_to_payee(share.name)
+    expect each.sent == sent_to_payee(entered, share.name)
     paid = max(share.paid - each.sent, 0)
     reserved = max(share.paid + share.reserved - each.sent, 0) - paid
     expect (each.paid + each.reserved - paid - reserved).abs() <= odd_cents
@@ -712,7 +426,7 @@ test "a cut's odd cents aside, the shares are those that the tables show" (seed:
     given = found.handovers.filter(each => each.junior == at).sum(each => each.amount)
     received = found.handovers.filter(each => each.senior == at).sum(each => each.amount)
     share = line.sent + line.paid + line.reserved - line.ahead
-    expect 0 <= share - (own + received - given) <= found.odd_cents_of_a_cut()
+    expect 0 <= share - (own + received - given) <= odd_cents_of_a_cut(found)
   }
 }
 
@@ -756,23 +470,9 @@ test "while anything is kept back, what was sent changes nobody's share" (seed: 
   found = distribute(entered) catch _ { return }
   if found.kept_back == 0 { return }
   unsent = distribute(Estate { ..entered, sent: [] })
-  expect found.kept_back == unsent.kept_back - found.payees().sum(each => each.ahead)
-  expect found.payees().map(each => each.sent + each.paid + each.reserved - each.ahead)
-    == unsent.payees().map(each => each.paid + each.reserved)
-}
-
-// The sum that's missing, or none if a payee was sent too much, which is reported first.
-fn Estate.missing(self) -> Money? {
-  _ = distribute(self) catch problem {
-    match problem {
-      :money_missing(amount) => return amount
-      :junior_ahead(_, _, _) => return 0
-      :sent_too_much(_, _, _) => return none
-      else => panic("{problem.message()}")
-    }
-  }
-
-  0
+  expect found.kept_back == unsent.kept_back - payees_in(found).sum(each => each.ahead)
+  expect payees_in(found).map(each => each.sent + each.paid + each.reserved - each.ahead)
+    == payees_in(unsent).map(each => each.paid + each.reserved)
 }
 
 test "however the disputes end, a run's payments cause or enlarge no missing sum" (
@@ -783,10 +483,11 @@ test "however the disputes end, a run's payments cause or enlarge no missing sum
   now = distribute(entered) catch _ { return }
   var rng = random.new(verdicts)
   for _ in 0..4 {
-    decided = entered.decided(edit rng)
-    before = decided.missing() else continue
-    after = after_paying(decided, now).missing() else panic("nobody is paid more than is certain")
-    expect after <= before + now.odd_cents_of_a_cut()
+    decided = with_verdicts(entered, edit rng)
+    before = missing_sum(decided) else continue
+    after =
+      missing_sum(after_paying(decided, now)) else panic("nobody is paid more than is certain")
+    expect after <= before + odd_cents_of_a_cut(now)
   }
 }
 
@@ -803,11 +504,11 @@ test "however the disputes end, a later run leaves a lone junior with nothing to
   now = distribute(entered) catch _ { return }
   for _ in 0..4 {
     var to_give_back: Amount = 0
-    _ = distribute(after_paying(entered.decided(edit rng), now)) catch problem {
+    _ = distribute(after_paying(with_verdicts(entered, edit rng), now)) catch problem {
       if problem is :junior_ahead(_, _, ahead) { to_give_back = ahead }
     }
 
-    expect to_give_back <= now.odd_cents_of_a_cut()
+    expect to_give_back <= odd_cents_of_a_cut(now)
   }
 }
 
@@ -815,7 +516,7 @@ test "one who stands behind nobody never waits for the collateral that it's sure
   entered = some_estate_in_doubt(seed)
   found = distribute(entered) catch _ { return }
   for at, line in found.creditors {
-    if not entered.seniors_of(line.name).is_empty() { continue }
+    if not seniors_of(entered, line.name).is_empty() { continue }
     expect line.sent + line.paid
       >= found.claims.filter(each => each.creditor == at).sum(each => each.collateral.paid)
   }
@@ -828,14 +529,14 @@ test "the wait falls on the lowest class first, evenly within it, and on the cos
   found = distribute(entered) catch _ { return }
 
   // These have a reserve only by waiting. A cost is above every class.
-  var ranked = found.payees()[..found.costs.size].map(each => (-1, each))
+  var ranked = payees_in(found)[..found.costs.size].map(each => (-1, each))
   for at, line in found.creditors {
-    class = entered.plain_class_of(line.name) else continue
+    class = plain_class_of(entered, line.name) else continue
     rank = ranking.find(class) else panic("it's in the ranking")
-    ranked.push((Int(rank), found.payees()[found.costs.size + at]))
+    ranked.push((Int(rank), payees_in(found)[found.costs.size + at]))
   }
 
-  odd_cents = found.odd_cents_of_a_cut()
+  odd_cents = odd_cents_of_a_cut(found)
   for (rank, waiting) in ranked.filter(each => each.1.reserved > odd_cents) {
     for (other_rank, other) in ranked.filter(each => each.1.paid > 0) {
       expect other_rank <= rank
