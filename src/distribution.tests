@@ -1,5 +1,5 @@
 import ./estate { Agreement, Asset, Claim, Cost, Debt }
-import ./helpers { behind, cash, owed_to, payments_in, reserves_in }
+import ./helpers { behind, cash, owed_to, payments_in, reserves_in, sent_to }
 
 fn Distribution.rates(self) -> List<CentsOnTheDollar?> {
   @classes.map(class => class.cents_on_the_dollar)
@@ -642,6 +642,20 @@ test "an outsider's dispute doesn't freeze two noteholders who are alike" {
   )
 
   expect payments_in(found) == [400_000, 98_800, 98_800, 2_340, 0]
+  expect reserves_in(found) == [0, 0, 0, 60, 0]
+}
+
+test "noteholders who are alike are paid by what they're owed after set-off, less what was sent" {
+  var entered = with_outsider(
+    600_000,
+    [owed_to("Bank", 400_000), owed_to("NoteA", 300_000), owed_to("NoteB", 250_000)],
+    ["NoteA", "NoteB"].flat_map(note => [behind(note, "Bank"), behind("Director", note)]),
+  )
+
+  entered.debts_to_company = [Debt { creditor: "NoteB", amount: 50_000 }]
+  entered.sent = [sent_to("NoteA", 18_560)]
+  found = distribute(entered)
+  expect payments_in(found) == [400_000, 100_000, 79_040, 2_340, 0]
   expect reserves_in(found) == [0, 0, 0, 60, 0]
 }
 

@@ -79,6 +79,13 @@ test "a missing file exits with 2" with scenarios {
   })
 }
 
+test "an unknown option exits with 2, and is named" with scenarios {
+  with_tool(() => {
+    expect run_command("--csv bakery.json")
+      == CommandResult { exit_code: 2, stderr: "liquidate: unknown option --csv (see --help)\n" }
+  })
+}
+
 test "a reader that goes away ends the tool with 141" with scenarios {
   with_tool(() => {
     process = start_command("bakery.json")
@@ -390,6 +397,96 @@ test "the report shows a cost's reserve, but only if some cost has one" with sce
     expect run_command("", input: pledged_once).stdout.contains("""
       COST     Amount  Already sent    Pay now  Ahead
       Fee   60,000.00          0.00  40,000.00   0.00
+      """)
+  })
+}
+
+test "the totals have what was sent first, and what's kept back after the reserves" with scenarios {
+  with_tool(() => {
+    entered = late_fee
+      .replace(`"proceeds": 60000`, `"proceeds": 125000`)
+      .replace(`"amount": 60000`, `"amount": 100000`)
+      .replace(`"sent"`, `"declared": {"class": "ordinary", "cents_on_the_dollar": 0}, "sent"`)
+    expect run_command("", input: entered).stdout.ends_with("""
+      TOTALS                      Amount
+      Already sent             60,000.00
+      Costs                    85,000.00
+      Payments to creditors         0.00
+      Reserves                 75,000.00
+      Kept back                 5,000.00
+      Surplus to the company        0.00
+      Proceeds                225,000.00
+
+      """)
+  })
+}
+
+const only_company_paid = `
+  {
+    "company": "IŞIK",
+    "assets": [{"name": "Cash", "proceeds": 150}],
+    "costs": [{"name": "Fee", "amount": 10}],
+    "claims": [{"id": "a", "creditor": "A", "amount": 100}],
+    "sent": [{"company": "ışık", "amount": 15}]
+  }
+  `
+
+test "the report has the columns of a later run if only the company was sent anything"
+    with scenarios {
+  with_tool(() => {
+    printed = run_command("", input: only_company_paid).stdout
+    expect printed.contains("""
+      COST  Amount  Already sent  Pay now  Ahead
+      Fee    10.00          0.00    10.00   0.00
+      """)
+    expect printed.ends_with("""
+      CREDITOR  Claimed  Set off  Already sent  Pay now  Reserved  Ahead
+      A          100.00     0.00          0.00   100.00      0.00   0.00
+
+      TOTALS                  Amount
+      Already sent             15.00
+      Costs                    10.00
+      Payments to creditors   100.00
+      Reserves                  0.00
+      Surplus to the company   25.00
+      Proceeds                150.00
+
+      """)
+  })
+}
+
+// The asset's apostrophe is straight, and the entry's is curly.
+const loss_paid = `
+  {
+    "company": "Co",
+    "assets": [
+      {"name": "Owner's van", "proceeds": 100, "sale_costs": 400},
+      {"name": "Cash", "proceeds": 400}
+    ],
+    "costs": [{"name": "Fee", "amount": 300}],
+    "claims": [{"id": "a", "creditor": "A", "amount": 100}],
+    "sent": [{"cost": "Loss on selling Owner’s van", "amount": 300}]
+  }
+  `
+
+test "a loss on a sale can be ahead, while the rest of the sale's costs stay under Costs"
+    with scenarios {
+  with_tool(() => {
+    printed = run_command("", input: loss_paid).stdout
+    expect printed.contains("""
+      COST                         Amount  Already sent  Pay now   Ahead
+      Fee                          300.00          0.00   100.00    0.00
+      Loss on selling Owner's van  300.00        300.00     0.00  200.00
+      """)
+    expect printed.ends_with("""
+      TOTALS                  Amount
+      Already sent            300.00
+      Costs                   200.00
+      Payments to creditors     0.00
+      Reserves                  0.00
+      Surplus to the company    0.00
+      Proceeds                500.00
+
       """)
   })
 }

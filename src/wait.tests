@@ -60,6 +60,14 @@ test "a late preferred claim isn't paid out of collateral that may be a lender's
   expect payments_in(distribute(later.ending_at(0))) == [0, 80_000, 0]
 }
 
+test "two costs bear the wait in proportion" {
+  var entered = paid_out(disputed_mortgage())
+  entered.costs = [Cost { name: "Fee", amount: 45_000 }, Cost { name: "Legal", amount: 15_000 }]
+  found = distribute(entered)
+  expect payments_in(found) == [15_000, 5_000, 0, 0]
+  expect reserves_in(found) == [15_000, 5_000, 60_000, 0]
+}
+
 test "a run doesn't enlarge a sum that will be missing if a mortgage that was paid fails" {
   var entered = Estate { ..disputed_mortgage(90_000), sent: [sent_to("Bank", 100_000)] }
   entered.claims[1].amount = 100_000
@@ -127,4 +135,25 @@ test "what's kept back bears the wait first" {
 test "nothing waits in an estate that has a surplus" {
   found = distribute(Estate { ..disputed_mortgage(500_000), sent: [sent_to("Bank", 300_000)] })
   expect payments_in(found) == [0, 100_000] and found.surplus == 200_000
+}
+
+// This is the exception to rule 8 in NOTES.md. Once A's dispute fails, more of J's money is B's.
+test "nothing waits where no collateral is in doubt, though a junior may have to give some back" {
+  entered = Estate {
+    company: "Co",
+    assets: [cash(1_850)],
+    claims: [
+      Claim { ..owed_to("A", 1_000), disputed: 350 },
+      owed_to("B", 1_000),
+      owed_to("J", 600),
+      Claim { ..owed_to("S", 100), disputed: 100 },
+      owed_to("K", 1_000),
+    ],
+    agreements: [behind("J", "A"), behind("J", "B"), behind("K", "S")],
+    sent: [sent_to("A", 650)],
+  }
+
+  found = distribute(entered)
+  expect payments_in(found) == [0, 650, 0, 0, 450] and reserves_in(found) == [0, 0, 0, 100, 0]
+  expect distribute(paid_out(entered).ending_at(650)) fails :junior_ahead("K", "S", 25.66)
 }

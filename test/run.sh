@@ -24,3 +24,7 @@ grep -qF 'has to include the class "ordinary"' err
 
 expect_exit 2 "$PROGRAM" missing
 grep -qF 'no such file or folder' err
+
+# Every write to /dev/full fails as it would on a full disk.
+expect_exit 3 sh -c '"$0" "$1" > /dev/full' "$PROGRAM" "$examples/bakery.json"
+grep -qF 'the output is incomplete' err
