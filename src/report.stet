@@ -18,23 +18,21 @@ pub fn render(found: Distribution) -> Text {
 }
 
 fn assets(found: Distribution) -> Text {
-  rows: List<List<Text>> = found.assets.map(asset => [
-    asset.name,
-    show(asset.proceeds),
-    show(asset.sale_costs),
-    show(asset.to_secured),
-    show(asset.to_general_funds),
-  ])
-  section(["ASSET", "Proceeds", "Sale costs", "To secured", "To general funds"], rows)
+  section(found.assets, (edit row, asset) => {
+    row.name("ASSET", asset.name)
+    row.amount("Proceeds", asset.proceeds)
+    row.amount("Sale costs", asset.sale_costs)
+    row.amount("To secured", asset.to_secured)
+    row.amount("To general funds", asset.to_general_funds)
+  })
 }
 
 fn pledges(found: Distribution) -> Text {
-  rows: List<List<Text>> = found.pledges.map(pledge => [
-    found.assets[pledge.asset].name,
-    found.claims[pledge.holder].id,
-    show(pledge.drawn),
-  ])
-  section(["COLLATERAL", "Claim", "Amount"], rows, name_columns: 2)
+  section(found.pledges, (edit row, pledge) => {
+    row.name("COLLATERAL", found.assets[pledge.asset].name)
+    row.name("Claim", found.claims[pledge.holder].id)
+    row.amount("Amount", pledge.drawn)
+  })
 }
 
 fn already_sent(found: Distribution) -> Money {
@@ -43,125 +41,139 @@ fn already_sent(found: Distribution) -> Money {
     + found.sent_to_company
 }
 
+// Whether more than zero was sent, to anyone.
+fn is_later(found: Distribution) -> Bool { already_sent(found) > 0 }
+
 fn costs(found: Distribution) -> Text {
-  var headings: List<Text> = ["COST", "Amount", "Paid"]
-  var rows: List<List<Text>> =
-    found.costs.map(cost => [cost.name, show(cost.amount), show(cost.paid)])
-  if already_sent(found) > 0 {
-    headings = ["COST", "Amount", "Already sent", "Pay now", "Ahead"]
-    for at, cost in found.costs {
-      rows[at].insert(2, show(cost.sent))
-      rows[at].push(show(cost.ahead))
+  shows_sent = is_later(found)
+  shows_reserves = found.costs.any(cost => cost.reserved > 0)
+  section(found.costs, (edit row, cost) => {
+    row.name("COST", cost.name)
+    row.amount("Amount", cost.amount)
+    if shows_sent {
+      row.amount("Already sent", cost.sent)
+      row.amount("Pay now", cost.paid)
+      if shows_reserves { row.amount("Reserved", cost.reserved) }
+      row.amount("Ahead", cost.ahead)
+    } else {
+      row.amount("Paid", cost.paid)
     }
-
-    if found.costs.any(cost => cost.reserved > 0) {
-      headings.insert(4, "Reserved")
-      for at, cost in found.costs { rows[at].insert(4, show(cost.reserved)) }
-    }
-  }
-
-  section(headings, rows)
+  })
 }
 
 fn classes(found: Distribution) -> Text {
   secured = ClassLine { ..found.secured, name: "secured (on collateral)" }
   lines = if found.pledges.is_empty() { found.classes } else { [secured] + found.classes }
-  rows: List<List<Text>> = lines.map(class => [
-    class.name,
-    show(class.owed),
-    show(class.paid),
-    show(class.reserved),
-    class.cents_on_the_dollar.map(rate => rate.text()) else "-",
-  ])
-  section(["CLASS", "Owed", "Paid", "Reserved", "Cents on the dollar"], rows)
+  section(lines, (edit row, class) => {
+    rate = class.cents_on_the_dollar.map(cents => cents.text()) else "-"
+    row.name("CLASS", class.name)
+    row.amount("Owed", class.owed)
+    row.amount("Paid", class.paid)
+    row.amount("Reserved", class.reserved)
+    row.add("Cents on the dollar", :right, rate)
+  })
 }
 
 fn claims(found: Distribution) -> Text {
-  rows: List<List<Text>> = found.claims.map(line => [
-    line.id,
-    found.creditors[line.creditor].name,
-    found.classes[line.rank].name,
-    show(line.claimed),
-    show(line.set_off),
-    show(line.collateral.total()),
-    show(line.dividend.total()),
-  ])
-  section(
-    ["CLAIM", "Creditor", "Class", "Claimed", "Set off", "Collateral", "Dividend"],
-    rows,
-    name_columns: 3,
-  )
+  section(found.claims, (edit row, line) => {
+    row.name("CLAIM", line.id)
+    row.name("Creditor", found.creditors[line.creditor].name)
+    row.name("Class", found.classes[line.rank].name)
+    row.amount("Claimed", line.claimed)
+    row.amount("Set off", line.set_off)
+    row.amount("Collateral", line.collateral.total())
+    row.amount("Dividend", line.dividend.total())
+  })
 }
 
 fn disputes(found: Distribution) -> Text {
   waiting = found.claims.filter(line => line.disputed > 0 or line.reserved() > 0)
-  rows: List<List<Text>> =
-    waiting.map(line => [line.id, show(line.disputed), show(line.reserved())])
-  section(["DISPUTE", "Disputed", "Reserved"], rows)
+  section(waiting, (edit row, line) => {
+    row.name("DISPUTE", line.id)
+    row.amount("Disputed", line.disputed)
+    row.amount("Reserved", line.reserved())
+  })
 }
 
 fn handovers(found: Distribution) -> Text {
-  rows: List<List<Text>> = found.handovers.map(handover => [
-    found.creditors[handover.junior].name,
-    found.creditors[handover.senior].name,
-    show(handover.amount),
-  ])
-  section(["HANDED OVER BY", "To", "Amount"], rows, name_columns: 2)
+  section(found.handovers, (edit row, handover) => {
+    row.name("HANDED OVER BY", found.creditors[handover.junior].name)
+    row.name("To", found.creditors[handover.senior].name)
+    row.amount("Amount", handover.amount)
+  })
 }
 
 fn creditors(found: Distribution) -> Text {
-  var headings: List<Text> = ["CREDITOR", "Claimed", "Set off", "Pay now", "Reserved"]
-  var rows: List<List<Text>> = found.creditors.map(creditor => [
-    creditor.name,
-    show(creditor.claimed),
-    show(creditor.set_off),
-    show(creditor.paid),
-    show(creditor.reserved),
-  ])
-  if already_sent(found) > 0 {
-    headings = ["CREDITOR", "Claimed", "Set off", "Already sent", "Pay now", "Reserved", "Ahead"]
-    for at, creditor in found.creditors {
-      rows[at].insert(3, show(creditor.sent))
-      rows[at].push(show(creditor.ahead))
-    }
-  }
-
-  section(headings, rows)
+  shows_sent = is_later(found)
+  section(found.creditors, (edit row, creditor) => {
+    row.name("CREDITOR", creditor.name)
+    row.amount("Claimed", creditor.claimed)
+    row.amount("Set off", creditor.set_off)
+    if shows_sent { row.amount("Already sent", creditor.sent) }
+    row.amount("Pay now", creditor.paid)
+    row.amount("Reserved", creditor.reserved)
+    if shows_sent { row.amount("Ahead", creditor.ahead) }
+  })
 }
 
 fn debts(found: Distribution) -> Text {
   debtors = found.creditors.filter(creditor => creditor.still_owes > 0 or creditor.may_also_owe > 0)
-  var headings: List<Text> = ["STILL OWES THE COMPANY", "Amount"]
-  var rows: List<List<Text>> = debtors.map(debtor => [debtor.name, show(debtor.still_owes)])
-  if debtors.any(debtor => debtor.may_also_owe > 0) {
-    headings.push("More if disputes fail")
-    for at, debtor in debtors { rows[at].push(show(debtor.may_also_owe)) }
-  }
-
-  section(headings, rows)
+  could_grow = debtors.any(debtor => debtor.may_also_owe > 0)
+  section(debtors, (edit row, debtor) => {
+    row.name("STILL OWES THE COMPANY", debtor.name)
+    row.amount("Amount", debtor.still_owes)
+    if could_grow { row.amount("More if disputes fail", debtor.may_also_owe) }
+  })
 }
 
 fn totals(found: Distribution) -> Text {
   reserves =
     found.costs.sum(cost => cost.reserved) + found.creditors.sum(creditor => creditor.reserved)
   sale_costs = found.assets.sum(asset => asset.sale_costs)
-  var rows: List<List<Text>> = [
-    ["Costs", show(sale_costs + found.costs.sum(cost => cost.paid))],
-    ["Payments to creditors", show(found.creditors.sum(creditor => creditor.paid))],
-    ["Reserves", show(reserves)],
-    ["Surplus to the company", show(found.surplus)],
-    ["Proceeds", show(found.proceeds)],
-  ]
-  if found.declared is not none { rows.insert(3, ["Kept back", show(found.kept_back)]) }
-  if already_sent(found) > 0 { rows.insert(0, ["Already sent", show(already_sent(found))]) }
-  section(["TOTALS", "Amount"], rows)
+
+  var lines = List<(Text, Money)>()
+  if is_later(found) { lines.push(("Already sent", already_sent(found))) }
+  lines.push(("Costs", sale_costs + found.costs.sum(cost => cost.paid)))
+  lines.push(("Payments to creditors", found.creditors.sum(creditor => creditor.paid)))
+  lines.push(("Reserves", reserves))
+  if found.declared is not none { lines.push(("Kept back", found.kept_back)) }
+  lines.push(("Surplus to the company", found.surplus))
+  lines.push(("Proceeds", found.proceeds))
+
+  section(lines, (edit row, (label, amount)) => {
+    row.name("TOTALS", label)
+    row.amount("Amount", amount)
+  })
 }
 
-// A table after a blank line, or nothing if it has no rows. Names come first, and then figures.
-fn section(take headings: List<Text>, take rows: List<List<Text>>, name_columns: Size = 1) -> Text {
-  if rows.is_empty() { return "" }
-  alignments =
-    List.filled_by(headings.size, at => if at < name_columns { Align.left } else { Align.right })
-  rows.insert(0, headings)
-  "\n" + unicode.format_table(rows, alignments)
+// A table after a blank line, or nothing if it has no lines. `fill` writes one line's cells from
+// left to right, each with its heading, and has to give every line the same columns.
+fn section<T>(lines: [T], fill: fn(edit Row, T)) -> Text {
+  if lines.is_empty() { return "" }
+
+  var rows = List<List<Text>>(), row = Row {}
+  for at, line in lines {
+    row.cells.reserve_exact(row.headings.size)
+    fill(edit row, line)
+    if at == 0 { rows.push(row.headings) }
+    rows.push(replace(edit row.cells, []))
+  }
+
+  "\n" + unicode.format_table(rows, row.alignments)
 }
+
+// The row that's being written, and the columns that the first row set up.
+type Row { cells: List<Text> = [], headings: List<Text> = [], alignments: List<Align> = [] }
+
+fn Row.add(edit self, heading: Str, alignment: Align, take cell: Text) {
+  if @cells.size == @headings.size {
+    @headings.push(heading)
+    @alignments.push(alignment)
+  }
+
+  @cells.push(cell)
+}
+
+fn Row.name(edit self, heading: Str, name: Str) { @add(heading, :left, name) }
+
+fn Row.amount(edit self, heading: Str, amount: Money) { @add(heading, :right, show(amount)) }
