@@ -53,6 +53,7 @@ pub type Books {
   pub readonly entries: List<Entry>,       // one for each of the estate's claims
   pub readonly holders: List<List<Size>>,  // for each asset, the claims secured on it
   pub readonly mutual: List<Mutual>,       // one for each creditor
+  pub readonly rank_count: Size,           // how many classes there are
   pub readonly queue: Queue,
   pub readonly costs: List<Cost>,  // those that fall on the general funds
   pub readonly sent_to_costs: List<Amount>,
@@ -232,6 +233,7 @@ pub fn open(estate: Estate) -> Books {
     entries,
     holders,
     mutual,
+    rank_count: estate.ranking.size,
     queue,
     costs,
     sent_to_costs,

@@ -3,11 +3,11 @@
 import ./books { Books, Problem }
 import ./collateral { Cover }
 import ./cut { Cut, Payees }
-import ./money { Amount, Money, pro_rata, total }
+import ./general_funds { GeneralFunds }
+import ./money { Amount, Money, total }
 import ./payments { CreditorLine }
 import ./reserves { ClaimLine }
 import ./subordination { Account }
-import ./waterfall { Demand }
 
 // What a payee still gets of its share, or else how far it's ahead.
 pub data Balance { paid: Amount, reserved: Amount, ahead: Amount }
@@ -26,15 +26,8 @@ pub fn Balance.new(share: Amount, payable: Amount, sent: Amount) -> Balance {
   }
 }
 
-// The payees are the general costs, and then the creditors. What's `withheld` of the general funds
-// bears the cut first.
-pub fn least_cut(
-  opened: Books,
-  cover: Cover,
-  withheld: Amount,
-  demands: [Demand],
-  rank_count: Size,
-) -> Cut {
+// The payees are the general costs, and then the creditors.
+pub fn least_cut(opened: Books, cover: Cover, funds: GeneralFunds) -> Cut {
   claim if succeeds {
     result.odd_cents.size == opened.costs.size + opened.creditors.size
   }
@@ -58,9 +51,8 @@ pub fn least_cut(
     held: mutual.claims.sum(at => cover.covered(at)),
   })
 
-  free = cover.spare.sum(spare => spare)
   check_within_claims(opened, secured)
-  check_within_surplus(opened, free - withheld, demands)
+  check_within_surplus(opened, funds)
 
   cost_count = opened.costs.size
   in_order = opened.queue.in_order()
@@ -72,35 +64,33 @@ pub fn least_cut(
     juniors: in_order.filter(at => opened.queue.is_junior(at)).map(at => Size(cost_count + at)),
 
     // That's a cent of each cost and each dividend, and one more as a dividend is handed over.
-    rounding: Money.units(cost_count + 2 * demands.size),
+    rounding: Money.units(cost_count + 2 * funds.demands.size),
   }
 
   cut.least(
-    free,
-    withheld,
+    funds.before_cut,
+    funds.withheld,
     payees,
-    amount => shares_of(free - max(amount, withheld), opened, secured, demands, rank_count),
+    amount => shares_after(amount, opened, funds, secured),
   ) catch missing {
     fail Problem.money_missing(missing.amount)
   }
 }
 
-// Each payee's share, if the general funds were `fund`. The accounts hold just collateral.
-fn shares_of(
-  fund: Amount,
+// Each payee's share after a cut. The accounts hold just collateral.
+fn shares_after(
+  amount: Amount,
   opened: Books,
+  funds: GeneralFunds,
   secured: [Account],
-  demands: [Demand],
-  rank_count: Size,
 ) -> List<Amount> {
   require secured.size == opened.creditors.size
 
-  to_costs = pro_rata(fund, opened.costs.map(cost => cost.amount))
-  dividends = waterfall.pay_by_rank(fund - to_costs.sum(share => share), demands, rank_count)
+  shares = funds.share_out(funds.after_cut(amount))
   var accounts = copy secured
-  for at, entry in opened.entries { accounts[entry.creditor].held += dividends.shares[at] }
+  for at, entry in opened.entries { accounts[entry.creditor].held += shares.dividends[at] }
   _ = opened.queue.turn_over(edit accounts)
-  to_costs + accounts.map(account => account.held)
+  shares.to_costs + accounts.map(account => account.held)
 }
 
 // Whether nobody was sent more than its cost, or than what's owed on its claims.
@@ -126,10 +116,8 @@ fn check_within_claims(opened: Books, accounts: [Account]) {
 }
 
 // Nobody is ahead where there's a surplus, so the company's is the same whatever was sent.
-fn check_within_surplus(opened: Books, fund: Amount, demands: [Demand]) {
-  after_costs = max(Money(fund) - opened.costs.sum(cost => cost.amount), 0)
-  surplus = max(after_costs - demands.sum(demand => demand.amount), 0)
-  excess = Money(opened.sent_to_company) - surplus
+fn check_within_surplus(opened: Books, funds: GeneralFunds) {
+  excess = Money(opened.sent_to_company) - funds.surplus()
   if excess > 0 { fail Problem.sent_too_much(:company, opened.company, excess) }
 }
 

@@ -22,10 +22,11 @@ pub data Payees {
 // A cut that was tried, the share that each payee would have, and what that would leave in hand.
 data Trial { cut: Amount, shares: List<Amount>, left: Money }
 
-// `shares_after` gives each payee's share after a cut of up to `funds`. The part of them that's
-// `withheld` is in nobody's share, so a cut that's no deeper than that changes none.
+// `shares_after` gives each payee's share after a cut, which can take all that's there
+// `before_cut`. What's `withheld` is in nobody's share, so a cut that's no deeper than that changes
+// none.
 pub fn least(
-  funds: Amount,
+  before_cut: Amount,
   withheld: Amount,
   payees: Payees,
   shares_after: fn(Amount) -> List<Amount>,
@@ -42,13 +43,13 @@ pub fn least(
   }
 
   // The gap up to the last of these is halved, until it's a cent or has no cut that's enough.
-  var deeper: List<Trial> = [payees.trial(in_hand, funds, shares_after(funds))]
+  var deeper: List<Trial> = [payees.trial(in_hand, before_cut, shares_after(before_cut))]
   var guesses = 0
   loop {
     next = deeper.last() else fail Missing { amount: -too_small.left }
     gap = Money(next.cut) - too_small.cut
     is_worth_halving = next.left >= 0
-      or (guesses < most_guesses and payees.could_be_enough_between(too_small, next, funds))
+      or (guesses < most_guesses and payees.could_be_enough_between(too_small, next, before_cut))
     if gap > 0.01 and is_worth_halving {
       if next.left < 0 { guesses += 1 }
       cut = too_small.cut + gap.div(2, :down)
@@ -92,10 +93,10 @@ const most_guesses = 128
 
 // In a tangle of agreements, a deeper cut can raise a junior's share by more than odd cents. So a
 // cut can be enough although a deeper one isn't, if shares that rose account for what's lacking.
-fn Payees.could_be_enough_between(self, low: Trial, high: Trial, funds: Amount) -> Bool {
+fn Payees.could_be_enough_between(self, low: Trial, high: Trial, before_cut: Amount) -> Bool {
   lacking = -high.left
   gap = Money(high.cut) - low.cut
-  is_wide = gap > Money(funds).div(finest_part, :down)
+  is_wide = gap > Money(before_cut).div(finest_part, :down)
   due = gains(@sent, high.shares)
 
   // A share that rises but stays within what was sent accounts for nothing.

@@ -5,7 +5,8 @@ import ./catch_up { Balance }
 import ./collateral { Cover, Pledge, Security, drawn_by, drawn_from, holders_on }
 import ./cut { Cut }
 import ./estate { Asset, Declared, Estate, same_name }
-import ./money { Amount, Money, Rate, at_one_rate, cents_at, is_share, pro_rata, total }
+import ./general_funds { GeneralFunds, Shares }
+import ./money { Amount, Rate, at_one_rate, cents_at, is_share, total }
 import ./payments { CreditorLine, are_final, sum_for }
 import ./reserves { Allotment, ClaimLine, Standing }
 import ./set_off
@@ -333,51 +334,35 @@ pub fn distribute(estate: Estate) -> Distribution {
   amounts = estate.claims.map(each => each.amount)
   owed = set_off.balances(amounts, opened.mutual)
   cover = collateral.cover(securities(estate, opened), owed)
-  demands = List.filled_by(estate.claims.size, at => Demand {
-    rank: opened.entries[at].rank,
-    amount: cover.shortfalls[at],
-  })
-
-  funds = cover.spare.sum(spare => spare)
-  withheld = withheld_from(funds, opened, demands)
-  cut = catch_up.least_cut(opened, cover, withheld, demands, estate.ranking.size)
-  kept_back: Amount = max(Money(withheld) - cut.amount, 0)
-  free = funds - cut.amount - kept_back
-  to_costs = pro_rata(free, opened.costs.map(cost => cost.amount))
+  funds = GeneralFunds.new(opened, cover)
+  cut = catch_up.least_cut(opened, cover, funds)
+  kept_back = funds.kept_back(cut.amount)
+  Shares { to_costs, dividends, surplus } = funds.share_out(funds.after_cut(cut.amount))
   odd_for_costs = cut.odd_cents[..to_costs.size]
   odd_for_creditors = cut.odd_cents[to_costs.size..]
   cost_shares = cost_lines(opened, to_costs, odd_for_costs)
-
-  // So the general funds can't go below zero.
-  prove total(to_costs) <= free.units
-  dividends =
-    waterfall.pay_by_rank(free - to_costs.sum(share => share), demands, estate.ranking.size)
 
   // Only what would be due however the disputes end is paid now.
   undisputed = estate.claims.map(each => Amount(each.amount - each.disputed))
   prove if estate.is_undisputed() { identical(undisputed, amounts) }
   certain = certain_amounts(owed, set_off.balances(undisputed, opened.mutual))
   prove if estate.is_undisputed() { certain == cover.owed }
-  claims = claim_lines(estate, opened, cover, certain, dividends.shares)
+  claims = claim_lines(estate, opened, cover, certain, dividends)
 
   // The money is followed from the claims back to the assets.
   prove claims.sum(line => line.allotted())
-    == total(owed) - total(cover.shortfalls) + total(dividends.shares)
+    == total(owed) - total(cover.shortfalls) + total(dividends)
   prove total(cover.funds)
     == estate.assets.sum(asset => asset.proceeds.units)
       - estate.assets.sum(asset => sale_costs_paid(asset).units)
   prove total(cover.spare)
-    == cut.amount.units
-      + kept_back.units
-      + total(to_costs)
-      + total(dividends.shares)
-      + dividends.left.units
-  spec to_classes = free.units - total(to_costs)
+    == cut.amount.units + kept_back.units + total(to_costs) + total(dividends) + surplus.units
+  spec to_classes = funds.after_cut(cut.amount).units - total(to_costs)
   prove if opened.limit is some(limit) {
-    dividends.left == 0 and keep_to_rate(claims, limit.rank, limit.rate, kept_back)
+    surplus == 0 and keep_to_rate(claims, limit.rank, limit.rate, kept_back)
   } by {
     if opened.limit is some(limit) {
-      within_limit(limit, to_classes, kept_back, demands, dividends.shares, claims)
+      within_limit(limit, to_classes, kept_back, funds.demands, dividends, claims)
     }
   }
 
@@ -393,9 +378,8 @@ pub fn distribute(estate: Estate) -> Distribution {
     claims,
     to_costs: cost_shares.map(cost => cost.paid),
     settled,
-    fund: free,
-    kept_back,
-    rank_count: estate.ranking.size,
+    funds,
+    cut: cut.amount,
   })
 
   proof rivals_by_name(estate, opened)
@@ -428,7 +412,7 @@ pub fn distribute(estate: Estate) -> Distribution {
   // So where nothing is cut, no creditor has odd cents.
   prove assets.sum(asset => asset.to_general_funds.units) == total(cover.spare)
   prove claims.sum(line => line.dividend.paid.units + line.dividend.reserved.units)
-    == total(dividends.shares)
+    == total(dividends)
   prove every cents in odd_for_creditors { cents.units <= ahead + total(odd_for_creditors) }
 
   Distribution {
@@ -442,24 +426,11 @@ pub fn distribute(estate: Estate) -> Distribution {
     claims,
     handovers: settled.handovers,
     creditors,
-    surplus: dividends.left - opened.sent_to_company,
+    surplus: surplus - opened.sent_to_company,
     declared: estate.declared,
     kept_back,
     sent_to_company: opened.sent_to_company,
   }
-}
-
-// What a declared dividend would keep back of the general funds, if nobody were ahead.
-fn withheld_from(funds: Amount, opened: Books, demands: [Demand]) -> Amount {
-  claim result.units == match opened.limit {
-    some(limit) =>
-      max(funds.units - opened.costs.sum(cost => cost.amount.units) - limit.most_for(demands), 0)
-    none => 0
-  }
-
-  limit = opened.limit else return 0
-  after_costs = max(Money(funds) - opened.costs.sum(cost => cost.amount), 0)
-  waterfall.beyond_limit(after_costs, demands, limit)
 }
 
 // A class's dividend is rounded up, and then each share of it is rounded, so a claim's may be under

@@ -2,19 +2,18 @@
 // be in hand. A dispute could still give it to another creditor, so new payments wait in its place.
 import graph
 import ./books { Books }
+import ./general_funds { GeneralFunds, Shares }
 import ./money { Amount, Money, gains, pro_rata }
 import ./payments { CreditorLine, Settlement, are_final }
 import ./reserves { ClaimLine }
-import ./waterfall { Demand }
 
 // A run as it would be if nothing waited.
 pub data Run {
   claims: [ClaimLine],
   to_costs: List<Amount>,  // the new payments
   settled: read Settlement,
-  fund: Amount,  // the general funds that are in the shares
-  kept_back: Amount,
-  rank_count: Size,
+  funds: read GeneralFunds,
+  cut: Amount,
 }
 
 // Returns how much of each new payment waits, for the general costs and then for the creditors.
@@ -46,7 +45,13 @@ pub fn for_collateral(opened: Books, run: Run) -> List<Amount> {
   if waiting <= 0 { return nothing }
 
   safe = List.filled(run.to_costs.size, Amount(0)) + stakes.map(stake => stake.safe_payment())
-  paid = cut_by(waiting, due, safe, run.fund, fund => payments_from(fund, opened, run))
+  paid = cut_by(
+    waiting,
+    due,
+    safe,
+    run.funds.after_cut(run.cut),
+    fund => payments_from(fund, opened, run),
+  )
   gains(paid, due)
 }
 
@@ -86,7 +91,7 @@ data Stake {
 fn stakes_in(opened: Books, run: Run, groups: [List<Size>]) -> List<Stake> {
   proved require every line in run.claims { line.is_within_claim() }
 
-  bare = settled_from(0, opened, run)
+  bare = settled_from(run.funds.share_out(0), opened, run)
   var stakes = List.filled_by(bare.creditors.size, at => Stake {
     line: run.settled.creditors[at],
     payable: run.settled.payable[at],
@@ -130,11 +135,12 @@ fn most_lacking(group: [Stake]) -> Amount {
 // The other money in hand that an outcome could give to the secured claims. Taking reserved
 // dividends means a deeper cut, which could put a junior ahead and make it give money back.
 fn spare(opened: Books, run: Run, stakes: [Stake]) -> Amount {
+  kept_back = run.funds.kept_back(run.cut)
   for at, stake in stakes {
-    if opened.queue.is_junior(at) and stake.line.sent + stake.line.paid > 0 { return run.kept_back }
+    if opened.queue.is_junior(at) and stake.line.sent + stake.line.paid > 0 { return kept_back }
   }
 
-  run.kept_back + stakes.sum(stake => max(stake.margin(), 0))
+  kept_back + stakes.sum(stake => max(stake.margin(), 0))
 }
 
 // Takes `waiting` off the payments that are `due` from `fund`, as a cut in that fund would. None
@@ -175,17 +181,15 @@ fn cut_by(
 fn payments_from(fund: Amount, opened: Books, run: Run) -> List<Amount> {
   proved require every line in run.claims { line.is_within_claim() }
 
-  to_costs = pro_rata(fund, opened.costs.map(cost => cost.amount))
-  settled = settled_from(fund - to_costs.sum(share => share), opened, run)
-  gains(opened.sent_to_costs, to_costs) + settled.creditors.map(line => line.paid)
+  shares = run.funds.share_out(fund)
+  gains(opened.sent_to_costs, shares.to_costs)
+    + settled_from(shares, opened, run).creditors.map(line => line.paid)
 }
 
-// What the creditors would get, if the classes shared `fund`.
-fn settled_from(fund: Amount, opened: Books, run: Run) -> Settlement {
+// What the creditors would get, with these shares of the general funds.
+fn settled_from(shares: Shares, opened: Books, run: Run) -> Settlement {
   proved require every line in run.claims { line.is_within_claim() }
 
-  demands = run.claims.map(line => Demand { rank: line.rank, amount: line.unsecured() })
-  dividends = waterfall.pay_by_rank(fund, demands, run.rank_count)
-  claims = List.filled_by(demands.size, at => run.claims[at].with_dividend(dividends.shares[at]))
+  claims = List.filled_by(run.claims.size, at => run.claims[at].with_dividend(shares.dividends[at]))
   payments.settle(opened, claims, List.filled(opened.creditors.size, Amount(0)))
 }
