@@ -1,6 +1,7 @@
 // Checks an estate, and replaces its names with positions, so that the later steps can't fail.
 import ./estate { Asset, Cost, Estate, Name, amount_for, key_of, name_key, ordinary, same_name }
 import ./money { Amount, Money, show, total }
+import ./payees { PerPayee }
 import ./set_off { Mutual, are_separate }
 import ./subordination { Pair, Queue }
 import ./waterfall { Limit }
@@ -56,14 +57,13 @@ pub type Books {
   pub readonly rank_count: Size,           // how many classes there are
   pub readonly queue: Queue,
   pub readonly costs: List<Cost>,  // those that fall on the general funds
-  pub readonly sent_to_costs: List<Amount>,
-  pub readonly sent_to_creditors: List<Amount>,
+  pub readonly sent: PerPayee<Amount>,
   pub readonly sent_to_company: Amount,
   pub readonly limit: Limit?,  // if a dividend is declared
 }
   claim @mutual.size == @creditors.size and @queue.creditor_count() == @creditors.size
   claim lists_claims(@mutual, @entries) and are_separate(@mutual)
-  claim @sent_to_costs.size == @costs.size and @sent_to_creditors.size == @creditors.size
+  claim @sent.costs.size == @costs.size and @sent.creditors.size == @creditors.size
 
 // Whether an asset is pledged twice, or a secured creditor stands behind another.
 pub fn Books.has_rivals_for_collateral(self) -> Bool {
@@ -109,17 +109,16 @@ pub spec fn is_queue_of(estate: Estate, creditors: [Text], queue: Queue) -> Bool
 pub spec fn are_sent_to(
   estate: Estate,
   costs: [Cost],
-  to_costs: [Amount],
   creditors: [Text],
-  to_creditors: [Amount],
+  sent: PerPayee<Amount>,
   to_company: Amount,
 ) -> Bool {
-  to_costs.size == costs.size
-    and to_creditors.size == creditors.size
-    and (every at, cost in costs { to_costs[at].units == estate.sent_to_cost(cost.name) })
-    and (every at, name in creditors { to_creditors[at].units == estate.sent_to_creditor(name) })
+  sent.costs.size == costs.size
+    and sent.creditors.size == creditors.size
+    and (every at, cost in costs { sent.costs[at].units == estate.sent_to_cost(cost.name) })
+    and (every at, name in creditors { sent.creditors[at].units == estate.sent_to_creditor(name) })
     and to_company.units == estate.sent_to_company()
-    and total(to_costs) + total(to_creditors) + to_company.units
+    and total(sent.costs) + total(sent.creditors) + to_company.units
       == estate.sent.sum(each => each.amount.units)
 }
 
@@ -159,10 +158,7 @@ pub fn open(estate: Estate) -> Books {
   claim if succeeds { estate.secures_only_ordinary() }
   claim if succeeds { estate.has_general_costs(result.costs) }
   claim if succeeds {
-    are_sent_to(
-      estate, result.costs, result.sent_to_costs, result.creditors, result.sent_to_creditors,
-      result.sent_to_company,
-    )
+    are_sent_to(estate, result.costs, result.creditors, result.sent, result.sent_to_company)
   }
 
   claim if succeeds { is_limit_of(estate, result.limit) }
@@ -221,7 +217,7 @@ pub fn open(estate: Estate) -> Books {
   mutual = mutual_accounts(estate, creditors, entries)
   queue = queue_of(estate, creditors)
   costs = estate.general_costs()
-  (sent_to_costs, sent_to_creditors, sent_to_company) = sent_by_payee(estate, costs, creditors)
+  (sent, sent_to_company) = sent_by_payee(estate, costs, creditors)
   var limit: Limit? = none
   if estate.declared is some(declared) {
     limit = Limit { rank: classes.find(:class, declared.class), rate: declared.cents_on_the_dollar }
@@ -236,21 +232,16 @@ pub fn open(estate: Estate) -> Books {
     rank_count: estate.ranking.size,
     queue,
     costs,
-    sent_to_costs,
-    sent_to_creditors,
+    sent,
     sent_to_company,
     limit,
   }
 }
 
 // Adds up what was sent to each cost, to each creditor, and to the company.
-fn sent_by_payee(
-  estate: Estate,
-  costs: [Cost],
-  creditors: Index,
-) -> (List<Amount>, List<Amount>, Amount) {
+fn sent_by_payee(estate: Estate, costs: [Cost], creditors: Index) -> (PerPayee<Amount>, Amount) {
   claim if succeeds {
-    are_sent_to(estate, costs, result.0, creditors.names, result.1, result.2)
+    are_sent_to(estate, costs, creditors.names, result.0, result.1)
   }
 
   named = cost_positions(costs)
@@ -289,7 +280,7 @@ fn sent_by_payee(
     }
   }
 
-  (to_costs, to_creditors, to_company)
+  (PerPayee { costs: to_costs, creditors: to_creditors }, to_company)
 }
 
 // By the key of each name, its cost's position, or none if several costs have that name.

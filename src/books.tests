@@ -151,7 +151,7 @@ test "what was sent adds up for each payee, named as in the report" {
     Sent { company: " CO", amount: 7 },
   ]))
 
-  expect books.sent_to_costs == [0, 0, 0, 7, 3] and books.sent_to_creditors == [0, 5]
+  expect books.sent.costs == [0, 0, 0, 7, 3] and books.sent.creditors == [0, 5]
   expect books.sent_to_company == 13
 }
 

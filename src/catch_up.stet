@@ -2,48 +2,30 @@
 // share general funds that are cut by as much.
 import ./books { Books, Problem }
 import ./collateral { Cover }
-import ./cut { Cut, Payees }
+import ./cut { Cut, Search }
 import ./general_funds { GeneralFunds }
 import ./money { Amount, Money, total }
-import ./payments { CreditorLine }
+import ./payees { Balance, Payee, PerPayee, sum_of }
+import ./payments { is_whole_alone }
 import ./reserves { ClaimLine }
 import ./subordination { Account }
 
-// What a payee still gets of its share, or else how far it's ahead.
-pub data Balance { paid: Amount, reserved: Amount, ahead: Amount }
-
-// What was sent counts first against the payable part of the share, and then against the rest.
-pub fn Balance.new(share: Amount, payable: Amount, sent: Amount) -> Balance {
-  proved require payable <= share
-  claim sent.units + result.paid.units + result.reserved.units - result.ahead.units == share.units
-  claim sent.units + result.paid.units == max(payable.units, sent.units)
-  claim result.ahead.units == max(sent.units - share.units, 0)
-
-  Balance {
-    paid: max(Money(payable) - sent, 0),
-    reserved: max(Money(share) - max(payable, sent), 0),
-    ahead: max(Money(sent) - share, 0),
-  }
-}
-
-// The payees are the general costs, and then the creditors.
+// Fails if anyone was sent too much, or if cutting all the general funds isn't enough.
 pub fn least_cut(opened: Books, cover: Cover, funds: GeneralFunds) -> Cut {
   claim if succeeds {
-    result.odd_cents.size == opened.costs.size + opened.creditors.size
+    result.odd_cents.costs.size == opened.costs.size
+      and result.odd_cents.creditors.size == opened.creditors.size
   }
 
   claim if succeeds { are_within_claims(opened, cover.owed) }
   claim if succeeds
-      and total(opened.sent_to_costs)
-          + total(opened.sent_to_creditors)
-          + opened.sent_to_company.units
+      and total(opened.sent.costs) + total(opened.sent.creditors) + opened.sent_to_company.units
         == 0 {
-    result.amount == 0 and total(result.odd_cents) == 0
+    result.amount == 0 and total(result.odd_cents.costs) + total(result.odd_cents.creditors) == 0
   }
 
-  sent = opened.sent_to_costs + opened.sent_to_creditors
-  if sent.all(amount => amount == 0) and opened.sent_to_company == 0 {
-    return Cut.nothing(sent.size)
+  if not opened.sent.any(amount => amount > 0) and opened.sent_to_company == 0 {
+    return Cut { amount: 0, odd_cents: opened.sent.zeros() }
   }
 
   secured = opened.mutual.map(mutual => Account {
@@ -54,23 +36,23 @@ pub fn least_cut(opened: Books, cover: Cover, funds: GeneralFunds) -> Cut {
   check_within_claims(opened, secured)
   check_within_surplus(opened, funds)
 
-  cost_count = opened.costs.size
   in_order = opened.queue.in_order()
-  payees = Payees {
-    sent,
+  search = Search {
+    sent: opened.sent,
 
     // Seniors get their odd cents first, since a junior may have none while they're short.
-    order: List.filled_by(cost_count, at => Size(at)) + in_order.map(at => Size(cost_count + at)),
-    juniors: in_order.filter(at => opened.queue.is_junior(at)).map(at => Size(cost_count + at)),
+    order: List.filled_by(opened.costs.size, at => Payee.cost(at))
+      + in_order.map(at => Payee.creditor(at)),
+    juniors: in_order.filter(at => opened.queue.is_junior(at)).map(at => Payee.creditor(at)),
 
     // That's a cent of each cost and each dividend, and one more as a dividend is handed over.
-    rounding: Money.units(cost_count + 2 * funds.demands.size),
+    rounding: Money.units(opened.costs.size + 2 * funds.demands.size),
   }
 
   cut.least(
     funds.before_cut,
     funds.withheld,
-    payees,
+    search,
     amount => shares_after(amount, opened, funds, secured),
   ) catch missing {
     fail Problem.money_missing(missing.amount)
@@ -83,32 +65,32 @@ fn shares_after(
   opened: Books,
   funds: GeneralFunds,
   secured: [Account],
-) -> List<Amount> {
+) -> PerPayee<Amount> {
   require secured.size == opened.creditors.size
 
   shares = funds.share_out(funds.after_cut(amount))
   var accounts = copy secured
   for at, entry in opened.entries { accounts[entry.creditor].held += shares.dividends[at] }
   _ = opened.queue.turn_over(edit accounts)
-  shares.to_costs + accounts.map(account => account.held)
+  PerPayee { costs: shares.to_costs, creditors: accounts.map(account => account.held) }
 }
 
 // Whether nobody was sent more than its cost, or than what's owed on its claims.
 pub spec fn are_within_claims(opened: Books, owed: [Amount]) -> Bool {
-  (every at, cost in opened.costs { opened.sent_to_costs[at] <= cost.amount })
+  (every at, cost in opened.costs { opened.sent.costs[at] <= cost.amount })
     and every at, mutual in opened.mutual {
-      opened.sent_to_creditors[at].units <= mutual.total_of(owed)
+      opened.sent.creditors[at].units <= mutual.total_of(owed)
     }
 }
 
 fn check_within_claims(opened: Books, accounts: [Account]) {
   for at, cost in opened.costs {
-    excess = Money(opened.sent_to_costs[at]) - cost.amount
+    excess = Money(opened.sent.costs[at]) - cost.amount
     if excess > 0 { fail Problem.sent_too_much(:cost, cost.name, excess) }
   }
 
   for at, account in accounts {
-    excess = Money(opened.sent_to_creditors[at]) - account.owed
+    excess = Money(opened.sent.creditors[at]) - account.owed
     if excess > 0 {
       fail Problem.sent_too_much(:creditor, opened.creditors[at], excess)
     }
@@ -122,13 +104,13 @@ fn check_within_surplus(opened: Books, funds: GeneralFunds) {
 }
 
 // What a junior is ahead by belongs to a senior who isn't whole, so outsiders mustn't bear it.
-pub fn check_juniors(opened: Books, claims: [ClaimLine], creditors: [CreditorLine]) {
+pub fn check_juniors(opened: Books, claims: [ClaimLine], creditors: [Balance]) {
   proved require creditors.size == opened.creditors.size
   claim if succeeds {
     every junior, each in creditors {
       every senior, other in creditors {
         if opened.queue.is_behind(junior, senior) and each.ahead > 0 {
-          other.is_whole_alone(senior, claims)
+          is_whole_alone(other, senior, claims)
         }
       }
     }
@@ -150,9 +132,27 @@ pub fn check_juniors(opened: Books, claims: [ClaimLine], creditors: [CreditorLin
   for pair in opened.queue.pairs() {
     junior = creditors[pair.junior]
     senior = creditors[pair.senior]
-    is_whole = senior.sent >= senior.claimed - senior.set_off or not is_short_alone[pair.senior]
+    is_whole = senior.sent >= senior.owed or not is_short_alone[pair.senior]
     if junior.ahead > 0 and not is_whole {
-      fail Problem.junior_ahead(junior.name, senior.name, junior.ahead)
+      fail Problem.junior_ahead(
+        opened.creditors[pair.junior],
+        opened.creditors[pair.senior],
+        junior.ahead,
+      )
     }
+  }
+}
+
+// The search for the cut works the shares out by a shorter way, so the balances have to bear it
+// out.
+pub fn check_cut(found: Cut, balances: PerPayee<Balance>) {
+  claim balances.costs.sum(each => each.ahead.units)
+      + balances.creditors.sum(each => each.ahead.units)
+      + total(found.odd_cents.costs)
+      + total(found.odd_cents.creditors)
+    == found.amount.units
+
+  if sum_of(balances.map(each => each.ahead)) + sum_of(found.odd_cents) != found.amount {
+    panic("a cut goes to those who are ahead, apart from its odd cents")
   }
 }

@@ -1,6 +1,10 @@
 import random
 import ./money { pro_rata }
 
+fn creditors_only(take amounts: List<Amount>) -> PerPayee<Amount> {
+  PerPayee { costs: [], creditors: amounts }
+}
+
 // Returns the cut, and each share with its odd cents, where all the claims are in one class.
 fn in_one_class(
   funds: Amount,
@@ -8,11 +12,21 @@ fn in_one_class(
   sent: [Amount],
   withheld: Amount = 0,
 ) -> (Amount, List<Amount>) {
-  order = List.filled_by(claims.size, at => Size(at))
-  payees = Payees { sent: copy sent, order, juniors: [], rounding: Money.units(claims.size) }
-  found = least(funds, withheld, payees, cut => pro_rata(funds - max(cut, withheld), claims))
+  search = Search {
+    sent: creditors_only(copy sent),
+    order: List.filled_by(claims.size, at => Payee.creditor(at)),
+    juniors: [],
+    rounding: Money.units(claims.size),
+  }
+
+  found = least(
+    funds,
+    withheld,
+    search,
+    cut => creditors_only(pro_rata(funds - max(cut, withheld), claims)),
+  )
   plain = pro_rata(funds - max(found.amount, withheld), claims)
-  (found.amount, List.filled_by(claims.size, at => plain[at] + found.odd_cents[at]))
+  (found.amount, List.filled_by(claims.size, at => plain[at] + found.odd_cents.creditors[at]))
 }
 
 test "nothing is cut while nobody is ahead" {
@@ -81,18 +95,18 @@ test "few cuts are tried, however large the sums and however the shares move" (s
   })
 
   first_two: List<Amount> = if rng.below(2) == 0 { [0, 0] } else { copy corners[0][..2] }
-  payees = Payees {
-    sent: first_two + [funds + late, 0],
-    order: [0, 1, 2, 3],
-    juniors: [0, 1],
+  search = Search {
+    sent: creditors_only(first_two + [funds + late, 0]),
+    order: List.filled_by(4, at => Payee.creditor(at)),
+    juniors: [:creditor(0), :creditor(1)],
     rounding: 0.08,
   }
 
   var tried = 0
-  _ = least(funds, 0, payees, cut => {
+  _ = least(funds, 0, search, cut => {
     tried += 1
     expect tried <= 200
-    shares_between(corners, funds, cut)
+    creditors_only(shares_between(corners, funds, cut))
   }) catch _ {
     return
   }

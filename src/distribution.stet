@@ -1,13 +1,13 @@
 // Runs each step in turn: `distribute` works out who gets what from an estate.
 import json { Json }
 import ./books { Books, are_distinct, are_holders_of, is_queue_of, lists_claims }
-import ./catch_up { Balance }
+import ./catch_up
 import ./collateral { Cover, Pledge, Security, drawn_by, drawn_from, holders_on }
-import ./cut { Cut }
 import ./estate { Asset, Declared, Estate, same_name }
 import ./general_funds { GeneralFunds, Shares }
 import ./money { Amount, Rate, at_one_rate, cents_at, is_share, total }
-import ./payments { CreditorLine, are_final, sum_for }
+import ./payees { Balance }
+import ./payments { CreditorLine, Totals, are_final, gain_of, is_whole_alone, sum_for }
 import ./reserves { Allotment, ClaimLine, Standing }
 import ./set_off
 import ./subordination { Handover, gained_by }
@@ -57,6 +57,10 @@ pub data CostLine {
   ahead: Amount = 0,     // how much more that is than the cost's share
 }
 
+internal fn CostLine.balance(self) -> Balance {
+  Balance { owed: @amount, sent: @sent, paid: @paid, reserved: @reserved, ahead: @ahead }
+}
+
 pub type CentsOnTheDollar = Decimal(2)
 
 pub data ClassLine {
@@ -84,13 +88,13 @@ pub fn distribute(estate: Estate) -> Distribution {
   // Each payee is shown with what was entered as sent to it. One who's ahead gets no new money.
   claim if succeeds {
     every each in result.creditors {
-      each.sent.units == estate.sent_to_creditor(each.name) and each.is_balanced()
+      each.sent.units == estate.sent_to_creditor(each.name) and each.balance().is_balanced()
     }
   }
 
   claim if succeeds {
     every cost in result.costs {
-      cost.sent.units == estate.sent_to_cost(cost.name) and cost.is_balanced()
+      cost.sent.units == estate.sent_to_cost(cost.name) and cost.balance().is_balanced()
     }
   }
 
@@ -111,7 +115,7 @@ pub fn distribute(estate: Estate) -> Distribution {
   // While a cost is short, neither a class nor the company gets any general funds.
   claim if succeeds {
     every cost in result.costs {
-      if cost.share() < cost.amount.units {
+      if cost.balance().share() < cost.amount.units {
         result.whole_surplus() == 0 and every line in result.claims {
           line.dividend.paid == 0 and line.dividend.reserved == 0
         }
@@ -184,7 +188,8 @@ pub fn distribute(estate: Estate) -> Distribution {
   // Nor does any creditor, whatever it was sent and whatever others hand over to it.
   claim if succeeds {
     every at, each in result.creditors {
-      each.set_off.units + each.in_all() <= sum_for(at, result.claims, line => line.claimed.units)
+      each.set_off.units + each.balance().in_all()
+          <= sum_for(at, result.claims, line => line.claimed.units)
         and (each.paid == 0
           or each.sent.units + each.paid.units
             <= sum_for(at, result.claims, line => line.certain.units))
@@ -249,7 +254,7 @@ pub fn distribute(estate: Estate) -> Distribution {
 
   // Nothing is kept back while a cost is short.
   claim if succeeds and result.kept_back > 0 {
-    every cost in result.costs { cost.share() == cost.amount.units }
+    every cost in result.costs { cost.balance().share() == cost.amount.units }
   }
 
   // No claim in the declared class gets more than the declared rate, and nothing is kept back while
@@ -266,7 +271,7 @@ pub fn distribute(estate: Estate) -> Distribution {
   claim if succeeds {
     every junior in result.creditors {
       every senior in result.creditors {
-        if estate.has_agreement(junior.name, senior.name) and senior.is_short() {
+        if estate.has_agreement(junior.name, senior.name) and senior.balance().is_short() {
           junior.paid == 0 and junior.reserved == 0
         }
       }
@@ -278,7 +283,7 @@ pub fn distribute(estate: Estate) -> Distribution {
     every junior in result.creditors {
       every at, senior in result.creditors {
         if estate.has_agreement(junior.name, senior.name) and junior.ahead > 0 {
-          senior.is_whole_alone(at, result.claims)
+          is_whole_alone(senior.balance(), at, result.claims)
         }
       }
     }
@@ -303,16 +308,19 @@ pub fn distribute(estate: Estate) -> Distribution {
   // someone, and more only if someone stands behind it, or by a cut's odd cents.
   claim if succeeds {
     every at, each in result.creditors {
-      (estate.is_junior(each.name) or each.gain(at, result.claims) >= 0)
-        and (estate.is_senior(each.name) or result.cut() > 0 or each.gain(at, result.claims) <= 0)
+      (estate.is_junior(each.name) or gain_of(each.balance(), at, result.claims) >= 0)
+        and (estate.is_senior(each.name)
+          or result.cut() > 0
+          or gain_of(each.balance(), at, result.claims) <= 0)
     }
   }
 
   // The difference is what the list of handovers says, and without a cut it's no more.
   claim if succeeds {
     every at, each in result.creditors {
-      each.gain(at, result.claims) >= gained_by(at, result.handovers)
-        and (result.cut() > 0 or each.gain(at, result.claims) == gained_by(at, result.handovers))
+      gain_of(each.balance(), at, result.claims) >= gained_by(at, result.handovers)
+        and (result.cut() > 0
+          or gain_of(each.balance(), at, result.claims) == gained_by(at, result.handovers))
     }
   }
 
@@ -338,9 +346,6 @@ pub fn distribute(estate: Estate) -> Distribution {
   cut = catch_up.least_cut(opened, cover, funds)
   kept_back = funds.kept_back(cut.amount)
   Shares { to_costs, dividends, surplus } = funds.share_out(funds.after_cut(cut.amount))
-  odd_for_costs = cut.odd_cents[..to_costs.size]
-  odd_for_creditors = cut.odd_cents[to_costs.size..]
-  cost_shares = cost_lines(opened, to_costs, odd_for_costs)
 
   // Only what would be due however the disputes end is paid now.
   undisputed = estate.claims.map(each => Amount(each.amount - each.disputed))
@@ -369,43 +374,30 @@ pub fn distribute(estate: Estate) -> Distribution {
   proof claims_by_name(estate, opened.creditors, claims)
   proof set_offs_by_creditor(opened, amounts, owed, claims)
   proof agreements_by_name(estate, opened)
-  settled = payments.settle(opened, claims, odd_for_creditors)
+  settled = payments.settle(opened, to_costs, claims, cut.odd_cents)
   proof sent_within_claims(opened, owed, claims)
-  catch_up.check_juniors(opened, claims, settled.creditors)
+  catch_up.check_juniors(opened, claims, settled.balances.creditors)
 
   // Some payments may have to wait, in place of collateral that was sent while it's in doubt.
-  waits = wait.for_collateral(opened, Run {
-    claims,
-    to_costs: cost_shares.map(cost => cost.paid),
-    settled,
-    funds,
-    cut: cut.amount,
-  })
+  balances = wait.for_collateral(opened, Run { claims, settled, funds, cut: cut.amount })
 
   proof rivals_by_name(estate, opened)
   prove if estate.sent.is_empty() {
-    every sent in opened.sent_to_creditors { sent == 0 }
+    every sent in opened.sent.creditors { sent == 0 }
   }
 
   prove if estate.sent.is_empty() or not estate.has_rivals_for_collateral() {
-    every amount in waits { amount == 0 }
+    balances == settled.balances
   }
 
-  costs = costs_after_wait(cost_shares, waits[..cost_shares.size])
-  creditors = payments.after_wait(settled.creditors, waits[cost_shares.size..])
-  prove every at, cost in costs { cost.share() == cost_shares[at].share() }
-  prove every at, each in creditors {
-    each.share() == settled.creditors[at].share()
-      and each.gain(at, claims) == settled.creditors[at].gain(at, claims)
-      and each.is_whole_alone(at, claims) == settled.creditors[at].is_whole_alone(at, claims)
-  }
-
+  costs = cost_lines(opened, balances.costs)
+  creditors = creditor_lines(opened, settled.totals, balances.creditors)
   prove are_costs_of(estate, costs)
-  if not estate.sent.is_empty() { check_cut(cut, costs, creditors) }
-  proof shares_add_up(costs, creditors, opened.sent_to_costs, opened.sent_to_creditors)
+  if not estate.sent.is_empty() { catch_up.check_cut(cut, balances) }
+  proof balances_add_up(balances.costs, opened.sent.costs)
+  proof balances_add_up(balances.creditors, opened.sent.creditors)
   spec ahead = costs.sum(cost => cost.ahead.units) + creditors.sum(each => each.ahead.units)
-  prove total(cut.odd_cents) == total(odd_for_costs) + total(odd_for_creditors)
-  prove ahead + total(odd_for_costs) + total(odd_for_creditors) == cut.amount.units
+  prove ahead + total(cut.odd_cents.costs) + total(cut.odd_cents.creditors) == cut.amount.units
   assets = asset_lines(estate, cover)
   proof priority_of_lines(cover, assets, claims)
 
@@ -413,7 +405,9 @@ pub fn distribute(estate: Estate) -> Distribution {
   prove assets.sum(asset => asset.to_general_funds.units) == total(cover.spare)
   prove claims.sum(line => line.dividend.paid.units + line.dividend.reserved.units)
     == total(dividends)
-  prove every cents in odd_for_creditors { cents.units <= ahead + total(odd_for_creditors) }
+  prove every cents in cut.odd_cents.creditors {
+    cents.units <= ahead + total(cut.odd_cents.creditors)
+  }
 
   Distribution {
     company: estate.company,
@@ -458,37 +452,17 @@ spec fn are_costs_of(estate: Estate, costs: [CostLine]) -> Bool {
     }
 }
 
-spec fn CostLine.share(self) -> Int { @sent.units + @paid.units + @reserved.units - @ahead.units }
-
-// Whether it can only be ahead by money that it was sent, and then gets no more.
-spec fn CostLine.is_balanced(self) -> Bool {
-  @ahead <= @sent and (@ahead == 0 or (@paid == 0 and @reserved == 0))
-}
-
 // In cents, the general funds that are in no cost's share, dividend or surplus, and aren't kept
 // back.
 spec fn Distribution.cut(self) -> Int {
   @assets.sum(asset => asset.to_general_funds.units)
-    - @costs.sum(cost => cost.share())
+    - @costs.sum(cost => cost.balance().share())
     - @claims.sum(line => line.dividend.paid.units + line.dividend.reserved.units)
     - @kept_back.units
     - @whole_surplus()
 }
 
 spec fn Distribution.whole_surplus(self) -> Int { @sent_to_company.units + @surplus.units }
-
-// The search for the cut works the shares out by a shorter way, so the lines have to bear it out.
-fn check_cut(found: Cut, costs: [CostLine], creditors: [CreditorLine]) {
-  claim costs.sum(cost => cost.ahead.units)
-      + creditors.sum(each => each.ahead.units)
-      + total(found.odd_cents)
-    == found.amount.units
-
-  ahead = costs.sum(cost => cost.ahead) + creditors.sum(each => each.ahead)
-  if ahead + found.odd_cents.sum(cents => cents) != found.amount {
-    panic("a cut goes to those who are ahead, apart from its odd cents")
-  }
-}
 
 spec fn are_drawn_on(estate: Estate, assets: [AssetLine], pledges: [Pledge]) -> Bool {
   opaque
@@ -619,54 +593,48 @@ fn asset_lines(estate: Estate, cover: Cover) -> List<AssetLine> {
   })
 }
 
-fn cost_lines(opened: Books, shares: [Amount], odd_cents: [Amount]) -> List<CostLine> {
-  proved require shares.size == opened.costs.size and odd_cents.size == opened.costs.size
-  require every at, cost in opened.costs { shares[at] + odd_cents[at] <= cost.amount }
-  claim result.size == opened.costs.size and every at, line in result {
-    line.name == opened.costs[at].name
-      and line.amount == opened.costs[at].amount
-      and line.sent == opened.sent_to_costs[at]
-      and line.share() == shares[at].units + odd_cents[at].units
-      and line.share() <= line.amount.units
-      and line.is_balanced()
-      and line.reserved == 0
+fn cost_lines(opened: Books, balances: [Balance]) -> List<CostLine> {
+  proved require balances.size == opened.costs.size
+  claim result.size == balances.size and every at, line in result {
+    line.name == opened.costs[at].name and line.balance() == balances[at]
   }
 
-  claim result.sum(line => line.amount.units) == opened.costs.sum(cost => cost.amount.units)
-  claim result.sum(line => line.share()) == total(shares) + total(odd_cents)
-
-  List.filled_by(opened.costs.size, at => {
-    share = shares[at] + odd_cents[at]
-    balance = Balance.new(share, share, opened.sent_to_costs[at])
-    CostLine {
-      name: opened.costs[at].name,
-      amount: opened.costs[at].amount,
-      paid: balance.paid,
-      sent: opened.sent_to_costs[at],
-      ahead: balance.ahead,
-    }
+  List.filled_by(balances.size, at => CostLine {
+    name: opened.costs[at].name,
+    amount: balances[at].owed,
+    paid: balances[at].paid,
+    reserved: balances[at].reserved,
+    sent: balances[at].sent,
+    ahead: balances[at].ahead,
   })
 }
 
-// Moves what waits from each payment to the reserve.
-fn costs_after_wait(costs: [CostLine], waits: [Amount]) -> List<CostLine> {
-  proved require waits.size == costs.size
-  claim result.size == costs.size and every at, line in result {
-    line.name == costs[at].name
-      and line.amount == costs[at].amount
-      and line.sent == costs[at].sent
-      and line.ahead == costs[at].ahead
-      and line.paid.units == costs[at].paid.units - waits[at].units
-      and line.reserved.units == costs[at].reserved.units + waits[at].units
+fn creditor_lines(opened: Books, totals: [Totals], balances: [Balance]) -> List<CreditorLine> {
+  proved require totals.size == opened.creditors.size and balances.size == totals.size
+  proved require every at, each in totals {
+    balances[at].owed.units == each.claimed.units - each.set_off.units
   }
 
-  claim result.sum(line => line.amount.units) == costs.sum(line => line.amount.units)
-  claim result.sum(line => line.share()) == costs.sum(line => line.share())
+  claim result.map(line => line.name) == opened.creditors
+  claim result.size == totals.size and every at, line in result {
+    line.claimed == totals[at].claimed
+      and line.set_off == totals[at].set_off
+      and line.still_owes.units == opened.mutual[at].debt.units - line.set_off.units
+      and line.may_also_owe.units
+        == max(line.set_off.units - (line.claimed.units - totals[at].disputed.units), 0)
+      and line.balance() == balances[at]
+  }
 
-  List.filled_by(costs.size, at => CostLine {
-    ..costs[at],
-    paid: costs[at].paid - waits[at],
-    reserved: costs[at].reserved + waits[at],
+  List.filled_by(totals.size, at => CreditorLine {
+    name: opened.creditors[at],
+    claimed: totals[at].claimed,
+    set_off: totals[at].set_off,
+    paid: balances[at].paid,
+    reserved: balances[at].reserved,
+    still_owes: opened.mutual[at].debt - totals[at].set_off,
+    may_also_owe: totals[at].set_off_in_dispute(),
+    sent: balances[at].sent,
+    ahead: balances[at].ahead,
   })
 }
 

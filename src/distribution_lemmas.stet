@@ -145,7 +145,7 @@ proof fn sent_within_claims(opened: Books, owed: [Amount], claims: [ClaimLine]) 
       and line.claimed.units - line.set_off.units == owed[at].units
   }
 
-  claim every at, sent in opened.sent_to_creditors {
+  claim every at, sent in opened.sent.creditors {
     sent.units + sum_for(at, claims, line => line.set_off.units)
       <= sum_for(at, claims, line => line.claimed.units)
   } by {
@@ -154,25 +154,15 @@ proof fn sent_within_claims(opened: Books, owed: [Amount], claims: [ClaimLine]) 
 }
 
 // What was sent and all the new money come to the shares and all that's ahead.
-proof fn shares_add_up(
-  costs: [CostLine],
-  creditors: [CreditorLine],
-  to_costs: [Amount],
-  to_creditors: [Amount],
-) {
-  spec sent = total(to_costs) + total(to_creditors)
-  spec ahead = costs.sum(cost => cost.ahead.units) + creditors.sum(each => each.ahead.units)
+proof fn balances_add_up(balances: [Balance], sent: [Amount]) {
+  spec ahead = balances.sum(each => each.ahead.units)
 
-  require costs.size == to_costs.size
-    and every at, cost in costs { cost.sent == to_costs[at] and cost.is_balanced() }
-  require creditors.size == to_creditors.size
-    and every at, each in creditors { each.sent == to_creditors[at] and each.is_balanced() }
+  require balances.size == sent.size
+    and every at, each in balances { each.sent == sent[at] and each.is_balanced() }
 
-  claim 0 <= ahead <= sent
-  claim sent
-      + costs.sum(cost => cost.paid.units + cost.reserved.units)
-      + creditors.sum(each => each.paid.units + each.reserved.units)
-    == costs.sum(cost => cost.share()) + creditors.sum(each => each.share()) + ahead
+  claim 0 <= ahead <= total(sent)
+  claim total(sent) + balances.sum(each => each.paid.units + each.reserved.units)
+    == balances.sum(each => each.share()) + ahead
 }
 
 // Where the classes share no more than a limit allows, its class keeps to its rate.

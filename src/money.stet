@@ -11,11 +11,6 @@ pub fn show(amount: Money) -> Text { amount.text().with_commas() }
 // In cents, and exact however large.
 pub spec fn total(amounts: [Amount]) -> Int { amounts.sum(amount => amount.units) }
 
-// How much higher each amount is after than before, or else 0.
-pub fn gains(before: [Amount], after: [Amount]) -> List<Amount> {
-  List.filled_by(after.size, at => max(Money(after[at]) - before[at], 0))
-}
-
 // Shares a fund among demands. Each is met in full if there's enough, and otherwise in proportion.
 // Odd cents go to the shares that rounding cut most, and in a tie to the earlier one.
 pub fn pro_rata(fund: Amount, demands: [Amount]) -> List<Amount> {

@@ -1,7 +1,7 @@
-// Adds up each creditor's claims, and applies the agreements, to get one payment and one reserve.
+// Adds up each creditor's claims, and applies the agreements, to get one balance for each payee.
 import ./books { Books }
-import ./catch_up { Balance }
 import ./money { Amount, Money }
+import ./payees { Balance, PerPayee }
 import ./reserves { ClaimLine }
 import ./subordination { Account, Handover, Prospect, gained_by }
 
@@ -19,44 +19,31 @@ pub data CreditorLine {
   ahead: Amount = 0,         // how much more that is than its share
 }
 
-// In cents, all that it has had, is paid now and has reserved.
-pub spec fn CreditorLine.in_all(self) -> Int { @sent.units + @paid.units + @reserved.units }
+pub fn CreditorLine.owed(self) -> Amount { @claimed - @set_off }
 
-pub spec fn CreditorLine.share(self) -> Int { @in_all() - @ahead.units }
+// What the distribution gives this creditor in all, whether that was sent, is paid now or is
+// reserved.
+pub fn CreditorLine.whole_share(self) -> Amount { @balance().whole_share() }
 
-// Whether its share is less than it's owed.
-pub spec fn CreditorLine.is_short(self) -> Bool { @set_off.units + @share() < @claimed.units }
-
-// Whether it can only be ahead by money that it was sent, and then gets no more.
-pub spec fn CreditorLine.is_balanced(self) -> Bool {
-  @ahead <= @sent and (@ahead == 0 or (@paid == 0 and @reserved == 0))
-}
-
-// Whether the creditor at this position is whole by what it was sent, or else before handovers.
-pub spec fn CreditorLine.is_whole_alone(self, at: Int, claims: [ClaimLine]) -> Bool {
-  @set_off.units + @sent.units >= @claimed.units or every line in claims {
-    if line.creditor == at { line.set_off.units + line.allotted() >= line.claimed.units }
+internal fn CreditorLine.balance(self) -> Balance {
+  Balance {
+    owed: max(Money(@claimed) - @set_off, 0),
+    sent: @sent,
+    paid: @paid,
+    reserved: @reserved,
+    ahead: @ahead,
   }
 }
 
-// In cents, the share of the creditor at this position, less what was allotted to its own claims.
-pub spec fn CreditorLine.gain(self, at: Int, claims: [ClaimLine]) -> Int {
-  @share() - sum_for(at, claims, line => line.allotted())
-}
-
-pub fn CreditorLine.owed(self) -> Amount { @claimed - @set_off }
-
-// As `share` is for claims.
-pub fn CreditorLine.whole_share(self) -> Amount { @sent + @paid + @reserved - @ahead }
-
 pub data Settlement {
-  creditors: List<CreditorLine>,
-  handovers: List<Handover>,
+  balances: PerPayee<Balance>,
+  totals: List<Totals>,   // one for each creditor
   payable: List<Amount>,  // the part of each creditor's share that no dispute holds up
+  handovers: List<Handover>,
 }
 
 // One creditor's claim lines, added up.
-data Totals {
+pub data Totals {
   claimed: Amount = 0,
   disputed: Amount = 0,
   set_off: Amount = 0,
@@ -71,43 +58,60 @@ pub spec fn sum_for(creditor: Int, claims: [ClaimLine], figure: fn(ClaimLine) ->
   claims.sum(line => if line.creditor == creditor { figure(line) } else { 0 })
 }
 
+// Whether the creditor at this position is whole by what it was sent, or else before handovers.
+pub spec fn is_whole_alone(balance: Balance, at: Int, claims: [ClaimLine]) -> Bool {
+  balance.sent >= balance.owed or every line in claims {
+    if line.creditor == at { line.set_off.units + line.allotted() >= line.claimed.units }
+  }
+}
+
+// In cents, the share of the creditor at this position, less what was allotted to its own claims.
+pub spec fn gain_of(balance: Balance, at: Int, claims: [ClaimLine]) -> Int {
+  balance.share() - sum_for(at, claims, line => line.allotted())
+}
+
 pub spec fn are_final(claims: [ClaimLine]) -> Bool {
   every line in claims { line.is_final() }
 }
 
-pub fn settle(opened: Books, claims: [ClaimLine], odd_cents: [Amount]) -> Settlement {
+pub fn settle(
+  opened: Books,
+  to_costs: [Amount],
+  claims: [ClaimLine],
+  odd_cents: PerPayee<Amount>,
+) -> Settlement {
   proved require every line in claims { line.is_within_claim() }
-  proved require odd_cents.size == opened.creditors.size
-  claim result.creditors.map(each => each.name) == opened.creditors
-  claim result.creditors.map(each => each.sent) == opened.sent_to_creditors
-  claim every each in result.creditors { each.is_balanced() }
+  proved require to_costs.size == opened.costs.size and odd_cents.costs.size == opened.costs.size
+  proved require odd_cents.creditors.size == opened.creditors.size
+  claim are_cost_balances(result.balances.costs, opened, to_costs, odd_cents.costs)
+  claim result.balances.costs.sum(each => each.share())
+    == money.total(to_costs) + money.total(odd_cents.costs)
 
-  claim every at, each in result.creditors {
+  claim result.totals.size == opened.creditors.size and every at, each in result.totals {
     each.claimed.units == sum_for(at, claims, line => line.claimed.units)
       and each.set_off.units == sum_for(at, claims, line => line.set_off.units)
-      and at < opened.mutual.size
-      and each.still_owes.units == opened.mutual[at].debt.units - each.set_off.units
+      and each.disputed.units == sum_for(at, claims, line => line.disputed.units)
   }
 
-  claim every at, each in result.creditors {
-    each.may_also_owe.units == max(
-      each.set_off.units - (each.claimed.units - sum_for(at, claims, line => line.disputed.units)),
-      0,
-    )
-  }
+  claim result.balances.creditors.size == result.totals.size
+    and every at, each in result.balances.creditors {
+      each.owed.units == result.totals[at].claimed.units - result.totals[at].set_off.units
+        and each.sent == opened.sent.creditors[at]
+        and each.is_balanced()
+    }
 
   // The creditors' shares are exactly what was allotted to the claims, and the odd cents.
-  claim result.creditors.sum(each => each.share())
-    == claims.sum(line => line.allotted()) + money.total(odd_cents)
+  claim result.balances.creditors.sum(each => each.share())
+    == claims.sum(line => line.allotted()) + money.total(odd_cents.creditors)
 
-  claim every at, each in result.creditors {
-    each.set_off.units + each.share() <= sum_for(at, claims, line => line.claimed.units)
+  claim every at, each in result.balances.creditors {
+    each.share() <= each.owed.units
       and (each.paid == 0
         or each.sent.units + each.paid.units <= sum_for(at, claims, line => line.certain.units))
   }
 
   // One who stands behind nobody has now had at least what it would with no agreements.
-  claim every at, each in result.creditors {
+  claim every at, each in result.balances.creditors {
     if not opened.queue.is_junior(at) {
       each.sent.units + each.paid.units
         >= sum_for(at, claims, line => line.collateral.paid.units + line.dividend.paid.units)
@@ -115,28 +119,28 @@ pub fn settle(opened: Books, claims: [ClaimLine], odd_cents: [Amount]) -> Settle
   }
 
   // Only a junior loses by the agreements, and only a senior gains.
-  claim every at, each in result.creditors {
-    (opened.queue.is_junior(at) or each.gain(at, claims) >= 0)
-      and (opened.queue.is_senior(at) or each.gain(at, claims) <= odd_cents[at].units)
+  claim every at, each in result.balances.creditors {
+    (opened.queue.is_junior(at) or gain_of(each, at, claims) >= 0)
+      and (opened.queue.is_senior(at) or gain_of(each, at, claims) <= odd_cents.creditors[at].units)
   }
 
   // Its gain or loss is just what the handovers say, and those go only to a junior's own seniors.
-  claim every at, each in result.creditors {
-    each.gain(at, claims) == gained_by(at, result.handovers) + odd_cents[at].units
+  claim every at, each in result.balances.creditors {
+    gain_of(each, at, claims) == gained_by(at, result.handovers) + odd_cents.creditors[at].units
   }
 
   claim every each in result.handovers { opened.queue.is_behind(each.junior, each.senior) }
 
   // One who stands behind another, directly or through others, gets nothing while that one is
   // short.
-  claim every junior, each in result.creditors {
-    every senior, other in result.creditors {
+  claim every junior, each in result.balances.creditors {
+    every senior, other in result.balances.creditors {
       if opened.queue.is_behind(junior, senior) and other.is_short() { each.share() == 0 }
     }
   }
 
   claim if are_final(claims) {
-    every each in result.creditors { each.reserved == 0 }
+    every each in result.balances.creditors { each.reserved == 0 }
   }
 
   totals = totals_by_creditor(opened.creditors.size, claims)
@@ -148,57 +152,56 @@ pub fn settle(opened: Books, claims: [ClaimLine], odd_cents: [Amount]) -> Settle
 
   prove allotted.sum(each => each.held.units) == claims.sum(line => line.allotted())
   handovers = opened.queue.turn_over(edit allotted)
-  opened.queue.top_up(edit allotted, odd_cents)
+  opened.queue.top_up(edit allotted, odd_cents.creditors)
   classes = plain_classes(opened, claims)
   safe =
     opened.queue.safe_to_pay(List.filled_by(totals.size, at => totals[at].prospect(classes[at])))
 
   payable: List<Amount> = List.filled_by(totals.size, at => min(safe[at], allotted[at].held))
   creditors = List.filled_by(totals.size, at => {
-    balance = Balance.new(allotted[at].held, payable[at], opened.sent_to_creditors[at])
-    CreditorLine {
-      name: opened.creditors[at],
-      claimed: totals[at].claimed,
-      set_off: totals[at].set_off,
-      paid: balance.paid,
-      reserved: balance.reserved,
-      still_owes: opened.mutual[at].debt - totals[at].set_off,
-      may_also_owe: totals[at].set_off_in_dispute(),
-      sent: opened.sent_to_creditors[at],
-      ahead: balance.ahead,
-    }
+    Balance.new(allotted[at].owed, allotted[at].held, payable[at], opened.sent.creditors[at])
   })
 
-  Settlement { creditors, handovers, payable }
+  costs = cost_balances(opened, to_costs, odd_cents.costs)
+  Settlement { balances: PerPayee { costs, creditors }, totals, payable, handovers }
 }
 
-// Moves what waits from each payment to the reserve.
-pub fn after_wait(creditors: [CreditorLine], waits: [Amount]) -> List<CreditorLine> {
-  proved require waits.size == creditors.size
-  claim result.size == creditors.size and every at, line in result {
-    line.name == creditors[at].name
-      and line.claimed == creditors[at].claimed
-      and line.set_off == creditors[at].set_off
-      and line.still_owes == creditors[at].still_owes
-      and line.may_also_owe == creditors[at].may_also_owe
-      and line.sent == creditors[at].sent
-      and line.ahead == creditors[at].ahead
-      and line.paid.units == creditors[at].paid.units - waits[at].units
-      and line.reserved.units == creditors[at].reserved.units + waits[at].units
-  }
+// No dispute bears on a cost, so all of its share is payable.
+fn cost_balances(opened: Books, shares: [Amount], odd_cents: [Amount]) -> List<Balance> {
+  proved require shares.size == opened.costs.size and odd_cents.size == opened.costs.size
+  claim are_cost_balances(result, opened, shares, odd_cents)
+  claim result.sum(each => each.share()) == money.total(shares) + money.total(odd_cents)
 
-  claim result.map(line => line.name) == creditors.map(line => line.name)
-  claim result.sum(line => line.share()) == creditors.sum(line => line.share())
-
-  List.filled_by(creditors.size, at => CreditorLine {
-    ..creditors[at],
-    paid: creditors[at].paid - waits[at],
-    reserved: creditors[at].reserved + waits[at],
+  List.filled_by(opened.costs.size, at => {
+    share = shares[at] + odd_cents[at]
+    Balance.new(opened.costs[at].amount, share, share, opened.sent.costs[at])
   })
+}
+
+// Whether each cost has its share and its odd cents, within its amount, and nothing reserved.
+pub spec fn are_cost_balances(
+  balances: [Balance],
+  opened: Books,
+  shares: [Amount],
+  odd_cents: [Amount],
+) -> Bool {
+  balances.size == opened.costs.size
+    and shares.size == balances.size
+    and odd_cents.size == balances.size
+    and every at, each in balances {
+      each.owed == opened.costs[at].amount
+        and each.sent == opened.sent.costs[at]
+        and each.share() == shares[at].units + odd_cents[at].units
+        and each.share() <= each.owed.units
+        and each.is_balanced()
+        and each.reserved == 0
+    }
 }
 
 // The part of the set-off that the undisputed claims don't cover.
-fn Totals.set_off_in_dispute(self) -> Amount { max(Money(@set_off) - (@claimed - @disputed), 0) }
+pub fn Totals.set_off_in_dispute(self) -> Amount {
+  max(Money(@set_off) - (@claimed - @disputed), 0)
+}
 
 spec fn Totals.is_within_claims(self) -> Bool {
   @set_off.units + @paid.units + @reserved.units <= @claimed.units and @paid <= @certain

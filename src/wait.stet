@@ -2,38 +2,50 @@
 // be in hand. A dispute could still give it to another creditor, so new payments wait in its place.
 import graph
 import ./books { Books }
-import ./general_funds { GeneralFunds, Shares }
-import ./money { Amount, Money, gains, pro_rata }
-import ./payments { CreditorLine, Settlement, are_final }
+import ./general_funds { GeneralFunds }
+import ./money { Amount, Money }
+import ./payees { Balance, PerPayee, gains, pro_rata, sum_of }
+import ./payments { Settlement, are_final }
 import ./reserves { ClaimLine }
 
 // A run as it would be if nothing waited.
 pub data Run {
   claims: [ClaimLine],
-  to_costs: List<Amount>,  // the new payments
   settled: read Settlement,
   funds: read GeneralFunds,
   cut: Amount,
 }
 
-// Returns how much of each new payment waits, for the general costs and then for the creditors.
-pub fn for_collateral(opened: Books, run: Run) -> List<Amount> {
+// Returns the run's balances, with each payment that has to wait moved to its payee's reserve.
+pub fn for_collateral(opened: Books, run: Run) -> PerPayee<Balance> {
   proved require every line in run.claims { line.is_within_claim() }
-  claim result.size == run.to_costs.size + run.settled.creditors.size
+  claim are_after_wait(result.costs, run.settled.balances.costs)
+  claim are_after_wait(result.creditors, run.settled.balances.creditors)
   claim if are_final(run.claims)
       or not opened.has_rivals_for_collateral()
       or not run.is_overdrawn() {
-    every amount in result { amount == 0 }
+    result == run.settled.balances
   }
 
-  due = run.to_costs + run.settled.creditors.map(line => line.paid)
-  nothing = List.filled(due.size, Amount(0))
-  if not run.is_overdrawn() or not opened.has_rivals_for_collateral() { return nothing }
-  if not run.claims.any(line => line.is_in_doubt()) { return nothing }
+  balances = run.settled.balances
+  if not run.is_overdrawn() or not opened.has_rivals_for_collateral() { return balances }
+  if not run.claims.any(line => line.is_in_doubt()) { return balances }
 
   // Where everyone is whole, no outcome gives anyone more. So a surplus never has to wait.
-  if run.settled.creditors.all(line => line.whole_share() == line.owed()) { return nothing }
+  if balances.creditors.all(each => each.whole_share() == each.owed) { return balances }
 
+  balances.zip(waits(opened, run), (balance, wait) => balance.after_wait(wait))
+}
+
+pub spec fn are_after_wait(balances: [Balance], before: [Balance]) -> Bool {
+  balances.size == before.size and every at, each in balances { each.is_after_wait(before[at]) }
+}
+
+// How much of each new payment waits.
+fn waits(opened: Books, run: Run) -> PerPayee<Amount> {
+  proved require every line in run.claims { line.is_within_claim() }
+
+  due = run.settled.balances.map(each => each.paid)
   groups = linked_by_collateral(opened)
   stakes = stakes_in(opened, run, groups)
   rivals = groups.filter(group => group.size > 1).map(group => group.map(at => stakes[at]))
@@ -42,22 +54,23 @@ pub fn for_collateral(opened: Books, run: Run) -> List<Amount> {
   // More than is in doubt can only be lacking where the rounds give someone less as the funds grow.
   in_doubt = rivals.sum(group => group.sum(stake => stake.collateral - stake.assured))
   waiting = min(lacking, in_doubt)
-  if waiting <= 0 { return nothing }
+  if waiting <= 0 { return due.zeros() }
 
-  safe = List.filled(run.to_costs.size, Amount(0)) + stakes.map(stake => stake.safe_payment())
-  paid = cut_by(
-    waiting,
-    due,
-    safe,
-    run.funds.after_cut(run.cut),
-    fund => payments_from(fund, opened, run),
-  )
+  safe = PerPayee { ..due.zeros(), creditors: stakes.map(stake => stake.safe_payment()) }
+  paid = cut_by(waiting, due, safe, run.funds.after_cut(run.cut), fund => {
+    settled_from(fund, opened, run).balances.map(each => each.paid)
+  })
+
   gains(paid, due)
 }
 
 // Whether any creditor was sent more than is payable to it. If not, it's as safe as a first run.
 pub fn Run.is_overdrawn(self) -> Bool {
-  gains(@settled.payable, @settled.creditors.map(line => line.sent)).any(gain => gain > 0)
+  for at, each in @settled.balances.creditors {
+    if each.sent > @settled.payable[at] { return true }
+  }
+
+  false
 }
 
 // Lists the creditors between whom collateral can pass, by sharing an asset or by an agreement. One
@@ -82,7 +95,7 @@ fn linked_by_collateral(opened: Books) -> List<List<Size>> {
 // Where one creditor stands in the run, and what it has of the collateral after handovers. Nothing
 // that decides the wait changes when a payment is entered as sent, so the next run waits as much.
 data Stake {
-  line: CreditorLine,
+  balance: Balance,
   payable: Amount,
   collateral: Amount,  // its share if there were no general funds
   assured: Amount,     // the least of that, however the disputes end
@@ -91,11 +104,11 @@ data Stake {
 fn stakes_in(opened: Books, run: Run, groups: [List<Size>]) -> List<Stake> {
   proved require every line in run.claims { line.is_within_claim() }
 
-  bare = settled_from(run.funds.share_out(0), opened, run)
-  var stakes = List.filled_by(bare.creditors.size, at => Stake {
-    line: run.settled.creditors[at],
+  bare = settled_from(0, opened, run)
+  var stakes = List.filled_by(bare.balances.creditors.size, at => Stake {
+    balance: run.settled.balances.creditors[at],
     payable: run.settled.payable[at],
-    collateral: bare.creditors[at].whole_share(),
+    collateral: bare.balances.creditors[at].whole_share(),
     assured: bare.payable[at],
   })
 
@@ -110,24 +123,24 @@ fn stakes_in(opened: Books, run: Run, groups: [List<Size>]) -> List<Stake> {
 }
 
 // How much it will have had of the collateral that's its own in any outcome.
-fn Stake.delivered(self) -> Amount { min(@assured, @line.sent + @line.paid) }
+fn Stake.delivered(self) -> Amount { min(@assured, @balance.sent + @balance.paid) }
 
 // So this much of its new payment never waits.
-fn Stake.safe_payment(self) -> Amount { max(Money(@delivered()) - @line.sent, 0) }
+fn Stake.safe_payment(self) -> Amount { max(Money(@delivered()) - @balance.sent, 0) }
 
 // How much more its reserve is than the rest of its collateral. Below zero, collateral was spent.
-fn Stake.margin(self) -> Money { Money(@line.reserved) - (@collateral - @delivered()) }
+fn Stake.margin(self) -> Money { Money(@balance.reserved) - (@collateral - @delivered()) }
 
 fn Stake.spent(self) -> Amount { max(-@margin(), 0) }
 
 // If it's the one who ends up with the collateral, it has already had this much of it.
 fn Stake.advanced(self) -> Amount {
-  min(@spent() + @line.ahead, max(Money(@line.sent) - max(@payable, @assured), 0))
+  min(@spent() + @balance.ahead, max(Money(@balance.sent) - max(@payable, @assured), 0))
 }
 
 // The most that an outcome could give a group of its collateral, beyond what's in hand for it.
 fn most_lacking(group: [Stake]) -> Amount {
-  could_gain = group.filter(stake => stake.line.owed() > stake.delivered())
+  could_gain = group.filter(stake => stake.balance.owed > stake.delivered())
   advanced = could_gain.map(stake => stake.advanced()).min() else return 0
   max(Money(group.sum(stake => stake.spent())) - advanced, 0)
 }
@@ -137,7 +150,9 @@ fn most_lacking(group: [Stake]) -> Amount {
 fn spare(opened: Books, run: Run, stakes: [Stake]) -> Amount {
   kept_back = run.funds.kept_back(run.cut)
   for at, stake in stakes {
-    if opened.queue.is_junior(at) and stake.line.sent + stake.line.paid > 0 { return kept_back }
+    if opened.queue.is_junior(at) and stake.balance.sent + stake.balance.paid > 0 {
+      return kept_back
+    }
   }
 
   kept_back + stakes.sum(stake => max(stake.margin(), 0))
@@ -147,23 +162,23 @@ fn spare(opened: Books, run: Run, stakes: [Stake]) -> Amount {
 // goes below its `safe` part.
 fn cut_by(
   waiting: Amount,
-  due: [Amount],
-  safe: [Amount],
+  due: PerPayee<Amount>,
+  safe: PerPayee<Amount>,
   fund: Amount,
-  payments_from: fn(Amount) -> List<Amount>,
-) -> List<Amount> {
-  to_pay = Money(due.sum(amount => amount)) - waiting
-  if to_pay <= safe.sum(amount => amount) { return copy safe }
+  payments_from: fn(Amount) -> PerPayee<Amount>,
+) -> PerPayee<Amount> {
+  to_pay = Money(sum_of(due)) - waiting
+  if to_pay <= sum_of(safe) { return copy safe }
 
   // The gap is halved between a fund that pays no more than that, and one that pays more.
   var low: Amount = 0, from_low = copy safe
   var high = fund, from_high = copy due
   while high - low > 0.01 {
     middle = low + Money(high - low).div(2, :down)
-    found = payments_from(middle)
-    from_middle: List<Amount> =
-      List.filled_by(due.size, at => min(max(found[at], safe[at]), due[at]))
-    if from_middle.sum(amount => amount) <= to_pay {
+    from_middle = payments_from(middle)
+      .zip(safe, (found, least) => max(found, least))
+      .zip(due, (found, most) => Amount(min(found, most)))
+    if sum_of(from_middle) <= to_pay {
       low = middle
       from_low = from_middle
     } else {
@@ -173,23 +188,15 @@ fn cut_by(
   }
 
   // The odd cents are paid too, so that the next run finds none due.
-  odd_cents = pro_rata(to_pay - from_low.sum(amount => amount), gains(from_low, from_high))
-  List.filled_by(due.size, at => from_low[at] + odd_cents[at])
+  odd_cents = pro_rata(to_pay - sum_of(from_low), gains(from_low, from_high))
+  from_low.zip(odd_cents, (payment, cents) => Amount(payment + cents))
 }
 
-// The new payments to the costs and then the creditors, if the general funds were `fund`.
-fn payments_from(fund: Amount, opened: Books, run: Run) -> List<Amount> {
+// What the run would come to, if the cut left `fund` of the general funds.
+fn settled_from(fund: Amount, opened: Books, run: Run) -> Settlement {
   proved require every line in run.claims { line.is_within_claim() }
 
   shares = run.funds.share_out(fund)
-  gains(opened.sent_to_costs, shares.to_costs)
-    + settled_from(shares, opened, run).creditors.map(line => line.paid)
-}
-
-// What the creditors would get, with these shares of the general funds.
-fn settled_from(shares: Shares, opened: Books, run: Run) -> Settlement {
-  proved require every line in run.claims { line.is_within_claim() }
-
   claims = List.filled_by(run.claims.size, at => run.claims[at].with_dividend(shares.dividends[at]))
-  payments.settle(opened, claims, List.filled(opened.creditors.size, Amount(0)))
+  payments.settle(opened, shares.to_costs, claims, opened.sent.zeros())
 }
