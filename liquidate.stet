@@ -7,7 +7,7 @@ import ./src/collateral
 import ./src/distribution
 import ./src/estate
 import ./src/money
-import ./src/payments
+import ./src/output
 import ./src/report
 import ./src/reserves
 import ./src/subordination
@@ -35,16 +35,16 @@ pub type Money = money.Money
 pub type Rate = money.Rate
 
 // What comes back.
-pub type Distribution = distribution.Distribution
-pub type AssetLine = distribution.AssetLine
+pub type Distribution = output.Distribution
+pub type AssetLine = output.AssetLine
 pub type Pledge = collateral.Pledge
-pub type CostLine = distribution.CostLine
-pub type ClassLine = distribution.ClassLine
-pub type CentsOnTheDollar = distribution.CentsOnTheDollar
+pub type CostLine = output.CostLine
+pub type ClassLine = output.ClassLine
+pub type CentsOnTheDollar = output.CentsOnTheDollar
 pub type ClaimLine = reserves.ClaimLine
 pub type Allotment = reserves.Allotment
 pub type Handover = subordination.Handover
-pub type CreditorLine = payments.CreditorLine
+pub type CreditorLine = output.CreditorLine
 
 // Why an estate is refused.
 pub type Problem = books.Problem

@@ -1,5 +1,8 @@
 // Checks an estate, and replaces its names with positions, so that the later steps can't fail.
-import ./estate { Asset, Cost, Estate, Name, amount_for, key_of, name_key, ordinary, same_name }
+import ./collateral { Security }
+import ./estate {
+  Asset, Cost, Estate, Name, amount_for, key_of, name_key, ordinary, sale_costs_paid, same_name,
+}
 import ./money { Amount, Money, show, total }
 import ./payees { PerPayee }
 import ./set_off { Mutual, are_separate }
@@ -236,6 +239,24 @@ pub fn open(estate: Estate) -> Books {
     sent_to_company,
     limit,
   }
+}
+
+// What each asset offers the claims that are secured on it.
+pub fn securities(estate: Estate, opened: Books) -> List<Security> {
+  proved require opened.holders.size == estate.assets.size
+  claim result.size == estate.assets.size and every at, asset in estate.assets {
+    result[at].holders == opened.holders[at]
+      and result[at].fund.units == asset.proceeds.units - sale_costs_paid(asset).units
+  }
+
+  claim result.sum(security => security.fund.units)
+    == estate.assets.sum(asset => asset.proceeds.units)
+      - estate.assets.sum(asset => sale_costs_paid(asset).units)
+
+  List.filled_by(estate.assets.size, at => Security {
+    fund: estate.assets[at].proceeds - sale_costs_paid(estate.assets[at]),
+    holders: opened.holders[at],
+  })
 }
 
 // Adds up what was sent to each cost, to each creditor, and to the company.

@@ -1,9 +1,10 @@
-import ./distribution { Distribution, distribute }
+import ./distribution { distribute }
 import ./estate { Asset, Claim, Cost, Debt, Estate, Sent }
 import ./helpers {
   after_paying, ahead_in, bakery, behind, cash, owed_to, paid_out, payments_in, reserves_in,
   sent_to,
 }
+import ./output { Distribution }
 
 // A first distribution has paid the fee, and 30 cents on the dollar.
 fn paid_at_thirty(in_cash: Amount) -> Estate {

@@ -1,8 +1,9 @@
 // Tries declared dividends, from the estate to the distribution.
-import ./distribution { Distribution, distribute }
+import ./distribution { distribute }
 import ./estate { Cost, Estate, Sent }
 import ./helpers { ahead_in, bakery, cash, declaring, owed_to, payments_in, reserves_in, sent_to }
 import ./money { Amount }
+import ./output { Distribution }
 
 fn two_classes(in_cash: Amount = 130_000) -> Estate {
   Estate {

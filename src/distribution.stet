@@ -1,75 +1,21 @@
 // Runs each step in turn: `distribute` works out who gets what from an estate.
-import json { Json }
 import ./books { Books, are_distinct, are_holders_of, is_queue_of, lists_claims }
 import ./catch_up
-import ./collateral { Cover, Pledge, Security, drawn_by, drawn_from, holders_on }
-import ./estate { Asset, Declared, Estate, same_name }
+import ./collateral { Cover, Pledge, drawn_by, holders_on }
+import ./estate { Estate, sale_costs_paid, same_name }
 import ./general_funds { GeneralFunds, Shares }
 import ./money { Amount, Rate, at_one_rate, cents_at, is_share, total }
+import ./output { AssetLine, CostLine, Distribution }
 import ./payees { Balance }
-import ./payments { CreditorLine, Totals, are_final, gain_of, is_whole_alone, sum_for }
-import ./reserves { Allotment, ClaimLine, Standing }
+import ./payments { gain_of, is_whole_alone, sum_for }
+import ./reserves { ClaimLine, are_final }
 import ./set_off
-import ./subordination { Handover, gained_by }
+import ./subordination { gained_by }
+import ./tables { are_drawn_on }
 import ./wait { Run }
 import ./waterfall { Demand, Limit, are_shares_of, owed_above, owed_in }
 
 part distribution_lemmas
-
-pub data Distribution {
-  company: Text,
-  proceeds: Amount,
-  assets: List<AssetLine>,
-  pledges: List<Pledge>,      // with positions in `assets` and `claims`
-  costs: List<CostLine>,      // those that fall on the general funds
-  secured: ClassLine,         // the secured claims, and what they get from collateral
-  classes: List<ClassLine>,   // highest first
-  claims: List<ClaimLine>,    // in the estate's order
-  handovers: List<Handover>,  // under agreements, with positions in `creditors`
-  creditors: List<CreditorLine>,
-  surplus: Amount,  // what's still to go to the company once every cost and claim is met
-
-  // A distribution that was saved without these opens.
-  declared: Declared? = none,   // as it was entered
-  kept_back: Amount = 0,        // if so, the general funds that nobody gets, and there's no surplus
-  sent_to_company: Amount = 0,  // what it has already had of its surplus
-}
-
-pub Distribution is Json
-
-// The last three add up to the proceeds.
-pub data AssetLine {
-  name: Text,
-  proceeds: Amount,
-  sale_costs: Amount,
-  to_secured: Amount,
-  to_general_funds: Amount,
-}
-
-pub data CostLine {
-  name: Text,
-  amount: Amount,
-  paid: Amount,  // what the liquidator sends now
-
-  // A distribution that was saved without these opens.
-  reserved: Amount = 0,  // what he holds for it, while it waits for collateral that's in doubt
-  sent: Amount = 0,      // what he has already sent
-  ahead: Amount = 0,     // how much more that is than the cost's share
-}
-
-internal fn CostLine.balance(self) -> Balance {
-  Balance { owed: @amount, sent: @sent, paid: @paid, reserved: @reserved, ahead: @ahead }
-}
-
-pub type CentsOnTheDollar = Decimal(2)
-
-pub data ClassLine {
-  name: Text,
-  owed: Amount,
-  paid: Amount,
-  reserved: Amount,
-  cents_on_the_dollar: CentsOnTheDollar?,  // paid or reserved, or none if the class is owed nothing
-}
 
 // Fails with a `books.Problem` if the estate contradicts itself.
 pub fn distribute(estate: Estate) -> Distribution {
@@ -101,7 +47,7 @@ pub fn distribute(estate: Estate) -> Distribution {
   claim if succeeds { result.sent_to_company.units == estate.sent_to_company() }
 
   // With nothing sent, nothing is cut.
-  claim if succeeds and estate.sent.is_empty() { result.cut() == 0 }
+  claim if succeeds and estate.sent.is_empty() { cut_in(result) == 0 }
 
   // An asset bears the costs of its own sale as they were entered, as far as its proceeds go.
   claim if succeeds {
@@ -116,7 +62,7 @@ pub fn distribute(estate: Estate) -> Distribution {
   claim if succeeds {
     every cost in result.costs {
       if cost.balance().share() < cost.amount.units {
-        result.whole_surplus() == 0 and every line in result.claims {
+        whole_surplus(result) == 0 and every line in result.claims {
           line.dividend.paid == 0 and line.dividend.reserved == 0
         }
       }
@@ -223,7 +169,7 @@ pub fn distribute(estate: Estate) -> Distribution {
   claim if succeeds {
     every line in result.claims {
       if line.set_off.units + line.allotted() < line.claimed.units {
-        result.whole_surplus() == 0 and every lower in result.claims {
+        whole_surplus(result) == 0 and every lower in result.claims {
           if lower.rank > line.rank { lower.dividend.paid == 0 and lower.dividend.reserved == 0 }
         }
       }
@@ -249,7 +195,7 @@ pub fn distribute(estate: Estate) -> Distribution {
   // Money is kept back only where a dividend is declared, and then there's no surplus.
   claim if succeeds {
     result.declared == estate.declared
-      and if estate.declared is none { result.kept_back == 0 } else { result.whole_surplus() == 0 }
+      and if estate.declared is none { result.kept_back == 0 } else { whole_surplus(result) == 0 }
   }
 
   // Nothing is kept back while a cost is short.
@@ -310,7 +256,7 @@ pub fn distribute(estate: Estate) -> Distribution {
     every at, each in result.creditors {
       (estate.is_junior(each.name) or gain_of(each.balance(), at, result.claims) >= 0)
         and (estate.is_senior(each.name)
-          or result.cut() > 0
+          or cut_in(result) > 0
           or gain_of(each.balance(), at, result.claims) <= 0)
     }
   }
@@ -319,7 +265,7 @@ pub fn distribute(estate: Estate) -> Distribution {
   claim if succeeds {
     every at, each in result.creditors {
       gain_of(each.balance(), at, result.claims) >= gained_by(at, result.handovers)
-        and (result.cut() > 0
+        and (cut_in(result) > 0
           or gain_of(each.balance(), at, result.claims) == gained_by(at, result.handovers))
     }
   }
@@ -341,18 +287,14 @@ pub fn distribute(estate: Estate) -> Distribution {
   // Money is allotted as if every dispute were upheld.
   amounts = estate.claims.map(each => each.amount)
   owed = set_off.balances(amounts, opened.mutual)
-  cover = collateral.cover(securities(estate, opened), owed)
+  cover = collateral.cover(books.securities(estate, opened), owed)
   funds = GeneralFunds.new(opened, cover)
   cut = catch_up.least_cut(opened, cover, funds)
   kept_back = funds.kept_back(cut.amount)
   Shares { to_costs, dividends, surplus } = funds.share_out(funds.after_cut(cut.amount))
 
   // Only what would be due however the disputes end is paid now.
-  undisputed = estate.claims.map(each => Amount(each.amount - each.disputed))
-  prove if estate.is_undisputed() { identical(undisputed, amounts) }
-  certain = certain_amounts(owed, set_off.balances(undisputed, opened.mutual))
-  prove if estate.is_undisputed() { certain == cover.owed }
-  claims = claim_lines(estate, opened, cover, certain, dividends)
+  claims = reserves.claim_lines(estate, opened, cover, dividends)
 
   // The money is followed from the claims back to the assets.
   prove claims.sum(line => line.allotted())
@@ -390,15 +332,15 @@ pub fn distribute(estate: Estate) -> Distribution {
     balances == settled.balances
   }
 
-  costs = cost_lines(opened, balances.costs)
-  creditors = creditor_lines(opened, settled.totals, balances.creditors)
+  costs = tables.cost_lines(opened, balances.costs)
+  creditors = tables.creditor_lines(opened, settled.totals, balances.creditors)
   prove are_costs_of(estate, costs)
   if not estate.sent.is_empty() { catch_up.check_cut(cut, balances) }
   proof balances_add_up(balances.costs, opened.sent.costs)
   proof balances_add_up(balances.creditors, opened.sent.creditors)
   spec ahead = costs.sum(cost => cost.ahead.units) + creditors.sum(each => each.ahead.units)
   prove ahead + total(cut.odd_cents.costs) + total(cut.odd_cents.creditors) == cut.amount.units
-  assets = asset_lines(estate, cover)
+  assets = tables.asset_lines(estate, cover)
   proof priority_of_lines(cover, assets, claims)
 
   // So where nothing is cut, no creditor has odd cents.
@@ -415,8 +357,8 @@ pub fn distribute(estate: Estate) -> Distribution {
     assets,
     pledges: cover.pledges,
     costs,
-    secured: secured_line(cover.pledges, claims),
-    classes: class_lines(estate, claims),
+    secured: tables.secured_line(cover.pledges, claims),
+    classes: tables.class_lines(estate, claims),
     claims,
     handovers: settled.handovers,
     creditors,
@@ -454,23 +396,16 @@ spec fn are_costs_of(estate: Estate, costs: [CostLine]) -> Bool {
 
 // In cents, the general funds that are in no cost's share, dividend or surplus, and aren't kept
 // back.
-spec fn Distribution.cut(self) -> Int {
-  @assets.sum(asset => asset.to_general_funds.units)
-    - @costs.sum(cost => cost.balance().share())
-    - @claims.sum(line => line.dividend.paid.units + line.dividend.reserved.units)
-    - @kept_back.units
-    - @whole_surplus()
+spec fn cut_in(found: Distribution) -> Int {
+  found.assets.sum(asset => asset.to_general_funds.units)
+    - found.costs.sum(cost => cost.balance().share())
+    - found.claims.sum(line => line.dividend.paid.units + line.dividend.reserved.units)
+    - found.kept_back.units
+    - whole_surplus(found)
 }
 
-spec fn Distribution.whole_surplus(self) -> Int { @sent_to_company.units + @surplus.units }
-
-spec fn are_drawn_on(estate: Estate, assets: [AssetLine], pledges: [Pledge]) -> Bool {
-  opaque
-  assets.size == estate.assets.size and every at, line in assets {
-    line.to_secured.units == drawn_from(at, pledges)
-      and line.sale_costs.units + line.to_secured.units + line.to_general_funds.units
-        == estate.assets[at].proceeds.units
-  }
+spec fn whole_surplus(found: Distribution) -> Int {
+  found.sent_to_company.units + found.surplus.units
 }
 
 spec fn are_in_priority(pledges: [Pledge], assets: [AssetLine], claims: [ClaimLine]) -> Bool {
@@ -484,179 +419,4 @@ spec fn are_in_priority(pledges: [Pledge], assets: [AssetLine], claims: [ClaimLi
         }
       }
   }
-}
-
-// What's left of each claim after set-off, if every dispute fails.
-fn certain_amounts(if_upheld: [Amount], if_rejected: [Amount]) -> List<Amount> {
-  claim result.size == if_upheld.size and every at, owed in if_upheld { result[at] <= owed }
-  claim if if_rejected == if_upheld { result == if_upheld }
-
-  // The two set-offs may round an odd cent different ways.
-  List.filled_by(if_upheld.size, at => min(if_rejected[at], if_upheld[at]))
-}
-
-fn claim_lines(
-  estate: Estate,
-  opened: Books,
-  cover: Cover,
-  certain: [Amount],
-  dividends: [Amount],
-) -> List<ClaimLine> {
-  spec count = estate.claims.size
-  proved require opened.entries.size == count and cover.owed.size == count
-  proved require certain.size == count and dividends.size == count
-  proved require every at, owed in cover.owed {
-    certain[at] <= owed <= estate.claims[at].amount and dividends[at] <= cover.shortfalls[at]
-  }
-
-  claim result.size == count and every at, line in result {
-    line.id == estate.claims[at].id
-      and line.claimed == estate.claims[at].amount
-      and line.disputed == estate.claims[at].disputed
-      and line.creditor == opened.entries[at].creditor
-      and line.rank == opened.entries[at].rank
-      and line.set_off.units == line.claimed.units - cover.owed[at].units
-      and line.certain == certain[at]
-      and line.collateral.paid.units + line.collateral.reserved.units
-        == cover.owed[at].units - cover.shortfalls[at].units
-      and line.dividend.paid.units + line.dividend.reserved.units == dividends[at].units
-      and line.collateral.paid.units + line.dividend.paid.units <= line.certain.units
-  }
-
-  claim every line in result { line.splits_dividend() }
-  claim if certain == cover.owed { are_final(result) }
-
-  assurances = cover.assurances(certain)
-
-  // So the check on a Standing can't fail.
-  prove every at, owed in cover.owed {
-    assurances[at].assured.units + assurances[at].at_risk.units
-        <= owed.units - cover.shortfalls[at].units
-      and assurances[at].assured <= certain[at] <= owed
-  }
-
-  List.filled_by(estate.claims.size, at => {
-    standing = Standing {
-      owed: cover.owed[at],
-      certain: certain[at],
-      covered: cover.covered(at),
-      assured: assurances[at].assured,
-      at_risk: assurances[at].at_risk,
-    }
-
-    ClaimLine.new(estate.claims[at], opened.entries[at], standing, dividends[at])
-  })
-}
-
-fn securities(estate: Estate, opened: Books) -> List<Security> {
-  proved require opened.holders.size == estate.assets.size
-  claim result.size == estate.assets.size and every at, asset in estate.assets {
-    result[at].holders == opened.holders[at]
-      and result[at].fund.units == asset.proceeds.units - sale_costs_paid(asset).units
-  }
-
-  claim result.sum(security => security.fund.units)
-    == estate.assets.sum(asset => asset.proceeds.units)
-      - estate.assets.sum(asset => sale_costs_paid(asset).units)
-
-  List.filled_by(estate.assets.size, at => Security {
-    fund: estate.assets[at].proceeds - sale_costs_paid(estate.assets[at]),
-    holders: opened.holders[at],
-  })
-}
-
-fn sale_costs_paid(asset: Asset) -> Amount { min(asset.sale_costs, asset.proceeds) }
-
-fn asset_lines(estate: Estate, cover: Cover) -> List<AssetLine> {
-  proved require cover.funds.size == estate.assets.size and every at, asset in estate.assets {
-    cover.funds[at].units == asset.proceeds.units - sale_costs_paid(asset).units
-  }
-
-  claim are_drawn_on(estate, result, cover.pledges)
-  claim result.map(line => line.to_general_funds) == cover.spare
-  claim result.size == estate.assets.size and every at, asset in estate.assets {
-    result[at].sale_costs == min(asset.sale_costs, asset.proceeds)
-  }
-
-  claim result.sum(line => line.sale_costs.units)
-    == estate.assets.sum(asset => sale_costs_paid(asset).units)
-
-  List.filled_by(estate.assets.size, at => {
-    asset = estate.assets[at]
-    AssetLine {
-      name: asset.name,
-      proceeds: asset.proceeds,
-      sale_costs: sale_costs_paid(asset),
-      to_secured: asset.proceeds - sale_costs_paid(asset) - cover.spare[at],
-      to_general_funds: cover.spare[at],
-    }
-  })
-}
-
-fn cost_lines(opened: Books, balances: [Balance]) -> List<CostLine> {
-  proved require balances.size == opened.costs.size
-  claim result.size == balances.size and every at, line in result {
-    line.name == opened.costs[at].name and line.balance() == balances[at]
-  }
-
-  List.filled_by(balances.size, at => CostLine {
-    name: opened.costs[at].name,
-    amount: balances[at].owed,
-    paid: balances[at].paid,
-    reserved: balances[at].reserved,
-    sent: balances[at].sent,
-    ahead: balances[at].ahead,
-  })
-}
-
-fn creditor_lines(opened: Books, totals: [Totals], balances: [Balance]) -> List<CreditorLine> {
-  proved require totals.size == opened.creditors.size and balances.size == totals.size
-  proved require every at, each in totals {
-    balances[at].owed.units == each.claimed.units - each.set_off.units
-  }
-
-  claim result.map(line => line.name) == opened.creditors
-  claim result.size == totals.size and every at, line in result {
-    line.claimed == totals[at].claimed
-      and line.set_off == totals[at].set_off
-      and line.still_owes.units == opened.mutual[at].debt.units - line.set_off.units
-      and line.may_also_owe.units
-        == max(line.set_off.units - (line.claimed.units - totals[at].disputed.units), 0)
-      and line.balance() == balances[at]
-  }
-
-  List.filled_by(totals.size, at => CreditorLine {
-    name: opened.creditors[at],
-    claimed: totals[at].claimed,
-    set_off: totals[at].set_off,
-    paid: balances[at].paid,
-    reserved: balances[at].reserved,
-    still_owes: opened.mutual[at].debt - totals[at].set_off,
-    may_also_owe: totals[at].set_off_in_dispute(),
-    sent: balances[at].sent,
-    ahead: balances[at].ahead,
-  })
-}
-
-fn secured_line(pledges: [Pledge], claims: [ClaimLine]) -> ClassLine {
-  members = Set.of(pledges.map(pledge => pledge.holder)).map(at => claims[at])
-  owed = members.sum(line => line.claimed - line.set_off)
-  ClassLine.new("secured", owed, members.map(line => line.collateral))
-}
-
-fn class_lines(estate: Estate, claims: [ClaimLine]) -> List<ClassLine> {
-  List.filled_by(estate.ranking.size, rank => {
-    members = claims.filter(line => line.rank == rank)
-    owed = members.sum(line => line.unsecured())
-    ClassLine.new(estate.ranking[rank], owed, members.map(line => line.dividend))
-  })
-}
-
-fn ClassLine.new(name: Str, owed: Amount, allotments: [Allotment]) -> ClassLine {
-  paid = allotments.sum(allotment => allotment.paid)
-  reserved = allotments.sum(allotment => allotment.reserved)
-
-  // This rounds down, so that only a class that's met in full shows 100.
-  cents_on_the_dollar = CentsOnTheDollar(100).mul_div((paid + reserved).units, owed.units, :down)
-  ClassLine { name, owed, paid, reserved, cents_on_the_dollar }
 }

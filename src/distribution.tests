@@ -1,5 +1,8 @@
 import ./estate { Agreement, Asset, Claim, Cost, Debt }
 import ./helpers { behind, cash, owed_to, payments_in, reserves_in, sent_to }
+import ./output { CentsOnTheDollar }
+import ./reserves { Allotment }
+import ./subordination { Handover }
 
 fn Distribution.rates(self) -> List<CentsOnTheDollar?> {
   @classes.map(class => class.cents_on_the_dollar)

@@ -188,6 +188,9 @@ pub data Asset {
   secures: List<Name> = [],  // the ids of the claims secured on it, first pledge first
 }
 
+// An asset bears the costs of its own sale, as far as its proceeds go.
+pub fn sale_costs_paid(asset: Asset) -> Amount { min(asset.sale_costs, asset.proceeds) }
+
 // A cost of the liquidation, which comes out of the general funds ahead of every class.
 pub data Cost { name: Name, amount: Amount }
 

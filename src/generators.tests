@@ -1,10 +1,11 @@
 // Draws the random estates of rules.tests. They're small, so that their features overlap.
 import random { Rng }
-import ./distribution { Distribution, distribute }
+import ./distribution { distribute }
 import ./estate { Agreement, Asset, Claim, Cost, Debt, Declared, Estate, Name }
 import ./helpers { after_paying }
 import ./models { plain_class_of, seniors_of }
 import ./money { Amount, Money, Rate }
+import ./output { Distribution }
 
 pub const ranking: List<Name> = ["wages", "tax", "ordinary", "deferred"]
 

@@ -1,8 +1,9 @@
 // What several files of tests use to enter an estate, and to read its distribution.
 import json
-import ./distribution { Distribution, distribute }
+import ./distribution { distribute }
 import ./estate { Agreement, Asset, Claim, Declared, Estate, Name, Sent }
 import ./money { Amount, Rate }
+import ./output { Distribution }
 
 const bakery_json: [u8] = embed "../examples/bakery.json"
 

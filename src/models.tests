@@ -1,9 +1,10 @@
 // Slow, plain models for rules.tests to compare with. They work from an estate's own names. The
 // model of a cut calls `distribute`, but only with nothing sent, so that the code makes no cut.
 import graph
-import ./distribution { Distribution, distribute }
+import ./distribution { distribute }
 import ./estate { Claim, Estate, Name }
 import ./money { Amount, Money }
+import ./output { Distribution }
 
 // All whom a creditor stands behind, directly or through others.
 pub fn seniors_of(entered: Estate, name: Str) -> List<Text> {

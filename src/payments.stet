@@ -2,38 +2,8 @@
 import ./books { Books }
 import ./money { Amount, Money }
 import ./payees { Balance, PerPayee }
-import ./reserves { ClaimLine }
+import ./reserves { ClaimLine, are_final }
 import ./subordination { Account, Handover, Prospect, gained_by }
-
-pub data CreditorLine {
-  name: Text,
-  claimed: Amount,
-  set_off: Amount,
-  paid: Amount,        // what the liquidator sends now
-  reserved: Amount,    // what he holds for this creditor until the disputes are decided
-  still_owes: Amount,  // the rest of its debt to the company, which is yet to be collected
-
-  // A distribution that was saved without these opens.
-  may_also_owe: Amount = 0,  // how much more it owes if every dispute fails
-  sent: Amount = 0,          // what it has already had
-  ahead: Amount = 0,         // how much more that is than its share
-}
-
-pub fn CreditorLine.owed(self) -> Amount { @claimed - @set_off }
-
-// What the distribution gives this creditor in all, whether that was sent, is paid now or is
-// reserved.
-pub fn CreditorLine.whole_share(self) -> Amount { @balance().whole_share() }
-
-internal fn CreditorLine.balance(self) -> Balance {
-  Balance {
-    owed: max(Money(@claimed) - @set_off, 0),
-    sent: @sent,
-    paid: @paid,
-    reserved: @reserved,
-    ahead: @ahead,
-  }
-}
 
 pub data Settlement {
   balances: PerPayee<Balance>,
@@ -68,10 +38,6 @@ pub spec fn is_whole_alone(balance: Balance, at: Int, claims: [ClaimLine]) -> Bo
 // In cents, the share of the creditor at this position, less what was allotted to its own claims.
 pub spec fn gain_of(balance: Balance, at: Int, claims: [ClaimLine]) -> Int {
   balance.share() - sum_for(at, claims, line => line.allotted())
-}
-
-pub spec fn are_final(claims: [ClaimLine]) -> Bool {
-  every line in claims { line.is_final() }
 }
 
 pub fn settle(

@@ -1,7 +1,7 @@
 // Lays a distribution out for people to read.
 import unicode { Align }
-import ./distribution { ClassLine, Distribution }
 import ./money { Money, show }
+import ./output { ClassLine, Distribution }
 
 pub fn render(found: Distribution) -> Text {
   var report = "Distribution for {found.company}\n"

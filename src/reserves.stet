@@ -1,7 +1,9 @@
 // Decides how much of a claim's money can be paid now, and how much has to wait for a dispute.
-import ./books { Entry }
-import ./estate { Claim }
-import ./money { Amount, Money, fraction, is_fraction }
+import ./books { Books, Entry }
+import ./collateral { Cover }
+import ./estate { Claim, Estate }
+import ./money { Amount, Money, fraction, is_fraction, total }
+import ./set_off
 
 // Money that's set aside for a claim.
 pub data Allotment { paid: Amount, reserved: Amount }
@@ -9,7 +11,7 @@ pub data Allotment { paid: Amount, reserved: Amount }
 pub fn Allotment.total(self) -> Amount { @paid + @reserved }
 
 // Where a claim stands after set-off and collateral.
-pub data Standing {
+data Standing {
   owed: Amount,     // if every dispute is upheld
   covered: Amount,  // how much of that its collateral covers
   certain: Amount,  // what it's owed however the disputes end
@@ -31,12 +33,89 @@ pub data ClaimLine {
   dividend: Allotment,    // from the general funds
 }
 
-internal fn ClaimLine.new(
-  entered: Claim,
-  entry: Entry,
-  standing: Standing,
-  dividend: Amount,
-) -> ClaimLine {
+// Makes each claim's line. Only what would be due however the disputes end is paid now.
+pub fn claim_lines(
+  estate: Estate,
+  opened: Books,
+  cover: Cover,
+  dividends: [Amount],
+) -> List<ClaimLine> {
+  spec count = estate.claims.size
+  proved require opened.entries.size == count and cover.owed.size == count
+  proved require dividends.size == count
+  proved require identical(
+    cover.owed,
+    set_off.balances(estate.claims.map(each => each.amount), opened.mutual),
+  )
+  proved require every at, owed in cover.owed {
+    owed <= estate.claims[at].amount and dividends[at] <= cover.shortfalls[at]
+  }
+
+  claim result.size == count and every at, line in result {
+    line.id == estate.claims[at].id
+      and line.claimed == estate.claims[at].amount
+      and line.disputed == estate.claims[at].disputed
+      and line.creditor == opened.entries[at].creditor
+      and line.rank == opened.entries[at].rank
+      and line.set_off.units == line.claimed.units - cover.owed[at].units
+      and line.certain.units <= line.claimed.units - line.disputed.units
+      and line.certain <= cover.owed[at]
+      and line.collateral.paid.units + line.collateral.reserved.units
+        == cover.owed[at].units - cover.shortfalls[at].units
+      and line.dividend.paid.units + line.dividend.reserved.units == dividends[at].units
+      and line.collateral.paid.units + line.dividend.paid.units <= line.certain.units
+  }
+
+  claim every line in result { line.splits_dividend() }
+  claim result.sum(line => line.allotted())
+    == total(cover.owed) - total(cover.shortfalls) + total(dividends)
+  claim result.sum(line => line.dividend.paid.units + line.dividend.reserved.units)
+    == total(dividends)
+  claim if estate.is_undisputed() { are_final(result) }
+
+  certain = certain_amounts(estate, opened, cover.owed)
+  assurances = cover.assurances(certain)
+
+  // So the check on a Standing can't fail.
+  prove every at, owed in cover.owed {
+    assurances[at].assured.units + assurances[at].at_risk.units
+        <= owed.units - cover.shortfalls[at].units
+      and assurances[at].assured <= certain[at] <= owed
+  }
+
+  List.filled_by(estate.claims.size, at => {
+    standing = Standing {
+      owed: cover.owed[at],
+      certain: certain[at],
+      covered: cover.covered(at),
+      assured: assurances[at].assured,
+      at_risk: assurances[at].at_risk,
+    }
+
+    ClaimLine.new(estate.claims[at], opened.entries[at], standing, dividends[at])
+  })
+}
+
+// What's left of each claim after set-off, if every dispute fails.
+fn certain_amounts(estate: Estate, opened: Books, if_upheld: [Amount]) -> List<Amount> {
+  spec amounts = estate.claims.map(each => each.amount)
+  proved require identical(if_upheld, set_off.balances(amounts, opened.mutual))
+  claim result.size == if_upheld.size and every at, owed in if_upheld {
+    result[at] <= owed
+      and result[at].units <= estate.claims[at].amount.units - estate.claims[at].disputed.units
+  }
+
+  claim if estate.is_undisputed() { result == if_upheld }
+
+  undisputed = estate.claims.map(each => Amount(each.amount - each.disputed))
+  prove if estate.is_undisputed() { identical(undisputed, amounts) }
+  if_rejected = set_off.balances(undisputed, opened.mutual)
+
+  // The two set-offs may round an odd cent different ways.
+  List.filled_by(if_upheld.size, at => min(if_rejected[at], if_upheld[at]))
+}
+
+fn ClaimLine.new(entered: Claim, entry: Entry, standing: Standing, dividend: Amount) -> ClaimLine {
   require standing.owed <= entered.amount and dividend <= standing.owed - standing.covered
 
   proved require standing.owed <= entered.amount
@@ -97,6 +176,10 @@ pub spec fn ClaimLine.is_final(self) -> Bool {
   @certain.units == @claimed.units - @set_off.units
     and @collateral.reserved == 0
     and @dividend.reserved == 0
+}
+
+pub spec fn are_final(claims: [ClaimLine]) -> Bool {
+  every line in claims { line.is_final() }
 }
 
 // Whether it gets no more than it's owed, and no more now than is certain.

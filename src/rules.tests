@@ -1,7 +1,7 @@
 // Tries the rules of NOTES.md and README.md on random estates. Each rule is read from the estate's
 // own names, so these also cover the matching of names.
 import random
-import ./distribution { Distribution, distribute }
+import ./distribution { distribute }
 import ./estate { Agreement, Asset, Claim, Estate, Name }
 import ./generators {
   either_estate, either_later_estate, ranking, respelled, some_amount, some_declared_estate,
@@ -13,6 +13,7 @@ import ./models {
   slow_cut, without_marshalling,
 }
 import ./money { Amount, Money }
+import ./output { Distribution }
 
 // Each claim's share may be rounded the other way in the second distribution.
 const rounding_per_claim: Money = 0.01

@@ -5,8 +5,8 @@ import ./books { Books }
 import ./general_funds { GeneralFunds }
 import ./money { Amount, Money }
 import ./payees { Balance, PerPayee, gains, pro_rata, sum_of }
-import ./payments { Settlement, are_final }
-import ./reserves { ClaimLine }
+import ./payments { Settlement }
+import ./reserves { ClaimLine, are_final }
 
 // A run as it would be if nothing waited.
 pub data Run {
