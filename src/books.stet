@@ -70,9 +70,20 @@ pub type Books {
 
 // Whether an asset is pledged twice, or a secured creditor stands behind another.
 pub fn Books.has_rivals_for_collateral(self) -> Bool {
+  claim if result { @could_pass_collateral() }
+
   @holders.any(
     claims => claims.size > 1 or claims.any(at => @queue.is_junior(@entries[at].creditor))
   )
+}
+
+// What proofs know of that, kept apart so that one slip can't change both.
+pub spec fn Books.could_pass_collateral(self) -> Bool {
+  any claims in @holders {
+    claims.size > 1 or any at in claims {
+      @entries.get(at) is some(entry) and @queue.is_junior(entry.creditor)
+    }
+  }
 }
 
 pub spec fn are_distinct(names: [Text]) -> Bool {

@@ -8,15 +8,11 @@ import ./money { Amount, Money, total }
 import ./payees { Balance, Payee, PerPayee, sum_of }
 import ./payments { is_whole_alone }
 import ./reserves { ClaimLine }
-import ./subordination { Account }
+import ./subordination { Account, Queue }
 
 // Fails if anyone was sent too much, or if cutting all the general funds isn't enough.
 pub fn least_cut(opened: Books, cover: Cover, funds: GeneralFunds) -> Cut {
-  claim if succeeds {
-    result.odd_cents.costs.size == opened.costs.size
-      and result.odd_cents.creditors.size == opened.creditors.size
-  }
-
+  claim if succeeds { result.odd_cents.has_payees_of(opened.sent) }
   claim if succeeds { are_within_claims(opened, cover.owed) }
   claim if succeeds
       and total(opened.sent.costs) + total(opened.sent.creditors) + opened.sent_to_company.units
@@ -103,18 +99,21 @@ fn check_within_surplus(opened: Books, funds: GeneralFunds) {
   if excess > 0 { fail Problem.sent_too_much(:company, opened.company, excess) }
 }
 
-// What a junior is ahead by belongs to a senior who isn't whole, so outsiders mustn't bear it.
-pub fn check_juniors(opened: Books, claims: [ClaimLine], creditors: [Balance]) {
-  proved require creditors.size == opened.creditors.size
-  claim if succeeds {
-    every junior, each in creditors {
-      every senior, other in creditors {
-        if opened.queue.is_behind(junior, senior) and each.ahead > 0 {
-          is_whole_alone(other, senior, claims)
-        }
+// Whether a junior is ahead only where each of its seniors is whole without it.
+pub spec fn has_no_junior_ahead(creditors: [Balance], queue: Queue, claims: [ClaimLine]) -> Bool {
+  every junior, each in creditors {
+    every senior, other in creditors {
+      if queue.is_behind(junior, senior) and each.ahead > 0 {
+        is_whole_alone(other, senior, claims)
       }
     }
   }
+}
+
+// What a junior is ahead by belongs to a senior who isn't whole, so outsiders mustn't bear it.
+pub fn check_juniors(opened: Books, claims: [ClaimLine], creditors: [Balance]) {
+  proved require creditors.size == opened.creditors.size
+  claim if succeeds { has_no_junior_ahead(creditors, opened.queue, claims) }
 
   if creditors.all(each => each.ahead == 0) { return }
 

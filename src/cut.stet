@@ -29,10 +29,7 @@ pub fn least(
   search: Search,
   shares_after: fn(Amount) -> PerPayee<Amount>,
 ) -> Cut {
-  claim if succeeds {
-    result.odd_cents.costs.size == search.sent.costs.size
-      and result.odd_cents.creditors.size == search.sent.creditors.size
-  }
+  claim if succeeds { result.odd_cents.has_payees_of(search.sent) }
 
   uncut = shares_after(0)
   in_hand = Money(sum_of(uncut)) + withheld - sum_of(search.sent)
@@ -111,6 +108,9 @@ fn Search.could_be_enough_between(self, low: Trial, high: Trial, before_cut: Amo
 
 // Raises the shares toward ones that there isn't the money for, until none is left.
 fn Search.topped_up(self, enough: Trial, too_small: Trial) -> PerPayee<Amount> {
+  require enough.shares.has_payees_of(@sent)
+  claim result.has_payees_of(@sent)
+
   var shares = copy enough.shares, left = enough.left
   for payee in @order {
     edit share = shares.of(payee)

@@ -112,6 +112,22 @@ proof fn agreements_by_name(estate: Estate, opened: Books) {
   }
 }
 
+// What's proved of the creditors' balances before any wait is true of their lines.
+proof fn juniors_of_lines(found: Distribution, estate: Estate, opened: Books, before: [Balance]) {
+  require is_queue_of(estate, opened.creditors, opened.queue)
+  require before.size == opened.creditors.size and found.creditors.size == before.size
+  require every at, each in found.creditors {
+    each.name == opened.creditors[at]
+      and each.balance().is_after_wait(before[at])
+      and before[at].is_balanced()
+  }
+
+  require serve_seniors_first(before, opened.queue)
+    and catch_up.has_no_junior_ahead(before, opened.queue, found.claims)
+  claim juniors_come_after_seniors(found, estate)
+  claim no_junior_is_ahead_of_a_short_senior(found, estate)
+}
+
 // The books have rivals for collateral only where the estate does.
 proof fn rivals_by_name(estate: Estate, opened: Books) {
   require opened.holders.size == estate.assets.size
@@ -125,7 +141,7 @@ proof fn rivals_by_name(estate: Estate, opened: Books) {
     if opened.queue.is_junior(at) { estate.is_junior(name) }
   }
 
-  claim if opened.has_rivals_for_collateral() { estate.has_rivals_for_collateral() }
+  claim if opened.could_pass_collateral() { estate.has_rivals_for_collateral() }
 }
 
 // What's proved of a Cover's priorities is true of the lines that are made from it.
@@ -153,16 +169,94 @@ proof fn sent_within_claims(opened: Books, owed: [Amount], claims: [ClaimLine]) 
   }
 }
 
-// What was sent and all the new money come to the shares and all that's ahead.
-proof fn balances_add_up(balances: [Balance], sent: [Amount]) {
+// A wait changes no share. What was sent and all the new money still come to the shares and all
+// that's ahead.
+proof fn wait_keeps_shares(balances: [Balance], before: [Balance], sent: [Amount]) {
   spec ahead = balances.sum(each => each.ahead.units)
 
-  require balances.size == sent.size
-    and every at, each in balances { each.sent == sent[at] and each.is_balanced() }
+  require are_after_wait(balances, before)
+  require before.size == sent.size
+    and every at, each in before { each.sent == sent[at] and each.is_balanced() }
 
+  claim balances.size == before.size and every at, each in balances {
+    each.owed == before[at].owed
+      and each.sent == before[at].sent
+      and each.ahead == before[at].ahead
+      and each.paid <= before[at].paid
+      and each.share() == before[at].share()
+      and each.is_balanced()
+  }
+
+  claim balances.sum(each => each.share()) == before.sum(each => each.share())
   claim 0 <= ahead <= total(sent)
   claim total(sent) + balances.sum(each => each.paid.units + each.reserved.units)
     == balances.sum(each => each.share()) + ahead
+}
+
+// The tables leave out just what's ahead and the creditors' odd cents. So where they leave out
+// nothing, no creditor has odd cents.
+proof fn cut_of_lines(
+  found: Distribution,
+  cut: Cut,
+  funds: GeneralFunds,
+  after_cut: Amount,
+  shares: Shares,
+  balances: PerPayee<Balance>,
+) {
+  spec ahead =
+    balances.costs.sum(each => each.ahead.units) + balances.creditors.sum(each => each.ahead.units)
+
+  require found.assets.sum(asset => asset.to_general_funds.units) == funds.before_cut.units
+  require funds.before_cut.units == cut.amount.units + found.kept_back.units + after_cut.units
+  require after_cut.units == total(shares.to_costs) + total(shares.dividends) + whole_surplus(found)
+  require found.costs.sum(cost => cost.balance().share())
+    == total(shares.to_costs) + total(cut.odd_cents.costs)
+  require found.claims.sum(line => line.dividend.paid.units + line.dividend.reserved.units)
+    == total(shares.dividends)
+  require cut.amount.units == ahead + total(cut.odd_cents.costs) + total(cut.odd_cents.creditors)
+
+  claim cut_in(found) == ahead + total(cut.odd_cents.creditors)
+  claim every cents in cut.odd_cents.creditors { cents.units <= cut_in(found) }
+}
+
+// What's proved of the shares of the general funds is true of the lines that show them.
+proof fn order_of_lines(
+  found: Distribution,
+  estate: Estate,
+  limit: Limit?,
+  funds: GeneralFunds,
+  after_cut: Amount,
+  shares: Shares,
+) {
+  spec fund = max(after_cut.units - total(funds.costs), 0)
+  spec most = funds.before_cut.units - funds.withheld.units
+
+  require is_limit_of(estate, limit) and estate.has_distinct_names()
+  require funds.withholds_for(limit) and funds.is_shared_as(after_cut, shares)
+  require after_cut.units <= most
+  require found.kept_back == 0 or (funds.withheld > 0 and after_cut.units == most)
+  require found.declared == estate.declared and whole_surplus(found) == shares.surplus.units
+  require found.costs.size == funds.costs.size and every at, cost in found.costs {
+    cost.amount == funds.costs[at]
+      and shares.to_costs[at].units <= cost.balance().share() <= cost.amount.units
+  }
+
+  require found.claims.size == funds.demands.size and every at, line in found.claims {
+    line.rank == funds.demands[at].rank
+      and line.shortfall() == funds.demands[at].amount.units
+      and line.dividend.paid.units + line.dividend.reserved.units == shares.dividends[at].units
+  }
+
+  claim costs_come_first(found)
+  claim classes_are_paid_in_order(found)
+  claim each_class_has_one_rate(found)
+  claim keeps_back_only_if_declared(found, estate)
+  claim keeps_nothing_from_costs(found)
+  claim keeps_to_declared_rate(found, estate)
+
+  if limit is some(its) {
+    within_limit(its, fund, found.kept_back, funds.demands, shares.dividends, found.claims)
+  }
 }
 
 // Where the classes share no more than a limit allows, its class keeps to its rate.

@@ -3,7 +3,7 @@
 import ./books { Books }
 import ./collateral { Cover }
 import ./money { Amount, Money, pro_rata, total }
-import ./waterfall { Demand }
+import ./waterfall { Demand, Limit, are_at_one_rate, are_in_rank_order, are_shares_of }
 
 pub data GeneralFunds {
   before_cut: Amount,     // all of them
@@ -27,11 +27,7 @@ pub fn GeneralFunds.new(opened: Books, cover: Cover) -> GeneralFunds {
     demand.rank == opened.entries[at].rank and demand.amount == cover.shortfalls[at]
   }
 
-  claim result.withheld.units == match opened.limit {
-    some(limit) =>
-      max(result.before_cut.units - total(result.costs) - limit.most_for(result.demands), 0)
-    none => 0
-  }
+  claim result.withholds_for(opened.limit)
 
   before_cut: Amount = cover.spare.sum(spare => spare)
   costs = opened.costs.map(cost => cost.amount)
@@ -48,6 +44,14 @@ pub fn GeneralFunds.new(opened: Books, cover: Cover) -> GeneralFunds {
   GeneralFunds { before_cut, withheld, costs, demands, rank_count: opened.rank_count }
 }
 
+// Whether what's withheld is all that the costs and a limit on the classes leave.
+pub spec fn GeneralFunds.withholds_for(self, limit: Limit?) -> Bool {
+  @withheld.units == match limit {
+    some(its) => max(@before_cut.units - total(@costs) - its.most_for(@demands), 0)
+    none => 0
+  }
+}
+
 // What's shared out after a cut, which falls first on what's withheld.
 pub fn GeneralFunds.after_cut(self, cut: Amount) -> Amount { @before_cut - max(cut, @withheld) }
 
@@ -57,10 +61,24 @@ pub fn GeneralFunds.kept_back(self, cut: Amount) -> Amount { max(Money(@withheld
 pub fn GeneralFunds.share_out(self, after_cut: Amount) -> Shares {
   // The costs take no more than there is, and the classes get just the rest.
   claim total(result.to_costs) + total(result.dividends) + result.surplus.units == after_cut.units
+  claim @is_shared_as(after_cut, result)
 
   to_costs = pro_rata(after_cut, @costs)
   to_classes = waterfall.pay_by_rank(left_for_classes(after_cut, @costs), @demands, @rank_count)
   Shares { to_costs, dividends: to_classes.shares, surplus: to_classes.left }
+}
+
+// Whether the costs come first, and then each class in turn, at one rate.
+pub spec fn GeneralFunds.is_shared_as(self, after_cut: Amount, shares: Shares) -> Bool {
+  rest = max(after_cut.units - total(@costs), 0)
+  shares.to_costs.size == @costs.size
+    and (after_cut.units < total(@costs)
+      or every at, cost in @costs { shares.to_costs[at] == cost })
+    and are_shares_of(rest, @demands, shares.dividends)
+    and are_in_rank_order(@demands, shares.dividends, shares.surplus)
+    and are_at_one_rate(@demands, shares.dividends)
+    and (rest > 0 or every dividend in shares.dividends { dividend == 0 })
+    and shares.surplus.units == max(rest - @demands.sum(demand => demand.amount.units), 0)
 }
 
 // What `share_out` would leave for the company, if nothing were cut.

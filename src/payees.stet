@@ -17,8 +17,14 @@ pub fn PerPayee.map<T, U>(self, f: fn(T) -> U) -> PerPayee<U> {
   PerPayee { costs: @costs.map(f), creditors: @creditors.map(f) }
 }
 
+pub fn PerPayee.has_payees_of<T, U>(self, other: PerPayee<U>) -> Bool {
+  @costs.size == other.costs.size and @creditors.size == other.creditors.size
+}
+
 // Combines each payee's figure with its figure in `other`.
 pub fn PerPayee.zip<T, U, V>(self, other: PerPayee<U>, f: fn(T, U) -> V) -> PerPayee<V> {
+  require @has_payees_of(other)
+
   PerPayee {
     costs: List.filled_by(@costs.size, at => f(@costs[at], other.costs[at])),
     creditors: List.filled_by(@creditors.size, at => f(@creditors[at], other.creditors[at])),

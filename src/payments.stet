@@ -3,7 +3,7 @@ import ./books { Books }
 import ./money { Amount, Money }
 import ./payees { Balance, PerPayee }
 import ./reserves { ClaimLine, are_final }
-import ./subordination { Account, Handover, Prospect, gained_by }
+import ./subordination { Account, Handover, Prospect, Queue, gained_by }
 
 pub data Settlement {
   balances: PerPayee<Balance>,
@@ -40,6 +40,16 @@ pub spec fn gain_of(balance: Balance, at: Int, claims: [ClaimLine]) -> Int {
   balance.share() - sum_for(at, claims, line => line.allotted())
 }
 
+// Whether one who stands behind another, directly or through others, gets nothing while that one is
+// short.
+pub spec fn serve_seniors_first(creditors: [Balance], queue: Queue) -> Bool {
+  every junior, each in creditors {
+    every senior, other in creditors {
+      if queue.is_behind(junior, senior) and other.is_short() { each.share() == 0 }
+    }
+  }
+}
+
 pub fn settle(
   opened: Books,
   to_costs: [Amount],
@@ -47,8 +57,8 @@ pub fn settle(
   odd_cents: PerPayee<Amount>,
 ) -> Settlement {
   proved require every line in claims { line.is_within_claim() }
-  proved require to_costs.size == opened.costs.size and odd_cents.costs.size == opened.costs.size
-  proved require odd_cents.creditors.size == opened.creditors.size
+  proved require odd_cents.has_payees_of(opened.sent)
+  require to_costs.size == opened.costs.size
   claim are_cost_balances(result.balances.costs, opened, to_costs, odd_cents.costs)
   claim result.balances.costs.sum(each => each.share())
     == money.total(to_costs) + money.total(odd_cents.costs)
@@ -97,13 +107,7 @@ pub fn settle(
 
   claim every each in result.handovers { opened.queue.is_behind(each.junior, each.senior) }
 
-  // One who stands behind another, directly or through others, gets nothing while that one is
-  // short.
-  claim every junior, each in result.balances.creditors {
-    every senior, other in result.balances.creditors {
-      if opened.queue.is_behind(junior, senior) and other.is_short() { each.share() == 0 }
-    }
-  }
+  claim serve_seniors_first(result.balances.creditors, opened.queue)
 
   claim if are_final(claims) {
     every each in result.balances.creditors { each.reserved == 0 }

@@ -3,7 +3,6 @@ import ./books { Books, Entry }
 import ./collateral { Cover }
 import ./estate { Claim, Estate }
 import ./money { Amount, Money, fraction, is_fraction, total }
-import ./set_off
 
 // Money that's set aside for a claim.
 pub data Allotment { paid: Amount, reserved: Amount }
@@ -38,17 +37,14 @@ pub fn claim_lines(
   estate: Estate,
   opened: Books,
   cover: Cover,
+  certain: [Amount],
   dividends: [Amount],
 ) -> List<ClaimLine> {
   spec count = estate.claims.size
   proved require opened.entries.size == count and cover.owed.size == count
-  proved require dividends.size == count
-  proved require identical(
-    cover.owed,
-    set_off.balances(estate.claims.map(each => each.amount), opened.mutual),
-  )
+  proved require certain.size == count and dividends.size == count
   proved require every at, owed in cover.owed {
-    owed <= estate.claims[at].amount and dividends[at] <= cover.shortfalls[at]
+    certain[at] <= owed <= estate.claims[at].amount and dividends[at] <= cover.shortfalls[at]
   }
 
   claim result.size == count and every at, line in result {
@@ -58,8 +54,7 @@ pub fn claim_lines(
       and line.creditor == opened.entries[at].creditor
       and line.rank == opened.entries[at].rank
       and line.set_off.units == line.claimed.units - cover.owed[at].units
-      and line.certain.units <= line.claimed.units - line.disputed.units
-      and line.certain <= cover.owed[at]
+      and line.certain == certain[at]
       and line.collateral.paid.units + line.collateral.reserved.units
         == cover.owed[at].units - cover.shortfalls[at].units
       and line.dividend.paid.units + line.dividend.reserved.units == dividends[at].units
@@ -71,9 +66,8 @@ pub fn claim_lines(
     == total(cover.owed) - total(cover.shortfalls) + total(dividends)
   claim result.sum(line => line.dividend.paid.units + line.dividend.reserved.units)
     == total(dividends)
-  claim if estate.is_undisputed() { are_final(result) }
+  claim if certain == cover.owed { are_final(result) }
 
-  certain = certain_amounts(estate, opened, cover.owed)
   assurances = cover.assurances(certain)
 
   // So the check on a Standing can't fail.
@@ -94,25 +88,6 @@ pub fn claim_lines(
 
     ClaimLine.new(estate.claims[at], opened.entries[at], standing, dividends[at])
   })
-}
-
-// What's left of each claim after set-off, if every dispute fails.
-fn certain_amounts(estate: Estate, opened: Books, if_upheld: [Amount]) -> List<Amount> {
-  spec amounts = estate.claims.map(each => each.amount)
-  proved require identical(if_upheld, set_off.balances(amounts, opened.mutual))
-  claim result.size == if_upheld.size and every at, owed in if_upheld {
-    result[at] <= owed
-      and result[at].units <= estate.claims[at].amount.units - estate.claims[at].disputed.units
-  }
-
-  claim if estate.is_undisputed() { result == if_upheld }
-
-  undisputed = estate.claims.map(each => Amount(each.amount - each.disputed))
-  prove if estate.is_undisputed() { identical(undisputed, amounts) }
-  if_rejected = set_off.balances(undisputed, opened.mutual)
-
-  // The two set-offs may round an odd cent different ways.
-  List.filled_by(if_upheld.size, at => min(if_rejected[at], if_upheld[at]))
 }
 
 fn ClaimLine.new(entered: Claim, entry: Entry, standing: Standing, dividend: Amount) -> ClaimLine {

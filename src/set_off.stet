@@ -1,4 +1,5 @@
 // Offsets what a creditor owes the company against what the company owes that creditor.
+import ./estate { Claim }
 import ./money { Amount, is_share, pro_rata, total }
 
 // One creditor's debt to the company, and the positions of its claims.
@@ -38,9 +39,38 @@ pub spec fn are_separate(accounts: [Mutual]) -> Bool {
   }
 }
 
+// What's left of each claim after set-off, if every dispute is upheld, and however they end.
+pub data Owed { if_upheld: List<Amount>, certain: List<Amount> }
+
+pub fn owed_on(claims: [Claim], accounts: [Mutual]) -> Owed {
+  proved require are_separate(accounts)
+  claim result.if_upheld.size == claims.size
+    and result.certain.size == claims.size
+    and every at, each in claims {
+      result.certain[at] <= result.if_upheld[at] <= each.amount
+        and result.certain[at].units <= each.amount.units - each.disputed.units
+    }
+
+  claim every account in accounts {
+    account.leaves(claims.map(each => each.amount), result.if_upheld)
+  }
+
+  claim if every each in claims { each.disputed == 0 } { result.certain == result.if_upheld }
+
+  amounts = claims.map(each => each.amount)
+  undisputed = claims.map(each => Amount(each.amount - each.disputed))
+  prove if every each in claims { each.disputed == 0 } { identical(undisputed, amounts) }
+  if_upheld = balances(amounts, accounts)
+  if_rejected = balances(undisputed, accounts)
+
+  // The two set-offs may round an odd cent different ways.
+  certain: List<Amount> = List.filled_by(claims.size, at => min(if_rejected[at], if_upheld[at]))
+  Owed { if_upheld, certain }
+}
+
 // Returns what's left of each claim. A debt is spread over its creditor's claims in
 // proportion, so that neither side chooses to cancel the claim that suits it.
-pub fn balances(amounts: [Amount], accounts: [Mutual]) -> List<Amount> {
+fn balances(amounts: [Amount], accounts: [Mutual]) -> List<Amount> {
   proved require are_separate(accounts)
   claim result.size == amounts.size and every i in 0..amounts.size { result[i] <= amounts[i] }
   claim every account in accounts { account.leaves(amounts, result) }

@@ -2,7 +2,7 @@
 import ./books { Books }
 import ./collateral { Cover, Pledge, drawn_from }
 import ./estate { Estate, sale_costs_paid }
-import ./money { Amount }
+import ./money { Amount, total }
 import ./output { AssetLine, CentsOnTheDollar, ClassLine, CostLine, CreditorLine }
 import ./payees { Balance }
 import ./payments { Totals }
@@ -15,6 +15,7 @@ pub fn asset_lines(estate: Estate, cover: Cover) -> List<AssetLine> {
 
   claim are_drawn_on(estate, result, cover.pledges)
   claim result.map(line => line.to_general_funds) == cover.spare
+  claim result.sum(line => line.to_general_funds.units) == total(cover.spare)
   claim result.size == estate.assets.size and every at, asset in estate.assets {
     result[at].sale_costs == min(asset.sale_costs, asset.proceeds)
   }
@@ -34,6 +35,8 @@ pub fn asset_lines(estate: Estate, cover: Cover) -> List<AssetLine> {
   })
 }
 
+// Whether each asset's pledges draw on what's left after the costs of its sale, and the rest goes
+// to the general funds.
 pub spec fn are_drawn_on(estate: Estate, assets: [AssetLine], pledges: [Pledge]) -> Bool {
   opaque
   assets.size == estate.assets.size and every at, line in assets {
@@ -45,9 +48,15 @@ pub spec fn are_drawn_on(estate: Estate, assets: [AssetLine], pledges: [Pledge])
 
 pub fn cost_lines(opened: Books, balances: [Balance]) -> List<CostLine> {
   proved require balances.size == opened.costs.size
+    and every at, cost in opened.costs { balances[at].owed == cost.amount }
+  claim result.sum(line => line.amount.units) == opened.costs.sum(cost => cost.amount.units)
   claim result.size == balances.size and every at, line in result {
     line.name == opened.costs[at].name and line.balance() == balances[at]
   }
+
+  claim result.sum(line => line.balance().share()) == balances.sum(each => each.share())
+  claim result.sum(line => line.paid.units + line.reserved.units)
+    == balances.sum(each => each.paid.units + each.reserved.units)
 
   List.filled_by(balances.size, at => CostLine {
     name: opened.costs[at].name,
@@ -74,6 +83,10 @@ pub fn creditor_lines(opened: Books, totals: [Totals], balances: [Balance]) -> L
         == max(line.set_off.units - (line.claimed.units - totals[at].disputed.units), 0)
       and line.balance() == balances[at]
   }
+
+  claim result.sum(line => line.balance().share()) == balances.sum(each => each.share())
+  claim result.sum(line => line.paid.units + line.reserved.units)
+    == balances.sum(each => each.paid.units + each.reserved.units)
 
   List.filled_by(totals.size, at => CreditorLine {
     name: opened.creditors[at],

@@ -22,8 +22,8 @@ pub fn for_collateral(opened: Books, run: Run) -> PerPayee<Balance> {
   claim are_after_wait(result.costs, run.settled.balances.costs)
   claim are_after_wait(result.creditors, run.settled.balances.creditors)
   claim if are_final(run.claims)
-      or not opened.has_rivals_for_collateral()
-      or not run.is_overdrawn() {
+      or not opened.could_pass_collateral()
+      or run.sent_only_what_is_payable() {
     result == run.settled.balances
   }
 
@@ -65,12 +65,18 @@ fn waits(opened: Books, run: Run) -> PerPayee<Amount> {
 }
 
 // Whether any creditor was sent more than is payable to it. If not, it's as safe as a first run.
-pub fn Run.is_overdrawn(self) -> Bool {
+fn Run.is_overdrawn(self) -> Bool {
+  claim if result { not @sent_only_what_is_payable() }
+
   for at, each in @settled.balances.creditors {
     if each.sent > @settled.payable[at] { return true }
   }
 
   false
+}
+
+pub spec fn Run.sent_only_what_is_payable(self) -> Bool {
+  every at, each in @settled.balances.creditors { each.sent <= (@settled.payable.get(at) else 0) }
 }
 
 // Lists the creditors between whom collateral can pass, by sharing an asset or by an agreement. One

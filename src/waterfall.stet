@@ -28,6 +28,32 @@ pub spec fn are_shares_of(fund: Int, demands: [Demand], shares: [Amount]) -> Boo
   }
 }
 
+// Whether nothing goes to a lower rank, and nothing is left over, while a demand is short.
+pub spec fn are_in_rank_order(demands: [Demand], shares: [Amount], left: Amount) -> Bool {
+  shares.size == demands.size and every i in 0..demands.size {
+    if shares[i] < demands[i].amount {
+      left == 0 and every j in 0..demands.size {
+        if demands[j].rank > demands[i].rank { shares[j] == 0 }
+      }
+    }
+  }
+}
+
+pub spec fn are_at_one_rate(demands: [Demand], shares: [Amount]) -> Bool {
+  shares.size == demands.size and every i in 0..demands.size {
+    every j in 0..demands.size {
+      if demands[i].rank == demands[j].rank {
+        at_one_rate(
+          shares[i].units,
+          demands[i].amount.units,
+          shares[j].units,
+          demands[j].amount.units,
+        )
+      }
+    }
+  }
+}
+
 pub fn pay_by_rank(fund: Amount, demands: [Demand], rank_count: Size) -> Dividends {
   require demands.all(demand => demand.rank < rank_count)
   claim result.shares.size == demands.size
@@ -35,28 +61,8 @@ pub fn pay_by_rank(fund: Amount, demands: [Demand], rank_count: Size) -> Dividen
   claim every i in 0..demands.size { result.shares[i] <= demands[i].amount }
   claim are_shares_of(fund.units, demands, result.shares)
   claim result.left.units == max(fund.units - demands.sum(demand => demand.amount.units), 0)
-
-  // While a demand is short, nothing goes to a lower rank and nothing is left over.
-  claim every i in 0..demands.size {
-    if result.shares[i] < demands[i].amount {
-      result.left == 0 and every j in 0..demands.size {
-        if demands[j].rank > demands[i].rank { result.shares[j] == 0 }
-      }
-    }
-  }
-
-  claim every i in 0..demands.size {
-    every j in 0..demands.size {
-      if demands[i].rank == demands[j].rank {
-        at_one_rate(
-          result.shares[i].units,
-          demands[i].amount.units,
-          result.shares[j].units,
-          demands[j].amount.units,
-        )
-      }
-    }
-  }
+  claim are_in_rank_order(demands, result.shares, result.left)
+  claim are_at_one_rate(demands, result.shares)
 
   var shares = List.filled(demands.size, Amount(0)), left = fund
   for rank in 0..rank_count {
