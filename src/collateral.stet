@@ -110,7 +110,7 @@ spec fn Cover.follows(self, before: Cover) -> Bool {
   @funds == before.funds
     and @owed == before.owed
     and @on_asset == before.on_asset
-    and are_alike(@pledges, before.pledges)
+    and are_same_pledges(@pledges, before.pledges)
     and every at in 0..@owed.size { @shortfalls[at] <= before.shortfalls[at] }
 }
 
@@ -119,7 +119,7 @@ spec fn Cover.has_only_drawn(self, before: Cover) -> Bool {
   @follows(before) and every at in 0..@spare.size { @spare[at] <= before.spare[at] }
 }
 
-spec fn are_alike(a: [Pledge], b: [Pledge]) -> Bool {
+spec fn are_same_pledges(a: [Pledge], b: [Pledge]) -> Bool {
   a.size == b.size
     and every at in 0..a.size { a[at].asset == b[at].asset and a[at].holder == b[at].holder }
 }
@@ -149,7 +149,7 @@ pub fn cover(securities: [Security], owed: [Amount]) -> Cover {
 }
 
 proof fn same_holders(asset: Int, a: [Pledge], b: [Pledge]) {
-  require are_alike(a, b)
+  require are_same_pledges(a, b)
   claim holders_on(asset, a) == holders_on(asset, b)
 
   if a.size > 0 { same_holders(asset, a[..a.size - 1], b[..b.size - 1]) }

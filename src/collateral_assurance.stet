@@ -83,9 +83,9 @@ fn Cover.chains_of_short_claims(self) -> List<List<Size>> {
   in_order = Set.of(@pledges.map(pledge => pledge.holder)).keys()
   short = in_order.filter(holder => @shortfalls[holder] > 0)
   var chains = List<List<Size>>()
-  for _, alike in short.group_by(holder => @assets_of(holder)) {
-    for nth, holder in alike {
-      if nth == 0 or not @is_always_behind(holder, alike[nth - 1]) { chains.push([]) }
+  for _, on_same_assets in short.group_by(holder => @assets_of(holder)) {
+    for nth, holder in on_same_assets {
+      if nth == 0 or not @is_always_behind(holder, on_same_assets[nth - 1]) { chains.push([]) }
       chains[chains.size - 1].push(holder)
     }
   }

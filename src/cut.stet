@@ -101,8 +101,14 @@ fn Search.could_be_enough_between(self, low: Trial, high: Trial, before_cut: Amo
   is_more_due = gains(gains(@sent, low.shares), due).any(gain => gain > 0)
   if not is_wide and not is_more_due { return false }
 
+  // Rounding the dividends alone can raise each by a cent, which comes to about half of `rounding`.
+  // A rise within that is taken for odd cents, so that those don't use up the guesses. A larger one
+  // is worth following if it explains what's lacking, give or take all that rounding can move.
   risen = sum_of(gains(low.shares, high.shares))
   if risen > Money(@rounding).div(2, :down) and lacking - risen <= @rounding { return true }
+
+  // A junior's share may also dip inside a wide gap, which neither end shows. A dip frees no more
+  // than the juniors are still due, and it's taken to be no deeper than the gap is wide.
   is_wide and lacking <= min(gap, @juniors.sum(junior => due.of(junior)))
 }
 

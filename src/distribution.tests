@@ -316,6 +316,22 @@ test "a junior isn't paid what it would owe if its own dispute failed and its se
   expect 0 < now.paid <= distribute(entered).creditors[2].paid
 }
 
+// Each recovers 80, so Bank needs 20. The van is there so that Owner and Aunt aren't alike.
+test "juniors in a pool aren't each held to the whole of their senior's need" {
+  var entered = Estate {
+    company: "Co",
+    assets: [cash(320), Asset { name: "van", proceeds: 0, secures: ["Owner"] }],
+    claims: ["Bank", "Owner", "Aunt", "Acme"].map(name => owed_to(name, 100)),
+    agreements: [behind("Owner", "Bank"), behind("Aunt", "Bank")],
+  }
+
+  entered.claims[3].disputed = 100
+  expect payments_in(distribute(entered)) == [100, 70, 70, 0]
+
+  entered.claims[1].disputed = 50
+  expect payments_in(distribute(entered)) == [100, 33.33, 66.66, 0]
+}
+
 test "an outsider's dispute doesn't hold up a junior's money for its two seniors" {
   found = distribute(Estate {
     company: "Co",

@@ -37,6 +37,16 @@ spec fn is_below(depth: Int, seniors: [Int], depths: [Int]) -> Bool {
 
 pub spec fn Queue.creditor_count(self) -> Int { @ahead.size }
 
+// Whether it stands behind anyone.
+pub fn Queue.is_junior(self, creditor: Size) -> Bool {
+  @ahead.get(creditor) is some(seniors) and not seniors.is_empty()
+}
+
+// Whether anyone stands behind it.
+pub fn Queue.is_senior(self, creditor: Size) -> Bool {
+  @behind.get(creditor) is some(juniors) and not juniors.is_empty()
+}
+
 // Whether one creditor agreed to stand behind the other.
 pub spec fn Queue.has_agreement(self, junior: Int, senior: Int) -> Bool {
   0 <= junior < @ahead.size and @ahead[junior].has(senior)

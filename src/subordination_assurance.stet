@@ -1,4 +1,20 @@
 // How much a creditor is sure of under the agreements, while some claims are still in dispute.
+//
+// There are too many outcomes to try, so four cautious bounds stand in for them. Each is safe by
+// itself, and gives 0 where it doesn't apply. A creditor is paid the highest.
+//
+// 1. `least_with_shares` applies to everyone. It counts a creditor's own money and its share of
+//    each junior's, less all that its own seniors need. That's the least that rule 9 in NOTES.md
+//    promises, and the only bound for one outside a pool who stands behind nobody.
+// 2. `least_in_pools` applies where every junior in a group stands behind every senior, and nobody
+//    is both. The first bound has each junior meet its seniors' whole need alone, but here the
+//    juniors are known to share that, and an outsider's dispute holds nothing up.
+// 3. `least_outside_pools` applies to the juniors in any other group. The first bound follows each
+//    junior's money separately, so it can take one senior's need off several times. This one adds
+//    the money up first, which helps a creditor in the middle of a chain.
+// 4. `least_if_alike` applies to creditors who are alike. The other three count them as each
+//    other's rivals, so splitting a loan between two lenders would make its money wait. This one
+//    works those three out for them as one creditor, and gives each its part.
 part of subordination
 
 // A creditor before any handover. Each figure holds however the disputes end.
@@ -27,106 +43,42 @@ pub fn Queue.safe_to_pay(self, prospects: [Prospect]) -> List<Amount> {
     return prospects.map(prospect => prospect.certain)
   }
 
-  apart = @safe_apart(prospects)
-  together = @safe_together(prospects)
-  List.filled_by(apart.size, at => max(apart[at], together[at]))
+  higher(@least_as_rivals(prospects), @least_if_alike(prospects))
 }
 
-// Creditors who are alike fare alike in every round, however the disputes end. So each is sure of
-// its part of what they would be as one creditor. Anyone else gets 0 here.
-fn Queue.safe_together(self, prospects: [Prospect]) -> List<Amount> {
-  proved require prospects.size == @creditor_count()
-  claim result.size == prospects.size
-  claim every i in 0..prospects.size { result[i] <= prospects[i].certain }
-
-  var parts = List.filled(prospects.size, Amount(0))
-  sets = @alike_sets(prospects)
-  if sets.is_empty() { return parts }
-
-  // The first of each set stands for it, and the rest are left with no agreements.
-  var heads = List.filled_by(prospects.size, at => Size(at)), joined = copy prospects
-  for alike in sets {
-    for at in alike { heads[at] = alike[0] }
-    joined[alike[0]] = Prospect {
-      ..prospects[alike[0]],
-      certain: alike.sum(at => prospects[at].certain),
-      own: alike.sum(at => prospects[at].own),
-      need: alike.sum(at => prospects[at].need),
-    }
-  }
-
-  as_one = @joined(heads).safe_apart(joined)
-  for alike in sets {
-    for at in alike {
-      parts[at] = fraction(as_one[alike[0]], prospects[at].certain, joined[alike[0]].certain)
-    }
-  }
-
-  parts
-}
-
-// Lists each set of two or more plain creditors who have the same class, seniors and juniors. Those
-// who have no agreement are left out, since they gain nothing by it.
-fn Queue.alike_sets(self, prospects: [Prospect]) -> List<List<Size>> {
-  var seniors = List.filled(prospects.size, List<Size>())
-  var juniors = List.filled(prospects.size, List<Size>())
-  for pair in @pairs() {
-    seniors[pair.junior].push(pair.senior)
-    juniors[pair.senior].push(pair.junior)
-  }
-
-  plain = List
-    .filled_by(prospects.size, at => Size(at))
-    .filter(at => prospects[at].plain_class is not none and (@is_junior(at) or @is_senior(at)))
-  sets = plain.group_by(at => (prospects[at].plain_class, copy seniors[at], copy juniors[at]))
-  sets.values().filter(alike => alike.size > 1)
-}
-
-// The same agreements, with each creditor's made by the one at its position in `heads`.
-fn Queue.joined(self, heads: [Size]) -> Queue {
-  require heads.size == @ahead.size and heads.all(head => head < heads.size)
-  claim result.creditor_count() == heads.size
-
-  var pairs = List<Pair>()
-  for junior, seniors in @ahead {
-    pairs.extend(seniors.map(senior => Pair { junior: heads[junior], senior: heads[senior] }))
-  }
-
-  Queue.new(heads.size, pairs) catch _ { panic("joining those who are alike makes no circle") }
-}
-
-// What each creditor is sure of, if every other counts as its rival.
-fn Queue.safe_apart(self, prospects: [Prospect]) -> List<Amount> {
+// The highest of the first three bounds, in which every other creditor counts as a rival.
+fn Queue.least_as_rivals(self, prospects: [Prospect]) -> List<Amount> {
   proved require prospects.size == @creditor_count()
   claim result.size == prospects.size
   claim every i in 0..prospects.size {
     result[i] <= prospects[i].certain and (@is_junior(i) or result[i] >= prospects[i].own)
   }
 
-  var safe = prospects.map(prospect => prospect.certain)
-  for group in @groups() {
-    invariant safe.size == prospects.size
-      and every i, amount in safe { amount <= prospects[i].certain }
-
-    if not @is_pool(group) {
-      // A senior's worst case can fall when one more junior stands behind it, which mustn't cost
-      // one who stands behind nobody. So that one counts only on its shares, below.
-      for at in group { safe[at] = prospects[at].own }
-      for at, least in @worst_cases(group.filter(at => @is_junior(at)), prospects) {
-        safe[at] = min(least, prospects[at].certain)
-      }
-    } else if group.any(at => prospects[at].is_in_doubt) {
-      juniors_have = group.filter(at => @is_junior(at)).sum(at => prospects[at].own)
-      seniors_need = group.filter(at => not @is_junior(at)).sum(at => prospects[at].need)
-      for at in group {
-        safe[at] = least_from_pool(prospects[at], @is_junior(at), juniors_have, seniors_need)
-      }
-    }
+  var pools = List<List<Size>>(), others = List<Size>()
+  for group in take @groups() {
+    if @is_pool(group) { pools.push(group) } else { others.extend(group) }
   }
 
-  // Both bounds are safe, and either can be the higher.
-  with_shares = @least_with_shares(prospects)
-  List.filled_by(safe.size, at => max(safe[at], with_shares[at]))
+  by_group = higher(@least_in_pools(pools, prospects), @least_outside_pools(others, prospects))
+  higher(@least_with_shares(prospects), by_group)
+}
+
+fn higher(a: [Amount], b: [Amount]) -> List<Amount> {
+  List.filled_by(a.size, at => max(a[at], b[at]))
+}
+
+// Lists the creditors whom agreements link together. One who has no agreement is a group of one.
+fn Queue.groups(self) -> List<List<Size>> {
+  links = Graph.of_lists(@ahead).connected_components()
+  links.to_lists().map(group => group.map(at => Size(at)))
+}
+
+// In a pool, every junior stands behind every senior and nobody is both. Most groups are pools.
+fn Queue.is_pool(self, group: [Size]) -> Bool {
+  senior_count = group.count(at => not @is_junior(at))
+  group.all(
+    at => not @is_junior(at) or (@behind[at].is_empty() and @ahead[at].size == senior_count)
+  )
 }
 
 // Each creditor gets its own money and a share of each junior's, and over all the rounds it hands
@@ -184,30 +136,32 @@ fn least_share(
   max(Money(money) - (rivals_need - between_need), offered)
 }
 
-// Lists the creditors whom agreements link together. One who has no agreement is a group of one.
-fn Queue.groups(self) -> List<List<Size>> {
-  links = Graph.of_lists(@ahead).connected_components()
-  links.to_lists().map(group => group.map(at => Size(at)))
+// A pool's juniors give in proportion to what they have, and its seniors take in proportion to what
+// they need. An outsider's dispute that fails never costs a member anything.
+fn Queue.least_in_pools(self, pools: [List<Size>], prospects: [Prospect]) -> List<Amount> {
+  claim result.size == prospects.size and every i, least in result { least <= prospects[i].certain }
+
+  var least = List.filled(prospects.size, Amount(0))
+  for pool in pools {
+    invariant least.size == prospects.size
+      and every i, amount in least { amount <= prospects[i].certain }
+
+    if not pool.any(at => prospects[at].is_in_doubt) {
+      for at in pool { least[at] = prospects[at].certain }
+      continue
+    }
+
+    juniors_have = pool.filter(at => @is_junior(at)).sum(at => prospects[at].own)
+    seniors_need = pool.filter(at => not @is_junior(at)).sum(at => prospects[at].need)
+    for at in pool {
+      least[at] = part_of_pool(prospects[at], @is_junior(at), juniors_have, seniors_need)
+    }
+  }
+
+  least
 }
 
-pub fn Queue.is_junior(self, creditor: Size) -> Bool {
-  @ahead.get(creditor) is some(seniors) and not seniors.is_empty()
-}
-
-pub fn Queue.is_senior(self, creditor: Size) -> Bool {
-  @behind.get(creditor) is some(juniors) and not juniors.is_empty()
-}
-
-// In a pool, every junior stands behind every senior and nobody is both. Most groups are pools, and
-// in one, an outsider's dispute that fails never costs a member anything.
-fn Queue.is_pool(self, group: [Size]) -> Bool {
-  senior_count = group.count(at => not @is_junior(at))
-  group.all(
-    at => not @is_junior(at) or (@behind[at].is_empty() and @ahead[at].size == senior_count)
-  )
-}
-
-fn least_from_pool(
+fn part_of_pool(
   prospect: Prospect,
   is_junior: Bool,
   juniors_have: Amount,
@@ -221,15 +175,23 @@ fn least_from_pool(
   prospect.own + fraction(handed, min(prospect.certain - prospect.own, prospect.need), seniors_need)
 }
 
-// In any other group, even an outsider's dispute can shift the shares either way. But a creditor
-// who ends up short has all that it and its juniors recovered, less what their other seniors took.
-fn Queue.worst_cases(self, creditors: [Size], prospects: [Prospect]) -> Map<Size, Amount> {
-  var least = Map<Size, Amount>()
+// Outside a pool, even an outsider's dispute can shift the shares either way. But a creditor who
+// ends up short has all that it and its juniors recovered, less what their other seniors took.
+fn Queue.least_outside_pools(self, creditors: [Size], prospects: [Prospect]) -> List<Amount> {
+  claim result.size == prospects.size and every i, least in result { least <= prospects[i].certain }
+
+  // This bound can fall when a creditor gains one more junior. That mustn't cost one who stands
+  // behind nobody, so such a creditor never counts on it.
+  with_seniors = creditors.filter(at => @is_junior(at))
 
   // Thousands of creditors may have the same juniors, and one search does for all of them.
-  for juniors, alike in creditors.group_by(at => @behind[at].sorted()) {
+  var least = List.filled(prospects.size, Amount(0))
+  for juniors, sharing in with_seniors.group_by(at => @behind[at].sorted()) {
+    invariant least.size == prospects.size
+      and every i, amount in least { amount <= prospects[i].certain }
+
     juniors_keep = @left_after_seniors(juniors, prospects)
-    for at in alike {
+    for at in sharing {
       left = if juniors.is_empty() {
         @left_after_seniors([at], prospects)
       } else {
@@ -237,7 +199,7 @@ fn Queue.worst_cases(self, creditors: [Size], prospects: [Prospect]) -> Map<Size
         juniors_keep + prospects[at].need + prospects[at].own
       }
 
-      least[at] = max(left, 0)
+      least[at] = min(max(left, 0), prospects[at].certain)
     }
   }
 
@@ -251,4 +213,67 @@ fn Queue.left_after_seniors(self, creditors: [Size], prospects: [Prospect]) -> M
     graph.reachable(side.keys(), at => @ahead[at].map(senior => Size(senior))).difference(side)
   recovered: Money = side.keys().sum(at => prospects[at].own)
   recovered - seniors.keys().sum(at => prospects[at].need)
+}
+
+// Creditors who are alike fare alike in every round, however the disputes end. So each is sure of
+// its part of what they would be as one creditor.
+fn Queue.least_if_alike(self, prospects: [Prospect]) -> List<Amount> {
+  proved require prospects.size == @creditor_count()
+  claim result.size == prospects.size
+  claim every i in 0..prospects.size { result[i] <= prospects[i].certain }
+
+  var parts = List.filled(prospects.size, Amount(0))
+  sets = @alike_sets(prospects)
+  if sets.is_empty() { return parts }
+
+  // The first of each set stands for it, and the rest are left with no agreements.
+  var heads = List.filled_by(prospects.size, at => Size(at)), joined = copy prospects
+  for alike in sets {
+    for at in alike { heads[at] = alike[0] }
+    joined[alike[0]] = Prospect {
+      ..prospects[alike[0]],
+      certain: alike.sum(at => prospects[at].certain),
+      own: alike.sum(at => prospects[at].own),
+      need: alike.sum(at => prospects[at].need),
+    }
+  }
+
+  as_one = @joined(heads).least_as_rivals(joined)
+  for alike in sets {
+    for at in alike {
+      parts[at] = fraction(as_one[alike[0]], prospects[at].certain, joined[alike[0]].certain)
+    }
+  }
+
+  parts
+}
+
+// Lists each set of two or more plain creditors who have the same class, seniors and juniors. Those
+// who have no agreement are left out, since they gain nothing by it.
+fn Queue.alike_sets(self, prospects: [Prospect]) -> List<List<Size>> {
+  var seniors = List.filled(prospects.size, List<Size>())
+  var juniors = List.filled(prospects.size, List<Size>())
+  for pair in @pairs() {
+    seniors[pair.junior].push(pair.senior)
+    juniors[pair.senior].push(pair.junior)
+  }
+
+  plain = List
+    .filled_by(prospects.size, at => Size(at))
+    .filter(at => prospects[at].plain_class is not none and (@is_junior(at) or @is_senior(at)))
+  sets = plain.group_by(at => (prospects[at].plain_class, copy seniors[at], copy juniors[at]))
+  sets.values().filter(alike => alike.size > 1)
+}
+
+// The same agreements, with each creditor's made by the one at its position in `heads`.
+fn Queue.joined(self, heads: [Size]) -> Queue {
+  require heads.size == @ahead.size and heads.all(head => head < heads.size)
+  claim result.creditor_count() == heads.size
+
+  var pairs = List<Pair>()
+  for junior, seniors in @ahead {
+    pairs.extend(seniors.map(senior => Pair { junior: heads[junior], senior: heads[senior] }))
+  }
+
+  Queue.new(heads.size, pairs) catch _ { panic("joining those who are alike makes no circle") }
 }
