@@ -82,7 +82,8 @@ fn keeping_odd_cents(
 }
 
 // A junior's share may fall and rise again between two cuts, and that's looked for unless they're
-// within this part of the funds. A finer search takes longer. README.md says what this one misses.
+// within this part of the funds. A finer search takes longer. docs/limits.md says what this one
+// misses.
 const finest_part = 64
 
 // The most cuts that are tried between two that aren't enough. That's room for each of those parts,

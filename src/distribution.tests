@@ -577,7 +577,7 @@ test "a junior's share waits only for what its own senior is short of" {
   expect payments_in(found) == [200_000, 130_967.74, 60_483.87, 0, 1_950]
 }
 
-// A search found this. README.md gives it as a limit.
+// A search found this. README.md says that it can happen.
 test "the rounds are followed even where one more agreement in its favor costs a senior" {
   var entered = Estate {
     company: "Co",

@@ -18,7 +18,7 @@ import ./output { Distribution }
 // Each claim's share may be rounded the other way in the second distribution.
 const rounding_per_claim: Money = 0.01
 
-// README.md gives this limit: a cent for each cost, and two for each claim.
+// docs/later.md gives this limit: a cent for each cost, and two for each claim.
 fn odd_cents_of_a_cut(found: Distribution) -> Money {
   Money.units(found.costs.size + 2 * found.claims.size)
 }

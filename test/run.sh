@@ -1,7 +1,8 @@
 #!/bin/sh
 # Tests the output and exit codes of the built program, $PROGRAM. It runs in an empty folder.
 set -e
-examples="$(dirname "$0")/../examples"
+project="$(dirname "$0")/.."
+examples="$project/examples"
 
 # Runs a command, saves what it prints in the files out and err, and checks its exit code.
 expect_exit() {
@@ -17,6 +18,15 @@ expect_exit() {
 
 expect_exit 0 "$PROGRAM" "$examples/bakery.json"
 diff "$examples/bakery.txt" out
+
+# Prints the inside of README.md's code block in this language.
+readme_block() {
+  sed -n "/^\`\`\`$1\$/,/^\`\`\`\$/p" "$project/README.md" | sed '/^```/d'
+}
+
+readme_block json > estate.json
+expect_exit 0 "$PROGRAM" estate.json
+readme_block text | diff - out
 
 echo '{"company": "Co", "ranking": ["wages"]}' > bad.json
 expect_exit 1 "$PROGRAM" bad.json
