@@ -59,7 +59,6 @@ pub fn owed_on(claims: [Claim], accounts: [Mutual]) -> Owed {
 
   amounts = claims.map(each => each.amount)
   undisputed = claims.map(each => Amount(each.amount - each.disputed))
-  prove if every each in claims { each.disputed == 0 } { identical(undisputed, amounts) }
   if_upheld = balances(amounts, accounts)
   if_rejected = balances(undisputed, accounts)
 

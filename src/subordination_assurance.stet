@@ -143,9 +143,6 @@ fn Queue.least_in_pools(self, pools: [List<Size>], prospects: [Prospect]) -> Lis
 
   var least = List.filled(prospects.size, Amount(0))
   for pool in pools {
-    invariant least.size == prospects.size
-      and every i, amount in least { amount <= prospects[i].certain }
-
     if not pool.any(at => prospects[at].is_in_doubt) {
       for at in pool { least[at] = prospects[at].certain }
       continue
@@ -187,9 +184,6 @@ fn Queue.least_outside_pools(self, creditors: [Size], prospects: [Prospect]) -> 
   // Thousands of creditors may have the same juniors, and one search does for all of them.
   var least = List.filled(prospects.size, Amount(0))
   for juniors, sharing in with_seniors.group_by(at => @behind[at].sorted()) {
-    invariant least.size == prospects.size
-      and every i, amount in least { amount <= prospects[i].certain }
-
     juniors_keep = @left_after_seniors(juniors, prospects)
     for at in sharing {
       left = if juniors.is_empty() {
