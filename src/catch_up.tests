@@ -62,6 +62,17 @@ test "those who have had less catch up to one rate" {
   found.expect_ahead([0, 10_000, 20_000, 0, 0])
 }
 
+test "a creditor's line gives its whole share, whether it's ahead, paid or reserved for" {
+  var entered = paid_at_thirty(120_000)
+  entered.claims.push(Claim { ..owed_to("C", 150_000), disputed: 50_000 })
+  entered.debts_to_company = [Debt { creditor: "C", amount: 50_000 }]
+  found = distribute(entered)
+  expect found.creditors.map(line => line.owed()) == [100_000, 200_000, 100_000]
+
+  // The least cut leaves the odd cents with those who are ahead.
+  expect found.creditors.map(line => line.whole_share()) == [20_000.01, 40_000.01, 20_000]
+}
+
 test "a new cost and a late preferred claim stop lower dividends, but take nothing back" {
   var entered = paid_at_thirty(120_000)
   entered.costs.push(Cost { name: "Legal", amount: 5_000 })

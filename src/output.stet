@@ -48,7 +48,8 @@ pub data CostLine {
   ahead: Amount = 0,     // how much more that is than the cost's share
 }
 
-internal fn CostLine.balance(self) -> Balance {
+// With this, a rule can speak of a cost's line in the same terms as of a creditor's.
+internal spec fn CostLine.balance(self) -> Balance {
   Balance { owed: @amount, sent: @sent, paid: @paid, reserved: @reserved, ahead: @ahead }
 }
 
@@ -76,13 +77,14 @@ pub data CreditorLine {
   ahead: Amount = 0,         // how much more that is than its share
 }
 
+// Its claims after set-off.
 pub fn CreditorLine.owed(self) -> Amount { @claimed - @set_off }
 
 // What the distribution gives this creditor in all, whether that was sent, is paid now or is
 // reserved.
-pub fn CreditorLine.whole_share(self) -> Amount { @balance().whole_share() }
+pub fn CreditorLine.whole_share(self) -> Amount { @sent + @paid + @reserved - @ahead }
 
-internal fn CreditorLine.balance(self) -> Balance {
+internal spec fn CreditorLine.balance(self) -> Balance {
   Balance {
     owed: max(Money(@claimed) - @set_off, 0),
     sent: @sent,
